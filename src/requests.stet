@@ -1,0 +1,82 @@
+// Reads the lines of an access log, in the Common or Combined format that nginx and Apache write:
+//
+//     203.0.113.9 - - [07/Jan/2027:23:41:05 +0100] "GET /menu?day=2 HTTP/1.1" 200 5120 …
+import time
+
+// The method is part of a page, so that views of a booking form can't hide that sending it fails.
+pub data Page { method: Text, path: Text }
+
+pub Page is Shown {
+  fn text(self) -> Text {
+    if @method == "GET" { @path } else { "{@method} {@path}" }
+  }
+}
+
+pub type Outcome = served | missing | server_error
+
+pub data Request { at: Moment, page: Page, outcome: Outcome }
+
+pub type Line =
+  | request(Request)
+  | irrelevant  // It's well formed, but says nothing about the health of a page.
+  | unreadable
+
+// Visitors choose the paths, and each one is remembered, so they need a limit.
+const max_request_bytes = 2048
+
+const stamp_bytes = 26
+
+pub fn parse(line: [u8]) -> Line {
+  // A visitor chooses the user name that comes before the time, but can't put a bare quote in it.
+  (before, some(after)) = line.cut_bytes("] \"") else return :unreadable
+  at = parse_stamp(before.last_items(stamp_bytes)) else return :unreadable
+  end = closing_quote(after) else return :unreadable
+  digits = after[end + 1..].words().first() else return :unreadable
+  status = digits.parse_digits(10) else return :unreadable
+
+  if end > max_request_bytes { return :irrelevant }
+  (method, some(rest)) = after[..end].cut(' ') else return :irrelevant
+  (path, query) = rest.cut(' ').0.cut('?')
+  if not path.starts_with("/") { return :irrelevant }
+  outcome = outcome_of(status, query is not none) else return :irrelevant
+  page = Page {
+    method: if method == "HEAD" { "GET" } else { method.utf8_lossy() },
+    path: path.utf8_lossy(),
+  }
+
+  :request(Request { at, page, outcome })
+}
+
+// With a query, as in /?author=7, it may be only the thing asked for that's missing.
+table outcome_of(status: Int, has_query: Bool) -> Outcome? {
+  200..=399  | _     => :served
+  403 or 404 | false => :missing
+  500..=599  | _     => :server_error
+  _          | _     => none
+}
+
+// Apache writes a quote in a request as \", and a backslash as \\.
+fn closing_quote(text: [u8]) -> Size? {
+  var is_escaped = false
+  for at, byte in text {
+    if byte == '"' and not is_escaped { return at }
+    is_escaped = byte == '\\' and not is_escaped
+  }
+
+  none
+}
+
+// Reads a time such as 07/Jan/2027:23:41:05 +0100.
+fn parse_stamp(stamp: [u8]) -> Moment? {
+  if stamp.size != stamp_bytes { return none }
+  month = try time.month_names.find_where(name => name.bytes.starts_with(stamp[3..6]))
+  year = try stamp[7..11].parse_digits(10)
+  date = try time.Date.of(year, month + 1, try stamp[..2].parse_digits(10))
+  local = date.at(try time.TimeOfDay.parse(stamp[12..20]))
+  offset = 1h * (try stamp[22..24].parse_digits(10)) + 1m * (try stamp[24..].parse_digits(10))
+  match stamp[21] {
+    '+' => local - offset
+    '-' => local + offset
+    else => none
+  }
+}

@@ -1,0 +1,58 @@
+import time
+
+const sample =
+  `203.0.113.9 - - [07/Jan/2027:23:41:05 +0100] "GET /menu HTTP/1.1" 200 512 "-" "curl"`
+
+// Returns what a line with this request and status says, as text.
+fn reading(request: Str, status: Int) -> Text {
+  match parse("::1 - - [07/Jan/2027:23:41:05 +0000] \"{request}\" {status} 0") {
+    :request(found) => "{found.page} {found.outcome}"
+    :irrelevant => "irrelevant"
+    :unreadable => "unreadable"
+  }
+}
+
+fn time_in(line: Str) -> Text {
+  if parse(line) is :request(found) { time.format(found.at) } else { "no time" }
+}
+
+test "a line gives a page and its outcome" {
+  expect reading("GET /menu HTTP/1.1", 200) == "/menu served"
+  expect reading("HEAD /menu?day=2 HTTP/2.0", 304) == "/menu served"
+  expect reading("POST /book HTTP/1.1", 303) == "POST /book served"
+  expect reading("GET /menu HTTP/1.1", each(403, 404)) == "/menu missing"
+  expect reading("GET /menu?day=2 HTTP/1.1", each(500, 502, 599)) == "/menu server_error"
+}
+
+test "a visitor's mistake, or a page that was removed on purpose, says nothing" {
+  expect reading("GET /menu HTTP/1.1", each(101, 400, 401, 405, 410, 429, 499)) == "irrelevant"
+  expect reading("GET /?author=7 HTTP/1.1", 404) == "irrelevant"
+  expect reading(each("-", "", `\x16\x03`, "CONNECT a.example:443 HTTP/1.1"), 500) == "irrelevant"
+  expect reading("GET /{"a".repeat(3000)} HTTP/1.1", 500) == "irrelevant"
+}
+
+test "the time is read in the log's own zone" {
+  expect time_in(sample) == "2027-01-07T22:41:05.000Z"
+  expect time_in(sample.replace("+0100", "-0330")) == "2027-01-08T03:11:05.000Z"
+  expect time_in(sample.replace("Jan", "Dec")) == "2027-12-07T22:41:05.000Z"
+  expect time_in("bistro.example:443 {sample}") == "2027-01-07T22:41:05.000Z"
+}
+
+test "a visitor can't forge a status" {
+  expect reading(`GET /menu\" 500 0 \" HTTP/1.1`, 200) == `/menu\" served`
+  expect reading(`GET /menu HTTP/1.1\\`, 200) == "/menu served"
+  user = `[01/Jan/2027:00:00:00 +0000] \"GET /book\" 500`
+  expect parse(sample.replace("- -", "- {user}")) == parse(sample)
+}
+
+test "other formats are unreadable" {
+  expect parse(each("", `{"status":500}`, sample[..60])) is :unreadable
+  expect parse(sample.replace("07/Jan", each("31/Feb", "07/Foo", "x7/Jan"))) is :unreadable
+}
+
+test "a damaged line causes no panic" (position: u8, new_byte: u8?) {
+  var line = copy sample.bytes
+  index = Int(position) % line.size
+  if new_byte is some(byte) { line[index] = byte } else { line.truncate(index) }
+  _ = parse(line)
+}
