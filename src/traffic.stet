@@ -1,0 +1,54 @@
+// What one release has answered, page by page.
+import ./requests { Outcome, Page }
+
+// A page is described by its latest requests, so that months of good service can't hide that it
+// broke yesterday.
+const recent_requests = 50
+
+// A scanner can ask for any number of paths, and the watcher runs for months.
+const max_pages = 20_000
+
+pub type History {
+  pub readonly served: Size = 0,
+  pub readonly missing: Size = 0,
+  pub readonly server_errors: Size = 0,
+  pub readonly recent: List<Outcome> = [],  // oldest first
+}
+
+pub fn History.requests(self) -> Int { @served + @missing + @server_errors }
+
+pub fn History.recent_failures(self) -> Int { @recent.count(outcome => outcome is not :served) }
+
+pub fn History.is_failing(self) -> Bool {
+  @recent_failures() * 2 >= @recent.size or not @recent.last_items(2).has(:served)
+}
+
+fn History.record(edit self, outcome: Outcome) {
+  match outcome {
+    :served => @served += 1
+    :missing => @missing += 1
+    :server_error => @server_errors += 1
+  }
+
+  @recent.push(outcome)
+  if @recent.size > recent_requests { _ = @recent.remove(0) }
+}
+
+pub type Traffic { pub readonly pages: Map<Page, History> = Map() }
+
+pub fn Traffic.new() -> Traffic { Traffic {} }
+
+pub fn Traffic.record(edit self, page: Page, outcome: Outcome) {
+  if @pages.size >= max_pages { @keep_busiest(max_pages / 2) }
+  @pages.get_or_insert(page, History {}).record(outcome)
+}
+
+// Paths that were never found go first, however often a scanner has tried them.
+fn Traffic.keep_busiest(edit self, count: Size) {
+  ranked = @pages.entry_list().sorted_by(entry => {
+    (entry.value.missing == entry.value.requests(), -entry.value.requests())
+  })
+
+  kept = Set.of(ranked.first_items(count).map(entry => entry.key))
+  @pages.retain((page, _) => kept.has(page))
+}

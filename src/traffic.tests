@@ -1,0 +1,39 @@
+import ./samples { page, traffic_of }
+
+fn is_failing_after(runs: [(Outcome, Int)]) -> Bool {
+  var history = History {}
+  for (outcome, times) in runs {
+    for _ in 0..times { history.record(outcome) }
+  }
+
+  history.is_failing()
+}
+
+test "each page has its own counts" {
+  seen = traffic_of([("/", :served, 70), ("/menu", :missing, 2), ("/", :server_error, 1)])
+  home = seen.pages[page("/")]
+  expect (home.served, home.missing, home.server_errors) == (70, 0, 1)
+  expect (home.recent.size, home.recent_failures()) == (50, 1)
+  expect seen.pages[page("/menu")].requests() == 2
+}
+
+test "a page is failing if half of its recent requests failed" {
+  expect is_failing_after([(:missing, 1)])
+  expect is_failing_after([(:server_error, 25), (:served, 25)])
+  expect not is_failing_after([(:server_error, 1000), (:served, 26)])
+}
+
+test "a page that has just broken is failing, however long it worked" {
+  expect is_failing_after([(:served, 1000), (:server_error, 2)])
+  expect not is_failing_after([(:served, 1000), (:server_error, 1)])
+}
+
+test "a scanner doesn't crowd out the real pages" {
+  var seen = traffic_of([("/menu", :served, 1), ("/book", :server_error, 1)])
+  for n in 0..50_000 {
+    for _ in 0..2 { seen.record(page("/scan/{n}"), :missing) }
+  }
+
+  expect seen.pages.size <= max_pages
+  expect seen.pages.has(page("/menu")) and seen.pages.has(page("/book"))
+}
