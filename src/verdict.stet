@@ -1,0 +1,95 @@
+// Compares a release with the earlier one, page by page.
+import ./policy { Policy }
+import ./requests { Page }
+import ./traffic { History, Traffic }
+
+// While a page is in doubt, approval waits for up to this many times the required requests.
+const patience = 5
+
+pub type Verdict = wait | approve | roll_back
+
+// How a page did under the earlier release.
+pub type Earlier = unseen | working(Recent) | failing(Recent)
+pub data Recent { failures: Int, requests: Int }
+
+pub data Finding {
+  page: Page,
+  is_strict: Bool,
+  earlier: Earlier,
+  served: Size,
+  blamed: Int,   // the failures that could be this release's fault
+  excused: Int,  // the failures that couldn't, which are left out of every comparison
+  extra: Int,    // the blamed failures beyond what the page's past would explain
+}
+
+pub fn Finding.requests(self) -> Int { @served + @blamed }
+
+pub fn Finding.is_worse(self, policy: Policy) -> Bool {
+  policy.limit(@is_strict).is_reached(@extra, @requests())
+}
+
+// The page fails often enough to be worse, but has had too few requests to be sure.
+pub fn Finding.is_doubtful(self, policy: Policy) -> Bool {
+  policy.limit(@is_strict).has_share(@extra, @requests()) and not @is_worse(policy)
+}
+
+fn earlier_of(before: Traffic, page: Page) -> Earlier {
+  history = before.pages.get(page) else return :unseen
+  recent = Recent { failures: history.recent_failures(), requests: history.recent.size }
+  if history.is_failing() { :failing(recent) } else { :working(recent) }
+}
+
+fn examine(page: Page, now: History, before: Traffic, policy: Policy) -> Finding {
+  earlier = earlier_of(before, page)
+  failures = now.missing + now.server_errors
+  (blamed, explained) = match earlier {
+    :failing(_) => (0, 0)
+    :unseen => (now.server_errors, 0)  // Nothing says that the page should exist.
+    // A flaky page may fail twice as often as it did, so that bad luck doesn't undo a release.
+    :working(recent) => (failures, (2 * recent.failures * now.requests()).ceil_div(recent.requests))
+  }
+
+  Finding {
+    page,
+    is_strict: policy.is_strict(page),
+    earlier,
+    served: now.served,
+    blamed,
+    excused: failures - blamed,
+    extra: max(blamed - explained, 0),
+  }
+}
+
+pub data Review {
+  findings: List<Finding>,
+  unvisited: List<Page>,  // the strict pages that used to work, and that nobody has asked for yet
+}
+
+pub fn review(before: Traffic, after: Traffic, policy: Policy) -> Review {
+  Review {
+    findings: after.pages.map((page, now) => examine(page, now, before, policy)),
+    unvisited: before.pages.filter_map((page, history) => {
+      is_awaited = not after.pages.has(page) and not history.is_failing() and policy.is_strict(page)
+      if is_awaited and not policy.ignores(page) { page } else { none }
+    }),
+  }
+}
+
+pub fn Review.requests(self) -> Int { @findings.sum(finding => finding.requests()) }
+pub fn Review.extra(self) -> Int { @findings.sum(finding => finding.extra) }
+
+// This catches failures that are spread too thinly for any one page to reach its limit.
+pub fn Review.is_worse_overall(self, policy: Policy) -> Bool {
+  policy.ordinary.is_reached(@extra(), @requests())
+}
+
+pub fn Review.verdict(self, policy: Policy) -> Verdict {
+  requests = @requests()
+  if requests < policy.required_requests { return :wait }
+  if @findings.any(finding => finding.is_worse(policy)) or @is_worse_overall(policy) {
+    return :roll_back
+  }
+
+  has_doubts = not @unvisited.is_empty() or @findings.any(finding => finding.is_doubtful(policy))
+  if has_doubts and requests / patience < policy.required_requests { :wait } else { :approve }
+}
