@@ -39,7 +39,17 @@ fn earlier_of(before: Traffic, page: Page) -> Earlier {
   if history.is_failing() { :failing(recent) } else { :working(recent) }
 }
 
+spec fn was_failing(before: Traffic, page: Page) -> Bool {
+  before.pages.get(page) is some(history) and history.is_failing()
+}
+
 fn examine(page: Page, now: History, before: Traffic, policy: Policy) -> Finding {
+  claim result.served == now.served and result.requests() <= now.requests()
+  claim 0 <= result.extra <= result.blamed
+
+  // A page that was already failing is judged as if its failures had never been logged.
+  claim if was_failing(before, page) { result.blamed == 0 }
+
   earlier = earlier_of(before, page)
   failures = now.missing + now.server_errors
   (blamed, explained) = match earlier {
@@ -84,6 +94,12 @@ pub fn Review.is_worse_overall(self, policy: Policy) -> Bool {
 }
 
 pub fn Review.verdict(self, policy: Policy) -> Verdict {
+  claim if result is not :wait { @requests() >= policy.required_requests }
+  claim if @requests() >= patience * policy.required_requests { result is not :wait }
+  claim if result is :approve {
+    every finding in @findings { not finding.is_worse(policy) }
+  }
+
   requests = @requests()
   if requests < policy.required_requests { return :wait }
   if @findings.any(finding => finding.is_worse(policy)) or @is_worse_overall(policy) {
@@ -92,4 +108,45 @@ pub fn Review.verdict(self, policy: Policy) -> Verdict {
 
   has_doubts = not @unvisited.is_empty() or @findings.any(finding => finding.is_doubtful(policy))
   if has_doubts and requests / patience < policy.required_requests { :wait } else { :approve }
+}
+
+pub proof fn no_verdict_on_too_few_requests(before: Traffic, after: Traffic, policy: Policy) {
+  require after.pages.values()
+      .sum(history => history.served + history.missing + history.server_errors)
+    < policy.required_requests
+
+  claim review(before, after, policy).verdict(policy) is :wait
+}
+
+// A release isn't rolled back if the only pages that fail are those that were failing already.
+pub proof fn old_failures_never_roll_back(before: Traffic, after: Traffic, policy: Policy) {
+  require every page, now in after.pages {
+    now.missing + now.server_errors == 0 or was_failing(before, page)
+  }
+
+  claim review(before, after, policy).verdict(policy) is not :roll_back
+}
+
+// If a page had no recent failures, and now has enough to reach its limit, then no amount of good
+// service on other pages gets the release approved.
+pub proof fn a_broken_page_is_never_approved(
+  before: Traffic,
+  after: Traffic,
+  policy: Policy,
+  page: Page,
+) {
+  require before.pages.get(page) is some(past)
+    and past.recent.size > 0
+    and every outcome in past.recent { outcome is :served }
+  require after.pages.get(page) is some(now) and {
+    limit = if policy.is_strict(page) { policy.strict } else { policy.ordinary }
+    failures = now.missing + now.server_errors
+    failures >= limit.failures and failures * 100 >= limit.percent * (failures + now.served)
+  }
+
+  claim review(before, after, policy).verdict(policy) is not :approve
+
+  spec finding = examine(page, after.pages[page], before, policy)
+  prove finding.is_worse(policy)
+  prove review(before, after, policy).findings.has(finding)
 }
