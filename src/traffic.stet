@@ -43,7 +43,13 @@ pub type Traffic { pub readonly pages: Map<Page, History> = Map() }
 
 pub fn Traffic.new() -> Traffic { Traffic {} }
 
+pub spec fn Traffic.total(self) -> Int {
+  @pages.values().sum(history => history.served + history.missing + history.server_errors)
+}
+
 pub fn Traffic.record(edit self, page: Page, outcome: Outcome) {
+  claim @total() <= (old self).total() + 1
+
   if @pages.size >= max_pages { @keep_busiest(max_pages / 2) }
   @pages.get_or_insert(page, History {}).record(outcome)
 }

@@ -111,9 +111,7 @@ pub fn Review.verdict(self, policy: Policy) -> Verdict {
 }
 
 pub proof fn no_verdict_on_too_few_requests(before: Traffic, after: Traffic, policy: Policy) {
-  require after.pages.values()
-      .sum(history => history.served + history.missing + history.server_errors)
-    < policy.required_requests
+  require after.total() < policy.required_requests
 
   claim review(before, after, policy).verdict(policy) is :wait
 }

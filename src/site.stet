@@ -1,0 +1,151 @@
+// One site's releases: which is trusted, which is on probation, and what was decided. It knows
+// nothing about files, so its rules can be proved.
+import system
+import ./policy { Policy }
+import ./requests { Request }
+import ./traffic { Traffic }
+import ./verdict { Review }
+
+// One making of the live link. Pointing it at the same release again makes a different Link.
+pub data Link { target: Text, inode: Int, made: system.FileTime }
+
+pub type Phase =
+  | settled                // The live release is the trusted one.
+  | on_probation(Traffic)  // It holds what the live release has answered so far.
+  | condemned(Review)      // The live release is clearly worse, and has yet to be taken down.
+
+pub type Ending =
+  | approved
+  | rolled_back
+  | canceled(newer: Text)
+  | stranded  // It's clearly worse, but the earlier release is gone.
+
+pub data Report {
+  number: Int,
+  ending: Ending,
+  at: Moment,
+  release: Text,
+  earlier: Text,
+  live_since: Moment,
+  review: Review,
+}
+
+pub type Site {
+  pub readonly live: Link,
+  pub readonly live_since: Moment,
+  pub readonly trusted: Text,      // the target that a rollback restores
+  pub readonly baseline: Traffic,  // what the trusted release has answered
+  pub readonly phase: Phase = :settled,
+  pub readonly unwritten: List<Report> = [],
+  reports_made: Int = 0,
+}
+  // The trusted release is never on probation. A rollback restores that release, so it can't lead
+  // to another rollback.
+  claim (@phase is :settled) == (@live.target == @trusted)
+
+// The release that's live when a site is first seen has nothing to be compared with.
+pub fn Site.new(live: Link, live_since: Moment) -> Site {
+  Site { live, live_since, trusted: live.target, baseline: Traffic.new() }
+}
+
+// Takes note that the link was switched at `since`, whether by a deployment or by a rollback.
+pub fn Site.switch_to(edit self, link: Link, since: Moment, policy: Policy, now: Moment) {
+  claim @live == link and @trusted == old @trusted and identical(@baseline, old @baseline)
+
+  // Whatever was pending is gone, and a new release starts with a clean slate.
+  claim if link.target == @trusted {
+    @phase is :settled
+  } else {
+    @phase is :on_probation(seen) and seen.pages.size == 0
+  }
+
+  if @review(policy) is some(review) {
+    is_rollback = @phase is :condemned(_) and link.target == @trusted
+    @report(if is_rollback { :rolled_back } else { :canceled(link.target) }, review, now)
+  }
+
+  @phase = if link.target == @trusted { :settled } else { :on_probation(Traffic.new()) }
+  @live = link
+  @live_since = since
+}
+
+// Counts a request for the live release, unless its time shows that it came before the switch, as
+// it may if the web server buffers its log.
+pub fn Site.record(edit self, request: Request, policy: Policy) {
+  claim @live == old @live and @trusted == old @trusted
+  claim if request.at < @live_since { identical(self, old self) }
+  claim if old @phase is not :settled { identical(@baseline, old @baseline) }
+  claim if @phase is :on_probation(seen) {
+    old @phase is :on_probation(earlier) and seen.total() <= earlier.total() + 1
+  }
+
+  if request.at < @live_since or policy.ignores(request.page) { return }
+  match edit @phase {
+    :settled => @baseline.record(request.page, request.outcome)
+    :on_probation(seen) => seen.record(request.page, request.outcome)
+    :condemned(_) => {}
+  }
+}
+
+// Returns the evidence about the live release, or none if it's trusted.
+pub fn Site.review(self, policy: Policy) -> Review? {
+  match @phase {
+    :settled => none
+    :on_probation(seen) => verdict.review(@baseline, seen, policy)
+    :condemned(review) => review
+  }
+}
+
+pub fn Site.judge(edit self, policy: Policy, now: Moment) {
+  claim @live == old @live
+  claim if old @phase is :on_probation(seen) {
+    match verdict.review(old @baseline, seen, policy).verdict(policy) {
+      :wait => identical(self, old self)
+      :approve => @phase is :settled
+      :roll_back => @phase is :condemned(_) and @trusted == old @trusted
+    }
+  } else {
+    identical(self, old self)
+  }
+
+  :on_probation(seen) = @phase else return
+  review = verdict.review(@baseline, seen, policy)
+  match review.verdict(policy) {
+    :wait => {}
+    :roll_back => @phase = :condemned(review)
+    :approve => {
+      baseline = copy seen
+      @report(:approved, review, now)
+      @trust_live(baseline)
+    }
+  }
+}
+
+// Leaves a condemned release live, since there's nothing to go back to. The next release is
+// compared with it, starting from the requests that it answers from now on.
+pub fn Site.give_up(edit self, now: Moment) {
+  :condemned(review) = @phase else return
+  @report(:stranded, review, now)
+  @trust_live(Traffic.new())
+}
+
+pub fn Site.forget_written_reports(edit self) { @unwritten.clear() }
+
+fn Site.trust_live(edit self, take baseline: Traffic) {
+  @trusted = @live.target
+  @baseline = baseline
+  @phase = :settled
+}
+
+fn Site.report(edit self, ending: Ending, review: Review, at: Moment) {
+  @reports_made += 1
+  @unwritten.push(Report {
+    number: @reports_made,
+    ending,
+    at,
+    release: @live.target,
+    earlier: @trusted,
+    live_since: @live_since,
+    review,
+  })
+}
