@@ -1,0 +1,108 @@
+import system { FakeDisk }
+
+with Fs, Disk, FileInfo, FileControl = FakeDisk.new()
+
+fn append(path: Path, text: Str) { file_details.append(path, text, 0o644) }
+
+fn following(text: Str) -> Follower {
+  append("log", text)
+  Follower.new("log", Position {})
+}
+
+fn Follower.news(edit self) -> List<Text> {
+  var lines = List<Text>()
+  @read_to(@measure(), line => lines.push(line.utf8_lossy()))
+  lines
+}
+
+test "each line is read once, when it's whole" {
+  var log = following("one\ntw")
+  expect log.news() == ["one"] and log.news() == []
+  append("log", "o\nthree\n")
+  expect log.news() == ["two", "three"]
+}
+
+test "nothing that was begun before the mark is read" {
+  (before, after) = each(("one\ntwo\n", "three\n"), ("one\ntw", "o\nthree\n"), ("", "three\n"))
+  var log = following(before)
+  log.skip_to_end()
+  append("log", after)
+  expect log.news() == ["three"]
+}
+
+test "a rotated log is read to its end, and then the new one" {
+  var log = following("one\n")
+  expect log.news() == ["one"]
+  io.rename("log", "log.1")
+  expect log.news() == []
+  append("log", "")
+  expect log.news() == []
+  append("log.1", "two\n")
+  append("log", "three\n")
+  expect log.news() == ["two"] and log.news() == ["three"] and log.news() == []
+}
+
+test "a mark just after a rotation is in the new log" {
+  var log = following("one\n")
+  _ = log.news()
+  append("log", "two\n")
+  io.rename("log", "log.1")
+  append("log", "three\n")
+  log.skip_to_end()
+  append("log", "four\n")
+  expect log.news() == ["four"]
+}
+
+test "a truncated log is read from its start, even if it has grown again" {
+  var log = following("one\ntwo\n")
+  _ = log.news()
+  io.open_to_write("log").resize(0)
+  line = each("3", "a line that's longer than all the old ones")
+  append("log", "{line}\n")
+  expect log.news() == [line]
+}
+
+test "a saved position resumes the same log, and restarts another" {
+  var log = following("one\n")
+  _ = log.news()
+  append("log", "two\n")
+  var resumed = Follower.new("log", log.position)
+  expect resumed.news() == ["two"]
+
+  io.save("log", "three\nfour\n")
+  var restarted = Follower.new("log", log.position)
+  expect restarted.news() == ["three", "four"]
+}
+
+test "a missing log can be marked, but not read" {
+  var log = Follower.new("log", Position {})
+  log.skip_to_end()
+  expect log.news() fails io.Error { reason: :missing, .. }
+  append("log", "one\n")
+  expect log.news() == ["one"]
+}
+
+test "an enormous line is skipped" {
+  var log = following("one\n{"x".repeat(chunk_bytes * 2 + 5)}\ntwo\n")
+  expect log.news() == ["one", "two"]
+}
+
+type Piece = letter | newline | look
+
+test "lines come out as they went in, however the writes are cut" (pieces: List<Piece>) {
+  var log = following(""), written = "", lines = List<Text>()
+  for n, piece in pieces {
+    text = match piece {
+      :letter => "{n},"
+      :newline => "\n"
+      :look => ""
+    }
+
+    append("log", text)
+    written += text
+    if piece is :look { lines.append(log.news()) }
+  }
+
+  lines.append(log.news())
+  expect lines.map(line => "{line}\n").join("") == written[..(written.find_last('\n') else -1) + 1]
+}
