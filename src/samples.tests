@@ -1,4 +1,7 @@
 // Helpers that the tests of several modules share.
+import file_details
+import io
+import system
 import ./requests { Outcome, Page }
 import ./traffic { Traffic }
 
@@ -13,3 +16,12 @@ pub fn traffic_of(runs: [(Str, Outcome, Int)]) -> Traffic {
 
   made
 }
+
+// Switches site/current in one step, as a deployment script does.
+pub fn deploy(release: Str) {
+  io.make_folders("site/{release}")
+  file_details.make_symlink(system.any_path(release), "site/next")
+  io.rename("site/next", "site/current")
+}
+
+pub fn live_release() -> Text { file_details.link_target("site/current").utf8_lossy() }

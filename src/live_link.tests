@@ -1,0 +1,67 @@
+import system { FakeDisk }
+import ./samples { deploy, live_release }
+
+with Fs, Disk, FileInfo, FileControl = FakeDisk.new()
+
+fn site_with_b_live() -> (LiveLink, Link) {
+  deploy("a")
+  deploy("b")
+  live = LiveLink.open("site", "current")
+  seen = live.look() else panic("b was just deployed")
+  (live, seen.link)
+}
+
+test "deploying the same release again makes a different link" {
+  (live, first) = site_with_b_live()
+  expect first.target == "b" and live.is_still(first)
+  deploy("b")
+  expect not live.is_still(first)
+}
+
+test "only a symbolic link is a live link" {
+  (live, _) = site_with_b_live()
+  io.remove("site/current")
+  expect live.look() is none
+  io.make_folders("site/current")
+  expect live.look() is none
+}
+
+test "a rollback restores the earlier link, and leaves nothing behind" {
+  Fs.supports_swaps = each(true, false)
+  (live, bad) = site_with_b_live()
+  expect live.restore(bad, "a") == :restored
+  expect live_release() == "a" and io.list_names("site") == ["a", "b", "current"]
+}
+
+test "a rollback leaves a newer deployment alone" {
+  (live, bad) = site_with_b_live()
+  newer = each("b", "c")
+  deploy(newer)
+  expect live.restore(bad, "a") == :already_switched and live_release() == newer
+}
+
+test "the link isn't pointed at a release that's gone" {
+  (live, bad) = site_with_b_live()
+  io.remove("site/a")
+  expect live.restore(bad, "a") == :release_gone
+  expect live.is_still(bad) and io.list_names("site") == ["b", "current"]
+}
+
+test "a deployment that was displaced just before a crash is put back" {
+  (live, bad) = site_with_b_live()
+  deploy("c")
+  file_details.make_symlink("a", "site/.current.probation-swap")
+  expect io.swap("site/.current.probation-swap", "site/current")
+  expect live.restore(bad, "a") == :already_switched
+  expect live_release() == "c" and io.list_names("site") == ["a", "b", "c", "current"]
+}
+
+test "whenever the power fails, there's a live link, and a second try finishes the rollback" {
+  (live, bad) = site_with_b_live()
+  Disk.power_loss_after = each(0..8)
+  _ = live.restore(bad, "a") catch _ { :restored }
+  Disk.restart(each(0..10))
+  expect live_release() is "a" | "b"
+  _ = LiveLink.open("site", "current").restore(bad, "a")
+  expect live_release() == "a" and io.list_names("site") == ["a", "b", "current"]
+}
