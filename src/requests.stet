@@ -1,10 +1,13 @@
 // Reads the lines of an access log, in the Common or Combined format that nginx and Apache write:
 //
 //     203.0.113.9 - - [07/Jan/2027:23:41:05 +0100] "GET /menu?day=2 HTTP/1.1" 200 5120 …
+import bytes { Bytes }
 import time
 
 // The method is part of a page, so that views of a booking form can't hide that sending it fails.
 pub data Page { method: Text, path: Text }
+
+pub Page is Bytes
 
 pub Page is Shown {
   fn text(self) -> Text {

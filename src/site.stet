@@ -1,5 +1,6 @@
 // One site's releases: which is trusted, which is on probation, and what was decided. It knows
 // nothing about files, so its rules can be proved.
+import bytes { Bytes }
 import system
 import ./policy { Policy }
 import ./requests { Request }
@@ -42,6 +43,8 @@ pub type Site {
   // The trusted release is never on probation. A rollback restores that release, so it can't lead
   // to another rollback.
   claim (@phase is :settled) == (@live.target == @trusted)
+
+pub Site is Bytes
 
 // The release that's live when a site is first seen has nothing to be compared with.
 pub fn Site.new(live: Link, live_since: Moment) -> Site {

@@ -1,4 +1,5 @@
 // What one release has answered, page by page.
+import bytes { Bytes }
 import ./requests { Outcome, Page }
 
 // A page is described by its latest requests, so that months of good service can't hide that it
@@ -40,6 +41,9 @@ fn History.record(edit self, outcome: Outcome) {
 }
 
 pub type Traffic { pub readonly pages: Map<Page, History> = Map() }
+
+pub History is Bytes
+pub Traffic is Bytes
 
 pub fn Traffic.new() -> Traffic { Traffic {} }
 

@@ -1,0 +1,50 @@
+// The folder beside a live link that holds the watcher's saved state and its explanations.
+import bytes { Bytes }
+import io
+import ./explanation
+import ./follower { Position }
+import ./policy { Policy }
+import ./site { Report, Site }
+
+// The counts and the place in the log are saved together, so that no request is counted twice.
+pub data State { site: Site, position: Position }
+
+State is Bytes { is_saved = true }
+
+pub data Damaged { file: Text }
+
+pub Damaged is Shown {
+  fn text(self) -> LogLine {
+    "{@file} is damaged. Remove it to start afresh with the live release"
+  }
+}
+
+pub type Records { pub readonly folder: Path }
+
+pub fn Records.beside(link_folder: Path, link_name: Str) -> Records {
+  Records { folder: "{link_folder}/{link_name}.probation" }
+}
+
+// Fails with :busy if another watcher has this site. The folder is private, since a web server may
+// serve the one that it's in.
+pub fn Records.lock(self) -> io.Lock {
+  io.make_private_folders(@folder)
+  io.lock("{@folder}/", 0s)
+}
+
+// Returns none if the site has never been watched.
+pub fn Records.load(self) -> State? {
+  saved = io.read(@state_file()) catch io.Error { reason: :missing, .. } { return none }
+  bytes.try_decode<State>(saved) else fail Damaged { file: "{@state_file().display()}" }
+}
+
+pub fn Records.save(self, state: State) { io.save(@state_file(), bytes.encode(state)) }
+
+// Writing a report again, as after a crash, replaces its file. Returns that file's path.
+pub fn Records.explain(self, report: Report, policy: Policy) -> Path {
+  file: Path = "{@folder}/{explanation.file_name(report)}"
+  io.save(file, explanation.text(report, policy))
+  file
+}
+
+fn Records.state_file(self) -> Path { "{@folder}/state" }
