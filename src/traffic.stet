@@ -22,8 +22,12 @@ pub fn History.recent_failures(self) -> Int { @recent.count(outcome => outcome i
 
 pub fn History.is_failing(self) -> Bool {
   claim if @recent.count(outcome => outcome is :served) * 2 <= @recent.size { result }
-  claim if @recent.size >= 2 and @recent[@recent.size - 1] is not :served
-    and @recent[@recent.size - 2] is not :served { result }
+  claim if @recent.size >= 2
+      and @recent[@recent.size - 1] is not :served
+      and @recent[@recent.size - 2] is not :served {
+    result
+  }
+
   claim if @recent.size > 0 and every outcome in @recent { outcome is :served } { not result }
 
   @recent_failures() * 2 >= @recent.size or not @recent.last_items(2).has(:served)

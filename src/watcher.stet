@@ -1,0 +1,206 @@
+// Watches one site. It feeds the link and the log to the site's rules, and carries out their
+// verdicts.
+import io
+import system
+import tasks
+import unix { Watch }
+import ./config { Entry }
+import ./explanation
+import ./follower { Follower, Position }
+import ./live_link { LiveLink }
+import ./records { Records, State }
+import ./requests
+import ./site { Site }
+
+// How often a probation is judged, a failure is retried, and the files are looked at unprompted.
+const tick = 1s
+
+// Counts can be made again from the log, so they needn't be saved at once as decisions are.
+const save_interval = 10s
+
+pub type Watcher {
+  entry: Entry,
+  live: LiveLink,
+  records: Records,
+  _lock: io.Lock,
+  site: Site,
+  log: Follower,
+  // The link hasn't been looked at since the watcher started.
+  is_starting: Bool = true,
+  // The log may have lines from while there was no link, which are no release's fault.
+  was_link_missing: Bool = false,
+  has_unsaved_change: Bool = true,
+  has_warned_of_format: Bool = false,
+  saved_position: Position,
+  next_save: MonotonicTime,
+  next_verdict: MonotonicTime,
+}
+
+pub type Trouble = no_link | already_watched
+
+pub Trouble is Shown {
+  fn text(self) -> LogLine {
+    match self {
+      :no_link => "there's no symbolic link of that name"
+      :already_watched => "it's already being watched"
+    }
+  }
+}
+
+pub fn Watcher.open(root: Path, entry: Entry) -> Watcher {
+  folder = config.folder_of(root, entry.link)
+  live = LiveLink.open(folder, config.name_of(entry.link))
+  records = Records.beside(folder, live.name)
+  lock = records.lock() catch io.Error { reason: :busy, .. } { fail Trouble.already_watched }
+  State { site, position } = (records.load() else first_state(live))
+  Watcher {
+    entry,
+    live,
+    records,
+    _lock: lock,
+    site,
+    log: Follower.new(entry.log, position),
+    saved_position: position,
+    next_save: Clock.monotonic(),
+    next_verdict: Clock.monotonic(),
+  }
+}
+
+// The log is read from its start, so that the very first deployment has something to be compared
+// with.
+fn first_state(live: LiveLink) -> State {
+  seen = live.look() else fail Trouble.no_link
+  State { site: Site.new(seen.link, seen.switched), position: Position {} }
+}
+
+// Runs until the task is canceled. A failure is logged once, and the work is tried again.
+pub fn Watcher.run(edit self) {
+  @say("Watching. The trusted release is {@site.trusted}.")
+  changes = if Watch.open() is :ok(opened) { opened } else { none }
+  var last_problem: Text? = none
+  while not tasks.is_canceled() {
+    // Adding the log each time picks up a rotated one. If that fails, the next tick makes up for
+    // it.
+    if changes is some(watch) {
+      _ = Watch.add(watch, @live.folder_path)
+      _ = Watch.add(watch, @entry.log)
+    }
+
+    problem = @work()
+    if tasks.is_canceled() { break }
+    if problem != last_problem {
+      @say(if problem is some(why) { "Will keep trying: {why}" } else { "Working again." })
+    }
+
+    // A failed rollback changes the folder, so waiting for a change would retry it with no pause.
+    was_woken = problem is none and changes is some(watch) and wait_for_change(watch)
+    if not was_woken { _ = tasks.sleep(tick) }
+    last_problem = problem
+  }
+
+  as_cleanup(() => @save()) catch e { @say("Couldn't save before stopping: {e}") }
+}
+
+// Waits for a change or a tick, and returns false if the watch has failed.
+fn wait_for_change(watch: unix.Watcher) -> Bool {
+  tasks.limit_waits(tick, () => Watch.read(watch)) is not :failed(_) | :malformed
+}
+
+// Returns what went wrong, if anything. A log that can't be read doesn't hold up a report.
+fn Watcher.work(edit self) -> Text? {
+  var problem: Text? = none
+  @follow_site() catch e { problem = "{e}" }
+  @update_records() catch e { problem = problem else "{e}" }
+  problem
+}
+
+fn Watcher.follow_site(edit self) {
+  if @site.phase is :condemned(_) { @roll_back() }
+  @notice_switch()
+
+  // What's in the log now is the live release's only if the link is still the same afterward.
+  end = @log.measure()
+  if not @live.is_still(@site.live) { return }
+  @count_requests(end)
+
+  if @site.phase is not :on_probation(_) or Clock.monotonic() < @next_verdict { return }
+  if tasks.is_canceled() or not @live.is_still(@site.live) { return }
+  @next_verdict = Clock.monotonic() + tick
+  @site.judge(@entry.policy, Clock.now())
+  if @site.phase is not :on_probation(_) { @has_unsaved_change = true }
+  if @site.phase is :condemned(_) {
+    @roll_back()
+    @notice_switch()
+  }
+}
+
+fn Watcher.notice_switch(edit self) {
+  seen = @live.look() else {
+    @was_link_missing = true
+    fail Trouble.no_link
+  }
+
+  is_switched = seen.link != @site.live
+  needs_mark = @was_link_missing or (is_switched and not @is_starting)
+  if needs_mark { @log.skip_to_end() }
+  @is_starting = false
+  @was_link_missing = false
+  if not is_switched { return }
+
+  // It's too late to mark a switch that was made while the watcher was stopped, so the times in the
+  // log decide. The second of the switch itself could be either release's.
+  since = if needs_mark { seen.switched } else { seen.switched + 1s }
+  @site.switch_to(seen.link, since, @entry.policy, Clock.now())
+  @has_unsaved_change = true
+  if @site.phase is :on_probation(_) {
+    @say("On probation: {seen.link.target}, to be compared with {@site.trusted}.")
+  }
+}
+
+fn Watcher.count_requests(edit self, end: Size) {
+  var has_unreadable = false
+  @log.read_to(end, line => match requests.parse(line) {
+    :request(request) => @site.record(request, @entry.policy)
+    :irrelevant => {}
+    :unreadable => has_unreadable = true
+  })
+
+  if has_unreadable and not replace(edit @has_warned_of_format, true) {
+    @say("Skipping the lines of its log that aren't in the Common or Combined format.")
+  }
+}
+
+// The verdict is saved first, so that after a crash the next run finishes the job and explains it.
+fn Watcher.roll_back(edit self) {
+  if @has_unsaved_change { @save() }
+  if @live.restore(@site.live, @site.trusted) is :release_gone {
+    @site.give_up(Clock.now())
+    @has_unsaved_change = true
+  }
+}
+
+fn Watcher.update_records(edit self) {
+  is_due = @log.position != @saved_position and Clock.monotonic() >= @next_save
+  if @has_unsaved_change or is_due { @save() }
+  if @site.unwritten.is_empty() { return }
+
+  for report in @site.unwritten {
+    file = @records.explain(report, @entry.policy)
+    @say("{explanation.headline(report)} See {file.display()}")
+  }
+
+  @site.forget_written_reports()
+  @has_unsaved_change = true
+  @save()
+}
+
+fn Watcher.save(edit self) {
+  @records.save(State { site: @site, position: @log.position })
+  @has_unsaved_change = false
+  @saved_position = @log.position
+  @next_save = Clock.monotonic() + save_interval
+}
+
+fn Watcher.say(self, message: Str) {
+  Log.line("{system.unquoted_line("{@entry.link}: {message}")}")
+}
