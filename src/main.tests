@@ -104,3 +104,155 @@ test "the verdict waits for the required requests, however long that takes" with
     expect live() == "a" and reports() == [b_rolled_back]
   })
 }
+
+test "failures from before the switch are the earlier release's" with scenarios {
+  with_sites(() => {
+    _ = start_watching()
+    visit("/booking", 500, 40)
+    wait(10ms)
+    deploy("b")
+    wait(10ms)
+    visit("/booking", 500, 40)
+    visit("/menu", 200, 20)
+    wait(3s)
+    expect live() == "b" and reports() == ["Approved: b wasn't clearly worse than a."]
+  })
+}
+
+test "a newer deployment cancels the verdict, and starts from nothing" with scenarios {
+  with_sites(() => {
+    _ = start_watching()
+    try_release("b", 500, 19)
+    try_release("c", 500, 19)
+    canceled = "Canceled: the link was switched to c while b was on probation."
+    expect live() == "c" and reports() == [canceled]
+    visit("/menu", 500, 1)
+    wait(3s)
+    expect live() == "a"
+  })
+}
+
+test "a rollback isn't rolled back, even if the failures go on" with scenarios {
+  with_sites(() => {
+    _ = start_watching()
+    try_release("b", 500, 20)
+    visit("/menu", 500, 500)
+    wait(1m)
+    expect live() == "a" and reports() == [b_rolled_back]
+  })
+}
+
+test "sites that are deployed at the same time are judged apart" with scenarios {
+  with_sites(() => {
+    _ = start_watching()
+    _ = tasks.map([("bistro", 500), ("cafe", 200)], ((site, status)) => {
+      deploy("b", site)
+      wait(10ms)
+      visit("/menu", status, 20, site)
+    })
+
+    wait(3s)
+    expect live("bistro") == "a" and reports("bistro") == [b_rolled_back]
+    expect live("cafe") == "b" and reports("cafe") == ["Approved: b wasn't clearly worse than a."]
+  })
+}
+
+test "requests while the link is away are no release's fault" with scenarios {
+  with_sites(() => {
+    _ = start_watching()
+    try_release("b", 200, 10)
+    rename("www/bistro/current", "www/bistro/aside")
+    visit("/menu", 404, 50)
+    wait(3s)
+    rename("www/bistro/aside", "www/bistro/current")
+    wait(3s)
+    visit("/menu", 200, 10)
+    wait(3s)
+    expect reports() == ["Approved: b wasn't clearly worse than a."]
+  })
+}
+
+fn rename(from: Path, to: Path) {
+  main_host().run_function(() => io.rename(from, to) catch e { panic("the rename failed: {e}") })
+}
+
+test "a bad release stays if the earlier one has been removed" with scenarios {
+  with_sites(() => {
+    _ = start_watching()
+    rename("www/bistro/a", "www/bistro/removed")
+    try_release("b", 500, 20)
+    expect live() == "b"
+    expect reports() == ["NOT rolled back: b is clearly worse than a, but that folder is gone."]
+  })
+}
+
+test "a probation goes on after a restart, and no request is counted twice" with scenarios {
+  with_sites(() => {
+    first = start_watching()
+    try_release("b", 500, 15)
+    wait(each(0s, 20s))
+    first.signal(each(:term, :kill))
+    _ = first.wait_for_exit(1m)
+    visit("/menu", 500, 4)
+    _ = start_watching()
+    expect live() == "b"
+    visit("/menu", 500, 1)
+    wait(3s)
+    expect live() == "a" and reports() == [b_rolled_back]
+  })
+}
+
+test "a switch while the watcher is stopped is judged by the times in the log" with scenarios {
+  with_sites(() => {
+    first = start_watching()
+    first.signal(:term)
+    expect first.wait_for_exit(1m) == 0
+    visit("/menu", 200, 100)
+    try_release("b", 200, 0)
+    visit("/menu", 500, 20)
+    _ = start_watching()
+    expect live() == "a" and reports() == [b_rolled_back]
+  })
+}
+
+test "a log that's missing or unreadable is reported once" with scenarios {
+  with_sites(() => {
+    scenarios.remove_file("cafe.log")
+    process = start_watching()
+    wait(5s)
+    scenarios.write_file("cafe.log", "not a request\nnor this\n")
+    wait(5s)
+    expect process.stderr().lines().filter(line => line.starts_with("cafe")) == [
+      "cafe/current: Watching. The trusted release is a.",
+      "cafe/current: Will keep trying: \"./cafe.log\": no such file or folder",
+      "cafe/current: Skipping the lines of its log that aren't in the Common or Combined format.",
+      "cafe/current: Working again.",
+    ]
+  })
+}
+
+test "a second watcher, a wrong link and a wrong config are refused" with scenarios {
+  with_sites(() => {
+    _ = start_watching()
+    expect run_command(watch_command) == CommandResult {
+      exit_code: 1,
+      stderr: "probation: bistro/current: it's already being watched\n",
+    }
+
+    scenarios.write_file("sites.json", `{"sites": [{"link": "bistro/a", "log": "bistro.log"}]}`)
+    expect run_command(watch_command) == CommandResult {
+      exit_code: 1,
+      stderr: "probation: bistro/a: there's no symbolic link of that name\n",
+    }
+
+    for config in [
+      `{"sites": []}`,
+      `{"sites": [{"link": "../current", "log": "x"}]}`,
+      `{"sites": [{"link": "/www/current", "log": "x"}]}`,
+      `{"sites": [{"link": "current", "log": "x", "policy": {"required": 5}}]}`,
+    ] {
+      scenarios.write_file("sites.json", config)
+      expect run_command(watch_command).exit_code == 2
+    }
+  })
+}
