@@ -14,6 +14,7 @@ pub fn file_name(report: Report) -> Text {
     :approved => "approved"
     :rolled_back => "rolled-back"
     :canceled(_) => "canceled"
+    :overtaken(_) => "overtaken"
     :stranded => "not-rolled-back"
   }
 
@@ -27,6 +28,8 @@ pub fn headline(report: Report) -> Text {
     :rolled_back => "Rolled back: {release} was clearly worse than {earlier}, which is live again."
     :canceled(newer) =>
       "Canceled: the link was switched to {newer} while {release} was on probation."
+    :overtaken(newer) =>
+      "Overtaken: {release} was clearly worse than {earlier}, and {newer} has since been deployed."
     :stranded =>
       "NOT rolled back: {release} is clearly worse than {earlier}, but that folder is gone."
   })

@@ -1,5 +1,6 @@
 // These tests run the real main on a simulated machine. test/run.sh uses a real one.
 import file_details
+import sim
 import time
 import server/scenarios { CommandResult, HostProcess, main_host, run_command, start_command, wait }
 
@@ -254,5 +255,82 @@ test "a second watcher, a wrong link and a wrong config are refused" with scenar
       scenarios.write_file("sites.json", config)
       expect run_command(watch_command).exit_code == 2
     }
+  })
+}
+
+// This is more file operations than the watcher makes between reading the last request and
+// finishing its report.
+const operations = 150
+
+// Starts the watcher when release b has just earned a rollback, and pauses it before one of its
+// file operations to run `interrupt`.
+fn interrupt_rollback(operation: Int, interrupt: concurrent fn(HostProcess)) {
+  scenarios.write_file("sites.json", only_bistro)
+  process = start_watching()
+  try_release("b", 500, 19)
+  visit("/menu", 500, 1)
+  (_, interrupted) = sim.pause_at_file_operation(
+    operation,
+    1m,
+    () => wait(20s),
+    _ => {
+      if operation == operations { expect reports() == [b_rolled_back] }
+      interrupt(process)
+    },
+  )
+  expect interrupted is not none
+}
+
+const only_bistro = `
+  {"sites": [{"link": "bistro/current", "log": "bistro.log", "policy": {"required_requests": 20}}]}
+  `
+
+test "a deployment at any point in a rollback stays live" with scenarios {
+  set_time_limit(120s)
+  with_sites(() => {
+    interrupt_rollback(each(1..=operations), _ => deploy("c"))
+    expect live() == "c"
+    expect reports() is [only]
+      and [
+        "Canceled: the link was switched to c while b was on probation.",
+        "Overtaken: b was clearly worse than a, and c has since been deployed.",
+        b_rolled_back,
+      ].has(only)
+
+    // The newer release is on probation in its turn.
+    visit("/menu", 500, 20)
+    wait(3s)
+    expect live() == "a" and reports().size == 2
+  })
+}
+
+test "a crash at any point in a rollback leaves a live link, and then one explanation"
+    with scenarios {
+  set_time_limit(120s)
+  with_sites(() => {
+    cuts_power = each(false, true)
+    interrupt_rollback(each(1..=operations), process => {
+      if cuts_power { main_host().power_loss() } else { process.signal(:kill) }
+    })
+
+    expect live() is "a" | "b"
+    _ = start_watching()
+    visit("/menu", 500, 100)
+    wait(3s)
+    expect live() == "a" and reports() == [b_rolled_back]
+  })
+}
+
+test "a rollback that meets a failing disk is finished once the disk recovers" with scenarios {
+  with_sites(() => {
+    _ = start_watching()
+    try_release("b", 500, 19)
+    visit("/menu", 500, 1)
+    scenarios.set_disk_fault(each(:full, :error, :error_after(each(0..9))))
+    wait(5s)
+    expect live() is "a" | "b"
+    scenarios.set_disk_fault(:ok)
+    wait(5s)
+    expect live() == "a" and reports() == [b_rolled_back]
   })
 }

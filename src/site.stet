@@ -19,7 +19,8 @@ pub type Ending =
   | approved
   | rolled_back
   | canceled(newer: Text)
-  | stranded  // It's clearly worse, but the earlier release is gone.
+  | overtaken(newer: Text)  // It was clearly worse, and a deployment has replaced it.
+  | stranded                // It's clearly worse, but the earlier release is gone.
 
 pub data Report {
   number: Int,
@@ -63,8 +64,13 @@ pub fn Site.switch_to(edit self, link: Link, since: Moment, policy: Policy, now:
   }
 
   if @review(policy) is some(review) {
-    is_rollback = @phase is :condemned(_) and link.target == @trusted
-    @report(if is_rollback { :rolled_back } else { :canceled(link.target) }, review, now)
+    ending: Ending = match @phase {
+      :condemned(_) if link.target == @trusted => :rolled_back
+      :condemned(_) => :overtaken(link.target)
+      :on_probation(_) | :settled => :canceled(link.target)
+    }
+
+    @report(ending, review, now)
   }
 
   @phase = if link.target == @trusted { :settled } else { :on_probation(Traffic.new()) }

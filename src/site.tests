@@ -48,12 +48,13 @@ test "a rollback is reported once it's seen, and triggers no other" {
 
 test "a newer deployment cancels the verdict, and is compared with the trusted release" {
   var site = site_with_b_on_probation()
-  site.answer(:missing, each(9, 10))
   newer = each("b", "c")
+  (failures, ending) = each((9, Ending.canceled(newer)), (10, Ending.overtaken(newer)))
+  site.answer(:missing, failures)
   site.deploy(newer)
   site.answer(:missing, 9)
   expect site.phase is :on_probation(_) and site.unwritten.size == 1
-  expect site.unwritten[0].ending == :canceled(newer)
+  expect site.unwritten[0].ending == ending
   site.answer(:missing, 1)
   expect site.phase is :condemned(_) and site.trusted == "a"
 }
