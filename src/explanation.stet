@@ -3,7 +3,7 @@ import printf
 import time
 import unicode
 import ./policy { Limit, Policy }
-import ./site { Report }
+import ./site { Report, Site }
 import ./verdict { Finding, Review }
 
 // A scanner can add thousands of pages, so only the worst are listed.
@@ -40,12 +40,24 @@ pub fn text(report: Report, policy: Policy) -> Text {
   "{headline(report)}\n\n{period}\n{evidence(report.review, policy)}"
 }
 
-pub fn clock_time(at: Moment) -> Text {
+pub fn status(site: Site, policy: Policy) -> Text {
+  live = site.live.target
+  summary = printf.replace_control_chars(match site.phase {
+    :settled => "{live} is live and trusted."
+    :on_probation(_) => "{live} is on probation, and is compared with {site.trusted}."
+    :condemned(_) => "{live} is clearly worse than {site.trusted}, and is yet to be rolled back."
+  })
+
+  review = site.review(policy) else return "{summary}\n"
+  "{summary}\n{evidence(review, policy)}"
+}
+
+fn clock_time(at: Moment) -> Text {
   day = time.time_of_day(at)
   "{time.date(at)} {day.hour.zero_pad(2)}:{day.minute.zero_pad(2)}:{day.second.zero_pad(2)} UTC"
 }
 
-pub fn evidence(review: Review, policy: Policy) -> Text {
+fn evidence(review: Review, policy: Policy) -> Text {
   var out = "Requests counted: {review.requests()} ({policy.required_requests} required).\n"
   if review.is_worse_overall(policy) {
     out += "New failures across the site: {review.extra()}, which reaches the ordinary limit.\n"

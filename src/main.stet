@@ -1,4 +1,4 @@
-// probation watch --root FOLDER --config FILE
+// probation watch|status --root FOLDER --config FILE
 import cli
 import io
 import settings
@@ -6,6 +6,8 @@ import sockets
 import system
 import tasks
 import ./config { Config, Entry }
+import ./explanation
+import ./records { Records }
 import ./watcher { Watcher }
 
 // Puts each new release of a site on probation, and switches back if it's clearly worse.
@@ -20,7 +22,8 @@ Options is cli.Cli {
 }
 
 type Command =
-  | watch  // watch the sites until stopped
+  | watch   // watch the sites until stopped
+  | status  // print what the watcher last saved about each site
 
 fn watch(root: Path, sites: [Entry]) -> u8 {
   var watchers = List<Watcher>()
@@ -33,6 +36,28 @@ fn watch(root: Path, sites: [Entry]) -> u8 {
   })
 
   0
+}
+
+fn status(root: Path, sites: [Entry]) -> u8 {
+  var exit_code: u8 = 0
+  for entry in sites {
+    Console.print("{entry.link}: {describe(root, entry).trim_end()}") catch e {
+      exit_code = complain(1, "{entry.link}: {e}")
+    }
+  }
+
+  exit_code
+}
+
+fn describe(root: Path, entry: Entry) -> Text {
+  saved = Records.beside(config.folder_of(root, entry.link), config.name_of(entry.link))
+  state = saved.load() else return "It has never been watched."
+  summary = explanation.status(state.site, entry.policy)
+  if saved.latest_headline() is some(headline) {
+    "{summary}Latest report: {headline}"
+  } else {
+    summary
+  }
 }
 
 fn complain(exit_code: u8, message: Str) -> u8 {
@@ -50,5 +75,6 @@ fn main() -> u8 {
   root = options.root.path()
   match options.command {
     :watch => watch(root, listed.sites)
+    :status => status(root, listed.sites)
   }
 }

@@ -258,6 +258,30 @@ test "a second watcher, a wrong link and a wrong config are refused" with scenar
   })
 }
 
+fn status_lines() -> List<Text> {
+  run_command("status --root www --config sites.json").stdout.lines().map(line => copy line)
+}
+
+test "status shows how each site stands" with scenarios {
+  with_sites(() => {
+    expect status_lines()[0] == "bistro/current: It has never been watched."
+    _ = start_watching()
+    try_release("b", 500, 20)
+    expect status_lines() == [
+      "bistro/current: a is live and trusted.",
+      "Latest report: {b_rolled_back}",
+      "cafe/current: a is live and trusted.",
+    ]
+
+    try_release("c", 200, 7)
+    wait(10s)
+    expect status_lines()[..2] == [
+      "bistro/current: c is on probation, and is compared with a.",
+      "Requests counted: 7 (20 required).",
+    ]
+  })
+}
+
 // This is more file operations than the watcher makes between reading the last request and
 // finishing its report.
 const operations = 150

@@ -40,6 +40,13 @@ pub fn Records.load(self) -> State? {
 
 pub fn Records.save(self, state: State) { io.save(@state_file(), bytes.encode(state)) }
 
+// Reads the first line of the newest report.
+pub fn Records.latest_headline(self) -> Text? {
+  reports = io.list_names(@folder).filter(name => name.ends_with(".txt"))
+  latest = try reports.max_by(name => name.cut('-').0.to_int() else 0)
+  copy io.read_text("{@folder}/{latest}").cut('\n').0
+}
+
 // Writing a report again, as after a crash, replaces its file. Returns that file's path.
 pub fn Records.explain(self, report: Report, policy: Policy) -> Path {
   file: Path = "{@folder}/{explanation.file_name(report)}"
