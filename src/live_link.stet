@@ -50,6 +50,11 @@ pub type Restoration =
 // Points the link at `target`, if it's still `condemned`. The live name never goes missing, and
 // after a failure or a crash at any point, calling this again finishes the job.
 pub fn LiveLink.restore(self, condemned: Link, target: Str) -> Restoration {
+  claim before LiveLink.swap_in_spare(_, _) {
+    last LiveLink.spare_leads_to_folder returned true
+      and last LiveLink.is_still(_, condemned) returned true
+  }
+
   @clear_spare(condemned, target)
   if not @is_still(condemned) { return :already_switched }
 

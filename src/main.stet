@@ -7,8 +7,12 @@ import system
 import tasks
 import ./config { Config, Entry }
 import ./explanation
+import ./live_link
 import ./records { Records }
 import ./watcher { Watcher }
+
+// Every rollback goes through the one function whose callers prove that the release is condemned.
+claim never uses live_link.LiveLink.restore except [Watcher.roll_back]
 
 // Puts each new release of a site on probation, and switches back if it's clearly worse.
 data Options {

@@ -172,6 +172,12 @@ fn Watcher.count_requests(edit self, end: Size) {
 
 // The verdict is saved first, so that after a crash the next run finishes the job and explains it.
 fn Watcher.roll_back(edit self) {
+  proved require @site.phase is :condemned(_)
+
+  claim before LiveLink.restore(_, link, target) {
+    link == old @site.live and target == old @site.trusted
+  }
+
   if @has_unsaved_change { @save() }
   if @live.restore(@site.live, @site.trusted) is :release_gone {
     @site.give_up(Clock.now())
