@@ -91,7 +91,7 @@ pub fn Site.record(edit self, request: Request, policy: Policy) {
   if request.at < @live_since or policy.ignores(request.page) { return }
   match edit @phase {
     :settled => @baseline.record(request.page, request.outcome)
-    :on_probation(seen) => seen.record(request.page, request.outcome)
+    :on_probation(seen) => seen.record(request.page, request.outcome, @baseline)
     :condemned(_) => {}
   }
 }

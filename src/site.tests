@@ -78,6 +78,18 @@ test "an ignored page doesn't count" {
   expect site.review(rules)?.requests() == 0
 }
 
+test "a scanner doesn't wipe out the evidence of a missing menu" {
+  var site = site_with_b_on_probation()
+  site.answer(:missing, 1)
+  for n in 0..25_000 {
+    for _ in 0..2 {
+      site.record(Request { at: start, page: page("/{n}"), outcome: :missing }, rules)
+    }
+  }
+
+  expect site.review(rules)?.requests() == 1
+}
+
 test "a release that can't be rolled back stays" {
   var site = site_with_b_on_probation()
   site.answer(:server_error, 10)

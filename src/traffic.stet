@@ -18,6 +18,8 @@ pub type History {
 
 pub fn History.requests(self) -> Int { @served + @missing + @server_errors }
 
+fn History.was_found(self) -> Bool { @missing < @requests() }
+
 pub fn History.recent_failures(self) -> Int { @recent.count(outcome => outcome is not :served) }
 
 pub fn History.is_failing(self) -> Bool {
@@ -55,17 +57,20 @@ pub spec fn Traffic.total(self) -> Int {
   @pages.values().sum(history => history.served + history.missing + history.server_errors)
 }
 
-pub fn Traffic.record(edit self, page: Page, outcome: Outcome) {
+// `earlier` is the traffic that this will be compared with, if any.
+pub fn Traffic.record(edit self, page: Page, outcome: Outcome, earlier: Traffic = Traffic {}) {
   claim @total() <= (old self).total() + 1
 
-  if @pages.size >= max_pages { @keep_busiest(max_pages / 2) }
+  if @pages.size >= max_pages { @keep_busiest(max_pages / 2, earlier) }
   @pages.get_or_insert(page, History {}).record(outcome)
 }
 
-// Paths that were never found go first, however often a scanner has tried them.
-fn Traffic.keep_busiest(edit self, count: Size) {
+// Paths that were never found go first, however often a scanner has tried them. A page that only
+// the earlier release found isn't one of them, since its failures are evidence.
+fn Traffic.keep_busiest(edit self, count: Size, earlier: Traffic) {
   ranked = @pages.entry_list().sorted_by(entry => {
-    (entry.value.missing == entry.value.requests(), -entry.value.requests())
+    was_found = entry.value.was_found() or earlier.pages.get(entry.key)?.was_found() == true
+    (not was_found, -entry.value.requests())
   })
 
   kept = Set.of(ranked.first_items(count).map(entry => entry.key))
