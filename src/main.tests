@@ -187,6 +187,17 @@ test "a bad release stays if the earlier one has been removed" with scenarios {
   })
 }
 
+test "a site is still guarded after its records or its whole folder are replaced" with scenarios {
+  with_sites(() => {
+    _ = start_watching()
+    rename(each("www/bistro", "www/bistro/current.probation"), "www/old")
+    deploy("a")
+    wait(3s)
+    try_release("b", 500, 20)
+    expect live() == "a" and reports() == [b_rolled_back]
+  })
+}
+
 test "a probation goes on after a restart, and no request is counted twice" with scenarios {
   with_sites(() => {
     first = start_watching()

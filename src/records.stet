@@ -1,6 +1,8 @@
 // The folder beside a live link that holds the watcher's saved state and its explanations.
 import bytes { Bytes }
+import file_details
 import io
+import unix
 import ./explanation
 import ./follower { Position }
 import ./policy { Policy }
@@ -21,15 +23,23 @@ pub Damaged is Shown {
 
 pub type Records { pub readonly folder: Path }
 
+pub type Lock { _held: io.Lock, folder: unix.Metadata }
+
 pub fn Records.beside(link_folder: Path, link_name: Str) -> Records {
   Records { folder: "{link_folder}/{link_name}.probation" }
 }
 
 // Fails with :busy if another watcher has this site. The folder is private, since a web server may
 // serve the one that it's in.
-pub fn Records.lock(self) -> io.Lock {
+pub fn Records.lock(self) -> Lock {
   io.make_private_folders(@folder)
-  io.lock("{@folder}/", 0s)
+  folder = io.Folder.open_to_edit(@folder)
+  Lock { _held: folder.lock(0s), folder: file_details.metadata_of(folder) }
+}
+
+// Returns false if the folder has been removed or replaced, as `rsync --delete` may do.
+pub fn Records.is_held_by(self, lock: Lock) -> Bool {
+  file_details.metadata(@folder, true) is some(current) and current.is_same_file(lock.folder)
 }
 
 // Returns none if the site has never been watched.

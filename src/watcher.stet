@@ -8,7 +8,7 @@ import ./config { Entry }
 import ./explanation
 import ./follower { Follower, Position }
 import ./live_link { LiveLink }
-import ./records { Records, State }
+import ./records { Lock, Records, State }
 import ./requests
 import ./site { Site }
 
@@ -22,7 +22,7 @@ pub type Watcher {
   entry: Entry,
   live: LiveLink,
   records: Records,
-  _lock: io.Lock,
+  lock: Lock,
   site: Site,
   log: Follower,
   // The link hasn't been looked at since the watcher started.
@@ -51,19 +51,26 @@ pub fn Watcher.open(root: Path, entry: Entry) -> Watcher {
   folder = config.folder_of(root, entry.link)
   live = LiveLink.open(folder, config.name_of(entry.link))
   records = Records.beside(folder, live.name)
-  lock = records.lock() catch io.Error { reason: :busy, .. } { fail Trouble.already_watched }
+
+  // A mistyped name shouldn't leave a folder of records behind.
+  if live.look() is none and not io.exists(records.folder) { fail Trouble.no_link }
+  lock = take_lock(records)
   State { site, position } = (records.load() else first_state(live))
   Watcher {
     entry,
     live,
     records,
-    _lock: lock,
+    lock,
     site,
     log: Follower.new(entry.log, position),
     saved_position: position,
     next_save: Clock.monotonic(),
     next_verdict: Clock.monotonic(),
   }
+}
+
+fn take_lock(records: Records) -> Lock {
+  records.lock() catch io.Error { reason: :busy, .. } { fail Trouble.already_watched }
 }
 
 // The log is read from its start, so that the very first deployment has something to be compared
@@ -98,7 +105,9 @@ pub fn Watcher.run(edit self) {
     last_problem = problem
   }
 
-  as_cleanup(() => @save()) catch e { @say("Couldn't save before stopping: {e}") }
+  as_cleanup(() => if @records.is_held_by(@lock) { @save() }) catch e {
+    @say("Couldn't save before stopping: {e}")
+  }
 }
 
 // Waits for a change or a tick, and returns false if the watch has failed.
@@ -108,10 +117,20 @@ fn wait_for_change(watch: unix.Watcher) -> Bool {
 
 // Returns what went wrong, if anything. A log that can't be read doesn't hold up a report.
 fn Watcher.work(edit self) -> Text? {
+  @reopen_if_replaced() catch e { return "{e}" }
   var problem: Text? = none
   @follow_site() catch e { problem = "{e}" }
   @update_records() catch e { problem = problem else "{e}" }
   problem
+}
+
+// If the records were removed, or the site's whole folder was replaced, it carries on in the new
+// one.
+fn Watcher.reopen_if_replaced(edit self) {
+  if @records.is_held_by(@lock) { return }
+  @live = LiveLink.open(@live.folder_path, @live.name)
+  @lock = take_lock(@records)
+  @has_unsaved_change = true
 }
 
 fn Watcher.follow_site(edit self) {
