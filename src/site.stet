@@ -82,6 +82,7 @@ pub fn Site.switch_to(edit self, link: Link, since: Moment, policy: Policy, now:
 // it may if the web server buffers its log.
 pub fn Site.record(edit self, request: Request, policy: Policy) {
   claim @live == old @live and @trusted == old @trusted
+  claim (@phase is :condemned(_)) == (old @phase is :condemned(_))
   claim if request.at < @live_since { identical(self, old self) }
   claim if old @phase is not :settled { identical(@baseline, old @baseline) }
   claim if @phase is :on_probation(seen) {
@@ -133,6 +134,8 @@ pub fn Site.judge(edit self, policy: Policy, now: Moment) {
 // Leaves a condemned release live, since there's nothing to go back to. The next release is
 // compared with it, starting from the requests that it answers from now on.
 pub fn Site.give_up(edit self, now: Moment) {
+  claim if old @phase is :condemned(_) { @phase is :settled } else { identical(self, old self) }
+
   :condemned(review) = @phase else return
   @report(:stranded, review, now)
   @trust_live(Traffic.new())
