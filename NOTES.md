@@ -13,3 +13,18 @@
 5. The watcher's own rollback never triggers another rollback.
 6. A rollback never leaves my site without a live link, or pointing at a release that's gone.
 7. Every rollback leaves an explanation, even if the watcher is killed partway.
+
+## Other rules
+- A page is a method and a path, without the query. HEAD counts as GET. /menu and /menu/ are different pages.
+- A 403 or 404 with a query is left out, as are other 4xx statuses, and request lines of over 2,048 bytes.
+- A line counts for a release only if it was logged after the mark and isn't dated before the switch. Lines that are still unread at a switch, or were logged while there was no link, count for neither release.
+- A switch that was made while the watcher was stopped has no mark, so the lines dated after its second count.
+- Deploying the release that's on probation again cancels its verdict and starts a new probation. Switching to the trusted release starts none, even if its files have changed. Releases are told apart by the link's text.
+- A probation has no time limit. On a quiet site it stays open until the requests come.
+- If the earlier release's folder is gone, the bad release stays live and becomes the trusted one, and the explanation says so.
+- A rollback waits until its verdict has been saved. It's retried every second, as is a missing log or link, and the problem is logged once.
+- A deployment that lands in the instant of a rollback is swapped out and straight back in. If the watcher dies between the two, it goes back at the next start. On a disk that can't swap two names, such as NFS, that deployment is lost.
+- At 20,000 pages, a release's table is cut to the 10,000 busiest, and paths that were never found go first. A page that's forgotten is treated as new.
+- An explanation lists at most 30 pages, worst first. Explanations are never removed.
+- Only one watcher can have a site. A damaged state file stops the watcher from starting, until it's removed.
+- The config is read once, at the start.
