@@ -293,6 +293,86 @@ test "status shows how each site stands" with scenarios {
   })
 }
 
+const default_policy = `{"sites": [{"link": "bistro/current", "log": "bistro.log"}]}`
+
+// Each run is a path, a status and the number of times in a row that it was answered.
+type Run = (Text, Int, Int)
+
+const usual: List<Run> = [("/", 200, 60), ("/menu", 200, 40)]
+
+// Gives the watcher time to read the requests, and to judge them.
+fn answer(runs: [Run]) {
+  for (path, status, times) in runs { visit(path, status, times) }
+  wait(3s)
+}
+
+fn release(name: Str, runs: [Run]) {
+  deploy(name)
+  wait(10ms)
+  answer(runs)
+}
+
+// Release v1 is trusted under the default policy, and has answered the usual traffic and `runs`.
+fn with_v1(runs: [Run], scene: fn(HostProcess)) {
+  scenarios.run(main, autostart: false, files: [("sites.json", default_policy)], () => {
+    release("v1", usual + runs)
+    scene(start_watching())
+  })
+}
+
+// Returns the lines of the newest report, with a bar between the cells of a row.
+fn latest_report() -> List<Text> {
+  text = main_host().run_function(() => {
+    folder: Path = "www/bistro/current.probation"
+    {
+      names = io.list_names(folder).filter(name => name.ends_with(".txt"))
+      io.read_text("{folder}/{names[names.size - 1]}")
+    } catch e {
+      panic("the report can't be read: {e}")
+    }
+  })
+
+  text.lines().map(line => {
+    line.split_text("  ").map(cell => cell.trim()).filter(cell => cell != "").join(" | ")
+  })
+}
+
+fn row_for(path: Str) -> Text? {
+  latest_report().first_where(line => line.starts_with("{path} | "))
+}
+
+fn is_approved_on_100(name: Str) -> Bool {
+  report = latest_report()
+  live() == name
+    and report[0].starts_with("Approved: {name} ")
+    and report.has("Requests counted: 100 (100 required).")
+}
+
+test "a new page that crashes is rolled back, though it was asked for before" with scenarios {
+  with_v1([("/booking", each(403, 404), 1)], _ => {
+    release("v2", [("/booking", 500, 40)] + usual)
+    expect live() == "v1"
+    expect row_for("/booking") == "/booking | strict | not found | 40 of 40 | CLEARLY WORSE"
+  })
+}
+
+test "a page that has never been found has no row" with scenarios {
+  with_v1([("/wp-login.php", 404, 9), ("/booking", 404, 1)], _ => {
+    release("v2", [("/wp-login.php", 404, 9), ("/booking", 404, 4)] + usual)
+    expect is_approved_on_100("v2")
+    expect row_for("/wp-login.php") is none and row_for("/booking") is none
+  })
+}
+
+test "a page that was served and then went missing is already failing" with scenarios {
+  with_v1([("/booking", 200, 30), ("/booking", 404, 5)], _ => {
+    release("v2", [("/booking", 500, 10)] + usual)
+    expect is_approved_on_100("v2")
+    expect row_for("/booking")
+      == "/booking | strict | 5 of 35 | 10 of 10 | already failing, not counted"
+  })
+}
+
 // This is more file operations than the watcher makes between reading the last request and
 // finishing its report.
 const operations = 150
