@@ -15,6 +15,7 @@ pub type History {
   pub readonly server_errors: Size = 0,
   pub readonly recent: List<Outcome> = [],  // oldest first
 }
+  claim if @served == 0 { not @recent.has(:served) }
 
 pub fn History.requests(self) -> Int { @served + @missing + @server_errors }
 

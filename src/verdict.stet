@@ -148,3 +148,21 @@ pub proof fn a_broken_page_is_never_approved(
   prove finding.is_worse(policy)
   prove review(before, after, policy).findings.has(finding)
 }
+
+// Asking for a page before it exists never changes the verdict on the release that adds it.
+pub proof fn early_requests_change_no_verdict(
+  before: Traffic,
+  asked: Traffic,
+  after: Traffic,
+  policy: Policy,
+  page: Page,
+) {
+  require not before.pages.has(page)
+  require asked.pages.get(page) is some(early) and early.served == 0 and early.server_errors == 0
+  require every other: Page {
+    other == page or asked.pages.get(other) == before.pages.get(other)
+  }
+
+  claim review(asked, after, policy).verdict(policy)
+    == review(before, after, policy).verdict(policy)
+}
