@@ -13,6 +13,7 @@
 5. The watcher's own rollback never triggers another rollback.
 6. A rollback never leaves my site without a live link, or pointing at a release that's gone.
 7. Every rollback leaves an explanation, even if the watcher is killed partway.
+8. Asking for a page before it exists never changes the verdict on the release that adds it.
 
 ## Other rules
 - A page is a method and a path, without the query. HEAD counts as GET. /menu and /menu/ are different pages.
@@ -25,6 +26,7 @@
 - A rollback waits until its verdict has been saved. It's retried every second, as is a missing log or link, and the problem is logged once.
 - A deployment that lands in the instant of a rollback is swapped out and straight back in. If the watcher dies between the two, it goes back at the next start. On a disk that can't swap two names, such as NFS, that deployment is lost.
 - At 20,000 pages, a release's table is cut to the 10,000 busiest, and paths that were never found go first. A page that's forgotten is treated as new.
+- "Failed before" says "not found" for a new page that the trusted release answered with 403 or 404. A new page that only answers 403 or 404 has no row.
 - An explanation lists at most 30 pages, worst first. Explanations are never removed.
 - Only one watcher can have a site. A damaged state file stops the watcher from starting, until it's removed.
 - The config is read once, at the start.

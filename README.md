@@ -61,8 +61,9 @@ Ordinary limit: at least 5 new failures, in at least 25% of a page's requests.
 
 - It's compared with the *trusted* release: the last one approved, or the one that was live when the site was first watched.
 - A 2xx or 3xx is a success, and a 5xx is a failure. A 403 or 404 is a failure only on a page that the trusted release served.
-- A page is *already failing* if at least half of its last 50 requests failed, or its last two did. Its failures are left out.
-- Any other page's *new failures* are those beyond twice its earlier share, rounded up.
+- A page is *new* if the trusted release had no requests for it, or has only ever answered it with 403 or 404. Its 5xx answers are all new failures, and its 403s and 404s are left out.
+- Any other page is *already failing* if at least half of its last 50 requests failed, or its last two did. Its failures are left out.
+- A working page's *new failures* are those beyond twice its earlier share, rounded up.
 - There's no verdict until the required number of successes and failures have been counted.
 - A release is rolled back if a page's new failures reach its limit, or the whole site's reach the ordinary limit.
 - Otherwise it's approved. But while a strict page that used to work hasn't been requested, or a page has reached its limit's percentage and not yet its number, approval waits for up to five times the required requests.
@@ -82,6 +83,7 @@ When you remove a page on purpose, answer it with 410 or a redirect, or its 404s
 Proved, for any requests and any policy:
 - No verdict is reached on fewer requests than required. A probation starts at zero, and each request that's recorded adds at most one.
 - The failures of a page that was already failing are never blamed on a release, and a release with no other failures is never condemned.
+- A page that the trusted release only answered with 403 or 404 gets a release the same verdict as one that nobody had asked for.
 - If a page had no recent failures and now reaches its limit, the release isn't approved. Failures that reach the ordinary limit always reach the strict one.
 - Once a switch is noticed, the pending verdict is gone, and the trusted release is the same as before.
 - The trusted release is never on probation, and a rollback is only ever asked to replace a condemned link with that release. So a rollback can't trigger another.

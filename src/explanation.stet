@@ -88,6 +88,7 @@ fn is_notable(finding: Finding) -> Bool {
 fn row(finding: Finding, policy: Policy) -> List<Text> {
   before = match finding.earlier {
     :unseen => "no requests"
+    :not_found => "not found"
     :working(recent) | :failing(recent) => "{recent.failures} of {recent.requests}"
   }
 

@@ -19,13 +19,20 @@ pub type History {
 
 pub fn History.requests(self) -> Int { @served + @missing + @server_errors }
 
-fn History.was_found(self) -> Bool { @missing < @requests() }
+// A page that has only ever answered 403 or 404 may not exist yet, so it is neither working nor
+// failing.
+pub fn History.was_found(self) -> Bool { @served > 0 or @server_errors > 0 }
 
 pub fn History.recent_failures(self) -> Int { @recent.count(outcome => outcome is not :served) }
 
 pub fn History.is_failing(self) -> Bool {
-  claim if @recent.count(outcome => outcome is :served) * 2 <= @recent.size { result }
-  claim if @recent.size >= 2
+  claim if result { @was_found() }
+  claim if @was_found() and @recent.count(outcome => outcome is :served) * 2 <= @recent.size {
+    result
+  }
+
+  claim if @was_found()
+      and @recent.size >= 2
       and @recent[@recent.size - 1] is not :served
       and @recent[@recent.size - 2] is not :served {
     result
@@ -33,6 +40,7 @@ pub fn History.is_failing(self) -> Bool {
 
   claim if @recent.size > 0 and every outcome in @recent { outcome is :served } { not result }
 
+  if not @was_found() { return false }
   @recent_failures() * 2 >= @recent.size or not @recent.last_items(2).has(:served)
 }
 

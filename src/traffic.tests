@@ -18,9 +18,15 @@ test "each page has its own counts" {
 }
 
 test "a page is failing if half of its recent requests failed" {
-  expect is_failing_after([(:missing, 1)])
+  expect is_failing_after([(:server_error, 1)])
+  expect is_failing_after([(:served, 1), (:missing, 1)])
   expect is_failing_after([(:server_error, 25), (:served, 25)])
   expect not is_failing_after([(:server_error, 1000), (:served, 26)])
+}
+
+test "a page that has never been found isn't failing" {
+  expect not is_failing_after([(:missing, each(1, 100))])
+  expect is_failing_after([(each(Outcome.served, Outcome.server_error), 1), (:missing, 100)])
 }
 
 test "a page that has just broken is failing, however long it worked" {

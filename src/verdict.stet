@@ -9,7 +9,7 @@ const patience = 5
 pub type Verdict = wait | approve | roll_back
 
 // How a page did under the earlier release.
-pub type Earlier = unseen | working(Recent) | failing(Recent)
+pub type Earlier = unseen | not_found | working(Recent) | failing(Recent)
 pub data Recent { failures: Int, requests: Int }
 
 pub data Finding {
@@ -35,6 +35,7 @@ pub fn Finding.is_doubtful(self, policy: Policy) -> Bool {
 
 fn earlier_of(before: Traffic, page: Page) -> Earlier {
   history = before.pages.get(page) else return :unseen
+  if not history.was_found() { return :not_found }
   recent = Recent { failures: history.recent_failures(), requests: history.recent.size }
   if history.is_failing() { :failing(recent) } else { :working(recent) }
 }
@@ -54,7 +55,7 @@ fn examine(page: Page, now: History, before: Traffic, policy: Policy) -> Finding
   failures = now.missing + now.server_errors
   (blamed, explained) = match earlier {
     :failing(_) => (0, 0)
-    :unseen => (now.server_errors, 0)  // Nothing says that the page should exist.
+    :unseen | :not_found => (now.server_errors, 0)  // Nothing says that the page should exist.
     // A flaky page may fail twice as often as it did, so that bad luck doesn't undo a release.
     :working(recent) => (failures, (2 * recent.failures * now.requests()).ceil_div(recent.requests))
   }
@@ -75,12 +76,23 @@ pub data Review {
   unvisited: List<Page>,  // the strict pages that used to work, and that nobody has asked for yet
 }
 
+fn is_awaited(page: Page, before: Traffic, after: Traffic, policy: Policy) -> Bool {
+  not after.pages.has(page)
+    and earlier_of(before, page) is :working(_)
+    and policy.is_strict(page)
+    and not policy.ignores(page)
+}
+
 pub fn review(before: Traffic, after: Traffic, policy: Policy) -> Review {
+  claim every page in result.unvisited { is_awaited(page, before, after, policy) }
+  claim every page, _ in before.pages {
+    if is_awaited(page, before, after, policy) { result.unvisited.has(page) }
+  }
+
   Review {
     findings: after.pages.map((page, now) => examine(page, now, before, policy)),
-    unvisited: before.pages.filter_map((page, history) => {
-      is_awaited = not after.pages.has(page) and not history.is_failing() and policy.is_strict(page)
-      if is_awaited and not policy.ignores(page) { page } else { none }
+    unvisited: before.pages.filter_map((page, _) => {
+      if is_awaited(page, before, after, policy) { page } else { none }
     }),
   }
 }
@@ -165,4 +177,19 @@ pub proof fn early_requests_change_no_verdict(
 
   claim review(asked, after, policy).verdict(policy)
     == review(before, after, policy).verdict(policy)
+
+  spec with_early = review(asked, after, policy)
+  spec without = review(before, after, policy)
+  prove with_early.findings.size == without.findings.size
+  prove every at in 0..without.findings.size {
+    with_early.findings[at].requests() == without.findings[at].requests()
+      and with_early.findings[at].extra == without.findings[at].extra
+      and with_early.findings[at].is_strict == without.findings[at].is_strict
+  }
+
+  prove with_early.requests() == without.requests()
+  prove with_early.extra() == without.extra()
+  prove every awaited in with_early.unvisited { without.unvisited.has(awaited) }
+  prove every awaited in without.unvisited { with_early.unvisited.has(awaited) }
+  prove with_early.unvisited.is_empty() == without.unvisited.is_empty()
 }

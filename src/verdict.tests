@@ -33,7 +33,9 @@ test "failures that an ordinary page gets away with are too many for a menu" {
 
 test "a page that was already failing doesn't count" {
   failure = each(Outcome.missing, Outcome.server_error)
-  before = traffic_of([("/menu", :served, each(0, 500)), ("/menu", failure, 2)])
+  first: (Str, Outcome, Int) =
+    each(("/menu", Outcome.server_error, 1), ("/menu", Outcome.served, 500))
+  before = traffic_of([first, ("/menu", failure, 2)])
   expect verdict_on(before, [("/menu", each(Outcome.missing, Outcome.server_error), 900)])
     == :approve
 }
@@ -49,8 +51,12 @@ test "a flaky page counts only when it gets much worse" {
 }
 
 test "a new page counts if it crashes, but not if it's missing" {
-  expect verdict_on(Traffic.new(), [("/specials", :server_error, 5)]) == :roll_back
-  expect verdict_on(Traffic.new(), [("/wp-login.php", :missing, 500)]) == :approve
+  early = each(0, 2)
+  before = traffic_of(
+    ["/specials", "/wp-login.php", "/booking"].map(path => (path, Outcome.missing, early))
+  )
+  expect verdict_on(before, [("/specials", :server_error, 5)]) == :roll_back
+  expect verdict_on(before, [("/wp-login.php", :missing, 500)]) == :approve
 }
 
 test "a scanner's misses don't make up the required requests" {
@@ -93,12 +99,13 @@ fn model(before: [Run], after: [Run], required: Int) -> Verdict {
     past_failures = past.count(outcome => outcome != :served)
     last_two_failed = past.size >= 2 and past[past.size - 2..].all(outcome => outcome != :served)
     was_working = past_failures < past.size - past_failures and not last_two_failed
+    is_new = outcomes_at(spot, before).all(outcome => outcome == :missing)
     counted = outcomes_at(spot, after).filter(outcome => {
-      outcome == :served or was_working or (past.is_empty() and outcome == :server_error)
+      outcome == :served or was_working or (is_new and outcome == :server_error)
     })
 
     var allowed = 0
-    while allowed * past.size < 2 * past_failures * counted.size { allowed += 1 }
+    while not is_new and allowed * past.size < 2 * past_failures * counted.size { allowed += 1 }
     extra = max(counted.count(outcome => outcome != :served) - allowed, 0)
     (number, one_in) = if spot == :menu { (3, 10) } else { (5, 4) }
     if extra > 0 and extra * one_in >= counted.size {
