@@ -29,6 +29,28 @@ test "a saved state reads back" {
   expect records.load() is some(loaded) and bytes.encode(loaded) == bytes.encode(busy_state())
 }
 
+// These were saved in the first layout, with 5 requests required. Release a answered /menu 200 four
+// times, /gallery 500 three times and /booking 404 once. Then c canceled b, and answered /menu 500
+// five times and /booking 404 once.
+const old_on_probation: [u8] = embed "old_states/on_probation.bin"
+const old_condemned: [u8] = embed "old_states/condemned.bin"
+
+test "a state in the first layout opens, with its probation and its counts" {
+  Fs.files["site/current.probation/state"] = copy each(old_on_probation[..], old_condemned[..])
+  State { site, position } = (Records.beside("site", "current").load() else panic("it's there"))
+  expect position.offset == 9 and site.unwritten[0].ending == :canceled("c")
+  expect site.baseline.pages.map((_, history) => history.requests()) == [4, 3, 1]
+
+  policy = Policy { required_requests: 5 }
+  now = site.live_since
+  var resumed = site
+  resumed.judge(policy, now)
+  expect resumed.phase is :condemned(..) and resumed.review(policy)?.requests() == 5
+  expect resumed.live.target == "c" and resumed.trusted == "a"
+  resumed.give_up(now)
+  expect resumed.trusted == "c"
+}
+
 test "a damaged state isn't taken for a fresh start" {
   Fs.files["site/current.probation/state"] = bytes.encode(busy_state())[..40]
   expect Records.beside("site", "current").load() fails Damaged { .. }
