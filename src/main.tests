@@ -373,6 +373,66 @@ test "a page that was served and then went missing is already failing" with scen
   })
 }
 
+test "a page stays failing through releases and restarts that never see it" with scenarios {
+  with_v1([("/gallery", 500, 20)], first => {
+    release("v2", usual)
+    expect is_approved_on_100("v2")
+    first.signal(each(:term, :kill))
+    _ = first.wait_for_exit(1m)
+    _ = start_watching()
+    release("v3", usual)
+    expect is_approved_on_100("v3")
+    release("v4", [("/gallery", 500, 5)] + usual)
+    expect is_approved_on_100("v4")
+    expect row_for("/gallery")
+      == "/gallery | ordinary | 20 of 20 | 5 of 5 | already failing, not counted"
+  })
+}
+
+test "a failing page counts again once a trusted release has served it" with scenarios {
+  with_v1([("/gallery", 500, 20)], _ => {
+    release("v2", usual)
+    answer([("/gallery", 200, 1)])
+    release("v3", [("/gallery", 500, 5)] + usual)
+    expect live() == "v2"
+    expect row_for("/gallery") == "/gallery | ordinary | 0 of 1 | 5 of 5 | CLEARLY WORSE"
+  })
+}
+
+test "neither a canceled release's success nor a 404 mends a failing page" with scenarios {
+  with_v1([("/gallery", 500, 20)], _ => {
+    release("v2", [("/gallery", 200, 3)])
+    release("v3", [("/gallery", 404, 2)] + usual)
+    expect is_approved_on_100("v3")
+    release("v4", [("/gallery", 500, 5)] + usual)
+    expect is_approved_on_100("v4")
+    expect row_for("/gallery")
+      == "/gallery | ordinary | 2 of 2 | 5 of 5 | already failing, not counted"
+  })
+}
+
+test "what a bad release that stays has broken is already failing" with scenarios {
+  with_v1([("/gallery", 500, 20)], _ => {
+    release("v2", [])
+    rename("www/bistro/v1", "www/bistro/removed")
+    answer([("/menu", 500, 3), ("/", 200, 97)])
+    expect latest_report()[0].starts_with("NOT rolled back: v2 ")
+    release("v3", [("/menu", 500, 3), ("/gallery", 500, 5), ("/", 200, 100)])
+    expect is_approved_on_100("v3")
+    expect row_for("/menu") == "/menu | strict | 3 of 3 | 3 of 3 | already failing, not counted"
+    expect row_for("/gallery")
+      == "/gallery | ordinary | 20 of 20 | 5 of 5 | already failing, not counted"
+  })
+}
+
+test "a page that only an older release served may go missing" with scenarios {
+  with_v1([("/offers", 200, 20)], _ => {
+    release("v2", usual)
+    release("v3", [("/offers", 404, 30)] + usual)
+    expect is_approved_on_100("v3")
+  })
+}
+
 // This is more file operations than the watcher makes between reading the last request and
 // finishing its report.
 const operations = 150
