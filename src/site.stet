@@ -111,7 +111,7 @@ pub fn Site.judge(edit self, policy: Policy, now: Moment) {
   claim if old @phase is :on_probation(seen) {
     match verdict.review(old @baseline, seen, policy).verdict(policy) {
       :wait => identical(self, old self)
-      :approve => @phase is :settled
+      :approve => @phase is :settled and @baseline.keeps_failing_pages(old @baseline, seen)
       :roll_back => @phase is :condemned(_) and @trusted == old @trusted
     }
   } else {

@@ -1,5 +1,6 @@
 import ./requests { Outcome }
-import ./samples { page }
+import ./samples { page, traffic_of }
+import ./verdict { Earlier, Recent }
 
 const rules = Policy { required_requests: 10 }
 const start = Moment.from_seconds(1_800_000_000)
@@ -122,5 +123,71 @@ test "each probation ends in one report, and a verdict needs requests of its own
     }
 
     expect site.unwritten.size == probations - if site.phase is :settled { 0 } else { 1 }
+  }
+}
+
+type Runs = List<(Outcome, Times)> where it.size <= 3
+type Fate = canceled | judged | rolled_back | stranded
+
+// The runs are the menu's answers, first on probation and then under whichever release is trusted.
+data Deployment { on_probation: Runs, fate: Fate, afterward: Runs }
+
+fn Site.answer_runs(edit self, path: Str, runs: [(Outcome, Times)]) -> List<Outcome> {
+  outcomes = runs.flat_map(run => List.filled(run.1, run.0))
+  for outcome in outcomes {
+    @record(Request { at: start, page: page(path), outcome }, rules)
+  }
+
+  outcomes
+}
+
+fn Site.restart(edit self) {
+  self = bytes.try_decode<Site>(bytes.encode(self)) else panic("a saved site reads back")
+}
+
+// How a page stands, as README.md words it, given its answers under each trusted release in turn.
+fn standing(releases: [List<Outcome>]) -> Earlier {
+  answers = releases.last() else return :unseen
+  latest = answers.last_items(50)
+  figures = Recent { failures: latest.count(outcome => outcome != :served), requests: latest.size }
+  if not answers.has(:served) and standing(releases[..releases.size - 1]) is :failing(last_known) {
+    return :failing(if answers.is_empty() { last_known } else { figures })
+  }
+
+  if answers.is_empty() { return :unseen }
+  if answers.all(outcome => outcome == :missing) { return :not_found }
+  last_two_failed = answers.size >= 2 and not answers.last_items(2).has(:served)
+  if figures.failures * 2 >= latest.size or last_two_failed {
+    :failing(figures)
+  } else {
+    :working(figures)
+  }
+}
+
+test "a page's standing follows from what every trusted release answered" (
+  deployments: List<Deployment>,
+) {
+  var site = Site.new(link_to("first", 0), start), trusted: List<List<Outcome>> = [[]]
+  for number, deployment in deployments {
+    site.deploy("{number}")
+    answers = site.answer_runs("/menu", deployment.on_probation)
+    if deployment.fate is not :canceled {
+      outcome: Outcome = if deployment.fate is :judged { :served } else { :server_error }
+      for _ in 0..5 { _ = site.answer_runs("/{number}", [(outcome, 10)]) }
+      site.judge(rules, start)
+    }
+
+    site.restart()
+    if deployment.fate is :stranded { site.give_up(start) }
+    if site.trusted == "{number}" { trusted.push(answers) } else { site.deploy(site.trusted) }
+    trusted[trusted.size - 1].append(site.answer_runs("/menu", deployment.afterward))
+    site.forget_written_reports()
+
+    next = verdict.review(site.baseline, traffic_of([("/menu", :server_error, 1)]), rules)
+    expected = standing(trusted)
+    expect next.findings[0].earlier == expected
+    expect next.findings[0].blamed == if expected is :failing(_) { 0 } else { 1 }
+    expect verdict.review(site.baseline, Traffic.new(), rules).unvisited.has(page("/menu"))
+      == (expected is :working(_))
   }
 }

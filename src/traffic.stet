@@ -66,6 +66,16 @@ pub spec fn Traffic.total(self) -> Int {
   @pages.values().sum(history => history.served + history.missing + history.server_errors)
 }
 
+// Every page that's failing in `earlier` is failing here too, unless it was served in `since`, or
+// there were too many pages to remember.
+pub spec fn Traffic.keeps_failing_pages(self, earlier: Traffic, since: Traffic) -> Bool {
+  earlier.pages.size + since.pages.size >= max_pages or every page, past in earlier.pages {
+    if past.is_failing() and not (since.pages.get(page) is some(answered) and answered.served > 0) {
+      @pages.get(page) is some(history) and history.is_failing()
+    }
+  }
+}
+
 // `earlier` is the traffic that this will be compared with, if any.
 pub fn Traffic.record(edit self, page: Page, outcome: Outcome, earlier: Traffic = Traffic {}) {
   claim @total() <= (old self).total() + 1
