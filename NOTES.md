@@ -4,10 +4,11 @@
 - **Which release is "the previous" one after two quick deployments?** If C replaces B while B is on probation, C is compared with A, the last trusted release, and a rollback restores A. Nobody has vouched for B, and a page that B broke would otherwise be excused in C. The cost is that rolling C back also takes B's changes offline.
 - **How badly must a page have failed to be "already failing"?** Here, at least half of its last 50 requests failed, or its last two did. A page that failed less often can still count, but only for what goes beyond twice its earlier share of failures.
 - **Is a 404 a failure?** Here it is, as is a 403, but only on a page that the earlier release served. Otherwise any scanner could undo a release.
+- **Does a failing page outlast the limit on remembered pages?** Not always. It shares the one table, and ranks by the requests in its last known figures. No number of 403s or 404s pushes it out, but 10,000 busier pages that exist do, and rule 2 then no longer covers it. Otherwise a site that answers 5xx to a scan would lose its working pages for good.
 
 ## Rules that must always hold
 1. No release is approved or rolled back on fewer than the required number of requests.
-2. A page that was already failing never counts against my release.
+2. A page that was already failing, and that no trusted release has served since, never counts against my release.
 3. A release that's clearly worse is never approved, and menus and booking pages are never judged more leniently than other pages.
 4. A newer deployment cancels the pending verdict, and no rollback undoes a deployment that it didn't judge.
 5. The watcher's own rollback never triggers another rollback.
@@ -25,7 +26,8 @@
 - If the earlier release's folder is gone, the bad release stays live and becomes the trusted one, and the explanation says so.
 - A rollback waits until its verdict has been saved. It's retried every second, as is a missing log or link, and the problem is logged once.
 - A deployment that lands in the instant of a rollback is swapped out and straight back in. If the watcher dies between the two, it goes back at the next start. On a disk that can't swap two names, such as NFS, that deployment is lost.
-- At 20,000 pages, a release's table is cut to the 10,000 busiest, and paths that were never found go first. A page that's forgotten is treated as new.
+- At 20,000 pages, a release's table, which includes the failing pages that it took over, is cut to the 10,000 busiest, and paths that were never found go first. A page that's forgotten is treated as new.
+- A failing page's "Failed before" has the trusted release's figures, or the last ones known if that release had no requests for it.
 - "Failed before" says "not found" for a new page that the trusted release answered with 403 or 404. A new page that only answers 403 or 404 has no row.
 - An explanation lists at most 30 pages, worst first. Explanations are never removed.
 - Only one watcher can have a site. A damaged state file stops the watcher from starting, until it's removed.

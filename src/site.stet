@@ -35,8 +35,9 @@ pub data Report {
 pub type Site {
   pub readonly live: Link,
   pub readonly live_since: Moment,
-  pub readonly trusted: Text,      // the target that a rollback restores
-  pub readonly baseline: Traffic,  // what the trusted release has answered
+  pub readonly trusted: Text,  // the target that a rollback restores
+  // what the trusted release has answered, and what is still failing
+  pub readonly baseline: Traffic,
   pub readonly phase: Phase = :settled,
   pub readonly unwritten: List<Report> = [],
   reports_made: Int = 0,
@@ -124,9 +125,9 @@ pub fn Site.judge(edit self, policy: Policy, now: Moment) {
     :wait => {}
     :roll_back => @phase = :condemned(review)
     :approve => {
-      baseline = copy seen
+      answered = copy seen
       @report(:approved, review, now)
-      @trust_live(baseline)
+      @trust_live(answered)
     }
   }
 }
@@ -143,9 +144,10 @@ pub fn Site.give_up(edit self, now: Moment) {
 
 pub fn Site.forget_written_reports(edit self) { @unwritten.clear() }
 
-fn Site.trust_live(edit self, take baseline: Traffic) {
+fn Site.trust_live(edit self, take answered: Traffic) {
+  answered.inherit_failing_pages(@baseline)
   @trusted = @live.target
-  @baseline = baseline
+  @baseline = answered
   @phase = :settled
 }
 

@@ -1,6 +1,7 @@
 import ./requests { Outcome }
 import ./samples { page, traffic_of }
-import ./verdict { Earlier, Recent }
+import ./traffic { Recent }
+import ./verdict { Earlier }
 
 const rules = Policy { required_requests: 10 }
 const start = Moment.from_seconds(1_800_000_000)

@@ -43,3 +43,27 @@ test "a scanner doesn't crowd out the real pages" {
   expect seen.pages.size <= max_pages
   expect seen.pages.has(page("/menu")) and seen.pages.has(page("/book"))
 }
+
+test "a scanner doesn't crowd out a page that's still failing" {
+  var seen = Traffic.new()
+  seen.inherit_failing_pages(traffic_of([("/gallery", :server_error, 3)]))
+  outcome = each(Outcome.missing, Outcome.served)
+  for n in 0..25_000 {
+    for _ in 0..2 { seen.record(page("/scan/{n}"), outcome) }
+  }
+
+  expect seen.pages[page("/gallery")].is_failing()
+}
+
+test "failing pages don't pile up beyond the limit" {
+  var trusted = traffic_of([("/gallery", :server_error, 2)])
+  for release in 0..3 {
+    var next = traffic_of([("/menu", :served, 2)])
+    for n in 0..15_000 { next.record(page("/{release}/{n}"), :server_error) }
+    next.inherit_failing_pages(trusted)
+    expect next.pages.size <= max_pages
+    trusted = next
+  }
+
+  expect trusted.pages[page("/gallery")].is_failing() and trusted.pages.has(page("/menu"))
+}

@@ -1,7 +1,7 @@
 // Compares a release with the earlier one, page by page.
 import ./policy { Policy }
 import ./requests { Page }
-import ./traffic { History, Traffic }
+import ./traffic { History, Recent, Traffic }
 
 // While a page is in doubt, approval waits for up to this many times the required requests.
 const patience = 5
@@ -10,7 +10,6 @@ pub type Verdict = wait | approve | roll_back
 
 // How a page did under the earlier release.
 pub type Earlier = unseen | not_found | working(Recent) | failing(Recent)
-pub data Recent { failures: Int, requests: Int }
 
 pub data Finding {
   page: Page,
@@ -36,8 +35,7 @@ pub fn Finding.is_doubtful(self, policy: Policy) -> Bool {
 fn earlier_of(before: Traffic, page: Page) -> Earlier {
   history = before.pages.get(page) else return :unseen
   if not history.was_found() { return :not_found }
-  recent = Recent { failures: history.recent_failures(), requests: history.recent.size }
-  if history.is_failing() { :failing(recent) } else { :working(recent) }
+  if history.is_failing() { :failing(history.figures()) } else { :working(history.figures()) }
 }
 
 spec fn was_failing(before: Traffic, page: Page) -> Bool {
@@ -170,7 +168,10 @@ pub proof fn early_requests_change_no_verdict(
   page: Page,
 ) {
   require not before.pages.has(page)
-  require asked.pages.get(page) is some(early) and early.served == 0 and early.server_errors == 0
+  require asked.pages.get(page) is some(early)
+    and early.served == 0
+    and early.server_errors == 0
+    and early.inherited is none
   require every other: Page {
     other == page or asked.pages.get(other) == before.pages.get(other)
   }
