@@ -4,6 +4,7 @@
 - **Which release is "the previous" one after two quick deployments?** If C replaces B while B is on probation, C is compared with A, the last trusted release, and a rollback restores A. Nobody has vouched for B, and a page that B broke would otherwise be excused in C. The cost is that rolling C back also takes B's changes offline.
 - **How badly must a page have failed to be "already failing"?** Here, at least half of its last 50 requests failed, or its last two did. A page that failed less often can still count, but only for what goes beyond twice its earlier share of failures.
 - **Is a 404 a failure?** Here it is, as is a 403, but only on a page that the earlier release served. Otherwise any scanner could undo a release.
+- **Is a page that a release broke with 404s "already failing" once that release is trusted?** Not if that release never served it, as when it stays because the earlier folder is gone. The page is then new, so the next release's 404s on it are left out, but its 5xx answers count.
 - **Does a failing page outlast the limit on remembered pages?** Not always. It shares the one table, and ranks by the requests in its last known figures. No number of 403s or 404s pushes it out, but 10,000 busier pages that exist do, and rule 2 then no longer covers it. Otherwise a site that answers 5xx to a scan would lose its working pages for good.
 
 ## Rules that must always hold
@@ -23,7 +24,7 @@
 - A switch that was made while the watcher was stopped has no mark, so the lines dated after its second count.
 - Deploying the release that's on probation again cancels its verdict and starts a new probation. Switching to the trusted release starts none, even if its files have changed. Releases are told apart by the link's text.
 - A probation has no time limit. On a quiet site it stays open until the requests come.
-- If the earlier release's folder is gone, the bad release stays live and becomes the trusted one, and the explanation says so.
+- If the earlier release's folder is gone, the bad release stays live and becomes the trusted one, and the explanation says so. What it answered on probation is its history, as after an approval. If its verdict was saved by a version that didn't keep those answers, it starts with none.
 - A rollback waits until its verdict has been saved. It's retried every second, as is a missing log or link, and the problem is logged once.
 - A deployment that lands in the instant of a rollback is swapped out and straight back in. If the watcher dies between the two, it goes back at the next start. On a disk that can't swap two names, such as NFS, that deployment is lost.
 - At 20,000 pages, a release's table, which includes the failing pages that it took over, is cut to the 10,000 busiest, and paths that were never found go first. A page that's forgotten is treated as new.

@@ -48,7 +48,7 @@ test "a state in the first layout opens, with its probation and its counts" {
   expect resumed.phase is :condemned(..) and resumed.review(policy)?.requests() == 5
   expect resumed.live.target == "c" and resumed.trusted == "a"
   resumed.give_up(now)
-  expect resumed.trusted == "c"
+  expect resumed.trusted == "c" and resumed.baseline.pages[page("/gallery")].is_failing()
 }
 
 test "a damaged state isn't taken for a fresh start" {

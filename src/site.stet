@@ -41,6 +41,9 @@ pub type Site {
   pub readonly phase: Phase = :settled,
   pub readonly unwritten: List<Report> = [],
   reports_made: Int = 0,
+  // What a condemned release answered on probation, in case it has to stay. It isn't in the Phase,
+  // since a case that has been saved can't be given another value.
+  condemned_traffic: Traffic = Traffic.new(),
 }
   // The trusted release is never on probation. A rollback restores that release, so it can't lead
   // to another rollback.
@@ -75,6 +78,7 @@ pub fn Site.switch_to(edit self, link: Link, since: Moment, policy: Policy, now:
   }
 
   @phase = if link.target == @trusted { :settled } else { :on_probation(Traffic.new()) }
+  @condemned_traffic = Traffic.new()
   @live = link
   @live_since = since
 }
@@ -113,7 +117,10 @@ pub fn Site.judge(edit self, policy: Policy, now: Moment) {
     match verdict.review(old @baseline, seen, policy).verdict(policy) {
       :wait => identical(self, old self)
       :approve => @phase is :settled and @baseline.keeps_failing_pages(old @baseline, seen)
-      :roll_back => @phase is :condemned(_) and @trusted == old @trusted
+      :roll_back => @phase is :condemned(_)
+        and @trusted == old @trusted
+        and identical(@baseline, old @baseline)
+        and identical(@condemned_traffic, seen)
     }
   } else {
     identical(self, old self)
@@ -123,7 +130,10 @@ pub fn Site.judge(edit self, policy: Policy, now: Moment) {
   review = verdict.review(@baseline, seen, policy)
   match review.verdict(policy) {
     :wait => {}
-    :roll_back => @phase = :condemned(review)
+    :roll_back => {
+      @condemned_traffic = seen
+      @phase = :condemned(review)
+    }
     :approve => {
       answered = copy seen
       @report(:approved, review, now)
@@ -133,13 +143,18 @@ pub fn Site.judge(edit self, policy: Policy, now: Moment) {
 }
 
 // Leaves a condemned release live, since there's nothing to go back to. The next release is
-// compared with it, starting from the requests that it answers from now on.
+// compared with it, as if it had been approved.
 pub fn Site.give_up(edit self, now: Moment) {
-  claim if old @phase is :condemned(_) { @phase is :settled } else { identical(self, old self) }
+  claim if old @phase is :condemned(_) {
+    @phase is :settled and @baseline.keeps_failing_pages(old @baseline, old @condemned_traffic)
+  } else {
+    identical(self, old self)
+  }
 
   :condemned(review) = @phase else return
   @report(:stranded, review, now)
-  @trust_live(Traffic.new())
+  answered = replace(edit @condemned_traffic, Traffic.new())
+  @trust_live(answered)
 }
 
 pub fn Site.forget_written_reports(edit self) { @unwritten.clear() }
