@@ -84,7 +84,8 @@ When you remove a page on purpose, answer it with 410 or a redirect, or its 404s
 Proved, for any requests and any policy:
 - No verdict is reached on fewer requests than required. A probation starts at zero, and each request that's recorded adds at most one.
 - The failures of a page that was already failing are never blamed on a release, and a release with no other failures is never condemned.
-- A page that the trusted release only answered with 403 or 404 gets a release the same verdict as one that nobody had asked for.
+- A failing page stays failing when a request for it fails, and when a release that hasn't served it is approved or has to stay. That's while there are fewer than 20,000 pages, counting both releases' together. A canceled or condemned release's requests don't change the trusted release's history.
+- A page that the trusted release only answered with 403 or 404, and that isn't still failing from an older one, gets a release the same verdict as a page that nobody had asked for.
 - If a page had no recent failures and now reaches its limit, the release isn't approved. Failures that reach the ordinary limit always reach the strict one.
 - Once a switch is noticed, the pending verdict is gone, and the trusted release is the same as before.
 - The trusted release is never on probation, and a rollback is only ever asked to replace a condemned link with that release. So a rollback can't trigger another.
@@ -93,6 +94,8 @@ Proved, for any requests and any policy:
 Only tested:
 - Reading the log, following it through rotation and restarts, and telling which pages are strict.
 - That a bad release does get rolled back, and the arithmetic for flaky pages. Verdicts are compared with a plain model.
+- That a success ends a page's failing, and the figures under "Failed before". Histories of many releases and restarts are compared with a plain model.
+- Which pages are forgotten at the limit, and opening a state that an earlier version saved.
 - Noticing switches, those two checks, and the swap itself. A rollback is interrupted before each of its file operations by a deployment, a kill and a power cut. The deployment has to stay live, and a crash has to end in one explanation.
 - The built program, on real links and signals and on a log of two million lines, by the scripts in test/.
 
