@@ -5,7 +5,7 @@
 - **How badly must a page have failed to be "already failing"?** Here, at least half of its last 50 requests failed, or its last two did. A page that failed less often can still count, but only for what goes beyond twice its earlier share of failures.
 - **Is a 404 a failure?** Here it is, as is a 403, but only on a page that the earlier release served. Otherwise any scanner could undo a release.
 - **Is a page that a release broke with 404s "already failing" once that release is trusted?** Not if that release never served it, as when it stays because the earlier folder is gone. The page is then new, so the next release's 404s on it are left out, but its 5xx answers count.
-- **Does a failing page outlast the limit on remembered pages?** Not always. It shares the one table, and ranks by the requests in its last known figures. No number of 403s or 404s pushes it out, but 10,000 busier pages that exist do, and rule 2 then no longer covers it. Otherwise a site that answers 5xx to a scan would lose its working pages for good.
+- **Does a failing page outlast the limit on remembered pages?** Not always. It shares the one table, and ranks by the requests in its last known figures. No number of 403s or 404s pushes it out, but 10,000 busier pages that exist do, and rule 2 then no longer covers it. If failing pages always came first, one scan that a site answered with 5xx would crowd out its working pages for good.
 
 ## Rules that must always hold
 1. No release is approved or rolled back on fewer than the required number of requests.
@@ -29,7 +29,7 @@
 - A deployment that lands in the instant of a rollback is swapped out and straight back in. If the watcher dies between the two, it goes back at the next start. On a disk that can't swap two names, such as NFS, that deployment is lost.
 - At 20,000 pages, a release's table, which includes the failing pages that it took over, is cut to the 10,000 busiest, and paths that were never found go first. A page that's forgotten is treated as new.
 - A failing page's "Failed before" has the trusted release's figures, or the last ones known if that release had no requests for it.
-- "Failed before" says "not found" for a new page that the trusted release answered with 403 or 404. A new page that only answers 403 or 404 has no row.
+- "Failed before" says "not found" for a new page that the trusted release answered with 403 or 404. A new page that only answers 403 or 404 has no row. If it has a row, "Failed now" includes its 403s and 404s, though they don't count.
 - An explanation lists at most 30 pages, worst first. Explanations are never removed.
 - Only one watcher can have a site. A damaged state file stops the watcher from starting, until it's removed.
 - The config is read once, at the start.
