@@ -36,7 +36,7 @@ pub type Site {
   pub readonly live: Link,
   pub readonly live_since: Moment,
   pub readonly trusted: Text,  // the target that a rollback restores
-  // what the trusted release has answered, and what is still failing
+  // What the trusted release has answered, and the pages that are still failing from older ones.
   pub readonly baseline: Traffic,
   pub readonly phase: Phase = :settled,
   pub readonly unwritten: List<Report> = [],
@@ -90,6 +90,8 @@ pub fn Site.record(edit self, request: Request, policy: Policy) {
   claim (@phase is :condemned(_)) == (old @phase is :condemned(_))
   claim if request.at < @live_since { identical(self, old self) }
   claim if old @phase is not :settled { identical(@baseline, old @baseline) }
+  claim @baseline.mends_only_by_success(old @baseline, request.page, request.outcome)
+  claim identical(@condemned_traffic, old @condemned_traffic)
   claim if @phase is :on_probation(seen) {
     old @phase is :on_probation(earlier) and seen.total() <= earlier.total() + 1
   }

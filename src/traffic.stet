@@ -30,7 +30,7 @@ pub fn History.was_found(self) -> Bool {
   @served > 0 or @server_errors > 0 or @inherited is not none
 }
 
-pub fn History.recent_failures(self) -> Int { @recent.count(outcome => outcome is not :served) }
+fn History.recent_failures(self) -> Int { @recent.count(outcome => outcome is not :served) }
 
 pub fn History.figures(self) -> Recent {
   if @recent.is_empty() and @inherited is some(last_known) { return last_known }
@@ -96,16 +96,24 @@ pub spec fn Traffic.keeps_failing_pages(self, earlier: Traffic, since: Traffic) 
   }
 }
 
+// The same, where all that has happened since `earlier` is one request.
+pub spec fn Traffic.mends_only_by_success(
+  self,
+  earlier: Traffic,
+  asked: Page,
+  outcome: Outcome,
+) -> Bool {
+  earlier.pages.size >= max_pages or every page, past in earlier.pages {
+    if past.is_failing() and not (page == asked and outcome is :served) {
+      @pages.get(page) is some(history) and history.is_failing()
+    }
+  }
+}
+
 // `earlier` is the traffic that this will be compared with, if any.
 pub fn Traffic.record(edit self, page: Page, outcome: Outcome, earlier: Traffic = Traffic {}) {
   claim @total() <= (old self).total() + 1
-  claim if (old @pages).size < max_pages {
-    every failing, past in old @pages {
-      if past.is_failing() and (failing != page or outcome is not :served) {
-        @pages.get(failing) is some(history) and history.is_failing()
-      }
-    }
-  }
+  claim @mends_only_by_success(old self, page, outcome)
 
   if @pages.size >= max_pages { @keep_busiest(max_pages / 2, earlier) }
   @pages.get_or_insert(page, History {}).record(outcome)
