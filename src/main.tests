@@ -293,6 +293,23 @@ test "status shows how each site stands" with scenarios {
   })
 }
 
+test "starting afresh doesn't overwrite an explanation, or hide the newest" with scenarios {
+  with_sites(() => {
+    first = start_watching()
+    try_release("b", 500, 20)
+    first.signal(:term)
+    expect first.wait_for_exit(1m) == 0
+    scenarios.remove_file("www/bistro/current.probation/state")
+    _ = start_watching()
+    visit("/menu", 200, 30)
+    wait(1s)
+    try_release("c", 500, 20)
+    c_rolled_back = "Rolled back: c was clearly worse than a, which is live again."
+    expect reports() == [b_rolled_back, c_rolled_back]
+    expect status_lines()[1] == "Latest report: {c_rolled_back}"
+  })
+}
+
 const default_policy = `{"sites": [{"link": "bistro/current", "log": "bistro.log"}]}`
 
 // Each run is a path, a status and the number of times in a row that it was answered.

@@ -52,10 +52,18 @@ pub fn Records.save(self, state: State) { io.save(@state_file(), bytes.encode(st
 
 // Reads the first line of the newest report.
 pub fn Records.latest_headline(self) -> Text? {
-  reports = io.list_names(@folder).filter(name => name.ends_with(".txt"))
-  latest = try reports.max_by(name => name.cut('-').0.to_int() else 0)
+  latest = try @latest_report()
   copy io.read_text("{@folder}/{latest}").cut('\n').0
 }
+
+// Returns 0 if no report has been written.
+pub fn Records.latest_number(self) -> Int { @latest_report().map(name => number_in(name)) else 0 }
+
+fn Records.latest_report(self) -> Text? {
+  io.list_names(@folder).filter(name => name.ends_with(".txt")).max_by(name => number_in(name))
+}
+
+fn number_in(file_name: Str) -> Int { file_name.cut('-').0.to_int() else 0 }
 
 // Writing a report again, as after a crash, replaces its file. Returns that file's path.
 pub fn Records.explain(self, report: Report, policy: Policy) -> Path {

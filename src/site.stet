@@ -52,8 +52,8 @@ pub type Site {
 pub Site is Bytes
 
 // The release that's live when a site is first seen has nothing to be compared with.
-pub fn Site.new(live: Link, live_since: Moment) -> Site {
-  Site { live, live_since, trusted: live.target, baseline: Traffic.new() }
+pub fn Site.new(live: Link, live_since: Moment, reports_made: Int = 0) -> Site {
+  Site { live, live_since, trusted: live.target, baseline: Traffic.new(), reports_made }
 }
 
 // Takes note that the link was switched at `since`, whether by a deployment or by a rollback.

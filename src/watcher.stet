@@ -55,7 +55,7 @@ pub fn Watcher.open(root: Path, entry: Entry) -> Watcher {
   // A mistyped name shouldn't leave a folder of records behind.
   if live.look() is none and not io.exists(records.folder) { fail Trouble.no_link }
   lock = take_lock(records)
-  State { site, position } = (records.load() else first_state(live))
+  State { site, position } = (records.load() else first_state(live, records))
   Watcher {
     entry,
     live,
@@ -74,10 +74,11 @@ fn take_lock(records: Records) -> Lock {
 }
 
 // The log is read from its start, so that the very first deployment has something to be compared
-// with.
-fn first_state(live: LiveLink) -> State {
+// with. There are reports already if the state was removed, and new ones mustn't take their names.
+fn first_state(live: LiveLink, records: Records) -> State {
   seen = live.look() else fail Trouble.no_link
-  State { site: Site.new(seen.link, seen.switched), position: Position {} }
+  site = Site.new(seen.link, seen.switched, records.latest_number())
+  State { site, position: Position {} }
 }
 
 // Runs until the task is canceled. A failure is logged once, and the work is tried again.
