@@ -243,6 +243,47 @@ test "a log that's missing or unreadable is reported once" with scenarios {
   })
 }
 
+// Rotates the log, and leaves something in its place that can't be opened as one.
+fn break_log() {
+  rename("bistro.log", "rotated.log")
+  main_host().run_function(() => io.make_folders("bistro.log") catch e { panic("{e}") })
+}
+
+fn mend_log() {
+  rename("bistro.log", "not-a-log")
+  rename("rotated.log", "bistro.log")
+}
+
+test "a log that can't be read doesn't hold up a rollback's explanation" with scenarios {
+  with_sites(() => {
+    _ = start_watching()
+    try_release("b", 500, 19)
+    visit("/menu", 500, 1)
+    break_log()
+    wait(3s)
+    expect live() == "a" and reports() == [b_rolled_back]
+  })
+}
+
+test "a switch while the log can't be read is judged by the times in the log" with scenarios {
+  with_sites(() => {
+    _ = start_watching()
+    try_release("b", 500, 19)
+    break_log()
+    deploy("c")
+    visit("/menu", 500, 20, "rotated")  // These are in the second of the switch, so may be b's.
+    wait(3s)
+    expect reports() == ["Canceled: the link was switched to c while b was on probation."]
+    mend_log()
+    visit("/menu", 500, 19)
+    wait(3s)
+    expect live() == "c"
+    visit("/menu", 500, 1)
+    wait(3s)
+    expect live() == "a"
+  })
+}
+
 test "a second watcher, a wrong link and a wrong config are refused" with scenarios {
   with_sites(() => {
     _ = start_watching()

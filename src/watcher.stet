@@ -7,7 +7,7 @@ import unix { Watch }
 import ./config { Entry }
 import ./explanation
 import ./follower { Follower, Position }
-import ./live_link { LiveLink }
+import ./live_link { LiveLink, Sighting }
 import ./records { Lock, Records, State }
 import ./requests
 import ./site { Site }
@@ -162,14 +162,23 @@ fn Watcher.notice_switch(edit self) {
 
   is_switched = seen.link != @site.live
   needs_mark = @was_link_missing or (is_switched and not @is_starting)
-  if needs_mark { @log.skip_to_end() }
+  if needs_mark {
+    @log.skip_to_end() catch e {
+      // The switch may be a rollback, whose explanation mustn't wait for the log.
+      if is_switched { @take_switch(seen, is_marked: false) }
+      fail e
+    }
+  }
+
   @is_starting = false
   @was_link_missing = false
-  if not is_switched { return }
+  if is_switched { @take_switch(seen, is_marked: needs_mark) }
+}
 
-  // It's too late to mark a switch that was made while the watcher was stopped, so the times in the
-  // log decide. The second of the switch itself could be either release's.
-  since = if needs_mark { seen.switched } else { seen.switched + 1s }
+// A switch has no mark if it was made while the watcher was stopped, or the log couldn't be read.
+// The times in the log then decide, and the second of the switch itself could be either release's.
+fn Watcher.take_switch(edit self, seen: Sighting, is_marked: Bool) {
+  since = if is_marked { seen.switched } else { seen.switched + 1s }
   @site.switch_to(seen.link, since, @entry.policy, Clock.now())
   @has_unsaved_change = true
   if @site.phase is :on_probation(_) {
