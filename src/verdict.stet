@@ -1,7 +1,7 @@
 // Compares a release with the earlier one, page by page.
 part verdict_rules
 
-import ./policy { Policy }
+import ./policy { Limit, Policy }
 import ./requests { Page }
 import ./traffic { History, Recent, Traffic }
 
@@ -41,6 +41,9 @@ fn earlier_of(before: Traffic, page: Page) -> Earlier {
 }
 
 fn examine(page: Page, now: History, before: Traffic, policy: Policy) -> Finding {
+  claim result.page == page and result.is_strict == policy.is_strict(page)
+  claim result.blamed == counted_failures(before, page, now)
+  claim result.extra == new_failures(before, page, now)
   claim result.served == now.served and result.requests() <= now.requests()
   claim 0 <= result.extra <= result.blamed
 

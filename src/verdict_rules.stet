@@ -1,8 +1,92 @@
-// What's proved about verdicts.
+// What's proved about verdicts. The spec functions are README.md's rules, in terms of the two
+// releases' answers. They share no arithmetic with the code, so that one slip can't change both.
 part of verdict
 
 spec fn was_failing(before: Traffic, page: Page) -> Bool {
   before.pages.get(page) is some(history) and history.is_failing()
+}
+
+spec fn was_working(before: Traffic, page: Page) -> Bool {
+  before.pages.get(page) is some(history) and history.was_found() and not history.is_failing()
+}
+
+spec fn counted_failures(before: Traffic, page: Page, now: History) -> Int {
+  if was_failing(before, page) { return 0 }
+  now.server_errors + if was_working(before, page) { now.missing } else { 0 }
+}
+
+spec fn counted_requests(before: Traffic, page: Page, now: History) -> Int {
+  now.served + counted_failures(before, page, now)
+}
+
+// Twice a working page's earlier share of failures, rounded up.
+spec fn allowance(before: Traffic, page: Page, now: History) -> Int {
+  past = before.pages.get(page) else return 0
+  if not was_working(before, page) or past.recent.is_empty() { return 0 }
+  failed = past.recent.count(outcome => outcome is not :served)
+  (2 * failed * counted_requests(before, page, now)).ceil_div(past.recent.size)
+}
+
+spec fn new_failures(before: Traffic, page: Page, now: History) -> Int {
+  max(counted_failures(before, page, now) - allowance(before, page, now), 0)
+}
+
+spec fn reaches(limit: Limit, failures: Int, requests: Int) -> Bool {
+  failures >= limit.failures and failures * 100 >= limit.percent * requests
+}
+
+spec fn page_is_worse(before: Traffic, page: Page, now: History, policy: Policy) -> Bool {
+  limit = if policy.is_strict(page) { policy.strict } else { policy.ordinary }
+  reaches(limit, new_failures(before, page, now), counted_requests(before, page, now))
+}
+
+pub spec fn site_requests(before: Traffic, after: Traffic) -> Int {
+  after.pages.entry_list().sum(entry => counted_requests(before, entry.key, entry.value))
+}
+
+spec fn site_failures(before: Traffic, after: Traffic) -> Int {
+  after.pages.entry_list().sum(entry => new_failures(before, entry.key, entry.value))
+}
+
+pub spec fn is_clearly_worse(before: Traffic, after: Traffic, policy: Policy) -> Bool {
+  reaches(policy.ordinary, site_failures(before, after), site_requests(before, after))
+    or any page, now in after.pages { page_is_worse(before, page, now, policy) }
+}
+
+// A strict page that used to work hasn't been requested, or a page has reached its limit's
+// percentage.
+spec fn is_in_doubt(before: Traffic, after: Traffic, policy: Policy) -> Bool {
+  is_unvisited = any page, _ in before.pages {
+    was_working(before, page)
+      and policy.is_strict(page)
+      and not policy.ignores(page)
+      and not after.pages.has(page)
+  }
+
+  is_unvisited or any page, now in after.pages {
+    limit = if policy.is_strict(page) { policy.strict } else { policy.ordinary }
+    failures = new_failures(before, page, now)
+    failures > 0 and failures * 100 >= limit.percent * counted_requests(before, page, now)
+  }
+}
+
+// Once the required requests are in, a release is rolled back exactly if it's clearly worse, on one
+// page or across the site. Any other is approved, at the latest on five times those requests.
+pub proof fn the_verdict_follows_the_limits(before: Traffic, after: Traffic, policy: Policy) {
+  spec found = review(before, after, policy)
+  spec requests = site_requests(before, after)
+  spec is_worse = is_clearly_worse(before, after, policy)
+
+  claim (found.verdict(policy) is :roll_back) == (requests >= policy.required_requests and is_worse)
+  claim (found.verdict(policy) is :approve)
+    == (requests >= policy.required_requests
+      and not is_worse
+      and (requests >= 5 * policy.required_requests or not is_in_doubt(before, after, policy)))
+
+  prove found.requests() == requests
+  prove found.extra() == site_failures(before, after)
+  prove found.findings.any(finding => finding.is_worse(policy))
+    == any page, now in after.pages { page_is_worse(before, page, now, policy) }
 }
 
 pub proof fn no_verdict_on_too_few_requests(before: Traffic, after: Traffic, policy: Policy) {
@@ -21,8 +105,8 @@ pub proof fn old_failures_never_roll_back(before: Traffic, after: Traffic, polic
 }
 
 // If a page had no recent failures, and now has enough to reach its limit, then no amount of good
-// service on other pages gets the release approved.
-pub proof fn a_broken_page_is_never_approved(
+// service on other pages gets the release approved. It's rolled back once the requests are in.
+pub proof fn a_broken_page_is_rolled_back(
   before: Traffic,
   after: Traffic,
   policy: Policy,
@@ -38,10 +122,52 @@ pub proof fn a_broken_page_is_never_approved(
   }
 
   claim review(before, after, policy).verdict(policy) is not :approve
+  claim if site_requests(before, after) >= policy.required_requests {
+    review(before, after, policy).verdict(policy) is :roll_back
+  }
 
-  spec finding = examine(page, after.pages[page], before, policy)
-  prove finding.is_worse(policy)
-  prove review(before, after, policy).findings.has(finding)
+  the_verdict_follows_the_limits(before, after, policy)
+  prove page_is_worse(before, page, after.pages[page], policy)
+}
+
+// A release that crashes on every request to a healthy site is rolled back, however many pages
+// those requests are spread over.
+pub proof fn an_outage_is_rolled_back(before: Traffic, after: Traffic, policy: Policy) {
+  require every _, past in before.pages {
+    past.recent.size > 0 and every outcome in past.recent { outcome is :served }
+  }
+
+  require every _, now in after.pages { now.served + now.missing == 0 }
+  require after.total() >= max(policy.required_requests, policy.ordinary.failures)
+
+  claim review(before, after, policy).verdict(policy) is :roll_back
+
+  the_verdict_follows_the_limits(before, after, policy)
+  prove every page, now in after.pages {
+    counted_requests(before, page, now) == now.server_errors
+      and new_failures(before, page, now) == now.server_errors
+  }
+
+  prove site_requests(before, after) == after.total()
+  prove site_failures(before, after) == after.total()
+}
+
+// A release isn't rolled back if no page fails in a greater share of its requests than it used to.
+pub proof fn no_worse_is_never_rolled_back(before: Traffic, after: Traffic, policy: Policy) {
+  require every page, now in after.pages {
+    failures = now.missing + now.server_errors
+    failures == 0
+      or (before.pages.get(page) is some(past) and past.served > 0 and {
+        failed = past.recent.count(outcome => outcome is not :served)
+        failures * past.recent.size <= failed * (failures + now.served)
+      })
+  }
+
+  claim review(before, after, policy).verdict(policy) is not :roll_back
+
+  the_verdict_follows_the_limits(before, after, policy)
+  prove every page, now in after.pages { new_failures(before, page, now) == 0 }
+  prove site_failures(before, after) == 0
 }
 
 // Asking for a page before it exists never changes the verdict on the release that adds it.
