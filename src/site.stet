@@ -88,7 +88,20 @@ pub fn Site.switch_to(edit self, link: Link, since: Moment, policy: Policy, now:
 pub fn Site.record(edit self, request: Request, policy: Policy) {
   claim @live == old @live and @trusted == old @trusted
   claim (@phase is :condemned(_)) == (old @phase is :condemned(_))
-  claim if request.at < @live_since { identical(self, old self) }
+
+  // Every other request is counted, for the live release alone.
+  claim if request.at < @live_since or policy.ignores(request.page) {
+    identical(self, old self)
+  } else {
+    match old @phase {
+      :settled => @baseline.adds_request(old @baseline, request.page, request.outcome)
+        and (request.outcome is not :served or @baseline.has_served(request.page))
+      :on_probation(earlier) =>
+        @phase is :on_probation(seen) and seen.adds_request(earlier, request.page, request.outcome)
+      :condemned(_) => identical(self, old self)
+    }
+  }
+
   claim if old @phase is not :settled { identical(@baseline, old @baseline) }
   claim @baseline.mends_only_by_success(old @baseline, request.page, request.outcome)
   claim identical(@condemned_traffic, old @condemned_traffic)
@@ -118,7 +131,9 @@ pub fn Site.judge(edit self, policy: Policy, now: Moment) {
   claim if old @phase is :on_probation(seen) {
     match verdict.review(old @baseline, seen, policy).verdict(policy) {
       :wait => identical(self, old self)
-      :approve => @phase is :settled and @baseline.keeps_failing_pages(old @baseline, seen)
+      :approve => @phase is :settled
+        and @baseline.takes_over(old @baseline, seen)
+        and @baseline.keeps_failing_pages(old @baseline, seen)
       :roll_back => @phase is :condemned(_)
         and @trusted == old @trusted
         and identical(@baseline, old @baseline)
@@ -148,7 +163,10 @@ pub fn Site.judge(edit self, policy: Policy, now: Moment) {
 // compared with it, as if it had been approved.
 pub fn Site.give_up(edit self, now: Moment) {
   claim if old @phase is :condemned(_) {
-    @phase is :settled and @baseline.keeps_failing_pages(old @baseline, old @condemned_traffic)
+    @live == old @live
+      and @phase is :settled
+      and @baseline.takes_over(old @baseline, old @condemned_traffic)
+      and @baseline.keeps_failing_pages(old @baseline, old @condemned_traffic)
   } else {
     identical(self, old self)
   }

@@ -1,4 +1,6 @@
 // What one release has answered, page by page, and which pages are still failing from older ones.
+part traffic_rules
+
 import bytes { Bytes }
 import ./requests { Outcome, Page }
 
@@ -53,14 +55,24 @@ pub fn History.is_failing(self) -> Bool {
 
   claim if @recent.size > 0 and every outcome in @recent { outcome is :served } { not result }
 
+  // Nothing else is excused.
+  claim if result {
+    @recent.count(outcome => outcome is :served) * 2 <= @recent.size
+      or (@recent.size >= 2
+        and @recent[@recent.size - 1] is not :served
+        and @recent[@recent.size - 2] is not :served)
+  }
+
   if not @was_found() { return false }
   @recent_failures() * 2 >= @recent.size or not @recent.last_items(2).has(:served)
 }
 
 fn History.record(edit self, outcome: Outcome) {
+  claim @follows(old self, outcome)
+
   // Only a success mends a page, and a 403 or 404 doesn't make one exist.
   claim if (old self).is_failing() and outcome is not :served { @is_failing() }
-  claim if not (old self).was_found() and outcome is :missing { not @was_found() }
+  claim @was_found() == ((old self).was_found() or outcome is not :missing)
 
   match outcome {
     :served => {
@@ -82,38 +94,17 @@ pub Traffic is Bytes
 
 pub fn Traffic.new() -> Traffic { Traffic {} }
 
-pub spec fn Traffic.total(self) -> Int {
-  @pages.values().sum(history => history.served + history.missing + history.server_errors)
-}
-
-// Every page that's failing in `earlier` is failing here too, unless it was served in `since`, or
-// there were too many pages to remember.
-pub spec fn Traffic.keeps_failing_pages(self, earlier: Traffic, since: Traffic) -> Bool {
-  earlier.pages.size + since.pages.size >= max_pages or every page, past in earlier.pages {
-    if past.is_failing() and not (since.pages.get(page) is some(answered) and answered.served > 0) {
-      @pages.get(page) is some(history) and history.is_failing()
-    }
-  }
-}
-
-// The same, where all that has happened since `earlier` is one request.
-pub spec fn Traffic.mends_only_by_success(
-  self,
-  earlier: Traffic,
-  asked: Page,
-  outcome: Outcome,
-) -> Bool {
-  earlier.pages.size >= max_pages or every page, past in earlier.pages {
-    if past.is_failing() and not (page == asked and outcome is :served) {
-      @pages.get(page) is some(history) and history.is_failing()
-    }
-  }
-}
-
 // `earlier` is the traffic that this will be compared with, if any.
 pub fn Traffic.record(edit self, page: Page, outcome: Outcome, earlier: Traffic = Traffic {}) {
   claim @total() <= (old self).total() + 1
+  claim @adds_request(old self, page, outcome)
   claim @mends_only_by_success(old self, page, outcome)
+  claim if outcome is :served { @has_served(page) }
+
+  // One success mends a page that was only failing under older releases.
+  claim if outcome is :served and (old @pages).get(page) is some(past) and past.recent.is_empty() {
+    @is_flawless(page)
+  }
 
   if @pages.size >= max_pages { @keep_busiest(max_pages / 2, earlier) }
   @pages.get_or_insert(page, History {}).record(outcome)
@@ -122,6 +113,7 @@ pub fn Traffic.record(edit self, page: Page, outcome: Outcome, earlier: Traffic 
 // Takes over the pages that were failing under the earlier release, and that this one hasn't
 // served.
 pub fn Traffic.inherit_failing_pages(edit self, earlier: Traffic) {
+  claim @takes_over(earlier, old self)
   claim @keeps_failing_pages(earlier, old self)
 
   // Nothing else is carried over.
@@ -132,14 +124,13 @@ pub fn Traffic.inherit_failing_pages(edit self, earlier: Traffic) {
 
   for page, past in earlier.pages {
     invariant @pages.size + _rest.size() <= (old @pages).size + earlier.pages.size
-    invariant every known, history in @pages {
-      history.served == 0 or ((old @pages).get(known) is some(own) and own.served > 0)
-    }
-
-    invariant every done, before in earlier.pages {
-      if not _rest.has(done) and before.is_failing() {
-        @pages.get(done) is some(history) and (history.served > 0 or history.inherited is not none)
-      }
+    invariant every known: Page {
+      @pages.get(known)
+        == if _rest.has(known) {
+          (old @pages).get(known)
+        } else {
+          handed_over(earlier, old self, known)
+        }
     }
 
     if not past.is_failing() { continue }

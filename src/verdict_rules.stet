@@ -112,9 +112,7 @@ pub proof fn a_broken_page_is_rolled_back(
   policy: Policy,
   page: Page,
 ) {
-  require before.pages.get(page) is some(past)
-    and past.recent.size > 0
-    and every outcome in past.recent { outcome is :served }
+  require before.is_flawless(page)
   require after.pages.get(page) is some(now) and {
     limit = if policy.is_strict(page) { policy.strict } else { policy.ordinary }
     failures = now.missing + now.server_errors
@@ -133,10 +131,7 @@ pub proof fn a_broken_page_is_rolled_back(
 // A release that crashes on every request to a healthy site is rolled back, however many pages
 // those requests are spread over.
 pub proof fn an_outage_is_rolled_back(before: Traffic, after: Traffic, policy: Policy) {
-  require every _, past in before.pages {
-    past.recent.size > 0 and every outcome in past.recent { outcome is :served }
-  }
-
+  require every page, _ in before.pages { before.is_flawless(page) }
   require every _, now in after.pages { now.served + now.missing == 0 }
   require after.total() >= max(policy.required_requests, policy.ordinary.failures)
 
