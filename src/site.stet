@@ -94,16 +94,20 @@ pub fn Site.record(edit self, request: Request, policy: Policy) {
     identical(self, old self)
   } else {
     match old @phase {
-      :settled => @baseline.adds_request(old @baseline, request.page, request.outcome)
-        and (request.outcome is not :served or @baseline.has_served(request.page))
-      :on_probation(earlier) =>
-        @phase is :on_probation(seen) and seen.adds_request(earlier, request.page, request.outcome)
+      :settled => @baseline.adds_request(
+        old @baseline,
+        request.page,
+        request.outcome,
+        Traffic.new(),
+      ) and (request.outcome is not :served or @baseline.has_served(request.page))
+      :on_probation(earlier) => @phase is :on_probation(seen)
+        and seen.adds_request(earlier, request.page, request.outcome, @baseline)
       :condemned(_) => identical(self, old self)
     }
   }
 
   claim if old @phase is not :settled { identical(@baseline, old @baseline) }
-  claim @baseline.mends_only_by_success(old @baseline, request.page, request.outcome)
+  claim @baseline.mends_only_by_success(old @baseline, request.page, request.outcome, Traffic.new())
   claim identical(@condemned_traffic, old @condemned_traffic)
   claim if @phase is :on_probation(seen) {
     old @phase is :on_probation(earlier) and seen.total() <= earlier.total() + 1

@@ -97,8 +97,8 @@ pub fn Traffic.new() -> Traffic { Traffic {} }
 // `earlier` is the traffic that this will be compared with, if any.
 pub fn Traffic.record(edit self, page: Page, outcome: Outcome, earlier: Traffic = Traffic {}) {
   claim @total() <= (old self).total() + 1
-  claim @adds_request(old self, page, outcome)
-  claim @mends_only_by_success(old self, page, outcome)
+  claim @adds_request(old self, page, outcome, earlier)
+  claim @mends_only_by_success(old self, page, outcome, earlier)
   claim if outcome is :served { @has_served(page) }
 
   // One success mends a page that was only failing under older releases.
@@ -144,11 +144,28 @@ pub fn Traffic.inherit_failing_pages(edit self, earlier: Traffic) {
 // Paths that were never found go first, however often a scanner has tried them. A page that only
 // the earlier release found isn't one of them, since its failures are evidence.
 fn Traffic.keep_busiest(edit self, count: Size, earlier: Traffic) {
+  claim @pages.size == min(count, old @pages.size)
+  claim every page, history in @pages { (old @pages).get(page) == history }
+
+  // No page is forgotten in favor of one that ranks below it.
+  claim every page, lost in old @pages {
+    @pages.has(page)
+      or every other, kept in @pages { not outranks(page, lost, other, kept, earlier) }
+  }
+
+  claim every page, lost in old @pages {
+    if not @pages.has(page) and exists(page, lost, earlier) {
+      (old self).rivals(lost.weight(), earlier) > count
+    }
+  }
+
   ranked = @pages.entry_list().sorted_by(entry => {
     was_found = entry.value.was_found() or earlier.pages.get(entry.key)?.was_found() == true
     (not was_found, -(entry.value.requests() + (entry.value.inherited?.requests else 0)))
   })
 
   kept = Set.of(ranked.first_items(count).map(entry => entry.key))
+  proof the_top_is_kept(self, ranked, kept, count, earlier)
   @pages.retain((page, _) => kept.has(page))
+  prove @pages.size == (old @pages).entry_list().filter(entry => kept.has(entry.key)).size
 }

@@ -67,3 +67,17 @@ test "failing pages don't pile up beyond the limit" {
 
   expect trusted.pages[page("/gallery")].is_failing() and trusted.pages.has(page("/menu"))
 }
+
+test "a full table is cut to 10,000, and a failing page stays only if it's among the busiest" {
+  (failures, is_kept) = each((1, false), (3, true))
+  var seen = traffic_of([("/gallery", :server_error, failures)])
+  for n in 0..10_000 {
+    for _ in 0..2 { seen.record(page("/dish/{n}"), :served) }
+  }
+
+  for n in 0..9_999 { seen.record(page("/scan/{n}"), :missing) }
+  expect seen.pages.size == 20_000
+  seen.record(page("/"), :served)
+  expect seen.pages.size == 10_001 and seen.pages.all((_, history) => history.was_found())
+  expect seen.pages.has(page("/gallery")) == is_kept
+}

@@ -6,12 +6,70 @@ pub spec fn Traffic.total(self) -> Int {
   @pages.values().sum(history => history.served + history.missing + history.server_errors)
 }
 
+pub spec fn Traffic.has_found(self, page: Page) -> Bool {
+  @pages.get(page) is some(history) and history.was_found()
+}
+
+// The page exists, as far as this release or the one that it's compared with has shown.
+spec fn exists(page: Page, history: History, compared: Traffic) -> Bool {
+  history.was_found() or compared.has_found(page)
+}
+
+// How busy a page is, counting the requests in its last known figures.
+spec fn History.weight(self) -> Int {
+  carried = if @inherited is some(last_known) { last_known.requests } else { 0 }
+  @served + @missing + @server_errors + carried
+}
+
+// A page that exists comes before one that doesn't, and otherwise the busier one comes first.
+spec fn outranks(
+  page: Page,
+  history: History,
+  other: Page,
+  rival: History,
+  compared: Traffic,
+) -> Bool {
+  if exists(page, history, compared) == exists(other, rival, compared) {
+    history.weight() > rival.weight()
+  } else {
+    exists(page, history, compared)
+  }
+}
+
+pub spec fn Traffic.existing_pages(self, compared: Traffic) -> Int {
+  @pages.entry_list().count(entry => exists(entry.key, entry.value, compared))
+}
+
+// The number of pages that exist and are at least that busy.
+spec fn Traffic.rivals(self, weight: Int, compared: Traffic) -> Int {
+  @pages.entry_list().count(entry => {
+    exists(entry.key, entry.value, compared) and entry.value.weight() >= weight
+  })
+}
+
+// The next request can't make the table forget this page. If it's full, then the page exists, and
+// fewer than 10,000 others exist and are as busy.
+pub spec fn Traffic.has_room_for(self, page: Page, compared: Traffic) -> Bool {
+  history = @pages.get(page) else return true
+  @pages.size < 20_000
+    or (exists(page, history, compared) and @rivals(history.weight(), compared) <= 10_000)
+}
+
+// The table has been cut, to pages that all exist and are at least as busy as this one.
+spec fn Traffic.crowds_out(self, history: History) -> Bool {
+  @pages.size == 10_000
+    and every _, kept in @pages { kept.was_found() and kept.weight() >= history.weight() }
+}
+
 // Every page that's failing in `earlier` is failing here too, unless it was served in `since`, or
-// there were too many pages to remember.
+// was crowded out.
 pub spec fn Traffic.keeps_failing_pages(self, earlier: Traffic, since: Traffic) -> Bool {
-  earlier.pages.size + since.pages.size >= 20_000 or every page, past in earlier.pages {
+  every page, past in earlier.pages {
     if past.is_failing() and not (since.pages.get(page) is some(answered) and answered.served > 0) {
-      @pages.get(page) is some(history) and history.is_failing()
+      (@pages.get(page) is some(history) and history.is_failing())
+        or (earlier.pages.size + since.pages.size >= 20_000
+          and handed_over(earlier, since, page) is some(lost)
+          and @crowds_out(lost))
     }
   }
 }
@@ -22,9 +80,12 @@ pub spec fn Traffic.mends_only_by_success(
   earlier: Traffic,
   asked: Page,
   outcome: Outcome,
+  compared: Traffic,
 ) -> Bool {
-  earlier.pages.size >= 20_000 or every page, past in earlier.pages {
-    if past.is_failing() and not (page == asked and outcome is :served) {
+  every page, past in earlier.pages {
+    if past.is_failing()
+        and not (page == asked and outcome is :served)
+        and earlier.has_room_for(page, compared) {
       @pages.get(page) is some(history) and history.is_failing()
     }
   }
@@ -40,12 +101,23 @@ spec fn History.follows(self, past: History, outcome: Outcome) -> Bool {
     and @inherited == if outcome is :served { none } else { past.inherited }
 }
 
-// This is `earlier` with one more request, and nothing else has changed.
-pub spec fn Traffic.adds_request(self, earlier: Traffic, asked: Page, outcome: Outcome) -> Bool {
-  earlier.pages.size >= 20_000
-    or (@pages.get(asked) is some(history)
-      and history.follows(earlier.pages.get(asked) else History {}, outcome)
-      and every page: Page { page == asked or @pages.get(page) == earlier.pages.get(page) })
+// This is `earlier` with one more request. Nothing else has changed, except that the pages that it
+// had no room for may have been forgotten.
+pub spec fn Traffic.adds_request(
+  self,
+  earlier: Traffic,
+  asked: Page,
+  outcome: Outcome,
+  compared: Traffic,
+) -> Bool {
+  history = @pages.get(asked) else return false
+  is_counted = history.follows(earlier.pages.get(asked) else History {}, outcome)
+    or (history.follows(History {}, outcome) and not earlier.has_room_for(asked, compared))
+  is_counted and @pages.size <= min(earlier.pages.size + 1, 20_000) and every page: Page {
+    page == asked
+      or @pages.get(page) == earlier.pages.get(page)
+      or (not @pages.has(page) and not earlier.has_room_for(page, compared))
+  }
 }
 
 // The page's own requests decide how it stands, whatever it did under older releases.
@@ -71,10 +143,16 @@ spec fn handed_over(earlier: Traffic, since: Traffic, page: Page) -> History? {
   }
 }
 
-// This is `since`, with the pages that are still failing from `earlier` and nothing else.
+// This is `since`, with the pages that are still failing from `earlier` and nothing else. If that's
+// too many, a page that exists is only forgotten when it's crowded out.
 pub spec fn Traffic.takes_over(self, earlier: Traffic, since: Traffic) -> Bool {
-  earlier.pages.size + since.pages.size >= 20_000
-    or every page: Page { @pages.get(page) == handed_over(earlier, since, page) }
+  @pages.size < 20_000 and every page: Page {
+    @pages.get(page) == handed_over(earlier, since, page)
+      or (earlier.pages.size + since.pages.size >= 20_000
+        and not @pages.has(page)
+        and handed_over(earlier, since, page) is some(lost)
+        and (not lost.was_found() or @crowds_out(lost)))
+  }
 }
 
 // A page that worked on probation is held to that record, even if it was failing before.
@@ -85,7 +163,76 @@ pub proof fn a_working_page_is_the_next_standard(
   page: Page,
 ) {
   require trusted.takes_over(earlier, since) and since.is_flawless(page)
-  require earlier.pages.size + since.pages.size < 20_000
 
-  claim trusted.is_flawless(page)
+  claim trusted.is_flawless(page) or trusted.crowds_out(since.pages[page])
+}
+
+// However many paths answer 403 or 404, no page that exists is forgotten while at most 10,000 do.
+pub proof fn a_scan_crowds_out_nothing(traffic: Traffic, page: Page, compared: Traffic) {
+  require traffic.existing_pages(compared) <= 10_000
+  require traffic.has_found(page) or compared.has_found(page)
+
+  claim traffic.has_room_for(page, compared)
+}
+
+// What `keep_busiest` needs to know about the first `count` of the sorted pages.
+proof fn the_top_is_kept(
+  traffic: Traffic,
+  ranked: [MapEntry<Page, History>],
+  kept: Set<Page>,
+  count: Size,
+  compared: Traffic,
+) {
+  spec all = traffic.pages.entry_list()
+  spec size = min(count, ranked.size)
+
+  require is_permutation(ranked, all)
+  require every page: Page {
+    kept.has(page) == ranked[..size].map(entry => entry.key).has(page)
+  }
+
+  require every later in 0..ranked.size {
+    every at in 0..later {
+      not outranks(
+        ranked[later].key,
+        ranked[later].value,
+        ranked[at].key,
+        ranked[at].value,
+        compared,
+      )
+    }
+  }
+
+  claim all.count(entry => kept.has(entry.key)) == size
+  claim every lost in all {
+    kept.has(lost.key) or every other in all {
+      not (kept.has(other.key) and outranks(lost.key, lost.value, other.key, other.value, compared))
+    }
+  }
+
+  claim every lost in all {
+    if not kept.has(lost.key) and exists(lost.key, lost.value, compared) {
+      traffic.rivals(lost.value.weight(), compared) > count
+    }
+  }
+
+  prove ranked.all_distinct(entry => entry.key)
+  prove every at in 0..size { kept.has(ranked[at].key) }
+  prove every at in size..ranked.size { not kept.has(ranked[at].key) }
+  prove ranked[..size].count(entry => kept.has(entry.key)) == size
+  prove ranked[size..].count(entry => kept.has(entry.key)) == 0
+  prove ranked.count(entry => kept.has(entry.key)) == size
+  prove every at in size..ranked.size {
+    if exists(ranked[at].key, ranked[at].value, compared) {
+      traffic.rivals(ranked[at].value.weight(), compared) > count
+    }
+  } by {
+    spec weight = ranked[at].value.weight()
+    prove ranked[..at + 1].count(
+      entry => exists(entry.key, entry.value, compared) and entry.value.weight() >= weight
+    ) == at + 1
+    prove ranked.count(
+      entry => exists(entry.key, entry.value, compared) and entry.value.weight() >= weight
+    ) > at
+  }
 }
