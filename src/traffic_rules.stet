@@ -15,6 +15,14 @@ spec fn exists(page: Page, history: History, compared: Traffic) -> Bool {
   history.was_found() or compared.has_found(page)
 }
 
+// The two tables are the same, apart from pages that don't exist in either.
+pub spec fn Traffic.differs_only_in_misses(self, other: Traffic, compared: Traffic) -> Bool {
+  every page: Page {
+    @pages.get(page) == other.pages.get(page)
+      or not (@has_found(page) or other.has_found(page) or compared.has_found(page))
+  }
+}
+
 // How busy a page is, counting the requests in its last known figures.
 spec fn History.weight(self) -> Int {
   carried = if @inherited is some(last_known) { last_known.requests } else { 0 }

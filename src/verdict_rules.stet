@@ -165,38 +165,68 @@ pub proof fn no_worse_is_never_rolled_back(before: Traffic, after: Traffic, poli
   prove site_failures(before, after) == 0
 }
 
-// Asking for a page before it exists never changes the verdict on the release that adds it.
-pub proof fn early_requests_change_no_verdict(
+// The verdict doesn't depend on the 403s and 404s of pages that don't exist, under either release.
+pub proof fn misses_change_no_verdict(
   before: Traffic,
-  asked: Traffic,
   after: Traffic,
+  other_before: Traffic,
+  other_after: Traffic,
   policy: Policy,
-  page: Page,
 ) {
-  require not before.pages.has(page)
-  require asked.pages.get(page) is some(early)
-    and early.served == 0
-    and early.server_errors == 0
-    and early.inherited is none
-  require every other: Page {
-    other == page or asked.pages.get(other) == before.pages.get(other)
+  require before.differs_only_in_misses(other_before, Traffic.new())
+  require after.differs_only_in_misses(other_after, before)
+
+  claim review(before, after, policy).verdict(policy)
+    == review(other_before, other_after, policy).verdict(policy)
+
+  the_verdict_follows_the_limits(before, after, policy)
+  the_verdict_follows_the_limits(other_before, other_after, policy)
+  misses_add_nothing(before, after, other_after)
+  prove every page, now in other_after.pages {
+    counted_requests(other_before, page, now) == counted_requests(before, page, now)
+      and new_failures(other_before, page, now) == new_failures(before, page, now)
   }
 
-  claim review(asked, after, policy).verdict(policy)
-    == review(before, after, policy).verdict(policy)
+  prove site_requests(other_before, other_after) == site_requests(before, other_after)
+  prove site_failures(other_before, other_after) == site_failures(before, other_after)
+  prove is_clearly_worse(other_before, other_after, policy)
+    == is_clearly_worse(before, other_after, policy)
+  prove is_in_doubt(other_before, other_after, policy) == is_in_doubt(before, other_after, policy)
+  prove is_clearly_worse(before, after, policy) == is_clearly_worse(before, other_after, policy)
+  prove is_in_doubt(before, after, policy) == is_in_doubt(before, other_after, policy)
+}
 
-  spec with_early = review(asked, after, policy)
-  spec without = review(before, after, policy)
-  prove with_early.findings.size == without.findings.size
-  prove every at in 0..without.findings.size {
-    with_early.findings[at].requests() == without.findings[at].requests()
-      and with_early.findings[at].extra == without.findings[at].extra
-      and with_early.findings[at].is_strict == without.findings[at].is_strict
+proof fn misses_add_nothing(before: Traffic, after: Traffic, other: Traffic) {
+  require after.differs_only_in_misses(other, before)
+
+  claim site_requests(before, after) == site_requests(before, other)
+  claim site_failures(before, after) == site_failures(before, other)
+
+  spec ours = after.pages.entry_list()
+  spec theirs = other.pages.entry_list()
+  sums_match(ours, theirs, entry => counted_requests(before, entry.key, entry.value))
+  sums_match(ours, theirs, entry => new_failures(before, entry.key, entry.value))
+}
+
+// Two tables have the same sum if they share all the entries that add to it, in whatever order.
+proof fn sums_match(
+  ours: [MapEntry<Page, History>],
+  theirs: [MapEntry<Page, History>],
+  term: fn(MapEntry<Page, History>) -> Int,
+) {
+  require ours.all_distinct(entry => entry.key), theirs.all_distinct(entry => entry.key)
+  require every entry in ours { term(entry) == 0 or theirs.has(entry) }
+  require every entry in theirs { term(entry) == 0 or ours.has(entry) }
+  decreases ours.size
+
+  claim ours.sum(term) == theirs.sum(term)
+
+  if ours.last() is some(last) {
+    spec rest = ours[..ours.size - 1]
+    if theirs.find(last) is some(at) {
+      sums_match(rest, theirs.without(at), term)
+    } else {
+      sums_match(rest, theirs, term)
+    }
   }
-
-  prove with_early.requests() == without.requests()
-  prove with_early.extra() == without.extra()
-  prove every awaited in with_early.unvisited { without.unvisited.has(awaited) }
-  prove every awaited in without.unvisited { with_early.unvisited.has(awaited) }
-  prove with_early.unvisited.is_empty() == without.unvisited.is_empty()
 }
