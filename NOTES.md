@@ -6,6 +6,7 @@
 - **Is a 404 a failure?** Here it is, as is a 403, but only on a page that the earlier release served. Otherwise any scanner could undo a release.
 - **Is a page that a release broke with 404s "already failing" once that release is trusted?** Not if that release never served it, as when it stays because the earlier folder is gone. The page is then new, so the next release's 404s on it are left out, but its 5xx answers count.
 - **Does a failing page outlast the limit on remembered pages?** Not always. It shares the one table, and ranks by the requests in its last known figures. No number of 403s or 404s pushes it out, but 10,000 busier pages that exist do, and rule 2 then no longer covers it. If failing pages always came first, one scan that a site answered with 5xx would crowd out its working pages for good.
+- **Does rule 8 outlast that limit?** Only while at most 10,000 of the remembered pages exist. On a larger site, requests for pages that don't exist can be what fills the table, and the cut then forgets quiet pages that do, which can change a verdict. To prevent that, missing paths would need a limit of their own.
 
 ## Rules that must always hold
 1. No release is approved or rolled back on fewer than the required number of requests.

@@ -1,11 +1,13 @@
 // One site's releases: which is trusted, which is on probation, and what was decided. It knows
 // nothing about files, so its rules can be proved.
+part site_rules
+
 import bytes { Bytes }
 import system
 import ./policy { Policy }
-import ./requests { Request }
+import ./requests { Page, Request }
 import ./traffic { Traffic }
-import ./verdict { Review }
+import ./verdict { Review, Verdict }
 
 // One making of the live link. Pointing it at the same release again makes a different Link.
 pub data Link { target: Text, inode: Int, made: system.FileTime }

@@ -192,3 +192,34 @@ test "a page's standing follows from what every trusted release answered" (
       == (expected is :working(_))
   }
 }
+
+fn requests_for(path: Str, outcome: Outcome, times: Int) -> List<Request> {
+  List.filled(times, Request { at: start, page: page(path), outcome })
+}
+
+// The proofs about these two functions would also hold if they never got as far as a verdict.
+test "a new page is judged the same with early requests, or a scan, as without" {
+  (outcome, expected) =
+    each((Outcome.served, Verdict.approve), (Outcome.server_error, Verdict.roll_back))
+  next = NextRelease {
+    link: link_to("c", 2),
+    since: start,
+    requests: requests_for("/book", outcome, 10),
+  }
+
+  site = Site.new(link_to("a", 0), start)
+  early = requests_for("/book", :missing, 2).map(request => Event.request(request))
+  usual = requests_for("/", :served, 10).map(request => Event.request(request))
+  events = early + [:switch(link_to("b", 1), start)] + early + usual + [:judge(start)] + early
+  expect verdicts_with_and_without_early_requests(
+    site,
+    Set.of([page("/book")]),
+    events,
+    next,
+    rules,
+  ) == (expected, expected)
+
+  scan = List.filled_by(25_000, n => Request { at: start, page: page("/{n}"), outcome: :missing })
+    + requests_for("/book", :missing, 2)
+  expect verdicts_with_and_without_a_scan(site, scan, next, rules) == (expected, expected)
+}

@@ -100,6 +100,9 @@ pub fn Traffic.record(edit self, page: Page, outcome: Outcome, earlier: Traffic 
   claim @adds_request(old self, page, outcome, earlier)
   claim @mends_only_by_success(old self, page, outcome, earlier)
   claim if outcome is :served { @has_served(page) }
+  claim if outcome is :missing and not earlier.has_found(page) {
+    @existing_pages(earlier) <= (old self).existing_pages(earlier)
+  }
 
   // One success mends a page that was only failing under older releases.
   claim if outcome is :served and (old @pages).get(page) is some(past) and past.recent.is_empty() {

@@ -23,6 +23,17 @@ pub spec fn Traffic.differs_only_in_misses(self, other: Traffic, compared: Traff
   }
 }
 
+// Neither table has found the absent pages, and they're the same on every other.
+pub spec fn Traffic.differs_only_in(self, other: Traffic, absent: Set<Page>) -> Bool {
+  every page: Page {
+    if absent.has(page) {
+      not @has_found(page) and not other.has_found(page)
+    } else {
+      @pages.get(page) == other.pages.get(page)
+    }
+  }
+}
+
 // How busy a page is, counting the requests in its last known figures.
 spec fn History.weight(self) -> Int {
   carried = if @inherited is some(last_known) { last_known.requests } else { 0 }
