@@ -51,7 +51,44 @@ pub type Site {
   // to another rollback.
   claim (@phase is :settled) == (@live.target == @trusted)
 
+  // Every probation that ends leaves exactly one report, and nothing else adds or loses one.
+  claim every pub method except [forget_written_reports] {
+    if @unwritten.size == old @unwritten.size {
+      @unwritten == old @unwritten
+        and @reports_made == old @reports_made
+        and not @has_ended(old self)
+    } else {
+      @adds_report(old self) and (@has_ended(old self) or @has_just_begun())
+    }
+  }
+
 pub Site is Bytes
+
+// The probation that was open in `past` is over.
+spec fn Site.has_ended(self, past: Site) -> Bool {
+  past.phase is not :settled and (@phase is :settled or @live != past.live)
+}
+
+spec fn Site.has_just_begun(self) -> Bool { @phase is :on_probation(seen) and seen.pages.size == 0 }
+
+// There's one more report than in `past`. It has the next number, and is about that probation.
+spec fn Site.adds_report(self, past: Site) -> Bool {
+  past.phase is not :settled
+    and @unwritten.last() is some(report)
+    and @unwritten == past.unwritten + [report]
+    and @reports_made == past.reports_made + 1
+    and report.number == @reports_made
+    and report.release == past.live.target
+    and report.earlier == past.trusted
+    and report.live_since == past.live_since
+}
+
+spec fn Site.has_reported(self, past: Site, ending: Ending, review: Review) -> Bool {
+  @adds_report(past)
+    and @unwritten.last() is some(report)
+    and report.ending == ending
+    and report.review == review
+}
 
 // The release that's live when a site is first seen has nothing to be compared with.
 pub fn Site.new(live: Link, live_since: Moment, reports_made: Int = 0) -> Site {
@@ -63,10 +100,15 @@ pub fn Site.switch_to(edit self, link: Link, since: Moment, policy: Policy, now:
   claim @live == link and @trusted == old @trusted and identical(@baseline, old @baseline)
 
   // Whatever was pending is gone, and a new release starts with a clean slate.
-  claim if link.target == @trusted {
-    @phase is :settled
-  } else {
-    @phase is :on_probation(seen) and seen.pages.size == 0
+  claim if link.target == @trusted { @phase is :settled } else { @has_just_begun() }
+
+  // The report says how it ended, and has the evidence that the release was judged on.
+  claim match old @phase {
+    :settled => @unwritten == old @unwritten
+    :on_probation(seen) =>
+      @has_reported(old self, :canceled(link.target), verdict.review(@baseline, seen, policy))
+    :condemned(review) if link.target == @trusted => @has_reported(old self, :rolled_back, review)
+    :condemned(review) => @has_reported(old self, :overtaken(link.target), review)
   }
 
   if @review(policy) is some(review) {
@@ -135,12 +177,15 @@ pub fn Site.review(self, policy: Policy) -> Review? {
 pub fn Site.judge(edit self, policy: Policy, now: Moment) {
   claim @live == old @live
   claim if old @phase is :on_probation(seen) {
-    match verdict.review(old @baseline, seen, policy).verdict(policy) {
+    evidence = verdict.review(old @baseline, seen, policy)
+    match evidence.verdict(policy) {
       :wait => identical(self, old self)
       :approve => @phase is :settled
+        and @has_reported(old self, :approved, evidence)
         and @baseline.takes_over(old @baseline, seen)
         and @baseline.keeps_failing_pages(old @baseline, seen)
-      :roll_back => @phase is :condemned(_)
+      :roll_back => @phase is :condemned(kept)
+        and kept == evidence
         and @trusted == old @trusted
         and identical(@baseline, old @baseline)
         and identical(@condemned_traffic, seen)
@@ -168,9 +213,10 @@ pub fn Site.judge(edit self, policy: Policy, now: Moment) {
 // Leaves a condemned release live, since there's nothing to go back to. The next release is
 // compared with it, as if it had been approved.
 pub fn Site.give_up(edit self, now: Moment) {
-  claim if old @phase is :condemned(_) {
+  claim if old @phase is :condemned(review) {
     @live == old @live
       and @phase is :settled
+      and @has_reported(old self, :stranded, review)
       and @baseline.takes_over(old @baseline, old @condemned_traffic)
       and @baseline.keeps_failing_pages(old @baseline, old @condemned_traffic)
   } else {
@@ -183,7 +229,11 @@ pub fn Site.give_up(edit self, now: Moment) {
   @trust_live(answered)
 }
 
-pub fn Site.forget_written_reports(edit self) { @unwritten.clear() }
+pub fn Site.forget_written_reports(edit self) {
+  claim identical(self, Site { ..old self, unwritten: [] })
+
+  @unwritten.clear()
+}
 
 fn Site.trust_live(edit self, take answered: Traffic) {
   answered.inherit_failing_pages(@baseline)
