@@ -48,7 +48,15 @@ pub fn Records.load(self) -> State? {
   bytes.try_decode<State>(saved) else fail Damaged { file: "{@state_file().display()}" }
 }
 
-pub fn Records.save(self, state: State) { io.save(@state_file(), bytes.encode(state)) }
+pub fn Records.save(self, state: State) {
+  claim if succeeds {
+    any io.save(path, saved, _) returned _ {
+      path == @state_file() and saved == bytes.encode(state)
+    }
+  }
+
+  io.save(@state_file(), bytes.encode(state))
+}
 
 // Reads the first line of the newest report.
 pub fn Records.latest_headline(self) -> Text? {
@@ -67,6 +75,12 @@ fn number_in(file_name: Str) -> Int { file_name.cut('-').0.to_int() else 0 }
 
 // Writing a report again, as after a crash, replaces its file. Returns that file's path.
 pub fn Records.explain(self, report: Report, policy: Policy) -> Path {
+  claim if succeeds {
+    any io.save(path, saved, _) returned _ {
+      path == result and saved == explanation.text(report, policy)
+    }
+  }
+
   file: Path = "{@folder}/{explanation.file_name(report)}"
   io.save(file, explanation.text(report, policy))
   file

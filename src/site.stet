@@ -90,6 +90,15 @@ spec fn Site.has_reported(self, past: Site, ending: Ending, review: Review) -> B
     and report.review == review
 }
 
+// The two differ at most in their counts, which can be made again from the log.
+pub spec fn Site.has_decisions_of(self, other: Site) -> Bool {
+  @live == other.live
+    and @trusted == other.trusted
+    and (@phase is :condemned(_)) == (other.phase is :condemned(_))
+    and @unwritten == other.unwritten
+    and @reports_made == other.reports_made
+}
+
 // The release that's live when a site is first seen has nothing to be compared with.
 pub fn Site.new(live: Link, live_since: Moment, reports_made: Int = 0) -> Site {
   Site { live, live_since, trusted: live.target, baseline: Traffic.new(), reports_made }

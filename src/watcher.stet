@@ -7,10 +7,10 @@ import unix { Watch }
 import ./config { Entry }
 import ./explanation
 import ./follower { Follower, Position }
-import ./live_link { LiveLink, Sighting }
+import ./live_link { LiveLink, Restoration, Sighting }
 import ./records { Lock, Records, State }
 import ./requests
-import ./site { Site }
+import ./site { Report, Site }
 
 // How often a probation is judged, a failure is retried, and the files are looked at unprompted.
 const tick = 1s
@@ -31,10 +31,12 @@ pub type Watcher {
   was_link_missing: Bool = false,
   has_unsaved_change: Bool = true,
   has_warned_of_format: Bool = false,
+  saved_site: ProofOnly<Site?> = proof_only(none),  // what this run last saved
   saved_position: Position,
   next_save: MonotonicTime,
   next_verdict: MonotonicTime,
 }
+  claim @has_unsaved_change or (@saved_site is some(saved) and @site.has_decisions_of(saved))
 
 pub type Trouble = no_link | already_watched
 
@@ -199,7 +201,6 @@ fn Watcher.count_requests(edit self, end: Size) {
   }
 }
 
-// The verdict is saved first, so that after a crash the next run finishes the job and explains it.
 fn Watcher.roll_back(edit self) {
   proved require @site.phase is :condemned(_)
 
@@ -207,30 +208,64 @@ fn Watcher.roll_back(edit self) {
     link == old @site.live and target == old @site.trusted
   }
 
+  claim if succeeds { LiveLink.restore returned _ }
+  claim before Site.give_up(_, _) { last LiveLink.restore returned :release_gone }
+
   if @has_unsaved_change { @save() }
-  if @live.restore(@site.live, @site.trusted) is :release_gone {
+  if @restore_trusted() is :release_gone {
     @site.give_up(Clock.now())
     @has_unsaved_change = true
   }
 }
 
+// The verdict is saved first, so that after a crash the next run finishes the job and explains it.
+fn Watcher.restore_trusted(self) -> Restoration {
+  proved require @site.phase is :condemned(_)
+  proved require @saved_site is some(saved) and @site.has_decisions_of(saved)
+
+  @live.restore(@site.live, @site.trusted)
+}
+
 fn Watcher.update_records(edit self) {
+  // A report is forgotten only once it's written, and none is left waiting unless something fails.
+  claim before Site.forget_written_reports(site) {
+    every report in site.unwritten { Records.explain(_, report, _) returned _ }
+  }
+
+  claim if succeeds {
+    every report in old @site.unwritten { Records.explain(_, report, _) returned _ }
+  }
+
+  claim if succeeds { @site.unwritten.is_empty() and not @has_unsaved_change }
+
   is_due = @log.position != @saved_position and Clock.monotonic() >= @next_save
   if @has_unsaved_change or is_due { @save() }
   if @site.unwritten.is_empty() { return }
 
-  for report in @site.unwritten {
-    file = @records.explain(report, @entry.policy)
-    @say("{explanation.headline(report)} See {file.display()}")
-  }
-
+  for report in @site.unwritten { @write_report(report) }
   @site.forget_written_reports()
   @has_unsaved_change = true
   @save()
 }
 
+// A report is saved first, so that after a crash the next run writes the same file and not a
+// second.
+fn Watcher.write_report(self, report: Report) {
+  proved require @saved_site is some(saved) and saved.unwritten.has(report)
+
+  file = @records.explain(report, @entry.policy)
+  @say("{explanation.headline(report)} See {file.display()}")
+}
+
 fn Watcher.save(edit self) {
+  claim if succeeds {
+    any Records.save(_, state) returned _ { identical(@saved_site, some(state.site)) }
+  } else {
+    identical(@saved_site, old @saved_site)
+  }
+
   @records.save(State { site: @site, position: @log.position })
+  @saved_site = proof_only(@site)
   @has_unsaved_change = false
   @saved_position = @log.position
   @next_save = Clock.monotonic() + save_interval
