@@ -246,7 +246,11 @@ test "a log that's missing or unreadable is reported once" with scenarios {
 // Rotates the log, and leaves something in its place that can't be opened as one.
 fn break_log() {
   rename("bistro.log", "rotated.log")
-  main_host().run_function(() => io.make_folders("bistro.log") catch e { panic("{e}") })
+  make_folder("bistro.log")
+}
+
+fn make_folder(path: Path) {
+  main_host().run_function(() => io.make_folders(path) catch e { panic("mkdir failed: {e}") })
 }
 
 fn mend_log() {
@@ -495,23 +499,31 @@ test "a page that only an older release served may go missing" with scenarios {
 // finishing its report.
 const operations = 150
 
-// Starts the watcher when release b has just earned a rollback, and pauses it before one of its
-// file operations to run `interrupt`.
-fn interrupt_rollback(operation: Int, interrupt: concurrent fn(HostProcess)) {
+// Starts the watcher and has `end` finish release b's probation. Then it pauses the watcher before
+// one of its file operations, to run `interrupt`.
+fn interrupt_ending(end: fn(), report: Str, operation: Int, interrupt: concurrent fn(HostProcess)) {
   scenarios.write_file("sites.json", only_bistro)
   process = start_watching()
-  try_release("b", 500, 19)
-  visit("/menu", 500, 1)
+  end()
   (_, interrupted) = sim.pause_at_file_operation(
     operation,
     1m,
     () => wait(20s),
     _ => {
-      if operation == operations { expect reports() == [b_rolled_back] }
+      if operation == operations { expect reports() == [report] }
       interrupt(process)
     },
   )
   expect interrupted is not none
+}
+
+fn earn_verdict(status: Int) {
+  try_release("b", status, 19)
+  visit("/menu", status, 1)
+}
+
+fn interrupt_rollback(operation: Int, interrupt: concurrent fn(HostProcess)) {
+  interrupt_ending(() => earn_verdict(500), b_rolled_back, operation, interrupt)
 }
 
 const only_bistro = `
@@ -551,6 +563,60 @@ test "a crash at any point in a rollback leaves a live link, and then one explan
     visit("/menu", 500, 100)
     wait(3s)
     expect live() == "a" and reports() == [b_rolled_back]
+  })
+}
+
+// The restart is on the next day, so a report that was made twice would have two names.
+fn crash_while_ending(end: fn(), report: Str, live_afterward: Str) {
+  with_sites(() => {
+    cuts_power = each(false, true)
+    interrupt_ending(end, report, each(1..=operations), process => {
+      if cuts_power { main_host().power_loss() } else { process.signal(:kill) }
+    })
+
+    wait(24h)
+    _ = start_watching()
+    expect live() == live_afterward and reports() == [report]
+  })
+}
+
+test "a crash at any point in an approval ends in one explanation" with scenarios {
+  set_time_limit(120s)
+  crash_while_ending(() => earn_verdict(200), "Approved: b wasn't clearly worse than a.", "b")
+}
+
+test "a crash at any point in a cancellation ends in one explanation" with scenarios {
+  set_time_limit(120s)
+  report = "Canceled: the link was switched to c while b was on probation."
+  crash_while_ending(() => {
+    try_release("b", 500, 19)
+    deploy("c")
+  }, report, "c")
+}
+
+test "a crash at any point in giving up a rollback ends in one explanation" with scenarios {
+  set_time_limit(120s)
+  report = "NOT rolled back: b is clearly worse than a, but that folder is gone."
+  crash_while_ending(() => {
+    rename("www/bistro/a", "www/bistro/removed")
+    earn_verdict(500)
+  }, report, "b")
+}
+
+test "an explanation that can't be written is kept, through a restart, until it can"
+    with scenarios {
+  with_sites(() => {
+    first = start_watching()
+    file: Path = "www/bistro/current.probation/0001-{time.date(Clock.now())}-rolled-back.txt"
+    make_folder(file)
+    try_release("b", 500, 20)
+    try_release("c", 200, 20)
+    first.signal(each(:term, :kill))
+    _ = first.wait_for_exit(1m)
+    _ = start_watching()
+    rename(file, "www/aside")
+    wait(3s)
+    expect reports() == [b_rolled_back, "Approved: c wasn't clearly worse than a."]
   })
 }
 
