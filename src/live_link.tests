@@ -47,11 +47,54 @@ test "the link isn't pointed at a release that's gone" {
   expect live.is_still(bad) and io.list_names("site") == ["b", "current"]
 }
 
-test "a deployment that was displaced just before a crash is put back" {
+test "a file or a link to nowhere isn't taken for the earlier release" {
   (live, bad) = site_with_b_live()
+  io.remove("site/a")
+  if each(false, true) {
+    io.save("site/a", "")
+  } else {
+    file_details.make_symlink("gone", "site/a")
+  }
+
+  expect live.restore(bad, "a") == :release_gone and live.is_still(bad)
+}
+
+// If it read back differently, the rollback would look like a deployment, and go on probation.
+test "a restored link reads back as the trusted release, however that was written" {
+  written: List<u8> =
+    each(copy "a/".bytes, copy "./a".bytes, copy "/here/site/a".bytes, ['a', 0xff])
+  for name in ["a", system.decode_file_name(['a', 0xff])] { io.make_folders("site/{name}") }
+  file_details.make_symlink(system.any_path(system.decode_file_name(written)), "site/current")
+  live = LiveLink.open("site", "current")
+  trusted = live.look()?.link.target else panic("it was just deployed")
+  deploy("b")
+  bad = live.look()?.link else panic("b was just deployed")
+  expect live.restore(bad, trusted) == :restored
+  expect live.look()?.link.target == trusted and file_details.link_target("site/current") == written
+}
+
+// Leaves the disk as it is just after a rollback to a has swapped out a deployment of c.
+fn displace_c() {
   deploy("c")
   file_details.make_symlink("a", "site/.current.probation-swap")
   expect io.swap("site/.current.probation-swap", "site/current")
+}
+
+test "a displaced deployment isn't put back over a still newer one" {
+  (live, bad) = site_with_b_live()
+  displace_c()
+  rollback = live.look()?.link else panic("a is live")
+  deploy("d")
+
+  // The newer one may land after the look that decides to put c back.
+  if each(false, true) { live.put_back(rollback) }
+  expect live.restore(bad, "a") == :already_switched
+  expect live_release() == "d" and io.list_names("site") == ["a", "b", "c", "current", "d"]
+}
+
+test "a deployment that was displaced just before a crash is put back" {
+  (live, bad) = site_with_b_live()
+  displace_c()
   expect live.restore(bad, "a") == :already_switched
   expect live_release() == "c" and io.list_names("site") == ["a", "b", "c", "current"]
 }
