@@ -35,6 +35,13 @@ pub fn History.was_found(self) -> Bool {
 fn History.recent_failures(self) -> Int { @recent.count(outcome => outcome is not :served) }
 
 pub fn History.figures(self) -> Recent {
+  claim if @recent.size == 0 and @inherited is not none {
+    @inherited == result
+  } else {
+    result.requests == @recent.size
+      and result.failures == @recent.size - @recent.count(outcome => outcome is :served)
+  }
+
   if @recent.is_empty() and @inherited is some(last_known) { return last_known }
   Recent { failures: @recent_failures(), requests: @recent.size }
 }
