@@ -50,8 +50,8 @@ pub fn Records.load(self) -> State? {
 
 pub fn Records.save(self, state: State) {
   claim if succeeds {
-    any io.save(path, saved, _) returned _ {
-      path == @state_file() and saved == bytes.encode(state)
+    any io.save(path, saved, durable) returned _ {
+      durable and path == @state_file() and saved == bytes.encode(state)
     }
   }
 
@@ -76,8 +76,8 @@ fn number_in(file_name: Str) -> Int { file_name.cut('-').0.to_int() else 0 }
 // Writing a report again, as after a crash, replaces its file. Returns that file's path.
 pub fn Records.explain(self, report: Report, policy: Policy) -> Path {
   claim if succeeds {
-    any io.save(path, saved, _) returned _ {
-      path == result and saved == explanation.text(report, policy)
+    any io.save(path, saved, durable) returned _ {
+      durable and path == result and saved == explanation.text(report, policy)
     }
   }
 

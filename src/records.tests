@@ -70,3 +70,23 @@ test "a report that's written twice leaves one file" {
 
   expect io.list_names(records.folder) == ["0001-2027-01-15-canceled.txt"]
 }
+
+type ReportNumber = Int where it >= 1
+
+test "a report's number can be read from its file's name, so no two share one" (
+  number: ReportNumber,
+) {
+  expect number_in(explanation.file_name(Report { ..busy_state().site.unwritten[0], number }))
+    == number
+}
+
+test "the newest report has the highest number, even past four digits" {
+  records = Records.beside("site", "current")
+  _lock = records.lock()
+  expect records.latest_number() == 0
+  for number in [9_999, 10_000] {
+    _ = records.explain(Report { ..busy_state().site.unwritten[0], number }, Policy {})
+  }
+
+  expect records.latest_number() == 10_000
+}
