@@ -137,6 +137,10 @@ fn Watcher.reopen_if_replaced(edit self) {
 }
 
 fn Watcher.follow_site(edit self) {
+  // A release is only judged while it's still live, and isn't left condemned without a rollback.
+  claim before Site.judge(site, _, _) { last LiveLink.is_still(_, site.live) returned true }
+  claim if succeeds and @site.phase is :condemned(_) { Watcher.roll_back returned _ }
+
   if @site.phase is :condemned(_) { @roll_back() }
   @notice_switch()
 
