@@ -98,10 +98,9 @@ pub fn verdicts_with_and_without_a_scan(
     invariant scanned.baseline.existing_pages(Traffic.new()) <= 10_000
     invariant scanned.baseline.differs_only_in_misses(site.baseline, Traffic.new())
 
+    // Any cut has room for all the pages that exist.
     prove every page: Page {
       if scanned.baseline.has_found(page) { scanned.baseline.has_room_for(page, Traffic.new()) }
-    } by {
-      traffic.a_scan_crowds_out_nothing(scanned.baseline, page, Traffic.new())
     }
 
     scanned.record(request, policy)

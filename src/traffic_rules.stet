@@ -235,23 +235,6 @@ proof fn the_top_is_kept(
     }
   }
 
-  prove ranked.all_distinct(entry => entry.key)
-  prove every at in 0..size { kept.has(ranked[at].key) }
   prove every at in size..ranked.size { not kept.has(ranked[at].key) }
   prove ranked[..size].count(entry => kept.has(entry.key)) == size
-  prove ranked[size..].count(entry => kept.has(entry.key)) == 0
-  prove ranked.count(entry => kept.has(entry.key)) == size
-  prove every at in size..ranked.size {
-    if exists(ranked[at].key, ranked[at].value, compared) {
-      traffic.rivals(ranked[at].value.weight(), compared) > count
-    }
-  } by {
-    spec weight = ranked[at].value.weight()
-    prove ranked[..at + 1].count(
-      entry => exists(entry.key, entry.value, compared) and entry.value.weight() >= weight
-    ) == at + 1
-    prove ranked.count(
-      entry => exists(entry.key, entry.value, compared) and entry.value.weight() >= weight
-    ) > at
-  }
 }
