@@ -55,6 +55,10 @@ pub fn LiveLink.restore(self, condemned: Link, target: Str) -> Restoration {
       and last LiveLink.is_still(_, condemned) returned true
   }
 
+  claim if succeeds and result is :release_gone {
+    last LiveLink.spare_leads_to_folder returned false
+  }
+
   @clear_spare(condemned, target)
   if not @is_still(condemned) { return :already_switched }
 

@@ -15,11 +15,12 @@ import ./watcher { Watcher }
 // Every rollback goes through the one function whose callers prove that the release is condemned.
 claim never uses live_link.LiveLink.restore except [Watcher.restore_trusted]
 
-// Reports are only written, and only forgotten, by the functions that prove when they may be.
+// The calls that write or forget a report are kept to the functions that prove when they may.
 claim never uses Records.explain except [Watcher.write_report]
 claim never uses site.Site.forget_written_reports except [Watcher.update_records]
 
-// A bad release only stays after a rollback has found that the earlier one is gone.
+// So are the calls that judge a release, or let a bad one stay.
+claim never uses site.Site.judge except [Watcher.follow_site]
 claim never uses site.Site.give_up except [Watcher.roll_back]
 
 // Puts each new release of a site on probation, and switches back if it's clearly worse.

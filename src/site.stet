@@ -51,6 +51,10 @@ pub type Site {
   // to another rollback.
   claim (@phase is :settled) == (@live.target == @trusted)
 
+  claim every pub method except [switch_to] {
+    @live == old @live and @live_since == old @live_since
+  }
+
   // Every probation that ends leaves exactly one report, and nothing else adds or loses one.
   claim every pub method except [forget_written_reports] {
     if @unwritten.size == old @unwritten.size {
@@ -106,7 +110,8 @@ pub fn Site.new(live: Link, live_since: Moment, reports_made: Int = 0) -> Site {
 
 // Takes note that the link was switched at `since`, whether by a deployment or by a rollback.
 pub fn Site.switch_to(edit self, link: Link, since: Moment, policy: Policy, now: Moment) {
-  claim @live == link and @trusted == old @trusted and identical(@baseline, old @baseline)
+  claim @live == link and @live_since == since
+  claim @trusted == old @trusted and identical(@baseline, old @baseline)
 
   // Whatever was pending is gone, and a new release starts with a clean slate.
   claim if link.target == @trusted { @phase is :settled } else { @has_just_begun() }
