@@ -81,22 +81,38 @@ When you remove a page on purpose, answer it with 410 or a redirect, or its 404s
 
 ## What's proved and what's tested
 
-Proved, for any requests and any policy:
-- No verdict is reached on fewer requests than required. A probation starts at zero, and each request that's recorded adds at most one.
-- The failures of a page that was already failing are never blamed on a release, and a release with no other failures is never condemned.
-- A failing page stays failing when a request for it fails, and when a release that hasn't served it is approved or has to stay. That's while there are fewer than 20,000 pages, counting both releases' together. A canceled or condemned release's requests don't change the trusted release's history.
-- A page that the trusted release only answered with 403 or 404, and that isn't still failing from an older one, gets a release the same verdict as a page that nobody had asked for.
-- If a page had no recent failures and now reaches its limit, the release isn't approved. Failures that reach the ordinary limit always reach the strict one.
-- Once a switch is noticed, the pending verdict is gone, and the trusted release is the same as before.
-- The trusted release is never on probation, and a rollback is only ever asked to replace a condemned link with that release. So a rollback can't trigger another.
-- The link is only switched back after checks found that the earlier folder exists and that the condemned link is still live.
+The claims are beside the code, and in the files src/*_rules.stet. They hold for any requests and any policy. They start from requests that have been read from the log, and take it as given which pages are strict or ignored.
 
-Only tested:
-- Reading the log, following it through rotation and restarts, and telling which pages are strict.
-- That a bad release does get rolled back, and the arithmetic for flaky pages. Verdicts are compared with a plain model.
-- That a success ends a page's failing, and the figures under "Failed before". Histories of many releases and restarts are compared with a plain model.
-- Which pages are forgotten at the limit, and opening a state that an earlier version saved.
-- Noticing switches, those two checks, and the swap itself. A rollback is interrupted before each of its file operations by a deployment, a kill and a power cut. The deployment has to stay live, and a crash has to end in one explanation.
+**Proved about verdicts:**
+- No verdict is reached on fewer requests than required. A probation starts at zero, and each request that's recorded adds at most one.
+- Once those are in, the verdict is a rollback exactly if a page's new failures reach its limit, or the whole site's reach the ordinary one. That includes the allowance for a flaky page. Otherwise it's an approval, which waits just as described above.
+- Failures that reach the ordinary limit always reach the strict one.
+- The failures of a page that was already failing are never blamed on a release.
+- A release is never condemned if every page that fails was served before, and failed in at least as great a share of its recent requests then. One that crashes on every request to a site with no recent failures always is, given enough requests for a verdict and for the ordinary limit.
+
+**Proved about what's remembered:**
+- Each request that isn't ignored or dated before the switch is counted once, for its own page and for the live release alone, unless that's already condemned. A canceled or condemned release's requests don't change the trusted release's history.
+- A page is already failing in just the cases above. It stays so when a request for it fails, and when a release that hasn't served it is approved or has to stay. After a success under the trusted release, only that release's requests decide.
+- When a release is approved or has to stay, its own answers become the history, along with the failing pages that it hasn't served and nothing else.
+- The one exception to those three is that a full table forgets pages. It never holds more than 20,000. A page that exists is only forgotten if 10,000 others exist and are at least as busy, and a cut never keeps a quieter page, or one that was never found, in its place.
+- Requests for pages that don't exist yet, answered with 403 or 404, don't change the next release's verdict, whatever other requests, deployments and verdicts come between. That's while there are fewer than 20,000 pages, counting both releases' together.
+- Nor does a scan of any length under the trusted release, if at most 10,000 of its pages exist and the next release sees fewer than 20,000. On a larger site it can (see NOTES.md).
+
+**Proved about rollbacks and explanations:**
+- Once a switch is noticed, the pending verdict is gone, and the trusted release is the same as before. A release is only judged after a check found that its link is still live.
+- The trusted release is never on probation, and a rollback is only ever asked to replace a condemned link with that release. So a rollback can't trigger another.
+- A bad verdict is saved, and then its rollback is tried, unless a file operation fails first. The release only stays as the trusted one if that try found the earlier folder gone.
+- The link is only switched back after checks found that the earlier folder exists and that the condemned link is still live.
+- Every probation that ends leaves exactly one report, with the next number, how it ended and its evidence.
+- A report is saved in the state before its explanation is written, and is only forgotten once that file has been written and synced.
+
+**Only tested:**
+- Reading the log, following it through rotation and restarts, and telling which pages are strict or ignored.
+- That the watcher notices switches, passes on each request, asks for verdicts and tries again after a failure.
+- The checks on the link and the folder, and the swap itself. A rollback is interrupted before each of its file operations by a deployment, which has to stay live.
+- What happens after a crash. A rollback, an approval, a cancellation and a release that has to stay are each interrupted before every file operation, by a kill and by a power cut. Each has to end in one explanation.
+- The wording and the figures of an explanation, and that no two share a file, even after the state is removed.
+- Reading a saved state back, including one that an earlier version saved. Histories of many releases and restarts are compared with a plain model, as are verdicts.
 - The built program, on real links and signals and on a log of two million lines, by the scripts in test/.
 
-Overflow and indexes are checked at run time.
+Overflow and indexes are checked at run time, and the proofs are about the calls that pass those checks.
