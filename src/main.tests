@@ -71,6 +71,11 @@ fn start_watching() -> HostProcess {
   process
 }
 
+fn stop(process: HostProcess) {
+  process.signal(:term)
+  expect process.wait_for_exit(1m) == 0
+}
+
 // Deploys a release, and gives the watcher time to judge its answers for the menu.
 fn try_release(release: Str, status: Int, times: Int) {
   deploy(release)
@@ -492,6 +497,20 @@ test "a page that only an older release served may go missing" with scenarios {
     release("v2", usual)
     release("v3", [("/offers", 404, 30)] + usual)
     expect is_approved_on_100("v3")
+  })
+}
+
+test "a path that's ignored partway through a probation doesn't count" with scenarios {
+  with_v1([("/offers", 200, 20)], first => {
+    release("v2", [("/offers", 404, 9)])
+    stop(first)
+    scenarios.write_file(
+      "sites.json",
+      default_policy.replace(`.log"`, `.log", "policy": {"ignored_paths": ["/offers"]}`),
+    )
+    _ = start_watching()
+    answer(usual)
+    expect is_approved_on_100("v2") and row_for("/offers") is none
   })
 }
 
