@@ -83,6 +83,7 @@ fn is_awaited(page: Page, before: Traffic, after: Traffic, policy: Policy) -> Bo
 }
 
 pub fn review(before: Traffic, after: Traffic, policy: Policy) -> Review {
+  claim every finding in result.findings { not policy.ignores(finding.page) }
   claim every page in result.unvisited { is_awaited(page, before, after, policy) }
   claim every page, _ in before.pages {
     if is_awaited(page, before, after, policy) { result.unvisited.has(page) }

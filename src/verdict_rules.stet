@@ -95,10 +95,10 @@ pub proof fn no_verdict_on_too_few_requests(before: Traffic, after: Traffic, pol
   claim review(before, after, policy).verdict(policy) is :wait
 }
 
-// A release isn't rolled back if the only pages that fail are those that were failing already.
+// A release isn't rolled back if the only pages that fail were failing already, or are ignored.
 pub proof fn old_failures_never_roll_back(before: Traffic, after: Traffic, policy: Policy) {
   require every page, now in after.pages {
-    now.missing + now.server_errors == 0 or was_failing(before, page)
+    now.missing + now.server_errors == 0 or was_failing(before, page) or policy.ignores(page)
   }
 
   claim review(before, after, policy).verdict(policy) is not :roll_back
