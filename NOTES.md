@@ -33,4 +33,4 @@
 - "Failed before" says "not found" for a new page that the trusted release answered with 403 or 404. A new page that only answers 403 or 404 has no row. If it has a row, "Failed now" includes its 403s and 404s, though they don't count.
 - An explanation lists at most 30 pages, worst first. Explanations are never removed.
 - Only one watcher can have a site. A damaged state file stops the watcher from starting, until it's removed. The numbers of its explanations then go on from the highest in the folder.
-- The config is read once, at the start.
+- The config is read once, at the start. A changed policy applies to a probation that's still open, but not to a verdict that has been reached.

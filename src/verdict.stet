@@ -90,7 +90,10 @@ pub fn review(before: Traffic, after: Traffic, policy: Policy) -> Review {
   }
 
   Review {
-    findings: after.pages.map((page, now) => examine(page, now, before, policy)),
+    // A page may have been recorded before the policy came to ignore it.
+    findings: after.pages
+      .map((page, now) => examine(page, now, before, policy))
+      .filter(finding => not policy.ignores(finding.page)),
     unvisited: before.pages.filter_map((page, _) => {
       if is_awaited(page, before, after, policy) { page } else { none }
     }),

@@ -37,20 +37,28 @@ spec fn reaches(limit: Limit, failures: Int, requests: Int) -> Bool {
 
 spec fn page_is_worse(before: Traffic, page: Page, now: History, policy: Policy) -> Bool {
   limit = if policy.is_strict(page) { policy.strict } else { policy.ordinary }
-  reaches(limit, new_failures(before, page, now), counted_requests(before, page, now))
+  not policy.ignores(page)
+    and reaches(limit, new_failures(before, page, now), counted_requests(before, page, now))
 }
 
-pub spec fn site_requests(before: Traffic, after: Traffic) -> Int {
-  after.pages.entry_list().sum(entry => counted_requests(before, entry.key, entry.value))
+pub spec fn site_requests(before: Traffic, after: Traffic, policy: Policy) -> Int {
+  after.pages.entry_list().sum(entry => {
+    if policy.ignores(entry.key) { 0 } else { counted_requests(before, entry.key, entry.value) }
+  })
 }
 
-spec fn site_failures(before: Traffic, after: Traffic) -> Int {
-  after.pages.entry_list().sum(entry => new_failures(before, entry.key, entry.value))
+spec fn site_failures(before: Traffic, after: Traffic, policy: Policy) -> Int {
+  after.pages.entry_list().sum(entry => {
+    if policy.ignores(entry.key) { 0 } else { new_failures(before, entry.key, entry.value) }
+  })
 }
 
 pub spec fn is_clearly_worse(before: Traffic, after: Traffic, policy: Policy) -> Bool {
-  reaches(policy.ordinary, site_failures(before, after), site_requests(before, after))
-    or any page, now in after.pages { page_is_worse(before, page, now, policy) }
+  reaches(
+    policy.ordinary,
+    site_failures(before, after, policy),
+    site_requests(before, after, policy),
+  ) or any page, now in after.pages { page_is_worse(before, page, now, policy) }
 }
 
 // A strict page that used to work hasn't been requested, or a page has reached its limit's
@@ -66,7 +74,9 @@ spec fn is_in_doubt(before: Traffic, after: Traffic, policy: Policy) -> Bool {
   is_unvisited or any page, now in after.pages {
     limit = if policy.is_strict(page) { policy.strict } else { policy.ordinary }
     failures = new_failures(before, page, now)
-    failures > 0 and failures * 100 >= limit.percent * counted_requests(before, page, now)
+    not policy.ignores(page)
+      and failures > 0
+      and failures * 100 >= limit.percent * counted_requests(before, page, now)
   }
 }
 
@@ -74,7 +84,7 @@ spec fn is_in_doubt(before: Traffic, after: Traffic, policy: Policy) -> Bool {
 // page or across the site. Any other is approved, at the latest on five times those requests.
 pub proof fn the_verdict_follows_the_limits(before: Traffic, after: Traffic, policy: Policy) {
   spec found = review(before, after, policy)
-  spec requests = site_requests(before, after)
+  spec requests = site_requests(before, after, policy)
   spec is_worse = is_clearly_worse(before, after, policy)
 
   claim (found.verdict(policy) is :roll_back) == (requests >= policy.required_requests and is_worse)
@@ -84,9 +94,14 @@ pub proof fn the_verdict_follows_the_limits(before: Traffic, after: Traffic, pol
       and (requests >= 5 * policy.required_requests or not is_in_doubt(before, after, policy)))
 
   prove found.requests() == requests
-  prove found.extra() == site_failures(before, after)
+  prove found.extra() == site_failures(before, after, policy)
   prove found.findings.any(finding => finding.is_worse(policy))
     == any page, now in after.pages { page_is_worse(before, page, now, policy) }
+  prove if found.findings.any(finding => finding.is_doubtful(policy)) {
+    is_in_doubt(before, after, policy)
+  }
+
+  prove if not found.unvisited.is_empty() { is_in_doubt(before, after, policy) }
 }
 
 pub proof fn no_verdict_on_too_few_requests(before: Traffic, after: Traffic, policy: Policy) {
@@ -112,7 +127,7 @@ pub proof fn a_broken_page_is_rolled_back(
   policy: Policy,
   page: Page,
 ) {
-  require before.is_flawless(page)
+  require before.is_flawless(page) and not policy.ignores(page)
   require after.pages.get(page) is some(now) and {
     limit = if policy.is_strict(page) { policy.strict } else { policy.ordinary }
     failures = now.missing + now.server_errors
@@ -120,7 +135,7 @@ pub proof fn a_broken_page_is_rolled_back(
   }
 
   claim review(before, after, policy).verdict(policy) is not :approve
-  claim if site_requests(before, after) >= policy.required_requests {
+  claim if site_requests(before, after, policy) >= policy.required_requests {
     review(before, after, policy).verdict(policy) is :roll_back
   }
 
@@ -132,7 +147,10 @@ pub proof fn a_broken_page_is_rolled_back(
 // those requests are spread over.
 pub proof fn an_outage_is_rolled_back(before: Traffic, after: Traffic, policy: Policy) {
   require every page, _ in before.pages { before.is_flawless(page) }
-  require every _, now in after.pages { now.served + now.missing == 0 }
+  require every page, now in after.pages {
+    now.served + now.missing == 0 and not policy.ignores(page)
+  }
+
   require after.total() >= max(policy.required_requests, policy.ordinary.failures)
 
   claim review(before, after, policy).verdict(policy) is :roll_back
@@ -143,8 +161,8 @@ pub proof fn an_outage_is_rolled_back(before: Traffic, after: Traffic, policy: P
       and new_failures(before, page, now) == now.server_errors
   }
 
-  prove site_requests(before, after) == after.total()
-  prove site_failures(before, after) == after.total()
+  prove site_requests(before, after, policy) == after.total()
+  prove site_failures(before, after, policy) == after.total()
 }
 
 // A release isn't rolled back if no page fails in a greater share of its requests than it used to.
@@ -162,7 +180,7 @@ pub proof fn no_worse_is_never_rolled_back(before: Traffic, after: Traffic, poli
 
   the_verdict_follows_the_limits(before, after, policy)
   prove every page, now in after.pages { new_failures(before, page, now) == 0 }
-  prove site_failures(before, after) == 0
+  prove site_failures(before, after, policy) == 0
 }
 
 // The verdict doesn't depend on the 403s and 404s of pages that don't exist, under either release.
@@ -181,14 +199,16 @@ pub proof fn misses_change_no_verdict(
 
   the_verdict_follows_the_limits(before, after, policy)
   the_verdict_follows_the_limits(other_before, other_after, policy)
-  misses_add_nothing(before, after, other_after)
+  misses_add_nothing(before, after, other_after, policy)
   prove every page, now in other_after.pages {
     counted_requests(other_before, page, now) == counted_requests(before, page, now)
       and new_failures(other_before, page, now) == new_failures(before, page, now)
   }
 
-  prove site_requests(other_before, other_after) == site_requests(before, other_after)
-  prove site_failures(other_before, other_after) == site_failures(before, other_after)
+  prove site_requests(other_before, other_after, policy)
+    == site_requests(before, other_after, policy)
+  prove site_failures(other_before, other_after, policy)
+    == site_failures(before, other_after, policy)
   prove is_clearly_worse(other_before, other_after, policy)
     == is_clearly_worse(before, other_after, policy)
   prove is_in_doubt(other_before, other_after, policy) == is_in_doubt(before, other_after, policy)
@@ -196,16 +216,21 @@ pub proof fn misses_change_no_verdict(
   prove is_in_doubt(before, after, policy) == is_in_doubt(before, other_after, policy)
 }
 
-proof fn misses_add_nothing(before: Traffic, after: Traffic, other: Traffic) {
+proof fn misses_add_nothing(before: Traffic, after: Traffic, other: Traffic, policy: Policy) {
   require after.differs_only_in_misses(other, before)
 
-  claim site_requests(before, after) == site_requests(before, other)
-  claim site_failures(before, after) == site_failures(before, other)
+  claim site_requests(before, after, policy) == site_requests(before, other, policy)
+  claim site_failures(before, after, policy) == site_failures(before, other, policy)
 
   spec ours = after.pages.entry_list()
   spec theirs = other.pages.entry_list()
-  sums_match(ours, theirs, entry => counted_requests(before, entry.key, entry.value))
-  sums_match(ours, theirs, entry => new_failures(before, entry.key, entry.value))
+  sums_match(ours, theirs, entry => {
+    if policy.ignores(entry.key) { 0 } else { counted_requests(before, entry.key, entry.value) }
+  })
+
+  sums_match(ours, theirs, entry => {
+    if policy.ignores(entry.key) { 0 } else { new_failures(before, entry.key, entry.value) }
+  })
 }
 
 // Two tables have the same sum if they share all the entries that add to it, in whatever order.
