@@ -3,6 +3,7 @@ import file_details
 import sim
 import time
 import server/scenarios { CommandResult, HostProcess, main_host, run_command, start_command, wait }
+import ./samples { log_line }
 
 const sites = `
   {"sites": [
@@ -25,14 +26,16 @@ fn deploy(release: Str, site: Str = "bistro") {
   })
 }
 
-fn visit(path: Str, status: Int, times: Int, site: Str = "bistro") {
+fn now() -> Moment { main_host().run_function(() => Clock.now()) }
+
+fn append_to_log(lines: Str, site: Str = "bistro") {
   main_host().run_function(() => {
-    date = time.date(Clock.now())
-    day = "{date.day.zero_pad(2)}/{time.month_names[date.month - 1][..3]}/{date.year}"
-    stamp = "{day}:{time.format(Clock.now())[11..19]} +0000"
-    line = "::1 - - [{stamp}] \"GET {path} HTTP/1.1\" {status} 512\n"
-    io.append_lines("./{site}.log", line.repeat(times)) catch e { panic("the visit failed: {e}") }
+    io.append_lines("./{site}.log", lines) catch e { panic("the log can't be written: {e}") }
   })
+}
+
+fn visit(path: Str, status: Int, times: Int, site: Str = "bistro") {
+  append_to_log(log_line(now(), "GET {path} HTTP/1.1", status).repeat(times), site)
 }
 
 fn live(site: Str = "bistro") -> Text {
@@ -511,6 +514,16 @@ test "a path that's ignored partway through a probation doesn't count" with scen
     _ = start_watching()
     answer(usual)
     expect is_approved_on_100("v2") and row_for("/offers") is none
+  })
+}
+
+test "a scanner's made-up method or version doesn't undo a release" with scenarios {
+  with_v1([], _ => {
+    (request, status) = each(("FOO /menu HTTP/1.1", 501), ("GET /menu HTTP/9.9", 505))
+    release("v2", [])
+    append_to_log(log_line(now(), request, status).repeat(5))
+    answer(usual)
+    expect is_approved_on_100("v2")
   })
 }
 

@@ -2,6 +2,7 @@
 import file_details
 import io
 import system
+import time
 import ./requests { Outcome, Page }
 import ./traffic { Traffic }
 
@@ -15,6 +16,12 @@ pub fn traffic_of(runs: [(Str, Outcome, Int)]) -> Traffic {
   }
 
   made
+}
+
+pub fn log_line(at: Moment, request: Str, status: Int) -> Text {
+  date = time.date(at)
+  day = "{date.day.zero_pad(2)}/{time.month_names[date.month - 1][..3]}/{date.year}"
+  "::1 - - [{day}:{time.format(at)[11..19]} +0000] \"{request}\" {status} 512\n"
 }
 
 // Switches site/current in one step, as a deployment script does.
