@@ -1,5 +1,5 @@
 import ./requests { Outcome }
-import ./samples { page, traffic_of }
+import ./samples { log_line, page, traffic_of }
 import ./traffic { Recent }
 import ./verdict { Earlier }
 
@@ -191,6 +191,44 @@ test "a page's standing follows from what every trusted release answered" (
     expect verdict.review(site.baseline, Traffic.new(), rules).unvisited.has(page("/menu"))
       == (expected is :working(_))
   }
+}
+
+// The requests that a web server turns down by itself, without looking at the release.
+table Refusal     | method: Str | version: Str | status: Int {
+  malformed       | "GET"       | "HTTX"       | 400
+  not_allowed     | "TRACE"     | "HTTP/1.1"   | 405
+  too_slow        | "GET"       | "HTTP/1.1"   | 408
+  too_large       | "POST"      | "HTTP/1.1"   | 413
+  wrong_host      | "GET"       | "HTTP/2.0"   | 421
+  unknown_method  | "FOO"       | "HTTP/1.1"   | 501
+  unknown_version | "GET"       | "HTTP/9.9"   | 505
+}
+
+data Probe { refusal: Refusal, is_for_menu: Bool, times: Times }
+
+fn Site.refuse(edit self, probes: [Probe]) {
+  for Probe { refusal, is_for_menu, times } in probes {
+    path = if is_for_menu { "/menu" } else { "/admin" }
+    line = log_line(start, "{refusal.method} {path} {refusal.version}", refusal.status)
+    :request(request) = requests.parse(line) else continue
+    for _ in 0..times { @record(request, rules) }
+  }
+}
+
+test "requests that the web server turns down neither undo a release nor excuse one" (
+  before: List<Probe>,
+  after: List<Probe>,
+  outcome: Outcome,
+) {
+  var site = Site.new(link_to("a", 0), start)
+  site.answer(:served, 20)
+  site.refuse(before)
+  site.deploy("b")
+  site.refuse(after)
+  site.answer(outcome, 9)
+  expect site.phase is :on_probation(_)
+  site.answer(outcome, 1)
+  if outcome is :served { expect site.trusted == "b" } else { expect site.phase is :condemned(_) }
 }
 
 fn requests_for(path: Str, outcome: Outcome, times: Int) -> List<Request> {
