@@ -60,7 +60,7 @@ Ordinary limit: at least 5 new failures, in at least 25% of a page's requests.
 ## How a release is judged
 
 - It's compared with the *trusted* release: the last one approved, or the one that was live when the site was first watched.
-- A 2xx or 3xx is a success, and a 5xx is a failure. A 403 or 404 is a failure only on a page that the trusted release served.
+- A 2xx or 3xx is a success, and a 5xx is a failure. A 403 or 404 is a failure only on a page that the trusted release served. Anyone can get a 501 or 505 by making up a request, so a 501 is treated as a 404 throughout, and a 505 is left out.
 - A page that's *already failing* stays so, through any number of releases and restarts, until a release that is or becomes the trusted one answers it with a success. From then on that release's own requests decide. Nothing else is carried past a newly trusted release.
 - Otherwise a page is *new* if the trusted release had no requests for it, or has only ever answered it with 403 or 404. Its 5xx answers are all new failures, and its 403s and 404s are left out.
 - Any other page is already failing if at least half of its last 50 requests failed, or its last two did. The failures of a page that's already failing are left out.

@@ -50,12 +50,14 @@ pub fn parse(line: [u8]) -> Line {
   :request(Request { at, page, outcome })
 }
 
-// With a query, as in /?author=7, it may be only the thing asked for that's missing.
+// With a query, as in /?author=7, it may be only the thing asked for that's missing. Anyone can get
+// a 501 by making up a method, or a 505 by making up a version of HTTP, so those aren't crashes.
 table outcome_of(status: Int, has_query: Bool) -> Outcome? {
-  200..=399  | _     => :served
-  403 or 404 | false => :missing
-  500..=599  | _     => :server_error
-  _          | _     => none
+  200..=399         | _     => :served
+  403 or 404 or 501 | false => :missing
+  501 or 505        | _     => none
+  500..=599         | _     => :server_error
+  _                 | _     => none
 }
 
 // Apache writes a quote in a request as \", and a backslash as \\.

@@ -20,13 +20,14 @@ test "a line gives a page and its outcome" {
   expect reading("GET /menu HTTP/1.1", 200) == "/menu served"
   expect reading("HEAD /menu?day=2 HTTP/2.0", 304) == "/menu served"
   expect reading("POST /book HTTP/1.1", 303) == "POST /book served"
-  expect reading("GET /menu HTTP/1.1", each(403, 404)) == "/menu missing"
+  expect reading("GET /menu HTTP/1.1", each(403, 404, 501)) == "/menu missing"
   expect reading("GET /menu?day=2 HTTP/1.1", each(500, 502, 599)) == "/menu server_error"
 }
 
 test "a visitor's mistake, or a page that was removed on purpose, says nothing" {
   expect reading("GET /menu HTTP/1.1", each(101, 400, 401, 405, 410, 429, 499)) == "irrelevant"
-  expect reading("GET /?author=7 HTTP/1.1", 404) == "irrelevant"
+  expect reading("GET /menu HTTP/9.9", 505) == "irrelevant"
+  expect reading("GET /?author=7 HTTP/1.1", each(404, 501)) == "irrelevant"
   expect reading(each("-", "", `\x16\x03`, "CONNECT a.example:443 HTTP/1.1"), 500) == "irrelevant"
   expect reading("GET /{"a".repeat(3000)} HTTP/1.1", 500) == "irrelevant"
 }
