@@ -185,6 +185,52 @@ fn rename(from: Path, to: Path) {
   main_host().run_function(() => io.rename(from, to) catch e { panic("the rename failed: {e}") })
 }
 
+test "requests while the site's folder is away are no release's fault" with scenarios {
+  with_sites(() => {
+    _ = start_watching()
+    try_release("b", 200, 10)
+    rename("www/bistro", "www/aside")
+    visit("/menu", 404, 50)
+    wait(3s)
+    rename("www/aside", "www/bistro")
+    wait(3s)
+    visit("/menu", 200, 10)
+    wait(3s)
+    expect reports() == ["Approved: b wasn't clearly worse than a."]
+  })
+}
+
+test "a restart doesn't forget that the link was away" with scenarios {
+  with_sites(() => {
+    first = start_watching()
+    try_release("b", 200, 10)
+    rename("www/bistro/current", "www/bistro/aside")
+    visit("/menu", 404, 50)
+    wait(3s)
+    stop(first)
+    rename("www/bistro/aside", "www/bistro/current")
+    _ = start_watching()
+    visit("/menu", 200, 10)
+    wait(3s)
+    expect reports() == ["Approved: b wasn't clearly worse than a."]
+  })
+}
+
+test "a site is still guarded after all that it holds is moved to a new folder" with scenarios {
+  with_sites(() => {
+    _ = start_watching()
+    rename("www/bistro", "www/old")
+    make_folder("www/bistro")
+    for name in ["current.probation", "a", "current"] {
+      rename("www/old/{name}", "www/bistro/{name}")
+    }
+
+    wait(3s)
+    try_release("b", 500, 20)
+    expect live() == "a" and reports() == [b_rolled_back]
+  })
+}
+
 test "a bad release stays if the earlier one has been removed" with scenarios {
   with_sites(() => {
     _ = start_watching()
