@@ -216,15 +216,18 @@ test "a restart doesn't forget that the link was away" with scenarios {
   })
 }
 
+fn move_to_new_folder(emptied: Path, releases: List<Text>) {
+  rename("www/bistro", emptied)
+  make_folder("www/bistro")
+  for name in releases + ["current.probation", "current"] {
+    rename("{emptied}/{name}", "www/bistro/{name}")
+  }
+}
+
 test "a site is still guarded after all that it holds is moved to a new folder" with scenarios {
   with_sites(() => {
     _ = start_watching()
-    rename("www/bistro", "www/old")
-    make_folder("www/bistro")
-    for name in ["current.probation", "a", "current"] {
-      rename("www/old/{name}", "www/bistro/{name}")
-    }
-
+    move_to_new_folder("www/old", ["a"])
     wait(3s)
     try_release("b", 500, 20)
     expect live() == "a" and reports() == [b_rolled_back]
@@ -389,6 +392,70 @@ test "status shows how each site stands" with scenarios {
       "bistro/current: c is on probation, and is compared with a.",
       "Requests counted: 7 (20 required).",
     ]
+  })
+}
+
+type Upheaval =
+  | link_away(Break?)  // The link comes back during the break, if there is one.
+  | folder_away
+  | moved_to_new_folder
+  | records_removed
+  | restart(Break)
+
+type Break = stopped | killed
+type Upheavals = List<Upheaval> where it.size <= 5
+
+fn restart(edit process: HostProcess, how: Break, meanwhile: fn()) {
+  process.signal(if how is :stopped { :term } else { :kill })
+  _ = process.wait_for_exit(1m)
+  meanwhile()
+  process = start_watching()
+}
+
+// Takes the site down for a while, by renaming its link or its folder.
+fn take_away(path: Path, aside: Path) {
+  rename(path, aside)
+  visit("/menu", 404, 5)
+  wait(3s)
+  visit("/menu", 404, 5)
+}
+
+test "however a site's files are moved, just the requests that its link led to are counted" (
+  upheavals: Upheavals,
+) with scenarios {
+  with_sites(() => {
+    var process = start_watching()
+    try_release("b", 200, 0)
+    for number, upheaval in upheavals {
+      aside: Path = "www/aside-{number}"
+      match upheaval {
+        :link_away(pause) => {
+          take_away("www/bistro/current", aside)
+          if pause is some(how) {
+            restart(edit process, how, () => rename(aside, "www/bistro/current"))
+          } else {
+            rename(aside, "www/bistro/current")
+          }
+        }
+        :folder_away => {
+          take_away("www/bistro", aside)
+          rename(aside, "www/bistro")
+        }
+        :moved_to_new_folder => move_to_new_folder(aside, ["a", "b"])
+        :records_removed => rename("www/bistro/current.probation", aside)
+        :restart(how) => restart(edit process, how, () => {})
+      }
+
+      wait(3s)
+      visit("/menu", 200, 1)
+      wait(3s)
+    }
+
+    wait(10s)
+    expect status_lines()[1] == "Requests counted: {upheavals.size} (20 required)."
+    visit("/menu", 500, 20)
+    wait(3s)
+    expect live() == "a" and reports() == [b_rolled_back]
   })
 }
 
