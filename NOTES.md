@@ -22,6 +22,8 @@
 - A page is a method and a path, without the query. HEAD counts as GET. /menu and /menu/ are different pages.
 - A 403 or 404 with a query is left out, as are other 4xx statuses, and request lines of over 2,048 bytes.
 - A line counts for a release only if it was logged after the mark and isn't dated before the switch. Lines that are still unread at a switch, or were logged while there was no link, count for neither release.
+- If the link or its folder is moved away and back, and the watcher doesn't see it gone, the lines in between count as usual. So do they if it's stopped while the folder is away.
+- The watcher makes its folder of records again as soon as that's removed, so stop it before you remove a site.
 - A switch that was made while the watcher was stopped, or while the log couldn't be read, has no mark, so the lines dated after its second count.
 - Deploying the release that's on probation again cancels its verdict and starts a new probation. Switching to the trusted release starts none, even if its files have changed. Releases are told apart by the link's text.
 - A probation has no time limit. On a quiet site it stays open until the requests come.

@@ -9,7 +9,12 @@ import ./policy { Policy }
 import ./site { Report, Site }
 
 // The counts and the place in the log are saved together, so that no request is counted twice.
-pub data State { site: Site, position: Position }
+pub data State {
+  site: Site,
+  position: Position,
+  // The log may have lines from while there was no link, which are no release's fault.
+  was_link_missing: Bool = false,
+}
 
 State is Bytes { is_saved = true }
 

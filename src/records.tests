@@ -37,7 +37,7 @@ const old_condemned: [u8] = embed "old_states/condemned.bin"
 
 test "a state in the first layout opens, with its probation and its counts" {
   Fs.files["site/current.probation/state"] = copy each(old_on_probation[..], old_condemned[..])
-  State { site, position } = (Records.beside("site", "current").load() else panic("it's there"))
+  State { site, position, .. } = (Records.beside("site", "current").load() else panic("it's there"))
   expect position.offset == 9 and site.unwritten[0].ending == :canceled("c")
   expect site.baseline.pages.map((_, history) => history.requests()) == [4, 3, 1]
 

@@ -27,8 +27,8 @@ pub type Watcher {
   log: Follower,
   // The link hasn't been looked at since the watcher started.
   is_starting: Bool = true,
-  // The log may have lines from while there was no link, which are no release's fault.
-  was_link_missing: Bool = false,
+  // The link has been missing since the log was last marked.
+  was_link_missing: Bool,
   has_unsaved_change: Bool = true,
   has_warned_of_format: Bool = false,
   saved_site: ProofOnly<Site?> = proof_only(none),  // what this run last saved
@@ -57,7 +57,7 @@ pub fn Watcher.open(root: Path, entry: Entry) -> Watcher {
   // A mistyped name shouldn't leave a folder of records behind.
   if live.look() is none and not io.exists(records.folder) { fail Trouble.no_link }
   lock = take_lock(records)
-  State { site, position } = (records.load() else first_state(live, records))
+  State { site, position, was_link_missing } = (records.load() else first_state(live, records))
   Watcher {
     entry,
     live,
@@ -65,6 +65,7 @@ pub fn Watcher.open(root: Path, entry: Entry) -> Watcher {
     lock,
     site,
     log: Follower.new(entry.log, position),
+    was_link_missing,
     saved_position: position,
     next_save: Clock.monotonic(),
     next_verdict: Clock.monotonic(),
@@ -120,18 +121,21 @@ fn wait_for_change(watch: unix.Watcher) -> Bool {
 
 // Returns what went wrong, if anything. A log that can't be read doesn't hold up a report.
 fn Watcher.work(edit self) -> Text? {
-  @reopen_if_replaced() catch e { return "{e}" }
+  @reopen() catch e { return "{e}" }
   var problem: Text? = none
   @follow_site() catch e { problem = "{e}" }
   @update_records() catch e { problem = problem else "{e}" }
   problem
 }
 
-// If the records were removed, or the site's whole folder was replaced, it carries on in the new
-// one.
-fn Watcher.reopen_if_replaced(edit self) {
+// If the site's folder was replaced, or its records were removed, it carries on in the new one.
+fn Watcher.reopen(edit self) {
+  @live = LiveLink.open(@live.folder_path, @live.name) catch e {
+    if e.reason is :missing | :not_folder { @set_link_missing(true) }
+    fail e
+  }
+
   if @records.is_held_by(@lock) { return }
-  @live = LiveLink.open(@live.folder_path, @live.name)
   @lock = take_lock(@records)
   @has_unsaved_change = true
 }
@@ -161,13 +165,15 @@ fn Watcher.follow_site(edit self) {
 }
 
 fn Watcher.notice_switch(edit self) {
-  seen = @live.look() else {
-    @was_link_missing = true
+  sighting = @live.look()
+  was_stopped = replace(edit @is_starting, false)
+  seen = sighting else {
+    @set_link_missing(true)
     fail Trouble.no_link
   }
 
   is_switched = seen.link != @site.live
-  needs_mark = @was_link_missing or (is_switched and not @is_starting)
+  needs_mark = if is_switched { not was_stopped } else { @was_link_missing }
   if needs_mark {
     @log.skip_to_end() catch e {
       // The switch may be a rollback, whose explanation mustn't wait for the log.
@@ -176,9 +182,12 @@ fn Watcher.notice_switch(edit self) {
     }
   }
 
-  @is_starting = false
-  @was_link_missing = false
+  @set_link_missing(false)
   if is_switched { @take_switch(seen, is_marked: needs_mark) }
+}
+
+fn Watcher.set_link_missing(edit self, is_missing: Bool) {
+  if replace(edit @was_link_missing, is_missing) != is_missing { @has_unsaved_change = true }
 }
 
 // A switch has no mark if it was made while the watcher was stopped, or the log couldn't be read.
@@ -268,7 +277,7 @@ fn Watcher.save(edit self) {
     identical(@saved_site, old @saved_site)
   }
 
-  @records.save(State { site: @site, position: @log.position })
+  @records.save(State { site: @site, position: @log.position, was_link_missing: @was_link_missing })
   @saved_site = proof_only(@site)
   @has_unsaved_change = false
   @saved_position = @log.position
