@@ -640,6 +640,29 @@ test "a scanner's made-up method or version doesn't undo a release" with scenari
   })
 }
 
+test "a page that broke while the watcher was stopped is already failing" with scenarios {
+  with_v1([], first => {
+    stop(first)
+    answer([("/menu", 500, 20)])
+    release("v2", [])
+    answer([("/menu", 500, 5), ("/", 200, 100)])
+    _ = start_watching()
+    expect is_approved_on_100("v2")
+    expect row_for("/menu") == "/menu | strict | 20 of 50 | 5 of 5 | already failing, not counted"
+  })
+}
+
+test "a page whose failures were still in the server's buffer is already failing" with scenarios {
+  with_v1([], _ => {
+    buffered = log_line(now(), "GET /menu HTTP/1.1", 500).repeat(20)
+    wait(3s)
+    release("v2", [])
+    append_to_log(buffered)
+    answer([("/menu", 500, 5), ("/", 200, 100)])
+    expect is_approved_on_100("v2")
+  })
+}
+
 // This is more file operations than the watcher makes between reading the last request and
 // finishing its report.
 const operations = 150
