@@ -663,6 +663,79 @@ test "a page whose failures were still in the server's buffer is already failing
   })
 }
 
+// Why the watcher only gets to the trusted release's last requests after the next deployment.
+type Delay = no_delay | watcher_down(Break) | server_buffer | log_broken | just_written
+
+// The deployment may take the link away for a while, and the 404s of that while are nobody's.
+data Handover { delay: Delay, has_gap: Bool }
+
+type Answer = ok | missing | crash
+type Answers = List<Answer> where it.size <= 6
+
+fn menu_lines(answers: [Answer]) -> Text {
+  answers
+    .map(given => {
+      status = match given {
+        :ok => 200
+        :missing => 404
+        :crash => 500
+      }
+
+      log_line(now(), "GET /menu HTTP/1.1", status)
+    })
+    .join("")
+}
+
+test "the trusted release's requests are its history, however late they're read" (
+  handover: Handover,
+  last: Answers,
+) with scenarios {
+  with_v1([], first => {
+    var process = first, lines = menu_lines(last)
+    if handover.delay is :no_delay {
+      append_to_log(lines)
+      lines = ""
+    }
+
+    wait(3s)
+    if handover.has_gap {
+      rename("www/bistro/current", "www/bistro/aside")
+      wait(1s)
+      lines += menu_lines([:missing, :missing])
+      wait(3s)
+    }
+
+    match handover.delay {
+      :no_delay | :just_written => {
+        append_to_log(lines)
+        deploy("v2")
+      }
+      :watcher_down(how) => restart(edit process, how, () => {
+        append_to_log(lines)
+        release("v2", [])
+      })
+      :server_buffer => {
+        release("v2", [])
+        append_to_log(lines)
+      }
+      :log_broken => {
+        break_log()
+        wait(3s)
+        append_to_log(lines, "rotated")
+        release("v2", [])
+        mend_log()
+      }
+    }
+
+    wait(3s)
+    answer([("/menu", 200, 100)])
+    failures = last.count(given => given is not :ok)
+    expect is_approved_on_100("v2")
+    expect row_for("/menu") is some(row)
+      and row.starts_with("/menu | strict | {failures} of {40 + last.size} | 0 of 100 | ")
+  })
+}
+
 // This is more file operations than the watcher makes between reading the last request and
 // finishing its report.
 const operations = 150
