@@ -2,6 +2,7 @@
 
 ## Open questions
 - **Which release is "the previous" one after two quick deployments?** If C replaces B while B is on probation, C is compared with A, the last trusted release, and a rollback restores A. Nobody has vouched for B, and a page that B broke would otherwise be excused in C. The cost is that rolling C back also takes B's changes offline.
+- **What if I deploy twice while the watcher is stopped?** It only sees the last deployment, and takes all the requests before that for the trusted release's. So a page that the first deployment broke is "already failing" in the second. Leaving those requests out would blame a release for any page that broke by itself in that time, which the spec forbids.
 - **How badly must a page have failed to be "already failing"?** Here, at least half of its last 50 requests failed, or its last two did. A page that failed less often can still count, but only for what goes beyond twice its earlier share of failures. So under the default limits, a page that failed 38% of the time (46% for a strict one) can go on to fail every request without reaching its own limit.
 - **Is a 404 a failure?** Here it is, as is a 403, but only on a page that the earlier release served. Otherwise any scanner could undo a release.
 - **Is a page that a release broke with 404s "already failing" once that release is trusted?** Not if that release never served it, as when it stays because the earlier folder is gone. The page is then new, so the next release's 404s on it are left out, but its 5xx answers count.
@@ -21,7 +22,7 @@
 ## Other rules
 - A page is a method and a path, without the query. HEAD counts as GET. /menu and /menu/ are different pages.
 - A 403 or 404 with a query is left out, as are other 4xx statuses, and request lines of over 2,048 bytes.
-- A line counts for a release only if it was logged after the mark and isn't dated before the switch. Lines that are still unread at a switch, or were logged while there was no link, count for neither release.
+- A line counts for a new release only if it was logged after the mark and isn't dated before the switch. Lines from the trusted release's last time live are its history, even if they're read after the switch. Unread lines from the second of a switch, and those logged while there was no link, count for neither release.
 - If the link or its folder is moved away and back, and the watcher doesn't see it gone, the lines in between count as usual. So do they if it's stopped while the folder is away.
 - The watcher makes its folder of records again as soon as that's removed, so stop it before you remove a site.
 - A switch that was made while the watcher was stopped, or while the log couldn't be read, has no mark, so the lines dated after its second count.

@@ -62,10 +62,13 @@ pub fn Follower.read_to(edit self, end: Size, handle: fn([u8])) {
   @finished_size = end
 }
 
-// Marks the end of the log, so that only the lines that begin after it are read.
-pub fn Follower.skip_to_end(edit self) {
+// Marks the end of the log, so that `read_to` only passes on the lines that begin after it. The
+// unread lines before the mark go to `handle_earlier`.
+pub fn Follower.mark_end(edit self, handle_earlier: fn([u8])) {
+  if @file is not none { @read_to(@measure(), handle_earlier) }  // It may have been rotated.
   @open_latest() catch io.Error { reason: :missing, .. } { return }
   end = @measure()
+  @read_to(end, handle_earlier)
   file = @file else panic("measure leaves a file open")
   @position.is_mid_line = end > 0 and file.read_exact(end - 1, 1)?.first() != '\n'
   @position.offset = end

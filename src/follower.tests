@@ -15,6 +15,13 @@ fn Follower.news(edit self) -> List<Text> {
   lines
 }
 
+// Returns the unread lines that came before the mark.
+fn Follower.mark(edit self) -> List<Text> {
+  var lines = List<Text>()
+  @mark_end(line => lines.push(line.utf8_lossy()))
+  lines
+}
+
 test "each line is read once, when it's whole" {
   var log = following("one\ntw")
   expect log.news() == ["one"] and log.news() == []
@@ -25,7 +32,7 @@ test "each line is read once, when it's whole" {
 test "nothing that was begun before the mark is read" {
   (before, after) = each(("one\ntwo\n", "three\n"), ("one\ntw", "o\nthree\n"), ("", "three\n"))
   var log = following(before)
-  log.skip_to_end()
+  expect log.mark().map(line => "{line}\n").join("") == before.trim_suffix("tw")
   append("log", after)
   expect log.news() == ["three"]
 }
@@ -48,7 +55,7 @@ test "a mark just after a rotation is in the new log" {
   append("log", "two\n")
   io.rename("log", "log.1")
   append("log", "three\n")
-  log.skip_to_end()
+  expect log.mark() == ["two", "three"]
   append("log", "four\n")
   expect log.news() == ["four"]
 }
@@ -76,7 +83,7 @@ test "a saved position resumes the same log, and restarts another" {
 
 test "a missing log can be marked, but not read" {
   var log = Follower.new("log", Position {})
-  log.skip_to_end()
+  expect log.mark() == []
   expect log.news() fails io.Error { reason: :missing, .. }
   append("log", "one\n")
   expect log.news() == ["one"]

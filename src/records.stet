@@ -14,6 +14,7 @@ pub data State {
   position: Position,
   // The log may have lines from while there was no link, which are no release's fault.
   was_link_missing: Bool = false,
+  link_seen: Moment = Moment.epoch(),  // the last whole second at which the site's link was live
 }
 
 State is Bytes { is_saved = true }

@@ -2,7 +2,7 @@ import clock { FakeRandom }
 import system { FakeDisk, FakeLog }
 import ./requests
 import ./samples { page }
-import ./site { Link }
+import ./site { Link, Switch }
 
 with Fs, Disk, FileInfo, FileControl = FakeDisk.new(),
   Random = FakeRandom.new(),
@@ -15,7 +15,8 @@ fn busy_state() -> State {
   var site = Site.new(Link { target: "a", inode: 1, made }, now)
   for target in ["b", "c"] {
     site.record(requests.Request { at: now, page: page("/menu"), outcome: :served }, Policy {})
-    site.switch_to(Link { target, inode: 2, made }, now, Policy {}, now)
+    link = Link { target, inode: 2, made }
+    site.switch_to(Switch { link, earlier_until: now, since: now }, Policy {}, now)
   }
 
   State { site, position: Position { offset: 9, head: [1, 2] } }

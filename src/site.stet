@@ -12,6 +12,12 @@ import ./verdict { Review, Verdict }
 // One making of the live link. Pointing it at the same release again makes a different Link.
 pub data Link { target: Text, inode: Int, made: system.FileTime }
 
+// The earlier link was live until `earlier_until`, and this one has been from `since`. A request in
+// between could be either's, or may have found no link at all.
+pub data Switch { link: Link, earlier_until: Moment, since: Moment }
+
+pub data Period { from: Moment, until: Moment }
+
 pub type Phase =
   | settled                // The live release is the trusted one.
   | on_probation(Traffic)  // It holds what the live release has answered so far.
@@ -46,6 +52,9 @@ pub type Site {
   // What a condemned release answered on probation, in case it has to stay. It isn't in the Phase,
   // since a case that has been saved can't be given another value.
   condemned_traffic: Traffic = Traffic.new(),
+  // When the trusted release was live, up to the last switch away from it. Its requests may be read
+  // long after that, if the watcher was stopped or the web server buffers its log.
+  trusted_period: Period? = none,
 }
   // The trusted release is never on probation. A rollback restores that release, so it can't lead
   // to another rollback.
@@ -53,6 +62,11 @@ pub type Site {
 
   claim every pub method except [switch_to] {
     @live == old @live and @live_since == old @live_since
+  }
+
+  // A release never gets the requests of the one that was trusted before it.
+  claim every pub method except [switch_to] {
+    @trusted_period == if @trusted == old @trusted { old @trusted_period } else { none }
   }
 
   // Every probation that ends leaves exactly one report, and nothing else adds or loses one.
@@ -108,21 +122,34 @@ pub fn Site.new(live: Link, live_since: Moment, reports_made: Int = 0) -> Site {
   Site { live, live_since, trusted: live.target, baseline: Traffic.new(), reports_made }
 }
 
-// Takes note that the link was switched at `since`, whether by a deployment or by a rollback.
-pub fn Site.switch_to(edit self, link: Link, since: Moment, policy: Policy, now: Moment) {
-  claim @live == link and @live_since == since
+// Takes note that the link was switched, whether by a deployment or by a rollback.
+pub fn Site.switch_to(edit self, switch: Switch, policy: Policy, now: Moment) {
+  spec target = switch.link.target
+
+  claim @live == switch.link and @live_since == switch.since
   claim @trusted == old @trusted and identical(@baseline, old @baseline)
+  claim @trusted_period
+    == if old @phase is :settled {
+      Period { from: old @live_since, until: switch.earlier_until }
+    } else {
+      old @trusted_period
+    }
 
   // Whatever was pending is gone, and a new release starts with a clean slate.
-  claim if link.target == @trusted { @phase is :settled } else { @has_just_begun() }
+  claim if target == @trusted { @phase is :settled } else { @has_just_begun() }
 
   // The report says how it ended, and has the evidence that the release was judged on.
   claim match old @phase {
     :settled => @unwritten == old @unwritten
     :on_probation(seen) =>
-      @has_reported(old self, :canceled(link.target), verdict.review(@baseline, seen, policy))
-    :condemned(review) if link.target == @trusted => @has_reported(old self, :rolled_back, review)
-    :condemned(review) => @has_reported(old self, :overtaken(link.target), review)
+      @has_reported(old self, :canceled(target), verdict.review(@baseline, seen, policy))
+    :condemned(review) if target == @trusted => @has_reported(old self, :rolled_back, review)
+    :condemned(review) => @has_reported(old self, :overtaken(target), review)
+  }
+
+  Switch { link, earlier_until, since } = switch
+  if @phase is :settled {
+    @trusted_period = Period { from: @live_since, until: earlier_until }
   }
 
   if @review(policy) is some(review) {
@@ -141,37 +168,47 @@ pub fn Site.switch_to(edit self, link: Link, since: Moment, policy: Policy, now:
   @live_since = since
 }
 
-// Counts a request for the live release, unless its time shows that it came before the switch, as
-// it may if the web server buffers its log.
+spec fn Site.trusted_answered(self, request: Request) -> Bool {
+  if request.at >= @live_since { return @phase is :settled }
+  @trusted_period is some(period) and period.from <= request.at and request.at < period.until
+}
+
+// Counts a request for the release that was live at its time, if that's the live or the trusted
+// one.
 pub fn Site.record(edit self, request: Request, policy: Policy) {
   claim @live == old @live and @trusted == old @trusted
   claim (@phase is :condemned(_)) == (old @phase is :condemned(_))
 
-  // Every other request is counted, for the live release alone.
-  claim if request.at < @live_since or policy.ignores(request.page) {
+  // It's counted once, for the release that answered it and no other.
+  claim if policy.ignores(request.page) {
     identical(self, old self)
+  } else if (old self).trusted_answered(request) {
+    identical(self, Site { ..old self, baseline: @baseline })
+      and @baseline.adds_request(old @baseline, request.page, request.outcome, Traffic.new())
+      and (request.outcome is not :served or @baseline.has_served(request.page))
+  } else if request.at >= @live_since and old @phase is :on_probation(earlier) {
+    identical(@baseline, old @baseline)
+      and @phase is :on_probation(seen)
+      and seen.adds_request(earlier, request.page, request.outcome, @baseline)
   } else {
-    match old @phase {
-      :settled => @baseline.adds_request(
-        old @baseline,
-        request.page,
-        request.outcome,
-        Traffic.new(),
-      ) and (request.outcome is not :served or @baseline.has_served(request.page))
-      :on_probation(earlier) => @phase is :on_probation(seen)
-        and seen.adds_request(earlier, request.page, request.outcome, @baseline)
-      :condemned(_) => identical(self, old self)
-    }
+    identical(self, old self)
   }
 
-  claim if old @phase is not :settled { identical(@baseline, old @baseline) }
   claim @baseline.mends_only_by_success(old @baseline, request.page, request.outcome, Traffic.new())
   claim identical(@condemned_traffic, old @condemned_traffic)
   claim if @phase is :on_probation(seen) {
     old @phase is :on_probation(earlier) and seen.total() <= earlier.total() + 1
   }
 
-  if request.at < @live_since or policy.ignores(request.page) { return }
+  if policy.ignores(request.page) { return }
+  if request.at < @live_since {
+    if @trusted_period is some(period) and period.from <= request.at < period.until {
+      @baseline.record(request.page, request.outcome)
+    }
+
+    return
+  }
+
   match edit @phase {
     :settled => @baseline.record(request.page, request.outcome)
     :on_probation(seen) => seen.record(request.page, request.outcome, @baseline)
@@ -252,6 +289,7 @@ pub fn Site.forget_written_reports(edit self) {
 fn Site.trust_live(edit self, take answered: Traffic) {
   answered.inherit_failing_pages(@baseline)
   @trusted = @live.target
+  @trusted_period = none
   @baseline = answered
   @phase = :settled
 }

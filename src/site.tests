@@ -10,8 +10,12 @@ fn link_to(target: Str, inode: Int) -> Link {
   Link { target, inode, made: system.FileTime.of(start) }
 }
 
+fn switch_at(at: Moment, target: Str, inode: Int) -> Switch {
+  Switch { link: link_to(target, inode), earlier_until: at, since: at }
+}
+
 fn Site.deploy(edit self, target: Str) {
-  @switch_to(link_to(target, @live.inode + 1), start, rules, start)
+  @switch_to(switch_at(start, target, @live.inode + 1), rules, start)
 }
 
 fn Site.answer(edit self, outcome: Outcome, times: Int, at: Moment = start) {
@@ -71,6 +75,22 @@ test "requests from before the switch don't count, however late they're logged" 
   var site = site_with_b_on_probation()
   site.answer(:served, 50, start - 1s)
   expect site.review(rules)?.requests() == 0
+}
+
+test "a late request is the trusted release's only if that was live at its time" {
+  var site = Site.new(link_to("a", 0), start)
+  site.switch_to(
+    Switch { ..switch_at(start + 3s, "b", 1), earlier_until: start + 2s },
+    rules,
+    start,
+  )
+  site.switch_to(switch_at(start + 5s, "c", 2), rules, start)
+  for second in -1..5 { site.answer(:server_error, 1, start + 1s * second) }
+  expect site.baseline.pages[page("/menu")].requests() == 2 and site.review(rules)?.requests() == 0
+
+  site.answer(:served, 10, start + 5s)
+  site.answer(:server_error, 1, start)
+  expect site.trusted == "c" and site.baseline.pages[page("/menu")].requests() == 10
 }
 
 test "an ignored page doesn't count" {
@@ -240,15 +260,14 @@ test "a new page is judged the same with early requests, or a scan, as without" 
   (outcome, expected) =
     each((Outcome.served, Verdict.approve), (Outcome.server_error, Verdict.roll_back))
   next = NextRelease {
-    link: link_to("c", 2),
-    since: start,
+    switch: switch_at(start, "c", 2),
     requests: requests_for("/book", outcome, 10),
   }
 
   site = Site.new(link_to("a", 0), start)
   early = requests_for("/book", :missing, 2).map(request => Event.request(request))
   usual = requests_for("/", :served, 10).map(request => Event.request(request))
-  events = early + [:switch(link_to("b", 1), start)] + early + usual + [:judge(start)] + early
+  events = early + [:switch(switch_at(start, "b", 1))] + early + usual + [:judge(start)] + early
   expect verdicts_with_and_without_early_requests(
     site,
     Set.of([page("/book")]),

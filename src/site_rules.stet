@@ -1,13 +1,15 @@
 // What's proved about whole runs of a site. The program never calls these functions.
 part of site
 
-pub type Event = request(Request) | switch(Link, Moment) | judge(Moment) | give_up(Moment)
-pub data NextRelease { link: Link, since: Moment, requests: List<Request> }
+pub type Event = request(Request) | switch(Switch) | judge(Moment) | give_up(Moment)
+
+pub data NextRelease { switch: Switch, requests: List<Request> }
+  where requests.all(request => request.at >= switch.since)
 
 fn apply(edit site: Site, event: Event, policy: Policy) {
   match event {
     :request(request) => site.record(request, policy)
-    :switch(link, at) => site.switch_to(link, at, policy, at)
+    :switch(switch) => site.switch_to(switch, policy, switch.since)
     :judge(at) => site.judge(policy, at)
     :give_up(at) => site.give_up(at)
   }
@@ -35,6 +37,7 @@ spec fn agree(asked: Site, unasked: Site, absent: Set<Page>) -> Bool {
   asked.live == unasked.live
     and asked.live_since == unasked.live_since
     and asked.trusted == unasked.trusted
+    and asked.trusted_period == unasked.trusted_period
     and asked.baseline.differs_only_in(unasked.baseline, absent)
     and asked.condemned_traffic.differs_only_in(unasked.condemned_traffic, absent)
     and match asked.phase {
@@ -121,11 +124,11 @@ fn next_verdicts(
 
   claim if result is some((first, second)) { first == second }
 
-  asked.switch_to(next.link, next.since, policy, next.since)
-  unasked.switch_to(next.link, next.since, policy, next.since)
+  asked.switch_to(next.switch, policy, next.switch.since)
+  unasked.switch_to(next.switch, policy, next.switch.since)
   if asked.phase is :settled { return (none, none) }
   for request in next.requests {
-    invariant asked.live_since == unasked.live_since
+    invariant asked.live_since == next.switch.since and unasked.live_since == next.switch.since
     invariant asked.baseline.differs_only_in_misses(unasked.baseline, Traffic.new())
     invariant asked.phase is :on_probation(seen)
       and unasked.phase is :on_probation(other)

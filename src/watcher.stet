@@ -10,7 +10,7 @@ import ./follower { Follower, Position }
 import ./live_link { LiveLink, Restoration, Sighting }
 import ./records { Lock, Records, State }
 import ./requests
-import ./site { Report, Site }
+import ./site { Report, Site, Switch }
 
 // How often a probation is judged, a failure is retried, and the files are looked at unprompted.
 const tick = 1s
@@ -29,6 +29,7 @@ pub type Watcher {
   is_starting: Bool = true,
   // The link has been missing since the log was last marked.
   was_link_missing: Bool,
+  link_seen: Moment,  // the last whole second at which the site's link was live
   has_unsaved_change: Bool = true,
   has_warned_of_format: Bool = false,
   saved_site: ProofOnly<Site?> = proof_only(none),  // what this run last saved
@@ -57,7 +58,8 @@ pub fn Watcher.open(root: Path, entry: Entry) -> Watcher {
   // A mistyped name shouldn't leave a folder of records behind.
   if live.look() is none and not io.exists(records.folder) { fail Trouble.no_link }
   lock = take_lock(records)
-  State { site, position, was_link_missing } = (records.load() else first_state(live, records))
+  State { site, position, was_link_missing, link_seen } =
+    (records.load() else first_state(live, records))
   Watcher {
     entry,
     live,
@@ -66,6 +68,7 @@ pub fn Watcher.open(root: Path, entry: Entry) -> Watcher {
     site,
     log: Follower.new(entry.log, position),
     was_link_missing,
+    link_seen,
     saved_position: position,
     next_save: Clock.monotonic(),
     next_verdict: Clock.monotonic(),
@@ -165,6 +168,7 @@ fn Watcher.follow_site(edit self) {
 }
 
 fn Watcher.notice_switch(edit self) {
+  this_second = Clock.now().round_down(1s)
   sighting = @live.look()
   was_stopped = replace(edit @is_starting, false)
   seen = sighting else {
@@ -175,15 +179,32 @@ fn Watcher.notice_switch(edit self) {
   is_switched = seen.link != @site.live
   needs_mark = if is_switched { not was_stopped } else { @was_link_missing }
   if needs_mark {
-    @log.skip_to_end() catch e {
+    @mark_log(@live_until(seen)) catch e {
       // The switch may be a rollback, whose explanation mustn't wait for the log.
       if is_switched { @take_switch(seen, is_marked: false) }
       fail e
     }
   }
 
-  @set_link_missing(false)
   if is_switched { @take_switch(seen, is_marked: needs_mark) }
+  @set_link_missing(false)
+  @link_seen = this_second
+}
+
+// Returns when the site's link stopped being live, now that `seen` is, erring on the early side. A
+// link's change time alone would be too late if it has had a chown since.
+fn Watcher.live_until(self, seen: Sighting) -> Moment {
+  if @was_link_missing { return @link_seen }
+  min(seen.link.made.moment().round_down(1s), seen.switched)
+}
+
+// Of the unread lines before the mark, it counts those that are dated before `until`.
+fn Watcher.mark_log(edit self, until: Moment) {
+  claim @site.has_decisions_of(old @site)
+
+  @log.mark_end(line => if requests.parse(line) is :request(request) and request.at < until {
+    @site.record(request, @entry.policy)
+  })
 }
 
 fn Watcher.set_link_missing(edit self, is_missing: Bool) {
@@ -194,7 +215,8 @@ fn Watcher.set_link_missing(edit self, is_missing: Bool) {
 // The times in the log then decide, and the second of the switch itself could be either release's.
 fn Watcher.take_switch(edit self, seen: Sighting, is_marked: Bool) {
   since = if is_marked { seen.switched } else { seen.switched + 1s }
-  @site.switch_to(seen.link, since, @entry.policy, Clock.now())
+  switch = Switch { link: seen.link, earlier_until: @live_until(seen), since }
+  @site.switch_to(switch, @entry.policy, Clock.now())
   @has_unsaved_change = true
   if @site.phase is :on_probation(_) {
     @say("On probation: {seen.link.target}, to be compared with {@site.trusted}.")
@@ -277,7 +299,13 @@ fn Watcher.save(edit self) {
     identical(@saved_site, old @saved_site)
   }
 
-  @records.save(State { site: @site, position: @log.position, was_link_missing: @was_link_missing })
+  @records.save(State {
+    site: @site,
+    position: @log.position,
+    was_link_missing: @was_link_missing,
+    link_seen: @link_seen,
+  })
+
   @saved_site = proof_only(@site)
   @has_unsaved_change = false
   @saved_position = @log.position

@@ -23,7 +23,7 @@ is_live a || fail "the earlier link wasn't restored"
 
 visit /gallery 500 20
 scan 300000 crashing 500
-sleep 2  # Lines that are unread at a switch count for neither release.
+sleep 2  # Unread lines from the second of a switch count for neither release.
 deploy c
 eventually has_said 'On probation: c'
 scan 300000 again
