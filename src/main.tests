@@ -300,6 +300,24 @@ test "a log that's missing or unreadable is reported once" with scenarios {
   })
 }
 
+test "a log that's trimmed to its last lines isn't counted again" with scenarios {
+  with_sites(() => {
+    _ = start_watching()
+    try_release("b", 200, 8)
+    visit("/menu", 200, 8)
+    wait(3s)
+    log = scenarios.read_file("bistro.log") else panic("it has been written")
+    scenarios.write_file("bistro.log", log.lines().last_items(12).join("\n") + "\n")
+    wait(3s)
+    visit("/menu", 200, 3)
+    wait(3s)
+    expect reports() == []
+    visit("/menu", 200, 1)
+    wait(3s)
+    expect reports() == ["Approved: b wasn't clearly worse than a."]
+  })
+}
+
 // Rotates the log, and leaves something in its place that can't be opened as one.
 fn break_log() {
   rename("bistro.log", "rotated.log")
