@@ -1,4 +1,5 @@
 import system { FakeDisk }
+import ./samples { log_line }
 
 with Fs, Disk, FileInfo, FileControl = FakeDisk.new()
 
@@ -112,4 +113,46 @@ test "lines come out as they went in, however the writes are cut" (pieces: List<
 
   lines.append(log.news())
   expect lines.map(line => "{line}\n").join("") == written[..(written.find_last('\n') else -1) + 1]
+}
+
+type Kept = Int where 0 <= it <= 5
+
+type Chore =
+  | write
+  | rotate
+  | trim(Kept, in_place: Bool)  // to its last lines
+  | anonymize
+  | restart
+
+test "each request is read once, whatever is done to the log" (chores: List<Chore>) {
+  var log = following(""), lines = List<Text>(), written = List<Text>(), found = List<Text>()
+  for number, chore in chores {
+    match chore {
+      :rotate => {
+        io.rename("log", "log.{number}")
+        lines.clear()
+      }
+      :trim(kept, in_place) => {
+        lines = copy lines.last_items(kept)
+        if in_place { io.open_to_write("log").resize(0) } else { io.remove("log") }
+        append("log", lines.join(""))
+      }
+      :anonymize => {
+        lines = lines.map(line => line.replace("::1", "::0"))
+        io.save("log", lines.join(""))
+      }
+      :restart => log = Follower.new("log", log.position)
+      :write => {}
+    }
+
+    // The next request may be written before the follower has seen what was done.
+    _ = tasks.sleep(1s)
+    line = log_line(Clock.now(), "GET /{number} HTTP/1.1", 200)
+    append("log", line)
+    lines.push(line)
+    written.push(line.trim_end())
+    found.append(log.news() + log.news())
+  }
+
+  expect found == written
 }
