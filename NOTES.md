@@ -23,6 +23,7 @@
 - A page is a method and a path, without the query. HEAD counts as GET. /menu and /menu/ are different pages.
 - A 403 or 404 with a query is left out, as are other 4xx statuses, and request lines of over 2,048 bytes.
 - A line counts for a new release only if it was logged after the mark and isn't dated before the switch. Lines from the trusted release's last time live are its history, even if they're read after the switch. Unread lines from the second of a switch, and those logged while there was no link, count for neither release.
+- If the log is trimmed or rewritten, its lines up to the second of the newest one that was read are skipped. Lines that were rotated away while the watcher was stopped are never read.
 - If the link or its folder is moved away and back, and the watcher doesn't see it gone, the lines in between count as usual. So do they if it's stopped while the folder is away.
 - The watcher makes its folder of records again as soon as that's removed, so stop it before you remove a site.
 - A switch that was made while the watcher was stopped, or while the log couldn't be read, has no mark, so the lines dated after its second count.

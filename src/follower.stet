@@ -1,7 +1,8 @@
-// Follows a log that's still being written, through rotations and restarts.
+// Follows a log that's still being written, through rotations, rewrites and restarts.
 import file_details
 import io
 import tasks
+import ./requests
 
 // This is far above the longest line that a web server writes, so a longer one is skipped.
 const chunk_bytes = 1 << 20
@@ -14,6 +15,32 @@ pub data Position {
   // The log's first bytes, which hold a time. They show when the log has been started again, even
   // if it has the same inode and has already grown past `offset`.
   head: List<u8> = [],
+  // The newest line that has been read, without the address, which a rewrite may have masked.
+  newest: (Moment, List<u8>)? = none,
+  // The log was started again with old lines in it, as by `tail -n` or `sed -i`.
+  is_rereading: Bool = false,
+}
+
+// Tells a rewritten log from a rotated one, by the lines that it starts with.
+fn Position.has_read_some_of(self, first_lines: [u8]) -> Bool {
+  (newest_at, newest_rest) = @newest else return false
+  dated = first_lines.split('\n').filter_map(line => requests.cut_at_time(line))
+  (dated.first() is some((at, _)) and at < newest_at)
+    or dated.any(((at, rest)) => at == newest_at and rest == newest_rest)
+}
+
+// Takes note of the next line, and returns false if it has been read before.
+fn Position.admit(edit self, line: [u8], now: Moment) -> Bool {
+  (at, rest) = requests.cut_at_time(line) else return true
+  if @newest is some((newest_at, _)) {
+    if @is_rereading and at <= newest_at { return false }
+    if at < newest_at { return true }
+  }
+
+  // One line from the future mustn't make all the lines until then look old.
+  @newest = (min(at, now), copy rest)
+  @is_rereading = false
+  true
 }
 
 pub type Follower {
@@ -31,7 +58,10 @@ pub fn Follower.measure(edit self) -> Size {
   file = @file else panic("open_latest leaves a file open")
   size = file.size()
   head = file.read_exact(0, min(size, head_bytes)) else fail file.error(:changed)
-  if size < @position.offset or not head.starts_with(@position.head) { @position = Position {} }
+  if size < @position.offset or not head.starts_with(@position.head) {
+    @position = Position { ..@position, offset: 0, is_mid_line: false }
+  }
+
   @position.head = head
   size
 }
@@ -44,8 +74,12 @@ pub fn Follower.read_to(edit self, end: Size, handle: fn([u8])) {
     size = min(end - @position.offset, chunk_bytes)
     chunk = file.read_exact(@position.offset, size) else return  // It has just been truncated.
     if chunk.find_last('\n') is some(last) {
-      for line in chunk[..last].split('\n') {
-        if not replace(edit @position.is_mid_line, false) { handle(line) }
+      lines = chunk[..last]
+      if @position.offset == 0 { @position.is_rereading = @position.has_read_some_of(lines) }
+      now = Clock.now().round_down(1s)
+      for line in lines.split('\n') {
+        is_whole = not replace(edit @position.is_mid_line, false)
+        if is_whole and @position.admit(line, now) { handle(line) }
       }
 
       @position.offset += last + 1

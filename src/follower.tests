@@ -115,6 +115,25 @@ test "lines come out as they went in, however the writes are cut" (pieces: List<
   expect lines.map(line => "{line}\n").join("") == written[..(written.find_last('\n') else -1) + 1]
 }
 
+fn request_at(at: Moment, path: Str) -> Text { log_line(at, "GET {path} HTTP/1.1", 200) }
+
+test "a rotation loses no request from its own second, even after a line from the future" {
+  var log = following(request_at(Clock.now() + each(0s, 24h), "/old"))
+  _ = log.news()
+  io.rename("log", "log.1")
+  line = request_at(Clock.now(), "/new")
+  append("log", line)
+  expect log.news() == [line.trim_end()]
+}
+
+test "a rewritten log isn't read again, though its lines are out of order" {
+  lines = [2s, 0s, 3s, 1s].map(age => request_at(Clock.now() - age, "/menu"))
+  var log = following(lines.join(""))
+  expect log.news().size == 4
+  io.save("log", lines[each(1..4)..].join(""))
+  expect log.news() == []
+}
+
 type Kept = Int where 0 <= it <= 5
 
 type Chore =
@@ -147,7 +166,7 @@ test "each request is read once, whatever is done to the log" (chores: List<Chor
 
     // The next request may be written before the follower has seen what was done.
     _ = tasks.sleep(1s)
-    line = log_line(Clock.now(), "GET /{number} HTTP/1.1", 200)
+    line = request_at(Clock.now(), "/{number}")
     append("log", line)
     lines.push(line)
     written.push(line.trim_end())

@@ -29,10 +29,15 @@ const max_request_bytes = 2048
 
 const stamp_bytes = 26
 
-pub fn parse(line: [u8]) -> Line {
+// Returns a line's time, and the rest of it from the request on.
+pub fn cut_at_time(line: [u8]) -> (Moment, [u8])? {
   // A visitor chooses the user name that comes before the time, but can't put a bare quote in it.
-  (before, some(after)) = line.cut_bytes("] \"") else return :unreadable
-  at = parse_stamp(before.last_items(stamp_bytes)) else return :unreadable
+  (before, after) = line.cut_bytes("] \"")
+  (try parse_stamp(before.last_items(stamp_bytes)), try after)
+}
+
+pub fn parse(line: [u8]) -> Line {
+  (at, after) = cut_at_time(line) else return :unreadable
   end = closing_quote(after) else return :unreadable
   digits = after[end + 1..].words().first() else return :unreadable
   status = digits.parse_digits(10) else return :unreadable
