@@ -144,9 +144,9 @@ pub proof fn a_broken_page_is_rolled_back(
 }
 
 // A release that crashes on every request to a healthy site is rolled back, however many pages
-// those requests are spread over.
+// those requests are spread over. A healthy site may have had 404s for paths that don't exist.
 pub proof fn an_outage_is_rolled_back(before: Traffic, after: Traffic, policy: Policy) {
-  require every page, _ in before.pages { before.is_flawless(page) }
+  require every page, _ in before.pages { before.is_flawless(page) or not before.has_found(page) }
   require every page, now in after.pages {
     now.served + now.missing == 0 and not policy.ignores(page)
   }
@@ -166,10 +166,12 @@ pub proof fn an_outage_is_rolled_back(before: Traffic, after: Traffic, policy: P
 }
 
 // A release isn't rolled back if no page fails in a greater share of its requests than it used to.
+// The 404s for paths that don't exist aren't failures.
 pub proof fn no_worse_is_never_rolled_back(before: Traffic, after: Traffic, policy: Policy) {
   require every page, now in after.pages {
     failures = now.missing + now.server_errors
     failures == 0
+      or (now.server_errors == 0 and not before.has_found(page))
       or (before.pages.get(page) is some(past) and past.served > 0 and {
         failed = past.recent.count(outcome => outcome is not :served)
         failures * past.recent.size <= failed * (failures + now.served)
