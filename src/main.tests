@@ -681,6 +681,22 @@ test "a page whose failures were still in the server's buffer is already failing
   })
 }
 
+test "a release's own failures aren't taken for history, if its link is touched later"
+    with scenarios {
+  with_v1([], first => {
+    stop(first)
+    release("v2", [("/menu", 500, 20)])
+
+    // This moves the link's change time on, as a chown does.
+    rename("www/bistro/current", "www/bistro/aside")
+    rename("www/bistro/aside", "www/bistro/current")
+    _ = start_watching()
+    answer([("/menu", 500, 5), ("/", 200, 100)])
+    expect live() == "v1"
+      and row_for("/menu") == "/menu | strict | 0 of 40 | 5 of 5 | CLEARLY WORSE"
+  })
+}
+
 // Why the watcher only gets to the trusted release's last requests after the next deployment.
 type Delay = no_delay | watcher_down(Break) | server_buffer | log_broken | just_written
 
