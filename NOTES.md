@@ -4,7 +4,11 @@
 - **Which release is "the previous" one after two quick deployments?** If C replaces B while B is on probation, C is compared with A, the last trusted release, and a rollback restores A. Nobody has vouched for B, and a page that B broke would otherwise be excused in C. The cost is that rolling C back also takes B's changes offline.
 - **What if I deploy twice while the watcher is stopped?** It only sees the last deployment, and takes all the requests before that for the trusted release's. So a page that the first deployment broke is "already failing" in the second. Leaving those requests out would blame a release for any page that broke by itself in that time, which the spec forbids.
 - **How badly must a page have failed to be "already failing"?** Here, at least half of its last 50 requests failed, or its last two did. A page that failed less often can still count, but only for what goes beyond twice its earlier share of failures. So under the default limits, a page that failed 38% of the time (46% for a strict one) can go on to fail every request without reaching its own limit.
-- **Is a 404 a failure?** Here it is, as is a 403, but only on a page that the earlier release served. Otherwise any scanner could undo a release.
+- **Is a 404 a failure?** Here it is, as is a 403, but only on a page that the earlier release served. Otherwise any scanner could undo a release. A visitor who gets 403s or 503s on a working page, as from a firewall or a rate limit, still can. So can requests for an old release's renamed scripts and styles, unless they're in `ignored_paths`.
+- **Is a 404 with a query a failure?** Here it never is, since /?author=7 may only lack that author. So if the menu is at /index.php?p=menu, a release that answers 404 to every request for it is approved. Counting such a 404 where that very address was served would mean remembering queries.
+- **Does a redirect show that a page exists?** Here it does. If the redirects to HTTPS are in the site's log, one early visit to /booking is a 301 and then a 404. The page is then "already failing", and a release that adds a crashing one is approved, against rule 8. If only 2xx and 304 showed it, a form that redirects when it's sent could go missing unnoticed.
+- **Whose is a request that's in flight at a switch?** The one that's live at its time in the log, and nginx logs the time when it ends. So two timeouts from a bad release that end after its rollback make the page "already failing" until it's next served. If the same bad release is deployed before then, it's approved.
+- **Is an emptied release gone?** Not here. Its path only has to lead to a folder, so a rollback can restore an empty one, or a link that leads through the live link. If the path can't be followed, as with a loop of links, the rollback is retried for ever.
 - **Is a page that a release broke with 404s "already failing" once that release is trusted?** Not if that release never served it, as when it stays because the earlier folder is gone. The page is then new, so the next release's 404s on it are left out, but its 5xx answers count.
 - **Does a failing page outlast the limit on remembered pages?** Not always. It shares the one table, and ranks by the requests in its last known figures. No number of 403s or 404s pushes it out, but 10,000 busier pages that exist do, and rule 2 then no longer covers it. If failing pages always came first, one scan that a site answered with 5xx would crowd out its working pages for good.
 - **Does rule 8 outlast that limit?** Only while at most 10,000 of the remembered pages exist. On a larger site, requests for pages that don't exist can be what fills the table, and the cut then forgets quiet pages that do, which can change a verdict. To prevent that, missing paths would need a limit of their own.

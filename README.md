@@ -17,7 +17,7 @@ A Linux watcher for sites that are deployed by pointing a symbolic link at a new
     probation watch --root /srv/www --config sites.json     # runs until SIGTERM, SIGINT or SIGHUP
     probation status --root /srv/www --config sites.json    # up to 10 seconds behind
 
-Links are named from the root, and nothing outside it is changed. Run it as the user who deploys, who has to be able to read the logs. Each site needs a log of its own, in the Common or Combined format of nginx and Apache, with the right time in it.
+Links are named from the root, and nothing outside it is changed. Run it as the user who deploys, who has to be able to read the logs. Each site needs a log of its own, in the Common or Combined format of nginx and Apache, with the right time in it. If a server only redirects to HTTPS, keep it out of that log, since a redirect counts as a success.
 
 Explanations go in a folder beside the link, such as bistro/current.probation/, and their first lines go to standard error. It exits with 2 for a wrong option or config, and with 1 if it can't start on a site.
 
@@ -87,11 +87,11 @@ The claims are beside the code, and in the files src/*_rules.stet. They hold for
 - No verdict is reached on fewer requests than required. A probation starts at zero, and each request that's recorded adds at most one.
 - Once those are in, the verdict is a rollback exactly if a page's new failures reach its limit, or the whole site's reach the ordinary one. That includes the allowance for a flaky page. Otherwise it's an approval, which waits just as described above.
 - Failures that reach the ordinary limit always reach the strict one.
-- The failures of a page that was already failing are never blamed on a release.
+- The failures of a page that was already failing are never blamed on a release. An ignored path has no part in a verdict, even if it was recorded before it was ignored.
 - A release is never condemned if every page that fails was served before, and failed in at least as great a share of its recent requests then. One that crashes on every request to a site with no recent failures always is, given enough requests for a verdict and for the ordinary limit.
 
 **Proved about what's remembered:**
-- Each request that isn't ignored or dated before the switch is counted once, for its own page and for the live release alone, unless that's already condemned. A canceled or condemned release's requests don't change the trusted release's history.
+- A request that isn't ignored is counted once, for its own page. If it's dated from the switch on, it's the live release's alone, unless that's already condemned. An earlier one is the trusted release's if it's from that release's last time live, and is otherwise left out. Working out when each release was live is only tested.
 - A page is already failing in just the cases above. It stays so when a request for it fails, and when a release that hasn't served it is approved or has to stay. After a success under the trusted release, only that release's requests decide.
 - When a release is approved or has to stay, its own answers become the history, along with the failing pages that it hasn't served and nothing else.
 - The one exception to those three is that a full table forgets pages. It never holds more than 20,000. A page that exists is only forgotten if 10,000 others exist and are at least as busy, and a cut never keeps a quieter page, or one that was never found, in its place.
@@ -107,8 +107,8 @@ The claims are beside the code, and in the files src/*_rules.stet. They hold for
 - A report is saved in the state before its explanation is written, and is only forgotten once that file has been written and synced.
 
 **Only tested:**
-- Reading the log, following it through rotation and restarts, and telling which pages are strict or ignored.
-- That the watcher notices switches, passes on each request, asks for verdicts and tries again after a failure.
+- Reading the log, reading each line once through rotations, rewrites and restarts, and telling which pages are strict or ignored.
+- That the watcher notices switches and a missing link, passes on each request, asks for verdicts and tries again after a failure.
 - The checks on the link and the folder, and the swap itself. A rollback is interrupted before each of its file operations by a deployment, which has to stay live.
 - What happens after a crash. A rollback, an approval, a cancellation and a release that has to stay are each interrupted before every file operation, by a kill and by a power cut. Each has to end in one explanation.
 - The wording and the figures of an explanation, and that no two share a file, even after the state is removed.
