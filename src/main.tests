@@ -697,6 +697,24 @@ test "a release's own failures aren't taken for history, if its link is touched 
   })
 }
 
+const flaky_booking: List<Run> = [("/booking", 500, 23), ("/booking", 200, 27)]
+
+test "a flaky page that comes to fail every request is rolled back" with scenarios {
+  with_v1(flaky_booking, _ => {
+    release("v2", [("/booking", 500, 15)] + usual)
+    expect live() == "v1"
+    expect row_for("/booking") == "/booking | strict | 23 of 50 | 15 of 15 | CLEARLY WORSE"
+  })
+}
+
+test "a flaky page is allowed to fail two thirds of its requests at most" with scenarios {
+  (failures, ending) = each((22, "Approved: v2 "), (23, "Rolled back: v2 "))
+  with_v1(flaky_booking, _ => {
+    release("v2", [("/booking", 500, failures), ("/booking", 200, 30 - failures)] + usual)
+    expect latest_report()[0].starts_with(ending)
+  })
+}
+
 // Why the watcher only gets to the trusted release's last requests after the next deployment.
 type Delay = no_delay | watcher_down(Break) | server_buffer | log_broken | just_written
 
