@@ -143,6 +143,26 @@ pub proof fn a_broken_page_is_rolled_back(
   prove page_is_worse(before, page, after.pages[page], policy)
 }
 
+// However flaky a working page was, under the default limits it can't fail all of 15 or more
+// requests and have the release approved.
+pub proof fn a_dead_page_is_never_approved(
+  before: Traffic,
+  after: Traffic,
+  policy: Policy,
+  page: Page,
+) {
+  require policy.strict == Policy {}.strict and policy.ordinary == Policy {}.ordinary
+  require was_working(before, page) and not policy.ignores(page)
+  require after.pages.get(page) is some(now)
+    and now.served == 0
+    and now.missing + now.server_errors >= 15
+
+  claim review(before, after, policy).verdict(policy) is not :approve
+
+  the_verdict_follows_the_limits(before, after, policy)
+  prove page_is_worse(before, page, after.pages[page], policy)
+}
+
 // A release that crashes on every request to a healthy site is rolled back, however many pages
 // those requests are spread over. A healthy site may have had 404s for paths that don't exist.
 pub proof fn an_outage_is_rolled_back(before: Traffic, after: Traffic, policy: Policy) {
