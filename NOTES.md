@@ -3,7 +3,7 @@
 ## Open questions
 - **Which release is "the previous" one after two quick deployments?** If C replaces B while B is on probation, C is compared with A, the last trusted release, and a rollback restores A. Nobody has vouched for B, and a page that B broke would otherwise be excused in C. The cost is that rolling C back also takes B's changes offline.
 - **What if I deploy twice while the watcher is stopped?** It only sees the last deployment, and takes all the requests before that for the trusted release's. So a page that the first deployment broke is "already failing" in the second. Leaving those requests out would blame a release for any page that broke by itself in that time, which the spec forbids.
-- **How badly must a page have failed to be "already failing"?** Here, at least half of its last 50 requests failed, or its last two did. A page that failed less often can still count, but only for what goes beyond twice its earlier share of failures. So under the default limits, a page that failed 38% of the time (46% for a strict one) can go on to fail every request without reaching its own limit.
+- **How badly must a page have failed to be "already failing"?** Here, at least half of its last 50 requests failed, or its last two did. A page that failed less often can still count, but only for what goes beyond its allowance.
 - **Is a 404 a failure?** Here it is, as is a 403, but only on a page that the earlier release served. Otherwise any scanner could undo a release. A visitor who gets 403s or 503s on a working page, as from a firewall or a rate limit, still can. So can requests for an old release's renamed scripts and styles, unless they're in `ignored_paths`.
 - **Is a 404 with a query a failure?** Here it never is, since /?author=7 may only lack that author. So if the menu is at /index.php?p=menu, a release that answers 404 to every request for it is approved. Counting such a 404 where that very address was served would mean remembering queries.
 - **Does a redirect show that a page exists?** Here it does. If the redirects to HTTPS are in the site's log, one early visit to /booking is a 301 and then a 404. The page is then "already failing", and a release that adds a crashing one is approved, against rule 8. If only 2xx and 304 showed it, a form that redirects when it's sent could go missing unnoticed.
@@ -22,6 +22,7 @@
 6. A rollback never leaves my site without a live link, or pointing at a release that's gone.
 7. Every rollback leaves an explanation, even if the watcher is killed partway.
 8. Asking for a page before it exists never changes the verdict on the release that adds it.
+9. Under the default limits, a release is never approved once a working page has had 15 or more requests and failed them all.
 
 ## Other rules
 - A page is a method and a path, without the query. HEAD counts as GET. /menu and /menu/ are different pages.

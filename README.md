@@ -64,7 +64,7 @@ Ordinary limit: at least 5 new failures, in at least 25% of a page's requests.
 - A page that's *already failing* stays so, through any number of releases and restarts, until a release that is or becomes the trusted one answers it with a success. From then on that release's own requests decide. Nothing else is carried past a newly trusted release.
 - Otherwise a page is *new* if the trusted release had no requests for it, or has only ever answered it with 403 or 404. Its 5xx answers are all new failures, and its 403s and 404s are left out.
 - Any other page is already failing if at least half of its last 50 requests failed, or its last two did. The failures of a page that's already failing are left out.
-- A working page's *new failures* are those beyond twice its earlier share, rounded up.
+- A working page's *new failures* are those beyond its allowance. That's twice its earlier share of failures, but never more than two thirds of its requests. Both are rounded up.
 - There's no verdict until the required number of successes and failures have been counted.
 - A release is rolled back if a page's new failures reach its limit, or the whole site's reach the ordinary limit.
 - Otherwise it's approved. But while a strict page that used to work hasn't been requested, or a page has reached its limit's percentage and not yet its number, approval waits for up to five times the required requests.
@@ -86,6 +86,7 @@ The claims are beside the code, and in the files src/*_rules.stet. They hold for
 **Proved about verdicts:**
 - No verdict is reached on fewer requests than required. A probation starts at zero, and each request that's recorded adds at most one.
 - Once those are in, the verdict is a rollback exactly if a page's new failures reach its limit, or the whole site's reach the ordinary one. That includes the allowance for a flaky page. Otherwise it's an approval, which waits just as described above.
+- Under the default limits, a release is never approved while a working page has had 15 or more requests and failed them all, however flaky it was before.
 - Failures that reach the ordinary limit always reach the strict one.
 - The failures of a page that was already failing are never blamed on a release. An ignored path has no part in a verdict, even if it was recorded before it was ignored.
 - A release is never condemned if every page that fails was served before, and failed in at least as great a share of its recent requests then. One that crashes on every request to a site with no recent failures always is, given enough requests for a verdict and for the ordinary limit.

@@ -40,6 +40,12 @@ fn earlier_of(before: Traffic, page: Page) -> Earlier {
   if history.is_failing() { :failing(history.figures()) } else { :working(history.figures()) }
 }
 
+// A flaky page may fail twice as often as it did, so that bad luck doesn't undo a release. The cap
+// leaves it room to reach its limit.
+fn allowed_failures(recent: Recent, requests: Int) -> Int {
+  min((2 * recent.failures * requests).ceil_div(recent.requests), (2 * requests).ceil_div(3))
+}
+
 fn examine(page: Page, now: History, before: Traffic, policy: Policy) -> Finding {
   claim result.page == page and result.is_strict == policy.is_strict(page)
   claim result.blamed == counted_failures(before, page, now)
@@ -55,8 +61,7 @@ fn examine(page: Page, now: History, before: Traffic, policy: Policy) -> Finding
   (blamed, explained) = match earlier {
     :failing(_) => (0, 0)
     :unseen | :not_found => (now.server_errors, 0)  // Nothing says that the page should exist.
-    // A flaky page may fail twice as often as it did, so that bad luck doesn't undo a release.
-    :working(recent) => (failures, (2 * recent.failures * now.requests()).ceil_div(recent.requests))
+    :working(recent) => (failures, allowed_failures(recent, now.requests()))
   }
 
   Finding {

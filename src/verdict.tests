@@ -105,7 +105,12 @@ fn model(before: [Run], after: [Run], required: Int) -> Verdict {
     })
 
     var allowed = 0
-    while not is_new and allowed * past.size < 2 * past_failures * counted.size { allowed += 1 }
+    while not is_new
+        and allowed * past.size < 2 * past_failures * counted.size
+        and allowed * 3 < 2 * counted.size {
+      allowed += 1
+    }
+
     extra = max(counted.count(outcome => outcome != :served) - allowed, 0)
     (number, one_in) = if spot == :menu { (3, 10) } else { (5, 4) }
     if extra > 0 and extra * one_in >= counted.size {

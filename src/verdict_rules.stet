@@ -19,12 +19,14 @@ spec fn counted_requests(before: Traffic, page: Page, now: History) -> Int {
   now.served + counted_failures(before, page, now)
 }
 
-// Twice a working page's earlier share of failures, rounded up.
+// Twice a working page's earlier share of failures, but at most two thirds of its requests. Both
+// are rounded up.
 spec fn allowance(before: Traffic, page: Page, now: History) -> Int {
   past = before.pages.get(page) else return 0
   if not was_working(before, page) or past.recent.is_empty() { return 0 }
   failed = past.recent.count(outcome => outcome is not :served)
-  (2 * failed * counted_requests(before, page, now)).ceil_div(past.recent.size)
+  requests = counted_requests(before, page, now)
+  min((2 * failed * requests).ceil_div(past.recent.size), (2 * requests).ceil_div(3))
 }
 
 spec fn new_failures(before: Traffic, page: Page, now: History) -> Int {
