@@ -1,5 +1,5 @@
 import system { FakeDisk }
-import ./samples { deploy, live_release }
+import ./samples { deploy, live_release, make_release }
 
 with Fs, Disk, FileInfo, FileControl = FakeDisk.new()
 
@@ -42,14 +42,14 @@ test "a rollback leaves a newer deployment alone" {
 
 test "the link isn't pointed at a release that's gone" {
   (live, bad) = site_with_b_live()
-  io.remove("site/a")
+  io.remove_tree("site/a")
   expect live.restore(bad, "a") == :release_gone
   expect live.is_still(bad) and io.list_names("site") == ["b", "current"]
 }
 
 test "a file or a link to nowhere isn't taken for the earlier release" {
   (live, bad) = site_with_b_live()
-  io.remove("site/a")
+  io.remove_tree("site/a")
   if each(false, true) {
     io.save("site/a", "")
   } else {
@@ -63,7 +63,7 @@ test "a file or a link to nowhere isn't taken for the earlier release" {
 test "a restored link reads back as the trusted release, however that was written" {
   written: List<u8> =
     each(copy "a/".bytes, copy "./a".bytes, copy "/here/site/a".bytes, ['a', 0xff])
-  for name in ["a", system.decode_file_name(['a', 0xff])] { io.make_folders("site/{name}") }
+  for name in ["a", system.decode_file_name(['a', 0xff])] { make_release(name) }
   file_details.make_symlink(system.any_path(system.decode_file_name(written)), "site/current")
   live = LiveLink.open("site", "current")
   trusted = live.look()?.link.target else panic("it was just deployed")

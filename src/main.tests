@@ -15,9 +15,9 @@ const sites = `
 const watch_command = "watch --root www --config sites.json"
 
 fn deploy(release: Str, site: Str = "bistro") {
+  scenarios.write_file("www/{site}/{release}/index.html", "")
   main_host().run_function(() => {
     {
-      io.make_folders("www/{site}/{release}")
       file_details.make_symlink(system.any_path(release), "www/{site}/next")
       io.rename("www/{site}/next", "www/{site}/current")
     } catch e {
@@ -715,6 +715,38 @@ test "a flaky page is allowed to fail two thirds of its requests at most" with s
   })
 }
 
+// Leaves a link in place of v1's folder, or with no target, an empty folder.
+fn replace_v1(target: Str?) {
+  rename("www/bistro/v1", "www/removed")
+  text = target else return make_folder("www/bistro/v1")
+  main_host().run_function(() => {
+    file_details.make_symlink(system.any_path(text), "www/bistro/v1") catch e {
+      panic("the link can't be made: {e}")
+    }
+  })
+}
+
+test "a bad release stays if the earlier one is empty, or would be a loop" with scenarios {
+  with_v1([], _ => {
+    release("v2", [])
+    replace_v1(each(none, "current", "v1"))
+    answer([("/", 500, 100)])
+    expect reports() == ["NOT rolled back: v2 is clearly worse than v1, but that folder is gone."]
+    expect live() == "v2" and status_lines()[0] == "bistro/current: v2 is live and trusted."
+  })
+}
+
+test "a link to a folder with only a hidden file is rolled back to" with scenarios {
+  with_v1([], _ => {
+    release("v2", [])
+    scenarios.write_file("www/bistro/other/.htaccess", "")
+    replace_v1("other")
+    answer([("/", 500, 100)])
+    expect reports() == ["Rolled back: v2 was clearly worse than v1, which is live again."]
+    expect live() == "v1"
+  })
+}
+
 // Why the watcher only gets to the trusted release's last requests after the next deployment.
 type Delay = no_delay | watcher_down(Break) | server_buffer | log_broken | just_written
 
@@ -903,7 +935,10 @@ test "an explanation that can't be written is kept, through a restart, until it 
     file: Path = "www/bistro/current.probation/0001-{time.date(Clock.now())}-rolled-back.txt"
     make_folder(file)
     try_release("b", 500, 20)
-    try_release("c", 200, 20)
+
+    // While it's retrying, the watcher takes up to a tick to notice a switch and mark the log.
+    try_release("c", 200, 0)
+    answer([("/menu", 200, 20)])
     first.signal(each(:term, :kill))
     _ = first.wait_for_exit(1m)
     _ = start_watching()

@@ -24,9 +24,14 @@ pub fn log_line(at: Moment, request: Str, status: Int) -> Text {
   "::1 - - [{day}:{time.format(at)[11..19]} +0000] \"{request}\" {status} 512\n"
 }
 
+pub fn make_release(name: Str) {
+  io.make_folders("site/{name}")
+  io.save("site/{name}/index.html", "")
+}
+
 // Switches site/current in one step, as a deployment script does.
 pub fn deploy(release: Str) {
-  io.make_folders("site/{release}")
+  make_release(release)
   file_details.make_symlink(system.any_path(release), "site/next")
   io.rename("site/next", "site/current")
 }

@@ -45,7 +45,7 @@ visit() {
 }
 
 deploy() {
-  (cd www/bistro && mkdir -p "$1")
+  (cd www/bistro && mkdir -p "$1" && touch "$1/index.html")
   ln -sfn "$1" www/bistro/current
 }
 
