@@ -59,6 +59,75 @@ test "a file or a link to nowhere isn't taken for the earlier release" {
   expect live.restore(bad, "a") == :release_gone and live.is_still(bad)
 }
 
+// The ways to begin a link's target, which all lead to the site's folder.
+table Start | text: Str {
+  beside    | ""
+  dot       | "./"
+  parent    | "../site/"
+  absolute  | "/here/site/"
+  alias     | "../alias/"
+  detour    | "b/..//"
+  via_live  | "current/../"
+}
+
+table End | text: Str {
+  plain   | ""
+  slash   | "/"
+  below   | "/public"
+}
+
+type Name = a | b | x | y | current
+type Content = nothing | page | hidden_file | empty_folder | folder_with_page
+type Thing = missing | file | folder(Content) | link(Start, Name, End)
+
+fn make(path: Path, thing: Thing) {
+  match thing {
+    :missing => {}
+    :file => io.save(path, "")
+    :link(start, name, end) => {
+      target = "{start.text}{name.name}{end.text}"
+      made = FileControl.any_link_in(target, io.Folder.open_to_edit("site").handle, "next")
+      expect made is :done
+      io.rename("site/next", path)
+    }
+    :folder(content) => {
+      io.make_folders(path)
+      if content is :empty_folder | :folder_with_page { io.make_folders("{path}/public") }
+      match content {
+        :nothing | :empty_folder => {}
+        :page => io.save("{path}/index.html", "")
+        :hidden_file => io.save("{path}/.htaccess", "")
+        :folder_with_page => io.save("{path}/public/index.html", "")
+      }
+    }
+  }
+}
+
+fn leads_to_something(path: Path) -> Bool {
+  (io.list_names(path).size > 0) catch _ { false }
+}
+
+test "whatever became of the earlier release, it's restored just if the site would then be up" (
+  a: Thing,
+  x: Thing,
+  y: Thing,
+) {
+  make("site/b/public", :folder(:page))
+  file_details.make_symlink("site", "alias")
+  make("site/a", a)
+  make("site/x", x)
+  make("site/y", y)
+
+  // There's no live link yet, so a path that needs one leads nowhere.
+  is_there = leads_to_something("site/a")
+  deploy("b")
+  live = LiveLink.open("site", "current")
+  bad = live.look()?.link else panic("b was just deployed")
+  expect live.restore(bad, "a") == if is_there { :restored } else { :release_gone }
+  expect live_release() == if is_there { "a" } else { "b" }
+  expect leads_to_something("site/current")
+}
+
 // If it read back differently, the rollback would look like a deployment, and go on probation.
 test "a restored link reads back as the trusted release, however that was written" {
   written: List<u8> =
