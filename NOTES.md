@@ -8,7 +8,6 @@
 - **Is a 404 with a query a failure?** Here it never is, since /?author=7 may only lack that author. So if the menu is at /index.php?p=menu, a release that answers 404 to every request for it is approved. Counting such a 404 where that very address was served would mean remembering queries.
 - **Does a redirect show that a page exists?** Here it does. If the redirects to HTTPS are in the site's log, one early visit to /booking is a 301 and then a 404. The page is then "already failing", and a release that adds a crashing one is approved, against rule 8. If only 2xx and 304 showed it, a form that redirects when it's sent could go missing unnoticed.
 - **Whose is a request that's in flight at a switch?** The one that's live at its time in the log, and nginx logs the time when it ends. So two timeouts from a bad release that end after its rollback make the page "already failing" until it's next served. If the same bad release is deployed before then, it's approved.
-- **Is an emptied release gone?** Not here. Its path only has to lead to a folder, so a rollback can restore an empty one, or a link that leads through the live link. If the path can't be followed, as with a loop of links, the rollback is retried for ever.
 - **Is a page that a release broke with 404s "already failing" once that release is trusted?** Not if that release never served it, as when it stays because the earlier folder is gone. The page is then new, so the next release's 404s on it are left out, but its 5xx answers count.
 - **Does a failing page outlast the limit on remembered pages?** Not always. It shares the one table, and ranks by the requests in its last known figures. No number of 403s or 404s pushes it out, but 10,000 busier pages that exist do, and rule 2 then no longer covers it. If failing pages always came first, one scan that a site answered with 5xx would crowd out its working pages for good.
 - **Does rule 8 outlast that limit?** Only while at most 10,000 of the remembered pages exist. On a larger site, requests for pages that don't exist can be what fills the table, and the cut then forgets quiet pages that do, which can change a verdict. To prevent that, missing paths would need a limit of their own.
@@ -19,7 +18,7 @@
 3. A release that's clearly worse is never approved, and menus and booking pages are never judged more leniently than other pages.
 4. A newer deployment cancels the pending verdict, and no rollback undoes a deployment that it didn't judge.
 5. The watcher's own rollback never triggers another rollback.
-6. A rollback never leaves my site without a live link, or pointing at a release that's gone.
+6. A rollback never leaves my site without a live link, or pointing at a release that's gone, an empty folder or a loop of links.
 7. Every rollback leaves an explanation, even if the watcher is killed partway.
 8. Asking for a page before it exists never changes the verdict on the release that adds it.
 9. Under the default limits, a release is never approved once a working page has had 15 or more requests and failed them all.
@@ -34,8 +33,9 @@
 - A switch that was made while the watcher was stopped, or while the log couldn't be read, has no mark, so the lines dated after its second count.
 - Deploying the release that's on probation again cancels its verdict and starts a new probation. Switching to the trusted release starts none, even if its files have changed. Releases are told apart by the link's text.
 - A probation has no time limit. On a quiet site it stays open until the requests come.
-- If the earlier release's folder is gone, the bad release stays live and becomes the trusted one, and the explanation says so. What it answered on probation is its history, as after an approval. If its verdict was saved by a version that didn't keep those answers, it starts with none.
+- If the earlier release is gone, the bad release stays live and becomes the trusted one, and the explanation says so. What it answered on probation is its history, as after an approval. If its verdict was saved by a version that didn't keep those answers, it starts with none.
 - A rollback waits until its verdict has been saved. It's retried every second, as is a missing log or link, and the problem is logged once.
+- The earlier folder is looked at just before the swap. If the watcher may not list it, it's restored, even if it's in fact empty. If the listing fails for any other reason, the rollback is retried.
 - A deployment that lands in the instant of a rollback is swapped out and straight back in. If the watcher dies between the two, it goes back at the next start. On a disk that can't swap two names, such as NFS, that deployment is lost.
 - At 20,000 pages, a release's table, which includes the failing pages that it took over, is cut to the 10,000 busiest, and paths that were never found go first. A page that's forgotten is treated as new.
 - A failing page's "Failed before" has the trusted release's figures, or the last ones known if that release had no requests for it.

@@ -27,6 +27,7 @@ In an empty folder:
 
 ```sh
 mkdir -p www/bistro/v1 www/bistro/v2
+touch www/bistro/v1/index.html www/bistro/v2/index.html
 ln -s v1 www/bistro/current
 echo '{"sites": [{"link": "bistro/current", "log": "access.log"}]}' > sites.json
 visit() {  # PATH STATUS TIMES
@@ -68,6 +69,7 @@ Ordinary limit: at least 5 new failures, in at least 25% of a page's requests.
 - There's no verdict until the required number of successes and failures have been counted.
 - A release is rolled back if a page's new failures reach its limit, or the whole site's reach the ordinary limit.
 - Otherwise it's approved. But while a strict page that used to work hasn't been requested, or a page has reached its limit's percentage and not yet its number, approval waits for up to five times the required requests.
+- A bad release has to stay, and is "NOT rolled back", if the earlier one is *gone*: its folder is missing or has nothing in it, or its path leads through the live link or round a loop. A hidden file counts as something, and a folder that can't be listed isn't taken for empty.
 
 | Policy | Default | Meaning |
 |-|-|-|
@@ -102,15 +104,15 @@ The claims are beside the code, and in the files src/*_rules.stet. They hold for
 **Proved about rollbacks and explanations:**
 - Once a switch is noticed, the pending verdict is gone, and the trusted release is the same as before. A release is only judged after a check found that its link is still live.
 - The trusted release is never on probation, and a rollback is only ever asked to replace a condemned link with that release. So a rollback can't trigger another.
-- A bad verdict is saved, and then its rollback is tried, unless a file operation fails first. The release only stays as the trusted one if that try found the earlier folder gone.
-- The link is only switched back after checks found that the earlier folder exists and that the condemned link is still live.
+- A bad verdict is saved, and then its rollback is tried, unless a file operation fails first. The release only stays as the trusted one if that try found the earlier one gone.
+- The link is only switched back after checks found that the earlier release isn't gone and that the condemned link is still live.
 - Every probation that ends leaves exactly one report, with the next number, how it ended and its evidence.
 - A report is saved in the state before its explanation is written, and is only forgotten once that file has been written and synced.
 
 **Only tested:**
 - Reading the log, reading each line once through rotations, rewrites and restarts, and telling which pages are strict or ignored.
 - That the watcher notices switches and a missing link, passes on each request, asks for verdicts and tries again after a failure.
-- The checks on the link and the folder, and the swap itself. A rollback is interrupted before each of its file operations by a deployment, which has to stay live.
+- The checks on the link and the folder, and the swap itself. So it's only tested that a rollback never leads to an empty folder or a loop, on generated tangles of links. A rollback is interrupted before each of its file operations by a deployment, which has to stay live.
 - What happens after a crash. A rollback, an approval, a cancellation and a release that has to stay are each interrupted before every file operation, by a kill and by a power cut. Each has to end in one explanation.
 - The wording and the figures of an explanation, and that no two share a file, even after the state is removed.
 - Reading a saved state back, including one that an earlier version saved. Histories of many releases and restarts are compared with a plain model, as are verdicts.

@@ -1,4 +1,5 @@
 import system { FakeDisk }
+import ./config
 import ./samples { deploy, live_release, make_release }
 
 with Fs, Disk, FileInfo, FileControl = FakeDisk.new()
@@ -57,6 +58,33 @@ test "a file or a link to nowhere isn't taken for the earlier release" {
   }
 
   expect live.restore(bad, "a") == :release_gone and live.is_still(bad)
+}
+
+test "a folder that can't be listed isn't taken for empty" {
+  (live, bad) = site_with_b_live()
+  file_details.chmod("site/a", 0o311)
+  expect io.list_names("site/a") fails io.Error { reason: :denied, .. }
+  expect live.restore(bad, "a") == :restored
+}
+
+test "a listing that fails for another reason is tried again" {
+  (live, bad) = site_with_b_live()
+  Fs.list.answer_next(:failed(:other))
+  expect live.restore(bad, "a") fails io.Error { reason: :other, .. }
+  expect live.is_still(bad) and live.restore(bad, "a") == :restored
+}
+
+test "a release that's above the link's folder is restored" {
+  (_, bad) = site_with_b_live()
+  live = LiveLink.open(config.folder_of(".", "site/current"), "current")
+  expect live.restore(bad, "../site/a") == :restored
+}
+
+test "another site's link of the same name isn't taken for the live one" {
+  (live, bad) = site_with_b_live()
+  io.make_folders("cafe")
+  file_details.make_symlink("../site/a", "cafe/current")
+  expect live.restore(bad, "../cafe/current") == :restored
 }
 
 // The ways to begin a link's target, which all lead to the site's folder.
@@ -121,7 +149,7 @@ test "whatever became of the earlier release, it's restored just if the site wou
   // There's no live link yet, so a path that needs one leads nowhere.
   is_there = leads_to_something("site/a")
   deploy("b")
-  live = LiveLink.open("site", "current")
+  live = LiveLink.open(config.folder_of(".", "site/current"), "current")
   bad = live.look()?.link else panic("b was just deployed")
   expect live.restore(bad, "a") == if is_there { :restored } else { :release_gone }
   expect live_release() == if is_there { "a" } else { "b" }

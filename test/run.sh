@@ -48,8 +48,17 @@ eventually has_said 'On probation: releases/typo'
 visit /menu 404 100
 eventually is_live releases/3
 eventually has_said 'Rolled back: releases/typo'
+
+# A release that has become a link to the live link isn't restored.
+deploy releases/4
+eventually has_said 'On probation: releases/4'
+rm -r www/bistro/releases/3
+ln -s "$PWD/www/bistro/releases/../current" www/bistro/releases/3
+visit /menu 500 100
+eventually has_said 'NOT rolled back: releases/4'
+[ -f www/bistro/current/index.html ] || fail "the site is down"
 stop_watcher
 
 "$PROGRAM" status --root www --config sites.json > status
-grep -qx 'bistro/current: releases/3 is live and trusted.' status
+grep -qx 'bistro/current: releases/4 is live and trusted.' status
 [ "$(LC_ALL=C ls -A www/bistro | xargs)" = "current current.probation releases" ] || fail "files were left"
