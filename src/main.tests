@@ -34,8 +34,10 @@ fn append_to_log(lines: Str, site: Str = "bistro") {
   })
 }
 
-fn visit(path: Str, status: Int, times: Int, site: Str = "bistro") {
-  append_to_log(log_line(now(), "GET {path} HTTP/1.1", status).repeat(times), site)
+// The page is a path, which may have a method before it.
+fn visit(page: Str, status: Int, times: Int, site: Str = "bistro") {
+  method = if page.starts_with("/") { "GET " } else { "" }
+  append_to_log(log_line(now(), "{method}{page} HTTP/1.1", status).repeat(times), site)
 }
 
 fn live(site: Str = "bistro") -> Text {
@@ -554,6 +556,23 @@ test "a new page that crashes is rolled back, though it was asked for before" wi
     release("v2", [("/booking", 500, 40)] + usual)
     expect live() == "v1"
     expect row_for("/booking") == "/booking | strict | not found | 40 of 40 | CLEARLY WORSE"
+  })
+}
+
+test "a new page that crashes is rolled back, though a redirect led to it before" with scenarios {
+  with_v1([("/booking", each(301, 308), 1), ("/booking", 404, 1)], _ => {
+    release("v2", [("/booking", 500, 40)] + usual)
+    expect live() == "v1"
+    expect row_for("/booking") == "/booking | strict | not found | 40 of 40 | CLEARLY WORSE"
+  })
+}
+
+test "a page that has moved, or a form that redirects, can't go missing" with scenarios {
+  with_v1([("/book", 301, 10), ("POST /booking", 302, 10), ("POST /booking", 403, 1)], _ => {
+    release("v2", [("/book", 404, 3), ("POST /booking", 404, 10)] + usual)
+    expect live() == "v1"
+    expect row_for("/book") == "/book | strict | 0 of 10 | 3 of 3 | CLEARLY WORSE"
+    expect row_for("POST /booking") == "POST /booking | strict | 1 of 11 | 10 of 10 | CLEARLY WORSE"
   })
 }
 
