@@ -226,12 +226,15 @@ table Refusal     | method: Str | version: Str | status: Int {
 
 data Probe { refusal: Refusal, is_for_menu: Bool, times: Times }
 
+fn Site.read(edit self, line: Str) {
+  if requests.parse(line) is :request(request) { @record(request, rules) }
+}
+
 fn Site.refuse(edit self, probes: [Probe]) {
   for Probe { refusal, is_for_menu, times } in probes {
     path = if is_for_menu { "/menu" } else { "/admin" }
     line = log_line(start, "{refusal.method} {path} {refusal.version}", refusal.status)
-    :request(request) = requests.parse(line) else continue
-    for _ in 0..times { @record(request, rules) }
+    for _ in 0..times { @read(line) }
   }
 }
 
@@ -249,6 +252,47 @@ test "requests that the web server turns down neither undo a release nor excuse 
   expect site.phase is :on_probation(_)
   site.answer(outcome, 1)
   if outcome is :served { expect site.trusted == "b" } else { expect site.phase is :condemned(_) }
+}
+
+// What one visit to a page that isn't there leaves in the log.
+table Visit         | statuses: List<Int> {
+  not_found         | [404]
+  forbidden         | [403]
+  sent_to_https     | [301, 404]
+  sent_twice        | [308, 301, 403]
+  logged_in_reverse | [404, 308]
+}
+
+fn Site.visit_menu(edit self, visits: [Visit]) {
+  for visit in visits {
+    for status in visit.statuses { @read(log_line(start, "GET /menu HTTP/1.1", status)) }
+  }
+}
+
+// Release b has no menu, and is approved. Returns the verdict on c, which adds one.
+fn verdict_on_new_menu(was_failing: Bool, early: [Visit], late: [Visit], runs: Runs) -> Verdict? {
+  var site = Site.new(link_to("a", 0), start)
+  if was_failing { site.answer(:server_error, 2) }
+  site.deploy("b")
+  site.visit_menu(early)
+  _ = site.answer_runs("/", [(:served, 10)])
+  site.judge(rules, start)
+  expect site.trusted == "b"
+  site.visit_menu(late)
+  site.deploy("c")
+  _ = site.answer_runs("/menu", runs)
+  _ = site.answer_runs("/", [(:served, 10)])
+  pending_verdict(site, rules)
+}
+
+test "visits to a page that isn't there change no verdict, even through redirects" (
+  was_failing: Bool,
+  early: List<Visit>,
+  late: List<Visit>,
+  runs: Runs,
+) {
+  expect verdict_on_new_menu(was_failing, early, late, runs)
+    == verdict_on_new_menu(was_failing, [], [], runs)
 }
 
 fn requests_for(path: Str, outcome: Outcome, times: Int) -> List<Request> {
