@@ -6,7 +6,7 @@
 - **How badly must a page have failed to be "already failing"?** Here, at least half of its last 50 requests failed, or its last two did. A page that failed less often can still count, but only for what goes beyond its allowance.
 - **Is a 404 a failure?** Here it is, as is a 403, but only on a page that the earlier release served. Otherwise any scanner could undo a release. A visitor who gets 403s or 503s on a working page, as from a firewall or a rate limit, still can. So can requests for an old release's renamed scripts and styles, unless they're in `ignored_paths`.
 - **Is a 404 with a query a failure?** Here it never is, since /?author=7 may only lack that author. So if the menu is at /index.php?p=menu, a release that answers 404 to every request for it is approved. Counting such a 404 where that very address was served would mean remembering queries.
-- **Does a redirect show that a page exists?** Here it does. If the redirects to HTTPS are in the site's log, one early visit to /booking is a 301 and then a 404. The page is then "already failing", and a release that adds a crashing one is approved, against rule 8. If only 2xx and 304 showed it, a form that redirects when it's sent could go missing unnoticed.
+- **Is a failing page new once it has had a 301 and a 404?** Not if it was already failing under an older release. The rule on redirects would make it new, but then one visit through HTTP would have the next release blamed for a page that nobody has served since it broke, against rule 2. So it stays failing, as it does after a 404 alone.
 - **Whose is a request that's in flight at a switch?** The one that's live at its time in the log, and nginx logs the time when it ends. So two timeouts from a bad release that end after its rollback make the page "already failing" until it's next served. If the same bad release is deployed before then, it's approved.
 - **Is a page that a release broke with 404s "already failing" once that release is trusted?** Not if that release never served it, as when it stays because the earlier folder is gone. The page is then new, so the next release's 404s on it are left out, but its 5xx answers count.
 - **Does a failing page outlast the limit on remembered pages?** Not always. It shares the one table, and ranks by the requests in its last known figures. No number of 403s or 404s pushes it out, but 10,000 busier pages that exist do, and rule 2 then no longer covers it. If failing pages always came first, one scan that a site answered with 5xx would crowd out its working pages for good.
@@ -39,7 +39,7 @@
 - A deployment that lands in the instant of a rollback is swapped out and straight back in. If the watcher dies between the two, it goes back at the next start. On a disk that can't swap two names, such as NFS, that deployment is lost.
 - At 20,000 pages, a release's table, which includes the failing pages that it took over, is cut to the 10,000 busiest, and paths that were never found go first. A page that's forgotten is treated as new.
 - A failing page's "Failed before" has the trusted release's figures, or the last ones known if that release had no requests for it.
-- "Failed before" says "not found" for a new page that the trusted release answered with 403 or 404. A new page that only answers 403 or 404 has no row. If it has a row, "Failed now" includes its 403s and 404s, though they don't count.
+- "Failed before" says "not found" for a new page that the trusted release answered with 403 or 404, with or without redirects. A new page that only answers 403 or 404 has no row. If it has a row, "Failed now" includes its 403s and 404s, though they don't count.
 - An explanation lists at most 30 pages, worst first. Explanations are never removed.
 - Only one watcher can have a site. A damaged state file stops the watcher from starting, until it's removed. The numbers of its explanations then go on from the highest in the folder.
 - The config is read once, at the start. A changed policy applies to a probation that's still open, but not to a verdict that has been reached.

@@ -17,7 +17,7 @@ A Linux watcher for sites that are deployed by pointing a symbolic link at a new
     probation watch --root /srv/www --config sites.json     # runs until SIGTERM, SIGINT or SIGHUP
     probation status --root /srv/www --config sites.json    # up to 10 seconds behind
 
-Links are named from the root, and nothing outside it is changed. Run it as the user who deploys, who has to be able to read the logs. Each site needs a log of its own, in the Common or Combined format of nginx and Apache, with the right time in it. If a server only redirects to HTTPS, keep it out of that log, since a redirect counts as a success.
+Links are named from the root, and nothing outside it is changed. Run it as the user who deploys, who has to be able to read the logs. Each site needs a log of its own, in the Common or Combined format of nginx and Apache, with the right time in it. If a server only redirects to HTTPS, it's best kept out of that log (see Limits).
 
 Explanations go in a folder beside the link, such as bistro/current.probation/, and their first lines go to standard error. It exits with 2 for a wrong option or config, and with 1 if it can't start on a site.
 
@@ -62,8 +62,8 @@ Ordinary limit: at least 5 new failures, in at least 25% of a page's requests.
 
 - It's compared with the *trusted* release: the last one approved, or the one that was live when the site was first watched.
 - A 2xx or 3xx is a success, and a 5xx is a failure. A 403 or 404 is a failure only on a page that the trusted release served. Anyone can get a 501 or 505 by making up a request, so a 501 is treated as a 404 throughout, and a 505 is left out.
-- A page that's *already failing* stays so, through any number of releases and restarts, until a release that is or becomes the trusted one answers it with a success. From then on that release's own requests decide. Nothing else is carried past a newly trusted release.
-- Otherwise a page is *new* if the trusted release had no requests for it, or has only ever answered it with 403 or 404. Its 5xx answers are all new failures, and its 403s and 404s are left out.
+- A page that's *already failing* stays so, through any number of releases and restarts, until a release that is or becomes the trusted one answers it with a success. From then on that release's own requests decide. A 301 or 308 doesn't mend it if that release has answered it with 403 or 404 too. Nothing else is carried past a newly trusted release.
+- Otherwise a page is *new* if the trusted release had no requests for it, or has answered it with 403 or 404 and otherwise only with 301 or 308. Its 5xx answers are all new failures, and its 403s and 404s are left out.
 - Any other page is already failing if at least half of its last 50 requests failed, or its last two did. The failures of a page that's already failing are left out.
 - A working page's *new failures* are those beyond its allowance. That's twice its earlier share of failures, but never more than two thirds of its requests. Both are rounded up.
 - There's no verdict until the required number of successes and failures have been counted.
@@ -81,6 +81,14 @@ Ordinary limit: at least 5 new failures, in at least 25% of a page's requests.
 
 When you remove a page on purpose, answer it with 410 or a redirect, or its 404s will count against the release.
 
+## Limits
+
+- Redirects to HTTPS in the log can still mislead it:
+  - An early visit through a 302, 303 or 307 and then a 404 makes the page already failing, so a release that adds a crashing one is approved. So does a 301 that an earlier version of the watcher recorded.
+  - A 301 or 308 that nobody follows, or whose 404 is left out for its query, makes a page that doesn't exist look working. Its 404s then count against the next release.
+  - On probation every redirect is a success. It counts toward the required requests, and waters down its page's failures.
+  - A page that really has moved is new once it has had one 403 or 404, so a release that loses its redirect isn't blamed.
+
 ## What's proved and what's tested
 
 The claims are beside the code, and in the files src/*_rules.stet. They hold for any requests and any policy. They start from requests that have been read from the log, and take it as given which pages are strict or ignored.
@@ -91,15 +99,16 @@ The claims are beside the code, and in the files src/*_rules.stet. They hold for
 - Under the default limits, a release is never approved while a working page has had 15 or more requests and failed them all, however flaky it was before.
 - Failures that reach the ordinary limit always reach the strict one.
 - The failures of a page that was already failing are never blamed on a release. An ignored path has no part in a verdict, even if it was recorded before it was ignored.
-- A release is never condemned if every page that fails was served before, and failed in at least as great a share of its recent requests then. One that crashes on every request to a site with no recent failures always is, given enough requests for a verdict and for the ordinary limit.
+- A release is never condemned if every page that fails was served before, isn't new, and failed in at least as great a share of its recent requests then. One that crashes on every request to a site with no recent failures always is, given enough requests for a verdict and for the ordinary limit.
 
 **Proved about what's remembered:**
 - A request that isn't ignored is counted once, for its own page. If it's dated from the switch on, it's the live release's alone, unless that's already condemned. An earlier one is the trusted release's if it's from that release's last time live, and is otherwise left out. Working out when each release was live is only tested.
-- A page is already failing in just the cases above. It stays so when a request for it fails, and when a release that hasn't served it is approved or has to stay. After a success under the trusted release, only that release's requests decide.
+- A page is new, or already failing, in just the cases above. It stays failing when a request for it fails, and when a release that hasn't served it is approved or has to stay. After a success under the trusted release, other than a 301 or 308, only that release's requests decide.
 - When a release is approved or has to stay, its own answers become the history, along with the failing pages that it hasn't served and nothing else.
 - The one exception to those three is that a full table forgets pages. It never holds more than 20,000. A page that exists is only forgotten if 10,000 others exist and are at least as busy, and a cut never keeps a quieter page, or one that was never found, in its place.
 - Requests for pages that don't exist yet, answered with 403 or 404, don't change the next release's verdict, whatever other requests, deployments and verdicts come between. That's while there are fewer than 20,000 pages, counting both releases' together.
 - Nor does a scan of any length under the trusted release, if at most 10,000 of its pages exist and the next release sees fewer than 20,000. On a larger site it can (see NOTES.md).
+- A verdict doesn't depend on what the trusted release answered for a page that's new, including its 301s and 308s.
 
 **Proved about rollbacks and explanations:**
 - Once a switch is noticed, the pending verdict is gone, and the trusted release is the same as before. A release is only judged after a check found that its link is still live.

@@ -619,6 +619,19 @@ test "a failing page counts again once a trusted release has served it" with sce
   })
 }
 
+test "a permanent redirect mends a failing page, unless it leads to a 404" with scenarios {
+  (misses, row) = each(
+    (0, "/gallery | ordinary | 0 of 2 | 5 of 5 | CLEARLY WORSE"),
+    (1, "/gallery | ordinary | 1 of 3 | 5 of 5 | already failing, not counted"),
+  )
+  with_v1([("/gallery", 500, 20)], _ => {
+    release("v2", [("/gallery", 301, 2)] + usual)
+    answer([("/gallery", 404, misses)])
+    release("v3", [("/gallery", 500, 5)] + usual)
+    expect row_for("/gallery") == row
+  })
+}
+
 test "neither a canceled release's success nor a 404 mends a failing page" with scenarios {
   with_v1([("/gallery", 500, 20)], _ => {
     release("v2", [("/gallery", 200, 3)])

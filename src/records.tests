@@ -52,6 +52,19 @@ test "a state in the first layout opens, with its probation and its counts" {
   expect resumed.trusted == "c" and resumed.baseline.pages[page("/gallery")].is_failing()
 }
 
+// This was saved before a 301 was told from other successes. Release a answered /menu 200 four
+// times, /booking 301 and then 404, /book 301 twice and /gallery 504 three times. Then b answered
+// /menu 404 three times and / 301 twice.
+const old_redirects: [u8] = embed "old_states/redirects.bin"
+
+test "the redirects in an older state are still successes" {
+  Fs.files["site/current.probation/state"] = copy old_redirects
+  State { site, .. } = (Records.beside("site", "current").load() else panic("it's there"))
+  expect site.baseline.pages.all((_, history) => history.was_found())
+  expect site.baseline.pages.map((_, history) => history.is_failing()) == [false, true, false, true]
+  expect site.review(Policy {})?.requests() == 5
+}
+
 test "a damaged state isn't taken for a fresh start" {
   Fs.files["site/current.probation/state"] = bytes.encode(busy_state())[..40]
   expect Records.beside("site", "current").load() fails Damaged { .. }

@@ -15,7 +15,12 @@ pub Page is Shown {
   }
 }
 
-pub type Outcome = served | missing | server_error
+pub table Outcome | is_success: Bool {
+  served          | true
+  missing         | false
+  server_error    | false
+  moved           | true  // A 301 or 308, which a redirect to HTTPS gives for any path at all.
+}
 
 pub data Request { at: Moment, page: Page, outcome: Outcome }
 
@@ -58,6 +63,7 @@ pub fn parse(line: [u8]) -> Line {
 // With a query, as in /?author=7, it may be only the thing asked for that's missing. Anyone can get
 // a 501 by making up a method, or a 505 by making up a version of HTTP, so those aren't crashes.
 table outcome_of(status: Int, has_query: Bool) -> Outcome? {
+  301 or 308        | _     => :moved
   200..=399         | _     => :served
   403 or 404 or 501 | false => :missing
   501 or 505        | _     => none

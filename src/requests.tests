@@ -20,6 +20,8 @@ test "a line gives a page and its outcome" {
   expect reading("GET /menu HTTP/1.1", 200) == "/menu served"
   expect reading("HEAD /menu?day=2 HTTP/2.0", 304) == "/menu served"
   expect reading("POST /book HTTP/1.1", 303) == "POST /book served"
+  expect reading("GET /menu HTTP/1.1", each(302, 307)) == "/menu served"
+  expect reading("GET /menu?day=2 HTTP/1.1", each(301, 308)) == "/menu moved"
   expect reading("GET /menu HTTP/1.1", each(403, 404, 501)) == "/menu missing"
   expect reading("GET /menu?day=2 HTTP/1.1", each(500, 502, 599)) == "/menu server_error"
 }

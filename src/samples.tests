@@ -18,6 +18,13 @@ pub fn traffic_of(runs: [(Str, Outcome, Int)]) -> Traffic {
   made
 }
 
+// These two are README.md's words, for the plain models.
+pub fn is_failure(outcome: Outcome) -> Bool { outcome is not :served | :moved }
+
+pub fn is_absent(answers: [Outcome]) -> Bool {
+  answers.has(:missing) and answers.all(outcome => outcome is :missing | :moved)
+}
+
 pub fn log_line(at: Moment, request: Str, status: Int) -> Text {
   date = time.date(at)
   day = "{date.day.zero_pad(2)}/{time.month_names[date.month - 1][..3]}/{date.year}"

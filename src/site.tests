@@ -1,5 +1,5 @@
 import ./requests { Outcome }
-import ./samples { log_line, page, traffic_of }
+import ./samples { is_absent, is_failure, log_line, page, traffic_of }
 import ./traffic { Recent }
 import ./verdict { Earlier }
 
@@ -170,14 +170,15 @@ fn Site.restart(edit self) {
 fn standing(releases: [List<Outcome>]) -> Earlier {
   answers = releases.last() else return :unseen
   latest = answers.last_items(50)
-  figures = Recent { failures: latest.count(outcome => outcome != :served), requests: latest.size }
-  if not answers.has(:served) and standing(releases[..releases.size - 1]) is :failing(last_known) {
+  figures = Recent { failures: latest.count(is_failure), requests: latest.size }
+  is_mended = answers.has(:served) or (answers.has(:moved) and not answers.has(:missing))
+  if not is_mended and standing(releases[..releases.size - 1]) is :failing(last_known) {
     return :failing(if answers.is_empty() { last_known } else { figures })
   }
 
   if answers.is_empty() { return :unseen }
-  if answers.all(outcome => outcome == :missing) { return :not_found }
-  last_two_failed = answers.size >= 2 and not answers.last_items(2).has(:served)
+  if is_absent(answers) { return :not_found }
+  last_two_failed = answers.size >= 2 and answers.last_items(2).all(is_failure)
   if figures.failures * 2 >= latest.size or last_two_failed {
     :failing(figures)
   } else {
@@ -251,7 +252,7 @@ test "requests that the web server turns down neither undo a release nor excuse 
   site.answer(outcome, 9)
   expect site.phase is :on_probation(_)
   site.answer(outcome, 1)
-  if outcome is :served { expect site.trusted == "b" } else { expect site.phase is :condemned(_) }
+  if is_failure(outcome) { expect site.phase is :condemned(_) } else { expect site.trusted == "b" }
 }
 
 // What one visit to a page that isn't there leaves in the log.

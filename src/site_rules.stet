@@ -99,7 +99,7 @@ pub fn verdicts_with_and_without_a_scan(
   for request in scan {
     invariant scanned.phase is :settled and scanned.trusted == site.trusted
     invariant scanned.baseline.existing_pages(Traffic.new()) <= 10_000
-    invariant scanned.baseline.differs_only_in_misses(site.baseline, Traffic.new())
+    invariant scanned.baseline.differs_only_in_new_pages(site.baseline)
 
     // Any cut has room for all the pages that exist.
     prove every page: Page {
@@ -120,7 +120,7 @@ fn next_verdicts(
   policy: Policy,
 ) -> (Verdict?, Verdict?)? {
   proved require asked.trusted == unasked.trusted
-  proved require asked.baseline.differs_only_in_misses(unasked.baseline, Traffic.new())
+  proved require asked.baseline.differs_only_in_new_pages(unasked.baseline)
 
   claim if result is some((first, second)) { first == second }
 
@@ -129,7 +129,7 @@ fn next_verdicts(
   if asked.phase is :settled { return (none, none) }
   for request in next.requests {
     invariant asked.live_since == next.switch.since and unasked.live_since == next.switch.since
-    invariant asked.baseline.differs_only_in_misses(unasked.baseline, Traffic.new())
+    invariant asked.baseline.differs_only_in_new_pages(unasked.baseline)
     invariant asked.phase is :on_probation(seen)
       and unasked.phase is :on_probation(other)
       and every page: Page { seen.pages.get(page) == other.pages.get(page) }
@@ -144,7 +144,7 @@ fn next_verdicts(
 }
 
 proof fn same_pending_verdict(asked: Site, unasked: Site, policy: Policy) {
-  require asked.baseline.differs_only_in_misses(unasked.baseline, Traffic.new())
+  require asked.baseline.differs_only_in_new_pages(unasked.baseline)
 
   claim if asked.phase is :on_probation(seen)
       and unasked.phase is :on_probation(other)

@@ -18,28 +18,41 @@ pub type History {
   pub readonly missing: Size = 0,
   pub readonly server_errors: Size = 0,
   pub readonly recent: List<Outcome> = [],  // oldest first
-  // The last figures known, if the page was failing under an older release and hasn't been served
-  // since.
+  // The last figures known, if the page was failing under an older release and has had no success
+  // since, other than a 301 or 308.
   pub readonly inherited: Recent? = none,
+  pub readonly moved: Size = 0,  // how many of those served were a 301 or 308
 }
-  claim if @served == 0 { not @recent.has(:served) }
+  claim @moved <= @served
+  claim (@recent.size == 0) == (@served == 0 and @missing == 0 and @server_errors == 0)
+  claim if @served == 0 { @recent.all(outcome => not outcome.is_success) }
+  claim if @missing == 0 and @server_errors == 0 { @recent.all(outcome => outcome.is_success) }
 
 pub fn History.requests(self) -> Int { @served + @missing + @server_errors }
 
-// A page that has only ever answered 403 or 404 may not exist yet, so it is neither working nor
-// failing, unless it's still failing from an older release.
-pub fn History.was_found(self) -> Bool {
-  @served > 0 or @server_errors > 0 or @inherited is not none
+// Beside a 403 or 404, a 301 or 308 may only have sent the visitor on to that.
+fn History.was_served(self) -> Bool {
+  claim result == (@served > 0 and not @only_redirects_to_misses())
+
+  @served > @moved or (@moved > 0 and @missing == 0)
 }
 
-fn History.recent_failures(self) -> Int { @recent.count(outcome => outcome is not :served) }
+// A page that has only ever answered 403 or 404, or redirected to that, may not exist yet. So it is
+// neither working nor failing, unless it's still failing from an older release.
+pub fn History.was_found(self) -> Bool {
+  claim result == (@inherited is not none or not (@requests() == 0 or @is_absent()))
+
+  @was_served() or @server_errors > 0 or @inherited is not none
+}
+
+fn History.recent_failures(self) -> Int { @recent.count(outcome => not outcome.is_success) }
 
 pub fn History.figures(self) -> Recent {
   claim if @recent.size == 0 and @inherited is not none {
     @inherited == result
   } else {
     result.requests == @recent.size
-      and result.failures == @recent.size - @recent.count(outcome => outcome is :served)
+      and result.failures == @recent.size - @recent.count(outcome => outcome.is_success)
   }
 
   if @recent.is_empty() and @inherited is some(last_known) { return last_known }
@@ -47,44 +60,52 @@ pub fn History.figures(self) -> Recent {
 }
 
 pub fn History.is_failing(self) -> Bool {
-  claim if @inherited is not none and @served == 0 { result }
+  claim if @is_unmended() { result }
   claim if result { @was_found() }
-  claim if @was_found() and @recent.count(outcome => outcome is :served) * 2 <= @recent.size {
+  claim if @was_found() and @recent.count(outcome => outcome.is_success) * 2 <= @recent.size {
     result
   }
 
   claim if @was_found()
       and @recent.size >= 2
-      and @recent[@recent.size - 1] is not :served
-      and @recent[@recent.size - 2] is not :served {
+      and not @recent[@recent.size - 1].is_success
+      and not @recent[@recent.size - 2].is_success {
     result
   }
 
-  claim if @recent.size > 0 and every outcome in @recent { outcome is :served } { not result }
+  claim if not @is_unmended() and @recent.size > 0 and @recent.all(outcome => outcome.is_success) {
+    not result
+  }
 
   // Nothing else is excused.
-  claim if result {
-    @recent.count(outcome => outcome is :served) * 2 <= @recent.size
+  claim if result and not @is_unmended() {
+    @recent.count(outcome => outcome.is_success) * 2 <= @recent.size
       or (@recent.size >= 2
-        and @recent[@recent.size - 1] is not :served
-        and @recent[@recent.size - 2] is not :served)
+        and not @recent[@recent.size - 1].is_success
+        and not @recent[@recent.size - 2].is_success)
   }
 
   if not @was_found() { return false }
-  @recent_failures() * 2 >= @recent.size or not @recent.last_items(2).has(:served)
+  if @inherited is not none and not @was_served() { return true }
+  @recent_failures() * 2 >= @recent.size
+    or not @recent.last_items(2).any(outcome => outcome.is_success)
 }
 
 fn History.record(edit self, outcome: Outcome) {
   claim @follows(old self, outcome)
 
   // Only a success mends a page, and a 403 or 404 doesn't make one exist.
-  claim if (old self).is_failing() and outcome is not :served { @is_failing() }
-  claim @was_found() == ((old self).was_found() or outcome is not :missing)
+  claim if (old self).is_failing() and not outcome.is_success { @is_failing() }
+  claim if outcome is :missing and not (old self).was_found() { not @was_found() }
 
   match outcome {
     :served => {
       @served += 1
       @inherited = none
+    }
+    :moved => {
+      @served += 1
+      @moved += 1
     }
     :missing => @missing += 1
     :server_error => @server_errors += 1
@@ -112,7 +133,7 @@ pub fn Traffic.record(edit self, page: Page, outcome: Outcome, earlier: Traffic 
   }
 
   // One success mends a page that was only failing under older releases.
-  claim if outcome is :served and (old @pages).get(page) is some(past) and past.recent.is_empty() {
+  claim if outcome.is_success and (old @pages).get(page) is some(past) and past.recent.is_empty() {
     @is_flawless(page)
   }
 
@@ -145,7 +166,7 @@ pub fn Traffic.inherit_failing_pages(edit self, earlier: Traffic) {
 
     if not past.is_failing() { continue }
     edit history = @pages.get_or_insert(page, History {})
-    if history.served == 0 { history.inherited = past.figures() }
+    if history.served == history.moved { history.inherited = past.figures() }
   }
 
   if @pages.size >= max_pages { @keep_busiest(max_pages / 2, Traffic {}) }

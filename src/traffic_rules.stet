@@ -6,6 +6,19 @@ pub spec fn Traffic.total(self) -> Int {
   @pages.values().sum(history => history.served + history.missing + history.server_errors)
 }
 
+// It has answered with 403 or 404, and its only successes, if any, were 301 or 308.
+spec fn History.only_redirects_to_misses(self) -> Bool { @missing > 0 and @served == @moved }
+
+// It has answered with 403 or 404, and otherwise only with 301 or 308.
+spec fn History.is_absent(self) -> Bool {
+  @missing > 0 and @missing + @moved == @served + @missing + @server_errors
+}
+
+// It was failing under an older release, and nothing has shown since that it works.
+spec fn History.is_unmended(self) -> Bool {
+  @inherited is not none and (@served == 0 or @only_redirects_to_misses())
+}
+
 pub spec fn Traffic.has_found(self, page: Page) -> Bool {
   @pages.get(page) is some(history) and history.was_found()
 }
@@ -15,19 +28,32 @@ spec fn exists(page: Page, history: History, compared: Traffic) -> Bool {
   history.was_found() or compared.has_found(page)
 }
 
-// The two tables are the same, apart from pages that don't exist in either.
-pub spec fn Traffic.differs_only_in_misses(self, other: Traffic, compared: Traffic) -> Bool {
+// The page doesn't exist, and no redirect has been counted as a success for it.
+spec fn Traffic.has_only_missed(self, page: Page) -> Bool {
+  history = @pages.get(page) else return true
+  not history.was_found() and history.served == 0
+}
+
+// The two tables are the same, apart from pages that are new to both.
+pub spec fn Traffic.differs_only_in_new_pages(self, other: Traffic) -> Bool {
   every page: Page {
-    @pages.get(page) == other.pages.get(page)
-      or not (@has_found(page) or other.has_found(page) or compared.has_found(page))
+    @pages.get(page) == other.pages.get(page) or not (@has_found(page) or other.has_found(page))
   }
 }
 
-// Neither table has found the absent pages, and they're the same on every other.
+// The two tables are the same, apart from the 403s and 404s of pages that don't exist.
+pub spec fn Traffic.differs_only_in_misses(self, other: Traffic, compared: Traffic) -> Bool {
+  every page: Page {
+    @pages.get(page) == other.pages.get(page)
+      or (@has_only_missed(page) and other.has_only_missed(page) and not compared.has_found(page))
+  }
+}
+
+// Both tables have only missed the absent pages, and they're the same on every other.
 pub spec fn Traffic.differs_only_in(self, other: Traffic, absent: Set<Page>) -> Bool {
   every page: Page {
     if absent.has(page) {
-      not @has_found(page) and not other.has_found(page)
+      @has_only_missed(page) and other.has_only_missed(page)
     } else {
       @pages.get(page) == other.pages.get(page)
     }
@@ -84,7 +110,8 @@ spec fn Traffic.crowds_out(self, history: History) -> Bool {
 // was crowded out.
 pub spec fn Traffic.keeps_failing_pages(self, earlier: Traffic, since: Traffic) -> Bool {
   every page, past in earlier.pages {
-    if past.is_failing() and not (since.pages.get(page) is some(answered) and answered.served > 0) {
+    if past.is_failing()
+        and not (since.pages.get(page) is some(answered) and answered.was_served()) {
       (@pages.get(page) is some(history) and history.is_failing())
         or (earlier.pages.size + since.pages.size >= 20_000
           and handed_over(earlier, since, page) is some(lost)
@@ -103,7 +130,7 @@ pub spec fn Traffic.mends_only_by_success(
 ) -> Bool {
   every page, past in earlier.pages {
     if past.is_failing()
-        and not (page == asked and outcome is :served)
+        and not (page == asked and outcome.is_success)
         and earlier.has_room_for(page, compared) {
       @pages.get(page) is some(history) and history.is_failing()
     }
@@ -112,7 +139,8 @@ pub spec fn Traffic.mends_only_by_success(
 
 // This is `past` with one more request.
 spec fn History.follows(self, past: History, outcome: Outcome) -> Bool {
-  @served == past.served + [outcome].count_of(:served)
+  @served == past.served + [outcome].count_of(:served) + [outcome].count_of(:moved)
+    and @moved == past.moved + [outcome].count_of(:moved)
     and @missing == past.missing + [outcome].count_of(:missing)
     and @server_errors == past.server_errors + [outcome].count_of(:server_error)
     and @recent
@@ -148,14 +176,15 @@ pub spec fn Traffic.has_served(self, page: Page) -> Bool {
 pub spec fn Traffic.is_flawless(self, page: Page) -> Bool {
   @pages.get(page) is some(history)
     and history.recent.size > 0
-    and every outcome in history.recent { outcome is :served }
+    and not history.only_redirects_to_misses()
+    and every outcome in history.recent { outcome.is_success }
 }
 
 // What's known of a page once the release that answered `since` is trusted in place of the one
 // that answered `earlier`.
 spec fn handed_over(earlier: Traffic, since: Traffic, page: Page) -> History? {
   own = since.pages.get(page) else History {}
-  if own.served == 0 and earlier.pages.get(page) is some(past) and past.is_failing() {
+  if own.served == own.moved and earlier.pages.get(page) is some(past) and past.is_failing() {
     History { ..own, inherited: past.figures() }
   } else {
     since.pages.get(page)

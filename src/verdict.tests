@@ -1,5 +1,5 @@
 import ./requests { Outcome }
-import ./samples { page, traffic_of }
+import ./samples { is_absent, is_failure, page, traffic_of }
 
 fn healthy() -> Traffic {
   traffic_of([("/", :served, 60), ("/about", :served, 60), ("/menu", :served, 60)])
@@ -96,12 +96,12 @@ fn model(before: [Run], after: [Run], required: Int) -> Verdict {
   var total = 0, total_extra = 0, is_worse = false, has_doubts = false
   for spot in Spot.all {
     past = copy outcomes_at(spot, before).last_items(50)
-    past_failures = past.count(outcome => outcome != :served)
-    last_two_failed = past.size >= 2 and past[past.size - 2..].all(outcome => outcome != :served)
-    was_working = past_failures < past.size - past_failures and not last_two_failed
-    is_new = outcomes_at(spot, before).all(outcome => outcome == :missing)
+    past_failures = past.count(is_failure)
+    last_two_failed = past.size >= 2 and past[past.size - 2..].all(is_failure)
+    is_new = past.is_empty() or is_absent(outcomes_at(spot, before))
+    was_working = not is_new and past_failures < past.size - past_failures and not last_two_failed
     counted = outcomes_at(spot, after).filter(outcome => {
-      outcome == :served or was_working or (is_new and outcome == :server_error)
+      not is_failure(outcome) or was_working or (is_new and outcome == :server_error)
     })
 
     var allowed = 0
@@ -111,7 +111,7 @@ fn model(before: [Run], after: [Run], required: Int) -> Verdict {
       allowed += 1
     }
 
-    extra = max(counted.count(outcome => outcome != :served) - allowed, 0)
+    extra = max(counted.count(is_failure) - allowed, 0)
     (number, one_in) = if spot == :menu { (3, 10) } else { (5, 4) }
     if extra > 0 and extra * one_in >= counted.size {
       if extra >= number { is_worse = true } else { has_doubts = true }

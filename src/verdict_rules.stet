@@ -24,7 +24,7 @@ spec fn counted_requests(before: Traffic, page: Page, now: History) -> Int {
 spec fn allowance(before: Traffic, page: Page, now: History) -> Int {
   past = before.pages.get(page) else return 0
   if not was_working(before, page) or past.recent.is_empty() { return 0 }
-  failed = past.recent.count(outcome => outcome is not :served)
+  failed = past.recent.count(outcome => not outcome.is_success)
   requests = counted_requests(before, page, now)
   min((2 * failed * requests).ceil_div(past.recent.size), (2 * requests).ceil_div(3))
 }
@@ -194,8 +194,8 @@ pub proof fn no_worse_is_never_rolled_back(before: Traffic, after: Traffic, poli
     failures = now.missing + now.server_errors
     failures == 0
       or (now.server_errors == 0 and not before.has_found(page))
-      or (before.pages.get(page) is some(past) and past.served > 0 and {
-        failed = past.recent.count(outcome => outcome is not :served)
+      or (before.pages.get(page) is some(past) and past.served > 0 and past.was_found() and {
+        failed = past.recent.count(outcome => not outcome.is_success)
         failures * past.recent.size <= failed * (failures + now.served)
       })
   }
@@ -207,7 +207,8 @@ pub proof fn no_worse_is_never_rolled_back(before: Traffic, after: Traffic, poli
   prove site_failures(before, after, policy) == 0
 }
 
-// The verdict doesn't depend on the 403s and 404s of pages that don't exist, under either release.
+// The verdict doesn't depend on the 403s and 404s of pages that don't exist, under either release,
+// or on the earlier release's redirects to them.
 pub proof fn misses_change_no_verdict(
   before: Traffic,
   after: Traffic,
@@ -215,7 +216,7 @@ pub proof fn misses_change_no_verdict(
   other_after: Traffic,
   policy: Policy,
 ) {
-  require before.differs_only_in_misses(other_before, Traffic.new())
+  require before.differs_only_in_new_pages(other_before)
   require after.differs_only_in_misses(other_after, before)
 
   claim review(before, after, policy).verdict(policy)
