@@ -658,6 +658,31 @@ test "what a bad release that stays has broken is already failing" with scenario
   })
 }
 
+test "a menu that a bad release lost is already failing, if that release stays" with scenarios {
+  with_v1([], first => {
+    release("v2", [])
+    rename("www/bistro/v1", "www/removed")
+    answer([("/menu", 404, 3), ("/", 200, 97)])
+    expect latest_report()[0].starts_with("NOT rolled back: v2 ")
+    stop(first)
+    _ = start_watching()
+    release("v3", [("/menu", 500, 3), ("/", 200, 100)])
+    expect is_approved_on_100("v3")
+    expect row_for("/menu") == "/menu | strict | 3 of 3 | 3 of 3 | already failing, not counted"
+  })
+}
+
+test "a page that an approved release lost is new" with scenarios {
+  with_v1([("/offers", 200, 20)], _ => {
+    release("v2", [("/offers", 404, 1)] + usual + [("/", 200, 399)])
+    expect latest_report()[0].starts_with("Approved: v2 ")
+    expect latest_report().has("Requests counted: 500 (100 required).")
+    release("v3", [("/offers", 500, 5)] + usual)
+    expect live() == "v2"
+    expect row_for("/offers") == "/offers | ordinary | not found | 5 of 5 | CLEARLY WORSE"
+  })
+}
+
 test "a page that only an older release served may go missing" with scenarios {
   with_v1([("/offers", 200, 20)], _ => {
     release("v2", usual)
