@@ -214,6 +214,27 @@ test "a page's standing follows from what every trusted release answered" (
   }
 }
 
+test "no release is blamed for a page that the one before lost, if that had to stay" (
+  before: Runs,
+  visits: List<Visit>,
+  next: Runs,
+) {
+  var site = Site.new(link_to("a", 0), start)
+  _ = site.answer_runs("/menu", before)
+  _ = site.answer_runs("/menu", [(:served, 1)])
+  site.deploy("b")
+  site.visit_menu(visits + [:not_found])
+  _ = site.answer_runs("/", List.filled(50, (Outcome.server_error, 12)))
+  site.judge(rules, start)
+  site.give_up(start)
+  expect site.endings() == ["1 b stranded"]
+
+  site.deploy("c")
+  _ = site.answer_runs("/menu", next)
+  _ = site.answer_runs("/", [(:served, 10)])
+  expect pending_verdict(site, rules) == :approve
+}
+
 // The requests that a web server turns down by itself, without looking at the release.
 table Refusal     | method: Str | version: Str | status: Int {
   malformed       | "GET"       | "HTTX"       | 400
