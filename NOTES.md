@@ -6,9 +6,8 @@
 - **How badly must a page have failed to be "already failing"?** Here, at least half of its last 50 requests failed, or its last two did. A page that failed less often can still count, but only for what goes beyond its allowance.
 - **Is a 404 a failure?** Here it is, as is a 403, but only on a page that the earlier release served. Otherwise any scanner could undo a release. A visitor who gets 403s or 503s on a working page, as from a firewall or a rate limit, still can. So can requests for an old release's renamed scripts and styles, unless they're in `ignored_paths`.
 - **Is a 404 with a query a failure?** Here it never is, since /?author=7 may only lack that author. So if the menu is at /index.php?p=menu, a release that answers 404 to every request for it is approved. Counting such a 404 where that very address was served would mean remembering queries.
-- **Is a failing page new once it has had a 301 and a 404?** Not if it was already failing under an older release. The rule on redirects would make it new, but then one visit through HTTP would have the next release blamed for a page that nobody has served since it broke, against rule 2. So it stays failing, as it does after a 404 alone.
+- **Is a failing page new once it has had a 301 and a 404?** Not if it was already failing under an older release. The rule on redirects would make it new, but then one visit through HTTP would have the next release blamed for a page that nobody has served since it broke, against rule 2. So it stays failing, as it does after a 404 alone. For the same reason, a working page is already failing if a release that has to stay answered it with 404s and otherwise only with 301s or 308s.
 - **Whose is a request that's in flight at a switch?** The one that's live at its time in the log, and nginx logs the time when it ends. So two timeouts from a bad release that end after its rollback make the page "already failing" until it's next served. If the same bad release is deployed before then, it's approved.
-- **Is a page that a release broke with 404s "already failing" once that release is trusted?** Not if that release never served it, as when it stays because the earlier folder is gone. The page is then new, so the next release's 404s on it are left out, but its 5xx answers count.
 - **Does a failing page outlast the limit on remembered pages?** Not always. It shares the one table, and ranks by the requests in its last known figures. No number of 403s or 404s pushes it out, but 10,000 busier pages that exist do, and rule 2 then no longer covers it. If failing pages always came first, one scan that a site answered with 5xx would crowd out its working pages for good.
 - **Does rule 8 outlast that limit?** Only while at most 10,000 of the remembered pages exist. On a larger site, requests for pages that don't exist can be what fills the table, and the cut then forgets quiet pages that do, which can change a verdict. To prevent that, missing paths would need a limit of their own.
 
@@ -33,7 +32,7 @@
 - A switch that was made while the watcher was stopped, or while the log couldn't be read, has no mark, so the lines dated after its second count.
 - Deploying the release that's on probation again cancels its verdict and starts a new probation. Switching to the trusted release starts none, even if its files have changed. Releases are told apart by the link's text.
 - A probation has no time limit. On a quiet site it stays open until the requests come.
-- If the earlier release is gone, the bad release stays live and becomes the trusted one, and the explanation says so. What it answered on probation is its history, as after an approval. If its verdict was saved by a version that didn't keep those answers, it starts with none.
+- If the earlier release is gone, the bad release stays live and becomes the trusted one, and the explanation says so. What it answered on probation is its history. If its verdict was saved by a version that didn't keep those answers, it starts with none.
 - A rollback waits until its verdict has been saved. It's retried every second, as is a missing log or link, and the problem is logged once.
 - The earlier folder is looked at just before the swap. If the watcher may not list it, it's restored, even if it's in fact empty. If the listing fails for any other reason, the rollback is retried.
 - A deployment that lands in the instant of a rollback is swapped out and straight back in. If the watcher dies between the two, it goes back at the next start. On a disk that can't swap two names, such as NFS, that deployment is lost.

@@ -63,6 +63,7 @@ Ordinary limit: at least 5 new failures, in at least 25% of a page's requests.
 - It's compared with the *trusted* release: the last one approved, or the one that was live when the site was first watched.
 - A 2xx or 3xx is a success, and a 5xx is a failure. A 403 or 404 is a failure only on a page that the trusted release served. Anyone can get a 501 or 505 by making up a request, so a 501 is treated as a 404 throughout, and a 505 is left out.
 - A page that's *already failing* stays so, through any number of releases and restarts, until a release that is or becomes the trusted one answers it with a success. From then on that release's own requests decide. A 301 or 308 doesn't mend it if that release has answered it with 403 or 404 too. Nothing else is carried past a newly trusted release.
+- When a bad release has to stay, a page that was working before it, and that it answered only with 403 or 404 on probation, is already failing, whether or not there were 301s or 308s too. After an approval such a page is new, since it may have been removed on purpose.
 - Otherwise a page is *new* if the trusted release had no requests for it, or has answered it with 403 or 404 and otherwise only with 301 or 308. Its 5xx answers are all new failures, and its 403s and 404s are left out.
 - Any other page is already failing if at least half of its last 50 requests failed, or its last two did. The failures of a page that's already failing are left out.
 - A working page's *new failures* are those beyond its allowance. That's twice its earlier share of failures, but never more than two thirds of its requests. Both are rounded up.
@@ -104,7 +105,7 @@ The claims are beside the code, and in the files src/*_rules.stet. They hold for
 **Proved about what's remembered:**
 - A request that isn't ignored is counted once, for its own page. If it's dated from the switch on, it's the live release's alone, unless that's already condemned. An earlier one is the trusted release's if it's from that release's last time live, and is otherwise left out. Working out when each release was live is only tested.
 - A page is new, or already failing, in just the cases above. It stays failing when a request for it fails, and when a release that hasn't served it is approved or has to stay. After a success under the trusted release, other than a 301 or 308, only that release's requests decide.
-- When a release is approved or has to stay, its own answers become the history, along with the failing pages that it hasn't served and nothing else.
+- When a release is approved or has to stay, its own answers become the history, along with the failing pages that it hasn't served and nothing else. If it has to stay, the working pages that it only answered with 403 or 404 are failing too.
 - The one exception to those three is that a full table forgets pages. It never holds more than 20,000. A page that exists is only forgotten if 10,000 others exist and are at least as busy, and a cut never keeps a quieter page, or one that was never found, in its place.
 - Requests for pages that don't exist yet, answered with 403 or 404, don't change the next release's verdict, whatever other requests, deployments and verdicts come between. That's while there are fewer than 20,000 pages, counting both releases' together.
 - Nor does a scan of any length under the trusted release, if at most 10,000 of its pages exist and the next release sees fewer than 20,000. On a larger site it can (see NOTES.md).

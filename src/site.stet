@@ -6,7 +6,7 @@ import bytes { Bytes }
 import system
 import ./policy { Policy }
 import ./requests { Page, Request }
-import ./traffic { Traffic }
+import ./traffic { Handover, Traffic }
 import ./verdict { Review, Verdict }
 
 // One making of the live link. Pointing it at the same release again makes a different Link.
@@ -233,8 +233,8 @@ pub fn Site.judge(edit self, policy: Policy, now: Moment) {
       :wait => identical(self, old self)
       :approve => @phase is :settled
         and @has_reported(old self, :approved, evidence)
-        and @baseline.takes_over(old @baseline, seen)
-        and @baseline.keeps_failing_pages(old @baseline, seen)
+        and @baseline.takes_over(old @baseline, seen, :approved)
+        and @baseline.keeps_failing_pages(old @baseline, seen, :approved)
       :roll_back => @phase is :condemned(kept)
         and kept == evidence
         and @trusted == old @trusted
@@ -256,20 +256,20 @@ pub fn Site.judge(edit self, policy: Policy, now: Moment) {
     :approve => {
       answered = copy seen
       @report(:approved, review, now)
-      @trust_live(answered)
+      @trust_live(answered, :approved)
     }
   }
 }
 
 // Leaves a condemned release live, since there's nothing to go back to. The next release is
-// compared with it, as if it had been approved.
+// compared with it, and isn't blamed for what it broke.
 pub fn Site.give_up(edit self, now: Moment) {
   claim if old @phase is :condemned(review) {
     @live == old @live
       and @phase is :settled
       and @has_reported(old self, :stranded, review)
-      and @baseline.takes_over(old @baseline, old @condemned_traffic)
-      and @baseline.keeps_failing_pages(old @baseline, old @condemned_traffic)
+      and @baseline.takes_over(old @baseline, old @condemned_traffic, :stranded)
+      and @baseline.keeps_failing_pages(old @baseline, old @condemned_traffic, :stranded)
   } else {
     identical(self, old self)
   }
@@ -277,7 +277,7 @@ pub fn Site.give_up(edit self, now: Moment) {
   :condemned(review) = @phase else return
   @report(:stranded, review, now)
   answered = replace(edit @condemned_traffic, Traffic.new())
-  @trust_live(answered)
+  @trust_live(answered, :stranded)
 }
 
 pub fn Site.forget_written_reports(edit self) {
@@ -286,8 +286,8 @@ pub fn Site.forget_written_reports(edit self) {
   @unwritten.clear()
 }
 
-fn Site.trust_live(edit self, take answered: Traffic) {
-  answered.inherit_failing_pages(@baseline)
+fn Site.trust_live(edit self, take answered: Traffic, handover: Handover) {
+  answered.inherit_failing_pages(@baseline, handover)
   @trusted = @live.target
   @trusted_period = none
   @baseline = answered

@@ -166,14 +166,23 @@ fn Site.restart(edit self) {
   self = bytes.try_decode<Site>(bytes.encode(self)) else panic("a saved site reads back")
 }
 
+// One trusted release's answers for a page. If it had to stay, `condemned_for` has the first of
+// them, which it gave on probation.
+data Term { answers: List<Outcome> = [], condemned_for: List<Outcome> = [] }
+
 // How a page stands, as README.md words it, given its answers under each trusted release in turn.
-fn standing(releases: [List<Outcome>]) -> Earlier {
-  answers = releases.last() else return :unseen
+fn standing(releases: [Term]) -> Earlier {
+  Term { answers, condemned_for } = (releases.last() else return :unseen)
+  earlier = standing(releases[..releases.size - 1])
   latest = answers.last_items(50)
   figures = Recent { failures: latest.count(is_failure), requests: latest.size }
   is_mended = answers.has(:served) or (answers.has(:moved) and not answers.has(:missing))
-  if not is_mended and standing(releases[..releases.size - 1]) is :failing(last_known) {
+  if not is_mended and earlier is :failing(last_known) {
     return :failing(if answers.is_empty() { last_known } else { figures })
+  }
+
+  if not is_mended and earlier is :working(_) and is_absent(condemned_for) {
+    return :failing(figures)
   }
 
   if answers.is_empty() { return :unseen }
@@ -189,7 +198,7 @@ fn standing(releases: [List<Outcome>]) -> Earlier {
 test "a page's standing follows from what every trusted release answered" (
   deployments: List<Deployment>,
 ) {
-  var site = Site.new(link_to("first", 0), start), trusted: List<List<Outcome>> = [[]]
+  var site = Site.new(link_to("first", 0), start), trusted: List<Term> = [Term {}]
   for number, deployment in deployments {
     site.deploy("{number}")
     answers = site.answer_runs("/menu", deployment.on_probation)
@@ -201,8 +210,14 @@ test "a page's standing follows from what every trusted release answered" (
 
     site.restart()
     if deployment.fate is :stranded { site.give_up(start) }
-    if site.trusted == "{number}" { trusted.push(answers) } else { site.deploy(site.trusted) }
-    trusted[trusted.size - 1].append(site.answer_runs("/menu", deployment.afterward))
+    if site.trusted == "{number}" {
+      had_to_stay = site.unwritten.last()?.ending == :stranded
+      trusted.push(Term { answers, condemned_for: if had_to_stay { answers } else { [] } })
+    } else {
+      site.deploy(site.trusted)
+    }
+
+    trusted[trusted.size - 1].answers.append(site.answer_runs("/menu", deployment.afterward))
     site.forget_written_reports()
 
     next = verdict.review(site.baseline, traffic_of([("/menu", :server_error, 1)]), rules)

@@ -18,8 +18,8 @@ pub type History {
   pub readonly missing: Size = 0,
   pub readonly server_errors: Size = 0,
   pub readonly recent: List<Outcome> = [],  // oldest first
-  // The last figures known, if the page was failing under an older release and has had no success
-  // since, other than a 301 or 308.
+  // An older release's figures, if the page was failing then or a stranded release lost it, and it
+  // has had no success since, other than a 301 or 308.
   pub readonly inherited: Recent? = none,
   pub readonly moved: Size = 0,  // how many of those served were a 301 or 308
 }
@@ -141,16 +141,21 @@ pub fn Traffic.record(edit self, page: Page, outcome: Outcome, earlier: Traffic 
   @pages.get_or_insert(page, History {}).record(outcome)
 }
 
+// How a release on probation came to be the trusted one.
+pub type Handover = approved | stranded
+
 // Takes over the pages that were failing under the earlier release, and that this one hasn't
-// served.
-pub fn Traffic.inherit_failing_pages(edit self, earlier: Traffic) {
-  claim @takes_over(earlier, old self)
-  claim @keeps_failing_pages(earlier, old self)
+// served. A stranded release has broken the pages that it lost, so those are failing too. An
+// approved one may have removed them on purpose.
+pub fn Traffic.inherit_failing_pages(edit self, earlier: Traffic, handover: Handover) {
+  claim @takes_over(earlier, old self, handover)
+  claim @keeps_failing_pages(earlier, old self, handover)
 
   // Nothing else is carried over.
   claim every page, history in @pages {
     (old @pages).get(page) == history
       or (earlier.pages.get(page) is some(past) and past.is_failing())
+      or (handover is :stranded and (old self).has_lost(page, earlier))
   }
 
   for page, past in earlier.pages {
@@ -160,11 +165,12 @@ pub fn Traffic.inherit_failing_pages(edit self, earlier: Traffic) {
         == if _rest.has(known) {
           (old @pages).get(known)
         } else {
-          handed_over(earlier, old self, known)
+          handed_over(earlier, old self, known, handover)
         }
     }
 
-    if not past.is_failing() { continue }
+    is_lost = past.was_found() and @pages.get(page) is some(own) and not own.was_found()
+    if not past.is_failing() and not (is_lost and handover is :stranded) { continue }
     edit history = @pages.get_or_insert(page, History {})
     if history.served == history.moved { history.inherited = past.figures() }
   }

@@ -46,7 +46,7 @@ test "a scanner doesn't crowd out the real pages" {
 
 test "a scanner doesn't crowd out a page that's still failing" {
   var seen = Traffic.new()
-  seen.inherit_failing_pages(traffic_of([("/gallery", :server_error, 3)]))
+  seen.inherit_failing_pages(traffic_of([("/gallery", :server_error, 3)]), :approved)
   outcome = each(Outcome.missing, Outcome.served)
   for n in 0..25_000 {
     for _ in 0..2 { seen.record(page("/scan/{n}"), outcome) }
@@ -55,12 +55,23 @@ test "a scanner doesn't crowd out a page that's still failing" {
   expect seen.pages[page("/gallery")].is_failing()
 }
 
+test "a scanner doesn't crowd out a page that a stranded release lost" {
+  var seen = traffic_of([("/menu", :missing, 1)])
+  for n in 0..19_998 {
+    for _ in 0..3 { seen.record(page("/scan/{n}"), :missing) }
+  }
+
+  seen.record(page("/scan/last"), :missing)
+  seen.inherit_failing_pages(traffic_of([("/menu", :served, 1)]), :stranded)
+  expect seen.pages.size == 10_000 and seen.pages[page("/menu")].is_failing()
+}
+
 test "failing pages don't pile up beyond the limit" {
   var trusted = traffic_of([("/gallery", :server_error, 2)])
   for release in 0..3 {
     var next = traffic_of([("/menu", :served, 2)])
     for n in 0..15_000 { next.record(page("/{release}/{n}"), :server_error) }
-    next.inherit_failing_pages(trusted)
+    next.inherit_failing_pages(trusted, :approved)
     expect next.pages.size <= max_pages
     trusted = next
   }

@@ -106,15 +106,26 @@ spec fn Traffic.crowds_out(self, history: History) -> Bool {
     and every _, kept in @pages { kept.was_found() and kept.weight() >= history.weight() }
 }
 
-// Every page that's failing in `earlier` is failing here too, unless it was served in `since`, or
-// was crowded out.
-pub spec fn Traffic.keeps_failing_pages(self, earlier: Traffic, since: Traffic) -> Bool {
+// The page existed in `earlier`, and here it has only been answered with 403 or 404, or redirected.
+spec fn Traffic.has_lost(self, page: Page, earlier: Traffic) -> Bool {
+  earlier.has_found(page) and @pages.has(page) and not @has_found(page)
+}
+
+// Every page that's failing in `earlier` is failing here too, unless it was served in `since`. So
+// is every page that a stranded release lost. The only exceptions are pages that were crowded out.
+pub spec fn Traffic.keeps_failing_pages(
+  self,
+  earlier: Traffic,
+  since: Traffic,
+  handover: Handover,
+) -> Bool {
   every page, past in earlier.pages {
-    if past.is_failing()
-        and not (since.pages.get(page) is some(answered) and answered.was_served()) {
+    was_served = since.pages.get(page) is some(answered) and answered.was_served()
+    if (past.is_failing() and not was_served)
+        or (handover is :stranded and since.has_lost(page, earlier)) {
       (@pages.get(page) is some(history) and history.is_failing())
         or (earlier.pages.size + since.pages.size >= 20_000
-          and handed_over(earlier, since, page) is some(lost)
+          and handed_over(earlier, since, page, handover) is some(lost)
           and @crowds_out(lost))
     }
   }
@@ -182,23 +193,25 @@ pub spec fn Traffic.is_flawless(self, page: Page) -> Bool {
 
 // What's known of a page once the release that answered `since` is trusted in place of the one
 // that answered `earlier`.
-spec fn handed_over(earlier: Traffic, since: Traffic, page: Page) -> History? {
+spec fn handed_over(earlier: Traffic, since: Traffic, page: Page, handover: Handover) -> History? {
   own = since.pages.get(page) else History {}
-  if own.served == own.moved and earlier.pages.get(page) is some(past) and past.is_failing() {
+  if own.served == own.moved
+      and earlier.pages.get(page) is some(past)
+      and (past.is_failing() or (handover is :stranded and since.has_lost(page, earlier))) {
     History { ..own, inherited: past.figures() }
   } else {
     since.pages.get(page)
   }
 }
 
-// This is `since`, with the pages that are still failing from `earlier` and nothing else. If that's
-// too many, a page that exists is only forgotten when it's crowded out.
-pub spec fn Traffic.takes_over(self, earlier: Traffic, since: Traffic) -> Bool {
+// This is `since`, with the failing pages that are handed over and nothing else. If that's too
+// many, a page that exists is only forgotten when it's crowded out.
+pub spec fn Traffic.takes_over(self, earlier: Traffic, since: Traffic, handover: Handover) -> Bool {
   @pages.size < 20_000 and every page: Page {
-    @pages.get(page) == handed_over(earlier, since, page)
+    @pages.get(page) == handed_over(earlier, since, page, handover)
       or (earlier.pages.size + since.pages.size >= 20_000
         and not @pages.has(page)
-        and handed_over(earlier, since, page) is some(lost)
+        and handed_over(earlier, since, page, handover) is some(lost)
         and (not lost.was_found() or @crowds_out(lost)))
   }
 }
@@ -208,9 +221,10 @@ pub proof fn a_working_page_is_the_next_standard(
   earlier: Traffic,
   since: Traffic,
   trusted: Traffic,
+  handover: Handover,
   page: Page,
 ) {
-  require trusted.takes_over(earlier, since) and since.is_flawless(page)
+  require trusted.takes_over(earlier, since, handover) and since.is_flawless(page)
 
   claim trusted.is_flawless(page) or trusted.crowds_out(since.pages[page])
 }
