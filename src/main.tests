@@ -772,6 +772,31 @@ test "a flaky page is allowed to fail two thirds of its requests at most" with s
   })
 }
 
+// Returns the second of the last switch.
+fn switched_at() -> Moment {
+  main_host().run_function(() => {
+    link = file_details.metadata("www/bistro/current", false) catch _ { none }
+    (link else panic("there's a live link")).changed.moment().round_down(1s)
+  })
+}
+
+test "a bad release's last timeouts don't excuse it when it's deployed again" with scenarios {
+  (delay, live_afterward, row) = each(
+    (119s, "v1", "/menu | strict | 0 of 40 | 40 of 40 | CLEARLY WORSE"),
+    (120s, "v2", "/menu | strict | 2 of 42 | 40 of 40 | already failing, not counted"),
+  )
+  with_v1([], _ => {
+    release("v2", [("/menu", 504, 3), ("/", 200, 97)])
+    expect live() == "v1"
+    timed_out = switched_at() + delay
+    wait(timed_out - now())
+    append_to_log(log_line(timed_out, "GET /menu HTTP/1.1", 504).repeat(2))
+    wait(3s)
+    release("v2", [("/menu", 504, 40), ("/", 200, 100)])
+    expect live() == live_afterward and row_for("/menu") == row
+  })
+}
+
 // Leaves a link in place of v1's folder, or with no target, an empty folder.
 fn replace_v1(target: Str?) {
   rename("www/bistro/v1", "www/removed")
