@@ -829,6 +829,80 @@ test "a link to a folder with only a hidden file is rolled back to" with scenari
   })
 }
 
+// How the trusted release came to be live, or to have its link made again.
+type Arrival = rollback | by_hand | while_stopped(Break) | approval | never_left
+
+// What comes between the trusted release's failures and the next deployment.
+type Sequel = nothing | relinked | restarted(Break) | read_late | read_after_next_return
+
+table Age   | delay: Duration {
+  soon      | 20s
+  just_in   | 119s
+  just_out  | 120s
+  long_past | 125s
+}
+
+type Failures = List<(Age, Bool)> where it.size <= 4  // The Bool is true for a 504.
+
+// Returns the second in which the trusted release's link was made.
+fn arrive(arrival: Arrival, edit process: HostProcess) -> Moment {
+  match arrival {
+    :rollback => release("v2", [("/", 504, 100)])
+    :approval => {
+      release("v2", [("/", 504, 100)])
+      release("v3", usual)
+    }
+    :never_left => release("v1", [])
+    :by_hand => {
+      release("v2", [])
+      release("v1", [])
+    }
+    :while_stopped(how) => {
+      release("v2", [])
+      restart(edit process, how, () => release("v1", []))
+    }
+  }
+
+  switched_at()
+}
+
+test "the trusted release has all its failures, but for the 504s just after a return to it" (
+  arrival: Arrival,
+  failures: Failures,
+  sequel: Sequel,
+) with scenarios {
+  set_time_limit(120s)
+  with_v1([], first => {
+    var process = first
+    arrived = arrive(arrival, edit process)
+    trusted = live()
+    if sequel is :relinked { release(trusted, []) }
+    if sequel is :restarted(how) {
+      restart(edit process, how, () => {})
+    }
+
+    wait(130s)
+    lines = failures
+      .map(((age, is_timeout)) => {
+        log_line(arrived + age.delay, "GET /menu HTTP/1.1", if is_timeout { 504 } else { 500 })
+      })
+      .join("")
+    if sequel is :read_late | :read_after_next_return { release("v4", []) }
+    if sequel is :read_after_next_return { release(trusted, []) }
+    append_to_log(lines)
+    wait(3s)
+
+    release("v5", [("/menu", 200, 100)])
+    has_returned = arrival is :rollback | :by_hand | :while_stopped(_)
+    kept = failures.count(((age, is_timeout)) => {
+      not (has_returned and is_timeout and age.delay < 120s)
+    })
+
+    expect row_for("/menu") is some(row)
+      and row.starts_with("/menu | strict | {kept} of {40 + kept} | 0 of 100 | ")
+  })
+}
+
 // Why the watcher only gets to the trusted release's last requests after the next deployment.
 type Delay = no_delay | watcher_down(Break) | server_buffer | log_broken | just_written
 
