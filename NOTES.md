@@ -7,7 +7,6 @@
 - **Is a 404 a failure?** Here it is, as is a 403, but only on a page that the earlier release served. Otherwise any scanner could undo a release. A visitor who gets 403s or 503s on a working page, as from a firewall or a rate limit, still can. So can requests for an old release's renamed scripts and styles, unless they're in `ignored_paths`.
 - **Is a 404 with a query a failure?** Here it never is, since /?author=7 may only lack that author. So if the menu is at /index.php?p=menu, a release that answers 404 to every request for it is approved. Counting such a 404 where that very address was served would mean remembering queries.
 - **Is a failing page new once it has had a 301 and a 404?** Not if it was already failing under an older release. The rule on redirects would make it new, but then one visit through HTTP would have the next release blamed for a page that nobody has served since it broke, against rule 2. So it stays failing, as it does after a 404 alone. For the same reason, a working page is already failing if a release that has to stay answered it with 404s and otherwise only with 301s or 308s.
-- **Whose is a request that's in flight at a switch?** The one that's live at its time in the log, and nginx logs the time when it ends. So two timeouts from a bad release that end after its rollback make the page "already failing" until it's next served. If the same bad release is deployed before then, it's approved.
 - **Does a failing page outlast the limit on remembered pages?** Not always. It shares the one table, and ranks by the requests in its last known figures. No number of 403s or 404s pushes it out, but 10,000 busier pages that exist do, and rule 2 then no longer covers it. If failing pages always came first, one scan that a site answered with 5xx would crowd out its working pages for good.
 - **Does rule 8 outlast that limit?** Only while at most 10,000 of the remembered pages exist. On a larger site, requests for pages that don't exist can be what fills the table, and the cut then forgets quiet pages that do, which can change a verdict. To prevent that, missing paths would need a limit of their own.
 
@@ -26,6 +25,7 @@
 - A page is a method and a path, without the query. HEAD counts as GET. /menu and /menu/ are different pages.
 - A 403 or 404 with a query is left out, as are other 4xx statuses, and request lines of over 2,048 bytes.
 - A line counts for a new release only if it was logged after the mark and isn't dated before the switch. Lines from the trusted release's last time live are its history, even if they're read after the switch. Unread lines from the second of a switch, and those logged while there was no link, count for neither release.
+- The 120 seconds for timeouts are counted from the second of the switch back. Making the trusted release's link again neither starts nor ends them.
 - If the log is trimmed or rewritten, its lines up to the second of the newest one that was read are skipped. Lines that were rotated away while the watcher was stopped are never read.
 - If the link or its folder is moved away and back, and the watcher doesn't see it gone, the lines in between count as usual. So do they if it's stopped while the folder is away.
 - The watcher makes its folder of records again as soon as that's removed, so stop it before you remove a site.

@@ -62,6 +62,7 @@ Ordinary limit: at least 5 new failures, in at least 25% of a page's requests.
 
 - It's compared with the *trusted* release: the last one approved, or the one that was live when the site was first watched.
 - A 2xx or 3xx is a success, and a 5xx is a failure. A 403 or 404 is a failure only on a page that the trusted release served. Anyone can get a 501 or 505 by making up a request, so a 501 is treated as a 404 throughout, and a 505 is left out.
+- A 504 is left out of the trusted release's history if it's dated less than 120 seconds after the link went back to that release, by a rollback or by hand, since it may have begun under the other. A release on probation has no such grace.
 - A page that's *already failing* stays so, through any number of releases and restarts, until a release that is or becomes the trusted one answers it with a success. From then on that release's own requests decide. A 301 or 308 doesn't mend it if that release has answered it with 403 or 404 too. Nothing else is carried past a newly trusted release.
 - When a bad release has to stay, a page that was working before it, and that it answered only with 403 or 404 on probation, is already failing, whether or not there were 301s or 308s too. After an approval such a page is new, since it may have been removed on purpose.
 - Otherwise a page is *new* if the trusted release had no requests for it, or has answered it with 403 or 404 and otherwise only with 301 or 308. Its 5xx answers are all new failures, and its 403s and 404s are left out.
@@ -84,6 +85,7 @@ When you remove a page on purpose, answer it with 410 or a redirect, or its 404s
 
 ## Limits
 
+- The 120 seconds for timeouts are fixed, and only cover 504s. A bad release's failures that are logged later, or with another status, go in the trusted release's history, and can excuse that page until it's next served. There's no grace if the watcher never saw the link leave the trusted release. A release on probation is blamed for the timeouts of the one before it.
 - Redirects to HTTPS in the log can still mislead it:
   - An early visit through a 302, 303 or 307 and then a 404 makes the page already failing, so a release that adds a crashing one is approved. So does a 301 that an earlier version of the watcher recorded.
   - A 301 or 308 that nobody follows, or whose 404 is left out for its query, makes a page that doesn't exist look working. Its 404s then count against the next release.
@@ -103,7 +105,7 @@ The claims are beside the code, and in the files src/*_rules.stet. They hold for
 - A release is never condemned if every page that fails was served before, isn't new, and failed in at least as great a share of its recent requests then. One that crashes on every request to a site with no recent failures always is, given enough requests for a verdict and for the ordinary limit.
 
 **Proved about what's remembered:**
-- A request that isn't ignored is counted once, for its own page. If it's dated from the switch on, it's the live release's alone, unless that's already condemned. An earlier one is the trusted release's if it's from that release's last time live, and is otherwise left out. Working out when each release was live is only tested.
+- A request that isn't ignored is counted once, for its own page. If it's dated from the switch on, it's the live release's alone, unless that's already condemned. An earlier one is the trusted release's if it's from that release's last time live, and is otherwise left out. The one exception is a 504 within 120 seconds of a return to the trusted release, which is left out. Working out when each release was live, and the time of a return, is only tested.
 - A page is new, or already failing, in just the cases above. It stays failing when a request for it fails, and when a release that hasn't served it is approved or has to stay. After a success under the trusted release, other than a 301 or 308, only that release's requests decide.
 - When a release is approved or has to stay, its own answers become the history, along with the failing pages that it hasn't served and nothing else. If it has to stay, the working pages that it only answered with 403 or 404 are failing too.
 - The one exception to those three is that a full table forgets pages. It never holds more than 20,000. A page that exists is only forgotten if 10,000 others exist and are at least as busy, and a cut never keeps a quieter page, or one that was never found, in its place.

@@ -16,7 +16,7 @@ fn busy_state() -> State {
   for target in ["b", "c"] {
     site.record(requests.Request { at: now, page: page("/menu"), outcome: :served }, Policy {})
     link = Link { target, inode: 2, made }
-    site.switch_to(Switch { link, earlier_until: now, since: now }, Policy {}, now)
+    site.switch_to(Switch { link, earlier_until: now, at: now, since: now }, Policy {}, now)
   }
 
   State { site, position: Position { offset: 9, head: [1, 2] } }

@@ -19,7 +19,8 @@ pub table Outcome | is_success: Bool {
   served          | true
   missing         | false
   server_error    | false
-  moved           | true  // A 301 or 308, which a redirect to HTTPS gives for any path at all.
+  moved           | true   // A 301 or 308, which a redirect to HTTPS gives for any path at all.
+  timed_out       | false  // A 504, which is logged long after its request began.
 }
 
 pub data Request { at: Moment, page: Page, outcome: Outcome }
@@ -67,6 +68,7 @@ table outcome_of(status: Int, has_query: Bool) -> Outcome? {
   200..=399         | _     => :served
   403 or 404 or 501 | false => :missing
   501 or 505        | _     => none
+  504               | _     => :timed_out
   500..=599         | _     => :server_error
   _                 | _     => none
 }

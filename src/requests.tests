@@ -23,6 +23,7 @@ test "a line gives a page and its outcome" {
   expect reading("GET /menu HTTP/1.1", each(302, 307)) == "/menu served"
   expect reading("GET /menu?day=2 HTTP/1.1", each(301, 308)) == "/menu moved"
   expect reading("GET /menu HTTP/1.1", each(403, 404, 501)) == "/menu missing"
+  expect reading("GET {each("/menu", "/menu?day=2")} HTTP/1.1", 504) == "/menu timed_out"
   expect reading("GET /menu?day=2 HTTP/1.1", each(500, 502, 599)) == "/menu server_error"
 }
 

@@ -9,14 +9,18 @@ import ./requests { Page, Request }
 import ./traffic { Handover, Traffic }
 import ./verdict { Review, Verdict }
 
+// A release's timeouts go on being logged for a while after it's taken down.
+const timeout_grace = 120s
+
 // One making of the live link. Pointing it at the same release again makes a different Link.
 pub data Link { target: Text, inode: Int, made: system.FileTime }
 
 // The earlier link was live until `earlier_until`, and this one has been from `since`. A request in
-// between could be either's, or may have found no link at all.
-pub data Switch { link: Link, earlier_until: Moment, since: Moment }
+// between could be either's, or may have found no link at all. `at` is the second of the switch.
+pub data Switch { link: Link, earlier_until: Moment, at: Moment, since: Moment }
 
-pub data Period { from: Moment, until: Moment }
+// `returned` is what the Site's was during that time.
+pub data Period { from: Moment, until: Moment, returned: Moment? = none }
 
 pub type Phase =
   | settled                // The live release is the trusted one.
@@ -55,13 +59,17 @@ pub type Site {
   // When the trusted release was live, up to the last switch away from it. Its requests may be read
   // long after that, if the watcher was stopped or the web server buffers its log.
   trusted_period: Period? = none,
+  // When the link went back to the trusted release from another, if it has stayed there since.
+  returned: Moment? = none,
 }
   // The trusted release is never on probation. A rollback restores that release, so it can't lead
   // to another rollback.
   claim (@phase is :settled) == (@live.target == @trusted)
 
+  claim @phase is :settled or @returned is none
+
   claim every pub method except [switch_to] {
-    @live == old @live and @live_since == old @live_since
+    @live == old @live and @live_since == old @live_since and @returned == old @returned
   }
 
   // A release never gets the requests of the one that was trusted before it.
@@ -130,10 +138,15 @@ pub fn Site.switch_to(edit self, switch: Switch, policy: Policy, now: Moment) {
   claim @trusted == old @trusted and identical(@baseline, old @baseline)
   claim @trusted_period
     == if old @phase is :settled {
-      Period { from: old @live_since, until: switch.earlier_until }
+      Period { from: old @live_since, until: switch.earlier_until, returned: old @returned }
     } else {
       old @trusted_period
     }
+
+  // Making the trusted release's link again isn't going back to it.
+  claim if target == @trusted {
+    @returned == if old @live.target == target { old @returned } else { switch.at }
+  }
 
   // Whatever was pending is gone, and a new release starts with a clean slate.
   claim if target == @trusted { @phase is :settled } else { @has_just_begun() }
@@ -147,10 +160,12 @@ pub fn Site.switch_to(edit self, switch: Switch, policy: Policy, now: Moment) {
     :condemned(review) => @has_reported(old self, :overtaken(target), review)
   }
 
-  Switch { link, earlier_until, since } = switch
+  Switch { link, earlier_until, at, since } = switch
   if @phase is :settled {
-    @trusted_period = Period { from: @live_since, until: earlier_until }
+    @trusted_period = Period { from: @live_since, until: earlier_until, returned: @returned }
   }
+
+  if link.target != @trusted { @returned = none } else if @phase is not :settled { @returned = at }
 
   if @review(policy) is some(review) {
     ending: Ending = match @phase {
@@ -168,9 +183,23 @@ pub fn Site.switch_to(edit self, switch: Switch, policy: Policy, now: Moment) {
   @live_since = since
 }
 
+// The request may have begun under the release that the link came back from.
+fn is_leftover(request: Request, returned: Moment?) -> Bool {
+  claim result
+    == (request.outcome is :timed_out and returned is some(at) and request.at - at < 120s)
+
+  request.outcome is :timed_out and returned is some(at) and request.at < at + timeout_grace
+}
+
 spec fn Site.trusted_answered(self, request: Request) -> Bool {
-  if request.at >= @live_since { return @phase is :settled }
-  @trusted_period is some(period) and period.from <= request.at and request.at < period.until
+  if request.at >= @live_since {
+    return @phase is :settled and not is_leftover(request, @returned)
+  }
+
+  @trusted_period is some(period)
+    and period.from <= request.at
+    and request.at < period.until
+    and not is_leftover(request, period.returned)
 }
 
 // Counts a request for the release that was live at its time, if that's the live or the trusted
@@ -202,13 +231,16 @@ pub fn Site.record(edit self, request: Request, policy: Policy) {
 
   if policy.ignores(request.page) { return }
   if request.at < @live_since {
-    if @trusted_period is some(period) and period.from <= request.at < period.until {
+    if @trusted_period is some(period)
+        and period.from <= request.at < period.until
+        and not is_leftover(request, period.returned) {
       @baseline.record(request.page, request.outcome)
     }
 
     return
   }
 
+  if is_leftover(request, @returned) { return }
   match edit @phase {
     :settled => @baseline.record(request.page, request.outcome)
     :on_probation(seen) => seen.record(request.page, request.outcome, @baseline)

@@ -11,7 +11,7 @@ fn link_to(target: Str, inode: Int) -> Link {
 }
 
 fn switch_at(at: Moment, target: Str, inode: Int) -> Switch {
-  Switch { link: link_to(target, inode), earlier_until: at, since: at }
+  Switch { link: link_to(target, inode), earlier_until: at, at, since: at }
 }
 
 fn Site.deploy(edit self, target: Str) {
@@ -91,6 +91,14 @@ test "a late request is the trusted release's only if that was live at its time"
   site.answer(:served, 10, start + 5s)
   site.answer(:server_error, 1, start)
   expect site.trusted == "c" and site.baseline.pages[page("/menu")].requests() == 10
+}
+
+test "a release on probation has no grace for timeouts, even just after a rollback" {
+  var site = site_with_b_on_probation()
+  site.deploy("a")
+  site.deploy("b")
+  site.answer(:timed_out, 10)
+  expect site.phase is :condemned(_)
 }
 
 test "an ignored page doesn't count" {
@@ -210,14 +218,19 @@ test "a page's standing follows from what every trusted release answered" (
 
     site.restart()
     if deployment.fate is :stranded { site.give_up(start) }
-    if site.trusted == "{number}" {
+    has_stayed = site.trusted == "{number}"
+    if has_stayed {
       had_to_stay = site.unwritten.last()?.ending == :stranded
       trusted.push(Term { answers, condemned_for: if had_to_stay { answers } else { [] } })
     } else {
       site.deploy(site.trusted)
     }
 
-    trusted[trusted.size - 1].answers.append(site.answer_runs("/menu", deployment.afterward))
+    // No time passes here, so every timeout after a return is within its grace.
+    afterward = site.answer_runs("/menu", deployment.afterward)
+    trusted[trusted.size - 1].answers.append(
+      afterward.filter(outcome => has_stayed or outcome != :timed_out)
+    )
     site.forget_written_reports()
 
     next = verdict.review(site.baseline, traffic_of([("/menu", :server_error, 1)]), rules)

@@ -108,7 +108,7 @@ fn History.record(edit self, outcome: Outcome) {
       @moved += 1
     }
     :missing => @missing += 1
-    :server_error => @server_errors += 1
+    :server_error | :timed_out => @server_errors += 1
   }
 
   @recent.push(outcome)

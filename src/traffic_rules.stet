@@ -153,7 +153,8 @@ spec fn History.follows(self, past: History, outcome: Outcome) -> Bool {
   @served == past.served + [outcome].count_of(:served) + [outcome].count_of(:moved)
     and @moved == past.moved + [outcome].count_of(:moved)
     and @missing == past.missing + [outcome].count_of(:missing)
-    and @server_errors == past.server_errors + [outcome].count_of(:server_error)
+    and @server_errors
+      == past.server_errors + [outcome].count_of(:server_error) + [outcome].count_of(:timed_out)
     and @recent
       == (if past.recent.size < 50 { past.recent[..] } else { past.recent[1..] }) + [outcome]
     and @inherited == if outcome is :served { none } else { past.inherited }

@@ -101,7 +101,7 @@ fn model(before: [Run], after: [Run], required: Int) -> Verdict {
     is_new = past.is_empty() or is_absent(outcomes_at(spot, before))
     was_working = not is_new and past_failures < past.size - past_failures and not last_two_failed
     counted = outcomes_at(spot, after).filter(outcome => {
-      not is_failure(outcome) or was_working or (is_new and outcome == :server_error)
+      not is_failure(outcome) or was_working or (is_new and outcome is :server_error | :timed_out)
     })
 
     var allowed = 0

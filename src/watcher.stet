@@ -215,7 +215,7 @@ fn Watcher.set_link_missing(edit self, is_missing: Bool) {
 // The times in the log then decide, and the second of the switch itself could be either release's.
 fn Watcher.take_switch(edit self, seen: Sighting, is_marked: Bool) {
   since = if is_marked { seen.switched } else { seen.switched + 1s }
-  switch = Switch { link: seen.link, earlier_until: @live_until(seen), since }
+  switch = Switch { link: seen.link, earlier_until: @live_until(seen), at: seen.switched, since }
   @site.switch_to(switch, @entry.policy, Clock.now())
   @has_unsaved_change = true
   if @site.phase is :on_probation(_) {
