@@ -165,8 +165,6 @@ pub fn Site.switch_to(edit self, switch: Switch, policy: Policy, now: Moment) {
     @trusted_period = Period { from: @live_since, until: earlier_until, returned: @returned }
   }
 
-  if link.target != @trusted { @returned = none } else if @phase is not :settled { @returned = at }
-
   if @review(policy) is some(review) {
     ending: Ending = match @phase {
       :condemned(_) if link.target == @trusted => :rolled_back
@@ -177,6 +175,7 @@ pub fn Site.switch_to(edit self, switch: Switch, policy: Policy, now: Moment) {
     @report(ending, review, now)
   }
 
+  if link.target != @trusted { @returned = none } else if @phase is not :settled { @returned = at }
   @phase = if link.target == @trusted { :settled } else { :on_probation(Traffic.new()) }
   @condemned_traffic = Traffic.new()
   @live = link
@@ -188,7 +187,7 @@ fn is_leftover(request: Request, returned: Moment?) -> Bool {
   claim result
     == (request.outcome is :timed_out and returned is some(at) and request.at - at < 120s)
 
-  request.outcome is :timed_out and returned is some(at) and request.at < at + timeout_grace
+  request.outcome is :timed_out and returned is some(at) and request.at - at < timeout_grace
 }
 
 spec fn Site.trusted_answered(self, request: Request) -> Bool {

@@ -227,7 +227,8 @@ pub proof fn a_working_page_is_the_next_standard(
 ) {
   require trusted.takes_over(earlier, since, handover) and since.is_flawless(page)
 
-  claim trusted.is_flawless(page) or trusted.crowds_out(since.pages[page])
+  claim trusted.is_flawless(page)
+    or (handed_over(earlier, since, page, handover) is some(lost) and trusted.crowds_out(lost))
 }
 
 // However many paths answer 403 or 404, no page that exists is forgotten while at most 10,000 do.

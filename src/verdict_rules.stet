@@ -203,8 +203,25 @@ pub proof fn no_worse_is_never_rolled_back(before: Traffic, after: Traffic, poli
   claim review(before, after, policy).verdict(policy) is not :roll_back
 
   the_verdict_follows_the_limits(before, after, policy)
-  prove every page, now in after.pages { new_failures(before, page, now) == 0 }
+  prove every page, now in after.pages { new_failures(before, page, now) == 0 } by {
+    if was_working(before, page) {
+      spec recent = before.pages[page].recent
+      spec failed = recent.count(outcome => not outcome.is_success)
+      spec failures = now.missing + now.server_errors
+      the_same_share_is_allowed(failed, recent.size, failures, failures + now.served)
+    }
+  }
+
   prove site_failures(before, after, policy) == 0
+}
+
+// A working page failed less than half of its requests, so the cap can't bite on that same share.
+proof fn the_same_share_is_allowed(failed: Int, size: Int, failures: Int, requests: Int) {
+  require 0 <= failed * 2 < size and 0 <= failures <= requests
+  require failures * size <= failed * requests
+
+  claim failures <= (2 * failed * requests).ceil_div(size)
+  claim failures <= (2 * requests).ceil_div(3)
 }
 
 // The verdict doesn't depend on the 403s and 404s of pages that don't exist, under either release,
