@@ -1,14 +1,8 @@
 # Notes
 
 ## Open questions
-- **Which release is "the previous" one after two quick deployments?** If C replaces B while B is on probation, C is compared with A, the last trusted release, and a rollback restores A. Nobody has vouched for B, and a page that B broke would otherwise be excused in C. The cost is that rolling C back also takes B's changes offline.
-- **What if I deploy twice while the watcher is stopped?** It only sees the last deployment, and takes all the requests before that for the trusted release's. So a page that the first deployment broke is "already failing" in the second. Leaving those requests out would blame a release for any page that broke by itself in that time, which the spec forbids.
-- **How badly must a page have failed to be "already failing"?** Here, at least half of its last 50 requests failed, or its last two did. A page that failed less often can still count, but only for what goes beyond its allowance.
-- **Is a 404 a failure?** Here it is, as is a 403, but only on a page that the earlier release served. Otherwise any scanner could undo a release. A visitor who gets 403s or 503s on a working page, as from a firewall or a rate limit, still can. So can requests for an old release's renamed scripts and styles, unless they're in `ignored_paths`.
-- **Is a 404 with a query a failure?** Here it never is, since /?author=7 may only lack that author. So if the menu is at /index.php?p=menu, a release that answers 404 to every request for it is approved. Counting such a 404 where that very address was served would mean remembering queries.
 - **Is a failing page new once it has had a 301 and a 404?** Not if it was already failing under an older release. The rule on redirects would make it new, but then one visit through HTTP would have the next release blamed for a page that nobody has served since it broke, against rule 2. So it stays failing, as it does after a 404 alone. For the same reason, a working page is already failing if a release that has to stay answered it with 404s and otherwise only with 301s or 308s.
-- **Does a failing page outlast the limit on remembered pages?** Not always. It shares the one table, and ranks by the requests in its last known figures. No number of 403s or 404s pushes it out, but 10,000 busier pages that exist do, and rule 2 then no longer covers it. If failing pages always came first, one scan that a site answered with 5xx would crowd out its working pages for good.
-- **Does rule 8 outlast that limit?** Only while at most 10,000 of the remembered pages exist. On a larger site, requests for pages that don't exist can be what fills the table, and the cut then forgets quiet pages that do, which can change a verdict. To prevent that, missing paths would need a limit of their own.
+- **Does rule 9 outlast the limit on remembered pages?** Not always. If one release is asked for 20,000 paths before its verdict, and 10,000 of them exist and are at least as busy as a failing page, that page's failures so far are forgotten.
 
 ## Rules that must always hold
 1. No release is approved or rolled back on fewer than the required number of requests.
@@ -20,6 +14,8 @@
 7. Every rollback leaves an explanation, even if the watcher is killed partway.
 8. Asking for a page before it exists never changes the verdict on the release that adds it.
 9. Under the default limits, a release is never approved once a working page has had 15 or more requests and failed them all.
+
+The limit on remembered pages outranks rules 2 and 8.
 
 ## Other rules
 - A page is a method and a path, without the query. HEAD counts as GET. /menu and /menu/ are different pages.
@@ -36,7 +32,7 @@
 - A rollback waits until its verdict has been saved. It's retried every second, as is a missing log or link, and the problem is logged once.
 - The earlier folder is looked at just before the swap. If the watcher may not list it, it's restored, even if it's in fact empty. If the listing fails for any other reason, the rollback is retried.
 - A deployment that lands in the instant of a rollback is swapped out and straight back in. If the watcher dies between the two, it goes back at the next start. On a disk that can't swap two names, such as NFS, that deployment is lost.
-- At 20,000 pages, a release's table, which includes the failing pages that it took over, is cut to the 10,000 busiest, and paths that were never found go first. A page that's forgotten is treated as new.
+- At 20,000 pages, a release's table, which includes the failing pages that it took over, is cut to the 10,000 busiest, and paths that were never found go first. A failing page ranks by the requests in its last known figures too. A page that's forgotten is treated as new.
 - A failing page's "Failed before" has the trusted release's figures, or the last ones known if that release had no requests for it.
 - "Failed before" says "not found" for a new page that the trusted release answered with 403 or 404, with or without redirects. A new page that only answers 403 or 404 has no row. If it has a row, "Failed now" includes its 403s and 404s, though they don't count.
 - An explanation lists at most 30 pages, worst first. Explanations are never removed.

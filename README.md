@@ -60,7 +60,7 @@ Ordinary limit: at least 5 new failures, in at least 25% of a page's requests.
 
 ## How a release is judged
 
-- It's compared with the *trusted* release: the last one approved, or the one that was live when the site was first watched.
+- It's compared with the *trusted* release: the last one that was approved or had to stay, or the one that was live when the site was first watched. If C replaces B while B is on probation, C is compared with A, and a rollback restores A.
 - A 2xx or 3xx is a success, and a 5xx is a failure. A 403 or 404 is a failure only on a page that the trusted release served. Anyone can get a 501 or 505 by making up a request, so a 501 is treated as a 404 throughout, and a 505 is left out.
 - A 504 is left out of the trusted release's history if it's dated less than 120 seconds after the link went back to that release, by a rollback or by hand, since it may have begun under the other. A release on probation has no such grace.
 - A page that's *already failing* stays so, through any number of releases and restarts, until a release that is or becomes the trusted one answers it with a success. From then on that release's own requests decide. A 301 or 308 doesn't mend it if that release has answered it with 403 or 404 too. Nothing else is carried past a newly trusted release.
@@ -85,6 +85,10 @@ When you remove a page on purpose, answer it with 410 or a redirect, or its 404s
 
 ## Limits
 
+- Two deployments while the watcher is stopped can excuse a page. It only sees the last, so a page that the first one broke is already failing in the second.
+- Pages that differ only by query are one page, and a 403 or 404 with a query is left out. So a release that answers 404 to every /index.php?p=menu is approved.
+- A firewall's refusals on a working page can undo a release. So can 404s for an old release's renamed scripts and styles, unless they're in `ignored_paths`.
+- At most 20,000 pages are remembered, and a forgotten page is new. That outranks rules 2 and 8 in NOTES.md: on a site with over 10,000 pages that exist, a quiet page that was failing can be forgotten and count against a release, and requests for missing pages can change a verdict.
 - The 120 seconds for timeouts are fixed, and only cover 504s. A bad release's failures that are logged later, or with another status, go in the trusted release's history, and can excuse that page until it's next served. There's no grace if the watcher never saw the link leave the trusted release. A release on probation is blamed for the timeouts of the one before it.
 - Redirects to HTTPS in the log can still mislead it:
   - An early visit through a 302, 303 or 307 and then a 404 makes the page already failing, so a release that adds a crashing one is approved. So does a 301 that an earlier version of the watcher recorded.
@@ -110,7 +114,7 @@ The claims are beside the code, and in the files src/*_rules.stet. They hold for
 - When a release is approved or has to stay, its own answers become the history, along with the failing pages that it hasn't served and nothing else. If it has to stay, the working pages that it only answered with 403 or 404 are failing too.
 - The one exception to those three is that a full table forgets pages. It never holds more than 20,000. A page that exists is only forgotten if 10,000 others exist and are at least as busy, and a cut never keeps a quieter page, or one that was never found, in its place.
 - Requests for pages that don't exist yet, answered with 403 or 404, don't change the next release's verdict, whatever other requests, deployments and verdicts come between. That's while there are fewer than 20,000 pages, counting both releases' together.
-- Nor does a scan of any length under the trusted release, if at most 10,000 of its pages exist and the next release sees fewer than 20,000. On a larger site it can (see NOTES.md).
+- Nor does a scan of any length under the trusted release, if at most 10,000 of its pages exist and the next release sees fewer than 20,000. On a larger site it can (see Limits).
 - A verdict doesn't depend on what the trusted release answered for a page that's new, including its 301s and 308s.
 
 **Proved about rollbacks and explanations:**
