@@ -106,7 +106,7 @@ The claims are beside the code, and in the files src/*_rules.stet. They hold for
 - Under the default limits, a release is never approved while a working page has had 15 or more requests and failed them all, however flaky it was before.
 - Failures that reach the ordinary limit always reach the strict one.
 - The failures of a page that was already failing are never blamed on a release. An ignored path has no part in a verdict, even if it was recorded before it was ignored.
-- A release is never condemned if every page that fails was served before, isn't new, and failed in at least as great a share of its recent requests then. One that crashes on every request to a site with no recent failures always is, given enough requests for a verdict and for the ordinary limit.
+- A release is never condemned if every page that fails was served before, isn't new, and failed in at least as great a share of its recent requests then. One that crashes on every request to a site with no recent failures, and no page that's already failing, always is, given enough requests for a verdict and for the ordinary limit.
 
 **Proved about what's remembered:**
 - A request that isn't ignored is counted once, for its own page. If it's dated from the switch on, it's the live release's alone, unless that's already condemned. An earlier one is the trusted release's if it's from that release's last time live, and is otherwise left out. The one exception is a 504 within 120 seconds of a return to the trusted release, which is left out. Working out when each release was live, and the time of a return, is only tested.
@@ -115,7 +115,7 @@ The claims are beside the code, and in the files src/*_rules.stet. They hold for
 - The one exception to those three is that a full table forgets pages. It never holds more than 20,000. A page that exists is only forgotten if 10,000 others exist and are at least as busy, and a cut never keeps a quieter page, or one that was never found, in its place.
 - Requests for pages that don't exist yet, answered with 403 or 404, don't change the next release's verdict, whatever other requests, deployments and verdicts come between. That's while there are fewer than 20,000 pages, counting both releases' together.
 - Nor does a scan of any length under the trusted release, if at most 10,000 of its pages exist and the next release sees fewer than 20,000. On a larger site it can (see Limits).
-- A verdict doesn't depend on what the trusted release answered for a page that's new, including its 301s and 308s.
+- A verdict doesn't depend on what the trusted release answered for a page that's new, including its 301s and 308s. That early visits through a redirect change no verdict across several releases is only tested.
 
 **Proved about rollbacks and explanations:**
 - Once a switch is noticed, the pending verdict is gone, and the trusted release is the same as before. A release is only judged after a check found that its link is still live.
@@ -126,7 +126,7 @@ The claims are beside the code, and in the files src/*_rules.stet. They hold for
 - A report is saved in the state before its explanation is written, and is only forgotten once that file has been written and synced.
 
 **Only tested:**
-- Reading the log, reading each line once through rotations, rewrites and restarts, and telling which pages are strict or ignored.
+- Reading the log, reading each line once through rotations, rewrites and restarts, what each status means, and telling which pages are strict or ignored.
 - That the watcher notices switches and a missing link, passes on each request, asks for verdicts and tries again after a failure.
 - The checks on the link and the folder, and the swap itself. So it's only tested that a rollback never leads to an empty folder or a loop, on generated tangles of links. A rollback is interrupted before each of its file operations by a deployment, which has to stay live.
 - What happens after a crash. A rollback, an approval, a cancellation and a release that has to stay are each interrupted before every file operation, by a kill and by a power cut. Each has to end in one explanation.

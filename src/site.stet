@@ -19,7 +19,7 @@ pub data Link { target: Text, inode: Int, made: system.FileTime }
 // between could be either's, or may have found no link at all. `at` is the second of the switch.
 pub data Switch { link: Link, earlier_until: Moment, at: Moment, since: Moment }
 
-// `returned` is what the Site's was during that time.
+// A time that one link was live. `returned` is the Site's field of that name, as it was then.
 pub data Period { from: Moment, until: Moment, returned: Moment? = none }
 
 pub type Phase =

@@ -188,7 +188,7 @@ pub spec fn Traffic.has_served(self, page: Page) -> Bool {
 pub spec fn Traffic.is_flawless(self, page: Page) -> Bool {
   @pages.get(page) is some(history)
     and history.recent.size > 0
-    and not history.only_redirects_to_misses()
+    and not (history.is_absent() or history.is_unmended())
     and every outcome in history.recent { outcome.is_success }
 }
 
@@ -226,6 +226,7 @@ pub proof fn a_working_page_is_the_next_standard(
   page: Page,
 ) {
   require trusted.takes_over(earlier, since, handover) and since.is_flawless(page)
+  require since.pages[page].was_served()
 
   claim trusted.is_flawless(page)
     or (handed_over(earlier, since, page, handover) is some(lost) and trusted.crowds_out(lost))
