@@ -1,8 +1,7 @@
 # Notes
 
 ## Open questions
-- **Is a failing page new once it has had a 301 and a 404?** Not if it was already failing under an older release. The rule on redirects would make it new, but then one visit through HTTP would have the next release blamed for a page that nobody has served since it broke, against rule 2. So it stays failing, as it does after a 404 alone. For the same reason, a working page is already failing if a release that has to stay answered it with 404s and otherwise only with 301s or 308s.
-- **Does rule 9 outlast the limit on remembered pages?** Not always. If one release is asked for 20,000 paths before its verdict, and 10,000 of them exist and are at least as busy as a failing page, that page's failures so far are forgotten.
+- **Should a restart remember a `trouble` that was delivered?** It doesn't, since neither `trouble` nor `recovered` outlasts a stop. So a site that's mended while the watcher is stopped gets no `recovered`, and one that isn't gets another `trouble` 60 seconds after the start.
 
 ## Rules that must always hold
 1. No release is approved or rolled back on fewer than the required number of requests.
@@ -14,8 +13,10 @@
 7. Every rollback leaves an explanation, even if the watcher is killed partway.
 8. Asking for a page before it exists never changes the verdict on the release that adds it.
 9. Under the default limits, a release is never approved once a working page has had 15 or more requests and failed them all.
+10. While a site has a command, no ending's notice is lost, even if the command fails or the watcher is killed partway.
+11. A command that hangs or fails never delays or changes a verdict, a rollback or an explanation.
 
-The limit on remembered pages outranks rules 2 and 8.
+The limit on remembered pages outranks rules 2, 8 and 9.
 
 ## Other rules
 - A page is a method and a path, without the query. HEAD counts as GET. /menu and /menu/ are different pages.
@@ -38,3 +39,15 @@ The limit on remembered pages outranks rules 2 and 8.
 - An explanation lists at most 30 pages, worst first. Explanations are never removed.
 - Only one watcher can have a site. A damaged state file stops the watcher from starting, until it's removed. The numbers of its explanations then go on from the highest in the folder.
 - The config is read once, at the start. A changed policy applies to a probation that's still open, but not to a verdict that has been reached.
+- An ending from before the site had a command isn't sent, even if its explanation is only written afterward. A probation that's still open then gets its notices.
+- Waiting notices are dropped when the watcher starts with no command for their site. If the command has only changed, they go to the new one. Removing the state file removes them too.
+- A notice's message is fixed when it begins to wait. A warning that's waiting is still sent if the release has since come to look better.
+- A message of one line has no newline at its end.
+- A warning is looked for when a verdict is, about once a second. A reminder is sent even while the link or the log is missing. Neither is made once the release has been found clearly worse.
+- A notice that's dropped while its command is running doesn't end that command. If it's a `trouble` and the command succeeds, `recovered` follows.
+- The delays between tries belong to one notice, so the next is tried at once, and they begin again at each start. A failure is logged again for another notice, or for another reason.
+- The 60 seconds of trouble go on if the reason changes, and the message is the reason at their end.
+- Notices are sent even while nothing can be saved, so they may be repeated if the watcher stops before it can save again.
+- "Notices waiting" includes one whose command is running. It includes a `trouble` or a `recovered` only if that could be saved, and only while the watcher runs.
+- The command has the watcher's working folder and variables, and its program is looked up in PATH. What it leaves running when it exits is left alone, since a mail command may deliver in the background.
+- `test-notify` tries all the sites at once, and doesn't look at their links.

@@ -88,7 +88,7 @@ When you remove a page on purpose, answer it with 410 or a redirect, or its 404s
 - Two deployments while the watcher is stopped can excuse a page. It only sees the last, so a page that the first one broke is already failing in the second.
 - Pages that differ only by query are one page, and a 403 or 404 with a query is left out. So a release that answers 404 to every /index.php?p=menu is approved.
 - A firewall's refusals on a working page can undo a release. So can 404s for an old release's renamed scripts and styles, unless they're in `ignored_paths`.
-- At most 20,000 pages are remembered, and a forgotten page is new. That outranks rules 2 and 8 in NOTES.md: on a site with over 10,000 pages that exist, a quiet page that was failing can be forgotten and count against a release, and requests for missing pages can change a verdict.
+- At most 20,000 pages are remembered, and a forgotten page is new. That outranks rules 2, 8 and 9 in NOTES.md. On a site with over 10,000 pages that exist, a quiet page that was failing can be forgotten and count against a release, and requests for missing pages can change a verdict. A page's failures on probation can be forgotten too, so a release may be approved though a working page failed 15 or more requests.
 - The 120 seconds for timeouts are fixed, and only cover 504s. A bad release's failures that are logged later, or with another status, go in the trusted release's history, and can excuse that page until it's next served. There's no grace if the watcher never saw the link leave the trusted release. A release on probation is blamed for the timeouts of the one before it.
 - Redirects to HTTPS in the log can still mislead it:
   - An early visit through a 302, 303 or 307 and then a 404 makes the page already failing, so a release that adds a crashing one is approved. So does a 301 that an earlier version of the watcher recorded.
