@@ -5,3 +5,6 @@ limits src/main.stet
   // The logs are wherever the config says, and a release is wherever its link led.
   may read anything
   may edit $--root
+  // The command for notices is whatever the config says.
+  may run anything
+  only src/hook may use programs, exec.any_program

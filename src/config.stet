@@ -2,13 +2,16 @@
 import json { Json }
 import ./policy { Policy }
 
-pub data Config { sites: Sites }
+pub data Config { sites: Sites, notify: List<Text> = [] }
 
 pub Config is Json
 
+// Returns the program that's run for a site's notices and its arguments, or nothing if it has none.
+pub fn Config.command_for(self, entry: Entry) -> List<Text> { entry.notify else @notify }
+
 pub type Sites = List<Entry> where it.size > 0, "has to list a site"
 
-pub data Entry { link: LinkPath, log: Path, policy: Policy = Policy {} }
+pub data Entry { link: LinkPath, log: Path, policy: Policy = Policy {}, notify: List<Text>? = none }
 
 pub type LinkPath = Text
   where is_below_root(it), "has to be a path below the root, such as bistro/current"

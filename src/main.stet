@@ -1,4 +1,4 @@
-// probation watch|status --root FOLDER --config FILE
+// probation watch|status|test-notify --root FOLDER --config FILE
 import cli
 import io
 import settings
@@ -7,7 +7,9 @@ import system
 import tasks
 import ./config { Config, Entry }
 import ./explanation
+import ./hook
 import ./live_link
+import ./notice { Notice }
 import ./records { Records }
 import ./site
 import ./watcher { Watcher }
@@ -35,8 +37,9 @@ Options is cli.Cli {
 }
 
 type Command =
-  | watch   // watch the sites until stopped
-  | status  // print what the watcher last saved about each site
+  | watch        // watch the sites until stopped
+  | status       // print what the watcher last saved about each site
+  | test_notify  // try one notice for each site
 
 fn watch(root: Path, sites: [Entry]) -> u8 {
   var watchers = List<Watcher>()
@@ -73,6 +76,26 @@ fn describe(root: Path, entry: Entry) -> Text {
   }
 }
 
+fn test_notify(listed: Config) -> u8 {
+  trial = Notice { topic: :trial, message: "Test notice." }
+  deliveries: List<hook.Delivery?> = tasks.map(listed.sites, entry => {
+    command = listed.command_for(entry)
+    if command.is_empty() { none } else { hook.deliver(command, entry.link, trial) }
+  })
+
+  for at, entry in listed.sites {
+    outcome = match deliveries[at] {
+      none => "no command"
+      some(:delivered) => "delivered"
+      some(:failed(reason)) => "failed: {reason}"
+    }
+
+    Console.print("{entry.link}: {outcome}")
+  }
+
+  if deliveries.any(delivery => delivery is some(:failed(_))) { 1 } else { 0 }
+}
+
 fn complain(exit_code: u8, message: Str) -> u8 {
   io.report(exit_code, "probation: {system.unquoted_line(message)}")
 }
@@ -89,5 +112,6 @@ fn main() -> u8 {
   match options.command {
     :watch => watch(root, listed.sites)
     :status => status(root, listed.sites)
+    :test_notify => test_notify(listed)
   }
 }

@@ -1,4 +1,5 @@
 // These tests run the real main on a simulated machine. test/run.sh uses a real one.
+import exec { Script }
 import file_details
 import sim
 import time
@@ -58,9 +59,19 @@ fn reports(site: Str = "bistro") -> List<Text> {
   })
 }
 
+fn with_config(listed: Str, scene: fn()) {
+  scenarios.run(
+    main,
+    autostart: false,
+    files: [("sites.json", listed)],
+    other_programs: _ => tell(),
+    scene,
+  )
+}
+
 // Both sites have release a live, which has served its menu well.
 fn with_sites(scene: fn()) {
-  scenarios.run(main, autostart: false, files: [("sites.json", sites)], () => {
+  with_config(sites, () => {
     for site in ["bistro", "cafe"] {
       deploy("a", site)
       visit("/menu", 200, 30, site)
@@ -517,7 +528,7 @@ fn release(name: Str, runs: [Run]) {
 
 // Release v1 is trusted under the default policy, and has answered the usual traffic and `runs`.
 fn with_v1(runs: [Run], scene: fn(HostProcess)) {
-  scenarios.run(main, autostart: false, files: [("sites.json", default_policy)], () => {
+  with_config(default_policy, () => {
     release("v1", usual + runs)
     scene(start_watching())
   })
@@ -1115,5 +1126,104 @@ test "a rollback that meets a failing disk is finished once the disk recovers" w
     scenarios.set_disk_fault(:ok)
     wait(5s)
     expect live() == "a" and reports() == [b_rolled_back]
+  })
+}
+
+// How the owner's command, `tell`, behaves for a site.
+type Conduct = works | broken | hangs | slow
+
+data Told { site: Text, kind: Text, message: Text, at: Moment }
+
+shared port Phone = FakePhone { set_conduct, ring, receive, tries, received }
+
+type FakePhone {
+  conducts: Map<Text, Conduct> = Map(),
+  all_tries: List<Told> = [],
+  all_received: List<Told> = [],
+}
+
+fn FakePhone.set_conduct(edit self, conduct: Conduct, site: Str) {
+  @conducts["{site}/current"] = conduct
+}
+
+fn FakePhone.ring(edit self, told: Told) -> Conduct {
+  @all_tries.push(told)
+  @conducts.get(told.site) else :works
+}
+
+fn FakePhone.receive(edit self, told: Told) { @all_received.push(told) }
+fn FakePhone.tries(self) -> List<Told> { @all_tries }
+fn FakePhone.received(self) -> List<Told> { @all_received }
+
+with Phone = FakePhone {}
+
+fn tell() -> u8 {
+  at = Clock.now()
+  told = Told {
+    site: "{Env.get("PROBATION_SITE") else ""}",
+    kind: "{Env.get("PROBATION_KIND") else ""}",
+    message: io.read_stdin().utf8_lossy() catch _ { return 1 },
+    at,
+  }
+
+  match Phone.ring(told) {
+    :works => {}
+    :broken => return 1
+    :hangs => _ = tasks.sleep(1h)
+    :slow => _ = tasks.sleep(20s)
+  }
+
+  Phone.receive(told)
+  0
+}
+
+const test_notify_command = "test-notify --root www --config sites.json"
+
+test "test-notify tries each site's command, and says how it went" with scenarios {
+  listed = `
+    {"notify": ["tell", "--to", "$USER; me"], "sites": [
+      {"link": "bistro/current", "log": "bistro.log"},
+      {"link": "cafe/current", "log": "cafe.log", "notify": []},
+      {"link": "deli/current", "log": "deli.log", "notify": ["nowhere"]},
+      {"link": "pub/current", "log": "pub.log", "notify": ["true"]}
+    ]}
+    `
+  with_config(listed, () => {
+    Exec.register("nowhere", Script { runnable: false })
+    Exec.register("true", Script {})
+    expect run_command(test_notify_command) == CommandResult {
+      exit_code: 1,
+      stdout: """
+        bistro/current: delivered
+        cafe/current: no command
+        deli/current: failed: "nowhere": it can't be run
+        pub/current: delivered
+
+        """,
+    }
+
+    expect Exec.calls.has(["tell", "--to", "$USER; me"])
+    expect Phone.received() is [Told { site: "bistro/current", kind: "test", message, .. }]
+      and message == "Test notice."
+  })
+}
+
+const both_told = `
+  {"notify": ["tell"], "sites": [
+    {"link": "bistro/current", "log": "bistro.log"},
+    {"link": "cafe/current", "log": "cafe.log"}
+  ]}
+  `
+
+test "test-notify only succeeds if every command does" with scenarios {
+  (conduct, exit_code, outcome) = each(
+    (Conduct.slow, 0, "delivered"),
+    (Conduct.broken, 1, "failed: it exited with 1"),
+    (Conduct.hangs, 1, "failed: \"tell\": it timed out"),
+  )
+  with_config(both_told, () => {
+    Phone.set_conduct(conduct, "bistro")
+    stdout = "bistro/current: {outcome}\ncafe/current: delivered\n"
+    expect run_command(test_notify_command) == CommandResult { exit_code, stdout }
   })
 }
