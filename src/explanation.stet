@@ -3,22 +3,24 @@ import printf
 import time
 import unicode
 import ./policy { Limit, Policy }
-import ./site { Report, Site }
+import ./site { Ending, Report, Site }
 import ./verdict { Finding, Review }
 
 // A scanner can add thousands of pages, so only the worst are listed.
 const max_listed = 30
 
 pub fn file_name(report: Report) -> Text {
-  ending = match report.ending {
+  "{report.number.zero_pad(4)}-{time.date(report.at)}-{ending_name(report.ending)}.txt"
+}
+
+pub fn ending_name(ending: Ending) -> Str {
+  match ending {
     :approved => "approved"
     :rolled_back => "rolled-back"
     :canceled(_) => "canceled"
     :overtaken(_) => "overtaken"
     :stranded => "not-rolled-back"
   }
-
-  "{report.number.zero_pad(4)}-{time.date(report.at)}-{ending}.txt"
 }
 
 pub fn headline(report: Report) -> Text {

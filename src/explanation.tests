@@ -1,5 +1,4 @@
 import ./samples { page, traffic_of }
-import ./site { Ending }
 import ./traffic { Traffic }
 import ./verdict
 

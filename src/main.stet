@@ -41,10 +41,12 @@ type Command =
   | status       // print what the watcher last saved about each site
   | test_notify  // try one notice for each site
 
-fn watch(root: Path, sites: [Entry]) -> u8 {
+fn watch(root: Path, listed: Config) -> u8 {
   var watchers = List<Watcher>()
-  for entry in sites {
-    watchers.push(Watcher.open(root, entry) catch e { return complain(1, "{entry.link}: {e}") })
+  for entry in listed.sites {
+    watchers.push(Watcher.open(root, entry, listed.command_for(entry)) catch e {
+      return complain(1, "{entry.link}: {e}")
+    })
   }
 
   _ = sockets.until_signal([:int, :term, :hup], 10s, () => {
@@ -68,12 +70,11 @@ fn status(root: Path, sites: [Entry]) -> u8 {
 fn describe(root: Path, entry: Entry) -> Text {
   saved = Records.beside(config.folder_of(root, entry.link), config.name_of(entry.link))
   state = saved.load() else return "It has never been watched."
-  summary = explanation.status(state.site, entry.policy)
-  if saved.latest_headline() is some(headline) {
-    "{summary}Latest report: {headline}"
-  } else {
-    summary
-  }
+  var summary = explanation.status(state.site, entry.policy)
+  if saved.latest_headline() is some(headline) { summary += "Latest report: {headline}\n" }
+  waiting = state.outbox.waiting.size
+  if waiting > 0 { summary += "Notices waiting: {waiting}\n" }
+  summary
 }
 
 fn test_notify(listed: Config) -> u8 {
@@ -110,7 +111,7 @@ fn main() -> u8 {
 
   root = options.root.path()
   match options.command {
-    :watch => watch(root, listed.sites)
+    :watch => watch(root, listed)
     :status => status(root, listed.sites)
     :test_notify => test_notify(listed)
   }

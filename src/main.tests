@@ -1227,3 +1227,159 @@ test "test-notify only succeeds if every command does" with scenarios {
     expect run_command(test_notify_command) == CommandResult { exit_code, stdout }
   })
 }
+
+const bistro_told =
+  `{"notify": ["tell"], "sites": [{"link": "bistro/current", "log": "bistro.log"}]}`
+
+// Each site in the config has v1 trusted, which has answered the usual traffic.
+fn with_notices(listed: Str, scene: fn(HostProcess)) {
+  with_config(listed, () => {
+    for site in ["bistro", "cafe"] {
+      deploy("v1", site)
+      for (path, status, times) in usual { visit(path, status, times, site) }
+    }
+
+    wait(3s)
+    scene(start_watching())
+  })
+}
+
+fn kinds(notices: [Told], site: Str = "bistro") -> List<Text> {
+  notices.filter(told => told.site == "{site}/current").map(told => copy told.kind)
+}
+
+fn explanations() -> List<Text> {
+  main_host().run_function(() => {
+    folder: Path = "www/bistro/current.probation"
+    io.list_names(folder)
+        .filter(name => name.ends_with(".txt"))
+        .map(name => io.read_text("{folder}/{name}")) catch e {
+      panic("the reports can't be read: {e}")
+    }
+  })
+}
+
+fn waiting_line() -> Text? {
+  status_lines().first_where(line => line.starts_with("Notices"))
+}
+
+// Deploys a release whose menu crashes, and logs all of its requests in one write.
+fn bad_release(name: Str) {
+  release(name, [])
+  append_to_log(
+    log_line(now(), "GET /menu HTTP/1.1", 500).repeat(3)
+      + log_line(now(), "GET / HTTP/1.1", 200).repeat(97)
+  )
+  wait(3s)
+}
+
+test "each ending's explanation is sent, in order" with scenarios {
+  with_notices(bistro_told, _ => {
+    release("v2", usual)
+    bad_release("v3")
+    release("v4; touch oops", [])
+    release("v5", [])
+    rename("www/bistro/v2", "www/removed")
+    answer([("/", 500, 100)])
+    expect kinds(Phone.tries()) == ["approved", "rolled-back", "canceled", "not-rolled-back"]
+    expect Phone.received().map(told => copy told.message) == explanations()
+    expect waiting_line() is none
+  })
+}
+
+test "a notice that fails is tried at growing intervals, and logged once" with scenarios {
+  with_notices(bistro_told, process => {
+    Phone.set_conduct(:broken, "bistro")
+    release("v2", usual)
+    release("v3", usual)
+    for _ in 0..31 { wait(1m) }
+    tries = Phone.tries()
+    expect tries.size == 9 and tries.all(told => told.message == explanations()[0])
+
+    // A notice that's due is sent at the next tick.
+    for at, delay in [10s, 20s, 40s, 80s, 160s, 320s, 10m, 10m] {
+      expect delay <= tries[at + 1].at - tries[at].at < delay + 1.5s
+    }
+
+    expect process.stderr().lines().filter(line => line.contains("deliver"))
+      == ["bistro/current: Couldn't deliver a notice (approved): it exited with 1"]
+    Phone.set_conduct(:works, "bistro")
+    wait(10m)
+    expect Phone.received().map(told => copy told.message) == explanations()
+  })
+}
+
+test "waiting notices outlast a stop or a kill, and are sent once" with scenarios {
+  with_notices(bistro_told, first => {
+    var process = first
+    how = each(Break.all)
+    Phone.set_conduct(each(:broken, :hangs), "bistro")
+    release("v2", [("/menu", 500, 3)])
+    release("v3", usual)
+    expect is_approved_on_100("v3") and status_lines().last() == "Notices waiting: 2"
+    restart(edit process, how, () => Phone.set_conduct(:works, "bistro"))
+    expect kinds(Phone.received()) == ["canceled", "approved"]
+    restart(edit process, how, () => {})
+    expect Phone.received().size == 2 and waiting_line() is none
+  })
+}
+
+fn restart_with(edit process: HostProcess, listed: Str) {
+  restart(edit process, :stopped, () => scenarios.write_file("sites.json", listed))
+}
+
+test "waiting notices are dropped once a site has no command" with scenarios {
+  with_notices(bistro_told, first => {
+    var process = first
+    Phone.set_conduct(:broken, "bistro")
+    release("v2", usual)
+    restart_with(
+      edit process,
+      each(copy default_policy, bistro_told.replace(`.log"`, `.log", "notify": []`)),
+    )
+    expect waiting_line() is none
+    release("v3", usual)
+    Phone.set_conduct(:works, "bistro")
+    restart_with(edit process, bistro_told)
+    expect Phone.tries().size == 1
+    bad_release("v4")
+    expect kinds(Phone.received()) == ["rolled-back"]
+  })
+}
+
+// Puts a folder in the way of an explanation.
+fn block_report(number: Int, ending: Str) -> Path {
+  file: Path = "www/bistro/current.probation/000{number}-{time.date(now())}-{ending}.txt"
+  make_folder(file)
+  file
+}
+
+test "an ending from before the command isn't sent, even if it's explained later" with scenarios {
+  with_notices(default_policy, first => {
+    var process = first
+    blocked = block_report(1, "approved")
+    release("v2", usual)
+    restart_with(edit process, bistro_told)
+    rename(blocked, "www/aside")
+    wait(3s)
+    bad_release("v3")
+    expect reports().size == 2 and kinds(Phone.tries()) == ["rolled-back"]
+  })
+}
+
+test "a notice waits for its own explanation, and no other" with scenarios {
+  with_notices(bistro_told, first => {
+    var process = first
+    first_blocked = block_report(1, "canceled")
+    second_blocked = block_report(2, "canceled")
+    for name in ["v2", "v3", "v4"] { release(name, []) }
+    expect Phone.tries() == []
+    rename(first_blocked, "www/aside-1")
+    wait(5s)
+    restart(edit process, each(Break.all), () => {})
+    expect Phone.tries().size == 1
+    rename(second_blocked, "www/aside-2")
+    wait(3s)
+    expect Phone.tries().map(told => copy told.message) == explanations()
+  })
+}

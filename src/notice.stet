@@ -1,11 +1,16 @@
 // What the owner is told about a site.
+import ./explanation
+import ./site { Ending }
 
-pub type Topic = trial  // from `probation test-notify`
+pub type Topic =
+  | ending(Ending)
+  | trial  // from `probation test-notify`
 
 pub data Notice { topic: Topic, message: Text }
 
 pub fn Notice.kind(self) -> Str {
   match @topic {
+    :ending(ending) => explanation.ending_name(ending)
     :trial => "test"
   }
 }

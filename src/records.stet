@@ -5,6 +5,7 @@ import io
 import unix
 import ./explanation
 import ./follower { Position }
+import ./outbox { Outbox }
 import ./policy { Policy }
 import ./site { Report, Site }
 
@@ -15,6 +16,7 @@ pub data State {
   // The log may have lines from while there was no link, which are no release's fault.
   was_link_missing: Bool = false,
   link_seen: Moment = Moment.epoch(),  // the last whole second at which the site's link was live
+  outbox: Outbox = Outbox.new(),
 }
 
 State is Bytes { is_saved = true }

@@ -52,7 +52,7 @@ pub type Site {
   pub readonly baseline: Traffic,
   pub readonly phase: Phase = :settled,
   pub readonly unwritten: List<Report> = [],
-  reports_made: Int = 0,
+  pub readonly reports_made: Int = 0,
   // What a condemned release answered on probation, in case it has to stay. It isn't in the Phase,
   // since a case that has been saved can't be given another value.
   condemned_traffic: Traffic = Traffic.new(),

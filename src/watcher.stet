@@ -1,5 +1,7 @@
 // Watches one site. It feeds the link and the log to the site's rules, and carries out their
 // verdicts.
+part watcher_notices
+
 import io
 import system
 import tasks
@@ -7,9 +9,13 @@ import unix { Watch }
 import ./config { Entry }
 import ./explanation
 import ./follower { Follower, Position }
+import ./hook
 import ./live_link { LiveLink, Restoration, Sighting }
+import ./notice { Notice }
+import ./outbox { Outbox }
 import ./records { Lock, Records, State }
 import ./requests
+import ./retry { Retry }
 import ./site { Report, Site, Switch }
 
 // How often a probation is judged, a failure is retried, and the files are looked at unprompted.
@@ -25,6 +31,11 @@ pub type Watcher {
   lock: Lock,
   site: Site,
   log: Follower,
+  command: List<Text>,  // what's run for each notice
+  outbox: Outbox,
+  retry: Retry = Retry.new(),
+  changes: unix.Watcher? = none,
+  problem: Text? = none,  // what went wrong in the last turn
   // The link hasn't been looked at since the watcher started.
   is_starting: Bool = true,
   // The link has been missing since the log was last marked.
@@ -34,6 +45,7 @@ pub type Watcher {
   has_warned_of_format: Bool = false,
   saved_site: ProofOnly<Site?> = proof_only(none),  // what this run last saved
   saved_position: Position,
+  saved_outbox: Outbox,
   next_save: MonotonicTime,
   next_verdict: MonotonicTime,
 }
@@ -50,7 +62,7 @@ pub Trouble is Shown {
   }
 }
 
-pub fn Watcher.open(root: Path, entry: Entry) -> Watcher {
+pub fn Watcher.open(root: Path, entry: Entry, command: List<Text>) -> Watcher {
   folder = config.folder_of(root, entry.link)
   live = LiveLink.open(folder, config.name_of(entry.link))
   records = Records.beside(folder, live.name)
@@ -58,8 +70,10 @@ pub fn Watcher.open(root: Path, entry: Entry) -> Watcher {
   // A mistyped name shouldn't leave a folder of records behind.
   if live.look() is none and not io.exists(records.folder) { fail Trouble.no_link }
   lock = take_lock(records)
-  State { site, position, was_link_missing, link_seen } =
+  State { site, position, was_link_missing, link_seen, outbox: saved_outbox } =
     (records.load() else first_state(live, records))
+  var resumed = saved_outbox
+  resumed.resume(not command.is_empty(), site.reports_made)
   Watcher {
     entry,
     live,
@@ -67,9 +81,12 @@ pub fn Watcher.open(root: Path, entry: Entry) -> Watcher {
     lock,
     site,
     log: Follower.new(entry.log, position),
+    command,
+    outbox: resumed,
     was_link_missing,
     link_seen,
     saved_position: position,
+    saved_outbox,
     next_save: Clock.monotonic(),
     next_verdict: Clock.monotonic(),
   }
@@ -87,34 +104,50 @@ fn first_state(live: LiveLink, records: Records) -> State {
   State { site, position: Position {} }
 }
 
-// Runs until the task is canceled. A failure is logged once, and the work is tried again.
+// Runs until the task is canceled.
 pub fn Watcher.run(edit self) {
   @say("Watching. The trusted release is {@site.trusted}.")
-  changes = if Watch.open() is :ok(opened) { opened } else { none }
-  var last_problem: Text? = none
-  while not tasks.is_canceled() {
-    // Adding the log each time picks up a rotated one. If that fails, the next tick makes up for
-    // it.
-    if changes is some(watch) {
-      _ = Watch.add(watch, @live.folder_path)
-      _ = Watch.add(watch, @entry.log)
-    }
+  @changes = if Watch.open() is :ok(opened) { opened } else { none }
 
-    problem = @work()
+  // There's a turn between any two notices, which saves the first one's delivery.
+  loop {
+    @take_turn()
     if tasks.is_canceled() { break }
-    if problem != last_problem {
-      @say(if problem is some(why) { "Will keep trying: {why}" } else { "Working again." })
+    if @retry.due(@outbox.waiting, Clock.monotonic()) is some(notice) {
+      @deliver(notice)
+    } else {
+      @pause()
     }
-
-    // A failed rollback changes the folder, so waiting for a change would retry it with no pause.
-    was_woken = problem is none and changes is some(watch) and wait_for_change(watch)
-    if not was_woken { _ = tasks.sleep(tick) }
-    last_problem = problem
   }
 
   as_cleanup(() => if @records.is_held_by(@lock) { @save() }) catch e {
     @say("Couldn't save before stopping: {e}")
   }
+}
+
+// A failure is logged once, and the work is tried again in the next turn.
+fn Watcher.take_turn(edit self) {
+  if tasks.is_canceled() { return }
+
+  // Adding the log each time picks up a rotated one. If that fails, the next tick makes up for it.
+  if @changes is some(watch) {
+    _ = Watch.add(watch, @live.folder_path)
+    _ = Watch.add(watch, @entry.log)
+  }
+
+  problem = @work()
+  if tasks.is_canceled() { return }
+  if problem != @problem {
+    @say(if problem is some(why) { "Will keep trying: {why}" } else { "Working again." })
+  }
+
+  @problem = problem
+}
+
+fn Watcher.pause(self) {
+  // A failed rollback changes the folder, so waiting for a change would retry it with no pause.
+  was_woken = @problem is none and @changes is some(watch) and wait_for_change(watch)
+  if not was_woken { _ = tasks.sleep(tick) }
 }
 
 // Waits for a change or a tick, and returns false if the watch has failed.
@@ -274,10 +307,14 @@ fn Watcher.update_records(edit self) {
   claim if succeeds { @site.unwritten.is_empty() and not @has_unsaved_change }
 
   is_due = @log.position != @saved_position and Clock.monotonic() >= @next_save
-  if @has_unsaved_change or is_due { @save() }
+  if @has_unsaved_change or @outbox != @saved_outbox or is_due { @save() }
   if @site.unwritten.is_empty() { return }
 
-  for report in @site.unwritten { @write_report(report) }
+  for report in @site.unwritten {
+    @write_report(report)
+    @outbox.post_ending(report, explanation.text(report, @entry.policy))
+  }
+
   @site.forget_written_reports()
   @has_unsaved_change = true
   @save()
@@ -304,11 +341,13 @@ fn Watcher.save(edit self) {
     position: @log.position,
     was_link_missing: @was_link_missing,
     link_seen: @link_seen,
+    outbox: @outbox,
   })
 
   @saved_site = proof_only(@site)
   @has_unsaved_change = false
   @saved_position = @log.position
+  @saved_outbox = @outbox
   @next_save = Clock.monotonic() + save_interval
 }
 

@@ -1,0 +1,34 @@
+// A site's notices that are yet to be delivered. It's saved with the site, so that a report is
+// forgotten in the same save that keeps its notice.
+import bytes { Bytes }
+import ./notice { Notice }
+import ./site { Report }
+
+pub type Outbox {
+  pub readonly has_command: Bool = false,
+  pub readonly waiting: List<Notice> = [],  // oldest first
+  // The number of the last report that has had its notice, or is from before there was a command.
+  pub readonly reported: Int = 0,
+}
+
+pub Outbox is Bytes
+
+pub fn Outbox.new() -> Outbox { Outbox {} }
+
+// Takes up a saved outbox under the config of this run.
+pub fn Outbox.resume(edit self, has_command: Bool, reports_made: Int) {
+  if not @has_command { @reported = reports_made }
+  if not has_command { @waiting.clear() }
+  @has_command = has_command
+}
+
+// An explanation may be written again after a failure or a crash, but it only gets one notice.
+pub fn Outbox.post_ending(edit self, report: Report, explanation: Str) {
+  if not @has_command or report.number <= @reported { return }
+  @waiting.push(Notice { topic: :ending(report.ending), message: explanation })
+  @reported = report.number
+}
+
+pub fn Outbox.record_delivery(edit self, notice: Notice) {
+  if @waiting.first() == notice { _ = @waiting.remove(0) }
+}
