@@ -1383,3 +1383,81 @@ test "a notice waits for its own explanation, and no other" with scenarios {
     expect Phone.tries().map(told => copy told.message) == explanations()
   })
 }
+
+// The last version without notices saved this, after it had approved v2 on the usual traffic.
+const old_approved: [u8] = embed "old_states/approved.bin"
+
+test "a site with an older state gets no notice until its next probation" with scenarios {
+  with_config(bistro_told, () => {
+    release("v2", [("/", 200, 1)])
+    scenarios.write_file("www/bistro/current.probation/state", old_approved)
+    _ = start_watching()
+    wait(2m)
+    expect Phone.tries() == [] and status_lines() == ["bistro/current: v2 is live and trusted."]
+    bad_release("v3")
+    expect live() == "v2" and kinds(Phone.received()) == ["rolled-back"]
+  })
+}
+
+test "a crash at any point in an ending doesn't lose its notice" with scenarios {
+  set_time_limit(120s)
+  with_notices(bistro_told, process => {
+    cuts_power = each(false, true)
+    operation = each(1..=operations + 50)
+    release("v2", [("/", 200, 99)])
+    visit("/menu", 200, 1)
+    (_, interrupted) = sim.pause_at_file_operation(
+      operation,
+      1m,
+      () => wait(20s),
+      _ => {
+        if operation == operations + 50 { expect Phone.received().size == 1 }
+        if cuts_power { main_host().power_loss() } else { process.signal(:kill) }
+      },
+    )
+
+    expect interrupted is not none
+    was_recorded = Phone.received().size == 1 and waiting_line() is none
+    _ = start_watching()
+    expect explanations() is [only] and Phone.received().last()?.message == only
+    expect Phone.tries().size <= if was_recorded { 1 } else { 2 }
+    if operation == operations + 50 { expect was_recorded }
+  })
+}
+
+test "a delivery that can't be saved isn't repeated while the watcher runs" with scenarios {
+  with_notices(bistro_told, first => {
+    var process = first
+    Phone.set_conduct(:slow, "bistro")
+    release("v2", usual)
+    scenarios.set_disk_fault(:full)
+    wait(40s)
+    scenarios.set_disk_fault(:ok)
+    wait(3s)
+    restart(edit process, :killed, () => {})
+    expect kinds(Phone.received()) == ["approved"] and Phone.tries().size == 1
+  })
+}
+
+test "a command that hangs or fails holds up no verdict, and no other site" with scenarios {
+  with_notices(both_told, process => {
+    Phone.set_conduct(each(:hangs, :broken), "bistro")
+    _ = tasks.map(["bistro", "cafe"], site => {
+      for name in ["v2", "v3"] {
+        deploy(name, site)
+        wait(3s)
+      }
+
+      visit("/menu", 500, 100, site)
+    })
+
+    wait(3s)
+    for site in ["bistro", "cafe"] { expect live(site) == "v1" and reports(site).size == 2 }
+    expect kinds(Phone.received(), "cafe") == ["canceled", "rolled-back"]
+    expect kinds(Phone.tries()) == ["canceled"]
+    process.signal(:term)
+    expect process.wait_for_exit(1s) == 0
+    wait(2h)
+    expect kinds(Phone.received()) == [] and waiting_line() == "Notices waiting: 2"
+  })
+}
