@@ -54,6 +54,11 @@ pub fn status(site: Site, policy: Policy) -> Text {
   "{summary}\n{evidence(review, policy)}"
 }
 
+pub fn warning(site: Site, review: Review, policy: Policy) -> Text {
+  looks = printf.replace_control_chars("{site.live.target} looks clearly worse than {site.trusted}")
+  "Warning: {looks}, but has had too few requests for a verdict.\n{evidence(review, policy)}"
+}
+
 fn clock_time(at: Moment) -> Text {
   day = time.time_of_day(at)
   "{time.date(at)} {day.hour.zero_pad(2)}:{day.minute.zero_pad(2)}:{day.second.zero_pad(2)} UTC"

@@ -1461,3 +1461,88 @@ test "a command that hangs or fails holds up no verdict, and no other site" with
     expect kinds(Phone.received()) == [] and waiting_line() == "Notices waiting: 2"
   })
 }
+
+// Returns the evidence that `status` shows for a probation.
+fn status_evidence() -> Text {
+  lines = status_lines()[1..].filter(line => not line.starts_with("Latest report: "))
+  lines.join("\n") + "\n"
+}
+
+const v2_warning =
+  "Warning: v2 looks clearly worse than v1, but has had too few requests for a verdict."
+
+test "a release that's clearly worse on too few requests gets one warning" with scenarios {
+  with_notices(bistro_told, first => {
+    var process = first
+    release("v2", [("/menu", 500, 2)])
+    expect Phone.tries() == []
+    answer([("/menu", 500, 1)])
+    expect Phone.received() is [Told { kind: "warning", message, .. }]
+      and message == "{v2_warning}\n{status_evidence()}"
+      and message.contains("Requests counted: 3 (100 required).")
+      and message.contains("/menu  strict  0 of 40        3 of 3      CLEARLY WORSE")
+    expect live() == "v2" and reports() == []
+
+    restart(edit process, each(Break.all), () => {})
+    answer([("/menu", 500, 5)])
+    answer([("/", 200, 92)])
+    expect live() == "v1" and kinds(Phone.tries()) == ["warning", "rolled-back"]
+  })
+}
+
+test "a warning is for new failures, even thinly spread, and isn't a verdict" with scenarios {
+  with_notices(bistro_told, _ => {
+    answer([("/gallery", 500, 20)])
+    release("v2", [("/gallery", 500, 30), ("/wp-login.php", 404, 30)])
+    expect Phone.tries() == []
+    answer(["/a", "/b", "/c", "/d", "/e"].map(path => (copy path, 500, 1)))
+    expect Phone.received() is [Told { kind: "warning", message, .. }]
+      and message.contains("New failures across the site: 5, which reaches the ordinary limit.")
+    answer(usual + [("/", 200, 395)])
+    expect latest_report().has("Requests counted: 500 (100 required).")
+    expect kinds(Phone.tries()) == ["warning", "approved"]
+  })
+}
+
+test "each probation has its own warning, after the ending of the one before" with scenarios {
+  with_notices(bistro_told, first => {
+    var process = first
+    release("v2", [("/menu", 500, 3)])
+    restart(edit process, :stopped, () => {
+      release("v2", [])
+      answer([("/menu", 500, 3)])
+    })
+
+    expect kinds(Phone.tries()) == ["warning", "canceled", "warning"]
+  })
+}
+
+test "a warning that's waiting outlasts a kill, but not its probation" with scenarios {
+  (has_ended, expected) = each((false, "warning"), (true, "canceled"))
+  with_notices(bistro_told, first => {
+    var process = first
+    Phone.set_conduct(:broken, "bistro")
+    release("v2", [("/menu", 500, 3)])
+    answer([("/menu", 200, 40)])
+    expect waiting_line() == "Notices waiting: 1"
+    restart(edit process, :killed, () => {
+      if has_ended { release("v3", []) }
+      Phone.set_conduct(:works, "bistro")
+    })
+
+    expect kinds(Phone.received()) == [expected]
+  })
+}
+
+test "a warning that's dropped while its command runs takes no other notice with it"
+    with scenarios {
+  with_notices(bistro_told, _ => {
+    Phone.set_conduct(each(:slow, :hangs), "bistro")
+    release("v2", [("/menu", 500, 3)])
+    answer([("/", 200, 97)])
+    expect live() == "v1" and reports().size == 1 and waiting_line() == "Notices waiting: 1"
+    expect kinds(Phone.tries()) == ["warning"]
+    wait(27s)
+    expect kinds(Phone.tries()) == ["warning", "rolled-back"]
+  })
+}

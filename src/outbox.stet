@@ -9,6 +9,7 @@ pub type Outbox {
   pub readonly waiting: List<Notice> = [],  // oldest first
   // The number of the last report that has had its notice, or is from before there was a command.
   pub readonly reported: Int = 0,
+  pub readonly warned: Int = 0,  // the last probation that has had a warning
 }
 
 pub Outbox is Bytes
@@ -29,6 +30,21 @@ pub fn Outbox.post_ending(edit self, report: Report, explanation: Str) {
   @reported = report.number
 }
 
+pub fn Outbox.may_warn(self, probation: Int) -> Bool { @has_command and probation > @warned }
+
+pub fn Outbox.post_warning(edit self, probation: Int, message: Str) {
+  proved require @may_warn(probation)
+
+  @waiting.push(Notice { topic: :warning(probation), message })
+  @warned = probation
+}
+
+// Drops what's waiting to be said about a probation that has ended.
+pub fn Outbox.drop_outdated(edit self, reports_made: Int) {
+  @waiting.retain(notice => not (notice.topic is :warning(probation) and probation <= reports_made))
+}
+
+// The notice may have been dropped while its command was running.
 pub fn Outbox.record_delivery(edit self, notice: Notice) {
   if @waiting.first() == notice { _ = @waiting.remove(0) }
 }

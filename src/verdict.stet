@@ -113,6 +113,15 @@ pub fn Review.is_worse_overall(self, policy: Policy) -> Bool {
   policy.ordinary.is_reached(@extra(), @requests())
 }
 
+fn Review.is_worse(self, policy: Policy) -> Bool {
+  @findings.any(finding => finding.is_worse(policy)) or @is_worse_overall(policy)
+}
+
+// The release would be rolled back, but has had too few requests.
+pub fn Review.needs_warning(self, policy: Policy) -> Bool {
+  @requests() < policy.required_requests and @is_worse(policy)
+}
+
 pub fn Review.verdict(self, policy: Policy) -> Verdict {
   claim if result is not :wait { @requests() >= policy.required_requests }
   claim if @requests() >= patience * policy.required_requests { result is not :wait }
@@ -122,9 +131,7 @@ pub fn Review.verdict(self, policy: Policy) -> Verdict {
 
   requests = @requests()
   if requests < policy.required_requests { return :wait }
-  if @findings.any(finding => finding.is_worse(policy)) or @is_worse_overall(policy) {
-    return :roll_back
-  }
+  if @is_worse(policy) { return :roll_back }
 
   has_doubts = not @unvisited.is_empty() or @findings.any(finding => finding.is_doubtful(policy))
   if has_doubts and requests / patience < policy.required_requests { :wait } else { :approve }

@@ -42,6 +42,8 @@ pub type Watcher {
   was_link_missing: Bool,
   link_seen: Moment,  // the last whole second at which the site's link was live
   has_unsaved_change: Bool = true,
+  // Comparing two releases is too slow for every turn, so a warning is only looked for after that.
+  is_just_judged: Bool = false,
   has_warned_of_format: Bool = false,
   saved_site: ProofOnly<Site?> = proof_only(none),  // what this run last saved
   saved_position: Position,
@@ -120,9 +122,7 @@ pub fn Watcher.run(edit self) {
     }
   }
 
-  as_cleanup(() => if @records.is_held_by(@lock) { @save() }) catch e {
-    @say("Couldn't save before stopping: {e}")
-  }
+  as_cleanup(() => @save_if_held()) catch e { @say("Couldn't save before stopping: {e}") }
 }
 
 // A failure is logged once, and the work is tried again in the next turn.
@@ -142,6 +142,7 @@ fn Watcher.take_turn(edit self) {
   }
 
   @problem = problem
+  @post_notices()
 }
 
 fn Watcher.pause(self) {
@@ -193,6 +194,7 @@ fn Watcher.follow_site(edit self) {
   if tasks.is_canceled() or not @live.is_still(@site.live) { return }
   @next_verdict = Clock.monotonic() + tick
   @site.judge(@entry.policy, Clock.now())
+  @is_just_judged = true
   if @site.phase is not :on_probation(_) { @has_unsaved_change = true }
   if @site.phase is :condemned(_) {
     @roll_back()
@@ -306,6 +308,7 @@ fn Watcher.update_records(edit self) {
 
   claim if succeeds { @site.unwritten.is_empty() and not @has_unsaved_change }
 
+  @outbox.drop_outdated(@site.reports_made)
   is_due = @log.position != @saved_position and Clock.monotonic() >= @next_save
   if @has_unsaved_change or @outbox != @saved_outbox or is_due { @save() }
   if @site.unwritten.is_empty() { return }
@@ -327,6 +330,10 @@ fn Watcher.write_report(self, report: Report) {
 
   file = @records.explain(report, @entry.policy)
   @say("{explanation.headline(report)} See {file.display()}")
+}
+
+fn Watcher.save_if_held(edit self) {
+  if @records.is_held_by(@lock) { @save() }
 }
 
 fn Watcher.save(edit self) {

@@ -1,6 +1,25 @@
 // How a watcher gets its notices to the owner.
 part of watcher
 
+// Posts the notices other than endings. It comes last in a turn, so that a probation's notices
+// follow the ending of the one before.
+fn Watcher.post_notices(edit self) {
+  if replace(edit @is_just_judged, false) { @warn() }
+
+  // If this fails, the next turn tries again and says why.
+  if @outbox != @saved_outbox {
+    @save_if_held() catch _ {}
+  }
+}
+
+fn Watcher.warn(edit self) {
+  probation = @site.reports_made + 1
+  if @site.phase is not :on_probation(_) or not @outbox.may_warn(probation) { return }
+  if @site.review(@entry.policy) is some(review) and review.needs_warning(@entry.policy) {
+    @outbox.post_warning(probation, explanation.warning(@site, review, @entry.policy))
+  }
+}
+
 // Tries a notice once. Only the command runs in another task, and the watching goes on meanwhile.
 fn Watcher.deliver(edit self, notice: Notice) {
   command = copy @command
