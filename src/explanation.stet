@@ -59,6 +59,8 @@ pub fn warning(site: Site, review: Review, policy: Policy) -> Text {
   "Warning: {looks}, but has had too few requests for a verdict.\n{evidence(review, policy)}"
 }
 
+pub fn reminder(site: Site, policy: Policy) -> Text { "Still waiting: {status(site, policy)}" }
+
 fn clock_time(at: Moment) -> Text {
   day = time.time_of_day(at)
   "{time.date(at)} {day.hour.zero_pad(2)}:{day.minute.zero_pad(2)}:{day.second.zero_pad(2)} UTC"

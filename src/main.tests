@@ -1546,3 +1546,50 @@ test "a warning that's dropped while its command runs takes no other notice with
     expect kinds(Phone.tries()) == ["warning", "rolled-back"]
   })
 }
+
+fn reminding_after(minutes: Int) -> Text {
+  bistro_told.replace(`.log"`, `.log", "policy": {"remind_after_minutes": ` + "{minutes}}")
+}
+
+test "a probation that stays open gets one reminder, even after a stop" with scenarios {
+  with_notices(reminding_after(1), first => {
+    var process = first
+    release("v2", [("/", 200, 10)])
+    wait(52s)
+    expect Phone.tries() == []
+    wait(10s)
+    still_waiting = "Still waiting: v2 is on probation, and is compared with v1."
+    expect Phone.received() is [Told { kind: "reminder", message, .. }]
+      and message == "{still_waiting}\n{status_evidence()}"
+      and message.contains("Requests counted: 10 (100 required).")
+
+    release("v2", [])
+    restart(edit process, each(Break.all), () => wait(65s))
+    expect kinds(Phone.received()) == ["reminder", "canceled", "reminder"]
+    restart(edit process, each(Break.all), () => {})
+    wait(2m)
+    expect Phone.tries().size == 3
+
+    scenarios.write_file("sites.json", reminding_after(0))
+    expect run_command(watch_command).exit_code == 2
+  })
+}
+
+test "there's no reminder of a probation that has ended" with scenarios {
+  is_watching = each(false, true)
+  with_notices(reminding_after(1), first => {
+    var process = first
+    Phone.set_conduct(:broken, "bistro")
+    release("v2", [])
+    if is_watching { wait(2m) }
+    restart(edit process, :stopped, () => {
+      wait(2m)
+      answer(usual)
+      Phone.set_conduct(:works, "bistro")
+    })
+
+    wait(2m)
+    expect kinds(Phone.tries()).has("reminder") == is_watching
+    expect kinds(Phone.received()) == ["approved"]
+  })
+}

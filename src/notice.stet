@@ -5,7 +5,8 @@ import ./site { Ending }
 pub type Topic =
   | ending(Ending)
   | warning(probation: Int)  // A probation goes by the number that its report will have.
-  | trial                    // from `probation test-notify`
+  | reminder(probation: Int)
+  | trial  // from `probation test-notify`
 
 pub data Notice { topic: Topic, message: Text }
 
@@ -13,6 +14,12 @@ pub fn Notice.kind(self) -> Str {
   match @topic {
     :ending(ending) => explanation.ending_name(ending)
     :warning(_) => "warning"
+    :reminder(_) => "reminder"
     :trial => "test"
   }
+}
+
+// A warning or a reminder is out of date once its probation has ended.
+pub fn Notice.is_outdated(self, reports_made: Int) -> Bool {
+  @topic is :warning(probation) | :reminder(probation) and probation <= reports_made
 }

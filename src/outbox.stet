@@ -9,7 +9,8 @@ pub type Outbox {
   pub readonly waiting: List<Notice> = [],  // oldest first
   // The number of the last report that has had its notice, or is from before there was a command.
   pub readonly reported: Int = 0,
-  pub readonly warned: Int = 0,  // the last probation that has had a warning
+  pub readonly warned: Int = 0,    // the last probation that has had a warning
+  pub readonly reminded: Int = 0,  // and the last that has had a reminder
 }
 
 pub Outbox is Bytes
@@ -39,9 +40,17 @@ pub fn Outbox.post_warning(edit self, probation: Int, message: Str) {
   @warned = probation
 }
 
-// Drops what's waiting to be said about a probation that has ended.
+pub fn Outbox.may_remind(self, probation: Int) -> Bool { @has_command and probation > @reminded }
+
+pub fn Outbox.post_reminder(edit self, probation: Int, message: Str) {
+  proved require @may_remind(probation)
+
+  @waiting.push(Notice { topic: :reminder(probation), message })
+  @reminded = probation
+}
+
 pub fn Outbox.drop_outdated(edit self, reports_made: Int) {
-  @waiting.retain(notice => not (notice.topic is :warning(probation) and probation <= reports_made))
+  @waiting.retain(notice => not notice.is_outdated(reports_made))
 }
 
 // The notice may have been dropped while its command was running.

@@ -25,6 +25,7 @@ pub data Policy {
   ordinary: Limit = Limit { failures: 5, percent: 25 },
   strict_words: List<Word> = ["menu", "book", "reserv"],
   ignored_paths: List<PathPrefix> = [],
+  remind_after_minutes: Count = 600,
 }
   where strict.failures <= ordinary.failures and strict.percent <= ordinary.percent,
     "the strict limit can't be above the ordinary one"
@@ -33,6 +34,10 @@ pub Policy is Json
 
 pub fn Policy.limit(self, is_strict: Bool) -> Limit {
   if is_strict { @strict } else { @ordinary }
+}
+
+pub fn Policy.is_overdue(self, on_probation_for: Duration) -> Bool {
+  on_probation_for.seconds() / 60 >= @remind_after_minutes
 }
 
 // "book" matches /en/booking and /table-booking.php, but not /facebook.png.

@@ -32,8 +32,14 @@ test "a policy that makes no sense is refused" {
     `{"strict": {"failures": 3, "percent": 26}}`,
     `{"ordinary": {"failures": 5, "percent": 101}}`,
     `{"strict_words": [""]}`,
+    `{"remind_after_minutes": 0}`,
     `{"ignored_paths": ["health"]}`,
   )
   expect json.try_decode<Policy>(text) is none
   expect json.try_decode<Policy>(`{}`) == Policy {}
+}
+
+test "a probation is overdue after ten hours, or any number of minutes" {
+  expect Policy {}.is_overdue(10h) and not Policy {}.is_overdue(each(10h - 1ms, 0s, 0s - 10h))
+  expect not Policy { remind_after_minutes: Int.max_value() }.is_overdue(100_000h)
 }

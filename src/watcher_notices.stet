@@ -5,6 +5,7 @@ part of watcher
 // follow the ending of the one before.
 fn Watcher.post_notices(edit self) {
   if replace(edit @is_just_judged, false) { @warn() }
+  @remind()
 
   // If this fails, the next turn tries again and says why.
   if @outbox != @saved_outbox {
@@ -17,6 +18,14 @@ fn Watcher.warn(edit self) {
   if @site.phase is not :on_probation(_) or not @outbox.may_warn(probation) { return }
   if @site.review(@entry.policy) is some(review) and review.needs_warning(@entry.policy) {
     @outbox.post_warning(probation, explanation.warning(@site, review, @entry.policy))
+  }
+}
+
+fn Watcher.remind(edit self) {
+  probation = @site.reports_made + 1
+  if @site.phase is not :on_probation(_) or not @outbox.may_remind(probation) { return }
+  if @entry.policy.is_overdue(Clock.now() - @site.live_since) {
+    @outbox.post_reminder(probation, explanation.reminder(@site, @entry.policy))
   }
 }
 
