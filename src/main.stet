@@ -72,7 +72,7 @@ fn describe(root: Path, entry: Entry) -> Text {
   state = saved.load() else return "It has never been watched."
   var summary = explanation.status(state.site, entry.policy)
   if saved.latest_headline() is some(headline) { summary += "Latest report: {headline}\n" }
-  waiting = state.outbox.waiting.size
+  waiting = state.outbox.waiting.count(notice => notice.outlasts_a_stop() or saved.is_watched())
   if waiting > 0 { summary += "Notices waiting: {waiting}\n" }
   summary
 }

@@ -1593,3 +1593,80 @@ test "there's no reminder of a probation that has ended" with scenarios {
     expect kinds(Phone.received()) == ["approved"]
   })
 }
+
+fn remove_link() { rename("www/bistro/current", "www/bistro/aside") }
+
+const no_link = "there's no symbolic link of that name"
+
+test "a minute of trouble is told once, and so is its end" with scenarios {
+  with_notices(bistro_told, _ => {
+    remove_link()
+    wait(30s)
+    release("v1", [])
+    remove_link()
+    wait(59s)
+    expect Phone.tries() == []
+    wait(3s)
+    expect kinds(Phone.received()) == ["trouble"]
+    wait(68s)
+    release("v1", [])
+    wait(2m)
+    expect kinds(Phone.tries()) == ["trouble", "recovered"]
+    expect Phone.received().map(told => copy told.message) == [no_link, "Working again."]
+  })
+}
+
+test "trouble is told even if nothing can be saved" with scenarios {
+  is_folder_away = each(false, true)
+  with_notices(bistro_told, _ => {
+    if is_folder_away {
+      rename("www/bistro", "www/aside")
+    } else {
+      visit("/", 200, 1)
+      scenarios.set_disk_fault(:full)
+    }
+
+    wait(3m)
+    expect kinds(Phone.received()) == ["trouble"]
+    if is_folder_away { rename("www/aside", "www/bistro") } else { scenarios.set_disk_fault(:ok) }
+    wait(3s)
+    expect kinds(Phone.tries()) == ["trouble", "recovered"]
+  })
+}
+
+test "the end of trouble is only told if its start was delivered" with scenarios {
+  conduct: Conduct = each(:broken, :hangs, :slow)
+  expected: List<Text> = if conduct is :slow { ["trouble", "recovered"] } else { [] }
+  with_notices(bistro_told, _ => {
+    Phone.set_conduct(conduct, "bistro")
+    break_log()
+    wait(65s)
+    expect kinds(Phone.tries()) == ["trouble"] and waiting_line() == "Notices waiting: 1"
+    Phone.set_conduct(:works, "bistro")
+    mend_log()
+    wait(2m)
+    expect kinds(Phone.received()) == expected
+    expect waiting_line() is none
+  })
+}
+
+test "trouble and its end don't outlast a stop or a kill" with scenarios {
+  is_trouble_delivered = each(false, true)
+  with_notices(bistro_told, first => {
+    var process = first
+    if not is_trouble_delivered { Phone.set_conduct(:broken, "bistro") }
+    remove_link()
+    wait(65s)
+    Phone.set_conduct(:broken, "bistro")
+    if is_trouble_delivered { release("v1", []) }
+    expect waiting_line() == "Notices waiting: 1"
+    tries = Phone.tries().size
+    restart(edit process, each(Break.all), () => {
+      expect waiting_line() is none
+      release("v1", [])
+    })
+
+    wait(2m)
+    expect Phone.tries().size == tries and waiting_line() is none
+  })
+}

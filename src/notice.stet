@@ -6,6 +6,8 @@ pub type Topic =
   | ending(Ending)
   | warning(probation: Int)  // A probation goes by the number that its report will have.
   | reminder(probation: Int)
+  | trouble
+  | recovered
   | trial  // from `probation test-notify`
 
 pub data Notice { topic: Topic, message: Text }
@@ -15,6 +17,8 @@ pub fn Notice.kind(self) -> Str {
     :ending(ending) => explanation.ending_name(ending)
     :warning(_) => "warning"
     :reminder(_) => "reminder"
+    :trouble => "trouble"
+    :recovered => "recovered"
     :trial => "test"
   }
 }
@@ -23,3 +27,5 @@ pub fn Notice.kind(self) -> Str {
 pub fn Notice.is_outdated(self, reports_made: Int) -> Bool {
   @topic is :warning(probation) | :reminder(probation) and probation <= reports_made
 }
+
+pub fn Notice.outlasts_a_stop(self) -> Bool { @topic is not :trouble | :recovered }

@@ -20,7 +20,7 @@ pub fn Outbox.new() -> Outbox { Outbox {} }
 // Takes up a saved outbox under the config of this run.
 pub fn Outbox.resume(edit self, has_command: Bool, reports_made: Int) {
   if not @has_command { @reported = reports_made }
-  if not has_command { @waiting.clear() }
+  @waiting.retain(notice => has_command and notice.outlasts_a_stop())
   @has_command = has_command
 }
 
@@ -48,6 +48,18 @@ pub fn Outbox.post_reminder(edit self, probation: Int, message: Str) {
   @waiting.push(Notice { topic: :reminder(probation), message })
   @reminded = probation
 }
+
+pub fn Outbox.post_trouble(edit self, reason: Str) {
+  if @has_command { @waiting.push(Notice { topic: :trouble, message: reason }) }
+}
+
+pub fn Outbox.post_recovery(edit self) {
+  if @has_command {
+    @waiting.push(Notice { topic: :recovered, message: "Working again." })
+  }
+}
+
+pub fn Outbox.drop_trouble(edit self) { @waiting.retain(notice => notice.topic is not :trouble) }
 
 pub fn Outbox.drop_outdated(edit self, reports_made: Int) {
   @waiting.retain(notice => not notice.is_outdated(reports_made))

@@ -38,11 +38,17 @@ pub fn Records.beside(link_folder: Path, link_name: Str) -> Records {
 }
 
 // Fails with :busy if another watcher has this site. The folder is private, since a web server may
-// serve the one that it's in.
+// serve the one that it's in. It waits a moment, in case `is_watched` has the lock.
 pub fn Records.lock(self) -> Lock {
   io.make_private_folders(@folder)
   folder = io.Folder.open_to_edit(@folder)
-  Lock { _held: folder.lock(0s), folder: file_details.metadata_of(folder) }
+  Lock { _held: folder.lock(100ms), folder: file_details.metadata_of(folder) }
+}
+
+pub fn Records.is_watched(self) -> Bool {
+  folder = io.Folder.open_to_read(@folder)
+  _lock = folder.lock(0s, shared: true) catch io.Error { reason: :busy, .. } { return true }
+  false
 }
 
 // Returns false if the folder has been removed or replaced, as `rsync --delete` may do.

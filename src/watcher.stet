@@ -6,6 +6,7 @@ import io
 import system
 import tasks
 import unix { Watch }
+import ./alarm { Alarm }
 import ./config { Entry }
 import ./explanation
 import ./follower { Follower, Position }
@@ -34,6 +35,7 @@ pub type Watcher {
   command: List<Text>,  // what's run for each notice
   outbox: Outbox,
   retry: Retry = Retry.new(),
+  alarm: Alarm = Alarm.new(),
   changes: unix.Watcher? = none,
   problem: Text? = none,  // what went wrong in the last turn
   // The link hasn't been looked at since the watcher started.

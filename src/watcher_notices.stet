@@ -6,6 +6,7 @@ part of watcher
 fn Watcher.post_notices(edit self) {
   if replace(edit @is_just_judged, false) { @warn() }
   @remind()
+  @alarm.observe(@problem, Clock.monotonic(), edit @outbox)
 
   // If this fails, the next turn tries again and says why.
   if @outbox != @saved_outbox {
@@ -49,7 +50,10 @@ fn Watcher.deliver(edit self, notice: Notice) {
   )
 
   match delivery {
-    :delivered => @outbox.record_delivery(notice)
+    :delivered => {
+      @outbox.record_delivery(notice)
+      if notice.topic is :trouble { @alarm.record_delivery() }
+    }
     :failed(_) if tasks.is_canceled() => {}
     :failed(reason) => if @retry.put_off(notice, reason, Clock.monotonic()) {
       @say("Couldn't deliver a notice ({notice.kind()}): {reason}")
