@@ -1173,7 +1173,7 @@ fn tell() -> u8 {
     :slow => _ = tasks.sleep(20s)
   }
 
-  Phone.receive(told)
+  Phone.receive(Told { ..told, at: Clock.now() })
   0
 }
 
@@ -1668,5 +1668,88 @@ test "trouble and its end don't outlast a stop or a kill" with scenarios {
 
     wait(2m)
     expect Phone.tries().size == tries and waiting_line() is none
+  })
+}
+
+type Incident =
+  | good_release
+  | crashing_release
+  | quiet_release
+  | link_outage
+  | command(Conduct)
+  | restart(Break)
+
+type Incidents = List<Incident> where it.size <= 7
+
+fn is_ending(told: Told) -> Bool { told.kind is "approved" | "rolled-back" | "canceled" }
+
+// A notice may be repeated if it arrives so shortly before a restart that it can't be recorded.
+fn restart_noting(edit process: HostProcess, how: Break, edit unrecorded: List<Told>) {
+  stopped_at = now()
+  restart(edit process, how, () => {
+    if Phone.received().last() is some(told) and stopped_at - told.at < 200ms {
+      unrecorded.push(told)
+    }
+  })
+}
+
+fn received_once(unrecorded: [Told]) -> List<Told> {
+  var once = List<Told>()
+  for told in Phone.received() {
+    if once.last() is some(last) and unrecorded.has(last) and last.message == told.message {
+      _ = once.pop()
+    }
+
+    once.push(told)
+  }
+
+  once
+}
+
+test "whatever the command does, the verdicts are the same and each is told once" (
+  incidents: Incidents,
+) with scenarios {
+  set_time_limit(120s)
+  with_notices(reminding_after(1), first => {
+    var process = first, endings = List<Text>(), unrecorded = List<Told>(), is_open = false
+    for number, incident in incidents {
+      if incident is :good_release | :crashing_release | :quiet_release {
+        if is_open { endings.push("canceled") }
+        is_open = incident is :quiet_release
+        release("r{number}", [])
+      }
+
+      match incident {
+        :good_release => {
+          answer(usual)
+          endings.push("approved")
+        }
+        :crashing_release => {
+          answer([("/menu", 500, 100)])
+          endings.push("rolled-back")
+        }
+        :quiet_release => answer([("/menu", 500, 3)])
+        :link_outage => {
+          remove_link()
+          wait(65s)
+          rename("www/bistro/aside", "www/bistro/current")
+          wait(3s)
+        }
+        :command(conduct) => Phone.set_conduct(conduct, "bistro")
+        :restart(how) => restart_noting(edit process, how, edit unrecorded)
+      }
+
+      expect reports().size == endings.size
+    }
+
+    Phone.set_conduct(:works, "bistro")
+    restart_noting(edit process, :killed, edit unrecorded)
+    received = received_once(unrecorded)
+    sent = received.filter(is_ending)
+    expect kinds(sent) == endings and sent.map(told => copy told.message) == explanations()
+    expect waiting_line() is none
+    for probation in received.split_where(is_ending) {
+      for kind in ["warning", "reminder"] { expect probation.count(told => told.kind == kind) <= 1 }
+    }
   })
 }
