@@ -10,6 +10,7 @@ import ./explanation
 import ./hook
 import ./live_link
 import ./notice { Notice }
+import ./outbox
 import ./records { Records }
 import ./site
 import ./watcher { Watcher }
@@ -24,6 +25,11 @@ claim never uses site.Site.forget_written_reports except [Watcher.update_records
 // So are the calls that judge a release, or let a bad one stay.
 claim never uses site.Site.judge except [Watcher.follow_site]
 claim never uses site.Site.give_up except [Watcher.roll_back]
+
+// A notice is only taken for delivered where that's proved, and only dropped for want of a command
+// at the start.
+claim never uses outbox.Outbox.record_delivery except [Watcher.deliver]
+claim never uses outbox.Outbox.resume except [Watcher.open]
 
 // Puts each new release of a site on probation, and switches back if it's clearly worse.
 data Options {

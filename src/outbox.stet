@@ -12,13 +12,27 @@ pub type Outbox {
   pub readonly warned: Int = 0,    // the last probation that has had a warning
   pub readonly reminded: Int = 0,  // and the last that has had a reminder
 }
+  // Short of losing the command, only a delivery takes an ending's notice away.
+  claim every pub method except [resume, record_delivery] { @keeps_endings_of(old self) }
+
+  claim every pub method { @warned >= old @warned and @reminded >= old @reminded }
 
 pub Outbox is Bytes
+
+spec fn Outbox.keeps_endings_of(self, past: Outbox) -> Bool {
+  every notice in past.waiting {
+    if notice.topic is :ending(_) { @waiting.has(notice) }
+  }
+}
 
 pub fn Outbox.new() -> Outbox { Outbox {} }
 
 // Takes up a saved outbox under the config of this run.
 pub fn Outbox.resume(edit self, has_command: Bool, reports_made: Int) {
+  claim @has_command == has_command
+  claim if has_command { @keeps_endings_of(old self) } else { @waiting.is_empty() }
+  claim @reported == if old @has_command { old @reported } else { reports_made }
+
   if not @has_command { @reported = reports_made }
   @waiting.retain(notice => has_command and notice.outlasts_a_stop())
   @has_command = has_command
@@ -26,6 +40,16 @@ pub fn Outbox.resume(edit self, has_command: Bool, reports_made: Int) {
 
 // An explanation may be written again after a failure or a crash, but it only gets one notice.
 pub fn Outbox.post_ending(edit self, report: Report, explanation: Str) {
+  claim if @has_command and report.number > old @reported {
+    @waiting.last() is some(notice)
+      and @waiting == old @waiting + [notice]
+      and notice.topic == :ending(report.ending)
+      and notice.message == explanation
+      and @reported == report.number
+  } else {
+    identical(self, old self)
+  }
+
   if not @has_command or report.number <= @reported { return }
   @waiting.push(Notice { topic: :ending(report.ending), message: explanation })
   @reported = report.number
@@ -36,6 +60,8 @@ pub fn Outbox.may_warn(self, probation: Int) -> Bool { @has_command and probatio
 pub fn Outbox.post_warning(edit self, probation: Int, message: Str) {
   proved require @may_warn(probation)
 
+  claim not @may_warn(probation)
+
   @waiting.push(Notice { topic: :warning(probation), message })
   @warned = probation
 }
@@ -44,6 +70,8 @@ pub fn Outbox.may_remind(self, probation: Int) -> Bool { @has_command and probat
 
 pub fn Outbox.post_reminder(edit self, probation: Int, message: Str) {
   proved require @may_remind(probation)
+
+  claim not @may_remind(probation)
 
   @waiting.push(Notice { topic: :reminder(probation), message })
   @reminded = probation
@@ -67,5 +95,7 @@ pub fn Outbox.drop_outdated(edit self, reports_made: Int) {
 
 // The notice may have been dropped while its command was running.
 pub fn Outbox.record_delivery(edit self, notice: Notice) {
+  claim @waiting == old @waiting or old @waiting == [notice] + @waiting
+
   if @waiting.first() == notice { _ = @waiting.remove(0) }
 }

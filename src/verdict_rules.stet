@@ -95,6 +95,9 @@ pub proof fn the_verdict_follows_the_limits(before: Traffic, after: Traffic, pol
       and not is_worse
       and (requests >= 5 * policy.required_requests or not is_in_doubt(before, after, policy)))
 
+  // Before they're in, just those same releases need a warning.
+  claim found.needs_warning(policy) == (requests < policy.required_requests and is_worse)
+
   prove found.requests() == requests
   prove found.extra() == site_failures(before, after, policy)
   prove found.findings.any(finding => finding.is_worse(policy))

@@ -304,6 +304,16 @@ fn Watcher.update_records(edit self) {
     every report in site.unwritten { Records.explain(_, report, _) returned _ }
   }
 
+  // Its explanation goes to the outbox in between.
+  claim before Outbox.post_ending(_, report, message) {
+    Records.explain(_, report, old @entry.policy) returned _
+      and message == explanation.text(report, old @entry.policy)
+  }
+
+  claim before Site.forget_written_reports(site) {
+    every report in site.unwritten { Outbox.post_ending(_, report, _) called }
+  }
+
   claim if succeeds {
     every report in old @site.unwritten { Records.explain(_, report, _) returned _ }
   }
@@ -340,7 +350,9 @@ fn Watcher.save_if_held(edit self) {
 
 fn Watcher.save(edit self) {
   claim if succeeds {
-    any Records.save(_, state) returned _ { identical(@saved_site, some(state.site)) }
+    any Records.save(_, state) returned _ {
+      identical(@saved_site, some(state.site)) and state.outbox == @outbox
+    }
   } else {
     identical(@saved_site, old @saved_site)
   }

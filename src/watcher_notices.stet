@@ -32,6 +32,10 @@ fn Watcher.remind(edit self) {
 
 // Tries a notice once. Only the command runs in another task, and the watching goes on meanwhile.
 fn Watcher.deliver(edit self, notice: Notice) {
+  claim before Outbox.record_delivery(_, recorded) {
+    hook.deliver(_, _, recorded) returned :delivered
+  }
+
   command = copy @command
   link = copy @entry.link
   finished = tasks.Notify.new()
