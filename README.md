@@ -1,6 +1,6 @@
 # Probation
 
-A Linux watcher for sites that are deployed by pointing a symbolic link at a new release folder. It notices each switch, marks its place in the site's access log, and compares the requests that follow with the earlier release's, page by page. Then it approves the release, or restores the earlier link. Either way it leaves an explanation.
+A Linux watcher for sites that are deployed by pointing a symbolic link at a new release folder. It notices each switch, marks its place in the site's access log, and compares the requests that follow with the earlier release's, page by page. Then it approves the release, or restores the earlier link. Either way it leaves an explanation, and can send it to you.
 
 ## Running it
 
@@ -17,9 +17,51 @@ A Linux watcher for sites that are deployed by pointing a symbolic link at a new
     probation watch --root /srv/www --config sites.json     # runs until SIGTERM, SIGINT or SIGHUP
     probation status --root /srv/www --config sites.json    # up to 10 seconds behind
 
-Links are named from the root, and nothing outside it is changed. Run it as the user who deploys, who has to be able to read the logs. Each site needs a log of its own, in the Common or Combined format of nginx and Apache, with the right time in it. If a server only redirects to HTTPS, it's best kept out of that log (see Limits).
+Links are named from the root, and the watcher itself changes nothing outside it. Run it as the user who deploys, who has to be able to read the logs. Each site needs a log of its own, in the Common or Combined format of nginx and Apache, with the right time in it. If a server only redirects to HTTPS, it's best kept out of that log (see Limits).
 
 Explanations go in a folder beside the link, such as bistro/current.probation/, and their first lines go to standard error. It exits with 2 for a wrong option or config, and with 1 if it can't start on a site.
+
+## Notices
+
+To be told when a site needs you, give the config a command. A site may have its own instead, or `[]` for none:
+
+```json
+{"notify": ["/usr/local/bin/tell-me", "me@example.com"],
+ "sites": [
+  {"link": "bistro/current", "log": "/var/log/nginx/bistro.access.log"},
+  {"link": "cafe/current", "log": "/var/log/nginx/cafe.access.log", "notify": []}
+]}
+```
+
+It's run as written, without a shell, once for each notice. The message is its standard input, `PROBATION_SITE` is the site's link, and `PROBATION_KIND` is the kind. Its output is discarded. So tell-me could be:
+
+```sh
+#!/bin/sh
+exec mail -s "$PROBATION_SITE: $PROBATION_KIND" "$1"
+```
+
+**The command has your rights:** it can do all that the user who runs the watcher can, inside the root or not. So keep it and the config where nobody else can change them. A message can quote paths that visitors made up, so never run it as code.
+
+Try it, and then restart the watcher:
+
+    probation test-notify --root /srv/www --config sites.json
+
+That sends "Test notice." as kind `test` for each site, prints how each went, and exits with 1 if any failed. It changes no state, and works whether or not the watcher is running.
+
+| Kind | When | Message |
+|-|-|-|
+| `approved`, `rolled-back`, `not-rolled-back`, `canceled`, `overtaken` | A probation has ended, and its explanation is written | The explanation |
+| `warning` | The release would be rolled back, but has had too few requests. It isn't a verdict | "Warning: v2 looks clearly worse than v1, …", and the evidence |
+| `reminder` | A probation is still open `remind_after_minutes` after its switch | "Still waiting: v2 is on probation, …", and the evidence |
+| `trouble` | The watcher has kept trying for 60 seconds on end, as with a missing link or an unreadable log | The reason |
+| `recovered` | It's working again after a `trouble` was delivered | "Working again." |
+
+- Exit code 0 means delivered. A command that's still running after 30 seconds is killed with its children, and has failed. Stopping the watcher kills it too.
+- After a failure, the reason is logged once, and the notice is tried again in 10 seconds, doubling up to 10 minutes, and at each start.
+- A site's notices go one at a time, in order, and never wait for another site's. `status` says how many are waiting.
+- Waiting notices outlast a stop or a kill, except `trouble` and `recovered`. One is only repeated if the watcher stopped before it could record the delivery.
+- A probation gets at most one warning and one reminder, which are dropped if they're undelivered when it ends. So is an undelivered `trouble` that clears.
+- A site with no command gets no notices, and any that were waiting are dropped. Endings from before it had one aren't sent.
 
 ## A demo
 
@@ -80,6 +122,7 @@ Ordinary limit: at least 5 new failures, in at least 25% of a page's requests.
 | `ordinary` | `{"failures": 5, "percent": 25}` | The limit for other pages. It can't be below `strict` |
 | `strict_words` | `["menu", "book", "reserv"]` | A page is strict if a word in its path begins with one of these |
 | `ignored_paths` | `[]` | Paths that begin with one of these are left out |
+| `remind_after_minutes` | `600` | How long a probation is open before its reminder, counting time while the watcher was stopped. At least 1 |
 
 When you remove a page on purpose, answer it with 410 or a redirect, or its 404s will count against the release.
 
@@ -90,6 +133,8 @@ When you remove a page on purpose, answer it with 410 or a redirect, or its 404s
 - A firewall's refusals on a working page can undo a release. So can 404s for an old release's renamed scripts and styles, unless they're in `ignored_paths`.
 - At most 20,000 pages are remembered, and a forgotten page is new. That outranks rules 2, 8 and 9 in NOTES.md. On a site with over 10,000 pages that exist, a quiet page that was failing can be forgotten and count against a release, and requests for missing pages can change a verdict. A page's failures on probation can be forgotten too, so a release may be approved though a working page failed 15 or more requests.
 - The 120 seconds for timeouts are fixed, and only cover 504s. A bad release's failures that are logged later, or with another status, go in the trusted release's history, and can excuse that page until it's next served. There's no grace if the watcher never saw the link leave the trusted release. A release on probation is blamed for the timeouts of the one before it.
+- Nothing tells you if the watcher itself stops, or can't start.
+- The command's program should be on a local disk. If it's on a mount that has hung, starting it blocks the watcher, as reading a log there would.
 - Redirects to HTTPS in the log can still mislead it:
   - An early visit through a 302, 303 or 307 and then a 404 makes the page already failing, so a release that adds a crashing one is approved. So does a 301 that an earlier version of the watcher recorded.
   - A 301 or 308 that nobody follows, or whose 404 is left out for its query, makes a page that doesn't exist look working. Its 404s then count against the next release.
@@ -125,13 +170,21 @@ The claims are beside the code, and in the files src/*_rules.stet. They hold for
 - Every probation that ends leaves exactly one report, with the next number, how it ended and its evidence.
 - A report is saved in the state before its explanation is written, and is only forgotten once that file has been written and synced.
 
+**Proved about notices:**
+- The test for a warning is met exactly if the release has had too few requests, and its failures would otherwise have it rolled back. Once a warning or a reminder has been posted, another can't be under that probation's number.
+- An ending is only handed to the site's outbox after its explanation has been written, with the same text, and its report is only forgotten after that. If the site has a command, the outbox adds the notice unless it has already dealt with that report's number or a later one. That the numbers never make it skip one is only tested.
+- An ending's notice only leaves the outbox after a run of the command for it was found to have succeeded, or if the watcher starts with no command for the site. Every save of the state includes the outbox.
+
 **Only tested:**
+- Running the command, telling whether it succeeded, killing it, and trying again. So is that it holds up no verdict and no other site.
+- The order, timing and wording of notices, dropping those that are out of date, and everything about `trouble` and `recovered`.
+- That notices outlast a crash. An approval and its delivery are interrupted before every file operation, by a kill and by a power cut, and generated runs mix releases, outages, restarts and commands that fail.
 - Reading the log, reading each line once through rotations, rewrites and restarts, what each status means, and telling which pages are strict or ignored.
 - That the watcher notices switches and a missing link, passes on each request, asks for verdicts and tries again after a failure.
 - The checks on the link and the folder, and the swap itself. So it's only tested that a rollback never leads to an empty folder or a loop, on generated tangles of links. A rollback is interrupted before each of its file operations by a deployment, which has to stay live.
 - What happens after a crash. A rollback, an approval, a cancellation and a release that has to stay are each interrupted before every file operation, by a kill and by a power cut. Each has to end in one explanation.
 - The wording and the figures of an explanation, and that no two share a file, even after the state is removed.
 - Reading a saved state back, including one that an earlier version saved. Histories of many releases and restarts are compared with a plain model, as are verdicts.
-- The built program, on real links and signals and on a log of two million lines, by the scripts in test/.
+- The built program, on real links, commands and signals and on a log of two million lines, by the scripts in test/.
 
 Overflow and indexes are checked at run time, and the proofs are about the calls that pass those checks.
