@@ -60,7 +60,7 @@ pub fn Outbox.may_warn(self, probation: Int) -> Bool { @has_command and probatio
 pub fn Outbox.post_warning(edit self, probation: Int, message: Str) {
   proved require @may_warn(probation)
 
-  claim not @may_warn(probation)
+  claim old @warned < probation and @warned == probation
 
   @waiting.push(Notice { topic: :warning(probation), message })
   @warned = probation
@@ -71,7 +71,7 @@ pub fn Outbox.may_remind(self, probation: Int) -> Bool { @has_command and probat
 pub fn Outbox.post_reminder(edit self, probation: Int, message: Str) {
   proved require @may_remind(probation)
 
-  claim not @may_remind(probation)
+  claim old @reminded < probation and @reminded == probation
 
   @waiting.push(Notice { topic: :reminder(probation), message })
   @reminded = probation

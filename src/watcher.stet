@@ -67,6 +67,8 @@ pub Trouble is Shown {
 }
 
 pub fn Watcher.open(root: Path, entry: Entry, command: List<Text>) -> Watcher {
+  claim before Outbox.resume(_, has_command, _) { has_command == (command.size > 0) }
+
   folder = config.folder_of(root, entry.link)
   live = LiveLink.open(folder, config.name_of(entry.link))
   records = Records.beside(folder, live.name)
