@@ -1,7 +1,7 @@
 # Notes
 
 ## Open questions
-- **Should a restart remember a `trouble` that was delivered?** It doesn't, since neither `trouble` nor `recovered` outlasts a stop. So a site that's mended while the watcher is stopped gets no `recovered`, and one that isn't gets another `trouble` 60 seconds after the start.
+- **When `page_parameters` gains a name, should a page with no history be excused if the page that it was part of ever crashed?** Today it's only excused if that page was failing as a whole. So if ?p=gallery crashed among the successes of /index.php, and those lines have left the log, it's new, and can undo a release until the trusted one has been asked for it. Excusing more would let through a release that crashes on every page.
 
 ## Rules that must always hold
 1. No release is approved or rolled back on fewer than the required number of requests.
@@ -15,12 +15,18 @@
 9. Under the default limits, a release is never approved once a working page has had 15 or more requests and failed them all.
 10. While a site has a command, no ending's notice is lost, even if the command fails or the watcher is killed partway.
 11. A command that hangs or fails never delays or changes a verdict, a rollback or an explanation.
+12. A site that has never had `page_parameters` gets the same verdicts and explanations as before there was such a setting.
+13. Neither a parameter that isn't listed nor the order of different names ever makes a separate page.
 
 The limit on remembered pages outranks rules 2, 8 and 9.
 
 ## Other rules
-- A page is a method and a path, without the query. HEAD counts as GET. /menu and /menu/ are different pages.
-- A 403 or 404 with a query is left out, as are other 4xx statuses, and request lines of over 2,048 bytes.
+- A page is a method, a path and the listed pieces of its query. HEAD counts as GET. /menu and /menu/ are different pages.
+- A 403 or 404 with a query is left out unless all of its pieces are listed. An empty piece, as in `?` or `?p=menu&`, isn't listed. Other 4xx statuses are left out, as are request lines of over 2,048 bytes.
+- The last piece of a name is chosen among the listed ones, so `?p=menu&p=` is `?p=menu`. Names are sorted by their bytes. Reordering or repeating the names in the setting doesn't change it.
+- When `page_parameters` has changed, the trusted release's history and an open probation are counted again from the log, so that rules 2 and 9 hold of the new pages. That leaves out the second of a switch, and all that's from before the link last came back from being missing.
+- If the log lacks some of a page's requests, that page keeps its counts, and those that now differ only in an unlisted name are added up. The failing ones are taken as the latest. Pages that were never found aren't added, nor are a probation's requests for one that was already failing.
+- If the log lacks some of a failing page's failures, each page that's split from it is already failing unless the trusted release has a history for it. That outranks "its own history", for rule 2. It ends at the first change of trusted release after any of them was served.
 - A line counts for a new release only if it was logged after the mark and isn't dated before the switch. Lines from the trusted release's last time live are its history, even if they're read after the switch. Unread lines from the second of a switch, and those logged while there was no link, count for neither release.
 - The 120 seconds for timeouts are counted from the second of the switch back. Making the trusted release's link again neither starts nor ends them.
 - If the log is trimmed or rewritten, its lines up to the second of the newest one that was read are skipped. Lines that were rotated away while the watcher was stopped are never read.
@@ -46,6 +52,7 @@ The limit on remembered pages outranks rules 2, 8 and 9.
 - A warning is looked for when a verdict is, about once a second. A reminder is sent even while the link or the log is missing. Neither is made once the release has been found clearly worse.
 - A notice that's dropped while its command is running doesn't end that command. If it's a `trouble` and the command succeeds, `recovered` follows.
 - The delays between tries belong to one notice, so the next is tried at once, and they begin again at each start. A failure is logged again for another notice, or for another reason.
+- A restart forgets a `trouble` that was delivered. A site that's mended meanwhile gets no `recovered`, and one that isn't gets another `trouble` after 60 seconds.
 - The 60 seconds of trouble go on if the reason changes, and the message is the reason at their end.
 - Notices are sent even while nothing can be saved, so they may be repeated if the watcher stops before it can save again.
 - "Notices waiting" includes one whose command is running. It includes a `trouble` or a `recovered` only if that could be saved, and only while the watcher runs.
