@@ -1753,3 +1753,104 @@ test "whatever the command does, the verdicts are the same and each is told once
     }
   })
 }
+
+// A site whose policy has these page parameters, and any other settings in `more`.
+fn listing(names: Str, more: Str = "") -> Text {
+  default_policy.replace(`.log"`, `.log", "policy": {"page_parameters": ` + "{names}{more}}")
+}
+
+const p_and_lang = `["p", "lang"]`
+
+// The run's query is for /index.php.
+fn asked(query: Str, status: Int, times: Int) -> Run { ("/index.php?{query}", status, times) }
+
+const usual_queries: List<Run> = [asked("p=home", 200, 60), asked("p=menu", 200, 40)]
+
+// Its requests come after the second of the switch.
+fn slow_release(name: Str, runs: [Run]) {
+  release(name, [])
+  answer(runs)
+}
+
+// Release v1 is trusted, and has answered the usual queries and `runs`.
+fn with_script(listed: Str, runs: [Run], scene: fn(edit HostProcess)) {
+  with_config(listed, () => {
+    slow_release("v1", usual_queries + runs)
+    var process = start_watching()
+    scene(edit process)
+  })
+}
+
+fn rows() -> List<Text> { latest_report().filter(line => line.starts_with("/")) }
+
+fn is_rolled_back_on(requests: Int) -> Bool {
+  report = latest_report()
+  report[0].starts_with("Rolled back: ")
+    and report.has("Requests counted: {requests} (100 required).")
+}
+
+const menu_is_worse = "/index.php?p=menu | strict | 0 of 40 | 3 of 3 | CLEARLY WORSE"
+
+test "a page that's told apart by its query can't go missing" with scenarios {
+  with_script(listing(p_and_lang), [], _ => {
+    slow_release("v2", [asked("p=home", 200, 97), asked("p=menu", 404, 3)])
+    expect live() == "v1" and is_rolled_back_on(100) and rows() == [menu_is_worse]
+  })
+}
+
+test "with no page parameters, a 404 with a query is left out" with scenarios {
+  with_script(each(copy default_policy, listing("[]")), [], _ => {
+    slow_release("v2", [asked("p=home", 200, 97), asked("p=menu", 404, 3)])
+    expect reports() == []
+    answer([asked("p=home", 200, 3)])
+    expect is_approved_on_100("v2") and rows() == []
+  })
+}
+
+test "unlisted, empty and repeated pieces make no separate page" with scenarios {
+  with_script(listing(p_and_lang), [], _ => {
+    crashes = ["p=menu&utm_source=ig", "lang=&p=menu", "p=home&p=menu"]
+    slow_release("v2", crashes.map(query => asked(query, 500, 1)) + [asked("p=home", 200, 97)])
+    expect is_rolled_back_on(100) and rows() == [menu_is_worse]
+  })
+}
+
+test "the order of the names makes no separate page" with scenarios {
+  with_script(listing(p_and_lang), [asked("p=menu&lang=fr", 200, 10)], _ => {
+    crashes = [asked("lang=fr&p=menu", 500, 2), asked("p=menu&lang=fr", 500, 1)]
+    slow_release("v2", usual_queries + crashes)
+    expect is_rolled_back_on(103)
+    expect rows() == [
+      "/index.php?lang=fr&p=menu | strict | 0 of 10 | 3 of 3 | CLEARLY WORSE",
+      "/index.php?p=menu | strict | 0 of 40 | 0 of 40 | within its limit",
+    ]
+  })
+}
+
+test "a 404 for an unlisted piece or a new page is left out, but a crash isn't" with scenarios {
+  with_script(listing(p_and_lang), [], _ => {
+    misses = ["p=menu&dish=99", "P=menu", "p=booking"].map(query => asked(query, 404, 10))
+    slow_release("v2", usual_queries + misses)
+    expect is_approved_on_100("v2")
+    slow_release("v3", usual_queries + [asked("p=booking", 500, 3)])
+    expect is_rolled_back_on(103)
+    expect rows()[0] == "/index.php?p=booking | strict | not found | 3 of 3 | CLEARLY WORSE"
+  })
+}
+
+test "one page of a script can be ignored" with scenarios {
+  with_script(listing(p_and_lang, `, "ignored_paths": ["/index.php?p=health"]`), [], _ => {
+    slow_release("v2", usual_queries + [asked("from=monitor&p=health", 500, 50)])
+    expect is_approved_on_100("v2")
+    slow_release("v3", usual_queries + [asked("p=contact", 500, 5)])
+    expect is_rolled_back_on(105)
+    expect rows()[0] == "/index.php?p=contact | ordinary | no requests | 5 of 5 | CLEARLY WORSE"
+  })
+}
+
+test "a page parameter that's empty, or has & or = in it, is refused" with scenarios {
+  with_config(listing(each(`[""]`, `["p=menu"]`, `["p&lang"]`)), () => {
+    refused = run_command(watch_command)
+    expect refused.exit_code == 2 and refused.stderr.contains("can't be empty, or have & or =")
+  })
+}

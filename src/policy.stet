@@ -1,5 +1,6 @@
 // How much evidence a site asks for, and how much failure it tolerates.
 import json { Json }
+import ./query { Name, Parameters }
 import ./requests { Page }
 
 pub type Count = Int where it >= 1
@@ -25,6 +26,7 @@ pub data Policy {
   ordinary: Limit = Limit { failures: 5, percent: 25 },
   strict_words: List<Word> = ["menu", "book", "reserv"],
   ignored_paths: List<PathPrefix> = [],
+  page_parameters: List<Name> = [],
   remind_after_minutes: Count = 600,
 }
   where strict.failures <= ordinary.failures and strict.percent <= ordinary.percent,
@@ -35,6 +37,8 @@ pub Policy is Json
 pub fn Policy.limit(self, is_strict: Bool) -> Limit {
   if is_strict { @strict } else { @ordinary }
 }
+
+pub fn Policy.parameters(self) -> Parameters { Parameters.of(@page_parameters) }
 
 pub fn Policy.is_overdue(self, on_probation_for: Duration) -> Bool {
   on_probation_for.seconds() / 60 >= @remind_after_minutes
@@ -50,7 +54,13 @@ pub fn Policy.ignores(self, page: Page) -> Bool {
   @ignored_paths.any(prefix => decoded(page.path).starts_with(decoded(prefix)))
 }
 
-fn decoded(path: Str) -> List<u8> { path.bytes.percent_decode() else copy path.bytes }
+// A stray % in the query mustn't change how the path before it is read.
+fn decoded(path: Str) -> List<u8> {
+  (bare, some(pieces)) = path.cut('?') else return unescaped(path)
+  concat([unescaped(bare), "?", unescaped(pieces)])
+}
+
+fn unescaped(text: Str) -> List<u8> { text.bytes.percent_decode() else copy text.bytes }
 
 fn begins_a_word(start: [u8], path: [u8]) -> Bool {
   for at in 0..path.size {

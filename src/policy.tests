@@ -19,6 +19,14 @@ test "an ignored path covers all that begins with it" {
   expect not policy.ignores(page(each("/", "/menu/health")))
 }
 
+test "strict words and ignored paths apply to a page's query too" {
+  policy = Policy { strict_words: ["menü"], ignored_paths: ["/?p=health", "/old%20offers/"] }
+  expect policy.is_strict(page(each("/?lang=de&p=men%C3%BC", "/men%C3%BC?p=100%")))
+  expect not policy.is_strict(page("/?p=submenü"))
+  expect policy.ignores(page(each("/?p=health", "/old%20offers/?p=100%")))
+  expect not policy.ignores(page(each("/", "/?lang=de&p=health")))
+}
+
 test "a limit needs both its number and its share" {
   limit = Limit { failures: 3, percent: 10 }
   expect limit.is_reached(3, 30)

@@ -3,8 +3,10 @@
 //     203.0.113.9 - - [07/Jan/2027:23:41:05 +0100] "GET /menu?day=2 HTTP/1.1" 200 5120 …
 import bytes { Bytes }
 import time
+import ./query { Parameters }
 
 // The method is part of a page, so that views of a booking form can't hide that sending it fails.
+// The path ends with the listed pieces of the query, if there are any.
 pub data Page { method: Text, path: Text }
 
 pub Page is Bytes
@@ -42,7 +44,7 @@ pub fn cut_at_time(line: [u8]) -> (Moment, [u8])? {
   (try parse_stamp(before.last_items(stamp_bytes)), try after)
 }
 
-pub fn parse(line: [u8]) -> Line {
+pub fn parse(line: [u8], parameters: Parameters) -> Line {
   (at, after) = cut_at_time(line) else return :unreadable
   end = closing_quote(after) else return :unreadable
   digits = after[end + 1..].words().first() else return :unreadable
@@ -52,18 +54,20 @@ pub fn parse(line: [u8]) -> Line {
   (method, some(rest)) = after[..end].cut(' ') else return :irrelevant
   (path, query) = rest.cut(' ').0.cut('?')
   if not path.starts_with("/") { return :irrelevant }
-  outcome = outcome_of(status, query is not none) else return :irrelevant
+  has_other_query = query is some(pieces) and not parameters.lists_all_of(pieces)
+  outcome = outcome_of(status, has_other_query) else return :irrelevant
   page = Page {
     method: if method == "HEAD" { "GET" } else { method.utf8_lossy() },
-    path: path.utf8_lossy(),
+    path: parameters.page_path(path, query),
   }
 
   :request(Request { at, page, outcome })
 }
 
-// With a query, as in /?author=7, it may be only the thing asked for that's missing. Anyone can get
-// a 501 by making up a method, or a 505 by making up a version of HTTP, so those aren't crashes.
-table outcome_of(status: Int, has_query: Bool) -> Outcome? {
+// With more of a query than the page keeps, as in /?author=7, it may be only the thing asked for
+// that's missing. Anyone can get a 501 by making up a method, or a 505 by making up a version of
+// HTTP, so those aren't crashes.
+table outcome_of(status: Int, has_other_query: Bool) -> Outcome? {
   301 or 308        | _     => :moved
   200..=399         | _     => :served
   403 or 404 or 501 | false => :missing

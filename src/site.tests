@@ -277,7 +277,7 @@ table Refusal     | method: Str | version: Str | status: Int {
 data Probe { refusal: Refusal, is_for_menu: Bool, times: Times }
 
 fn Site.read(edit self, line: Str) {
-  if requests.parse(line) is :request(request) { @record(request, rules) }
+  if requests.parse(line, rules.parameters()) is :request(request) { @record(request, rules) }
 }
 
 fn Site.refuse(edit self, probes: [Probe]) {

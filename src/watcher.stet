@@ -241,8 +241,11 @@ fn Watcher.live_until(self, seen: Sighting) -> Moment {
 fn Watcher.mark_log(edit self, until: Moment) {
   claim @site.has_decisions_of(old @site)
 
-  @log.mark_end(line => if requests.parse(line) is :request(request) and request.at < until {
-    @site.record(request, @entry.policy)
+  parameters = @entry.policy.parameters()
+  @log.mark_end(line => {
+    if requests.parse(line, parameters) is :request(request) and request.at < until {
+      @site.record(request, @entry.policy)
+    }
   })
 }
 
@@ -264,7 +267,8 @@ fn Watcher.take_switch(edit self, seen: Sighting, is_marked: Bool) {
 
 fn Watcher.count_requests(edit self, end: Size) {
   var has_unreadable = false
-  @log.read_to(end, line => match requests.parse(line) {
+  parameters = @entry.policy.parameters()
+  @log.read_to(end, line => match requests.parse(line, parameters) {
     :request(request) => @site.record(request, @entry.policy)
     :irrelevant => {}
     :unreadable => has_unreadable = true
