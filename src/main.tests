@@ -1854,3 +1854,53 @@ test "a page parameter that's empty, or has & or = in it, is refused" with scena
     expect refused.exit_code == 2 and refused.stderr.contains("can't be empty, or have & or =")
   })
 }
+
+const only_p = `["p"]`
+
+// Restarts the watcher with other page parameters, and with none of the log's lines so far if
+// `is_rotated`.
+fn relist(edit process: HostProcess, names: Str, is_rotated: Bool = false) {
+  restart(edit process, :stopped, () => {
+    scenarios.write_file("sites.json", listing(names))
+    if is_rotated { scenarios.write_file("bistro.log", "") }
+  })
+}
+
+test "a name that's no longer listed makes no separate page" with scenarios {
+  with_script(listing(p_and_lang), [asked("p=menu&lang=fr", 200, 5)], process => {
+    relist(edit process, only_p, is_rotated: each(false, true))
+    slow_release("v2", usual_queries)
+    expect is_approved_on_100("v2")
+    expect rows() == ["/index.php?p=menu | strict | 0 of 45 | 0 of 40 | within its limit"]
+  })
+}
+
+test "a page is still failing once a name of its is no longer listed" with scenarios {
+  with_script(listing(p_and_lang), [asked("p=gallery&lang=fr", 500, 20)], process => {
+    if each(false, true) { slow_release("v2", usual_queries) }
+    relist(edit process, only_p, is_rotated: each(false, true))
+    slow_release("v3", usual_queries + [asked("p=gallery&lang=fr", 500, 5)])
+    expect is_approved_on_100("v3")
+    expect row_for("/index.php?p=gallery")
+      == "/index.php?p=gallery | ordinary | 20 of 20 | 5 of 5 | already failing, not counted"
+  })
+}
+
+test "a probation keeps its evidence when a name is no longer listed" with scenarios {
+  with_script(listing(p_and_lang), [], process => {
+    slow_release("v2", [asked("p=menu&lang=fr", 500, 2), asked("p=menu", 500, 1)])
+    relist(edit process, only_p, is_rotated: each(false, true))
+    answer([asked("p=home", 200, 97)])
+    expect is_rolled_back_on(100) and rows() == [menu_is_worse]
+  })
+}
+
+test "failures that didn't count don't come to, when their page is joined to another"
+    with scenarios {
+  with_script(listing(only_p), [asked("p=gallery", 500, 1)], process => {
+    slow_release("v2", [asked("p=gallery", 500, 60), asked("p=admin", 404, 60)])
+    relist(edit process, "[]", is_rotated: true)
+    answer(usual_queries)
+    expect is_approved_on_100("v2") and rows() == []
+  })
+}

@@ -1,14 +1,21 @@
 // Which pieces of a query are part of a page.
+import bytes { Bytes }
 
 pub type Name = Text
   where not it.is_empty() and not it.has('&') and not it.has('='), "can't be empty, or have & or ="
 
 pub type Parameters { names: List<Text> }  // sorted, and each only once
 
+pub Parameters is Bytes
+
 pub fn Parameters.of(names: [Name]) -> Parameters {
   var sorted: List<Text> = names.map(name => copy name).sorted()
   sorted.dedup()
   Parameters { names: sorted }
+}
+
+pub fn Parameters.shared_with(self, other: Parameters) -> Parameters {
+  Parameters { names: @names.filter(name => other.names.has(name)) }
 }
 
 // Returns the path with the pieces of the query that are kept, as in /index.php?lang=fr&p=menu.

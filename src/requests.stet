@@ -17,6 +17,12 @@ pub Page is Shown {
   }
 }
 
+// Returns the page that this one is part of, if only these parameters are listed.
+pub fn Page.with_only(self, parameters: Parameters) -> Page {
+  (path, query) = @path.bytes.cut('?')
+  Page { method: @method, path: parameters.page_path(path, query) }
+}
+
 pub table Outcome | is_success: Bool {
   served          | true
   missing         | false

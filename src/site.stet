@@ -5,6 +5,7 @@ part site_rules
 import bytes { Bytes }
 import system
 import ./policy { Policy }
+import ./query { Parameters }
 import ./requests { Page, Request }
 import ./traffic { Handover, Traffic }
 import ./verdict { Review, Verdict }
@@ -61,6 +62,8 @@ pub type Site {
   trusted_period: Period? = none,
   // When the link went back to the trusted release from another, if it has stayed there since.
   returned: Moment? = none,
+  // What the pages in its tables are told apart by. The policy's may have changed since.
+  pub readonly parameters: Parameters = Parameters.of([]),
 }
   // The trusted release is never on probation. A rollback restores that release, so it can't lead
   // to another rollback.
@@ -309,6 +312,15 @@ pub fn Site.give_up(edit self, now: Moment) {
   @report(:stranded, review, now)
   answered = replace(edit @condemned_traffic, Traffic.new())
   @trust_live(answered, :stranded)
+}
+
+// Carries the counts over to the pages that these parameters tell apart.
+pub fn Site.regroup(edit self, parameters: Parameters) {
+  shared = @parameters.shared_with(parameters)
+  if edit @phase is :on_probation(seen) { seen.join_pages(shared, @baseline) }
+  @condemned_traffic.join_pages(shared, @baseline)
+  @baseline.join_pages(shared)
+  @parameters = parameters
 }
 
 pub fn Site.forget_written_reports(edit self) {

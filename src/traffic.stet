@@ -1,7 +1,8 @@
 // What one release has answered, page by page, and which pages are still failing from older ones.
-part traffic_rules
+part traffic_regrouping, traffic_rules
 
 import bytes { Bytes }
+import ./query { Parameters }
 import ./requests { Outcome, Page }
 
 // A page is described by its latest requests, so that months of good service can't hide that it

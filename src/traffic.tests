@@ -92,3 +92,17 @@ test "a full table is cut to 10,000, and a failing page stays only if it's among
   expect seen.pages.size == 10_001 and seen.pages.all((_, history) => history.was_found())
   expect seen.pages.has(page("/gallery")) == is_kept
 }
+
+test "joined pages keep their counts, and the failing ones come last" {
+  var seen = traffic_of([
+    ("/?p=gallery", :server_error, 2),
+    ("/?p=home", :served, 70),
+    ("/?p=admin", :missing, 9),
+    ("/about", :missing, 1),
+  ])
+  seen.join_pages(Parameters.of([]))
+  expect seen.pages.map((known, history) => ("{known}", history.requests()))
+    == [("/", 72), ("/about", 1)]
+  expect seen.pages[page("/")].is_failing()
+  expect seen.pages[page("/")].figures() == Recent { failures: 2, requests: 50 }
+}

@@ -192,6 +192,7 @@ fn Watcher.follow_site(edit self) {
   // What's in the log now is the live release's only if the link is still the same afterward.
   end = @log.measure()
   if not @live.is_still(@site.live) { return }
+  @follow_parameters()
   @count_requests(end)
 
   if @site.phase is not :on_probation(_) or Clock.monotonic() < @next_verdict { return }
@@ -241,9 +242,8 @@ fn Watcher.live_until(self, seen: Sighting) -> Moment {
 fn Watcher.mark_log(edit self, until: Moment) {
   claim @site.has_decisions_of(old @site)
 
-  parameters = @entry.policy.parameters()
   @log.mark_end(line => {
-    if requests.parse(line, parameters) is :request(request) and request.at < until {
+    if requests.parse(line, @site.parameters) is :request(request) and request.at < until {
       @site.record(request, @entry.policy)
     }
   })
@@ -265,10 +265,16 @@ fn Watcher.take_switch(edit self, seen: Sighting, is_marked: Bool) {
   }
 }
 
+fn Watcher.follow_parameters(edit self) {
+  parameters = @entry.policy.parameters()
+  if parameters == @site.parameters { return }
+  @site.regroup(parameters)
+  @has_unsaved_change = true
+}
+
 fn Watcher.count_requests(edit self, end: Size) {
   var has_unreadable = false
-  parameters = @entry.policy.parameters()
-  @log.read_to(end, line => match requests.parse(line, parameters) {
+  @log.read_to(end, line => match requests.parse(line, @site.parameters) {
     :request(request) => @site.record(request, @entry.policy)
     :irrelevant => {}
     :unreadable => has_unreadable = true
