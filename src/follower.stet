@@ -96,6 +96,17 @@ pub fn Follower.read_to(edit self, end: Size, handle: fn([u8])) {
   @finished_size = end
 }
 
+// Passes on the file's lines again, up to the position, which stays as it is. Call `measure` first.
+pub fn Follower.reread(edit self, handle: fn([u8])) {
+  reached = replace(edit @position, Position {})
+  @read_to(reached.offset, handle) catch e {
+    @position = reached
+    fail e
+  }
+
+  @position = reached
+}
+
 // Marks the end of the log, so that `read_to` only passes on the lines that begin after it. The
 // unread lines before the mark go to `handle_earlier`.
 pub fn Follower.mark_end(edit self, handle_earlier: fn([u8])) {

@@ -30,6 +30,14 @@ test "each line is read once, when it's whole" {
   expect log.news() == ["two", "three"]
 }
 
+test "reading the log again leaves out the unread lines, and keeps the place" {
+  var log = following("one\ntwo\n"), again = List<Text>()
+  expect log.news() == ["one", "two"]
+  append("log", "three\n")
+  log.reread(line => again.push(line.utf8_lossy()))
+  expect again == ["one", "two"] and log.news() == ["three"]
+}
+
 test "nothing that was begun before the mark is read" {
   (before, after) = each(("one\ntwo\n", "three\n"), ("one\ntw", "o\nthree\n"), ("", "three\n"))
   var log = following(before)

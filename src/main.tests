@@ -1904,3 +1904,103 @@ test "failures that didn't count don't come to, when their page is joined to ano
     expect is_approved_on_100("v2") and rows() == []
   })
 }
+
+test "a page that was working can't go missing just after the setting is turned on" with scenarios {
+  with_script(default_policy, [], process => {
+    if each(false, true) { slow_release("v2", usual_queries) }
+    relist(edit process, p_and_lang)
+    slow_release("v3", [asked("p=home", 200, 97), asked("p=menu", 404, 3)])
+    expect is_rolled_back_on(100) and rows() == [menu_is_worse]
+  })
+}
+
+test "a page that was failing among working ones doesn't count once it's told apart"
+    with scenarios {
+  gallery = asked(each("p=gallery", "dish=7"), 500, 20)
+  with_script(default_policy, [gallery] + usual_queries, process => {
+    relist(edit process, only_p)
+    slow_release("v2", usual_queries + [gallery])
+    expect is_approved_on_100("v2")
+    expect rows()[1].ends_with(" | 20 of 20 | 20 of 20 | already failing, not counted")
+    slow_release("v3", usual_queries + [asked("p=contact", 500, 5)])
+    expect is_rolled_back_on(105)
+  })
+}
+
+test "a probation that's open when the setting is turned on is judged by the new pages"
+    with scenarios {
+  with_script(default_policy, [asked("p=gallery", 500, 9)], process => {
+    failures = [asked("p=menu", each(404, 500), 3), asked("p=gallery", 500, 9)]
+    slow_release("v2", failures + [asked("p=home", 200, 50)])
+    relist(edit process, only_p)
+    answer([asked("p=home", 200, 46)])
+    expect reports() == []
+    answer([asked("p=home", 200, 1)])
+    expect is_rolled_back_on(100) and rows()[0] == menu_is_worse
+  })
+}
+
+test "the setting can be turned on in the same stop as a deployment" with scenarios {
+  with_script(default_policy, [], process => {
+    restart(edit process, each(Break.all), () => {
+      scenarios.write_file("sites.json", listing(only_p))
+      slow_release("v2", [asked("p=home", 200, 97), asked("p=menu", 404, 3)])
+    })
+
+    expect is_rolled_back_on(100) and rows() == [menu_is_worse]
+  })
+}
+
+test "a probation whose requests can't be counted again keeps them, and their history"
+    with scenarios {
+  is_rotated = each(false, true)
+  with_script(default_policy, [], process => {
+    // The log doesn't say whose the lines in the second of the switch are.
+    if is_rotated { slow_release("v2", []) } else { deploy("v2") }
+    wait(10ms)
+    answer([asked("p=menu", 500, 40)])
+    relist(edit process, only_p, is_rotated)
+    answer([asked("p=home", 200, 60)])
+    expect is_rolled_back_on(100)
+    expect rows()[0] == "/index.php | ordinary | 0 of 50 | 40 of 40 | CLEARLY WORSE"
+  })
+}
+
+test "a bad release's failures aren't taken for history when the log is read again" with scenarios {
+  with_script(listing(only_p), [], process => {
+    crashing = [asked("p=home", 200, 97), asked("p=menu", 500, 3)]
+    slow_release("v2", crashing)
+    append_to_log(log_line(switched_at() - 1s, "GET /index.php?p=menu HTTP/1.1", 500).repeat(2))
+    wait(3s)
+    relist(edit process, p_and_lang)
+    slow_release("v3", crashing)
+    expect is_rolled_back_on(100) and rows() == [menu_is_worse]
+  })
+}
+
+test "requests while the link was away aren't blamed when the log is read again" with scenarios {
+  with_script(default_policy, [], process => {
+    slow_release("v2", [])
+    rename("www/bistro/current", "www/bistro/aside")
+    answer([asked("p=menu", 404, 50)])
+    rename("www/bistro/aside", "www/bistro/current")
+    wait(3s)
+    relist(edit process, only_p)
+    answer(usual_queries)
+    expect is_approved_on_100("v2")
+  })
+}
+
+test "the log is read again once it can be, and the pages aren't changed before" with scenarios {
+  with_script(default_policy, [], process => {
+    stop(process)
+    break_log()
+    scenarios.write_file("sites.json", listing(only_p))
+    process = start_watching()
+    restart(edit process, :killed, () => {})
+    mend_log()
+    wait(3s)
+    slow_release("v2", [asked("p=home", 200, 97), asked("p=menu", 404, 3)])
+    expect is_rolled_back_on(100) and rows() == [menu_is_worse]
+  })
+}

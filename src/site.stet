@@ -314,13 +314,38 @@ pub fn Site.give_up(edit self, now: Moment) {
   @trust_live(answered, :stranded)
 }
 
-// Carries the counts over to the pages that these parameters tell apart.
-pub fn Site.regroup(edit self, parameters: Parameters) {
-  shared = @parameters.shared_with(parameters)
-  if edit @phase is :on_probation(seen) { seen.join_pages(shared, @baseline) }
-  @condemned_traffic.join_pages(shared, @baseline)
-  @baseline.join_pages(shared)
-  @parameters = parameters
+// Returns a site with these releases and no counts, for reading the log again with other
+// parameters. The marks are gone by then, so the second of a switch could be either release's. No
+// switch led to the release that was live when the site was first watched.
+pub fn Site.for_recount(self, parameters: Parameters) -> Site {
+  trusted_delay = if @reports_made == 0 { 0s } else { 1s }
+  is_settled = @phase is :settled
+  Site {
+    live: @live,
+    live_since: @live_since + if is_settled { trusted_delay } else { 1s },
+    trusted: @trusted,
+    baseline: Traffic.new(),
+    phase: if is_settled { :settled } else { :on_probation(Traffic.new()) },
+    trusted_period: @trusted_period.map(period => {
+      Period { ..period, from: period.from + trusted_delay }
+    }),
+    returned: @returned,
+    parameters,
+  }
+}
+
+// Carries the counts over to the pages of `recount`, which has read the log again.
+pub fn Site.regroup(edit self, recount: Site) {
+  shared = @parameters.shared_with(recount.parameters)
+  logged = if recount.phase is :on_probation(seen) { seen } else { Traffic.new() }
+  compared = match edit @phase {
+    :settled => Set<Page>()
+    :on_probation(seen) => seen.regroup_on_probation(logged, shared, @baseline)
+    :condemned(_) => @condemned_traffic.regroup_on_probation(logged, shared, @baseline)
+  }
+
+  @baseline.regroup_history(recount.baseline, shared, compared)
+  @parameters = recount.parameters
 }
 
 pub fn Site.forget_written_reports(edit self) {

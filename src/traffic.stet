@@ -138,7 +138,7 @@ pub fn Traffic.record(edit self, page: Page, outcome: Outcome, earlier: Traffic 
     @is_flawless(page)
   }
 
-  if @pages.size >= max_pages { @keep_busiest(max_pages / 2, earlier) }
+  @cut_if_full(earlier)
   @pages.get_or_insert(page, History {}).record(outcome)
 }
 
@@ -176,7 +176,11 @@ pub fn Traffic.inherit_failing_pages(edit self, earlier: Traffic, handover: Hand
     if history.served == history.moved { history.inherited = past.figures() }
   }
 
-  if @pages.size >= max_pages { @keep_busiest(max_pages / 2, Traffic {}) }
+  @cut_if_full(Traffic {})
+}
+
+fn Traffic.cut_if_full(edit self, earlier: Traffic) {
+  if @pages.size >= max_pages { @keep_busiest(max_pages / 2, earlier) }
 }
 
 // Paths that were never found go first, however often a scanner has tried them. A page that only

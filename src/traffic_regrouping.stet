@@ -1,9 +1,71 @@
 // How a table is carried over when the parameters that tell pages apart have changed.
+//
+// `shared` is the parameters that are listed both before and after. A *whole* is a page as those
+// alone would show it, so every page of either setting is part of just one. `logged` is what the
+// log still has of the table's requests, counted by the new pages.
 part of traffic
 
-// Adds up the pages that only `shared`, the parameters that are listed both before and after the
-// change, can't tell apart. `earlier` is the traffic that this will be compared with, if any.
-pub fn Traffic.join_pages(edit self, shared: Parameters, earlier: Traffic = Traffic {}) {
+// A probation's requests have to count once, so a whole is only split if the log has them all.
+// Returns the wholes that weren't.
+pub fn Traffic.regroup_on_probation(
+  edit self,
+  logged: Traffic,
+  shared: Parameters,
+  earlier: Traffic,
+) -> Set<Page> {
+  @join_pages(shared, earlier)
+  totals = logged.totals(shared)
+  @pages.retain((whole, history) => not history.is_within(totals.get(whole) else History {}))
+  kept = Set.of(@pages.keys())
+  for page, history in logged.pages {
+    if not kept.has(page.with_only(shared)) { @pages[page] = history }
+  }
+
+  @cut_if_full(earlier)
+  kept
+}
+
+// A history is never added up, so its pages can have their latest requests, however few the log
+// has. `compared` is the wholes that the probation has kept, which need theirs to be compared with.
+pub fn Traffic.regroup_history(
+  edit self,
+  logged: Traffic,
+  shared: Parameters,
+  compared: Set<Page>,
+) {
+  @join_pages(shared, Traffic {})
+  totals = logged.totals(shared)
+  @pages.retain((whole, history) => {
+    compared.has(whole) or not history.is_within(totals.get(whole) else History {})
+  })
+
+  for page, history in logged.pages {
+    // What's saved for it includes the requests of the pages that have been split from it.
+    was_split = totals.get(page) != history and not compared.has(page)
+    if was_split or not @pages.has(page) { @pages[page] = history }
+  }
+
+  @cut_if_full(Traffic {})
+}
+
+fn Traffic.totals(self, shared: Parameters) -> Map<Page, History> {
+  var totals = Map<Page, History>()
+  for page, history in @pages {
+    totals.get_or_insert(page.with_only(shared), History {}).append(history)
+  }
+
+  totals
+}
+
+fn History.is_within(self, logged: History) -> Bool {
+  @inherited is none
+    and @served <= logged.served
+    and @missing <= logged.missing
+    and @server_errors <= logged.server_errors
+}
+
+// Adds up the pages of each whole. `earlier` is the traffic that this will be compared with.
+fn Traffic.join_pages(edit self, shared: Parameters, earlier: Traffic) {
   // The order of their requests isn't known, and a failing page mustn't be taken for mended.
   parts = replace(edit @pages, Map()).entry_list().sorted_by(part => part.value.is_failing())
   for MapEntry { key: page, value: history } in parts {

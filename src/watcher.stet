@@ -43,6 +43,7 @@ pub type Watcher {
   // The link has been missing since the log was last marked.
   was_link_missing: Bool,
   link_seen: Moment,  // the last whole second at which the site's link was live
+  link_back: Moment,  // when it was last found after it was missing
   has_unsaved_change: Bool = true,
   // Comparing two releases is too slow for every turn, so a warning is only looked for after that.
   is_just_judged: Bool = false,
@@ -76,7 +77,7 @@ pub fn Watcher.open(root: Path, entry: Entry, command: List<Text>) -> Watcher {
   // A mistyped name shouldn't leave a folder of records behind.
   if live.look() is none and not io.exists(records.folder) { fail Trouble.no_link }
   lock = take_lock(records)
-  State { site, position, was_link_missing, link_seen, outbox: saved_outbox } =
+  State { site, position, was_link_missing, link_seen, link_back, outbox: saved_outbox } =
     (records.load() else first_state(live, records))
   var resumed = saved_outbox
   resumed.resume(not command.is_empty(), site.reports_made)
@@ -91,6 +92,7 @@ pub fn Watcher.open(root: Path, entry: Entry, command: List<Text>) -> Watcher {
     outbox: resumed,
     was_link_missing,
     link_seen,
+    link_back,
     saved_position: position,
     saved_outbox,
     next_save: Clock.monotonic(),
@@ -227,6 +229,7 @@ fn Watcher.notice_switch(edit self) {
   }
 
   if is_switched { @take_switch(seen, is_marked: needs_mark) }
+  if needs_mark and not is_switched { @link_back = Clock.now() }
   @set_link_missing(false)
   @link_seen = this_second
 }
@@ -265,10 +268,20 @@ fn Watcher.take_switch(edit self, seen: Sighting, is_marked: Bool) {
   }
 }
 
+// If the policy lists other parameters than the site's pages were counted by, they're counted
+// again. Otherwise a page that was working or failing would be taken for a new one.
 fn Watcher.follow_parameters(edit self) {
   parameters = @entry.policy.parameters()
   if parameters == @site.parameters { return }
-  @site.regroup(parameters)
+  var recount = @site.for_recount(parameters)
+  @log.reread(line => {
+    if requests.parse(line, parameters) is :request(request) and request.at > @link_back {
+      recount.record(request, @entry.policy)
+    }
+  })
+
+  if tasks.is_canceled() { return }
+  @site.regroup(recount)
   @has_unsaved_change = true
 }
 
@@ -374,6 +387,7 @@ fn Watcher.save(edit self) {
     position: @log.position,
     was_link_missing: @was_link_missing,
     link_seen: @link_seen,
+    link_back: @link_back,
     outbox: @outbox,
   })
 
