@@ -26,7 +26,7 @@ The limit on remembered pages outranks rules 2, 8 and 9.
 - The last piece of a name is chosen among the listed ones, so `?p=menu&p=` is `?p=menu`. Names are sorted by their bytes. Reordering or repeating the names in the setting doesn't change it.
 - When `page_parameters` has changed, the trusted release's history and an open probation are counted again from the log, so that rules 2 and 9 hold of the new pages. That leaves out the second of a switch, and all that's from before the link last came back from being missing.
 - If the log lacks some of a page's requests, that page keeps its counts, and those that now differ only in an unlisted name are added up. The failing ones are taken as the latest. Pages that were never found aren't added, nor are a probation's requests for one that was already failing.
-- If the log lacks some of a failing page's failures, each page that's split from it is already failing unless the trusted release has a history for it. That outranks "its own history", for rule 2. It ends at the first change of trusted release after any of them was served.
+- If the log lacks some of a failing page's failures, each page that's split from it is already failing unless the trusted release has a history for it. That outranks "its own history", for rule 2. It ends at the first change of trusted release at which any of them is working. Such a page's "Failed before" has the figures of the one that it was split from.
 - A line counts for a new release only if it was logged after the mark and isn't dated before the switch. Lines from the trusted release's last time live are its history, even if they're read after the switch. Unread lines from the second of a switch, and those logged while there was no link, count for neither release.
 - The 120 seconds for timeouts are counted from the second of the switch back. Making the trusted release's link again neither starts nor ends them.
 - If the log is trimmed or rewritten, its lines up to the second of the newest one that was read are skipped. Lines that were rotated away while the watcher was stopped are never read.

@@ -2004,3 +2004,47 @@ test "the log is read again once it can be, and the pages aren't changed before"
     expect is_rolled_back_on(100) and rows() == [menu_is_worse]
   })
 }
+
+test "a page that's split from a failing one is failing, if the log no longer says" with scenarios {
+  with_script(default_policy, [asked("p=gallery", 500, 20)], process => {
+    relist(edit process, only_p, is_rotated: true)
+    answer(usual_queries)
+    slow_release("v2", [asked("p=home", 200, 97), asked("p=menu", 500, 3)])
+    expect is_rolled_back_on(100) and rows() == [menu_is_worse]
+    slow_release("v3", usual_queries + [asked("p=gallery", 500, 5)])
+    expect is_approved_on_100("v3")
+    expect rows()[1]
+      == "/index.php?p=gallery | ordinary | 20 of 50 | 5 of 5 | already failing, not counted"
+
+    // The gallery is still failing, but the script's other pages have no excuse any more.
+    slow_release("v4", usual_queries + [asked("p=gallery", 500, 5), asked("p=contact", 500, 5)])
+    expect is_rolled_back_on(105) and rows()[0].starts_with("/index.php?p=contact ")
+  })
+}
+
+test "a failing page stays so through changes of the setting, and releases that never see it"
+    with scenarios {
+  gallery = "/gallery.php?lang=fr&p=2&size=9"
+  with_script(listing(`["lang"]`), [(gallery, 200, 1), (gallery, 500, 20)], process => {
+    slow_release("v2", usual_queries)
+    for number, names in [p_and_lang, `["p", "size"]`] {
+      relist(edit process, names, is_rotated: true)
+      slow_release("v{number + 3}", usual_queries)
+    }
+
+    slow_release("v5", usual_queries + [(gallery, 500, 5)])
+    expect is_approved_on_100("v5")
+    expect row_for("/gallery.php?p=2&size=9")
+      == "/gallery.php?p=2&size=9 | ordinary | 20 of 21 | 5 of 5 | already failing, not counted"
+  })
+}
+
+test "a page that's split from a failing one is excused in a probation that's open" with scenarios {
+  with_script(default_policy, [("/gallery.php?p=2", 500, 20)], process => {
+    slow_release("v2", usual_queries)
+    slow_release("v3", [("/gallery.php?p=2", 500, 5)])
+    relist(edit process, only_p)
+    answer(usual_queries)
+    expect is_approved_on_100("v3")
+  })
+}

@@ -250,6 +250,16 @@ pub fn Site.record(edit self, request: Request, policy: Policy) {
   }
 }
 
+// Records a request from the log. A crash may be on a page that was failing before it was told
+// apart. A 403 or 404 needs no such excuse, since it doesn't count on a new page.
+pub fn Site.count(edit self, request: Request, policy: Policy) {
+  if @phase is :on_probation(_) and request.outcome is :server_error | :timed_out {
+    @baseline.excuse_if_unsplit(request.page)
+  }
+
+  @record(request, policy)
+}
+
 // Returns the evidence about the live release, or none if it's trusted.
 pub fn Site.review(self, policy: Policy) -> Review? {
   match @phase {
@@ -346,6 +356,9 @@ pub fn Site.regroup(edit self, recount: Site) {
 
   @baseline.regroup_history(recount.baseline, shared, compared)
   @parameters = recount.parameters
+  for page, history in logged.pages {
+    if history.server_errors > 0 { @baseline.excuse_if_unsplit(page) }
+  }
 }
 
 pub fn Site.forget_written_reports(edit self) {
@@ -356,6 +369,7 @@ pub fn Site.forget_written_reports(edit self) {
 
 fn Site.trust_live(edit self, take answered: Traffic, handover: Handover) {
   answered.inherit_failing_pages(@baseline, handover)
+  answered.inherit_unsplit(@baseline)
   @trusted = @live.target
   @trusted_period = none
   @baseline = answered

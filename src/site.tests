@@ -1,3 +1,4 @@
+import ./query
 import ./requests { Outcome }
 import ./samples { is_absent, is_failure, log_line, page, traffic_of }
 import ./traffic { Recent }
@@ -373,4 +374,116 @@ test "a new page is judged the same with early requests, or a scan, as without" 
   scan = List.filled_by(25_000, n => Request { at: start, page: page("/{n}"), outcome: :missing })
     + requests_for("/book", :missing, 2)
   expect verdicts_with_and_without_a_scan(site, scan, next, rules) == (expected, expected)
+}
+
+fn Site.read_all(edit self, lines: [Text]) {
+  for line in lines {
+    if requests.parse(line, @parameters) is :request(request) { @count(request, rules) }
+  }
+}
+
+type Listed = p | lang
+
+table Query | text: Str {
+  bare      | ""
+  menu      | "?p=menu"
+  french    | "?p=menu&lang=fr"
+  gallery   | "?p=gallery"
+  tracked   | "?p=menu&utm=ig"
+}
+
+type Answers = List<(Query, Outcome, Times)>
+
+fn lines_of(answers: Answers, at: Moment) -> List<Text> {
+  answers.flat_map(((query, outcome, times)) => {
+    status = match outcome {
+      :served => 200
+      :moved => 301
+      :missing => 404
+      :server_error => 500
+      :timed_out => 504
+    }
+
+    List.filled(times, log_line(at, "GET /{query.text} HTTP/1.1", status))
+  })
+}
+
+// Returns a site that has read the trusted release's lines, and then those of b's probation.
+fn site_listing(names: [Listed], before: [Text], after: [Text]) -> Site {
+  var site = Site.new(link_to("a", 0), start)
+  site.relist(names, [])
+  site.read_all(before)
+  site.switch_to(switch_at(start + 5s, "b", 1), rules, start)
+  site.read_all(after)
+  site
+}
+
+fn Site.relist(edit self, names: [Listed], log: [Text]) {
+  listed = names.map(name => query.Name.of(name.name) else panic("each is a valid name"))
+  var recount = @for_recount(Parameters.of(listed))
+  recount.read_all(log)
+  @regroup(recount)
+  @restart()
+}
+
+fn Site.sorted_findings(self) -> List<verdict.Finding> {
+  (@review(rules) else panic("b is on probation")).findings.sorted_by(finding => finding.page.path)
+}
+
+test "with the whole log, a name that's added is as if it had always been listed" (
+  first: List<Listed>,
+  added: Listed,
+  before: Answers,
+  after: Answers,
+) {
+  (early, late) = (lines_of(before, start), lines_of(after, start + 6s))
+  var site = site_listing(first, early, late)
+  site.relist(first + [added], early + late)
+  expected = site_listing(first + [added], early, late)
+  expect site.baseline.pages == expected.baseline.pages
+  expect site.sorted_findings() == expected.sorted_findings()
+}
+
+test "with any of the log, a change leaves no unlisted name, and counts no success twice" (
+  first: List<Listed>,
+  second: List<Listed>,
+  before: Answers,
+  after: Answers,
+  rotated: u8,
+) {
+  (early, late) = (lines_of(before, start), lines_of(after, start + 6s))
+  var site = site_listing(first, early, late)
+  log = early + late
+  site.relist(second, log[Int(rotated) % (log.size + 1)..])
+  findings = site.sorted_findings()
+  for known in site.baseline.pages.keys() + findings.map(finding => finding.page) {
+    expect second.has(:p) or not known.path.contains("p=")
+    expect second.has(:lang) or not known.path.contains("lang=")
+  }
+
+  successes = after.sum(answer => if is_failure(answer.1) { 0 } else { Int(answer.2) })
+  crashes =
+    after.sum(answer => if answer.1 is :server_error | :timed_out { Int(answer.2) } else { 0 })
+  expect findings.sum(finding => finding.served) <= successes
+  :on_probation(seen) = site.phase else panic("b is on probation")
+  expect seen.pages.values().sum(history => history.server_errors) <= crashes
+
+  // If no name was taken away, none is lost either.
+  if first.all(name => second.has(name)) {
+    expect findings.sum(finding => finding.served) == successes
+    expect seen.pages.values().sum(history => history.server_errors) == crashes
+  }
+}
+
+test "a verdict outlasts a change of parameters, and what a release that stays broke is failing" {
+  crashes = lines_of([(:menu, :server_error, 10)], start + 6s)
+  var site = site_listing([], lines_of([(:menu, :served, 10)], start), crashes)
+  site.judge(rules, start)
+  condemned = site.review(rules)
+  site.relist([:p], each(List<Text>(), copy crashes))
+  expect site.phase is :condemned(_) and site.review(rules) == condemned
+  site.give_up(start)
+  site.switch_to(switch_at(start + 6s, "c", 2), rules, start)
+  site.read_all(crashes)
+  expect site.sorted_findings()[0].earlier is :failing(_)
 }

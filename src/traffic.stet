@@ -116,7 +116,11 @@ fn History.record(edit self, outcome: Outcome) {
   if @recent.size > recent_requests { _ = @recent.remove(0) }
 }
 
-pub type Traffic { pub readonly pages: Map<Page, History> = Map() }
+// Pages that were failing when only these parameters told them apart. The log no longer showed
+// which of their parts had failed, so it could be any.
+data Unsplit { parameters: Parameters, failing: Map<Page, Recent> }
+
+pub type Traffic { pub readonly pages: Map<Page, History> = Map(), unsplit: List<Unsplit> = [] }
 
 pub History is Bytes
 pub Traffic is Bytes

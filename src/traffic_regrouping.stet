@@ -15,6 +15,7 @@ pub fn Traffic.regroup_on_probation(
 ) -> Set<Page> {
   @join_pages(shared, earlier)
   totals = logged.totals(shared)
+  @note_unsplit(totals, shared)
   @pages.retain((whole, history) => not history.is_within(totals.get(whole) else History {}))
   kept = Set.of(@pages.keys())
   for page, history in logged.pages {
@@ -35,6 +36,7 @@ pub fn Traffic.regroup_history(
 ) {
   @join_pages(shared, Traffic {})
   totals = logged.totals(shared)
+  @note_unsplit(totals, shared)
   @pages.retain((whole, history) => {
     compared.has(whole) or not history.is_within(totals.get(whole) else History {})
   })
@@ -58,10 +60,55 @@ fn Traffic.totals(self, shared: Parameters) -> Map<Page, History> {
 }
 
 fn History.is_within(self, logged: History) -> Bool {
-  @inherited is none
-    and @served <= logged.served
-    and @missing <= logged.missing
-    and @server_errors <= logged.server_errors
+  @served <= logged.served and @has_failures_within(logged)
+}
+
+fn History.has_failures_within(self, logged: History) -> Bool {
+  @inherited is none and @missing <= logged.missing and @server_errors <= logged.server_errors
+}
+
+// Remembers the failing wholes whose failures aren't all in the log.
+fn Traffic.note_unsplit(edit self, totals: Map<Page, History>, shared: Parameters) {
+  for edit older in @unsplit {
+    older.parameters = older.parameters.shared_with(shared)
+    older.failing =
+      Map.of_pairs(older.failing.map((whole, past) => (whole.with_only(shared), past)))
+  }
+
+  var failing = Map<Page, Recent>()
+  for whole, history in @pages {
+    if history.is_failing() and not history.has_failures_within(totals.get(whole) else History {}) {
+      failing[whole] = history.figures()
+    }
+  }
+
+  if not failing.is_empty() { @unsplit.push(Unsplit { parameters: shared, failing }) }
+}
+
+// Takes a new page for failing, if it's part of one that was.
+pub fn Traffic.excuse_if_unsplit(edit self, page: Page) {
+  if @pages.get(page)?.was_found() == true { return }
+  figures = @unsplit.filter_map(older => older.failing.get(page.with_only(older.parameters))).last()
+    else return
+  @cut_if_full(Traffic {})
+  @pages.get_or_insert(page, History {}).inherited = figures
+}
+
+// A whole isn't handed on once one of its pages works, since that page may later be forgotten, and
+// would then be excused again.
+pub fn Traffic.inherit_unsplit(edit self, earlier: Traffic) {
+  for Unsplit { parameters, failing } in earlier.unsplit {
+    mended = @working_wholes(parameters).union(earlier.working_wholes(parameters))
+    var left = copy failing
+    left.retain((whole, _) => not mended.has(whole))
+    if not left.is_empty() { @unsplit.push(Unsplit { parameters, failing: left }) }
+  }
+}
+
+fn Traffic.working_wholes(self, parameters: Parameters) -> Set<Page> {
+  Set.of(@pages.filter_map((page, history) => {
+    if history.was_found() and not history.is_failing() { page.with_only(parameters) } else { none }
+  }))
 }
 
 // Adds up the pages of each whole. `earlier` is the traffic that this will be compared with.

@@ -247,7 +247,7 @@ fn Watcher.mark_log(edit self, until: Moment) {
 
   @log.mark_end(line => {
     if requests.parse(line, @site.parameters) is :request(request) and request.at < until {
-      @site.record(request, @entry.policy)
+      @site.count(request, @entry.policy)
     }
   })
 }
@@ -288,7 +288,7 @@ fn Watcher.follow_parameters(edit self) {
 fn Watcher.count_requests(edit self, end: Size) {
   var has_unreadable = false
   @log.read_to(end, line => match requests.parse(line, @site.parameters) {
-    :request(request) => @site.record(request, @entry.policy)
+    :request(request) => @site.count(request, @entry.policy)
     :irrelevant => {}
     :unreadable => has_unreadable = true
   })
