@@ -56,11 +56,8 @@ pub fn Policy.ignores(self, page: Page) -> Bool {
 
 // A stray % in the query mustn't change how the path before it is read.
 fn decoded(path: Str) -> List<u8> {
-  (bare, some(pieces)) = path.cut('?') else return unescaped(path)
-  concat([unescaped(bare), "?", unescaped(pieces)])
+  path.bytes.split('?').map(part => part.percent_decode() else copy part).join("?")
 }
-
-fn unescaped(text: Str) -> List<u8> { text.bytes.percent_decode() else copy text.bytes }
 
 fn begins_a_word(start: [u8], path: [u8]) -> Bool {
   for at in 0..path.size {

@@ -9,6 +9,8 @@ pub type Parameters { names: List<Text> }  // sorted, and each only once
 pub Parameters is Bytes
 
 pub fn Parameters.of(names: [Name]) -> Parameters {
+  claim if names.is_empty() { result.names.is_empty() }
+
   var sorted: List<Text> = names.map(name => copy name).sorted()
   sorted.dedup()
   Parameters { names: sorted }
@@ -20,6 +22,8 @@ pub fn Parameters.shared_with(self, other: Parameters) -> Parameters {
 
 // Returns the path with the pieces of the query that are kept, as in /index.php?lang=fr&p=menu.
 pub fn Parameters.page_path(self, path: [u8], query: [u8]?) -> Text {
+  claim if @names.is_empty() or query is none { result == path.utf8_lossy() }
+
   var shown = path.utf8_lossy(), separator = "?"
   pieces = query else return shown
   for name in @names {
@@ -32,6 +36,8 @@ pub fn Parameters.page_path(self, path: [u8], query: [u8]?) -> Text {
 }
 
 pub fn Parameters.lists_all_of(self, query: [u8]) -> Bool {
+  claim if @names.is_empty() { not result }
+
   query.split('&').all(piece => @names.any(name => value_in(piece, name) is not none))
 }
 

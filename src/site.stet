@@ -253,6 +253,8 @@ pub fn Site.record(edit self, request: Request, policy: Policy) {
 // Records a request from the log. A crash may be on a page that was failing before it was told
 // apart. A 403 or 404 needs no such excuse, since it doesn't count on a new page.
 pub fn Site.count(edit self, request: Request, policy: Policy) {
+  claim @has_decisions_of(old self)
+
   if @phase is :on_probation(_) and request.outcome is :server_error | :timed_out {
     @baseline.excuse_if_unsplit(request.page)
   }
@@ -346,6 +348,11 @@ pub fn Site.for_recount(self, parameters: Parameters) -> Site {
 
 // Carries the counts over to the pages of `recount`, which has read the log again.
 pub fn Site.regroup(edit self, recount: Site) {
+  claim @parameters == recount.parameters and @has_decisions_of(old self)
+  claim if old @phase is :condemned(review) { @phase is :condemned(kept) and kept == review }
+  claim @baseline.pages.size <= 20_000
+  claim if @phase is :on_probation(seen) { seen.pages.size <= 20_000 }
+
   shared = @parameters.shared_with(recount.parameters)
   logged = if recount.phase is :on_probation(seen) { seen } else { Traffic.new() }
   compared = match edit @phase {

@@ -87,6 +87,13 @@ fn Traffic.note_unsplit(edit self, totals: Map<Page, History>, shared: Parameter
 
 // Takes a new page for failing, if it's part of one that was.
 pub fn Traffic.excuse_if_unsplit(edit self, page: Page) {
+  claim if (old @unsplit).is_empty() or (old self).has_found(page) { identical(self, old self) }
+  claim if old @pages.size <= 20_000 { @pages.size <= 20_000 }
+  claim if not (old self).has_found(page)
+      and (old @unsplit).any(older => older.failing.has(page.with_only(older.parameters))) {
+    @pages.get(page) is some(history) and history.is_failing()
+  }
+
   if @pages.get(page)?.was_found() == true { return }
   figures = @unsplit.filter_map(older => older.failing.get(page.with_only(older.parameters))).last()
     else return

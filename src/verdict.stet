@@ -89,6 +89,16 @@ fn is_awaited(page: Page, before: Traffic, after: Traffic, policy: Policy) -> Bo
 
 pub fn review(before: Traffic, after: Traffic, policy: Policy) -> Review {
   claim every finding in result.findings { not policy.ignores(finding.page) }
+  claim result.findings.sum(finding => finding.served + finding.blamed)
+    == site_requests(before, after, policy)
+  claim result.findings.sum(finding => finding.extra) == site_failures(before, after, policy)
+  claim every finding in result.findings {
+    after.pages.get(finding.page) is some(now)
+      and finding.is_strict == policy.is_strict(finding.page)
+      and finding.extra == new_failures(before, finding.page, now)
+      and finding.served + finding.blamed == counted_requests(before, finding.page, now)
+  }
+
   claim every page in result.unvisited { is_awaited(page, before, after, policy) }
   claim every page, _ in before.pages {
     if is_awaited(page, before, after, policy) { result.unvisited.has(page) }

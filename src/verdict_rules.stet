@@ -49,7 +49,7 @@ pub spec fn site_requests(before: Traffic, after: Traffic, policy: Policy) -> In
   })
 }
 
-spec fn site_failures(before: Traffic, after: Traffic, policy: Policy) -> Int {
+pub spec fn site_failures(before: Traffic, after: Traffic, policy: Policy) -> Int {
   after.pages.entry_list().sum(entry => {
     if policy.ignores(entry.key) { 0 } else { new_failures(before, entry.key, entry.value) }
   })

@@ -271,6 +271,8 @@ fn Watcher.take_switch(edit self, seen: Sighting, is_marked: Bool) {
 // If the policy lists other parameters than the site's pages were counted by, they're counted
 // again. Otherwise a page that was working or failing would be taken for a new one.
 fn Watcher.follow_parameters(edit self) {
+  claim @site.has_decisions_of(old @site)
+
   parameters = @entry.policy.parameters()
   if parameters == @site.parameters { return }
   var recount = @site.for_recount(parameters)
@@ -286,6 +288,8 @@ fn Watcher.follow_parameters(edit self) {
 }
 
 fn Watcher.count_requests(edit self, end: Size) {
+  claim @site.has_decisions_of(old @site)
+
   var has_unreadable = false
   @log.read_to(end, line => match requests.parse(line, @site.parameters) {
     :request(request) => @site.count(request, @entry.policy)
