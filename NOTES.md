@@ -39,7 +39,7 @@ The limit on remembered pages outranks rules 2, 8 and 9.
 - A rollback waits until its verdict has been saved. It's retried every second, as is a missing log or link, and the problem is logged once.
 - The earlier folder is looked at just before the swap. If the watcher may not list it, it's restored, even if it's in fact empty. If the listing fails for any other reason, the rollback is retried.
 - A deployment that lands in the instant of a rollback is swapped out and straight back in. If the watcher dies between the two, it goes back at the next start. On a disk that can't swap two names, such as NFS, that deployment is lost.
-- At 20,000 pages, a release's table, which includes the failing pages that it took over, is cut to the 10,000 busiest, and paths that were never found go first. A failing page ranks by the requests in its last known figures too. A page that's forgotten is treated as new.
+- At 20,000 pages, a release's table, which includes the failing pages that it took over, is cut to the 10,000 busiest, and paths that were never found go first. A failing page ranks by the requests in its last known figures too. A page that's forgotten is treated as new. The failing pages that couldn't be split after a change of `page_parameters` are kept beside that table.
 - A failing page's "Failed before" has the trusted release's figures, or the last ones known if that release had no requests for it.
 - "Failed before" says "not found" for a new page that the trusted release answered with 403 or 404, with or without redirects. A new page that only answers 403 or 404 has no row. If it has a row, "Failed now" includes its 403s and 404s, though they don't count.
 - An explanation lists at most 30 pages, worst first. Explanations are never removed.

@@ -100,12 +100,28 @@ Strict limit: at least 3 new failures, in at least 10% of a page's requests.
 Ordinary limit: at least 5 new failures, in at least 25% of a page's requests.
 ```
 
+## Pages that differ by query
+
+If a site serves everything from one script, as in /index.php?p=menu, list the query parameters that are part of a page:
+
+```json
+{"link": "bistro/current", "log": "/var/log/nginx/bistro.access.log",
+ "policy": {"page_parameters": ["p", "lang"], "ignored_paths": ["/index.php?p=health"]}}
+```
+
+- A query is split at each `&`, and each piece into a name and a value at its first `=`. They're compared exactly as logged. A piece is *listed* if its name is in the setting and its value isn't empty.
+- A page keeps the last listed piece of each name, sorted by name. So /index.php?p=menu&utm_source=ig&lang=fr is the page /index.php?lang=fr&p=menu, with its own history, limit and row.
+- `strict_words` and `ignored_paths` apply to the page as it's shown. The example above doesn't ignore /index.php?lang=fr&p=health.
+- A 403 or 404 with a query is left out, unless all of its pieces are listed.
+
+To change the setting, edit it and restart the watcher. It reads the current log again, so that the trusted release's history and any open probation are counted by the new pages. It can't split what's no longer there (see Limits), so **make the change while the log has a good amount of the trusted release's traffic,** and not just after a rotation.
+
 ## How a release is judged
 
 - It's compared with the *trusted* release: the last one that was approved or had to stay, or the one that was live when the site was first watched. If C replaces B while B is on probation, C is compared with A, and a rollback restores A.
 - A 2xx or 3xx is a success, and a 5xx is a failure. A 403 or 404 is a failure only on a page that the trusted release served. Anyone can get a 501 or 505 by making up a request, so a 501 is treated as a 404 throughout, and a 505 is left out.
 - A 504 is left out of the trusted release's history if it's dated less than 120 seconds after the link went back to that release, by a rollback or by hand, since it may have begun under the other. A release on probation has no such grace.
-- A page that's *already failing* stays so, through any number of releases and restarts, until a release that is or becomes the trusted one answers it with a success. From then on that release's own requests decide. A 301 or 308 doesn't mend it if that release has answered it with 403 or 404 too. Nothing else is carried past a newly trusted release.
+- A page that's *already failing* stays so, through any number of releases and restarts, until a release that is or becomes the trusted one answers it with a success. From then on that release's own requests decide. A 301 or 308 doesn't mend it if that release has answered it with 403 or 404 too. Nothing else is carried past a newly trusted release. A page can also be already failing because a change of `page_parameters` split it from one that was (see Limits).
 - When a bad release has to stay, a page that was working before it, and that it answered only with 403 or 404 on probation, is already failing, whether or not there were 301s or 308s too. After an approval such a page is new, since it may have been removed on purpose.
 - Otherwise a page is *new* if the trusted release had no requests for it, or has answered it with 403 or 404 and otherwise only with 301 or 308. Its 5xx answers are all new failures, and its 403s and 404s are left out.
 - Any other page is already failing if at least half of its last 50 requests failed, or its last two did. The failures of a page that's already failing are left out.
@@ -122,6 +138,7 @@ Ordinary limit: at least 5 new failures, in at least 25% of a page's requests.
 | `ordinary` | `{"failures": 5, "percent": 25}` | The limit for other pages. It can't be below `strict` |
 | `strict_words` | `["menu", "book", "reserv"]` | A page is strict if a word in its path begins with one of these |
 | `ignored_paths` | `[]` | Paths that begin with one of these are left out |
+| `page_parameters` | `[]` | The names of the query parameters that are part of a page. A name can't be empty, or have `&` or `=` in it |
 | `remind_after_minutes` | `600` | How long a probation is open before its reminder, counting time while the watcher was stopped. At least 1 |
 
 When you remove a page on purpose, answer it with 410 or a redirect, or its 404s will count against the release.
@@ -129,7 +146,14 @@ When you remove a page on purpose, answer it with 410 or a redirect, or its 404s
 ## Limits
 
 - Two deployments while the watcher is stopped can excuse a page. It only sees the last, so a page that the first one broke is already failing in the second.
-- Pages that differ only by query are one page, and a 403 or 404 with a query is left out. So a release that answers 404 to every /index.php?p=menu is approved.
+- Pages that differ only by parameters that aren't in `page_parameters` are one page, and a 403 or 404 with any such parameter is left out. So a release that answers 404 to every /index.php?p=menu is approved unless `p` is listed, and 404s for /index.php?p=menu&utm_source=ig don't count even then.
+- Each value of a listed parameter makes a page, so don't list a search term or a session. A strict page that had one visit under the trusted release makes approval wait for another, up to five times the required requests.
+- After a change of `page_parameters`, only the current log is read again, and only for an open probation and the trusted release's last time live, or its last two if it's live now. Requests that it lacks, or that are from the second of a switch, can't be split:
+  - A page with none of its requests there is new. Its 404s are left out, and if it was crashing unnoticed among the script's successes, its crashes count against the next release.
+  - If the old page was failing as a whole, all such pages are taken for already failing instead, even one that a release adds. That ends when a release is approved or has to stay, if one of them is working by then.
+  - The old page keeps its history, so if it's strict, one approval may wait for it. If the probation's own requests for it can't all be split, they're judged together as before, apart from the later ones.
+  - Pages that become one are added up, with the failing ones last. So one that was failing can excuse the others until the trusted release next serves them.
+  - If an earlier version of the watcher saw the link go missing and come back, the lines in between are counted.
 - A firewall's refusals on a working page can undo a release. So can 404s for an old release's renamed scripts and styles, unless they're in `ignored_paths`.
 - At most 20,000 pages are remembered, and a forgotten page is new. That outranks rules 2, 8 and 9 in NOTES.md. On a site with over 10,000 pages that exist, a quiet page that was failing can be forgotten and count against a release, and requests for missing pages can change a verdict. A page's failures on probation can be forgotten too, so a release may be approved though a working page failed 15 or more requests.
 - The 120 seconds for timeouts are fixed, and only cover 504s. A bad release's failures that are logged later, or with another status, go in the trusted release's history, and can excuse that page until it's next served. There's no grace if the watcher never saw the link leave the trusted release. A release on probation is blamed for the timeouts of the one before it.
@@ -143,7 +167,7 @@ When you remove a page on purpose, answer it with 410 or a redirect, or its 404s
 
 ## What's proved and what's tested
 
-The claims are beside the code, and in the files src/*_rules.stet. They hold for any requests and any policy. They start from requests that have been read from the log, and take it as given which pages are strict or ignored.
+The claims are beside the code, and in the files src/*_rules.stet. They hold for any requests and any policy. They start from requests that have been read from the log, and take it as given which pages are strict or ignored. Those about counting requests and remembering pages leave out a change of `page_parameters`, and the pages that are excused after one.
 
 **Proved about verdicts:**
 - No verdict is reached on fewer requests than required. A probation starts at zero, and each request that's recorded adds at most one.
@@ -161,6 +185,11 @@ The claims are beside the code, and in the files src/*_rules.stet. They hold for
 - Requests for pages that don't exist yet, answered with 403 or 404, don't change the next release's verdict, whatever other requests, deployments and verdicts come between. That's while there are fewer than 20,000 pages, counting both releases' together.
 - Nor does a scan of any length under the trusted release, if at most 10,000 of its pages exist and the next release sees fewer than 20,000. On a larger site it can (see Limits).
 - A verdict doesn't depend on what the trusted release answered for a page that's new, including its 301s and 308s. That early visits through a redirect change no verdict across several releases is only tested.
+
+**Proved about page parameters:**
+- With none listed, a page is its bare path, and no query is taken for listed.
+- Carrying the counts over to another setting doesn't change which release is live or trusted, a bad verdict that has been reached, or a report. It leaves at most 20,000 pages in the history, and in an open probation.
+- Excusing a page that was split from a failing one makes it already failing, and changes nothing if the trusted release has found that page, or if no such failing page was noted. Noting them, and asking for the excuse, are only tested.
 
 **Proved about rollbacks and explanations:**
 - Once a switch is noticed, the pending verdict is gone, and the trusted release is the same as before. A release is only judged after a check found that its link is still live.
@@ -180,6 +209,8 @@ The claims are beside the code, and in the files src/*_rules.stet. They hold for
 - The order, timing and wording of notices, dropping those that are out of date, and everything about `trouble` and `recovered`.
 - That notices outlast a crash. An approval and its delivery are interrupted before every file operation, by a kill and by a power cut, and generated runs mix releases, outages, restarts and commands that fail.
 - Reading the log, reading each line once through rotations, rewrites and restarts, what each status means, and telling which pages are strict or ignored.
+- Which pieces of a query a page keeps, so that neither an unlisted name nor the order of names makes a separate page. That's compared with a plain model.
+- The counts after a change of `page_parameters`. On generated logs, adding a name gives the same figures as if it had always been listed, and no change counts a success or a crash twice, however much of the log is gone.
 - That the watcher notices switches and a missing link, passes on each request, asks for verdicts and tries again after a failure.
 - The checks on the link and the folder, and the swap itself. So it's only tested that a rollback never leads to an empty folder or a loop, on generated tangles of links. A rollback is interrupted before each of its file operations by a deployment, which has to stay live.
 - What happens after a crash. A rollback, an approval, a cancellation and a release that has to stay are each interrupted before every file operation, by a kill and by a power cut. Each has to end in one explanation.
