@@ -167,7 +167,11 @@ When you remove a page on purpose, answer it with 410 or a redirect, or its 404s
 
 ## What's proved and what's tested
 
-The claims are beside the code, and in the files src/*_rules.stet. They hold for any requests and any policy. They start from requests that have been read from the log, and take it as given which pages are strict or ignored. Those about counting requests and remembering pages leave out a change of `page_parameters`, and the pages that are excused after one.
+The claims are beside the code, and in the files src/*_rules.stet. They hold for any requests and any policy. They start from requests that have been read from the log, and take it as given which pages are strict or ignored.
+
+The rules about verdicts are proved of the counts that the watcher holds, so a verdict can still be wrong if those counts are. There are two gaps in what's proved about the counts:
+- **A change of `page_parameters`.** Nothing proves that the counts are right afterward, or that only the right pages are excused. REVIEWS.md has cases where a broken menu is then approved, and where an ignored page undoes a release.
+- **A full table,** which forgets pages, along with their failures (see Limits).
 
 **Proved about verdicts:**
 - No verdict is reached on fewer requests than required. A probation starts at zero, and each request that's recorded adds at most one.
@@ -175,10 +179,11 @@ The claims are beside the code, and in the files src/*_rules.stet. They hold for
 - Under the default limits, a release is never approved while a working page has had 15 or more requests and failed them all, however flaky it was before.
 - Failures that reach the ordinary limit always reach the strict one.
 - The failures of a page that was already failing are never blamed on a release. An ignored path has no part in a verdict, even if it was recorded before it was ignored.
-- A release is never condemned if every page that fails was served before, isn't new, and failed in at least as great a share of its recent requests then. One that crashes on every request to a site with no recent failures, and no page that's already failing, always is, given enough requests for a verdict and for the ordinary limit.
+- A release is never found clearly worse if each of its failing pages failed at least as often before, as a share of its recent requests. Those pages must have been served before, and not be new.
+- A release that crashes on every request to a healthy site is always found clearly worse, given enough requests for a verdict and for the ordinary limit. Healthy means that no page had a recent failure, or is already failing.
 
 **Proved about what's remembered:**
-- A request that isn't ignored is counted once, for its own page. If it's dated from the switch on, it's the live release's alone, unless that's already condemned. An earlier one is the trusted release's if it's from that release's last time live, and is otherwise left out. The one exception is a 504 within 120 seconds of a return to the trusted release, which is left out. Working out when each release was live, and the time of a return, is only tested.
+- A request that isn't ignored is counted once, for its own page. If it's dated from the switch on, it's the live release's alone, unless that's already condemned. An earlier one is the trusted release's if it's from that release's last time live, and is otherwise left out. The one exception is a 504 within 120 seconds of a return to the trusted release, which is left out. Working out when each release was live, and the time of a return, is only tested. It can go wrong if a link is made some time before it's moved into place (see REVIEWS.md).
 - A page is new, or already failing, in just the cases above. It stays failing when a request for it fails, and when a release that hasn't served it is approved or has to stay. After a success under the trusted release, other than a 301 or 308, only that release's requests decide.
 - When a release is approved or has to stay, its own answers become the history, along with the failing pages that it hasn't served and nothing else. If it has to stay, the working pages that it only answered with 403 or 404 are failing too.
 - The one exception to those three is that a full table forgets pages. It never holds more than 20,000. A page that exists is only forgotten if 10,000 others exist and are at least as busy, and a cut never keeps a quieter page, or one that was never found, in its place.
@@ -187,9 +192,9 @@ The claims are beside the code, and in the files src/*_rules.stet. They hold for
 - A verdict doesn't depend on what the trusted release answered for a page that's new, including its 301s and 308s. That early visits through a redirect change no verdict across several releases is only tested.
 
 **Proved about page parameters:**
-- With none listed, a page is its bare path, and no query is taken for listed.
-- Carrying the counts over to another setting doesn't change which release is live or trusted, a bad verdict that has been reached, or a report. It leaves at most 20,000 pages in the history, and in an open probation.
-- Excusing a page that was split from a failing one makes it already failing, and changes nothing if the trusted release has found that page, or if no such failing page was noted. Noting them, and asking for the excuse, are only tested.
+- With no names in the setting, a page is its bare path, and no query counts as listed.
+- Changing the setting doesn't change which release is live or trusted, a bad verdict that has been reached, or a report. It leaves at most 20,000 pages in the history, and in an open probation.
+- When a failing page can't be split (see Limits), the excuse for its parts makes a new page already failing, and never alters a page that isn't new. Which pages can't be split, and which are given the excuse, is only tested.
 
 **Proved about rollbacks and explanations:**
 - Once a switch is noticed, the pending verdict is gone, and the trusted release is the same as before. A release is only judged after a check found that its link is still live.
@@ -210,7 +215,7 @@ The claims are beside the code, and in the files src/*_rules.stet. They hold for
 - That notices outlast a crash. An approval and its delivery are interrupted before every file operation, by a kill and by a power cut, and generated runs mix releases, outages, restarts and commands that fail.
 - Reading the log, reading each line once through rotations, rewrites and restarts, what each status means, and telling which pages are strict or ignored.
 - Which pieces of a query a page keeps, so that neither an unlisted name nor the order of names makes a separate page. That's compared with a plain model.
-- The counts after a change of `page_parameters`. On generated logs, adding a name gives the same figures as if it had always been listed, and no change counts a success or a crash twice, however much of the log is gone.
+- The counts after one change of `page_parameters`, on generated logs. If the log is whole and the rest of the policy stays the same, adding a name gives the same figures as if it had always been listed. Taking a name off may not. However much of the log is gone, an open probation's successes and crashes aren't counted twice, though the trusted release's can be.
 - That the watcher notices switches and a missing link, passes on each request, asks for verdicts and tries again after a failure.
 - The checks on the link and the folder, and the swap itself. So it's only tested that a rollback never leads to an empty folder or a loop, on generated tangles of links. A rollback is interrupted before each of its file operations by a deployment, which has to stay live.
 - What happens after a crash. A rollback, an approval, a cancellation and a release that has to stay are each interrupted before every file operation, by a kill and by a power cut. Each has to end in one explanation.
