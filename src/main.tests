@@ -1287,6 +1287,19 @@ test "each ending's explanation is sent, in order" with scenarios {
   })
 }
 
+test "a visitor's method doesn't begin a row, unless it begins with a letter" with scenarios {
+  with_notices(bistro_told, _ => {
+    slow_release("v2", [("~!id /menu", 200, 1), ("M-SEARCH /menu", 200, 1)])
+    wait(10s)
+    expect status_lines().any(line => line.starts_with("?~!id /menu "))
+    answer(usual)
+    expect live() == "v2" and latest_report().has("Requests counted: 102 (100 required).")
+    expect row_for("?~!id /menu") is not none and row_for("M-SEARCH /menu") is not none
+    expect not latest_report().any(line => line.starts_with("~"))
+    expect Phone.received().map(told => copy told.message) == explanations()
+  })
+}
+
 test "a notice that fails is tried at growing intervals, and logged once" with scenarios {
   with_notices(bistro_told, process => {
     Phone.set_conduct(:broken, "bistro")
