@@ -1,4 +1,5 @@
-import ./samples { page, traffic_of }
+import ./requests
+import ./samples { log_line, page, traffic_of }
 import ./traffic { Traffic }
 import ./verdict
 
@@ -53,4 +54,21 @@ test "a visitor can't put control characters in an explanation" {
   after = traffic_of([("/\u{1b}[2J", :server_error, 1)])
   expect not text(report_of(:canceled("\u{1b}"), Traffic.new(), after), Policy {})
     .contains("\u{1b}")
+}
+
+test "whatever visitors request, each page has one row, which begins with /, ? or a letter" (
+  method: Text,
+  path: Text,
+  is_requested_again: Bool,
+) {
+  // A web server escapes these, so that they can't end the request or the line.
+  escaped = "{method} /menu{path}".replace(`\`, `\\`).replace(`"`, `\"`).replace("\n", `\n`)
+  line = log_line(Moment.epoch(), "{escaped} HTTP/1.1", 200)
+  :request(request) = requests.parse(line, Policy {}.parameters()) else return
+  var seen = Traffic.new()
+  seen.record(request.page, :served)
+  after = if is_requested_again { copy seen } else { Traffic.new() }
+  policy = Policy { strict_words: ["/"] }
+  shown = evidence(verdict.review(seen, after, policy), policy)
+  expect shown.lines() is [_, "", _, row, "", _, _] and row[0] is '/' | '?' | 'a'..='z' | 'A'..='Z'
 }

@@ -13,6 +13,11 @@ pub Page is Bytes
 
 pub Page is Shown {
   fn text(self) -> Text {
+    // This begins a row of a notice, and a mail command may run a line that begins with ~.
+    claim if @path.starts_with("/") {
+      result.size > 0 and result[0] is '/' | '?' | 'a'..='z' | 'A'..='Z'
+    }
+
     if @method == "GET" { @path } else { "{@method} {@path}" }
   }
 }
