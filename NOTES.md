@@ -17,6 +17,7 @@
 11. A command that hangs or fails never delays or changes a verdict, a rollback or an explanation.
 12. A site that has never had `page_parameters` gets the same verdicts and explanations as before there was such a setting.
 13. Neither a parameter that isn't listed nor the order of different names ever makes a separate page.
+14. Whatever visitors request, every page's row begins with `/`, `?` or an ASCII letter.
 
 The limit on remembered pages outranks rules 2, 8 and 9.
 

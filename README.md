@@ -40,7 +40,7 @@ It's run as written, without a shell, once for each notice. The message is its s
 exec mail -s "$PROBATION_SITE: $PROBATION_KIND" "$1"
 ```
 
-**The command has your rights:** it can do all that the user who runs the watcher can, inside the root or not. So keep it and the config where nobody else can change them. A message can quote paths that visitors made up, so never run it as code.
+**The command has your rights:** it can do all that the user who runs the watcher can, inside the root or not. So keep it and the config where nobody else can change them. A message can quote paths that visitors made up, so never run it as code. Some versions of `mail` run a line that begins with `~`, so a method that doesn't begin with an ASCII letter has `?` before it in its row, as in `?~!id /menu`.
 
 Try it, and then restart the watcher:
 
@@ -202,6 +202,7 @@ The rules about verdicts are proved of the counts that the watcher holds, so a v
 - A bad verdict is saved, and then its rollback is tried, unless a file operation fails first. The release only stays as the trusted one if that try found the earlier one gone.
 - The link is only switched back after checks found that the earlier release isn't gone and that the condemned link is still live.
 - Every probation that ends leaves exactly one report, with the next number, how it ended and its evidence.
+- A page whose path begins with `/` is shown beginning with `/`, `?` or an ASCII letter. That every page has such a path, and begins its row, is only tested.
 - A report is saved in the state before its explanation is written, and is only forgotten once that file has been written and synced.
 
 **Proved about notices:**

@@ -18,7 +18,9 @@ pub Page is Shown {
       result.size > 0 and result[0] is '/' | '?' | 'a'..='z' | 'A'..='Z'
     }
 
-    if @method == "GET" { @path } else { "{@method} {@path}" }
+    if @method == "GET" { return @path }
+    mark = if @method.get(0)?.is_letter() == true { "" } else { "?" }
+    "{mark}{@method} {@path}"
   }
 }
 
