@@ -2061,3 +2061,19 @@ test "a page that's split from a failing one is excused in a probation that's op
     expect is_approved_on_100("v3")
   })
 }
+
+test "a release that refuses every booking is rolled back" with scenarios {
+  with_v1([("POST /booking", 302, 10)], _ => {
+    slow_release("v2", usual + [("POST /booking", 405, 30)])
+    expect is_rolled_back_on(130)
+    expect row_for("POST /booking") == "POST /booking | strict | 0 of 10 | 30 of 30 | CLEARLY WORSE"
+  })
+}
+
+test "a method that has only ever been refused is a new page" with scenarios {
+  with_v1([("POST /booking", 405, 2)], _ => {
+    slow_release("v2", usual + [("PUT /menu", 405, 10), ("POST /booking", 500, 3)])
+    expect is_rolled_back_on(103) and row_for("PUT /menu") is none
+    expect row_for("POST /booking") == "POST /booking | strict | not found | 3 of 3 | CLEARLY WORSE"
+  })
+}
