@@ -305,6 +305,19 @@ test "requests that the web server turns down neither undo a release nor excuse 
   if is_failure(outcome) { expect site.phase is :condemned(_) } else { expect site.trusted == "b" }
 }
 
+// README.md's statuses by which a release shows that it can't serve a page.
+fn is_breakage(status: Int) -> Bool { status is 403..=405 | 500..=599 and status != 505 }
+
+test "every status that breaks a working page undoes a release, and no other does" {
+  (method, status) = (each("GET", "POST"), each(100..=599))
+  var site = Site.new(link_to("a", 0), start)
+  site.read_all(List.filled(10, log_line(start, "{method} /booking HTTP/1.1", 302)))
+  site.deploy("b")
+  site.read_all(List.filled(15, log_line(start, "{method} /booking HTTP/1.1", status)))
+  site.answer(:served, 50)
+  expect (site.phase is :condemned(_)) == is_breakage(status)
+}
+
 // What one visit to a page that isn't there leaves in the log.
 table Visit         | statuses: List<Int> {
   not_found         | [404]
