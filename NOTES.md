@@ -23,7 +23,7 @@ The limit on remembered pages outranks rules 2, 8 and 9.
 
 ## Other rules
 - A page is a method, a path and the listed pieces of its query. HEAD counts as GET. /menu and /menu/ are different pages.
-- A 403 or 404 with a query is left out unless all of its pieces are listed. An empty piece, as in `?` or `?p=menu&`, isn't listed. Other 4xx statuses are left out, as are request lines of over 2,048 bytes.
+- A 403 or 404 with a query is left out unless all of its pieces are listed. An empty piece, as in `?` or `?p=menu&`, isn't listed. A 405 or 501 is a 404 in every rule. Other 4xx statuses, including 499, are left out, as are request lines of over 2,048 bytes.
 - The last piece of a name is chosen among the listed ones, so `?p=menu&p=` is `?p=menu`. Names are sorted by their bytes. Reordering or repeating the names in the setting doesn't change it.
 - When `page_parameters` has changed, the trusted release's history and an open probation are counted again from the log, so that rules 2 and 9 hold of the new pages. That leaves out the second of a switch, and all that's from before the link last came back from being missing.
 - If the log lacks some of a page's requests, that page keeps its counts, and those that now differ only in an unlisted name are added up. The failing ones are taken as the latest. Pages that were never found aren't added, nor are a probation's requests for one that was already failing.

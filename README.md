@@ -119,7 +119,7 @@ To change the setting, edit it and restart the watcher. It reads the current log
 ## How a release is judged
 
 - It's compared with the *trusted* release: the last one that was approved or had to stay, or the one that was live when the site was first watched. If C replaces B while B is on probation, C is compared with A, and a rollback restores A.
-- A 2xx or 3xx is a success, and a 5xx is a failure. A 403 or 404 is a failure only on a page that the trusted release served. Anyone can get a 501 or 505 by making up a request, so a 501 is treated as a 404 throughout, and a 505 is left out.
+- A 2xx or 3xx is a success, and a 5xx is a failure. A 403 or 404 is a failure only on a page that the trusted release served. A 405 is treated as a 404 throughout. Anyone can get a 501 or 505 by making up a request, so a 501 is treated as a 404 too, and a 505 is left out.
 - A 504 is left out of the trusted release's history if it's dated less than 120 seconds after the link went back to that release, by a rollback or by hand, since it may have begun under the other. A release on probation has no such grace.
 - A page that's *already failing* stays so, through any number of releases and restarts, until a release that is or becomes the trusted one answers it with a success. From then on that release's own requests decide. A 301 or 308 doesn't mend it if that release has answered it with 403 or 404 too. Nothing else is carried past a newly trusted release. A page can also be already failing because a change of `page_parameters` split it from one that was (see Limits).
 - When a bad release has to stay, a page that was working before it, and that it answered only with 403 or 404 on probation, is already failing, whether or not there were 301s or 308s too. After an approval such a page is new, since it may have been removed on purpose.

@@ -78,16 +78,16 @@ pub fn parse(line: [u8], parameters: Parameters) -> Line {
 }
 
 // With more of a query than the page keeps, as in /?author=7, it may be only the thing asked for
-// that's missing. Anyone can get a 501 by making up a method, or a 505 by making up a version of
-// HTTP, so those aren't crashes.
+// that's missing. Anyone can get a 405 or 501 by making up a method, or a 505 by making up a
+// version of HTTP, so those aren't crashes.
 table outcome_of(status: Int, has_other_query: Bool) -> Outcome? {
-  301 or 308        | _     => :moved
-  200..=399         | _     => :served
-  403 or 404 or 501 | false => :missing
-  501 or 505        | _     => none
-  504               | _     => :timed_out
-  500..=599         | _     => :server_error
-  _                 | _     => none
+  301 or 308       | _     => :moved
+  200..=399        | _     => :served
+  403..=405 or 501 | false => :missing
+  501 or 505       | _     => none
+  504              | _     => :timed_out
+  500..=599        | _     => :server_error
+  _                | _     => none
 }
 
 // Apache writes a quote in a request as \", and a backslash as \\.

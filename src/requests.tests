@@ -26,21 +26,21 @@ test "a line gives a page and its outcome" {
   expect reading("POST /book HTTP/1.1", 303) == "POST /book served"
   expect reading("GET /menu HTTP/1.1", each(302, 307)) == "/menu served"
   expect reading("GET /menu?day=2 HTTP/1.1", each(301, 308)) == "/menu moved"
-  expect reading("GET /menu HTTP/1.1", each(403, 404, 501)) == "/menu missing"
+  expect reading("GET /menu HTTP/1.1", each(403, 404, 405, 501)) == "/menu missing"
   expect reading("GET {each("/menu", "/menu?day=2")} HTTP/1.1", 504) == "/menu timed_out"
   expect reading("GET /menu?day=2 HTTP/1.1", each(500, 502, 599)) == "/menu server_error"
 }
 
 test "a visitor's mistake, or a page that was removed on purpose, says nothing" {
-  expect reading("GET /menu HTTP/1.1", each(101, 400, 401, 405, 410, 429, 499)) == "irrelevant"
+  expect reading("GET /menu HTTP/1.1", each(101, 400, 401, 410, 429, 499)) == "irrelevant"
   expect reading("GET /menu HTTP/9.9", 505) == "irrelevant"
-  expect reading("GET /?author=7 HTTP/1.1", each(404, 501)) == "irrelevant"
+  expect reading("GET /?author=7 HTTP/1.1", each(404, 405, 501)) == "irrelevant"
   expect reading(each("-", "", `\x16\x03`, "CONNECT a.example:443 HTTP/1.1"), 500) == "irrelevant"
   expect reading("GET /{"a".repeat(3000)} HTTP/1.1", 500) == "irrelevant"
 }
 
 test "a 403 or 404 with a query only counts if all of its pieces are listed" {
-  status = each(403, 404, 501)
+  status = each(403, 404, 405, 501)
   expect reading("HEAD /?p=menu HTTP/1.1", status, ["p"]) == "/?p=menu missing"
   expect reading("GET / HTTP/1.1", status, ["p"]) == "/ missing"
   expect reading("GET /?{each("", "p=", "p=menu&dish=9")} HTTP/1.1", status, ["p"]) == "irrelevant"
