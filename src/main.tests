@@ -1684,6 +1684,41 @@ test "trouble and its end don't outlast a stop or a kill" with scenarios {
   })
 }
 
+const no_log = `"./bistro.log": no such file or folder`
+
+fn times_logged(process: HostProcess, problem: Str) -> Int {
+  process.stderr().lines().count(line => line == "bistro/current: Will keep trying: {problem}")
+}
+
+test "a log that's removed is logged once, and told after a minute, as is its return"
+    with scenarios {
+  with_notices(bistro_told, process => {
+    scenarios.remove_file("bistro.log")
+    release("v2", [])
+    wait(55s)
+    expect times_logged(process, no_log) == 1 and Phone.tries() == []
+    wait(12s)
+    expect Phone.received() is [Told { kind: "trouble", message, .. }] and message == no_log
+    answer(usual)
+    expect is_approved_on_100("v2") and times_logged(process, no_log) == 1
+    expect kinds(Phone.received()).sorted() == ["approved", "recovered", "trouble"]
+  })
+}
+
+test "the verdict on a moved log's lines doesn't wait for a new log" with scenarios {
+  with_notices(bistro_told, process => {
+    rename("bistro.log", "moved.log")
+    wait(3s)
+
+    // The switch has to be marked at once, or these would be from before the mark.
+    deploy("v2")
+    wait(10ms)
+    visit("/menu", 500, 100, "moved")
+    wait(3s)
+    expect is_rolled_back_on(100) and times_logged(process, no_log) == 1
+  })
+}
+
 type Incident =
   | good_release
   | crashing_release
