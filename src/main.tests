@@ -1719,6 +1719,56 @@ test "the verdict on a moved log's lines doesn't wait for a new log" with scenar
   })
 }
 
+type Loss = removed | moved | still_written
+type Distraction = nothing | deployment | link_away | disk_full
+
+data Outage { loss: Loss, meanwhile: Distraction, is_long: Bool }
+
+type Outages = List<Outage> where it.size <= 3
+
+test "each loss of the log is logged once, and a long one is told, whatever else happens" (
+  outages: Outages,
+) with scenarios {
+  set_time_limit(120s)
+  with_notices(bistro_told, process => {
+    var expected = List<Text>()
+    for number, outage in outages {
+      match outage.meanwhile {
+        :nothing => {}
+        :deployment => deploy("r{number}")
+        :link_away => remove_link()
+        :disk_full => visit("/", 200, 1)
+      }
+
+      if outage.loss is :removed {
+        scenarios.remove_file("bistro.log")
+      } else {
+        rename("bistro.log", "moved-{number}.log")
+      }
+
+      if outage.meanwhile is :disk_full { scenarios.set_disk_fault(:full) }
+      is_written = outage.loss is :still_written and outage.meanwhile is not :disk_full
+      for _ in 0..if outage.is_long { 130 } else { 30 } {
+        if is_written { visit("/robots.txt", 404, 1, "moved-{number}") }
+        wait(500ms)
+      }
+
+      expect times_logged(process, no_log) == number + 1
+      scenarios.set_disk_fault(:ok)
+      if outage.meanwhile is :link_away { rename("www/bistro/aside", "www/bistro/current") }
+      wait(3s)
+      if outage.is_long { expected.push("trouble") }
+      expect kinds(Phone.received()).filter(kind => kind != "canceled") == expected
+
+      scenarios.write_file("bistro.log", "")
+      wait(3s)
+      if outage.is_long { expected.push("recovered") }
+      expect kinds(Phone.received()).filter(kind => kind != "canceled") == expected
+      expect times_logged(process, no_log) == number + 1
+    }
+  })
+}
+
 type Incident =
   | good_release
   | crashing_release
