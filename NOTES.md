@@ -38,6 +38,7 @@ The limit on remembered pages outranks rules 2, 8 and 9.
 - A probation has no time limit. On a quiet site it stays open until the requests come.
 - If the earlier release is gone, the bad release stays live and becomes the trusted one, and the explanation says so. What it answered on probation is its history. If its verdict was saved by a version that didn't keep those answers, it starts with none.
 - A rollback waits until its verdict has been saved. It's retried every second, as is a missing log or link, and the problem is logged once.
+- A log is missing while nothing has its name, even if a file that was moved from there still gets lines. Those count, and their verdict doesn't wait. An empty file ends it. It's logged even if something else is wrong too, but then a `trouble` gives the other reason.
 - The earlier folder is looked at just before the swap. If the watcher may not list it, it's restored, even if it's in fact empty. If the listing fails for any other reason, the rollback is retried.
 - A deployment that lands in the instant of a rollback is swapped out and straight back in. If the watcher dies between the two, it goes back at the next start. On a disk that can't swap two names, such as NFS, that deployment is lost.
 - At 20,000 pages, a release's table, which includes the failing pages that it took over, is cut to the 10,000 busiest, and paths that were never found go first. A failing page ranks by the requests in its last known figures too. A page that's forgotten is treated as new. The failing pages that couldn't be split after a change of `page_parameters` are kept beside that table.

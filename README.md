@@ -53,7 +53,7 @@ That sends "Test notice." as kind `test` for each site, prints how each went, an
 | `approved`, `rolled-back`, `not-rolled-back`, `canceled`, `overtaken` | A probation has ended, and its explanation is written | The explanation |
 | `warning` | The release would be rolled back, but has had too few requests. It isn't a verdict | "Warning: v2 looks clearly worse than v1, …", and the evidence |
 | `reminder` | A probation is still open `remind_after_minutes` after its switch | "Still waiting: v2 is on probation, …", and the evidence |
-| `trouble` | The watcher has kept trying for 60 seconds on end, as with a missing link or an unreadable log | The reason |
+| `trouble` | The watcher has kept trying for 60 seconds on end, as with a missing link, or a log that's missing or unreadable | The reason |
 | `recovered` | It's working again after a `trouble` was delivered | "Working again." |
 
 - Exit code 0 means delivered. A command that's still running after 30 seconds is killed with its children, and has failed. Stopping the watcher kills it too.

@@ -52,6 +52,15 @@ pub type Follower {
 
 pub fn Follower.new(path: Path, position: Position) -> Follower { Follower { path, position } }
 
+// Returns the error if the log is missing. A file that was moved from there is still followed.
+pub fn Follower.absence(self) -> io.Error? {
+  _ = file_details.open_regular_file(@path) catch e {
+    if e.reason is :missing { return e }
+  }
+
+  none
+}
+
 // Returns where the log ends now. After a rotation, it stays with the old file until that's quiet.
 pub fn Follower.measure(edit self) -> Size {
   if @file is none or @file?.size() == @finished_size { @open_latest() }

@@ -37,7 +37,8 @@ pub type Watcher {
   retry: Retry = Retry.new(),
   alarm: Alarm = Alarm.new(),
   changes: unix.Watcher? = none,
-  problem: Text? = none,  // what went wrong in the last turn
+  has_failed: Bool = false,   // The last turn's work was cut short.
+  problems: List<Text> = [],  // what was wrong in the last turn
   // The link hasn't been looked at since the watcher started.
   is_starting: Bool = true,
   // The link has been missing since the log was last marked.
@@ -141,19 +142,30 @@ fn Watcher.take_turn(edit self) {
     _ = Watch.add(watch, @entry.log)
   }
 
-  problem = @work()
+  failure = @work()
   if tasks.is_canceled() { return }
-  if problem != @problem {
-    @say(if problem is some(why) { "Will keep trying: {why}" } else { "Working again." })
+  @has_failed = failure is not none
+
+  // A missing log needn't stop the work, and mustn't be hidden by something that does.
+  var problems = List<Text>()
+  if failure is some(why) { problems.push(why) }
+  if @log.absence() is some(why) { problems.push_unique("{why}") }
+  @log_problems(problems)
+  @post_notices()
+}
+
+fn Watcher.log_problems(edit self, take problems: List<Text>) {
+  for why in problems {
+    if not @problems.has(why) { @say("Will keep trying: {why}") }
   }
 
-  @problem = problem
-  @post_notices()
+  if problems.is_empty() and not @problems.is_empty() { @say("Working again.") }
+  @problems = problems
 }
 
 fn Watcher.pause(self) {
   // A failed rollback changes the folder, so waiting for a change would retry it with no pause.
-  was_woken = @problem is none and @changes is some(watch) and wait_for_change(watch)
+  was_woken = not @has_failed and @changes is some(watch) and wait_for_change(watch)
   if not was_woken { _ = tasks.sleep(tick) }
 }
 

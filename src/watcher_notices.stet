@@ -6,7 +6,7 @@ part of watcher
 fn Watcher.post_notices(edit self) {
   if replace(edit @is_just_judged, false) { @warn() }
   @remind()
-  @alarm.observe(@problem, Clock.monotonic(), edit @outbox)
+  @alarm.observe(@problems.first(), Clock.monotonic(), edit @outbox)
 
   // If this fails, the next turn tries again and says why.
   if @outbox != @saved_outbox {
