@@ -2162,3 +2162,68 @@ test "a method that has only ever been refused is a new page" with scenarios {
     expect row_for("POST /booking") == "POST /booking | strict | not found | 3 of 3 | CLEARLY WORSE"
   })
 }
+
+const menu_timed_out = "/menu | strict | 0 of 40 | 20 of 20 | CLEARLY WORSE"
+
+fn menu_timeouts(began: Moment) -> Text { log_line(began, "GET /menu HTTP/1.1", 504).repeat(20) }
+
+// Release v2 answers ten requests when it has been live for ten seconds. Returns their time.
+fn ten_requests_for_v2() -> Moment {
+  deploy("v2")
+  wait(10s)
+  at = now()
+  answer([("/", 200, 10)])
+  at
+}
+
+test "a rotation doesn't lose the slow requests that the new log begins with" with scenarios {
+  with_v1([], first => {
+    var process = first
+    latest = ten_requests_for_v2()
+    if each(false, true) {
+      restart(edit process, :stopped, () => {})
+    }
+
+    if each(false, true) { rename("bistro.log", "moved.log") } else { truncate_log() }
+    wait(3s)
+    append_to_log(menu_timeouts(latest - 5s))
+    wait(3s)
+    answer([("/", 200, 490)])
+    expect is_rolled_back_on(520) and row_for("/menu") == menu_timed_out
+  })
+}
+
+fn truncate_log() {
+  main_host().run_function(() => {
+    io.open_to_write("bistro.log").resize(0) catch e { panic("the log can't be emptied: {e}") }
+  })
+}
+
+test "a rotation doesn't lose the slow requests that reach the moved file" with scenarios {
+  with_v1([], _ => {
+    latest = ten_requests_for_v2()
+    rename("bistro.log", "moved.log")
+    answer([("/", 200, 1)])
+    wait(each(0s, 116s))
+    append_to_log(menu_timeouts(latest - 5s), "moved")
+    wait(12s)
+    expect status_lines()[1] == "Requests counted: 31 (100 required)."
+    answer([("/", 200, 489)])
+    expect is_rolled_back_on(520) and row_for("/menu") == menu_timed_out
+  })
+}
+
+test "a log that's replaced by its last lines isn't taken for a rotation" with scenarios {
+  with_v1([], _ => {
+    slow_release("v2", [("/", 200, 60)])
+    log = scenarios.read_file("bistro.log") else panic("it has been written")
+    scenarios.write_file("trimmed.log", log.lines().last_items(80).join("\n") + "\n")
+    rename("trimmed.log", "bistro.log")
+    wait(3s)
+    answer([("/", 200, 20)])
+    wait(10s)
+    expect reports() == [] and status_lines()[1] == "Requests counted: 80 (100 required)."
+    answer([("/menu", 200, 20)])
+    expect is_approved_on_100("v2")
+  })
+}
