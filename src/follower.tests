@@ -183,3 +183,82 @@ test "each request is read once, whatever is done to the log" (chores: List<Chor
 
   expect found == written
 }
+
+type Age = Int where 0 <= it <= 120
+type Generation = Int where 0 <= it <= 2
+
+// Its request began `age` seconds ago, and its worker opened the log `behind` rotations ago.
+data Entry { age: Age, behind: Generation, times: Kept }
+
+type Upkeep = nothing | move | move_back | truncate | trim(Kept, in_place: Bool) | mask | restart
+
+data Round { pause: Age, upkeep: Upkeep, entries: List<Entry> }
+
+// A web server, and the files that it has written to.
+type Server {
+  lines: List<Text> = [],                       // what the log has now
+  moved: List<(Int, Moment, List<Text>)> = [],  // each file's number, when it was moved, its lines
+  written: List<Text> = [],
+}
+
+fn Server.write(edit self, entry: Entry) {
+  line = request_at(Clock.now() - 1s * entry.age, "/{@written.size}")
+  batch = List.filled(entry.times, line)
+  @written.extend(batch)
+  if edit @moved.get(@moved.size - entry.behind) is some((number, since, lines))
+      and Clock.now() - since <= 120s {
+    append("log.{number}", batch.join(""))
+    lines.extend(batch)
+  } else {
+    append("log", batch.join(""))
+    @lines.extend(batch)
+  }
+}
+
+fn Server.rewrite(edit self, take lines: List<Text>, in_place: Bool) {
+  if in_place { io.open_to_write("log").resize(0) } else { io.remove("log") }
+  append("log", lines.join(""))
+  @lines = lines
+}
+
+test "each request is read once, however slow it was and whichever file it reaches" (
+  rounds: List<Round>,
+) {
+  var log = following(""), server = Server {}, found = log.news()
+  prompt = Entry { age: 0, behind: 0, times: 1 }
+  for number, Round { pause, upkeep, entries } in rounds {
+    _ = tasks.sleep(1s * pause)
+    found.append(log.news())
+    match upkeep {
+      :nothing => {}
+      :move => {
+        io.rename("log", "log.{number}")
+        server.moved.push((number, Clock.now(), replace(edit server.lines, [])))
+        append("log", "")
+      }
+      :move_back => if server.moved.pop() is some((earlier, _, lines)) {
+        io.rename("log.{earlier}", "log")
+        server.lines = lines
+      }
+      :truncate => server.rewrite([], in_place: true)
+      :trim(kept, in_place) => server.rewrite(copy server.lines.last_items(kept), in_place)
+      :mask => {
+        server.write(prompt)  // This is in both files, and has been read in neither.
+        server.rewrite(server.lines.map(line => line.replace("::1", "::0:0")), in_place: false)
+      }
+      :restart => {
+        // What's rotated or rewritten around a stop is only told apart by its time.
+        _ = tasks.sleep(1s)
+        server.write(prompt)
+        found.append(log.news())
+        server.moved.clear()
+        log = Follower.new("log", log.position)
+        found.append(log.news())
+      }
+    }
+
+    for entry in entries { server.write(entry) }
+    found.append(log.news() + log.news())
+    expect found.map(line => "{line}\n".replace("::0:0", "::1")).sorted() == server.written.sorted()
+  }
+}
