@@ -18,6 +18,7 @@
 12. A site that has never had `page_parameters` gets the same verdicts and explanations as before there was such a setting.
 13. Neither a parameter that isn't listed nor the order of different names ever makes a separate page.
 14. Whatever visitors request, every page's row begins with `/`, `?` or an ASCII letter.
+15. A rotation never gets a request counted twice.
 
 The limit on remembered pages outranks rules 2, 8 and 9.
 
@@ -30,7 +31,7 @@ The limit on remembered pages outranks rules 2, 8 and 9.
 - If the log lacks some of a failing page's failures, each page that's split from it is already failing unless the trusted release has a history for it. That outranks "its own history", for rule 2. It ends at the first change of trusted release at which any of them is working. Such a page's "Failed before" has the figures of the one that it was split from.
 - A line counts for a new release only if it was logged after the mark and isn't dated before the switch. Lines from the trusted release's last time live are its history, even if they're read after the switch. Unread lines from the second of a switch, and those logged while there was no link, count for neither release.
 - The 120 seconds for timeouts are counted from the second of the switch back. Making the trusted release's link again neither starts nor ends them.
-- If the log is trimmed or rewritten, its lines up to the second of the newest one that was read are skipped. Lines that were rotated away while the watcher was stopped are never read.
+- A moved log is read for 120 seconds after the watcher first finds something in the new one, and then until it's quiet. So is a log that was replaced. A moved log that's then emptied or overwritten is read no further.
 - If the link or its folder is moved away and back, and the watcher doesn't see it gone, the lines in between count as usual. So do they if it's stopped while the folder is away.
 - The watcher makes its folder of records again as soon as that's removed, so stop it before you remove a site.
 - A switch that was made while the watcher was stopped, or while the log couldn't be read, has no mark, so the lines dated after its second count.

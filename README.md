@@ -154,6 +154,11 @@ When you remove a page on purpose, answer it with 410 or a redirect, or its 404s
   - The old page keeps its history, so if it's strict, one approval may wait for it. If the probation's own requests for it can't all be split, they're judged together as before, apart from the later ones.
   - Pages that become one are added up, with the failing ones last. So one that was failing can excuse the others until the trusted release next serves them.
   - If an earlier version of the watcher saw the link go missing and come back, the lines in between are counted.
+- While the watcher runs, a rotation loses no line that's dated up to 120 seconds before the newest one read, whether it's in the new log or reaches the moved file within 120 seconds. But a trimmed or rewritten log mustn't be counted again, and one rule tells the two apart. A line is an *old* one if it's dated earlier than that, or has the time, request, status and size of one that was read. If a log starts again with an old line, its old lines are skipped until one is dated after the newest. If that first line is from the newest second, the log has to include the last line that was read, too. So:
+  - If a new log begins with a request that's just like one in the old log, from the same second, such requests can be lost, though no more of each than were read.
+  - If a rewrite changes the time, request, status or size of a line from those 120 seconds, that line is counted again. If it's the first line, so is the whole log. So is a log that's left with lines from the newest second alone, and without its last one.
+  - A restart only remembers the lines of the current log. If that was rotated, trimmed or rewritten while the watcher was stopped, or is empty at the start, any line up to the second of the newest one read may be skipped.
+  - Lines are never read if they were rotated away while the watcher was stopped, or if a rotation copies and truncates the log before the watcher has got to them.
 - A firewall's refusals on a working page can undo a release. So can 404s for an old release's renamed scripts and styles, unless they're in `ignored_paths`.
 - At most 20,000 pages are remembered, and a forgotten page is new. That outranks rules 2, 8 and 9 in NOTES.md. On a site with over 10,000 pages that exist, a quiet page that was failing can be forgotten and count against a release, and requests for missing pages can change a verdict. A page's failures on probation can be forgotten too, so a release may be approved though a working page failed 15 or more requests.
 - The 120 seconds for timeouts are fixed, and only cover 504s. A bad release's failures that are logged later, or with another status, go in the trusted release's history, and can excuse that page until it's next served. There's no grace if the watcher never saw the link leave the trusted release. A release on probation is blamed for the timeouts of the one before it.
@@ -214,7 +219,7 @@ The rules about verdicts are proved of the counts that the watcher holds, so a v
 - Running the command, telling whether it succeeded, killing it, and trying again. So is that it holds up no verdict and no other site.
 - The order, timing and wording of notices, dropping those that are out of date, and everything about `trouble` and `recovered`.
 - That notices outlast a crash. An approval and its delivery are interrupted before every file operation, by a kill and by a power cut, and generated runs mix releases, outages, restarts and commands that fail.
-- Reading the log, reading each line once through rotations, rewrites and restarts, what each status means, and telling which pages are strict or ignored.
+- Reading the log, reading each line once through rotations, slow requests, rewrites and restarts, what each status means, and telling which pages are strict or ignored.
 - Which pieces of a query a page keeps, so that neither an unlisted name nor the order of names makes a separate page. That's compared with a plain model.
 - The counts after one change of `page_parameters`, on generated logs. If the log is whole and the rest of the policy stays the same, adding a name gives the same figures as if it had always been listed. Taking a name off may not. However much of the log is gone, an open probation's successes and crashes aren't counted twice, though the trusted release's can be.
 - That the watcher notices switches and a missing link, passes on each request, asks for verdicts and tries again after a failure.

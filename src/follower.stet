@@ -2,55 +2,138 @@
 import file_details
 import io
 import tasks
+import unix
 import ./requests
+import ./seen_lines { Copies, SeenLines, slowest_request }
 
 // This is far above the longest line that a web server writes, so a longer one is skipped.
 const chunk_bytes = 1 << 20
 
-const head_bytes = 256
+const sample_bytes = 256
 
+// What's saved of a Follower. Its fields are those of its Place and its SeenLines.
 pub data Position {
   offset: Size = 0,
   is_mid_line: Bool = false,
-  // The log's first bytes, which hold a time. They show when the log has been started again, even
-  // if it has the same inode and has already grown past `offset`.
   head: List<u8> = [],
-  // The newest line that has been read, without the address, which a rewrite may have masked.
   newest: (Moment, List<u8>)? = none,
-  // The log was started again with old lines in it, as by `tail -n` or `sed -i`.
   is_rereading: Bool = false,
 }
 
-// Tells a rewritten log from a rotated one, by the lines that it starts with.
-fn Position.has_read_some_of(self, first_lines: [u8]) -> Bool {
-  (newest_at, newest_rest) = @newest else return false
-  dated = first_lines.split('\n').filter_map(line => requests.cut_at_time(line))
-  (dated.first() is some((at, _)) and at < newest_at)
-    or dated.any(((at, rest)) => at == newest_at and rest == newest_rest)
+// How far one file has been read.
+type Place {
+  offset: Size = 0,
+  is_mid_line: Bool = false,
+  // The file's first bytes, which hold a time. They show when it has been started again, even if it
+  // has the same inode and has already grown past `offset`.
+  head: List<u8> = [],
+  tail: List<u8> = [],  // the last bytes before `offset`, since a rewrite may leave the first alone
+  // It was started again with old lines in it, as by `tail -n` or `sed -i`.
+  copies: Copies? = none,
+  finished_size: Size? = none,  // its size when it was last read to its end
 }
 
-// Takes note of the next line, and returns false if it has been read before.
-fn Position.admit(edit self, line: [u8], now: Moment) -> Bool {
-  (at, rest) = requests.cut_at_time(line) else return true
-  if @newest is some((newest_at, _)) {
-    if @is_rereading and at <= newest_at { return false }
-    if at < newest_at { return true }
+// Returns the file's size, or none if it has been started again.
+fn Place.measure(edit self, file: io.File) -> Size? {
+  size = file.size()
+  head = file.read_exact(0, min(size, sample_bytes)) else fail file.error(:changed)
+  if size < @offset or not head.starts_with(@head) { return none }
+  if file.read_exact(@offset - @tail.size, @tail.size) != @tail { return none }
+  @head = head
+  size
+}
+
+fn Place.pass(edit self, bytes: [u8]) {
+  @offset += bytes.size
+  @tail = copy bytes.last_items(sample_bytes)
+}
+
+// Passes on each whole line before `end`, with false if it's a copy of one that has been seen. If
+// the task is canceled or a read fails, the place is still just after the last of them.
+fn Place.read_to(
+  edit self,
+  file: io.File,
+  end: Size,
+  edit seen: SeenLines,
+  handle: fn([u8], Bool),
+) {
+  while @offset < end {
+    size = min(end - @offset, chunk_bytes)
+    chunk = file.read_exact(@offset, size) else return  // It has just been truncated.
+    if chunk.find_last('\n') is some(last) {
+      lines = chunk[..last]
+      inode = file_details.metadata_of(file).inode
+      if @offset == 0 { @copies = seen.copies_in(lines) }
+      now = Clock.now().round_down(1s)
+      for line in lines.split('\n') {
+        is_whole = not replace(edit @is_mid_line, false)
+        if is_whole { handle(line, seen.admit(line, edit @copies, now)) }
+      }
+
+      seen.note_end(inode, lines[(lines.find_last('\n') else -1) + 1..])
+      @pass(chunk[..=last])
+    } else if size == chunk_bytes {
+      @pass(chunk)
+      @is_mid_line = true
+    } else {
+      break  // The rest of the line is yet to be written.
+    }
+
+    if @offset < end and not tasks.yield_now() { return }
   }
 
-  // One line from the future mustn't make all the lines until then look old.
-  @newest = (min(at, now), copy rest)
-  @is_rereading = false
-  true
+  @finished_size = end
+}
+
+fn Place.skip_to(edit self, file: io.File, end: Size) {
+  size = min(end, sample_bytes)
+  @tail = file.read_exact(end - size, size) else fail file.error(:changed)
+  @is_mid_line = end > 0 and @tail.last() != '\n'
+  @offset = end
+}
+
+// A file that has had the log's name. The web server's workers may still finish requests in it.
+type Former { file: io.File, place: Place, since: MonotonicTime? = none, end: Size = 0 }
+
+// Finds where the file ends now, and returns false if there's nothing more to be had from it.
+fn Former.measure(edit self) -> Bool {
+  now = Clock.monotonic()
+  since = @since else now
+  @since = since
+  is_late = now - since > slowest_request
+  size = @place.measure(@file) catch e {
+    if not is_late { fail e }
+    none
+  }
+
+  @end = size else return false
+  not is_late or @place.finished_size != @end
 }
 
 pub type Follower {
   pub readonly path: Path,
-  pub readonly position: Position,
+  place: Place,
+  seen: SeenLines,
   file: io.File? = none,
-  finished_size: Size? = none,  // the file's size when it was last read to its end
+  formers: List<Former> = [],  // oldest first
+  has_recalled: Bool = false,
 }
 
-pub fn Follower.new(path: Path, position: Position) -> Follower { Follower { path, position } }
+pub fn Follower.new(path: Path, position: Position) -> Follower {
+  Position { offset, is_mid_line, head, newest, is_rereading } = position
+  copies: Copies? = if is_rereading { :up_to_newest } else { none }
+  Follower { path, place: Place { offset, is_mid_line, head, copies }, seen: SeenLines.new(newest) }
+}
+
+pub fn Follower.position(self) -> Position {
+  Position {
+    offset: @place.offset,
+    is_mid_line: @place.is_mid_line,
+    head: @place.head,
+    newest: @seen.newest,
+    is_rereading: @place.copies is not none,
+  }
+}
 
 // Returns the error if the log is missing. A file that was moved from there is still followed.
 pub fn Follower.absence(self) -> io.Error? {
@@ -61,59 +144,71 @@ pub fn Follower.absence(self) -> io.Error? {
   none
 }
 
-// Returns where the log ends now. After a rotation, it stays with the old file until that's quiet.
+// Returns where the log ends now, and notes where its former files do.
 pub fn Follower.measure(edit self) -> Size {
-  if @file is none or @file?.size() == @finished_size { @open_latest() }
-  file = @file else panic("open_latest leaves a file open")
-  size = file.size()
-  head = file.read_exact(0, min(size, head_bytes)) else fail file.error(:changed)
-  if size < @position.offset or not head.starts_with(@position.head) {
-    @position = Position { ..@position, offset: 0, is_mid_line: false }
+  for at in reverse 0..@formers.size { @measure_former(at) }
+
+  // Whatever has taken the log's name, the old file's new lines come first.
+  @open_latest() catch e {
+    if @file is none or @file?.size() == @place.finished_size { fail e }
   }
 
-  @position.head = head
+  file = @file else panic("open_latest leaves a file open")
+  size = @place.measure(file) else {
+    @place = Place {}
+    return @measure()
+  }
+
+  if not @has_recalled { @recall() }
   size
+}
+
+fn Follower.measure_former(edit self, at: Size) {
+  if not @formers[at].measure() { _ = @formers.remove(at) }
 }
 
 // Passes on each whole line before `end`, which comes from `measure`. If the task is canceled or
 // a read fails, the position is still just after the last line that was passed on.
 pub fn Follower.read_to(edit self, end: Size, handle: fn([u8])) {
-  file = @file else panic("measure leaves a file open")
-  while @position.offset < end {
-    size = min(end - @position.offset, chunk_bytes)
-    chunk = file.read_exact(@position.offset, size) else return  // It has just been truncated.
-    if chunk.find_last('\n') is some(last) {
-      lines = chunk[..last]
-      if @position.offset == 0 { @position.is_rereading = @position.has_read_some_of(lines) }
-      now = Clock.now().round_down(1s)
-      for line in lines.split('\n') {
-        is_whole = not replace(edit @position.is_mid_line, false)
-        if is_whole and @position.admit(line, now) { handle(line) }
-      }
-
-      @position.offset += last + 1
-    } else if size == chunk_bytes {
-      @position.offset += size
-      @position.is_mid_line = true
-    } else {
-      break  // The rest of the line is yet to be written.
-    }
-
-    if @position.offset < end and not tasks.yield_now() { return }
+  // These come first, since a rewritten log may have copies of their last lines.
+  for edit former in @formers {
+    former.place.read_to(former.file, former.end, edit @seen, (line, is_new) => {
+      if is_new { handle(line) }
+    })
   }
 
-  @finished_size = end
+  if tasks.is_canceled() { return }
+  file = @file else panic("measure leaves a file open")
+  @place.read_to(file, end, edit @seen, (line, is_new) => if is_new { handle(line) })
 }
 
-// Passes on the file's lines again, up to the position, which stays as it is. Call `measure` first.
-pub fn Follower.reread(edit self, handle: fn([u8])) {
-  reached = replace(edit @position, Position {})
-  @read_to(reached.offset, handle) catch e {
-    @position = reached
-    fail e
+// Finds the recent lines that were read before the watcher started, from the position back.
+fn Follower.recall(edit self) {
+  file = @file else panic("open_latest leaves a file open")
+  var from = @place.offset
+  while from > 0 {
+    size = min(from, chunk_bytes)
+    from -= size
+    chunk = file.read_exact(from, size) else fail file.error(:changed)
+    has_recent = chunk.split('\n').any(line => {
+      requests.cut_at_time(line) is some((at, _)) and @seen.is_recent(at)
+    })
+
+    if not has_recent { break }
   }
 
-  @position = reached
+  var place = Place { offset: from, is_mid_line: from > 0 }, reread = SeenLines.new()
+  place.read_to(file, @place.offset, edit reread, (_, _) => {})
+  @seen.recall(reread)
+  if place.offset == @place.offset { @place.tail = place.tail }
+  @has_recalled = true
+}
+
+// Passes on the file's lines again, up to the position. Call `measure` first.
+pub fn Follower.reread(self, handle: fn([u8])) {
+  file = @file else panic("measure leaves a file open")
+  var place = Place {}, seen = SeenLines.new()
+  place.read_to(file, @place.offset, edit seen, (line, _) => handle(line))
 }
 
 // Marks the end of the log, so that `read_to` only passes on the lines that begin after it. The
@@ -123,9 +218,8 @@ pub fn Follower.mark_end(edit self, handle_earlier: fn([u8])) {
   @open_latest() catch io.Error { reason: :missing, .. } { return }
   end = @measure()
   @read_to(end, handle_earlier)
-  file = @file else panic("measure leaves a file open")
-  @position.is_mid_line = end > 0 and file.read_exact(end - 1, 1)?.first() != '\n'
-  @position.offset = end
+  for edit former in @formers { former.place.skip_to(former.file, former.end) }
+  @place.skip_to(@file else panic("measure leaves a file open"), end)
 }
 
 // A web server keeps writing to a rotated log until it's told to reopen it, so a new file only
@@ -136,5 +230,18 @@ fn Follower.open_latest(edit self) {
     fail e
   }
 
-  if @file is none or latest.size() > 0 { @file = latest }
+  identity = file_details.metadata_of(latest)
+  if @file is some(file) and is_same_file(file, identity) { return }
+  @formers.retain(former => not is_same_file(former.file, identity))
+  if @file is not none and latest.size() == 0 {
+    // It may be rotated in its turn, before its first line comes.
+    @formers.push(Former { file: latest, place: Place {} })
+  } else if replace(edit @file, latest) is some(file) {
+    @formers.push(Former { file, place: replace(edit @place, Place {}) })
+    @measure_former(@formers.size - 1)
+  }
+}
+
+fn is_same_file(file: io.File, other: unix.Metadata) -> Bool {
+  file_details.metadata_of(file).is_same_file(other)
 }

@@ -55,7 +55,7 @@ test "a rotated log is read to its end, and then the new one" {
   expect log.news() == []
   append("log.1", "two\n")
   append("log", "three\n")
-  expect log.news() == ["two"] and log.news() == ["three"] and log.news() == []
+  expect log.news() == ["two", "three"] and log.news() == []
 }
 
 test "a mark just after a rotation is in the new log" {
@@ -82,11 +82,11 @@ test "a saved position resumes the same log, and restarts another" {
   var log = following("one\n")
   _ = log.news()
   append("log", "two\n")
-  var resumed = Follower.new("log", log.position)
+  var resumed = Follower.new("log", log.position())
   expect resumed.news() == ["two"]
 
   io.save("log", "three\nfour\n")
-  var restarted = Follower.new("log", log.position)
+  var restarted = Follower.new("log", log.position())
   expect restarted.news() == ["three", "four"]
 }
 
@@ -142,6 +142,124 @@ test "a rewritten log isn't read again, though its lines are out of order" {
   expect log.news() == []
 }
 
+fn aged(age: Duration, path: Str) -> Text {
+  request_at(Moment.from_seconds(1_800_000_000) - age, path)
+}
+
+test "a new log only loses the first lines that are over 120 seconds old, or like a read one" {
+  newest = aged(0s, "/")
+  slow = aged(120s, "/menu")
+  first = each(aged(121s, "/menu"), copy newest)
+  var log = following(newest)
+  _ = log.news()
+  io.rename("log", "log.1")
+  append("log", first + slow)
+  expect log.news() == [slow.trim_end()]
+}
+
+test "after a slow request, a new log's lines count even if they're like those that were read" {
+  newest = aged(0s, "/")
+  var log = following(newest)
+  _ = log.news()
+  io.rename("log", "log.1")
+  append("log", aged(5s, "/menu") + newest + aged(300s, "/book"))
+  expect log.news().size == 3
+}
+
+test "a new log from the newest second is all new, unless it has the old one's last line" {
+  home = aged(0s, "/")
+  var log = following(home.repeat(50) + aged(0s, "/menu"))
+  _ = log.news()
+  if each(false, true) { io.rename("log", "log.1") } else { io.open_to_write("log").resize(0) }
+  append("log", home.repeat(44))
+  expect log.news().size == 44
+}
+
+test "a trimmed log isn't read again, though the newest line is the moved file's" {
+  var log = following(aged(1s, "/old"))
+  _ = log.news()
+  io.rename("log", "log.1")
+  append("log", aged(0s, "/one") + aged(0s, "/two"))
+  _ = log.news()
+  append("log.1", aged(0s, "/late"))
+  expect log.news().size == 1
+  io.save("log", aged(0s, "/two"))
+  expect log.news() == []
+}
+
+test "a log that's moved while it's empty is read for 120 seconds too" {
+  var log = following("one\n")
+  _ = log.news()
+  for moved in ["log.2", "log.1"] {
+    io.rename("log", "./{moved}")
+    append("log", "")
+    expect log.news() == []
+    _ = tasks.sleep(119s)
+  }
+
+  expect log.news() == []
+  append("log.1", "two\n")
+  expect log.news() == ["two"]
+}
+
+test "a log isn't read again if its visitors are masked, or some of its lines are removed" {
+  lines = [9s, 7s, 8s, 6s, 5s, 4s, 3s].map(age => aged(age, "/").replace("\n", " \"-\" \"curl\"\n"))
+  var log = following(lines.join(""))
+  expect log.news().size == 7
+  rewritten = each(
+    lines.join("").replace("curl", "-"),
+    lines[..5].join("") + lines[5..].join("").replace("::1", "xxx.xxx.xxx.xxx"),
+    lines[..5].join(""),
+  )
+  io.save("log", rewritten + aged(8s, "/slow"))
+  expect log.news() == [aged(8s, "/slow").trim_end()]
+}
+
+test "a trim is noticed, though the log's first bytes and its size are as they were" {
+  home = aged(0s, "/0")
+  var log = following(home.repeat(5) + aged(0s, "/1"))
+  _ = log.news()
+  io.open_to_write("log").write_at(0, home.repeat(4) + aged(0s, "/1") + aged(0s, "/2"))
+  expect log.news() == [aged(0s, "/2").trim_end()]
+}
+
+test "a restart finds all the recent lines again, however many there are" {
+  recent = aged(120s, "/first") + aged(0s, "/").repeat(20_000)  // This is more than one chunk.
+  var log = following(aged(1h, "/").repeat(20_000) + recent)
+  _ = log.news()
+  log = Follower.new("log", log.position())
+  expect log.news() == []
+  io.save("log", recent + aged(1s, "/slow"))
+  expect log.news() == [aged(1s, "/slow").trim_end()]
+}
+
+test "a moved file is closed after 120 seconds, or once something is copied over it" {
+  var log = following(aged(1s, "/old"))
+  _ = log.news()
+  io.rename("log", "log.1")
+  append("log", aged(0s, "/newer"))
+  expect log.news().size == 1 and log.formers.size == 1
+  if each(false, true) {
+    _ = tasks.sleep(121s)
+  } else {
+    io.open_to_write("log.1").write_at(0, aged(0s, "/newer").repeat(2))
+  }
+
+  expect log.news() == [] and log.formers.is_empty()
+}
+
+test "a moved file is marked too" {
+  var log = following("one\n")
+  _ = log.news()
+  io.rename("log", "log.1")
+  append("log", "two\n")
+  _ = log.news()
+  append("log.1", "three\nfo")
+  expect log.mark() == ["three"]
+  append("log.1", "ur\nfive\n")
+  expect log.news() == ["five"]
+}
+
 type Kept = Int where 0 <= it <= 5
 
 type Chore =
@@ -168,7 +286,7 @@ test "each request is read once, whatever is done to the log" (chores: List<Chor
         lines = lines.map(line => line.replace("::1", "::0"))
         io.save("log", lines.join(""))
       }
-      :restart => log = Follower.new("log", log.position)
+      :restart => log = Follower.new("log", log.position())
       :write => {}
     }
 
@@ -252,7 +370,7 @@ test "each request is read once, however slow it was and whichever file it reach
         server.write(prompt)
         found.append(log.news())
         server.moved.clear()
-        log = Follower.new("log", log.position)
+        log = Follower.new("log", log.position())
         found.append(log.news())
       }
     }

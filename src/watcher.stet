@@ -46,6 +46,7 @@ pub type Watcher {
   link_seen: Moment,  // the last whole second at which the site's link was live
   link_back: Moment,  // when it was last found after it was missing
   has_unsaved_change: Bool = true,
+  has_unsaved_counts: Bool = false,  // A rotated file's lines don't move the position.
   // Comparing two releases is too slow for every turn, so a warning is only looked for after that.
   is_just_judged: Bool = false,
   has_warned_of_format: Bool = false,
@@ -304,7 +305,10 @@ fn Watcher.count_requests(edit self, end: Size) {
 
   var has_unreadable = false
   @log.read_to(end, line => match requests.parse(line, @site.parameters) {
-    :request(request) => @site.count(request, @entry.policy)
+    :request(request) => {
+      @site.count(request, @entry.policy)
+      @has_unsaved_counts = true
+    }
     :irrelevant => {}
     :unreadable => has_unreadable = true
   })
@@ -362,7 +366,8 @@ fn Watcher.update_records(edit self) {
   claim if succeeds { @site.unwritten.is_empty() and not @has_unsaved_change }
 
   @outbox.drop_outdated(@site.reports_made)
-  is_due = @log.position != @saved_position and Clock.monotonic() >= @next_save
+  has_read = @has_unsaved_counts or @log.position() != @saved_position
+  is_due = has_read and Clock.monotonic() >= @next_save
   if @has_unsaved_change or @outbox != @saved_outbox or is_due { @save() }
   if @site.unwritten.is_empty() { return }
 
@@ -400,7 +405,7 @@ fn Watcher.save(edit self) {
 
   @records.save(State {
     site: @site,
-    position: @log.position,
+    position: @log.position(),
     was_link_missing: @was_link_missing,
     link_seen: @link_seen,
     link_back: @link_back,
@@ -409,7 +414,8 @@ fn Watcher.save(edit self) {
 
   @saved_site = proof_only(@site)
   @has_unsaved_change = false
-  @saved_position = @log.position
+  @has_unsaved_counts = false
+  @saved_position = @log.position()
   @saved_outbox = @outbox
   @next_save = Clock.monotonic() + save_interval
 }

@@ -19,8 +19,10 @@ deploy releases/2
 eventually has_said 'On probation: releases/2'
 visit / 200 50
 mv access.log access.log.1
-visit /menu 404 5 access.log.1
+visit /menu 404 3 access.log.1
 visit / 200 44
+sleep 1.5
+visit /menu 404 2 access.log.1
 sleep 2.5
 is_live releases/2 || fail "a verdict was reached on 99 requests"
 visit / 200 1
