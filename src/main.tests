@@ -2147,6 +2147,65 @@ test "a page that's split from a failing one is excused in a probation that's op
   })
 }
 
+// Changes the policy to README.md's example.
+fn turn_on_example(edit process: HostProcess) {
+  restart_with(edit process, listing(p_and_lang, `, "ignored_paths": ["/index.php?p=health"]`))
+}
+
+test "a health check doesn't hide a missing menu when the example is turned on" with scenarios {
+  with_script(default_policy, [], process => {
+    slow_release("v2", [
+      asked("p=health", 200, 1),
+      asked("p=home", 200, 50),
+      asked("p=menu", 404, 40),
+    ])
+    turn_on_example(edit process)
+    answer([asked("p=home", 200, 450)])
+    expect is_rolled_back_on(540)
+    expect rows() == ["/index.php?p=menu | strict | 0 of 40 | 40 of 40 | CLEARLY WORSE"]
+  })
+}
+
+test "a failing health check excuses no other page once it's ignored" with scenarios {
+  with_script(default_policy, [asked("p=health", 500, 2)], process => {
+    turn_on_example(edit process)
+    answer(usual_queries)
+    slow_release("v2", usual_queries + [asked("p=booking", 500, 20)])
+    expect is_rolled_back_on(120)
+    expect rows()[0] == "/index.php?p=booking | strict | no requests | 20 of 20 | CLEARLY WORSE"
+  })
+}
+
+test "a failing health check undoes no release once it's ignored" with scenarios {
+  with_script(default_policy, [], process => {
+    slow_release("v2", [asked("p=health", 500, 30), asked("p=home", 200, 30)])
+    turn_on_example(edit process)
+    answer(usual_queries)
+    expect live() == "v2" and latest_report().has("Requests counted: 130 (100 required).")
+    expect rows() == ["/index.php?p=menu | strict | 0 of 40 | 0 of 40 | within its limit"]
+  })
+}
+
+test "an old offer's 404s excuse nothing once its name is taken off" with scenarios {
+  offer = [asked("p=offer", 200, 5), asked("p=offer", 404, 2)]
+  with_script(listing(only_p), offer + usual_queries, process => {
+    relist(edit process, "[]")
+    slow_release("v2", [asked("p=home", 500, 100), ("/", 200, 100)])
+    expect is_rolled_back_on(200)
+    expect rows() == ["/index.php | ordinary | 0 of 50 | 100 of 100 | CLEARLY WORSE"]
+  })
+}
+
+test "a probation's 404s are left out once their name is taken off" with scenarios {
+  with_script(listing(`["p", "dish"]`), [asked("p=menu&dish=7", 200, 5)], process => {
+    slow_release("v2", [asked("p=menu&dish=7", 404, 10), asked("p=menu", 200, 10)])
+    relist(edit process, only_p)
+    answer(usual_queries)
+    expect live() == "v2" and latest_report().has("Requests counted: 110 (100 required).")
+    expect rows() == ["/index.php?p=menu | strict | 0 of 45 | 0 of 50 | within its limit"]
+  })
+}
+
 test "a release that refuses every booking is rolled back" with scenarios {
   with_v1([("POST /booking", 302, 10)], _ => {
     slow_release("v2", usual + [("POST /booking", 405, 30)])
