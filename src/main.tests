@@ -2286,3 +2286,96 @@ test "a log that's replaced by its last lines isn't taken for a rotation" with s
     expect is_approved_on_100("v2")
   })
 }
+
+table Names | json: Str {
+  no_names  | "[]"
+  p         | `["p"]`
+  dish      | `["dish"]`
+  both      | `["p", "dish"]`
+}
+
+table Query | text: Str {
+  bare      | "/index.php"
+  home      | "/index.php?p=home"
+  menu      | "/index.php?p=menu"
+  dish      | "/index.php?p=menu&dish=7"
+  health    | "/index.php?p=health"
+  tracked   | "/index.php?p=menu&utm=ig"
+}
+
+table Reply | status: Int {
+  served    | 200
+  moved     | 301
+  gone      | 404
+  crashed   | 500
+  timed_out | 504
+}
+
+type Few = Int where 1 <= it <= 4
+type Visits = List<(Query, Reply, Few)> where it.size <= 4
+
+// What happens to a site before some more visits.
+type Turn = nothing | deployment
+
+type Story = List<(Turn, Visits)> where it.size <= 4
+
+// The bistro's policy is to be changed, and the cafe has always had the new one.
+fn twins(names: Names, ignored: Str, cafe_names: Names, cafe_ignored: Str) -> Text {
+  entries = [("bistro", names, ignored), ("cafe", cafe_names, cafe_ignored)].map(
+    ((site, listed, paths)) => {
+      policy = "\{\"page_parameters\": {listed.json}, \"ignored_paths\": [{paths}]}"
+      "\{\"link\": \"{site}/current\", \"log\": \"{site}.log\", \"policy\": {policy}}"
+    }
+  )
+
+  "\{\"sites\": [{entries.join(", ")}]}"
+}
+
+fn visit_twins(visits: [(Query, Reply, Few)]) {
+  at = now()
+  lines = visits.map(((query, reply, times)) => {
+    log_line(at, "GET {query.text} HTTP/1.1", reply.status).repeat(times)
+  })
+
+  for site in ["bistro", "cafe"] { append_to_log(lines.join(""), site) }
+  wait(2s)
+}
+
+fn deploy_twins(name: Str) {
+  for site in ["bistro", "cafe"] { deploy(name, site) }
+  wait(2s)
+}
+
+test "with the whole log, a changed site has the figures of one that always had the new policy" (
+  first: Names,
+  second: Names,
+  ignores_health: Bool,
+  history: Visits,
+  story: Story,
+) with scenarios {
+  set_time_limit(120s)
+  ignored = if ignores_health { `"/index.php?p=health"` } else { "" }
+  with_config(twins(first, "", second, ignored), () => {
+    deploy_twins("v1")
+    visit_twins(history)
+    var process = start_watching()
+    for (turn, visits) in story {
+      match turn {
+        :nothing => {}
+        :deployment => deploy_twins("v2")
+      }
+
+      visit_twins(visits)
+    }
+
+    restart_with(edit process, twins(second, ignored, second, ignored))
+    if live() == "v1" { deploy_twins("v2") }
+
+    // A crash gives each page a row, with its history.
+    visit_twins(Query.all.map(query => (query, Reply.crashed, Few(1))))
+    stop(process)
+    shown = status_lines().filter(line => not line.starts_with("Latest report: "))
+    cafe = shown.find_where(line => line.starts_with("cafe/")) else panic("it's listed")
+    expect shown[1..cafe] == shown[cafe + 1..]
+  })
+}
