@@ -2206,6 +2206,28 @@ test "a probation's 404s are left out once their name is taken off" with scenari
   })
 }
 
+test "a carried failing page doesn't keep the script's old counts, once that's been served"
+    with scenarios {
+  with_script(listing(only_p), [asked("p=gallery", 500, 20)], process => {
+    slow_release("v2", usual_queries)
+    answer([asked("p=offer", 200, 5), asked("p=offer", 404, 2)] + usual_queries)
+    relist(edit process, "[]")
+    slow_release("v3", [asked("p=home", 500, 100)])
+    expect rows() == ["/index.php | ordinary | 0 of 50 | 100 of 100 | CLEARLY WORSE"]
+  })
+}
+
+test "another page's 404s don't stand in for those that the log has lost" with scenarios {
+  with_script(listing(`["p", "dish"]`), [], process => {
+    slow_release("v2", [asked("p=menu", 404, 3)])
+    truncate_log()
+    answer([asked("p=menu&dish=9", 404, 5)])
+    relist(edit process, only_p)
+    answer([asked("p=home", 200, 97)])
+    expect is_rolled_back_on(100) and rows() == [menu_is_worse]
+  })
+}
+
 test "a release that refuses every booking is rolled back" with scenarios {
   with_v1([("POST /booking", 302, 10)], _ => {
     slow_release("v2", usual + [("POST /booking", 405, 30)])

@@ -1,13 +1,13 @@
 // One site's releases: which is trusted, which is on probation, and what was decided. It knows
 // nothing about files, so its rules can be proved.
-part site_rules
+part site_recount, site_rules
 
 import bytes { Bytes }
 import system
 import ./policy { Policy }
 import ./query { Parameters }
 import ./requests { Page, Request }
-import ./traffic { Handover, Traffic }
+import ./traffic { Handover, Logged, Traffic }
 import ./verdict { Review, Verdict }
 
 // A release's timeouts go on being logged for a while after it's taken down.
@@ -326,44 +326,24 @@ pub fn Site.give_up(edit self, now: Moment) {
   @trust_live(answered, :stranded)
 }
 
-// Returns a site with these releases and no counts, for reading the log again with other
-// parameters. The marks are gone by then, so the second of a switch could be either release's. No
-// switch led to the release that was live when the site was first watched.
-pub fn Site.for_recount(self, parameters: Parameters) -> Site {
-  trusted_delay = if @reports_made == 0 { 0s } else { 1s }
-  is_settled = @phase is :settled
-  Site {
-    live: @live,
-    live_since: @live_since + if is_settled { trusted_delay } else { 1s },
-    trusted: @trusted,
-    baseline: Traffic.new(),
-    phase: if is_settled { :settled } else { :on_probation(Traffic.new()) },
-    trusted_period: @trusted_period.map(period => {
-      Period { ..period, from: period.from + trusted_delay }
-    }),
-    returned: @returned,
-    parameters,
-  }
-}
-
 // Carries the counts over to the pages of `recount`, which has read the log again.
-pub fn Site.regroup(edit self, recount: Site) {
+pub fn Site.regroup(edit self, recount: Recount) {
   claim @parameters == recount.parameters and @has_decisions_of(old self)
   claim if old @phase is :condemned(review) { @phase is :condemned(kept) and kept == review }
   claim @baseline.pages.size <= 20_000
   claim if @phase is :on_probation(seen) { seen.pages.size <= 20_000 }
 
   shared = @parameters.shared_with(recount.parameters)
-  logged = if recount.phase is :on_probation(seen) { seen } else { Traffic.new() }
+  logged = recount.probation
   compared = match edit @phase {
     :settled => Set<Page>()
     :on_probation(seen) => seen.regroup_on_probation(logged, shared, @baseline)
     :condemned(_) => @condemned_traffic.regroup_on_probation(logged, shared, @baseline)
   }
 
-  @baseline.regroup_history(recount.baseline, shared, compared)
+  @baseline.regroup_history(recount.history, shared, compared)
   @parameters = recount.parameters
-  for page, history in logged.pages {
+  for page, history in logged.regrouped.pages {
     if history.server_errors > 0 { @baseline.excuse_if_unsplit(page) }
   }
 }

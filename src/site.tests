@@ -433,8 +433,8 @@ fn site_listing(names: [Listed], before: [Text], after: [Text]) -> Site {
 
 fn Site.relist(edit self, names: [Listed], log: [Text]) {
   listed = names.map(name => query.Name.of(name.name) else panic("each is a valid name"))
-  var recount = @for_recount(Parameters.of(listed))
-  recount.read_all(log)
+  var recount = Recount.new(Parameters.of(listed))
+  for line in log { recount.read(line, self, rules) }
   @regroup(recount)
   @restart()
 }

@@ -3,7 +3,7 @@ part traffic_regrouping, traffic_rules
 
 import bytes { Bytes }
 import ./query { Parameters }
-import ./requests { Outcome, Page }
+import ./requests { Outcome, Page, Request }
 
 // A page is described by its latest requests, so that months of good service can't hide that it
 // broke yesterday.

@@ -100,7 +100,7 @@ test "joined pages keep their counts, and the failing ones come last" {
     ("/?p=admin", :missing, 9),
     ("/about", :missing, 1),
   ])
-  seen.join_pages(Parameters.of([]), Traffic.new())
+  _ = seen.join_pages(Logged.new(), Parameters.of([]), Traffic.new())
   expect seen.pages.map((known, history) => ("{known}", history.requests()))
     == [("/", 72), ("/about", 1)]
   expect seen.pages[page("/")].is_failing()

@@ -1,24 +1,53 @@
 // How a table is carried over when the parameters that tell pages apart have changed.
 //
 // `shared` is the parameters that are listed both before and after. A *whole* is a page as those
-// alone would show it, so every page of either setting is part of just one. `logged` is what the
-// log still has of the table's requests, counted by the new pages.
+// alone would show it, so every page of either setting is part of just one.
 part of traffic
+
+// What the log still has of a table's requests.
+pub type Logged {
+  pub readonly regrouped: Traffic = Traffic {},  // as the new policy counts them
+  // The table's own pages, as it counted them. Only these can show whether the log has lost a
+  // request, since the new policy may leave out some that the old one didn't.
+  confirmed: Map<Page, History> = Map(),
+}
+
+pub fn Logged.new() -> Logged { Logged {} }
+
+// Takes a request as the new policy reads it. `earlier` is what this will be compared with.
+pub fn Logged.record(edit self, request: Request, earlier: Logged) {
+  @regrouped.record(request.page, request.outcome, earlier.regrouped)
+}
+
+// Takes a request as it was read for `table`.
+pub fn Logged.confirm(edit self, request: Request, table: Traffic) {
+  if not table.pages.has(request.page) { return }
+  @confirmed.get_or_insert(request.page, History {}).record(request.outcome)
+}
+
+// The wholes that have had successes, and those that have had failures, that the log doesn't have.
+data Gaps { successes: Set<Page> = Set(), failures: Set<Page> = Set() }
+
+// A failing page that was carried from an earlier release isn't in the log, unless it's been
+// served.
+fn Gaps.affect(self, whole: Page, history: History) -> Bool {
+  is_carried = history.inherited is not none and history.served == history.moved
+  is_carried or @successes.has(whole) or @failures.has(whole)
+}
 
 // A probation's requests have to count once, so a whole is only split if the log has them all.
 // Returns the wholes that weren't.
 pub fn Traffic.regroup_on_probation(
   edit self,
-  logged: Traffic,
+  logged: Logged,
   shared: Parameters,
   earlier: Traffic,
 ) -> Set<Page> {
-  @join_pages(shared, earlier)
-  totals = logged.totals(shared)
-  @note_unsplit(totals, shared)
-  @pages.retain((whole, history) => not history.is_within(totals.get(whole) else History {}))
+  gaps = @join_pages(logged, shared, earlier)
+  @pages.retain((whole, history) => gaps.affect(whole, history))
+  @note_unsplit(gaps, shared)
   kept = Set.of(@pages.keys())
-  for page, history in logged.pages {
+  for page, history in logged.regrouped.pages {
     if not kept.has(page.with_only(shared)) { @pages[page] = history }
   }
 
@@ -28,20 +57,12 @@ pub fn Traffic.regroup_on_probation(
 
 // A history is never added up, so its pages can have their latest requests, however few the log
 // has. `compared` is the wholes that the probation has kept, which need theirs to be compared with.
-pub fn Traffic.regroup_history(
-  edit self,
-  logged: Traffic,
-  shared: Parameters,
-  compared: Set<Page>,
-) {
-  @join_pages(shared, Traffic {})
-  totals = logged.totals(shared)
-  @note_unsplit(totals, shared)
-  @pages.retain((whole, history) => {
-    compared.has(whole) or not history.is_within(totals.get(whole) else History {})
-  })
-
-  for page, history in logged.pages {
+pub fn Traffic.regroup_history(edit self, logged: Logged, shared: Parameters, compared: Set<Page>) {
+  gaps = @join_pages(logged, shared, Traffic {})
+  @pages.retain((whole, history) => compared.has(whole) or gaps.affect(whole, history))
+  @note_unsplit(gaps, shared)
+  totals = logged.regrouped.totals(shared)
+  for page, history in logged.regrouped.pages {
     // What's saved for it includes the requests of the pages that have been split from it.
     was_split = totals.get(page) != history and not compared.has(page)
     if was_split or not @pages.has(page) { @pages[page] = history }
@@ -59,16 +80,8 @@ fn Traffic.totals(self, shared: Parameters) -> Map<Page, History> {
   totals
 }
 
-fn History.is_within(self, logged: History) -> Bool {
-  @served <= logged.served and @has_failures_within(logged)
-}
-
-fn History.has_failures_within(self, logged: History) -> Bool {
-  @inherited is none and @missing <= logged.missing and @server_errors <= logged.server_errors
-}
-
 // Remembers the failing wholes whose failures aren't all in the log.
-fn Traffic.note_unsplit(edit self, totals: Map<Page, History>, shared: Parameters) {
+fn Traffic.note_unsplit(edit self, gaps: Gaps, shared: Parameters) {
   for edit older in @unsplit {
     older.parameters = older.parameters.shared_with(shared)
     older.failing =
@@ -77,7 +90,7 @@ fn Traffic.note_unsplit(edit self, totals: Map<Page, History>, shared: Parameter
 
   var failing = Map<Page, Recent>()
   for whole, history in @pages {
-    if history.is_failing() and not history.has_failures_within(totals.get(whole) else History {}) {
+    if history.is_failing() and (history.inherited is not none or gaps.failures.has(whole)) {
       failing[whole] = history.figures()
     }
   }
@@ -118,16 +131,26 @@ fn Traffic.working_wholes(self, parameters: Parameters) -> Set<Page> {
   }))
 }
 
-// Adds up the pages of each whole. `earlier` is the traffic that this will be compared with.
-fn Traffic.join_pages(edit self, shared: Parameters, earlier: Traffic) {
+// Adds up the pages of each whole, and returns what the log lacks of them. `earlier` is the traffic
+// that this will be compared with.
+fn Traffic.join_pages(edit self, logged: Logged, shared: Parameters, earlier: Traffic) -> Gaps {
+  var gaps = Gaps {}
+
   // The order of their requests isn't known, and a failing page mustn't be taken for mended.
   parts = replace(edit @pages, Map()).entry_list().sorted_by(part => part.value.is_failing())
   for MapEntry { key: page, value: history } in parts {
     whole = page.with_only(shared)
-    if whole == page or can_be_joined(history, earlier.pages.get(page)) {
-      @pages.get_or_insert(whole, History {}).append(history)
+    if whole != page and not can_be_joined(history, earlier.pages.get(page)) { continue }
+    @pages.get_or_insert(whole, History {}).append(history)
+
+    found = logged.confirmed.get(page) else History {}
+    if found.served < history.served { gaps.successes.add(whole) }
+    if found.missing < history.missing or found.server_errors < history.server_errors {
+      gaps.failures.add(whole)
     }
   }
+
+  gaps
 }
 
 // Failures that didn't count for their own page mustn't come to count for another.

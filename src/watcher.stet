@@ -17,7 +17,7 @@ import ./outbox { Outbox }
 import ./records { Lock, Records, State }
 import ./requests
 import ./retry { Retry }
-import ./site { Report, Site, Switch }
+import ./site { Recount, Report, Site, Switch }
 
 // How often a probation is judged, a failure is retried, and the files are looked at unprompted.
 const tick = 1s
@@ -288,10 +288,10 @@ fn Watcher.follow_parameters(edit self) {
 
   parameters = @entry.policy.parameters()
   if parameters == @site.parameters { return }
-  var recount = @site.for_recount(parameters)
+  var recount = Recount.new(parameters)
   @log.reread(line => {
-    if requests.parse(line, parameters) is :request(request) and request.at > @link_back {
-      recount.record(request, @entry.policy)
+    if requests.cut_at_time(line) is some((at, _)) and at > @link_back {
+      recount.read(line, @site, @entry.policy)
     }
   })
 
