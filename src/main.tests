@@ -2228,6 +2228,88 @@ test "another page's 404s don't stand in for those that the log has lost" with s
   })
 }
 
+// The menu goes missing on probation, and then the setting is turned on.
+fn expect_missing_menu_found(edit process: HostProcess) {
+  answer([asked("p=menu", 404, 3)])
+  relist(edit process, only_p)
+  answer([asked("p=home", 200, 97)])
+  expect is_rolled_back_on(100) and rows() == [menu_is_worse]
+}
+
+test "the log is read again for every time that the trusted release was live" with scenarios {
+  with_script(default_policy, [], process => {
+    for name in ["v2", "v1", "v3"] { release(name, []) }
+    expect_missing_menu_found(edit process)
+  })
+}
+
+test "the log is read again from before the link was away" with scenarios {
+  with_script(default_policy, [], process => {
+    take_away("www/bistro/current", "www/aside")
+    rename("www/aside", "www/bistro/current")
+    wait(3s)
+    release("v2", [])
+    expect_missing_menu_found(edit process)
+  })
+}
+
+// Makes a link that's to be moved into place later.
+fn stage(release: Str, site: Str = "bistro") {
+  scenarios.write_file("www/{site}/{release}/index.html", "")
+  main_host().run_function(() => {
+    file_details.make_symlink(system.any_path(release), "www/{site}/staged") catch e {
+      panic("the link can't be made: {e}")
+    }
+  })
+}
+
+test "the log is read again up to a switch, though its link was made earlier" with scenarios {
+  with_config(default_policy, () => {
+    release("v1", [])
+    stage("v2")
+    answer(usual_queries)
+    var process = start_watching()
+    rename("www/bistro/staged", "www/bistro/current")
+    wait(3s)
+    expect_missing_menu_found(edit process)
+  })
+}
+
+test "the log is read again from the second after a switch that had no mark" with scenarios {
+  with_script(default_policy, [], process => {
+    restart(edit process, :stopped, () => {
+      release("v2", [])
+      append_to_log(log_line(switched_at() + 1s, "GET /index.php?p=home HTTP/1.1", 200))
+    })
+
+    answer([asked("p=menu", 404, 3)])
+    relist(edit process, only_p)
+    answer([asked("p=home", 200, 96)])
+    expect is_rolled_back_on(100) and rows() == [menu_is_worse]
+  })
+}
+
+fn drop_first_line(site: Str = "bistro") {
+  log = scenarios.read_file("./{site}.log") else panic("it has been written")
+  scenarios.write_file("./{site}.log", log.cut('\n').1 else "")
+}
+
+test "the log is read again though older lines were trimmed off it in the same stop"
+    with scenarios {
+  with_config(default_policy, () => {
+    answer([("/old", 200, 1)])
+    slow_release("v1", usual_queries)
+    var process = start_watching()
+    restart(edit process, :stopped, () => {
+      drop_first_line()
+      scenarios.write_file("sites.json", listing(only_p))
+    })
+
+    slow_release("v2", [asked("p=home", 200, 97), asked("p=menu", 404, 3)])
+    expect reports().size == 1 and is_rolled_back_on(100) and rows() == [menu_is_worse]
+  })
+}
+
 test "a release that refuses every booking is rolled back" with scenarios {
   with_v1([("POST /booking", 302, 10)], _ => {
     slow_release("v2", usual + [("POST /booking", 405, 30)])
