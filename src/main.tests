@@ -784,9 +784,9 @@ test "a flaky page is allowed to fail two thirds of its requests at most" with s
 }
 
 // Returns the second of the last switch.
-fn switched_at() -> Moment {
+fn switched_at(site: Str = "bistro") -> Moment {
   main_host().run_function(() => {
-    link = file_details.metadata("www/bistro/current", false) catch _ { none }
+    link = file_details.metadata("www/{site}/current", false) catch _ { none }
     (link else panic("there's a live link")).changed.moment().round_down(1s)
   })
 }
@@ -2419,9 +2419,17 @@ type Few = Int where 1 <= it <= 4
 type Visits = List<(Query, Reply, Few)> where it.size <= 4
 
 // What happens to a site before some more visits.
-type Turn = nothing | deployment
+type Turn =
+  | nothing
+  | deployment
+  | staged_deployment
+  | unwatched_deployment
+  | return_to_v1
+  | link_away
 
 type Story = List<(Turn, Visits)> where it.size <= 4
+
+const twin_sites: List<Text> = ["bistro", "cafe"]
 
 // The bistro's policy is to be changed, and the cafe has always had the new one.
 fn twins(names: Names, ignored: Str, cafe_names: Names, cafe_ignored: Str) -> Text {
@@ -2441,12 +2449,12 @@ fn visit_twins(visits: [(Query, Reply, Few)]) {
     log_line(at, "GET {query.text} HTTP/1.1", reply.status).repeat(times)
   })
 
-  for site in ["bistro", "cafe"] { append_to_log(lines.join(""), site) }
+  for site in twin_sites { append_to_log(lines.join(""), site) }
   wait(2s)
 }
 
 fn deploy_twins(name: Str) {
-  for site in ["bistro", "cafe"] { deploy(name, site) }
+  for site in twin_sites { deploy(name, site) }
   wait(2s)
 }
 
@@ -2456,23 +2464,51 @@ test "with the whole log, a changed site has the figures of one that always had 
   ignores_health: Bool,
   history: Visits,
   story: Story,
+  is_trimmed: Bool,
 ) with scenarios {
   set_time_limit(120s)
   ignored = if ignores_health { `"/index.php?p=health"` } else { "" }
   with_config(twins(first, "", second, ignored), () => {
+    visit_twins([(:bare, :served, 1)])  // This is from before any release, so it can be trimmed.
     deploy_twins("v1")
+    for site in twin_sites { stage("v3", site) }
     visit_twins(history)
     var process = start_watching()
     for (turn, visits) in story {
       match turn {
         :nothing => {}
         :deployment => deploy_twins("v2")
+        :staged_deployment => {
+          for site in twin_sites {
+            rename("www/{site}/staged", "www/{site}/current")
+            stage("v3", site)
+          }
+
+          wait(2s)
+        }
+        :unwatched_deployment => restart(edit process, :stopped, () => {
+          deploy_twins("v2")
+          for site in twin_sites {
+            append_to_log(log_line(switched_at(site) + 1s, "GET /index.php HTTP/1.1", 200), site)
+          }
+        })
+        :return_to_v1 => deploy_twins("v1")
+        :link_away => {
+          for site in twin_sites { rename("www/{site}/current", "www/{site}/aside") }
+          visit_twins([(:menu, :gone, 2)])
+          for site in twin_sites { rename("www/{site}/aside", "www/{site}/current") }
+          wait(3s)
+        }
       }
 
       visit_twins(visits)
     }
 
-    restart_with(edit process, twins(second, ignored, second, ignored))
+    restart(edit process, :stopped, () => {
+      scenarios.write_file("sites.json", twins(second, ignored, second, ignored))
+      if is_trimmed { drop_first_line() }
+    })
+
     if live() == "v1" { deploy_twins("v2") }
 
     // A crash gives each page a row, with its history.
