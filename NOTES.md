@@ -1,7 +1,7 @@
 # Notes
 
 ## Open questions
-- **When `page_parameters` gains a name, should a page with no history be excused if the page that it was part of ever crashed?** Today it's only excused if that page was failing as a whole. So if ?p=gallery crashed among the successes of /index.php, and those lines have left the log, it's new, and can undo a release until the trusted one has been asked for it. Excusing more would let through a release that crashes on every page.
+None.
 
 ## Rules that must always hold
 1. No release is approved or rolled back on fewer than the required number of requests.
@@ -15,20 +15,20 @@
 9. Under the default limits, a release is never approved once a working page has had 15 or more requests and failed them all.
 10. While a site has a command, no ending's notice is lost, even if the command fails or the watcher is killed partway.
 11. A command that hangs or fails never delays or changes a verdict, a rollback or an explanation.
-12. A site that has never had `page_parameters` gets the same verdicts and explanations as before there was such a setting.
+12. A site that has never had `page_parameters` gets the same verdicts and explanations as if there were no such setting. Fixes apply to it as to any other.
 13. Neither a parameter that isn't listed nor the order of different names ever makes a separate page.
 14. Whatever visitors request, every page's row begins with `/`, `?` or an ASCII letter.
 15. A rotation never gets a request counted twice.
 
-The limit on remembered pages outranks rules 2, 8 and 9.
+The limit on remembered pages outranks rules 2, 8 and 9. What the log lacks after a change of `page_parameters` outranks rules 2, 3 and 9, as far as README.md's limits go. Rule 2 outranks rule 8 for a page that got a 502 before it existed.
 
 ## Other rules
 - A page is a method, a path and the listed pieces of its query. HEAD counts as GET. /menu and /menu/ are different pages.
 - A 403 or 404 with a query is left out unless all of its pieces are listed. An empty piece, as in `?` or `?p=menu&`, isn't listed. A 405 or 501 is a 404 in every rule. Other 4xx statuses, including 499, are left out, as are request lines of over 2,048 bytes.
 - The last piece of a name is chosen among the listed ones, so `?p=menu&p=` is `?p=menu`. Names are sorted by their bytes. Reordering or repeating the names in the setting doesn't change it.
-- When `page_parameters` has changed, the trusted release's history and an open probation are counted again from the log, so that rules 2 and 9 hold of the new pages. That leaves out the second of a switch, and all that's from before the link last came back from being missing.
-- If the log lacks some of a page's requests, that page keeps its counts, and those that now differ only in an unlisted name are added up. The failing ones are taken as the latest. Pages that were never found aren't added, nor are a probation's requests for one that was already failing.
-- If the log lacks some of a failing page's failures, each page that's split from it is already failing unless the trusted release has a history for it. That outranks "its own history", for rule 2. It ends at the first change of trusted release at which any of them is working. Such a page's "Failed before" has the figures of the one that it was split from.
+- When `page_parameters` has changed, the trusted release's history and an open probation are counted again from the log, so that rules 2 and 9 hold of the new pages. That leaves out the second of a switch, and the seconds from when a link that went missing was last seen until it was back. If the log has all their requests, the figures are those of a site that always had the new policy, including any paths that the same edit ignores. A page that's failing from an earlier release is treated as if the log lacked its failures, unless it's joined to one that the trusted release has served.
+- The log lacks a request if the old policy counted it and it isn't there. If it lacks some of a page's requests, that page keeps its counts, and those that now differ only in an unlisted name are added up. The failing ones are taken as the latest. Pages that were never found aren't added, nor are a probation's requests for one that was already failing.
+- If the log lacks some of a failing page's failures, each page that's split from it is already failing unless the trusted release has a history for it. That outranks "its own history", for rule 2. It ends at the first change of trusted release at which any of them is working. Such a page's "Failed before" has the figures of the one that it was split from. A page that wasn't failing as a whole excuses none of its parts, even if it had crashes, since that would let an outage through.
 - A line counts for a new release only if it was logged after the mark and isn't dated before the switch. Lines from the trusted release's last time live are its history, even if they're read after the switch. Unread lines from the second of a switch, and those logged while there was no link, count for neither release.
 - The 120 seconds for timeouts are counted from the second of the switch back. Making the trusted release's link again neither starts nor ends them.
 - A moved log is read for 120 seconds after the watcher first finds something in the new one, and then until it's quiet. So is a log that was replaced. A moved log that's then emptied or overwritten is read no further.

@@ -114,7 +114,7 @@ If a site serves everything from one script, as in /index.php?p=menu, list the q
 - `strict_words` and `ignored_paths` apply to the page as it's shown. The example above doesn't ignore /index.php?lang=fr&p=health.
 - A 403 or 404 with a query is left out, unless all of its pieces are listed.
 
-To change the setting, edit it and restart the watcher. It reads the current log again, so that the trusted release's history and any open probation are counted by the new pages. It can't split what's no longer there (see Limits), so **make the change while the log has a good amount of the trusted release's traffic,** and not just after a rotation.
+To change the setting, edit it and restart the watcher. It reads the current log again, so that the trusted release's history and any open probation are counted by the new pages. If the log has all their requests, and none is in the second of a switch, the verdict and its figures are those of a site that always had the new policy. That holds whether names are added or taken off, and if the same edit adds to `ignored_paths`. It can't split what's no longer there (see Limits), so **make the change while the log has a good amount of the trusted release's traffic,** and not just after a rotation.
 
 ## How a release is judged
 
@@ -148,17 +148,19 @@ When you remove a page on purpose, answer it with 410 or a redirect, or its 404s
 - Two deployments while the watcher is stopped can excuse a page. It only sees the last, so a page that the first one broke is already failing in the second.
 - Pages that differ only by parameters that aren't in `page_parameters` are one page, and a 403 or 404 with any such parameter is left out. So a release that answers 404 to every /index.php?p=menu is approved unless `p` is listed, and 404s for /index.php?p=menu&utm_source=ig don't count even then.
 - Each value of a listed parameter makes a page, so don't list a search term or a session. A strict page that had one visit under the trusted release makes approval wait for another, up to five times the required requests.
-- After a change of `page_parameters`, only the current log is read again, and only for an open probation and the trusted release's last time live, or its last two if it's live now. Requests that it lacks, or that are from the second of a switch, can't be split:
+- After a change of `page_parameters`, only the current log is read again, for an open probation and the trusted release. Requests that it lacks can't be split. Nor can those from the second of a switch, or from about a second either side of a time that the link was missing. That outranks rules 2, 3 and 9 in NOTES.md, in these ways:
   - A page with none of its requests there is new. Its 404s are left out, and if it was crashing unnoticed among the script's successes, its crashes count against the next release.
   - If the old page was failing as a whole, all such pages are taken for already failing instead, even one that a release adds. That ends when a release is approved or has to stay, if one of them is working by then.
   - The old page keeps its history, so if it's strict, one approval may wait for it. If the probation's own requests for it can't all be split, they're judged together as before, apart from the later ones.
   - Pages that become one are added up, with the failing ones last. So one that was failing can excuse the others until the trusted release next serves them.
-  - If an earlier version of the watcher saw the link go missing and come back, the lines in between are counted.
+  - A page that's failing from an earlier release can't be split either, even if the log is whole.
+  - Earlier versions of the watcher kept less. Of what they saw, only the trusted release's last time live is read again, or its last two if it was live at the upgrade. If they saw the link go missing and come back, either the lines in between are counted, or none from before then.
 - While the watcher runs, a rotation loses no line that's dated up to 120 seconds before the newest one read, whether it's in the new log or reaches the moved file within 120 seconds. But a trimmed or rewritten log mustn't be counted again, and one rule tells the two apart. A line is an *old* one if it's dated earlier than that, or has the time, request, status and size of one that was read. If a log starts again with an old line, its old lines are skipped until one is dated after the newest. If that first line is from the newest second, the log has to include the last line that was read, too. So:
   - If a new log begins with a request that's just like one in the old log, from the same second, such requests can be lost, though no more of each than were read.
   - If a rewrite changes the time, request, status or size of a line from those 120 seconds, that line is counted again. If it's the first line, so is the whole log. So is a log that's left with lines from the newest second alone, and without its last one.
   - A restart only remembers the lines of the current log. If that was rotated, trimmed or rewritten while the watcher was stopped, or is empty at the start, any line up to the second of the newest one read may be skipped.
   - Lines are never read if they were rotated away while the watcher was stopped, or if a rotation copies and truncates the log before the watcher has got to them.
+- A page that got a 502 before it existed, as when the whole site was down, may stay already failing. A release that adds a crashing one is then approved. Rule 2 in NOTES.md outranks rule 8 there.
 - A firewall's refusals on a working page can undo a release. So can 404s for an old release's renamed scripts and styles, unless they're in `ignored_paths`.
 - At most 20,000 pages are remembered, and a forgotten page is new. That outranks rules 2, 8 and 9 in NOTES.md. On a site with over 10,000 pages that exist, a quiet page that was failing can be forgotten and count against a release, and requests for missing pages can change a verdict. A page's failures on probation can be forgotten too, so a release may be approved though a working page failed 15 or more requests.
 - The 120 seconds for timeouts are fixed, and only cover 504s. A bad release's failures that are logged later, or with another status, go in the trusted release's history, and can excuse that page until it's next served. There's no grace if the watcher never saw the link leave the trusted release. A release on probation is blamed for the timeouts of the one before it.
@@ -175,7 +177,7 @@ When you remove a page on purpose, answer it with 410 or a redirect, or its 404s
 The claims are beside the code, and in the files src/*_rules.stet. They hold for any requests and any policy. They start from requests that have been read from the log, and take it as given which pages are strict or ignored.
 
 The rules about verdicts are proved of the counts that the watcher holds, so a verdict can still be wrong if those counts are. There are two gaps in what's proved about the counts:
-- **A change of `page_parameters`.** Nothing proves that the counts are right afterward, or that only the right pages are excused. REVIEWS.md has cases where a broken menu is then approved, and where an ignored page undoes a release.
+- **A change of `page_parameters`.** Nothing proves that the counts are right afterward, or that only the right pages are excused. That's only tested, and where the log lacks requests, a broken menu can be approved (see Limits).
 - **A full table,** which forgets pages, along with their failures (see Limits).
 
 **Proved about verdicts:**
@@ -188,7 +190,7 @@ The rules about verdicts are proved of the counts that the watcher holds, so a v
 - A release that crashes on every request to a healthy site is always found clearly worse, given enough requests for a verdict and for the ordinary limit. Healthy means that no page had a recent failure, or is already failing.
 
 **Proved about what's remembered:**
-- A request that isn't ignored is counted once, for its own page. If it's dated from the switch on, it's the live release's alone, unless that's already condemned. An earlier one is the trusted release's if it's from that release's last time live, and is otherwise left out. The one exception is a 504 within 120 seconds of a return to the trusted release, which is left out. Working out when each release was live, and the time of a return, is only tested. It can go wrong if a link is made some time before it's moved into place (see REVIEWS.md).
+- A request that isn't ignored is counted once, for its own page. If it's dated from the switch on, it's the live release's alone, unless that's already condemned. An earlier one is the trusted release's if it's from that release's last time live, and is otherwise left out. The one exception is a 504 within 120 seconds of a return to the trusted release, which is left out. Working out when each release was live, and the time of a return, is only tested. It can go wrong if a link is made some time before it's moved into place, and the watcher is stopped in between (see REVIEWS.md).
 - A page is new, or already failing, in just the cases above. It stays failing when a request for it fails, and when a release that hasn't served it is approved or has to stay. After a success under the trusted release, other than a 301 or 308, only that release's requests decide.
 - When a release is approved or has to stay, its own answers become the history, along with the failing pages that it hasn't served and nothing else. If it has to stay, the working pages that it only answered with 403 or 404 are failing too.
 - The one exception to those three is that a full table forgets pages. It never holds more than 20,000. A page that exists is only forgotten if 10,000 others exist and are at least as busy, and a cut never keeps a quieter page, or one that was never found, in its place.
@@ -221,8 +223,8 @@ The rules about verdicts are proved of the counts that the watcher holds, so a v
 - That notices outlast a crash. An approval and its delivery are interrupted before every file operation, by a kill and by a power cut, and generated runs mix releases, outages, restarts and commands that fail.
 - Reading the log, reading each line once through rotations, slow requests, rewrites and restarts, what each status means, and telling which pages are strict or ignored.
 - Which pieces of a query a page keeps, so that neither an unlisted name nor the order of names makes a separate page. That's compared with a plain model.
-- The counts after one change of `page_parameters`, on generated logs. If the log is whole and the rest of the policy stays the same, adding a name gives the same figures as if it had always been listed. Taking a name off may not. However much of the log is gone, an open probation's successes and crashes aren't counted twice, though the trusted release's can be.
-- That the watcher notices switches and a missing link, passes on each request, asks for verdicts and tries again after a failure.
+- The counts after one change of `page_parameters`, on generated logs. If the log is whole, the figures are compared with a site that always had the new policy, through deployments, returns, stops and a missing link, with names added or taken off and a page newly ignored. However much of the log is gone, an open probation's successes and crashes aren't counted twice, though the trusted release's can be.
+- That the watcher notices switches and a missing link or log, passes on each request, asks for verdicts and tries again after a failure.
 - The checks on the link and the folder, and the swap itself. So it's only tested that a rollback never leads to an empty folder or a loop, on generated tangles of links. A rollback is interrupted before each of its file operations by a deployment, which has to stay live.
 - What happens after a crash. A rollback, an approval, a cancellation and a release that has to stay are each interrupted before every file operation, by a kill and by a power cut. Each has to end in one explanation.
 - The wording and the figures of an explanation, and that no two share a file, even after the state is removed.

@@ -204,11 +204,16 @@ fn Follower.recall(edit self) {
   @has_recalled = true
 }
 
-// Passes on the file's lines again, up to the position. Call `measure` first.
-pub fn Follower.reread(self, handle: fn([u8])) {
+// Passes on the lines before `end` that `read_to` won't, since they've been read already.
+pub fn Follower.reread(self, end: Size, handle: fn([u8])) {
   file = @file else panic("measure leaves a file open")
   var place = Place {}, seen = SeenLines.new()
   place.read_to(file, @place.offset, edit seen, (line, _) => handle(line))
+
+  // A log that has just been trimmed has more of them after the position.
+  place = @place
+  seen = @seen
+  place.read_to(file, end, edit seen, (line, is_new) => if not is_new { handle(line) })
 }
 
 // Marks the end of the log, so that `read_to` only passes on the lines that begin after it. The

@@ -34,7 +34,7 @@ test "reading the log again leaves out the unread lines, and keeps the place" {
   var log = following("one\ntwo\n"), again = List<Text>()
   expect log.news() == ["one", "two"]
   append("log", "three\n")
-  log.reread(line => again.push(line.utf8_lossy()))
+  log.reread(log.measure(), line => again.push(line.utf8_lossy()))
   expect again == ["one", "two"] and log.news() == ["three"]
 }
 

@@ -17,7 +17,8 @@ pub data State {
   was_link_missing: Bool = false,
   link_seen: Moment = Moment.epoch(),  // the last whole second at which the site's link was live
   outbox: Outbox = Outbox.new(),
-  link_back: Moment = Moment.epoch(),  // when the same link was last found after it was missing
+  // Earlier versions only kept this of the site's absences: when the link last came back.
+  link_back: Moment = Moment.epoch(),
 }
 
 State is Bytes { is_saved = true }

@@ -65,6 +65,19 @@ test "the redirects in an older state are still successes" {
   expect site.review(Policy {})?.requests() == 5
 }
 
+// This was saved before a site kept its absences. Release v1 answered 47 requests, with its link
+// away partway through, and then v2 crashed on three.
+const old_link_back: [u8] = embed "old_states/link_back.bin"
+
+test "a state with only the link's last return opens, with its probation and its counts" {
+  Fs.files["site/current.probation/state"] = copy old_link_back
+  State { site, link_back, .. } =
+    (Records.beside("site", "current").load() else panic("it's there"))
+  expect Moment.epoch() < link_back < site.live_since
+  expect site.baseline.pages[page("/index.php")].served == 47
+  expect site.review(Policy {})?.requests() == 3
+}
+
 test "a damaged state isn't taken for a fresh start" {
   Fs.files["site/current.probation/state"] = bytes.encode(busy_state())[..40]
   expect Records.beside("site", "current").load() fails Damaged { .. }

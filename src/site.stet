@@ -20,8 +20,12 @@ pub data Link { target: Text, inode: Int, made: system.FileTime }
 // between could be either's, or may have found no link at all. `at` is the second of the switch.
 pub data Switch { link: Link, earlier_until: Moment, at: Moment, since: Moment }
 
-// A time that one link was live. `returned` is the Site's field of that name, as it was then.
-pub data Period { from: Moment, until: Moment, returned: Moment? = none }
+// A time that one link was live. `returned` and `is_marked` are the Site's fields of those names,
+// as they were then.
+pub data Period { from: Moment, until: Moment, returned: Moment? = none, is_marked: Bool = true }
+
+// The link went missing and came back, at most from one of these times to the other.
+pub data Absence { from: Moment, until: Moment }
 
 pub type Phase =
   | settled                // The live release is the trusted one.
@@ -64,6 +68,10 @@ pub type Site {
   returned: Moment? = none,
   // What the pages in its tables are told apart by. The policy's may have changed since.
   pub readonly parameters: Parameters = Parameters.of([]),
+  // The rest is only for counting the log again, when its marks are gone.
+  is_marked: Bool = true,  // `live_since` is the second of the switch, and not the one after.
+  older_periods: List<Period> = [],  // the trusted release's, before `trusted_period`
+  absences: List<Absence> = [],
 }
   // The trusted release is never on probation. A rollback restores that release, so it can't lead
   // to another rollback.
@@ -128,9 +136,17 @@ pub spec fn Site.has_decisions_of(self, other: Site) -> Bool {
     and @reports_made == other.reports_made
 }
 
-// The release that's live when a site is first seen has nothing to be compared with.
+// The release that's live when a site is first seen has nothing to be compared with, and no switch
+// led to it.
 pub fn Site.new(live: Link, live_since: Moment, reports_made: Int = 0) -> Site {
-  Site { live, live_since, trusted: live.target, baseline: Traffic.new(), reports_made }
+  Site {
+    live,
+    live_since,
+    trusted: live.target,
+    baseline: Traffic.new(),
+    reports_made,
+    is_marked: false,
+  }
 }
 
 // Takes note that the link was switched, whether by a deployment or by a rollback.
@@ -141,7 +157,12 @@ pub fn Site.switch_to(edit self, switch: Switch, policy: Policy, now: Moment) {
   claim @trusted == old @trusted and identical(@baseline, old @baseline)
   claim @trusted_period
     == if old @phase is :settled {
-      Period { from: old @live_since, until: switch.earlier_until, returned: old @returned }
+      Period {
+        from: old @live_since,
+        until: switch.earlier_until,
+        returned: old @returned,
+        is_marked: old @is_marked,
+      }
     } else {
       old @trusted_period
     }
@@ -165,7 +186,13 @@ pub fn Site.switch_to(edit self, switch: Switch, policy: Policy, now: Moment) {
 
   Switch { link, earlier_until, at, since } = switch
   if @phase is :settled {
-    @trusted_period = Period { from: @live_since, until: earlier_until, returned: @returned }
+    if @trusted_period is some(period) { @older_periods.push(period) }
+    @trusted_period = Period {
+      from: @live_since,
+      until: earlier_until,
+      returned: @returned,
+      is_marked: @is_marked,
+    }
   }
 
   if @review(policy) is some(review) {
@@ -183,6 +210,13 @@ pub fn Site.switch_to(edit self, switch: Switch, policy: Policy, now: Moment) {
   @condemned_traffic = Traffic.new()
   @live = link
   @live_since = since
+  @is_marked = since == at
+}
+
+pub fn Site.note_absence(edit self, absence: Absence) {
+  claim identical(self, Site { ..old self, absences: old @absences + [absence] })
+
+  @absences.push(absence)
 }
 
 // The request may have begun under the release that the link came back from.
@@ -359,6 +393,8 @@ fn Site.trust_live(edit self, take answered: Traffic, handover: Handover) {
   answered.inherit_unsplit(@baseline)
   @trusted = @live.target
   @trusted_period = none
+  @older_periods.clear()
+  @absences.retain(absence => absence.until >= @live_since)
   @baseline = answered
   @phase = :settled
 }

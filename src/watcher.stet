@@ -17,7 +17,7 @@ import ./outbox { Outbox }
 import ./records { Lock, Records, State }
 import ./requests
 import ./retry { Retry }
-import ./site { Recount, Report, Site, Switch }
+import ./site { Absence, Recount, Report, Site, Switch }
 
 // How often a probation is judged, a failure is retried, and the files are looked at unprompted.
 const tick = 1s
@@ -44,7 +44,6 @@ pub type Watcher {
   // The link has been missing since the log was last marked.
   was_link_missing: Bool,
   link_seen: Moment,  // the last whole second at which the site's link was live
-  link_back: Moment,  // when it was last found after it was missing
   has_unsaved_change: Bool = true,
   has_unsaved_counts: Bool = false,  // A rotated file's lines don't move the position.
   // Comparing two releases is too slow for every turn, so a warning is only looked for after that.
@@ -79,9 +78,20 @@ pub fn Watcher.open(root: Path, entry: Entry, command: List<Text>) -> Watcher {
   // A mistyped name shouldn't leave a folder of records behind.
   if live.look() is none and not io.exists(records.folder) { fail Trouble.no_link }
   lock = take_lock(records)
-  State { site, position, was_link_missing, link_seen, link_back, outbox: saved_outbox } =
-    (records.load() else first_state(live, records))
-  var resumed = saved_outbox
+  State {
+    site: saved_site,
+    position,
+    was_link_missing,
+    link_seen,
+    link_back,
+    outbox: saved_outbox,
+  } = (records.load() else first_state(live, records))
+
+  var site = saved_site, resumed = saved_outbox
+  if link_back > Moment.epoch() {
+    site.note_absence(Absence { from: Moment.epoch(), until: link_back })
+  }
+
   resumed.resume(not command.is_empty(), site.reports_made)
   Watcher {
     entry,
@@ -94,7 +104,6 @@ pub fn Watcher.open(root: Path, entry: Entry, command: List<Text>) -> Watcher {
     outbox: resumed,
     was_link_missing,
     link_seen,
-    link_back,
     saved_position: position,
     saved_outbox,
     next_save: Clock.monotonic(),
@@ -207,7 +216,7 @@ fn Watcher.follow_site(edit self) {
   // What's in the log now is the live release's only if the link is still the same afterward.
   end = @log.measure()
   if not @live.is_still(@site.live) { return }
-  @follow_parameters()
+  @follow_parameters(end)
   @count_requests(end)
 
   if @site.phase is not :on_probation(_) or Clock.monotonic() < @next_verdict { return }
@@ -242,16 +251,20 @@ fn Watcher.notice_switch(edit self) {
   }
 
   if is_switched { @take_switch(seen, is_marked: needs_mark) }
-  if needs_mark and not is_switched { @link_back = Clock.now() }
+  if needs_mark and not is_switched {
+    @site.note_absence(Absence { from: @link_seen, until: Clock.now() })
+  }
+
   @set_link_missing(false)
   @link_seen = this_second
 }
 
 // Returns when the site's link stopped being live, now that `seen` is, erring on the early side. A
-// link's change time alone would be too late if it has had a chown since.
+// link's change time alone would be too late if it has had a chown since, and the time that it was
+// made would be too early if it was only moved into place later.
 fn Watcher.live_until(self, seen: Sighting) -> Moment {
   if @was_link_missing { return @link_seen }
-  min(seen.link.made.moment().round_down(1s), seen.switched)
+  min(max(seen.link.made.moment().round_down(1s), @link_seen), seen.switched)
 }
 
 // Of the unread lines before the mark, it counts those that are dated before `until`.
@@ -283,18 +296,13 @@ fn Watcher.take_switch(edit self, seen: Sighting, is_marked: Bool) {
 
 // If the policy lists other parameters than the site's pages were counted by, they're counted
 // again. Otherwise a page that was working or failing would be taken for a new one.
-fn Watcher.follow_parameters(edit self) {
+fn Watcher.follow_parameters(edit self, end: Size) {
   claim @site.has_decisions_of(old @site)
 
   parameters = @entry.policy.parameters()
   if parameters == @site.parameters { return }
   var recount = Recount.new(parameters)
-  @log.reread(line => {
-    if requests.cut_at_time(line) is some((at, _)) and at > @link_back {
-      recount.read(line, @site, @entry.policy)
-    }
-  })
-
+  @log.reread(end, line => recount.read(line, @site, @entry.policy))
   if tasks.is_canceled() { return }
   @site.regroup(recount)
   @has_unsaved_change = true
@@ -408,7 +416,6 @@ fn Watcher.save(edit self) {
     position: @log.position(),
     was_link_missing: @was_link_missing,
     link_seen: @link_seen,
-    link_back: @link_back,
     outbox: @outbox,
   })
 
