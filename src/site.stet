@@ -80,7 +80,10 @@ pub type Site {
   claim @phase is :settled or @returned is none
 
   claim every pub method except [switch_to] {
-    @live == old @live and @live_since == old @live_since and @returned == old @returned
+    @live == old @live
+      and @live_since == old @live_since
+      and @returned == old @returned
+      and @is_marked == old @is_marked
   }
 
   // A release never gets the requests of the one that was trusted before it.
@@ -154,6 +157,7 @@ pub fn Site.switch_to(edit self, switch: Switch, policy: Policy, now: Moment) {
   spec target = switch.link.target
 
   claim @live == switch.link and @live_since == switch.since
+  claim @is_marked == (switch.since == switch.at)
   claim @trusted == old @trusted and identical(@baseline, old @baseline)
   claim @trusted_period
     == if old @phase is :settled {

@@ -39,6 +39,7 @@ spec fn agree(asked: Site, unasked: Site, absent: Set<Page>) -> Bool {
     and asked.trusted == unasked.trusted
     and asked.trusted_period == unasked.trusted_period
     and asked.returned == unasked.returned
+    and asked.is_marked == unasked.is_marked
     and asked.baseline.differs_only_in(unasked.baseline, absent)
     and asked.condemned_traffic.differs_only_in(unasked.condemned_traffic, absent)
     and match asked.phase {
