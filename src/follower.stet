@@ -211,6 +211,7 @@ pub fn Follower.reread(self, end: Size, handle: fn([u8])) {
   place.read_to(file, @place.offset, edit seen, (line, _) => handle(line))
 
   // A log that has just been trimmed has more of them after the position.
+  if @place.offset > 0 and @place.copies is none { return }
   place = @place
   seen = @seen
   place.read_to(file, end, edit seen, (line, is_new) => if not is_new { handle(line) })

@@ -233,6 +233,14 @@ test "a restart finds all the recent lines again, however many there are" {
   expect log.news() == [aged(1s, "/slow").trim_end()]
 }
 
+test "the last 120 seconds are remembered, however long the log has been busy" {
+  lines = List.filled_by(each(240..245), second => aged(1s * (1000 - second), "/"))
+  var log = following(lines.join(""))
+  _ = log.news()
+  io.save("log", lines.last_items(121).join(""))
+  expect log.news() == []
+}
+
 test "a moved file is closed after 120 seconds, or once something is copied over it" {
   var log = following(aged(1s, "/old"))
   _ = log.news()

@@ -6,21 +6,22 @@ import ./requests
 // Apache dates a line by when its request began, so a new line may be this far behind the newest.
 pub const slowest_request = 120s
 
-// Lines in a row that are alike.
-data Run { at: Moment, fingerprint: u64, times: Size }
+// How many lines there are with each fingerprint.
+pub type Counts = Map<u64, Int>
 
 pub type SeenLines {
   // The newest line, without the address, which a rewrite may have masked.
   pub readonly newest: (Moment, List<u8>)?,
-  // The lines up to `slowest_request` behind that. They aren't saved, so it's empty at the start.
-  recent: Deque<Run> = Deque(),
+  // The lines of each second, at least `slowest_request` back from that. It's empty at the start,
+  // since they aren't saved.
+  recent: Map<Moment, Counts> = Map(),
   ends: Map<Int, (Moment, List<u8>)> = Map(),  // the last line of each recent file, by its inode
 }
 
 // The lines that a rewritten log may have yet to repeat.
 pub type Copies =
-  | up_to_newest          // It isn't known which lines were read, so their time has to decide.
-  | among(Map<u64, Int>)  // how many there may be of each recent line, besides any older ones
+  | up_to_newest   // It isn't known which lines were read, so their time has to decide.
+  | among(Counts)  // how many there may be of each recent line, besides any older ones
 
 pub fn SeenLines.new(newest: (Moment, List<u8>)? = none) -> SeenLines { SeenLines { newest } }
 
@@ -40,8 +41,7 @@ pub fn SeenLines.copies_in(self, first_lines: [u8]) -> Copies? {
   dated = first_lines.split('\n').filter_map(line => requests.cut_at_time(line))
   (first_at, first_rest) = try dated.first()
 
-  // A busy site has many lines that are alike in the second of a rotation, but a trim keeps the
-  // end.
+  // A busy site's lines can be alike in the second of a rotation, but a trim keeps the last one.
   has_end = dated.any(((at, rest)) => {
     (at == newest_at and rest == newest_rest)
       or @ends.any((_, end) => at == end.0 and rest == end.1)
@@ -49,8 +49,11 @@ pub fn SeenLines.copies_in(self, first_lines: [u8]) -> Copies? {
 
   if first_at >= newest_at and not has_end { return none }
   if @recent.is_empty() { return :up_to_newest }
-  var counts = Map<u64, Int>()
-  for run in @recent { counts.get_or_insert(run.fingerprint, 0) += run.times }
+  var counts: Counts = Map()
+  for _, second in @recent {
+    for fingerprint, times in second { counts.get_or_insert(fingerprint, 0) += times }
+  }
+
   is_copy = not @is_recent(first_at) or counts.has(fingerprint_of(first_at, first_rest))
   if is_copy { :among(counts) } else { none }
 }
@@ -70,10 +73,10 @@ pub fn SeenLines.admit(edit self, line: [u8], edit copies: Copies?, now: Moment)
 
   // One line from the future mustn't make all the lines until then look old.
   dated = min(at, now)
-  newest_at = @newest?.0
-  if newest_at is none or (newest_at is some(earlier) and at > earlier) { copies = none }
+  newest_at = @newest?.0 else at
+  if at > newest_at { copies = none }
   is_new = copies is not some(:up_to_newest)
-  if is_new and at >= (newest_at else at) { @newest = (dated, copy rest) }
+  if is_new and at >= newest_at { @newest = (dated, copy rest) }
   @remember(dated, fingerprint)
   is_new
 }
@@ -85,13 +88,14 @@ pub fn SeenLines.note_end(edit self, inode: Int, line: [u8]) {
 }
 
 fn SeenLines.remember(edit self, at: Moment, fingerprint: u64) {
-  if edit @recent.last() is some(run) and run.fingerprint == fingerprint {
-    run.times += 1
-    return
+  if edit @recent.get(at) is some(counts) { return counts.increment(fingerprint) }
+
+  // Dropping the old seconds visits them all, so it's only done now and then.
+  if @recent.size > 2 * slowest_request.seconds() and @newest is some((newest_at, _)) {
+    @recent.retain((second, _) => newest_at - second <= slowest_request)
   }
 
-  while @recent.first() is some(oldest) and not @is_recent(oldest.at) { @recent.pop_front() }
-  @recent.push_back(Run { at, fingerprint, times: 1 })
+  @recent[at] = Map.of_pairs([(fingerprint, 1)])
 }
 
 // Two lines are alike if they have the same time, request, status and size. A rewrite may have
