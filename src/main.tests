@@ -2519,3 +2519,56 @@ test "with the whole log, a changed site has the figures of one that always had 
     expect shown[1..cafe] == shown[cafe + 1..]
   })
 }
+
+test "a refused HEAD doesn't excuse a menu that crashes" with scenarios {
+  with_v1([("HEAD /menu", each(405, 501), 2)], _ => {
+    slow_release("v2", [("/", 200, 100), ("/menu", 500, 40)])
+    expect live() == "v1" and is_rolled_back_on(140)
+    expect row_for("/menu") == "/menu | strict | 0 of 40 | 40 of 40 | CLEARLY WORSE"
+  })
+}
+
+test "a refused HEAD doesn't undo a good release" with scenarios {
+  with_v1([], _ => {
+    slow_release("v2", usual + [("HEAD /menu", each(405, 501), 5)])
+    expect is_approved_on_100("v2")
+    expect row_for("/menu") == "/menu | strict | 0 of 40 | 0 of 40 | within its limit"
+  })
+}
+
+test "a refused HEAD isn't one of the required requests, but one that's served is" with scenarios {
+  with_notices(bistro_told, _ => {
+    slow_release("v2", [("/", 200, 60), ("/menu", 200, 39), ("HEAD /menu", 405, 30)])
+    wait(10s)
+    expect reports() == [] and Phone.tries() == []
+    expect status_lines()[1] == "Requests counted: 99 (100 required)."
+    answer([("HEAD /menu", 200, 1)])
+    expect is_approved_on_100("v2")
+  })
+}
+
+test "a HEAD that's missing or crashes is a failure" with scenarios {
+  with_v1([], _ => {
+    slow_release("v2", [("/", 200, 97), ("HEAD /menu", 404, 1), ("HEAD /menu", 500, 2)])
+    expect is_rolled_back_on(100)
+    expect row_for("/menu") == "/menu | strict | 0 of 40 | 3 of 3 | CLEARLY WORSE"
+  })
+}
+
+test "a refused GET or POST is a failure" with scenarios {
+  with_v1([("POST /booking", 302, 10)], _ => {
+    slow_release("v2", [("/", 200, 60), ("/menu", 405, 40), ("POST /booking", 405, 30)])
+    expect is_rolled_back_on(130)
+    expect row_for("/menu") == "/menu | strict | 0 of 40 | 40 of 40 | CLEARLY WORSE"
+    expect row_for("POST /booking") == "POST /booking | strict | 0 of 10 | 30 of 30 | CLEARLY WORSE"
+  })
+}
+
+test "a refused HEAD is left out when the log is read again" with scenarios {
+  with_script(default_policy, [("HEAD /index.php?p=menu", 405, 2)], process => {
+    relist(edit process, only_p)
+    slow_release("v2", [asked("p=home", 200, 100), asked("p=menu", 500, 40)])
+    expect is_rolled_back_on(140)
+    expect rows() == ["/index.php?p=menu | strict | 0 of 40 | 40 of 40 | CLEARLY WORSE"]
+  })
+}
