@@ -47,6 +47,12 @@ test "a 403 or 404 with a query only counts if all of its pieces are listed" {
   expect reading("POST /?dish=9&p=book HTTP/1.1", 500, ["p"]) == "POST /?p=book server_error"
 }
 
+test "a HEAD says what a GET would, unless it's the method that was refused" {
+  (target, status) = (each("/menu", "/?p=menu", "/?p=menu&dish=9"), each(100..=599))
+  expect reading("HEAD {target} HTTP/1.1", status, ["p"])
+    == reading("GET {target} HTTP/1.1", if status is 405 | 501 { 499 } else { status }, ["p"])
+}
+
 test "the time is read in the log's own zone" {
   expect time_in(sample) == "2027-01-07T22:41:05.000Z"
   expect time_in(sample.replace("+0100", "-0330")) == "2027-01-08T03:11:05.000Z"

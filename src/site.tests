@@ -500,3 +500,45 @@ test "a verdict outlasts a change of parameters, and what a release that stays b
   site.read_all(crashes)
   expect site.sorted_findings()[0].earlier is :failing(_)
 }
+
+table HeadRefusal | status: Int {
+  not_allowed     | 405
+  not_implemented | 501
+}
+
+// A monitor's HEAD requests, and where they come among the visitors'.
+data Check { place: u8, query: Query, refusal: HeadRefusal, times: Times }
+
+data Checked { answers: Answers, checks: List<Check> }
+
+fn Checked.lines(self, at: Moment) -> List<Text> {
+  var lines = lines_of(@answers, at)
+  for check in @checks {
+    line = log_line(at, "HEAD /{check.query.text} HTTP/1.1", check.refusal.status)
+    place = Int(check.place) % (lines.size + 1)
+    for _ in 0..check.times { lines.insert(place, line) }
+  }
+
+  lines
+}
+
+fn without_heads(lines: [Text]) -> List<Text> { lines.filter(line => not line.contains("HEAD")) }
+
+test "refused HEAD requests leave no trace, even when any of the log is read again" (
+  first: List<Listed>,
+  second: List<Listed>,
+  before: Checked,
+  after: Checked,
+  rotated: u8,
+) {
+  (early, late) = (before.lines(start), after.lines(start + 6s))
+  var site = site_listing(first, early, late)
+  var unchecked = site_listing(first, without_heads(early), without_heads(late))
+  expect bytes.encode(site) == bytes.encode(unchecked)
+
+  log = early + late
+  left = log[Int(rotated) % (log.size + 1)..]
+  site.relist(second, left)
+  unchecked.relist(second, without_heads(left))
+  expect bytes.encode(site) == bytes.encode(unchecked)
+}
