@@ -19,12 +19,13 @@ None.
 13. Neither a parameter that isn't listed nor the order of different names ever makes a separate page.
 14. Whatever visitors request, every page's row begins with `/`, `?` or an ASCII letter.
 15. A rotation never gets a request counted twice.
+16. HEAD requests that are answered 405 or 501 never change a verdict or its figures.
 
 The limit on remembered pages outranks rules 2, 8 and 9. What the log lacks after a change of `page_parameters` outranks rules 2, 3 and 9, as far as README.md's limits go. Rule 2 outranks rule 8 for a page that got a 502 before it existed.
 
 ## Other rules
-- A page is a method, a path and the listed pieces of its query. HEAD counts as GET. /menu and /menu/ are different pages.
-- A 403 or 404 with a query is left out unless all of its pieces are listed. An empty piece, as in `?` or `?p=menu&`, isn't listed. A 405 or 501 is a 404 in every rule. Other 4xx statuses, including 499, are left out, as are request lines of over 2,048 bytes.
+- A page is a method, a path and the listed pieces of its query. HEAD counts as GET, unless it's answered 405 or 501, when it's left out. /menu and /menu/ are different pages.
+- A 403 or 404 with a query is left out unless all of its pieces are listed. An empty piece, as in `?` or `?p=menu&`, isn't listed. A 405 or 501 for any method but HEAD is a 404 in every rule. Other 4xx statuses, including 499, are left out, as are request lines of over 2,048 bytes.
 - The last piece of a name is chosen among the listed ones, so `?p=menu&p=` is `?p=menu`. Names are sorted by their bytes. Reordering or repeating the names in the setting doesn't change it.
 - When `page_parameters` has changed, the trusted release's history and an open probation are counted again from the log, so that rules 2 and 9 hold of the new pages. That leaves out the second of a switch, and the seconds from when a link that went missing was last seen until it was back. If the log has all their requests, the figures are those of a site that always had the new policy, including any paths that the same edit ignores. A page that's failing from an earlier release is treated as if the log lacked its failures, unless it's joined to one that the trusted release has served.
 - The log lacks a request if the old policy counted it and it isn't there. If it lacks some of a page's requests, that page keeps its counts, and those that now differ only in an unlisted name are added up. The failing ones are taken as the latest. Pages that were never found aren't added, nor are a probation's requests for one that was already failing.

@@ -119,7 +119,8 @@ To change the setting, edit it and restart the watcher. It reads the current log
 ## How a release is judged
 
 - It's compared with the *trusted* release: the last one that was approved or had to stay, or the one that was live when the site was first watched. If C replaces B while B is on probation, C is compared with A, and a rollback restores A.
-- A 2xx or 3xx is a success, and a 5xx is a failure. A 403 or 404 is a failure only on a page that the trusted release served. A 405 is treated as a 404 throughout. Anyone can get a 501 or 505 by making up a request, so a 501 is treated as a 404 too, and a 505 is left out.
+- A 2xx or 3xx is a success, and a 5xx is a failure. A 403 or 404 is a failure only on a page that the trusted release served. A 405 is treated as a 404. Anyone can get a 501 or 505 by making up a request, so a 501 is treated as a 404 too, and a 505 is left out.
+- The exception is a HEAD request that's answered 405 or 501, since some servers refuse HEAD for a page that works. It's left out of every history and figure, and isn't one of the required requests. Any other answer to HEAD counts as if the request were a GET.
 - A 504 is left out of the trusted release's history if it's dated less than 120 seconds after the link went back to that release, by a rollback or by hand, since it may have begun under the other. A release on probation has no such grace.
 - A page that's *already failing* stays so, through any number of releases and restarts, until a release that is or becomes the trusted one answers it with a success. From then on that release's own requests decide. A 301 or 308 doesn't mend it if that release has answered it with 403 or 404 too. Nothing else is carried past a newly trusted release. A page can also be already failing because a change of `page_parameters` split it from one that was (see Limits).
 - When a bad release has to stay, a page that was working before it, and that it answered only with 403 or 404 on probation, is already failing, whether or not there were 301s or 308s too. After an approval such a page is new, since it may have been removed on purpose.
@@ -162,6 +163,7 @@ When you remove a page on purpose, answer it with 410 or a redirect, or its 404s
   - Lines are never read if they were rotated away while the watcher was stopped, or if a rotation copies and truncates the log before the watcher has got to them.
 - A page that got a 502 before it existed, as when the whole site was down, may stay already failing. A release that adds a crashing one is then approved. Rule 2 in NOTES.md outranks rule 8 there.
 - A firewall's refusals on a working page can undo a release. So can 404s for an old release's renamed scripts and styles, unless they're in `ignored_paths`.
+- A server that answers HEAD with 403 or 404 on a working page can still mislead it. A link checker's or a monitor's requests can then undo a good release, or make the page already failing, which excuses a release that breaks it.
 - At most 20,000 pages are remembered, and a forgotten page is new. That outranks rules 2, 8 and 9 in NOTES.md. On a site with over 10,000 pages that exist, a quiet page that was failing can be forgotten and count against a release, and requests for missing pages can change a verdict. A page's failures on probation can be forgotten too, so a release may be approved though a working page failed 15 or more requests.
 - The 120 seconds for timeouts are fixed, and only cover 504s. A bad release's failures that are logged later, or with another status, go in the trusted release's history, and can excuse that page until it's next served. There's no grace if the watcher never saw the link leave the trusted release. A release on probation is blamed for the timeouts of the one before it.
 - Nothing tells you if the watcher itself stops, or can't start.
@@ -222,6 +224,7 @@ The rules about verdicts are proved of the counts that the watcher holds, so a v
 - The order, timing and wording of notices, dropping those that are out of date, and everything about `trouble` and `recovered`.
 - That notices outlast a crash. An approval and its delivery are interrupted before every file operation, by a kill and by a power cut, and generated runs mix releases, outages, restarts and commands that fail.
 - Reading the log, reading each line once through rotations, slow requests, rewrites and restarts, what each status means, and telling which pages are strict or ignored.
+- That HEAD requests answered 405 or 501 change no verdict or figure. A site that gets them is compared with one that doesn't, on generated traffic, before and after a change of `page_parameters`.
 - Which pieces of a query a page keeps, so that neither an unlisted name nor the order of names makes a separate page. That's compared with a plain model.
 - The counts after one change of `page_parameters`, on generated logs. If the log is whole, the figures are compared with a site that always had the new policy, through deployments, returns, stops and a missing link, with names added or taken off and a page newly ignored. However much of the log is gone, an open probation's successes and crashes aren't counted twice, though the trusted release's can be.
 - That the watcher notices switches and a missing link or log, passes on each request, asks for verdicts and tries again after a failure.

@@ -65,6 +65,9 @@ pub fn parse(line: [u8], parameters: Parameters) -> Line {
 
   if end > max_request_bytes { return :irrelevant }
   (method, some(rest)) = after[..end].cut(' ') else return :irrelevant
+
+  // A server may refuse HEAD for a page that it serves to every visitor.
+  if method == "HEAD" and status is 405 | 501 { return :irrelevant }
   (path, query) = rest.cut(' ').0.cut('?')
   if not path.starts_with("/") { return :irrelevant }
   has_other_query = query is some(pieces) and not parameters.lists_all_of(pieces)

@@ -41,7 +41,7 @@ test "a visitor's mistake, or a page that was removed on purpose, says nothing" 
 
 test "a 403 or 404 with a query only counts if all of its pieces are listed" {
   status = each(403, 404, 405, 501)
-  expect reading("HEAD /?p=menu HTTP/1.1", status, ["p"]) == "/?p=menu missing"
+  expect reading("GET /?p=menu HTTP/1.1", status, ["p"]) == "/?p=menu missing"
   expect reading("GET / HTTP/1.1", status, ["p"]) == "/ missing"
   expect reading("GET /?{each("", "p=", "p=menu&dish=9")} HTTP/1.1", status, ["p"]) == "irrelevant"
   expect reading("POST /?dish=9&p=book HTTP/1.1", 500, ["p"]) == "POST /?p=book server_error"
