@@ -2572,3 +2572,23 @@ test "a refused HEAD is left out when the log is read again" with scenarios {
     expect rows() == ["/index.php?p=menu | strict | 0 of 40 | 40 of 40 | CLEARLY WORSE"]
   })
 }
+
+// The last version that counted refused HEAD requests saved this, after the first step below.
+const old_refused_heads: [u8] = embed "old_states/refused_heads.bin"
+
+test "refused HEADs that an older state counted aren't taken for failures that the log has lost"
+    with scenarios {
+  with_config(default_policy, () => {
+    slow_release("v1", usual_queries + [("HEAD /index.php", 405, 2)])
+    scenarios.write_file("www/bistro/current.probation/state", old_refused_heads)
+    if each(false, true) { stop(start_watching()) }
+    scenarios.write_file("sites.json", listing(only_p))
+    _ = start_watching()
+    slow_release("v2", usual_queries + [asked("p=booking", 500, 20)])
+    expect is_rolled_back_on(120)
+    expect rows() == [
+      "/index.php?p=booking | strict | no requests | 20 of 20 | CLEARLY WORSE",
+      "/index.php?p=menu | strict | 0 of 40 | 0 of 40 | within its limit",
+    ]
+  })
+}
