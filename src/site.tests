@@ -542,3 +542,20 @@ test "refused HEAD requests leave no trace, even when any of the log is read aga
   unchecked.relist(second, without_heads(left))
   expect bytes.encode(site) == bytes.encode(unchecked)
 }
+
+// Earlier versions read a refused HEAD just as they did a refused GET.
+fn as_gets(lines: [Text]) -> List<Text> { lines.map(line => line.replace("HEAD", "GET")) }
+
+test "with the whole log, a change of parameters drops the refused HEADs that were once counted" (
+  first: List<Listed>,
+  second: List<Listed>,
+  before: Checked,
+  after: Checked,
+) {
+  (early, late) = (before.lines(start), after.lines(start + 6s))
+  var site = site_listing(first, as_gets(early), as_gets(late))
+  site.relist(second, early + late)
+  expected = site_listing(second, without_heads(early), without_heads(late))
+  expect site.baseline.pages == expected.baseline.pages
+  expect site.sorted_findings() == expected.sorted_findings()
+}
