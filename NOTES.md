@@ -28,6 +28,7 @@ The limit on remembered pages outranks rules 2, 8 and 9. What the log lacks afte
 - A 403 or 404 with a query is left out unless all of its pieces are listed. An empty piece, as in `?` or `?p=menu&`, isn't listed. A 405 or 501 for any method but HEAD is a 404 in every rule. Other 4xx statuses, including 499, are left out, as are request lines of over 2,048 bytes.
 - The last piece of a name is chosen among the listed ones, so `?p=menu&p=` is `?p=menu`. Names are sorted by their bytes. Reordering or repeating the names in the setting doesn't change it.
 - When `page_parameters` has changed, the trusted release's history and an open probation are counted again from the log, so that rules 2 and 9 hold of the new pages. That leaves out the second of a switch, and the seconds from when a link that went missing was last seen until it was back. If the log has all their requests, the figures are those of a site that always had the new policy, including any paths that the same edit ignores. A page that's failing from an earlier release is treated as if the log lacked its failures, unless it's joined to one that the trusted release has served.
+- The refused HEAD requests that an earlier version counted stay counted, until a change of `page_parameters` finds all of their page's requests in the log. They're taken to be those dated up to the newest line that it read.
 - The log lacks a request if the old policy counted it and it isn't there. If it lacks some of a page's requests, that page keeps its counts, and those that now differ only in an unlisted name are added up. The failing ones are taken as the latest. Pages that were never found aren't added, nor are a probation's requests for one that was already failing.
 - If the log lacks some of a failing page's failures, each page that's split from it is already failing unless the trusted release has a history for it. That outranks "its own history", for rule 2. It ends at the first change of trusted release at which any of them is working. Such a page's "Failed before" has the figures of the one that it was split from. A page that wasn't failing as a whole excuses none of its parts, even if it had crashes, since that would let an outage through.
 - A line counts for a new release only if it was logged after the mark and isn't dated before the switch. Lines from the trusted release's last time live are its history, even if they're read after the switch. Unread lines from the second of a switch, and those logged while there was no link, count for neither release.

@@ -164,6 +164,7 @@ When you remove a page on purpose, answer it with 410 or a redirect, or its 404s
 - A page that got a 502 before it existed, as when the whole site was down, may stay already failing. A release that adds a crashing one is then approved. Rule 2 in NOTES.md outranks rule 8 there.
 - A firewall's refusals on a working page can undo a release. So can 404s for an old release's renamed scripts and styles, unless they're in `ignored_paths`.
 - A server that answers HEAD with 403 or 404 on a working page can still mislead it. A link checker's or a monitor's requests can then undo a good release, or make the page already failing, which excuses a release that breaks it.
+- HEAD requests answered 405 or 501 that an earlier version of the watcher has already counted stay counted after the upgrade. They can still decide a verdict, as 404s would.
 - At most 20,000 pages are remembered, and a forgotten page is new. That outranks rules 2, 8 and 9 in NOTES.md. On a site with over 10,000 pages that exist, a quiet page that was failing can be forgotten and count against a release, and requests for missing pages can change a verdict. A page's failures on probation can be forgotten too, so a release may be approved though a working page failed 15 or more requests.
 - The 120 seconds for timeouts are fixed, and only cover 504s. A bad release's failures that are logged later, or with another status, go in the trusted release's history, and can excuse that page until it's next served. There's no grace if the watcher never saw the link leave the trusted release. A release on probation is blamed for the timeouts of the one before it.
 - Nothing tells you if the watcher itself stops, or can't start.

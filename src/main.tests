@@ -2592,3 +2592,21 @@ test "refused HEADs that an older state counted aren't taken for failures that t
     ]
   })
 }
+
+test "refused HEADs don't stand in for the 404s that the log has lost" with scenarios {
+  with_config(listing(only_p), () => {
+    slow_release("v1", usual_queries + [("HEAD /index.php", 405, 2)])
+    is_upgraded = each(false, true)
+    if is_upgraded {
+      scenarios.write_file("www/bistro/current.probation/state", old_refused_heads)
+    }
+
+    var process = start_watching()
+    slow_release("v2", [asked("p=menu", 404, 3)])
+    truncate_log()
+    answer([("HEAD /index.php?p=menu", 405, 5)])
+    relist(edit process, p_and_lang)
+    answer([asked("p=home", 200, 97)])
+    expect is_rolled_back_on(100) and rows() == [menu_is_worse]
+  })
+}

@@ -19,6 +19,9 @@ pub data State {
   outbox: Outbox = Outbox.new(),
   // Earlier versions only kept this of the site's absences: when the link last came back.
   link_back: Moment = Moment.epoch(),
+  // The counts include the refused HEAD requests up to this time. It's none if an earlier version
+  // saved them, which counted all that it read.
+  heads_counted_until: Moment? = none,
 }
 
 State is Bytes { is_saved = true }

@@ -42,6 +42,9 @@ pub data Request { at: Moment, page: Page, outcome: Outcome }
 
 pub type Line =
   | request(Request)
+  // A server may refuse HEAD for a page that it serves to every visitor, so this is left out.
+  // Earlier versions counted it as this request.
+  | refused_head(Request)
   | irrelevant  // It's well formed, but says nothing about the health of a page.
   | unreadable
 
@@ -65,9 +68,6 @@ pub fn parse(line: [u8], parameters: Parameters) -> Line {
 
   if end > max_request_bytes { return :irrelevant }
   (method, some(rest)) = after[..end].cut(' ') else return :irrelevant
-
-  // A server may refuse HEAD for a page that it serves to every visitor.
-  if method == "HEAD" and status is 405 | 501 { return :irrelevant }
   (path, query) = rest.cut(' ').0.cut('?')
   if not path.starts_with("/") { return :irrelevant }
   has_other_query = query is some(pieces) and not parameters.lists_all_of(pieces)
@@ -77,7 +77,8 @@ pub fn parse(line: [u8], parameters: Parameters) -> Line {
     path: parameters.page_path(path, query),
   }
 
-  :request(Request { at, page, outcome })
+  request = Request { at, page, outcome }
+  if method == "HEAD" and status is 405 | 501 { :refused_head(request) } else { :request(request) }
 }
 
 // With more of a query than the page keeps, as in /?author=7, it may be only the thing asked for

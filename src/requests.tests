@@ -11,7 +11,7 @@ fn reading(request: Str, status: Int, names: [Name] = []) -> Text {
   line = "::1 - - [07/Jan/2027:23:41:05 +0000] \"{request}\" {status} 0"
   match parse(line, Parameters.of(names)) {
     :request(found) => "{found.page} {found.outcome}"
-    :irrelevant => "irrelevant"
+    :irrelevant | :refused_head(_) => "irrelevant"
     :unreadable => "unreadable"
   }
 }

@@ -431,9 +431,14 @@ fn site_listing(names: [Listed], before: [Text], after: [Text]) -> Site {
   site
 }
 
-fn Site.relist(edit self, names: [Listed], log: [Text]) {
+fn Site.relist(
+  edit self,
+  names: [Listed],
+  log: [Text],
+  heads_counted_until: Moment = Moment.epoch(),
+) {
   listed = names.map(name => query.Name.of(name.name) else panic("each is a valid name"))
-  var recount = Recount.new(Parameters.of(listed))
+  var recount = Recount.new(Parameters.of(listed), heads_counted_until)
   for line in log { recount.read(line, self, rules) }
   @regroup(recount)
   @restart()
@@ -554,7 +559,7 @@ test "with the whole log, a change of parameters drops the refused HEADs that we
 ) {
   (early, late) = (before.lines(start), after.lines(start + 6s))
   var site = site_listing(first, as_gets(early), as_gets(late))
-  site.relist(second, early + late)
+  site.relist(second, early + late, heads_counted_until: start + 6s)
   expected = site_listing(second, without_heads(early), without_heads(late))
   expect site.baseline.pages == expected.baseline.pages
   expect site.sorted_findings() == expected.sorted_findings()

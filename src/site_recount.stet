@@ -3,11 +3,14 @@ part of site
 
 pub type Recount {
   pub readonly parameters: Parameters,  // the new ones
+  heads_counted_until: Moment,          // The site's counts include the refused HEADs up to then.
   history: Logged = Logged.new(),
   probation: Logged = Logged.new(),
 }
 
-pub fn Recount.new(parameters: Parameters) -> Recount { Recount { parameters } }
+pub fn Recount.new(parameters: Parameters, heads_counted_until: Moment) -> Recount {
+  Recount { parameters, heads_counted_until }
+}
 
 // Counts a line that the site has already read, both as the policy would now and as the site did.
 pub fn Recount.read(edit self, line: [u8], site: Site, policy: Policy) {
@@ -19,7 +22,12 @@ pub fn Recount.read(edit self, line: [u8], site: Site, policy: Policy) {
     }
   }
 
-  :request(request) = requests.parse(line, site.parameters) else return
+  request = match requests.parse(line, site.parameters) {
+    :request(counted) => counted
+    :refused_head(counted) if counted.at <= @heads_counted_until => counted
+    :refused_head(_) | :irrelevant | :unreadable => return
+  }
+
   match site.answerer(request) {
     :trusted => @history.confirm(request, site.baseline)
     :on_probation if site.phase is :on_probation(seen) => @probation.confirm(request, seen)

@@ -43,7 +43,8 @@ pub type Watcher {
   is_starting: Bool = true,
   // The link has been missing since the log was last marked.
   was_link_missing: Bool,
-  link_seen: Moment,  // the last whole second at which the site's link was live
+  link_seen: Moment,            // the last whole second at which the site's link was live
+  heads_counted_until: Moment,  // An earlier version counted the refused HEAD requests up to then.
   has_unsaved_change: Bool = true,
   has_unsaved_counts: Bool = false,  // A rotated file's lines don't move the position.
   // Comparing two releases is too slow for every turn, so a warning is only looked for after that.
@@ -84,6 +85,7 @@ pub fn Watcher.open(root: Path, entry: Entry, command: List<Text>) -> Watcher {
     was_link_missing,
     link_seen,
     link_back,
+    heads_counted_until,
     outbox: saved_outbox,
   } = (records.load() else first_state(live, records))
 
@@ -104,6 +106,7 @@ pub fn Watcher.open(root: Path, entry: Entry, command: List<Text>) -> Watcher {
     outbox: resumed,
     was_link_missing,
     link_seen,
+    heads_counted_until: heads_counted_until else position.newest?.0 else Moment.epoch(),
     saved_position: position,
     saved_outbox,
     next_save: Clock.monotonic(),
@@ -301,10 +304,11 @@ fn Watcher.follow_parameters(edit self, end: Size) {
 
   parameters = @entry.policy.parameters()
   if parameters == @site.parameters { return }
-  var recount = Recount.new(parameters)
+  var recount = Recount.new(parameters, @heads_counted_until)
   @log.reread(end, line => recount.read(line, @site, @entry.policy))
   if tasks.is_canceled() { return }
   @site.regroup(recount)
+  @heads_counted_until = Moment.epoch()
   @has_unsaved_change = true
 }
 
@@ -317,7 +321,7 @@ fn Watcher.count_requests(edit self, end: Size) {
       @site.count(request, @entry.policy)
       @has_unsaved_counts = true
     }
-    :irrelevant => {}
+    :refused_head(_) | :irrelevant => {}
     :unreadable => has_unreadable = true
   })
 
@@ -417,6 +421,7 @@ fn Watcher.save(edit self) {
     was_link_missing: @was_link_missing,
     link_seen: @link_seen,
     outbox: @outbox,
+    heads_counted_until: @heads_counted_until,
   })
 
   @saved_site = proof_only(@site)
