@@ -3,6 +3,7 @@ import exec { Script }
 import file_details
 import sim
 import time
+import unix
 import server/scenarios { CommandResult, HostProcess, main_host, run_command, start_command, wait }
 import ./samples { log_line }
 
@@ -2608,5 +2609,100 @@ test "refused HEADs don't stand in for the 404s that the log has lost" with scen
     relist(edit process, p_and_lang)
     answer([asked("p=home", 200, 97)])
     expect is_rolled_back_on(100) and rows() == [menu_is_worse]
+  })
+}
+
+test "a strict page that's mended has a row, and an ordinary one has none" with scenarios {
+  with_config(bistro_told, () => {
+    release("v1", [("/", 200, 60), ("/menu", 500, 40), ("/gallery", 500, 5)])
+    _ = start_watching()
+    slow_release("v2", usual + [("/gallery", 200, 5)])
+    expect live() == "v2" and latest_report()[0].starts_with("Approved: v2 ")
+    expect latest_report().has("Requests counted: 105 (100 required).")
+    expect rows() == ["/menu | strict | 40 of 40 | 0 of 40 | mended"]
+  })
+}
+
+test "a site's own strict limit decides, and is in the explanation" with scenarios {
+  listed =
+    bistro_told.replace(`.log"`, `.log", "policy": {"strict": {"failures": 1, "percent": 10}}`)
+  with_notices(listed, _ => {
+    slow_release("v2", [("/", 200, 90), ("/menu", 200, 9), ("/menu", 500, 1)])
+    expect live() == "v1" and is_rolled_back_on(100)
+    expect rows() == ["/menu | strict | 0 of 40 | 1 of 10 | CLEARLY WORSE"]
+    expect latest_report()
+      .has("Strict limit: at least 1 new failure, in at least 10% of a page's requests.")
+  })
+}
+
+test "SIGHUP and SIGINT stop the watcher, which saves its counts" with scenarios {
+  with_notices(bistro_told, first => {
+    var process = first
+    release("v2", [])
+    for (signal, counted) in [(unix.SignalKind.hup, 30), (unix.SignalKind.int, 60)] {
+      answer([("/", 200, 30)])
+      process.signal(signal)
+      expect process.wait_for_exit(1m) == 0
+      expect status_lines()[1] == "Requests counted: {counted} (100 required)."
+      process = start_watching()
+    }
+
+    answer([("/menu", 200, 40)])
+    expect is_approved_on_100("v2")
+  })
+}
+
+const state_file = "www/bistro/current.probation/state"
+
+test "a damaged state is refused and left alone, and removing it starts afresh" with scenarios {
+  with_notices(bistro_told, process => {
+    slow_release("v2", usual)
+    expect is_approved_on_100("v2")
+    stop(process)
+    scenarios.write_file(state_file, "junk")
+    advice = "Remove it to start afresh with the live release"
+    stderr = "probation: bistro/current: \"{state_file}\" is damaged. {advice}\n"
+    for command in ["watch", "status"] {
+      expect run_command("{command} --root www --config sites.json")
+        == CommandResult { exit_code: 1, stderr }
+      expect scenarios.read_file(state_file) == "junk"
+    }
+
+    scenarios.remove_file(state_file)
+    _ = start_watching()
+    answer(usual)
+    slow_release("v3", [("/menu", 500, 100)])
+    expect live() == "v2" and is_rolled_back_on(100)
+    expect scenarios.read_file(
+      "www/bistro/current.probation/0002-{time.date(now())}-rolled-back.txt"
+    ) == explanations()[1]
+  })
+}
+
+fn chmod(path: Path, mode: Int) {
+  main_host()
+    .run_function(() => file_details.chmod(path, mode) catch e { panic("chmod failed: {e}") })
+}
+
+test "a rollback that can't make its link waits, until a deployment overtakes it" with scenarios {
+  with_notices(bistro_told, _ => {
+    release("v2", [])
+    chmod("www/bistro", 0o555)
+    answer([("/menu", 500, 100)])
+    expect live() == "v2" and reports() == [] and Phone.tries() == []
+    expect status_lines()[0]
+      == "bistro/current: v2 is clearly worse than v1, and is yet to be rolled back."
+
+    // The folder is only writable for an instant, between two of the watcher's tries.
+    chmod("www/bistro", 0o755)
+    deploy("v3")
+    chmod("www/bistro", 0o555)
+    wait(3s)
+    expect live() == "v3"
+    expect reports() == ["Overtaken: v2 was clearly worse than v1, and v3 has since been deployed."]
+    expect latest_report().has("Requests counted: 100 (100 required).")
+    expect Phone.tries() is [Told { kind: "overtaken", message, .. }]
+      and message == explanations()[0]
+    expect status_lines()[0] == "bistro/current: v3 is on probation, and is compared with v1."
   })
 }
