@@ -1,18 +1,16 @@
 // These tests run the real main on a simulated machine. test/run.sh uses a real one.
 import exec { Script }
 import file_details
+import json
 import sim
 import time
 import unix
 import server/scenarios { CommandResult, HostProcess, main_host, run_command, start_command, wait }
+import ./end_to_end/helpers/configs {
+  ConfigFile, LimitSettings, PolicySettings, bistro_on_20, bistro_told, bistro_with, both_on_20,
+  both_told, default_policy, listing, reminding_after, site_named, write_config,
+}
 import ./samples { log_line }
-
-const sites = `
-  {"sites": [
-    {"link": "bistro/current", "log": "bistro.log", "policy": {"required_requests": 20}},
-    {"link": "cafe/current", "log": "cafe.log", "policy": {"required_requests": 20}}
-  ]}
-  `
 
 const watch_command = "watch --root www --config sites.json"
 
@@ -60,11 +58,11 @@ fn reports(site: Str = "bistro") -> List<Text> {
   })
 }
 
-fn with_config(listed: Str, scene: fn()) {
+fn with_config(listed: ConfigFile, scene: fn()) {
   scenarios.run(
     main,
     autostart: false,
-    files: [("sites.json", listed)],
+    files: [("sites.json", json.encode(listed))],
     other_programs: _ => tell(),
     scene,
   )
@@ -72,7 +70,7 @@ fn with_config(listed: Str, scene: fn()) {
 
 // Both sites have release a live, which has served its menu well.
 fn with_sites(scene: fn()) {
-  with_config(sites, () => {
+  with_config(both_on_20, () => {
     for site in ["bistro", "cafe"] {
       deploy("a", site)
       visit("/menu", 200, 30, site)
@@ -508,8 +506,6 @@ test "starting afresh doesn't overwrite an explanation, or hide the newest" with
   })
 }
 
-const default_policy = `{"sites": [{"link": "bistro/current", "log": "bistro.log"}]}`
-
 // Each run is a path, a status and the number of times in a row that it was answered.
 type Run = (Text, Int, Int)
 
@@ -707,10 +703,7 @@ test "a path that's ignored partway through a probation doesn't count" with scen
   with_v1([("/offers", 200, 20)], first => {
     release("v2", [("/offers", 404, 9)])
     stop(first)
-    scenarios.write_file(
-      "sites.json",
-      default_policy.replace(`.log"`, `.log", "policy": {"ignored_paths": ["/offers"]}`),
-    )
+    write_config(bistro_with(PolicySettings { ignored_paths: ["/offers"] }))
     _ = start_watching()
     answer(usual)
     expect is_approved_on_100("v2") and row_for("/offers") is none
@@ -995,7 +988,7 @@ const operations = 150
 // Starts the watcher and has `end` finish release b's probation. Then it pauses the watcher before
 // one of its file operations, to run `interrupt`.
 fn interrupt_ending(end: fn(), report: Str, operation: Int, interrupt: concurrent fn(HostProcess)) {
-  scenarios.write_file("sites.json", only_bistro)
+  write_config(bistro_on_20)
   process = start_watching()
   end()
   (_, interrupted) = sim.pause_at_file_operation(
@@ -1018,10 +1011,6 @@ fn earn_verdict(status: Int) {
 fn interrupt_rollback(operation: Int, interrupt: concurrent fn(HostProcess)) {
   interrupt_ending(() => earn_verdict(500), b_rolled_back, operation, interrupt)
 }
-
-const only_bistro = `
-  {"sites": [{"link": "bistro/current", "log": "bistro.log", "policy": {"required_requests": 20}}]}
-  `
 
 test "a deployment at any point in a rollback stays live" with scenarios {
   set_time_limit(120s)
@@ -1181,14 +1170,16 @@ fn tell() -> u8 {
 const test_notify_command = "test-notify --root www --config sites.json"
 
 test "test-notify tries each site's command, and says how it went" with scenarios {
-  listed = `
-    {"notify": ["tell", "--to", "$USER; me"], "sites": [
-      {"link": "bistro/current", "log": "bistro.log"},
-      {"link": "cafe/current", "log": "cafe.log", "notify": []},
-      {"link": "deli/current", "log": "deli.log", "notify": ["nowhere"]},
-      {"link": "pub/current", "log": "pub.log", "notify": ["true"]}
-    ]}
-    `
+  listed = ConfigFile {
+    notify: ["tell", "--to", "$USER; me"],
+    sites: [
+      site_named("bistro"),
+      site_named("cafe", notify: []),
+      site_named("deli", notify: ["nowhere"]),
+      site_named("pub", notify: ["true"]),
+    ],
+  }
+
   with_config(listed, () => {
     Exec.register("nowhere", Script { runnable: false })
     Exec.register("true", Script {})
@@ -1209,13 +1200,6 @@ test "test-notify tries each site's command, and says how it went" with scenario
   })
 }
 
-const both_told = `
-  {"notify": ["tell"], "sites": [
-    {"link": "bistro/current", "log": "bistro.log"},
-    {"link": "cafe/current", "log": "cafe.log"}
-  ]}
-  `
-
 test "test-notify only succeeds if every command does" with scenarios {
   (conduct, exit_code, outcome) = each(
     (Conduct.slow, 0, "delivered"),
@@ -1229,11 +1213,8 @@ test "test-notify only succeeds if every command does" with scenarios {
   })
 }
 
-const bistro_told =
-  `{"notify": ["tell"], "sites": [{"link": "bistro/current", "log": "bistro.log"}]}`
-
 // Each site in the config has v1 trusted, which has answered the usual traffic.
-fn with_notices(listed: Str, scene: fn(HostProcess)) {
+fn with_notices(listed: ConfigFile, scene: fn(HostProcess)) {
   with_config(listed, () => {
     for site in ["bistro", "cafe"] {
       deploy("v1", site)
@@ -1338,8 +1319,8 @@ test "waiting notices outlast a stop or a kill, and are sent once" with scenario
   })
 }
 
-fn restart_with(edit process: HostProcess, listed: Str) {
-  restart(edit process, :stopped, () => scenarios.write_file("sites.json", listed))
+fn restart_with(edit process: HostProcess, listed: ConfigFile) {
+  restart(edit process, :stopped, () => write_config(listed))
 }
 
 test "waiting notices are dropped once a site has no command" with scenarios {
@@ -1347,10 +1328,11 @@ test "waiting notices are dropped once a site has no command" with scenarios {
     var process = first
     Phone.set_conduct(:broken, "bistro")
     release("v2", usual)
-    restart_with(
-      edit process,
-      each(copy default_policy, bistro_told.replace(`.log"`, `.log", "notify": []`)),
-    )
+    restart_with(edit process, each(copy default_policy, ConfigFile {
+      ..bistro_told,
+      sites: [site_named("bistro", notify: [])],
+    }))
+
     expect waiting_line() is none
     release("v3", usual)
     Phone.set_conduct(:works, "bistro")
@@ -1561,10 +1543,6 @@ test "a warning that's dropped while its command runs takes no other notice with
   })
 }
 
-fn reminding_after(minutes: Int) -> Text {
-  bistro_told.replace(`.log"`, `.log", "policy": {"remind_after_minutes": ` + "{minutes}}")
-}
-
 test "a probation that stays open gets one reminder, even after a stop" with scenarios {
   with_notices(reminding_after(1), first => {
     var process = first
@@ -1584,7 +1562,7 @@ test "a probation that stays open gets one reminder, even after a stop" with sce
     wait(2m)
     expect Phone.tries().size == 3
 
-    scenarios.write_file("sites.json", reminding_after(0))
+    write_config(reminding_after(0))
     expect run_command(watch_command).exit_code == 2
   })
 }
@@ -1853,13 +1831,6 @@ test "whatever the command does, the verdicts are the same and each is told once
   })
 }
 
-// A site whose policy has these page parameters, and any other settings in `more`.
-fn listing(names: Str, more: Str = "") -> Text {
-  default_policy.replace(`.log"`, `.log", "policy": {"page_parameters": ` + "{names}{more}}")
-}
-
-const p_and_lang = `["p", "lang"]`
-
 // The run's query is for /index.php.
 fn asked(query: Str, status: Int, times: Int) -> Run { ("/index.php?{query}", status, times) }
 
@@ -1872,7 +1843,7 @@ fn slow_release(name: Str, runs: [Run]) {
 }
 
 // Release v1 is trusted, and has answered the usual queries and `runs`.
-fn with_script(listed: Str, runs: [Run], scene: fn(edit HostProcess)) {
+fn with_script(listed: ConfigFile, runs: [Run], scene: fn(edit HostProcess)) {
   with_config(listed, () => {
     slow_release("v1", usual_queries + runs)
     var process = start_watching()
@@ -1891,14 +1862,14 @@ fn is_rolled_back_on(requests: Int) -> Bool {
 const menu_is_worse = "/index.php?p=menu | strict | 0 of 40 | 3 of 3 | CLEARLY WORSE"
 
 test "a page that's told apart by its query can't go missing" with scenarios {
-  with_script(listing(p_and_lang), [], _ => {
+  with_script(listing(["p", "lang"]), [], _ => {
     slow_release("v2", [asked("p=home", 200, 97), asked("p=menu", 404, 3)])
     expect live() == "v1" and is_rolled_back_on(100) and rows() == [menu_is_worse]
   })
 }
 
 test "with no page parameters, a 404 with a query is left out" with scenarios {
-  with_script(each(copy default_policy, listing("[]")), [], _ => {
+  with_script(each(copy default_policy, listing([])), [], _ => {
     slow_release("v2", [asked("p=home", 200, 97), asked("p=menu", 404, 3)])
     expect reports() == []
     answer([asked("p=home", 200, 3)])
@@ -1907,7 +1878,7 @@ test "with no page parameters, a 404 with a query is left out" with scenarios {
 }
 
 test "unlisted, empty and repeated pieces make no separate page" with scenarios {
-  with_script(listing(p_and_lang), [], _ => {
+  with_script(listing(["p", "lang"]), [], _ => {
     crashes = ["p=menu&utm_source=ig", "lang=&p=menu", "p=home&p=menu"]
     slow_release("v2", crashes.map(query => asked(query, 500, 1)) + [asked("p=home", 200, 97)])
     expect is_rolled_back_on(100) and rows() == [menu_is_worse]
@@ -1915,7 +1886,7 @@ test "unlisted, empty and repeated pieces make no separate page" with scenarios 
 }
 
 test "the order of the names makes no separate page" with scenarios {
-  with_script(listing(p_and_lang), [asked("p=menu&lang=fr", 200, 10)], _ => {
+  with_script(listing(["p", "lang"]), [asked("p=menu&lang=fr", 200, 10)], _ => {
     crashes = [asked("lang=fr&p=menu", 500, 2), asked("p=menu&lang=fr", 500, 1)]
     slow_release("v2", usual_queries + crashes)
     expect is_rolled_back_on(103)
@@ -1927,7 +1898,7 @@ test "the order of the names makes no separate page" with scenarios {
 }
 
 test "a 404 for an unlisted piece or a new page is left out, but a crash isn't" with scenarios {
-  with_script(listing(p_and_lang), [], _ => {
+  with_script(listing(["p", "lang"]), [], _ => {
     misses = ["p=menu&dish=99", "P=menu", "p=booking"].map(query => asked(query, 404, 10))
     slow_release("v2", usual_queries + misses)
     expect is_approved_on_100("v2")
@@ -1938,7 +1909,7 @@ test "a 404 for an unlisted piece or a new page is left out, but a crash isn't" 
 }
 
 test "one page of a script can be ignored" with scenarios {
-  with_script(listing(p_and_lang, `, "ignored_paths": ["/index.php?p=health"]`), [], _ => {
+  with_script(listing(["p", "lang"], ignored_paths: ["/index.php?p=health"]), [], _ => {
     slow_release("v2", usual_queries + [asked("from=monitor&p=health", 500, 50)])
     expect is_approved_on_100("v2")
     slow_release("v3", usual_queries + [asked("p=contact", 500, 5)])
@@ -1948,26 +1919,24 @@ test "one page of a script can be ignored" with scenarios {
 }
 
 test "a page parameter that's empty, or has & or = in it, is refused" with scenarios {
-  with_config(listing(each(`[""]`, `["p=menu"]`, `["p&lang"]`)), () => {
+  with_config(listing([each("", "p=menu", "p&lang")]), () => {
     refused = run_command(watch_command)
     expect refused.exit_code == 2 and refused.stderr.contains("can't be empty, or have & or =")
   })
 }
 
-const only_p = `["p"]`
-
 // Restarts the watcher with other page parameters, and with none of the log's lines so far if
 // `is_rotated`.
-fn relist(edit process: HostProcess, names: Str, is_rotated: Bool = false) {
+fn relist(edit process: HostProcess, names: List<Text>, is_rotated: Bool = false) {
   restart(edit process, :stopped, () => {
-    scenarios.write_file("sites.json", listing(names))
+    write_config(listing(names))
     if is_rotated { scenarios.write_file("bistro.log", "") }
   })
 }
 
 test "a name that's no longer listed makes no separate page" with scenarios {
-  with_script(listing(p_and_lang), [asked("p=menu&lang=fr", 200, 5)], process => {
-    relist(edit process, only_p, is_rotated: each(false, true))
+  with_script(listing(["p", "lang"]), [asked("p=menu&lang=fr", 200, 5)], process => {
+    relist(edit process, ["p"], is_rotated: each(false, true))
     slow_release("v2", usual_queries)
     expect is_approved_on_100("v2")
     expect rows() == ["/index.php?p=menu | strict | 0 of 45 | 0 of 40 | within its limit"]
@@ -1975,9 +1944,9 @@ test "a name that's no longer listed makes no separate page" with scenarios {
 }
 
 test "a page is still failing once a name of its is no longer listed" with scenarios {
-  with_script(listing(p_and_lang), [asked("p=gallery&lang=fr", 500, 20)], process => {
+  with_script(listing(["p", "lang"]), [asked("p=gallery&lang=fr", 500, 20)], process => {
     if each(false, true) { slow_release("v2", usual_queries) }
-    relist(edit process, only_p, is_rotated: each(false, true))
+    relist(edit process, ["p"], is_rotated: each(false, true))
     slow_release("v3", usual_queries + [asked("p=gallery&lang=fr", 500, 5)])
     expect is_approved_on_100("v3")
     expect row_for("/index.php?p=gallery")
@@ -1986,9 +1955,9 @@ test "a page is still failing once a name of its is no longer listed" with scena
 }
 
 test "a probation keeps its evidence when a name is no longer listed" with scenarios {
-  with_script(listing(p_and_lang), [], process => {
+  with_script(listing(["p", "lang"]), [], process => {
     slow_release("v2", [asked("p=menu&lang=fr", 500, 2), asked("p=menu", 500, 1)])
-    relist(edit process, only_p, is_rotated: each(false, true))
+    relist(edit process, ["p"], is_rotated: each(false, true))
     answer([asked("p=home", 200, 97)])
     expect is_rolled_back_on(100) and rows() == [menu_is_worse]
   })
@@ -1996,9 +1965,9 @@ test "a probation keeps its evidence when a name is no longer listed" with scena
 
 test "failures that didn't count don't come to, when their page is joined to another"
     with scenarios {
-  with_script(listing(only_p), [asked("p=gallery", 500, 1)], process => {
+  with_script(listing(["p"]), [asked("p=gallery", 500, 1)], process => {
     slow_release("v2", [asked("p=gallery", 500, 60), asked("p=admin", 404, 60)])
-    relist(edit process, "[]", is_rotated: true)
+    relist(edit process, [], is_rotated: true)
     answer(usual_queries)
     expect is_approved_on_100("v2") and rows() == []
   })
@@ -2007,7 +1976,7 @@ test "failures that didn't count don't come to, when their page is joined to ano
 test "a page that was working can't go missing just after the setting is turned on" with scenarios {
   with_script(default_policy, [], process => {
     if each(false, true) { slow_release("v2", usual_queries) }
-    relist(edit process, p_and_lang)
+    relist(edit process, ["p", "lang"])
     slow_release("v3", [asked("p=home", 200, 97), asked("p=menu", 404, 3)])
     expect is_rolled_back_on(100) and rows() == [menu_is_worse]
   })
@@ -2017,7 +1986,7 @@ test "a page that was failing among working ones doesn't count once it's told ap
     with scenarios {
   gallery = asked(each("p=gallery", "dish=7"), 500, 20)
   with_script(default_policy, [gallery] + usual_queries, process => {
-    relist(edit process, only_p)
+    relist(edit process, ["p"])
     slow_release("v2", usual_queries + [gallery])
     expect is_approved_on_100("v2")
     expect rows()[1].ends_with(" | 20 of 20 | 20 of 20 | already failing, not counted")
@@ -2031,7 +2000,7 @@ test "a probation that's open when the setting is turned on is judged by the new
   with_script(default_policy, [asked("p=gallery", 500, 9)], process => {
     failures = [asked("p=menu", each(404, 500), 3), asked("p=gallery", 500, 9)]
     slow_release("v2", failures + [asked("p=home", 200, 50)])
-    relist(edit process, only_p)
+    relist(edit process, ["p"])
     answer([asked("p=home", 200, 46)])
     expect reports() == []
     answer([asked("p=home", 200, 1)])
@@ -2042,7 +2011,7 @@ test "a probation that's open when the setting is turned on is judged by the new
 test "the setting can be turned on in the same stop as a deployment" with scenarios {
   with_script(default_policy, [], process => {
     restart(edit process, each(Break.all), () => {
-      scenarios.write_file("sites.json", listing(only_p))
+      write_config(listing(["p"]))
       slow_release("v2", [asked("p=home", 200, 97), asked("p=menu", 404, 3)])
     })
 
@@ -2058,7 +2027,7 @@ test "a probation whose requests can't be counted again keeps them, and their hi
     if is_rotated { slow_release("v2", []) } else { deploy("v2") }
     wait(10ms)
     answer([asked("p=menu", 500, 40)])
-    relist(edit process, only_p, is_rotated)
+    relist(edit process, ["p"], is_rotated)
     answer([asked("p=home", 200, 60)])
     expect is_rolled_back_on(100)
     expect rows()[0] == "/index.php | ordinary | 0 of 50 | 40 of 40 | CLEARLY WORSE"
@@ -2066,12 +2035,12 @@ test "a probation whose requests can't be counted again keeps them, and their hi
 }
 
 test "a bad release's failures aren't taken for history when the log is read again" with scenarios {
-  with_script(listing(only_p), [], process => {
+  with_script(listing(["p"]), [], process => {
     crashing = [asked("p=home", 200, 97), asked("p=menu", 500, 3)]
     slow_release("v2", crashing)
     append_to_log(log_line(switched_at() - 1s, "GET /index.php?p=menu HTTP/1.1", 500).repeat(2))
     wait(3s)
-    relist(edit process, p_and_lang)
+    relist(edit process, ["p", "lang"])
     slow_release("v3", crashing)
     expect is_rolled_back_on(100) and rows() == [menu_is_worse]
   })
@@ -2084,7 +2053,7 @@ test "requests while the link was away aren't blamed when the log is read again"
     answer([asked("p=menu", 404, 50)])
     rename("www/bistro/aside", "www/bistro/current")
     wait(3s)
-    relist(edit process, only_p)
+    relist(edit process, ["p"])
     answer(usual_queries)
     expect is_approved_on_100("v2")
   })
@@ -2094,7 +2063,7 @@ test "the log is read again once it can be, and the pages aren't changed before"
   with_script(default_policy, [], process => {
     stop(process)
     break_log()
-    scenarios.write_file("sites.json", listing(only_p))
+    write_config(listing(["p"]))
     process = start_watching()
     restart(edit process, :killed, () => {})
     mend_log()
@@ -2106,7 +2075,7 @@ test "the log is read again once it can be, and the pages aren't changed before"
 
 test "a page that's split from a failing one is failing, if the log no longer says" with scenarios {
   with_script(default_policy, [asked("p=gallery", 500, 20)], process => {
-    relist(edit process, only_p, is_rotated: true)
+    relist(edit process, ["p"], is_rotated: true)
     answer(usual_queries)
     slow_release("v2", [asked("p=home", 200, 97), asked("p=menu", 500, 3)])
     expect is_rolled_back_on(100) and rows() == [menu_is_worse]
@@ -2124,10 +2093,10 @@ test "a page that's split from a failing one is failing, if the log no longer sa
 test "a failing page stays so through changes of the setting, and releases that never see it"
     with scenarios {
   gallery = "/gallery.php?lang=fr&p=2&size=9"
-  with_script(listing(`["lang"]`), [(gallery, 200, 1), (gallery, 500, 20)], process => {
+  with_script(listing(["lang"]), [(gallery, 200, 1), (gallery, 500, 20)], process => {
     slow_release("v2", usual_queries)
-    for number, names in [p_and_lang, `["p", "size"]`] {
-      relist(edit process, names, is_rotated: true)
+    for number, name in ["lang", "size"] {
+      relist(edit process, ["p", name], is_rotated: true)
       slow_release("v{number + 3}", usual_queries)
     }
 
@@ -2142,7 +2111,7 @@ test "a page that's split from a failing one is excused in a probation that's op
   with_script(default_policy, [("/gallery.php?p=2", 500, 20)], process => {
     slow_release("v2", usual_queries)
     slow_release("v3", [("/gallery.php?p=2", 500, 5)])
-    relist(edit process, only_p)
+    relist(edit process, ["p"])
     answer(usual_queries)
     expect is_approved_on_100("v3")
   })
@@ -2150,7 +2119,7 @@ test "a page that's split from a failing one is excused in a probation that's op
 
 // Changes the policy to README.md's example.
 fn turn_on_example(edit process: HostProcess) {
-  restart_with(edit process, listing(p_and_lang, `, "ignored_paths": ["/index.php?p=health"]`))
+  restart_with(edit process, listing(["p", "lang"], ignored_paths: ["/index.php?p=health"]))
 }
 
 test "a health check doesn't hide a missing menu when the example is turned on" with scenarios {
@@ -2189,8 +2158,8 @@ test "a failing health check undoes no release once it's ignored" with scenarios
 
 test "an old offer's 404s excuse nothing once its name is taken off" with scenarios {
   offer = [asked("p=offer", 200, 5), asked("p=offer", 404, 2)]
-  with_script(listing(only_p), offer + usual_queries, process => {
-    relist(edit process, "[]")
+  with_script(listing(["p"]), offer + usual_queries, process => {
+    relist(edit process, [])
     slow_release("v2", [asked("p=home", 500, 100), ("/", 200, 100)])
     expect is_rolled_back_on(200)
     expect rows() == ["/index.php | ordinary | 0 of 50 | 100 of 100 | CLEARLY WORSE"]
@@ -2198,9 +2167,9 @@ test "an old offer's 404s excuse nothing once its name is taken off" with scenar
 }
 
 test "a probation's 404s are left out once their name is taken off" with scenarios {
-  with_script(listing(`["p", "dish"]`), [asked("p=menu&dish=7", 200, 5)], process => {
+  with_script(listing(["p", "dish"]), [asked("p=menu&dish=7", 200, 5)], process => {
     slow_release("v2", [asked("p=menu&dish=7", 404, 10), asked("p=menu", 200, 10)])
-    relist(edit process, only_p)
+    relist(edit process, ["p"])
     answer(usual_queries)
     expect live() == "v2" and latest_report().has("Requests counted: 110 (100 required).")
     expect rows() == ["/index.php?p=menu | strict | 0 of 45 | 0 of 50 | within its limit"]
@@ -2209,21 +2178,21 @@ test "a probation's 404s are left out once their name is taken off" with scenari
 
 test "a carried failing page doesn't keep the script's old counts, once that's been served"
     with scenarios {
-  with_script(listing(only_p), [asked("p=gallery", 500, 20)], process => {
+  with_script(listing(["p"]), [asked("p=gallery", 500, 20)], process => {
     slow_release("v2", usual_queries)
     answer([asked("p=offer", 200, 5), asked("p=offer", 404, 2)] + usual_queries)
-    relist(edit process, "[]")
+    relist(edit process, [])
     slow_release("v3", [asked("p=home", 500, 100)])
     expect rows() == ["/index.php | ordinary | 0 of 50 | 100 of 100 | CLEARLY WORSE"]
   })
 }
 
 test "another page's 404s don't stand in for those that the log has lost" with scenarios {
-  with_script(listing(`["p", "dish"]`), [], process => {
+  with_script(listing(["p", "dish"]), [], process => {
     slow_release("v2", [asked("p=menu", 404, 3)])
     truncate_log()
     answer([asked("p=menu&dish=9", 404, 5)])
-    relist(edit process, only_p)
+    relist(edit process, ["p"])
     answer([asked("p=home", 200, 97)])
     expect is_rolled_back_on(100) and rows() == [menu_is_worse]
   })
@@ -2232,7 +2201,7 @@ test "another page's 404s don't stand in for those that the log has lost" with s
 // The menu goes missing on probation, and then the setting is turned on.
 fn expect_missing_menu_found(edit process: HostProcess) {
   answer([asked("p=menu", 404, 3)])
-  relist(edit process, only_p)
+  relist(edit process, ["p"])
   answer([asked("p=home", 200, 97)])
   expect is_rolled_back_on(100) and rows() == [menu_is_worse]
 }
@@ -2284,7 +2253,7 @@ test "the log is read again from the second after a switch that had no mark" wit
     })
 
     answer([asked("p=menu", 404, 3)])
-    relist(edit process, only_p)
+    relist(edit process, ["p"])
     answer([asked("p=home", 200, 96)])
     expect is_rolled_back_on(100) and rows() == [menu_is_worse]
   })
@@ -2303,7 +2272,7 @@ test "the log is read again though older lines were trimmed off it in the same s
     var process = start_watching()
     restart(edit process, :stopped, () => {
       drop_first_line()
-      scenarios.write_file("sites.json", listing(only_p))
+      write_config(listing(["p"]))
     })
 
     slow_release("v2", [asked("p=home", 200, 97), asked("p=menu", 404, 3)])
@@ -2392,11 +2361,11 @@ test "a log that's replaced by its last lines isn't taken for a rotation" with s
   })
 }
 
-table Names | json: Str {
-  no_names  | "[]"
-  p         | `["p"]`
-  dish      | `["dish"]`
-  both      | `["p", "dish"]`
+table Names | listed: List<Text> {
+  no_names  | []
+  p         | ["p"]
+  dish      | ["dish"]
+  both      | ["p", "dish"]
 }
 
 table Query | text: Str {
@@ -2432,16 +2401,8 @@ type Story = List<(Turn, Visits)> where it.size <= 4
 
 const twin_sites: List<Text> = ["bistro", "cafe"]
 
-// The bistro's policy is to be changed, and the cafe has always had the new one.
-fn twins(names: Names, ignored: Str, cafe_names: Names, cafe_ignored: Str) -> Text {
-  entries = [("bistro", names, ignored), ("cafe", cafe_names, cafe_ignored)].map(
-    ((site, listed, paths)) => {
-      policy = "\{\"page_parameters\": {listed.json}, \"ignored_paths\": [{paths}]}"
-      "\{\"link\": \"{site}/current\", \"log\": \"{site}.log\", \"policy\": {policy}}"
-    }
-  )
-
-  "\{\"sites\": [{entries.join(", ")}]}"
+fn twins(bistro: PolicySettings, cafe: PolicySettings) -> ConfigFile {
+  ConfigFile { sites: [site_named("bistro", bistro), site_named("cafe", cafe)] }
 }
 
 fn visit_twins(visits: [(Query, Reply, Few)]) {
@@ -2468,8 +2429,12 @@ test "with the whole log, a changed site has the figures of one that always had 
   is_trimmed: Bool,
 ) with scenarios {
   set_time_limit(120s)
-  ignored = if ignores_health { `"/index.php?p=health"` } else { "" }
-  with_config(twins(first, "", second, ignored), () => {
+  old_policy = PolicySettings { page_parameters: first.listed, ignored_paths: [] }
+  ignored_paths: List<Text> = if ignores_health { ["/index.php?p=health"] } else { [] }
+  new_policy = PolicySettings { page_parameters: second.listed, ignored_paths }
+
+  // The bistro's policy is to be changed, and the cafe has always had the new one.
+  with_config(twins(old_policy, new_policy), () => {
     visit_twins([(:bare, :served, 1)])  // This is from before any release, so it can be trimmed.
     deploy_twins("v1")
     for site in twin_sites { stage("v3", site) }
@@ -2506,7 +2471,7 @@ test "with the whole log, a changed site has the figures of one that always had 
     }
 
     restart(edit process, :stopped, () => {
-      scenarios.write_file("sites.json", twins(second, ignored, second, ignored))
+      write_config(twins(new_policy, new_policy))
       if is_trimmed { drop_first_line() }
     })
 
@@ -2567,7 +2532,7 @@ test "a refused GET or POST is a failure" with scenarios {
 
 test "a refused HEAD is left out when the log is read again" with scenarios {
   with_script(default_policy, [("HEAD /index.php?p=menu", 405, 2)], process => {
-    relist(edit process, only_p)
+    relist(edit process, ["p"])
     slow_release("v2", [asked("p=home", 200, 100), asked("p=menu", 500, 40)])
     expect is_rolled_back_on(140)
     expect rows() == ["/index.php?p=menu | strict | 0 of 40 | 40 of 40 | CLEARLY WORSE"]
@@ -2583,7 +2548,7 @@ test "refused HEADs that an older state counted aren't taken for failures that t
     slow_release("v1", usual_queries + [("HEAD /index.php", 405, 2)])
     scenarios.write_file("www/bistro/current.probation/state", old_refused_heads)
     if each(false, true) { stop(start_watching()) }
-    scenarios.write_file("sites.json", listing(only_p))
+    write_config(listing(["p"]))
     _ = start_watching()
     slow_release("v2", usual_queries + [asked("p=booking", 500, 20)])
     expect is_rolled_back_on(120)
@@ -2595,7 +2560,7 @@ test "refused HEADs that an older state counted aren't taken for failures that t
 }
 
 test "refused HEADs don't stand in for the 404s that the log has lost" with scenarios {
-  with_config(listing(only_p), () => {
+  with_config(listing(["p"]), () => {
     slow_release("v1", usual_queries + [("HEAD /index.php", 405, 2)])
     is_upgraded = each(false, true)
     if is_upgraded {
@@ -2606,7 +2571,7 @@ test "refused HEADs don't stand in for the 404s that the log has lost" with scen
     slow_release("v2", [asked("p=menu", 404, 3)])
     truncate_log()
     answer([("HEAD /index.php?p=menu", 405, 5)])
-    relist(edit process, p_and_lang)
+    relist(edit process, ["p", "lang"])
     answer([asked("p=home", 200, 97)])
     expect is_rolled_back_on(100) and rows() == [menu_is_worse]
   })
@@ -2624,9 +2589,8 @@ test "a strict page that's mended has a row, and an ordinary one has none" with 
 }
 
 test "a site's own strict limit decides, and is in the explanation" with scenarios {
-  listed =
-    bistro_told.replace(`.log"`, `.log", "policy": {"strict": {"failures": 1, "percent": 10}}`)
-  with_notices(listed, _ => {
+  policy = PolicySettings { strict: LimitSettings { failures: 1, percent: 10 } }
+  with_notices(bistro_with(policy, notify: ["tell"]), _ => {
     slow_release("v2", [("/", 200, 90), ("/menu", 200, 9), ("/menu", 500, 1)])
     expect live() == "v1" and is_rolled_back_on(100)
     expect rows() == ["/menu | strict | 0 of 40 | 1 of 10 | CLEARLY WORSE"]
