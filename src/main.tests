@@ -58,26 +58,15 @@ fn reports(site: Str = "bistro") -> List<Text> {
   })
 }
 
-fn with_config(listed: ConfigFile, scene: fn()) {
+// Runs the scene on a machine that has the config, but no site and no watcher yet.
+fn with_config(config: ConfigFile, scene: fn()) {
   scenarios.run(
     main,
     autostart: false,
-    files: [("sites.json", json.encode(listed))],
+    files: [("sites.json", json.encode(config))],
     other_programs: _ => tell(),
     scene,
   )
-}
-
-// Both sites have release a live, which has served its menu well.
-fn with_sites(scene: fn()) {
-  with_config(both_on_20, () => {
-    for site in ["bistro", "cafe"] {
-      deploy("a", site)
-      visit("/menu", 200, 30, site)
-    }
-
-    scene()
-  })
 }
 
 fn start_watching() -> HostProcess {
@@ -99,89 +88,83 @@ fn try_release(release: Str, status: Int, times: Int) {
   wait(3s)
 }
 
-const b_rolled_back = "Rolled back: b was clearly worse than a, which is live again."
+const v2_rolled_back = "Rolled back: v2 was clearly worse than v1, which is live again."
 
 test "a good release is approved, and is what a bad one is rolled back to" with scenarios {
-  with_sites(() => {
-    _ = start_watching()
-    try_release("b", 200, 20)
-    try_release("c", 500, 20)
-    expect live() == "b"
+  with_v1(both_on_20, good_menu, _ => {
+    try_release("v2", 200, 20)
+    try_release("v3", 500, 20)
+    expect live() == "v2"
     expect reports() == [
-      "Approved: b wasn't clearly worse than a.",
-      "Rolled back: c was clearly worse than b, which is live again.",
+      "Approved: v2 wasn't clearly worse than v1.",
+      "Rolled back: v3 was clearly worse than v2, which is live again.",
     ]
   })
 }
 
 test "the verdict waits for the required requests, however long that takes" with scenarios {
-  with_sites(() => {
-    _ = start_watching()
-    try_release("b", 404, 19)
+  with_v1(both_on_20, good_menu, _ => {
+    try_release("v2", 404, 19)
     wait(2m)
-    expect live() == "b" and reports() == []
+    expect live() == "v2" and reports() == []
     visit("/menu", 404, 1)
     wait(3s)
-    expect live() == "a" and reports() == [b_rolled_back]
+    expect live() == "v1" and reports() == [v2_rolled_back]
   })
 }
 
 test "failures from before the switch are the earlier release's" with scenarios {
-  with_sites(() => {
-    _ = start_watching()
+  with_v1(both_on_20, good_menu, _ => {
     visit("/booking", 500, 40)
     wait(10ms)
-    deploy("b")
+    deploy("v2")
     wait(10ms)
     visit("/booking", 500, 40)
     visit("/menu", 200, 20)
     wait(3s)
-    expect live() == "b" and reports() == ["Approved: b wasn't clearly worse than a."]
+    expect live() == "v2" and reports() == ["Approved: v2 wasn't clearly worse than v1."]
   })
 }
 
 test "a newer deployment cancels the verdict, and starts from nothing" with scenarios {
-  with_sites(() => {
-    _ = start_watching()
-    try_release("b", 500, 19)
-    try_release("c", 500, 19)
-    canceled = "Canceled: the link was switched to c while b was on probation."
-    expect live() == "c" and reports() == [canceled]
+  with_v1(both_on_20, good_menu, _ => {
+    try_release("v2", 500, 19)
+    try_release("v3", 500, 19)
+    canceled = "Canceled: the link was switched to v3 while v2 was on probation."
+    expect live() == "v3" and reports() == [canceled]
     visit("/menu", 500, 1)
     wait(3s)
-    expect live() == "a"
+    expect live() == "v1"
   })
 }
 
 test "a rollback isn't rolled back, even if the failures go on" with scenarios {
-  with_sites(() => {
-    _ = start_watching()
-    try_release("b", 500, 20)
+  with_v1(both_on_20, good_menu, _ => {
+    try_release("v2", 500, 20)
     visit("/menu", 500, 500)
     wait(1m)
-    expect live() == "a" and reports() == [b_rolled_back]
+    expect live() == "v1" and reports() == [v2_rolled_back]
   })
 }
 
 test "sites that are deployed at the same time are judged apart" with scenarios {
-  with_sites(() => {
-    _ = start_watching()
+  with_v1(both_on_20, good_menu, _ => {
     _ = tasks.map([("bistro", 500), ("cafe", 200)], ((site, status)) => {
-      deploy("b", site)
+      deploy("v2", site)
       wait(10ms)
       visit("/menu", status, 20, site)
     })
 
     wait(3s)
-    expect live("bistro") == "a" and reports("bistro") == [b_rolled_back]
-    expect live("cafe") == "b" and reports("cafe") == ["Approved: b wasn't clearly worse than a."]
+    expect live("bistro") == "v1" and reports("bistro") == [v2_rolled_back]
+    expect live("cafe") == "v2"
+      and reports("cafe") == ["Approved: v2 wasn't clearly worse than v1."]
   })
 }
 
 test "requests while the link is away are no release's fault" with scenarios {
-  with_sites(() => {
-    _ = start_watching()
-    try_release("b", 200, 10)
+  with_v1(both_on_20, good_menu, _ => {
+    try_release("v2", 200, 10)
     rename("www/bistro/current", "www/bistro/aside")
     visit("/menu", 404, 50)
     wait(3s)
@@ -189,7 +172,7 @@ test "requests while the link is away are no release's fault" with scenarios {
     wait(3s)
     visit("/menu", 200, 10)
     wait(3s)
-    expect reports() == ["Approved: b wasn't clearly worse than a."]
+    expect reports() == ["Approved: v2 wasn't clearly worse than v1."]
   })
 }
 
@@ -198,9 +181,8 @@ fn rename(from: Path, to: Path) {
 }
 
 test "requests while the site's folder is away are no release's fault" with scenarios {
-  with_sites(() => {
-    _ = start_watching()
-    try_release("b", 200, 10)
+  with_v1(both_on_20, good_menu, _ => {
+    try_release("v2", 200, 10)
     rename("www/bistro", "www/aside")
     visit("/menu", 404, 50)
     wait(3s)
@@ -208,23 +190,22 @@ test "requests while the site's folder is away are no release's fault" with scen
     wait(3s)
     visit("/menu", 200, 10)
     wait(3s)
-    expect reports() == ["Approved: b wasn't clearly worse than a."]
+    expect reports() == ["Approved: v2 wasn't clearly worse than v1."]
   })
 }
 
 test "a restart doesn't forget that the link was away" with scenarios {
-  with_sites(() => {
-    first = start_watching()
-    try_release("b", 200, 10)
+  with_v1(both_on_20, good_menu, process => {
+    try_release("v2", 200, 10)
     rename("www/bistro/current", "www/bistro/aside")
     visit("/menu", 404, 50)
     wait(3s)
-    stop(first)
+    stop(process)
     rename("www/bistro/aside", "www/bistro/current")
     _ = start_watching()
     visit("/menu", 200, 10)
     wait(3s)
-    expect reports() == ["Approved: b wasn't clearly worse than a."]
+    expect reports() == ["Approved: v2 wasn't clearly worse than v1."]
   })
 }
 
@@ -237,74 +218,70 @@ fn move_to_new_folder(emptied: Path, releases: List<Text>) {
 }
 
 test "a site is still guarded after all that it holds is moved to a new folder" with scenarios {
-  with_sites(() => {
-    _ = start_watching()
-    move_to_new_folder("www/old", ["a"])
+  with_v1(both_on_20, good_menu, _ => {
+    move_to_new_folder("www/old", ["v1"])
     wait(3s)
-    try_release("b", 500, 20)
-    expect live() == "a" and reports() == [b_rolled_back]
+    try_release("v2", 500, 20)
+    expect live() == "v1" and reports() == [v2_rolled_back]
   })
 }
 
 test "a bad release stays if the earlier one has been removed" with scenarios {
-  with_sites(() => {
-    _ = start_watching()
-    rename("www/bistro/a", "www/bistro/removed")
-    try_release("b", 500, 20)
-    expect live() == "b"
-    expect reports() == ["NOT rolled back: b is clearly worse than a, but that folder is gone."]
+  with_v1(both_on_20, good_menu, _ => {
+    rename("www/bistro/v1", "www/bistro/removed")
+    try_release("v2", 500, 20)
+    expect live() == "v2"
+    expect reports() == ["NOT rolled back: v2 is clearly worse than v1, but that folder is gone."]
   })
 }
 
 test "a site is still guarded after its records or its whole folder are replaced" with scenarios {
-  with_sites(() => {
-    _ = start_watching()
+  with_v1(both_on_20, good_menu, _ => {
     rename(each("www/bistro", "www/bistro/current.probation"), "www/old")
-    deploy("a")
+    deploy("v1")
     wait(3s)
-    try_release("b", 500, 20)
-    expect live() == "a" and reports() == [b_rolled_back]
+    try_release("v2", 500, 20)
+    expect live() == "v1" and reports() == [v2_rolled_back]
   })
 }
 
 test "a probation goes on after a restart, and no request is counted twice" with scenarios {
-  with_sites(() => {
-    first = start_watching()
-    try_release("b", 500, 15)
+  with_v1(both_on_20, good_menu, process => {
+    try_release("v2", 500, 15)
     wait(each(0s, 20s))
-    first.signal(each(:term, :kill))
-    _ = first.wait_for_exit(1m)
+    process.signal(each(:term, :kill))
+    _ = process.wait_for_exit(1m)
     visit("/menu", 500, 4)
     _ = start_watching()
-    expect live() == "b"
+    expect live() == "v2"
     visit("/menu", 500, 1)
     wait(3s)
-    expect live() == "a" and reports() == [b_rolled_back]
+    expect live() == "v1" and reports() == [v2_rolled_back]
   })
 }
 
 test "a switch while the watcher is stopped is judged by the times in the log" with scenarios {
-  with_sites(() => {
-    first = start_watching()
-    first.signal(:term)
-    expect first.wait_for_exit(1m) == 0
+  with_v1(both_on_20, good_menu, process => {
+    process.signal(:term)
+    expect process.wait_for_exit(1m) == 0
     visit("/menu", 200, 100)
-    try_release("b", 200, 0)
+    try_release("v2", 200, 0)
     visit("/menu", 500, 20)
     _ = start_watching()
-    expect live() == "a" and reports() == [b_rolled_back]
+    expect live() == "v1" and reports() == [v2_rolled_back]
   })
 }
 
 test "a log that's missing or unreadable is reported once" with scenarios {
-  with_sites(() => {
-    scenarios.remove_file("cafe.log")
+  with_config(both_on_20, () => {
+    for site in ["bistro", "cafe"] { deploy("v1", site) }
+    answer(good_menu)
     process = start_watching()
     wait(5s)
     scenarios.write_file("cafe.log", "not a request\nnor this\n")
     wait(5s)
     expect process.stderr().lines().filter(line => line.starts_with("cafe")) == [
-      "cafe/current: Watching. The trusted release is a.",
+      "cafe/current: Watching. The trusted release is v1.",
       "cafe/current: Will keep trying: \"./cafe.log\": no such file or folder",
       "cafe/current: Skipping the lines of its log that aren't in the Common or Combined format.",
       "cafe/current: Working again.",
@@ -313,9 +290,8 @@ test "a log that's missing or unreadable is reported once" with scenarios {
 }
 
 test "a log that's trimmed to its last lines isn't counted again" with scenarios {
-  with_sites(() => {
-    _ = start_watching()
-    try_release("b", 200, 8)
+  with_v1(both_on_20, good_menu, _ => {
+    try_release("v2", 200, 8)
     visit("/menu", 200, 8)
     wait(3s)
     log = scenarios.read_file("bistro.log") else panic("it has been written")
@@ -326,7 +302,7 @@ test "a log that's trimmed to its last lines isn't counted again" with scenarios
     expect reports() == []
     visit("/menu", 200, 1)
     wait(3s)
-    expect reports() == ["Approved: b wasn't clearly worse than a."]
+    expect reports() == ["Approved: v2 wasn't clearly worse than v1."]
   })
 }
 
@@ -346,47 +322,44 @@ fn mend_log() {
 }
 
 test "a log that can't be read doesn't hold up a rollback's explanation" with scenarios {
-  with_sites(() => {
-    _ = start_watching()
-    try_release("b", 500, 19)
+  with_v1(both_on_20, good_menu, _ => {
+    try_release("v2", 500, 19)
     visit("/menu", 500, 1)
     break_log()
     wait(3s)
-    expect live() == "a" and reports() == [b_rolled_back]
+    expect live() == "v1" and reports() == [v2_rolled_back]
   })
 }
 
 test "a switch while the log can't be read is judged by the times in the log" with scenarios {
-  with_sites(() => {
-    _ = start_watching()
-    try_release("b", 500, 19)
+  with_v1(both_on_20, good_menu, _ => {
+    try_release("v2", 500, 19)
     break_log()
-    deploy("c")
+    deploy("v3")
     visit("/menu", 500, 20, "rotated")  // These are in the second of the switch, so may be b's.
     wait(3s)
-    expect reports() == ["Canceled: the link was switched to c while b was on probation."]
+    expect reports() == ["Canceled: the link was switched to v3 while v2 was on probation."]
     mend_log()
     visit("/menu", 500, 19)
     wait(3s)
-    expect live() == "c"
+    expect live() == "v3"
     visit("/menu", 500, 1)
     wait(3s)
-    expect live() == "a"
+    expect live() == "v1"
   })
 }
 
 test "a second watcher, a wrong link and a wrong config are refused" with scenarios {
-  with_sites(() => {
-    _ = start_watching()
+  with_v1(both_on_20, good_menu, _ => {
     expect run_command(watch_command) == CommandResult {
       exit_code: 1,
       stderr: "probation: bistro/current: it's already being watched\n",
     }
 
-    scenarios.write_file("sites.json", `{"sites": [{"link": "bistro/a", "log": "bistro.log"}]}`)
+    scenarios.write_file("sites.json", `{"sites": [{"link": "bistro/v1", "log": "bistro.log"}]}`)
     expect run_command(watch_command) == CommandResult {
       exit_code: 1,
-      stderr: "probation: bistro/a: there's no symbolic link of that name\n",
+      stderr: "probation: bistro/v1: there's no symbolic link of that name\n",
     }
 
     for config in [
@@ -406,20 +379,25 @@ fn status_lines() -> List<Text> {
 }
 
 test "status shows how each site stands" with scenarios {
-  with_sites(() => {
+  with_config(both_on_20, () => {
+    for site in ["bistro", "cafe"] {
+      deploy("v1", site)
+      visit("/menu", 200, 30, site)
+    }
+
     expect status_lines()[0] == "bistro/current: It has never been watched."
     _ = start_watching()
-    try_release("b", 500, 20)
+    try_release("v2", 500, 20)
     expect status_lines() == [
-      "bistro/current: a is live and trusted.",
-      "Latest report: {b_rolled_back}",
-      "cafe/current: a is live and trusted.",
+      "bistro/current: v1 is live and trusted.",
+      "Latest report: {v2_rolled_back}",
+      "cafe/current: v1 is live and trusted.",
     ]
 
-    try_release("c", 200, 7)
+    try_release("v3", 200, 7)
     wait(10s)
     expect status_lines()[..2] == [
-      "bistro/current: c is on probation, and is compared with a.",
+      "bistro/current: v3 is on probation, and is compared with v1.",
       "Requests counted: 7 (20 required).",
     ]
   })
@@ -453,9 +431,8 @@ fn take_away(path: Path, aside: Path) {
 test "however a site's files are moved, just the requests that its link led to are counted" (
   upheavals: Upheavals,
 ) with scenarios {
-  with_sites(() => {
-    var process = start_watching()
-    try_release("b", 200, 0)
+  with_v1(both_on_20, good_menu, process => {
+    try_release("v2", 200, 0)
     for number, upheaval in upheavals {
       aside: Path = "www/aside-{number}"
       match upheaval {
@@ -471,7 +448,7 @@ test "however a site's files are moved, just the requests that its link led to a
           take_away("www/bistro", aside)
           rename(aside, "www/bistro")
         }
-        :moved_to_new_folder => move_to_new_folder(aside, ["a", "b"])
+        :moved_to_new_folder => move_to_new_folder(aside, ["v1", "v2"])
         :records_removed => rename("www/bistro/current.probation", aside)
         :restart(how) => restart(edit process, how, () => {})
       }
@@ -485,24 +462,23 @@ test "however a site's files are moved, just the requests that its link led to a
     expect status_lines()[1] == "Requests counted: {upheavals.size} (20 required)."
     visit("/menu", 500, 20)
     wait(3s)
-    expect live() == "a" and reports() == [b_rolled_back]
+    expect live() == "v1" and reports() == [v2_rolled_back]
   })
 }
 
 test "starting afresh doesn't overwrite an explanation, or hide the newest" with scenarios {
-  with_sites(() => {
-    first = start_watching()
-    try_release("b", 500, 20)
-    first.signal(:term)
-    expect first.wait_for_exit(1m) == 0
+  with_v1(both_on_20, good_menu, process => {
+    try_release("v2", 500, 20)
+    process.signal(:term)
+    expect process.wait_for_exit(1m) == 0
     scenarios.remove_file("www/bistro/current.probation/state")
     _ = start_watching()
     visit("/menu", 200, 30)
     wait(1s)
-    try_release("c", 500, 20)
-    c_rolled_back = "Rolled back: c was clearly worse than a, which is live again."
-    expect reports() == [b_rolled_back, c_rolled_back]
-    expect status_lines()[1] == "Latest report: {c_rolled_back}"
+    try_release("v3", 500, 20)
+    v3_rolled_back = "Rolled back: v3 was clearly worse than v1, which is live again."
+    expect reports() == [v2_rolled_back, v3_rolled_back]
+    expect status_lines()[1] == "Latest report: {v3_rolled_back}"
   })
 }
 
@@ -510,6 +486,7 @@ test "starting afresh doesn't overwrite an explanation, or hide the newest" with
 type Run = (Text, Int, Int)
 
 const usual: List<Run> = [("/", 200, 60), ("/menu", 200, 40)]
+const good_menu: List<Run> = [("/menu", 200, 30)]
 
 // Gives the watcher time to read the requests, and to judge them.
 fn answer(runs: [Run]) {
@@ -523,11 +500,19 @@ fn release(name: Str, runs: [Run]) {
   answer(runs)
 }
 
-// Release v1 is trusted under the default policy, and has answered the usual traffic and `runs`.
-fn with_v1(runs: [Run], scene: fn(HostProcess)) {
-  with_config(default_policy, () => {
-    release("v1", usual + runs)
-    scene(start_watching())
+// Each site in the config has release v1 trusted, which has answered `runs`. The scene is given the
+// watcher, which is running.
+fn with_v1(config: ConfigFile, runs: [Run], scene: fn(edit HostProcess)) {
+  with_config(config, () => {
+    for entry in config.sites {
+      site = entry.link.trim_suffix("/current")
+      deploy("v1", site)
+      for (path, status, times) in runs { visit(path, status, times, site) }
+    }
+
+    wait(3s)
+    var process = start_watching()
+    scene(edit process)
   })
 }
 
@@ -560,7 +545,7 @@ fn is_approved_on_100(name: Str) -> Bool {
 }
 
 test "a new page that crashes is rolled back, though it was asked for before" with scenarios {
-  with_v1([("/booking", each(403, 404), 1)], _ => {
+  with_v1(default_policy, usual + [("/booking", each(403, 404), 1)], _ => {
     release("v2", [("/booking", 500, 40)] + usual)
     expect live() == "v1"
     expect row_for("/booking") == "/booking | strict | not found | 40 of 40 | CLEARLY WORSE"
@@ -568,7 +553,7 @@ test "a new page that crashes is rolled back, though it was asked for before" wi
 }
 
 test "a new page that crashes is rolled back, though a redirect led to it before" with scenarios {
-  with_v1([("/booking", each(301, 308), 1), ("/booking", 404, 1)], _ => {
+  with_v1(default_policy, usual + [("/booking", each(301, 308), 1), ("/booking", 404, 1)], _ => {
     release("v2", [("/booking", 500, 40)] + usual)
     expect live() == "v1"
     expect row_for("/booking") == "/booking | strict | not found | 40 of 40 | CLEARLY WORSE"
@@ -576,16 +561,21 @@ test "a new page that crashes is rolled back, though a redirect led to it before
 }
 
 test "a page that has moved, or a form that redirects, can't go missing" with scenarios {
-  with_v1([("/book", 301, 10), ("POST /booking", 302, 10), ("POST /booking", 403, 1)], _ => {
-    release("v2", [("/book", 404, 3), ("POST /booking", 404, 10)] + usual)
-    expect live() == "v1"
-    expect row_for("/book") == "/book | strict | 0 of 10 | 3 of 3 | CLEARLY WORSE"
-    expect row_for("POST /booking") == "POST /booking | strict | 1 of 11 | 10 of 10 | CLEARLY WORSE"
-  })
+  with_v1(
+    default_policy,
+    usual + [("/book", 301, 10), ("POST /booking", 302, 10), ("POST /booking", 403, 1)],
+    _ => {
+      release("v2", [("/book", 404, 3), ("POST /booking", 404, 10)] + usual)
+      expect live() == "v1"
+      expect row_for("/book") == "/book | strict | 0 of 10 | 3 of 3 | CLEARLY WORSE"
+      expect row_for("POST /booking")
+        == "POST /booking | strict | 1 of 11 | 10 of 10 | CLEARLY WORSE"
+    },
+  )
 }
 
 test "a page that has never been found has no row" with scenarios {
-  with_v1([("/wp-login.php", 404, 9), ("/booking", 404, 1)], _ => {
+  with_v1(default_policy, usual + [("/wp-login.php", 404, 9), ("/booking", 404, 1)], _ => {
     release("v2", [("/wp-login.php", 404, 9), ("/booking", 404, 4)] + usual)
     expect is_approved_on_100("v2")
     expect row_for("/wp-login.php") is none and row_for("/booking") is none
@@ -593,7 +583,7 @@ test "a page that has never been found has no row" with scenarios {
 }
 
 test "a page that was served and then went missing is already failing" with scenarios {
-  with_v1([("/booking", 200, 30), ("/booking", 404, 5)], _ => {
+  with_v1(default_policy, usual + [("/booking", 200, 30), ("/booking", 404, 5)], _ => {
     release("v2", [("/booking", 500, 10)] + usual)
     expect is_approved_on_100("v2")
     expect row_for("/booking")
@@ -602,11 +592,11 @@ test "a page that was served and then went missing is already failing" with scen
 }
 
 test "a page stays failing through releases and restarts that never see it" with scenarios {
-  with_v1([("/gallery", 500, 20)], first => {
+  with_v1(default_policy, usual + [("/gallery", 500, 20)], process => {
     release("v2", usual)
     expect is_approved_on_100("v2")
-    first.signal(each(:term, :kill))
-    _ = first.wait_for_exit(1m)
+    process.signal(each(:term, :kill))
+    _ = process.wait_for_exit(1m)
     _ = start_watching()
     release("v3", usual)
     expect is_approved_on_100("v3")
@@ -618,7 +608,7 @@ test "a page stays failing through releases and restarts that never see it" with
 }
 
 test "a failing page counts again once a trusted release has served it" with scenarios {
-  with_v1([("/gallery", 500, 20)], _ => {
+  with_v1(default_policy, usual + [("/gallery", 500, 20)], _ => {
     release("v2", usual)
     answer([("/gallery", 200, 1)])
     release("v3", [("/gallery", 500, 5)] + usual)
@@ -632,7 +622,7 @@ test "a permanent redirect mends a failing page, unless it leads to a 404" with 
     (0, "/gallery | ordinary | 0 of 2 | 5 of 5 | CLEARLY WORSE"),
     (1, "/gallery | ordinary | 1 of 3 | 5 of 5 | already failing, not counted"),
   )
-  with_v1([("/gallery", 500, 20)], _ => {
+  with_v1(default_policy, usual + [("/gallery", 500, 20)], _ => {
     release("v2", [("/gallery", 301, 2)] + usual)
     answer([("/gallery", 404, misses)])
     release("v3", [("/gallery", 500, 5)] + usual)
@@ -641,7 +631,7 @@ test "a permanent redirect mends a failing page, unless it leads to a 404" with 
 }
 
 test "neither a canceled release's success nor a 404 mends a failing page" with scenarios {
-  with_v1([("/gallery", 500, 20)], _ => {
+  with_v1(default_policy, usual + [("/gallery", 500, 20)], _ => {
     release("v2", [("/gallery", 200, 3)])
     release("v3", [("/gallery", 404, 2)] + usual)
     expect is_approved_on_100("v3")
@@ -653,7 +643,7 @@ test "neither a canceled release's success nor a 404 mends a failing page" with 
 }
 
 test "what a bad release that stays has broken is already failing" with scenarios {
-  with_v1([("/gallery", 500, 20)], _ => {
+  with_v1(default_policy, usual + [("/gallery", 500, 20)], _ => {
     release("v2", [])
     rename("www/bistro/v1", "www/bistro/removed")
     answer([("/menu", 500, 3), ("/", 200, 97)])
@@ -667,12 +657,12 @@ test "what a bad release that stays has broken is already failing" with scenario
 }
 
 test "a menu that a bad release lost is already failing, if that release stays" with scenarios {
-  with_v1([], first => {
+  with_v1(default_policy, usual, process => {
     release("v2", [])
     rename("www/bistro/v1", "www/removed")
     answer([("/menu", 404, 3), ("/", 200, 97)])
     expect latest_report()[0].starts_with("NOT rolled back: v2 ")
-    stop(first)
+    stop(process)
     _ = start_watching()
     release("v3", [("/menu", 500, 3), ("/", 200, 100)])
     expect is_approved_on_100("v3")
@@ -681,7 +671,7 @@ test "a menu that a bad release lost is already failing, if that release stays" 
 }
 
 test "a page that an approved release lost is new" with scenarios {
-  with_v1([("/offers", 200, 20)], _ => {
+  with_v1(default_policy, usual + [("/offers", 200, 20)], _ => {
     release("v2", [("/offers", 404, 1)] + usual + [("/", 200, 399)])
     expect latest_report()[0].starts_with("Approved: v2 ")
     expect latest_report().has("Requests counted: 500 (100 required).")
@@ -692,7 +682,7 @@ test "a page that an approved release lost is new" with scenarios {
 }
 
 test "a page that only an older release served may go missing" with scenarios {
-  with_v1([("/offers", 200, 20)], _ => {
+  with_v1(default_policy, usual + [("/offers", 200, 20)], _ => {
     release("v2", usual)
     release("v3", [("/offers", 404, 30)] + usual)
     expect is_approved_on_100("v3")
@@ -700,9 +690,9 @@ test "a page that only an older release served may go missing" with scenarios {
 }
 
 test "a path that's ignored partway through a probation doesn't count" with scenarios {
-  with_v1([("/offers", 200, 20)], first => {
+  with_v1(default_policy, usual + [("/offers", 200, 20)], process => {
     release("v2", [("/offers", 404, 9)])
-    stop(first)
+    stop(process)
     write_config(bistro_with(PolicySettings { ignored_paths: ["/offers"] }))
     _ = start_watching()
     answer(usual)
@@ -711,7 +701,7 @@ test "a path that's ignored partway through a probation doesn't count" with scen
 }
 
 test "a scanner's made-up method or version doesn't undo a release" with scenarios {
-  with_v1([], _ => {
+  with_v1(default_policy, usual, _ => {
     (request, status) = each(("FOO /menu HTTP/1.1", 501), ("GET /menu HTTP/9.9", 505))
     release("v2", [])
     append_to_log(log_line(now(), request, status).repeat(5))
@@ -721,8 +711,8 @@ test "a scanner's made-up method or version doesn't undo a release" with scenari
 }
 
 test "a page that broke while the watcher was stopped is already failing" with scenarios {
-  with_v1([], first => {
-    stop(first)
+  with_v1(default_policy, usual, process => {
+    stop(process)
     answer([("/menu", 500, 20)])
     release("v2", [])
     answer([("/menu", 500, 5), ("/", 200, 100)])
@@ -733,7 +723,7 @@ test "a page that broke while the watcher was stopped is already failing" with s
 }
 
 test "a page whose failures were still in the server's buffer is already failing" with scenarios {
-  with_v1([], _ => {
+  with_v1(default_policy, usual, _ => {
     buffered = log_line(now(), "GET /menu HTTP/1.1", 500).repeat(20)
     wait(3s)
     release("v2", [])
@@ -745,8 +735,8 @@ test "a page whose failures were still in the server's buffer is already failing
 
 test "a release's own failures aren't taken for history, if its link is touched later"
     with scenarios {
-  with_v1([], first => {
-    stop(first)
+  with_v1(default_policy, usual, process => {
+    stop(process)
     release("v2", [("/menu", 500, 20)])
 
     // This moves the link's change time on, as a chown does.
@@ -762,7 +752,7 @@ test "a release's own failures aren't taken for history, if its link is touched 
 const flaky_booking: List<Run> = [("/booking", 500, 23), ("/booking", 200, 27)]
 
 test "a flaky page that comes to fail every request is rolled back" with scenarios {
-  with_v1(flaky_booking, _ => {
+  with_v1(default_policy, usual + flaky_booking, _ => {
     release("v2", [("/booking", 500, 15)] + usual)
     expect live() == "v1"
     expect row_for("/booking") == "/booking | strict | 23 of 50 | 15 of 15 | CLEARLY WORSE"
@@ -771,7 +761,7 @@ test "a flaky page that comes to fail every request is rolled back" with scenari
 
 test "a flaky page is allowed to fail two thirds of its requests at most" with scenarios {
   (failures, ending) = each((22, "Approved: v2 "), (23, "Rolled back: v2 "))
-  with_v1(flaky_booking, _ => {
+  with_v1(default_policy, usual + flaky_booking, _ => {
     release("v2", [("/booking", 500, failures), ("/booking", 200, 30 - failures)] + usual)
     expect latest_report()[0].starts_with(ending)
   })
@@ -790,7 +780,7 @@ test "a bad release's last timeouts don't excuse it when it's deployed again" wi
     (119s, "v1", "/menu | strict | 0 of 40 | 40 of 40 | CLEARLY WORSE"),
     (120s, "v2", "/menu | strict | 2 of 42 | 40 of 40 | already failing, not counted"),
   )
-  with_v1([], _ => {
+  with_v1(default_policy, usual, _ => {
     release("v2", [("/menu", 504, 3), ("/", 200, 97)])
     expect live() == "v1"
     timed_out = switched_at() + delay
@@ -814,7 +804,7 @@ fn replace_v1(target: Str?) {
 }
 
 test "a bad release stays if the earlier one is empty, or would be a loop" with scenarios {
-  with_v1([], _ => {
+  with_v1(default_policy, usual, _ => {
     release("v2", [])
     replace_v1(each(none, "current", "v1"))
     answer([("/", 500, 100)])
@@ -824,7 +814,7 @@ test "a bad release stays if the earlier one is empty, or would be a loop" with 
 }
 
 test "a link to a folder with only a hidden file is rolled back to" with scenarios {
-  with_v1([], _ => {
+  with_v1(default_policy, usual, _ => {
     release("v2", [])
     scenarios.write_file("www/bistro/other/.htaccess", "")
     replace_v1("other")
@@ -877,8 +867,7 @@ test "the trusted release has all its failures, but for the 504s just after a re
   sequel: Sequel,
 ) with scenarios {
   set_time_limit(120s)
-  with_v1([], first => {
-    var process = first
+  with_v1(default_policy, usual, process => {
     arrived = arrive(arrival, edit process)
     trusted = live()
     if sequel is :relinked { release(trusted, []) }
@@ -935,8 +924,8 @@ test "the trusted release's requests are its history, however late they're read"
   handover: Handover,
   last: Answers,
 ) with scenarios {
-  with_v1([], first => {
-    var process = first, lines = menu_lines(last)
+  with_v1(default_policy, usual, process => {
+    var lines = menu_lines(last)
     if handover.delay is :no_delay {
       append_to_log(lines)
       lines = ""
@@ -985,77 +974,71 @@ test "the trusted release's requests are its history, however late they're read"
 // finishing its report.
 const operations = 150
 
-// Starts the watcher and has `end` finish release b's probation. Then it pauses the watcher before
-// one of its file operations, to run `interrupt`.
-fn interrupt_ending(end: fn(), report: Str, operation: Int, interrupt: concurrent fn(HostProcess)) {
-  write_config(bistro_on_20)
-  process = start_watching()
-  end()
-  (_, interrupted) = sim.pause_at_file_operation(
-    operation,
-    1m,
-    () => wait(20s),
-    _ => {
-      if operation == operations { expect reports() == [report] }
-      interrupt(process)
-    },
-  )
+// Pauses the watcher before one of its next file operations, to run `interrupt`.
+fn interrupt_at(operation: Int, interrupt: concurrent fn()) {
+  (_, interrupted) = sim.pause_at_file_operation(operation, 1m, () => wait(20s), _ => interrupt())
   expect interrupted is not none
 }
 
-fn earn_verdict(status: Int) {
-  try_release("b", status, 19)
-  visit("/menu", status, 1)
+// Tries `interrupt` at each point of the ending that's about to be reported.
+fn interrupt_ending(report: Str, interrupt: concurrent fn()) {
+  operation = each(1..=operations)
+  interrupt_at(operation, () => {
+    if operation == operations { expect reports() == [report] }
+    interrupt()
+  })
 }
 
-fn interrupt_rollback(operation: Int, interrupt: concurrent fn(HostProcess)) {
-  interrupt_ending(() => earn_verdict(500), b_rolled_back, operation, interrupt)
+fn crash(process: HostProcess, cuts_power: Bool) {
+  if cuts_power { main_host().power_loss() } else { process.signal(:kill) }
+}
+
+fn earn_verdict(status: Int) {
+  try_release("v2", status, 19)
+  visit("/menu", status, 1)
 }
 
 test "a deployment at any point in a rollback stays live" with scenarios {
   set_time_limit(120s)
-  with_sites(() => {
-    interrupt_rollback(each(1..=operations), _ => deploy("c"))
-    expect live() == "c"
+  with_v1(bistro_on_20, good_menu, _ => {
+    earn_verdict(500)
+    interrupt_ending(v2_rolled_back, () => deploy("v3"))
+    expect live() == "v3"
     expect reports() is [only]
       and [
-        "Canceled: the link was switched to c while b was on probation.",
-        "Overtaken: b was clearly worse than a, and c has since been deployed.",
-        b_rolled_back,
+        "Canceled: the link was switched to v3 while v2 was on probation.",
+        "Overtaken: v2 was clearly worse than v1, and v3 has since been deployed.",
+        v2_rolled_back,
       ].has(only)
 
     // The newer release is on probation in its turn.
     visit("/menu", 500, 20)
     wait(3s)
-    expect live() == "a" and reports().size == 2
+    expect live() == "v1" and reports().size == 2
   })
 }
 
 test "a crash at any point in a rollback leaves a live link, and then one explanation"
     with scenarios {
   set_time_limit(120s)
-  with_sites(() => {
+  with_v1(bistro_on_20, good_menu, process => {
     cuts_power = each(false, true)
-    interrupt_rollback(each(1..=operations), process => {
-      if cuts_power { main_host().power_loss() } else { process.signal(:kill) }
-    })
-
-    expect live() is "a" | "b"
+    earn_verdict(500)
+    interrupt_ending(v2_rolled_back, () => crash(process, cuts_power))
+    expect live() is "v1" | "v2"
     _ = start_watching()
     visit("/menu", 500, 100)
     wait(3s)
-    expect live() == "a" and reports() == [b_rolled_back]
+    expect live() == "v1" and reports() == [v2_rolled_back]
   })
 }
 
 // The restart is on the next day, so a report that was made twice would have two names.
 fn crash_while_ending(end: fn(), report: Str, live_afterward: Str) {
-  with_sites(() => {
+  with_v1(bistro_on_20, good_menu, process => {
     cuts_power = each(false, true)
-    interrupt_ending(end, report, each(1..=operations), process => {
-      if cuts_power { main_host().power_loss() } else { process.signal(:kill) }
-    })
-
+    end()
+    interrupt_ending(report, () => crash(process, cuts_power))
     wait(24h)
     _ = start_watching()
     expect live() == live_afterward and reports() == [report]
@@ -1064,58 +1047,56 @@ fn crash_while_ending(end: fn(), report: Str, live_afterward: Str) {
 
 test "a crash at any point in an approval ends in one explanation" with scenarios {
   set_time_limit(120s)
-  crash_while_ending(() => earn_verdict(200), "Approved: b wasn't clearly worse than a.", "b")
+  crash_while_ending(() => earn_verdict(200), "Approved: v2 wasn't clearly worse than v1.", "v2")
 }
 
 test "a crash at any point in a cancellation ends in one explanation" with scenarios {
   set_time_limit(120s)
-  report = "Canceled: the link was switched to c while b was on probation."
+  report = "Canceled: the link was switched to v3 while v2 was on probation."
   crash_while_ending(() => {
-    try_release("b", 500, 19)
-    deploy("c")
-  }, report, "c")
+    try_release("v2", 500, 19)
+    deploy("v3")
+  }, report, "v3")
 }
 
 test "a crash at any point in giving up a rollback ends in one explanation" with scenarios {
   set_time_limit(120s)
-  report = "NOT rolled back: b is clearly worse than a, but that folder is gone."
+  report = "NOT rolled back: v2 is clearly worse than v1, but that folder is gone."
   crash_while_ending(() => {
-    rename("www/bistro/a", "www/bistro/removed")
+    rename("www/bistro/v1", "www/bistro/removed")
     earn_verdict(500)
-  }, report, "b")
+  }, report, "v2")
 }
 
 test "an explanation that can't be written is kept, through a restart, until it can"
     with scenarios {
-  with_sites(() => {
-    first = start_watching()
+  with_v1(both_on_20, good_menu, process => {
     file: Path = "www/bistro/current.probation/0001-{time.date(Clock.now())}-rolled-back.txt"
     make_folder(file)
-    try_release("b", 500, 20)
+    try_release("v2", 500, 20)
 
     // While it's retrying, the watcher takes up to a tick to notice a switch and mark the log.
-    try_release("c", 200, 0)
+    try_release("v3", 200, 0)
     answer([("/menu", 200, 20)])
-    first.signal(each(:term, :kill))
-    _ = first.wait_for_exit(1m)
+    process.signal(each(:term, :kill))
+    _ = process.wait_for_exit(1m)
     _ = start_watching()
     rename(file, "www/aside")
     wait(3s)
-    expect reports() == [b_rolled_back, "Approved: c wasn't clearly worse than a."]
+    expect reports() == [v2_rolled_back, "Approved: v3 wasn't clearly worse than v1."]
   })
 }
 
 test "a rollback that meets a failing disk is finished once the disk recovers" with scenarios {
-  with_sites(() => {
-    _ = start_watching()
-    try_release("b", 500, 19)
+  with_v1(both_on_20, good_menu, _ => {
+    try_release("v2", 500, 19)
     visit("/menu", 500, 1)
     scenarios.set_disk_fault(each(:full, :error, :error_after(each(0..9))))
     wait(5s)
-    expect live() is "a" | "b"
+    expect live() is "v1" | "v2"
     scenarios.set_disk_fault(:ok)
     wait(5s)
-    expect live() == "a" and reports() == [b_rolled_back]
+    expect live() == "v1" and reports() == [v2_rolled_back]
   })
 }
 
@@ -1213,19 +1194,6 @@ test "test-notify only succeeds if every command does" with scenarios {
   })
 }
 
-// Each site in the config has v1 trusted, which has answered the usual traffic.
-fn with_notices(listed: ConfigFile, scene: fn(HostProcess)) {
-  with_config(listed, () => {
-    for site in ["bistro", "cafe"] {
-      deploy("v1", site)
-      for (path, status, times) in usual { visit(path, status, times, site) }
-    }
-
-    wait(3s)
-    scene(start_watching())
-  })
-}
-
 fn kinds(notices: [Told], site: Str = "bistro") -> List<Text> {
   notices.filter(told => told.site == "{site}/current").map(told => copy told.kind)
 }
@@ -1256,7 +1224,7 @@ fn bad_release(name: Str) {
 }
 
 test "each ending's explanation is sent, in order" with scenarios {
-  with_notices(bistro_told, _ => {
+  with_v1(bistro_told, usual, _ => {
     release("v2", usual)
     bad_release("v3")
     release("v4; touch oops", [])
@@ -1270,7 +1238,7 @@ test "each ending's explanation is sent, in order" with scenarios {
 }
 
 test "a visitor's method doesn't begin a row, unless it begins with a letter" with scenarios {
-  with_notices(bistro_told, _ => {
+  with_v1(bistro_told, usual, _ => {
     slow_release("v2", [("~!id /menu", 200, 1), ("M-SEARCH /menu", 200, 1)])
     wait(10s)
     expect status_lines().any(line => line.starts_with("?~!id /menu "))
@@ -1283,7 +1251,7 @@ test "a visitor's method doesn't begin a row, unless it begins with a letter" wi
 }
 
 test "a notice that fails is tried at growing intervals, and logged once" with scenarios {
-  with_notices(bistro_told, process => {
+  with_v1(bistro_told, usual, process => {
     Phone.set_conduct(:broken, "bistro")
     release("v2", usual)
     release("v3", usual)
@@ -1305,8 +1273,7 @@ test "a notice that fails is tried at growing intervals, and logged once" with s
 }
 
 test "waiting notices outlast a stop or a kill, and are sent once" with scenarios {
-  with_notices(bistro_told, first => {
-    var process = first
+  with_v1(bistro_told, usual, process => {
     how = each(Break.all)
     Phone.set_conduct(each(:broken, :hangs), "bistro")
     release("v2", [("/menu", 500, 3)])
@@ -1324,8 +1291,7 @@ fn restart_with(edit process: HostProcess, listed: ConfigFile) {
 }
 
 test "waiting notices are dropped once a site has no command" with scenarios {
-  with_notices(bistro_told, first => {
-    var process = first
+  with_v1(bistro_told, usual, process => {
     Phone.set_conduct(:broken, "bistro")
     release("v2", usual)
     restart_with(edit process, each(copy default_policy, ConfigFile {
@@ -1351,8 +1317,7 @@ fn block_report(number: Int, ending: Str) -> Path {
 }
 
 test "an ending from before the command isn't sent, even if it's explained later" with scenarios {
-  with_notices(default_policy, first => {
-    var process = first
+  with_v1(default_policy, usual, process => {
     blocked = block_report(1, "approved")
     release("v2", usual)
     restart_with(edit process, bistro_told)
@@ -1364,8 +1329,7 @@ test "an ending from before the command isn't sent, even if it's explained later
 }
 
 test "a notice waits for its own explanation, and no other" with scenarios {
-  with_notices(bistro_told, first => {
-    var process = first
+  with_v1(bistro_told, usual, process => {
     first_blocked = block_report(1, "canceled")
     second_blocked = block_report(2, "canceled")
     for name in ["v2", "v3", "v4"] { release(name, []) }
@@ -1397,22 +1361,16 @@ test "a site with an older state gets no notice until its next probation" with s
 
 test "a crash at any point in an ending doesn't lose its notice" with scenarios {
   set_time_limit(120s)
-  with_notices(bistro_told, process => {
+  with_v1(bistro_told, usual, process => {
     cuts_power = each(false, true)
     operation = each(1..=operations + 50)
     release("v2", [("/", 200, 99)])
     visit("/menu", 200, 1)
-    (_, interrupted) = sim.pause_at_file_operation(
-      operation,
-      1m,
-      () => wait(20s),
-      _ => {
-        if operation == operations + 50 { expect Phone.received().size == 1 }
-        if cuts_power { main_host().power_loss() } else { process.signal(:kill) }
-      },
-    )
+    interrupt_at(operation, () => {
+      if operation == operations + 50 { expect Phone.received().size == 1 }
+      crash(process, cuts_power)
+    })
 
-    expect interrupted is not none
     was_recorded = Phone.received().size == 1 and waiting_line() is none
     _ = start_watching()
     expect explanations() is [only] and Phone.received().last()?.message == only
@@ -1422,8 +1380,7 @@ test "a crash at any point in an ending doesn't lose its notice" with scenarios 
 }
 
 test "a delivery that can't be saved isn't repeated while the watcher runs" with scenarios {
-  with_notices(bistro_told, first => {
-    var process = first
+  with_v1(bistro_told, usual, process => {
     Phone.set_conduct(:slow, "bistro")
     release("v2", usual)
     scenarios.set_disk_fault(:full)
@@ -1436,7 +1393,7 @@ test "a delivery that can't be saved isn't repeated while the watcher runs" with
 }
 
 test "a command that hangs or fails holds up no verdict, and no other site" with scenarios {
-  with_notices(both_told, process => {
+  with_v1(both_told, usual, process => {
     Phone.set_conduct(each(:hangs, :broken), "bistro")
     _ = tasks.map(["bistro", "cafe"], site => {
       for name in ["v2", "v3"] {
@@ -1468,8 +1425,7 @@ const v2_warning =
   "Warning: v2 looks clearly worse than v1, but has had too few requests for a verdict."
 
 test "a release that's clearly worse on too few requests gets one warning" with scenarios {
-  with_notices(bistro_told, first => {
-    var process = first
+  with_v1(bistro_told, usual, process => {
     release("v2", [("/menu", 500, 2)])
     expect Phone.tries() == []
     answer([("/menu", 500, 1)])
@@ -1487,7 +1443,7 @@ test "a release that's clearly worse on too few requests gets one warning" with 
 }
 
 test "a warning is for new failures, even thinly spread, and isn't a verdict" with scenarios {
-  with_notices(bistro_told, _ => {
+  with_v1(bistro_told, usual, _ => {
     answer([("/gallery", 500, 20)])
     release("v2", [("/gallery", 500, 30), ("/wp-login.php", 404, 30)])
     expect Phone.tries() == []
@@ -1501,8 +1457,7 @@ test "a warning is for new failures, even thinly spread, and isn't a verdict" wi
 }
 
 test "each probation has its own warning, after the ending of the one before" with scenarios {
-  with_notices(bistro_told, first => {
-    var process = first
+  with_v1(bistro_told, usual, process => {
     release("v2", [("/menu", 500, 3)])
     restart(edit process, :stopped, () => {
       release("v2", [])
@@ -1515,8 +1470,7 @@ test "each probation has its own warning, after the ending of the one before" wi
 
 test "a warning that's waiting outlasts a kill, but not its probation" with scenarios {
   (has_ended, expected) = each((false, "warning"), (true, "canceled"))
-  with_notices(bistro_told, first => {
-    var process = first
+  with_v1(bistro_told, usual, process => {
     Phone.set_conduct(:broken, "bistro")
     release("v2", [("/menu", 500, 3)])
     answer([("/menu", 200, 40)])
@@ -1532,7 +1486,7 @@ test "a warning that's waiting outlasts a kill, but not its probation" with scen
 
 test "a warning that's dropped while its command runs takes no other notice with it"
     with scenarios {
-  with_notices(bistro_told, _ => {
+  with_v1(bistro_told, usual, _ => {
     Phone.set_conduct(each(:slow, :hangs), "bistro")
     release("v2", [("/menu", 500, 3)])
     answer([("/", 200, 97)])
@@ -1544,8 +1498,7 @@ test "a warning that's dropped while its command runs takes no other notice with
 }
 
 test "a probation that stays open gets one reminder, even after a stop" with scenarios {
-  with_notices(reminding_after(1), first => {
-    var process = first
+  with_v1(reminding_after(1), usual, process => {
     release("v2", [("/", 200, 10)])
     wait(52s)
     expect Phone.tries() == []
@@ -1569,8 +1522,7 @@ test "a probation that stays open gets one reminder, even after a stop" with sce
 
 test "there's no reminder of a probation that has ended" with scenarios {
   is_watching = each(false, true)
-  with_notices(reminding_after(1), first => {
-    var process = first
+  with_v1(reminding_after(1), usual, process => {
     Phone.set_conduct(:broken, "bistro")
     release("v2", [])
     if is_watching { wait(2m) }
@@ -1591,7 +1543,7 @@ fn remove_link() { rename("www/bistro/current", "www/bistro/aside") }
 const no_link = "there's no symbolic link of that name"
 
 test "a minute of trouble is told once, and so is its end" with scenarios {
-  with_notices(bistro_told, _ => {
+  with_v1(bistro_told, usual, _ => {
     remove_link()
     wait(30s)
     release("v1", [])
@@ -1610,7 +1562,7 @@ test "a minute of trouble is told once, and so is its end" with scenarios {
 
 test "trouble is told even if nothing can be saved" with scenarios {
   is_folder_away = each(false, true)
-  with_notices(bistro_told, _ => {
+  with_v1(bistro_told, usual, _ => {
     if is_folder_away {
       rename("www/bistro", "www/aside")
     } else {
@@ -1629,7 +1581,7 @@ test "trouble is told even if nothing can be saved" with scenarios {
 test "the end of trouble is only told if its start was delivered" with scenarios {
   conduct: Conduct = each(:broken, :hangs, :slow)
   expected: List<Text> = if conduct is :slow { ["trouble", "recovered"] } else { [] }
-  with_notices(bistro_told, _ => {
+  with_v1(bistro_told, usual, _ => {
     Phone.set_conduct(conduct, "bistro")
     break_log()
     wait(65s)
@@ -1644,8 +1596,7 @@ test "the end of trouble is only told if its start was delivered" with scenarios
 
 test "trouble and its end don't outlast a stop or a kill" with scenarios {
   is_trouble_delivered = each(false, true)
-  with_notices(bistro_told, first => {
-    var process = first
+  with_v1(bistro_told, usual, process => {
     if not is_trouble_delivered { Phone.set_conduct(:broken, "bistro") }
     remove_link()
     wait(65s)
@@ -1671,7 +1622,7 @@ fn times_logged(process: HostProcess, problem: Str) -> Int {
 
 test "a log that's removed is logged once, and told after a minute, as is its return"
     with scenarios {
-  with_notices(bistro_told, process => {
+  with_v1(bistro_told, usual, process => {
     scenarios.remove_file("bistro.log")
     release("v2", [])
     wait(55s)
@@ -1685,7 +1636,7 @@ test "a log that's removed is logged once, and told after a minute, as is its re
 }
 
 test "the verdict on a moved log's lines doesn't wait for a new log" with scenarios {
-  with_notices(bistro_told, process => {
+  with_v1(bistro_told, usual, process => {
     rename("bistro.log", "moved.log")
     wait(3s)
 
@@ -1709,7 +1660,7 @@ test "each loss of the log is logged once, and a long one is told, whatever else
   outages: Outages,
 ) with scenarios {
   set_time_limit(120s)
-  with_notices(bistro_told, process => {
+  with_v1(bistro_told, usual, process => {
     var expected = List<Text>()
     for number, outage in outages {
       match outage.meanwhile {
@@ -1787,8 +1738,8 @@ test "whatever the command does, the verdicts are the same and each is told once
   incidents: Incidents,
 ) with scenarios {
   set_time_limit(120s)
-  with_notices(reminding_after(1), first => {
-    var process = first, endings = List<Text>(), unrecorded = List<Told>(), is_open = false
+  with_v1(reminding_after(1), usual, process => {
+    var endings = List<Text>(), unrecorded = List<Told>(), is_open = false
     for number, incident in incidents {
       if incident is :good_release | :crashing_release | :quiet_release {
         if is_open { endings.push("canceled") }
@@ -1842,15 +1793,6 @@ fn slow_release(name: Str, runs: [Run]) {
   answer(runs)
 }
 
-// Release v1 is trusted, and has answered the usual queries and `runs`.
-fn with_script(listed: ConfigFile, runs: [Run], scene: fn(edit HostProcess)) {
-  with_config(listed, () => {
-    slow_release("v1", usual_queries + runs)
-    var process = start_watching()
-    scene(edit process)
-  })
-}
-
 fn rows() -> List<Text> { latest_report().filter(line => line.starts_with("/")) }
 
 fn is_rolled_back_on(requests: Int) -> Bool {
@@ -1862,14 +1804,14 @@ fn is_rolled_back_on(requests: Int) -> Bool {
 const menu_is_worse = "/index.php?p=menu | strict | 0 of 40 | 3 of 3 | CLEARLY WORSE"
 
 test "a page that's told apart by its query can't go missing" with scenarios {
-  with_script(listing(["p", "lang"]), [], _ => {
+  with_v1(listing(["p", "lang"]), usual_queries, _ => {
     slow_release("v2", [asked("p=home", 200, 97), asked("p=menu", 404, 3)])
     expect live() == "v1" and is_rolled_back_on(100) and rows() == [menu_is_worse]
   })
 }
 
 test "with no page parameters, a 404 with a query is left out" with scenarios {
-  with_script(each(copy default_policy, listing([])), [], _ => {
+  with_v1(each(copy default_policy, listing([])), usual_queries, _ => {
     slow_release("v2", [asked("p=home", 200, 97), asked("p=menu", 404, 3)])
     expect reports() == []
     answer([asked("p=home", 200, 3)])
@@ -1878,7 +1820,7 @@ test "with no page parameters, a 404 with a query is left out" with scenarios {
 }
 
 test "unlisted, empty and repeated pieces make no separate page" with scenarios {
-  with_script(listing(["p", "lang"]), [], _ => {
+  with_v1(listing(["p", "lang"]), usual_queries, _ => {
     crashes = ["p=menu&utm_source=ig", "lang=&p=menu", "p=home&p=menu"]
     slow_release("v2", crashes.map(query => asked(query, 500, 1)) + [asked("p=home", 200, 97)])
     expect is_rolled_back_on(100) and rows() == [menu_is_worse]
@@ -1886,7 +1828,7 @@ test "unlisted, empty and repeated pieces make no separate page" with scenarios 
 }
 
 test "the order of the names makes no separate page" with scenarios {
-  with_script(listing(["p", "lang"]), [asked("p=menu&lang=fr", 200, 10)], _ => {
+  with_v1(listing(["p", "lang"]), usual_queries + [asked("p=menu&lang=fr", 200, 10)], _ => {
     crashes = [asked("lang=fr&p=menu", 500, 2), asked("p=menu&lang=fr", 500, 1)]
     slow_release("v2", usual_queries + crashes)
     expect is_rolled_back_on(103)
@@ -1898,7 +1840,7 @@ test "the order of the names makes no separate page" with scenarios {
 }
 
 test "a 404 for an unlisted piece or a new page is left out, but a crash isn't" with scenarios {
-  with_script(listing(["p", "lang"]), [], _ => {
+  with_v1(listing(["p", "lang"]), usual_queries, _ => {
     misses = ["p=menu&dish=99", "P=menu", "p=booking"].map(query => asked(query, 404, 10))
     slow_release("v2", usual_queries + misses)
     expect is_approved_on_100("v2")
@@ -1909,7 +1851,7 @@ test "a 404 for an unlisted piece or a new page is left out, but a crash isn't" 
 }
 
 test "one page of a script can be ignored" with scenarios {
-  with_script(listing(["p", "lang"], ignored_paths: ["/index.php?p=health"]), [], _ => {
+  with_v1(listing(["p", "lang"], ignored_paths: ["/index.php?p=health"]), usual_queries, _ => {
     slow_release("v2", usual_queries + [asked("from=monitor&p=health", 500, 50)])
     expect is_approved_on_100("v2")
     slow_release("v3", usual_queries + [asked("p=contact", 500, 5)])
@@ -1935,7 +1877,7 @@ fn relist(edit process: HostProcess, names: List<Text>, is_rotated: Bool = false
 }
 
 test "a name that's no longer listed makes no separate page" with scenarios {
-  with_script(listing(["p", "lang"]), [asked("p=menu&lang=fr", 200, 5)], process => {
+  with_v1(listing(["p", "lang"]), usual_queries + [asked("p=menu&lang=fr", 200, 5)], process => {
     relist(edit process, ["p"], is_rotated: each(false, true))
     slow_release("v2", usual_queries)
     expect is_approved_on_100("v2")
@@ -1944,18 +1886,22 @@ test "a name that's no longer listed makes no separate page" with scenarios {
 }
 
 test "a page is still failing once a name of its is no longer listed" with scenarios {
-  with_script(listing(["p", "lang"]), [asked("p=gallery&lang=fr", 500, 20)], process => {
-    if each(false, true) { slow_release("v2", usual_queries) }
-    relist(edit process, ["p"], is_rotated: each(false, true))
-    slow_release("v3", usual_queries + [asked("p=gallery&lang=fr", 500, 5)])
-    expect is_approved_on_100("v3")
-    expect row_for("/index.php?p=gallery")
-      == "/index.php?p=gallery | ordinary | 20 of 20 | 5 of 5 | already failing, not counted"
-  })
+  with_v1(
+    listing(["p", "lang"]),
+    usual_queries + [asked("p=gallery&lang=fr", 500, 20)],
+    process => {
+      if each(false, true) { slow_release("v2", usual_queries) }
+      relist(edit process, ["p"], is_rotated: each(false, true))
+      slow_release("v3", usual_queries + [asked("p=gallery&lang=fr", 500, 5)])
+      expect is_approved_on_100("v3")
+      expect row_for("/index.php?p=gallery")
+        == "/index.php?p=gallery | ordinary | 20 of 20 | 5 of 5 | already failing, not counted"
+    },
+  )
 }
 
 test "a probation keeps its evidence when a name is no longer listed" with scenarios {
-  with_script(listing(["p", "lang"]), [], process => {
+  with_v1(listing(["p", "lang"]), usual_queries, process => {
     slow_release("v2", [asked("p=menu&lang=fr", 500, 2), asked("p=menu", 500, 1)])
     relist(edit process, ["p"], is_rotated: each(false, true))
     answer([asked("p=home", 200, 97)])
@@ -1965,7 +1911,7 @@ test "a probation keeps its evidence when a name is no longer listed" with scena
 
 test "failures that didn't count don't come to, when their page is joined to another"
     with scenarios {
-  with_script(listing(["p"]), [asked("p=gallery", 500, 1)], process => {
+  with_v1(listing(["p"]), usual_queries + [asked("p=gallery", 500, 1)], process => {
     slow_release("v2", [asked("p=gallery", 500, 60), asked("p=admin", 404, 60)])
     relist(edit process, [], is_rotated: true)
     answer(usual_queries)
@@ -1974,7 +1920,7 @@ test "failures that didn't count don't come to, when their page is joined to ano
 }
 
 test "a page that was working can't go missing just after the setting is turned on" with scenarios {
-  with_script(default_policy, [], process => {
+  with_v1(default_policy, usual_queries, process => {
     if each(false, true) { slow_release("v2", usual_queries) }
     relist(edit process, ["p", "lang"])
     slow_release("v3", [asked("p=home", 200, 97), asked("p=menu", 404, 3)])
@@ -1985,7 +1931,7 @@ test "a page that was working can't go missing just after the setting is turned 
 test "a page that was failing among working ones doesn't count once it's told apart"
     with scenarios {
   gallery = asked(each("p=gallery", "dish=7"), 500, 20)
-  with_script(default_policy, [gallery] + usual_queries, process => {
+  with_v1(default_policy, usual_queries + [gallery] + usual_queries, process => {
     relist(edit process, ["p"])
     slow_release("v2", usual_queries + [gallery])
     expect is_approved_on_100("v2")
@@ -1997,7 +1943,7 @@ test "a page that was failing among working ones doesn't count once it's told ap
 
 test "a probation that's open when the setting is turned on is judged by the new pages"
     with scenarios {
-  with_script(default_policy, [asked("p=gallery", 500, 9)], process => {
+  with_v1(default_policy, usual_queries + [asked("p=gallery", 500, 9)], process => {
     failures = [asked("p=menu", each(404, 500), 3), asked("p=gallery", 500, 9)]
     slow_release("v2", failures + [asked("p=home", 200, 50)])
     relist(edit process, ["p"])
@@ -2009,7 +1955,7 @@ test "a probation that's open when the setting is turned on is judged by the new
 }
 
 test "the setting can be turned on in the same stop as a deployment" with scenarios {
-  with_script(default_policy, [], process => {
+  with_v1(default_policy, usual_queries, process => {
     restart(edit process, each(Break.all), () => {
       write_config(listing(["p"]))
       slow_release("v2", [asked("p=home", 200, 97), asked("p=menu", 404, 3)])
@@ -2022,7 +1968,7 @@ test "the setting can be turned on in the same stop as a deployment" with scenar
 test "a probation whose requests can't be counted again keeps them, and their history"
     with scenarios {
   is_rotated = each(false, true)
-  with_script(default_policy, [], process => {
+  with_v1(default_policy, usual_queries, process => {
     // The log doesn't say whose the lines in the second of the switch are.
     if is_rotated { slow_release("v2", []) } else { deploy("v2") }
     wait(10ms)
@@ -2035,7 +1981,7 @@ test "a probation whose requests can't be counted again keeps them, and their hi
 }
 
 test "a bad release's failures aren't taken for history when the log is read again" with scenarios {
-  with_script(listing(["p"]), [], process => {
+  with_v1(listing(["p"]), usual_queries, process => {
     crashing = [asked("p=home", 200, 97), asked("p=menu", 500, 3)]
     slow_release("v2", crashing)
     append_to_log(log_line(switched_at() - 1s, "GET /index.php?p=menu HTTP/1.1", 500).repeat(2))
@@ -2047,7 +1993,7 @@ test "a bad release's failures aren't taken for history when the log is read aga
 }
 
 test "requests while the link was away aren't blamed when the log is read again" with scenarios {
-  with_script(default_policy, [], process => {
+  with_v1(default_policy, usual_queries, process => {
     slow_release("v2", [])
     rename("www/bistro/current", "www/bistro/aside")
     answer([asked("p=menu", 404, 50)])
@@ -2060,7 +2006,7 @@ test "requests while the link was away aren't blamed when the log is read again"
 }
 
 test "the log is read again once it can be, and the pages aren't changed before" with scenarios {
-  with_script(default_policy, [], process => {
+  with_v1(default_policy, usual_queries, process => {
     stop(process)
     break_log()
     write_config(listing(["p"]))
@@ -2074,7 +2020,7 @@ test "the log is read again once it can be, and the pages aren't changed before"
 }
 
 test "a page that's split from a failing one is failing, if the log no longer says" with scenarios {
-  with_script(default_policy, [asked("p=gallery", 500, 20)], process => {
+  with_v1(default_policy, usual_queries + [asked("p=gallery", 500, 20)], process => {
     relist(edit process, ["p"], is_rotated: true)
     answer(usual_queries)
     slow_release("v2", [asked("p=home", 200, 97), asked("p=menu", 500, 3)])
@@ -2093,7 +2039,7 @@ test "a page that's split from a failing one is failing, if the log no longer sa
 test "a failing page stays so through changes of the setting, and releases that never see it"
     with scenarios {
   gallery = "/gallery.php?lang=fr&p=2&size=9"
-  with_script(listing(["lang"]), [(gallery, 200, 1), (gallery, 500, 20)], process => {
+  with_v1(listing(["lang"]), usual_queries + [(gallery, 200, 1), (gallery, 500, 20)], process => {
     slow_release("v2", usual_queries)
     for number, name in ["lang", "size"] {
       relist(edit process, ["p", name], is_rotated: true)
@@ -2108,7 +2054,7 @@ test "a failing page stays so through changes of the setting, and releases that 
 }
 
 test "a page that's split from a failing one is excused in a probation that's open" with scenarios {
-  with_script(default_policy, [("/gallery.php?p=2", 500, 20)], process => {
+  with_v1(default_policy, usual_queries + [("/gallery.php?p=2", 500, 20)], process => {
     slow_release("v2", usual_queries)
     slow_release("v3", [("/gallery.php?p=2", 500, 5)])
     relist(edit process, ["p"])
@@ -2123,7 +2069,7 @@ fn turn_on_example(edit process: HostProcess) {
 }
 
 test "a health check doesn't hide a missing menu when the example is turned on" with scenarios {
-  with_script(default_policy, [], process => {
+  with_v1(default_policy, usual_queries, process => {
     slow_release("v2", [
       asked("p=health", 200, 1),
       asked("p=home", 200, 50),
@@ -2137,7 +2083,7 @@ test "a health check doesn't hide a missing menu when the example is turned on" 
 }
 
 test "a failing health check excuses no other page once it's ignored" with scenarios {
-  with_script(default_policy, [asked("p=health", 500, 2)], process => {
+  with_v1(default_policy, usual_queries + [asked("p=health", 500, 2)], process => {
     turn_on_example(edit process)
     answer(usual_queries)
     slow_release("v2", usual_queries + [asked("p=booking", 500, 20)])
@@ -2147,7 +2093,7 @@ test "a failing health check excuses no other page once it's ignored" with scena
 }
 
 test "a failing health check undoes no release once it's ignored" with scenarios {
-  with_script(default_policy, [], process => {
+  with_v1(default_policy, usual_queries, process => {
     slow_release("v2", [asked("p=health", 500, 30), asked("p=home", 200, 30)])
     turn_on_example(edit process)
     answer(usual_queries)
@@ -2158,7 +2104,7 @@ test "a failing health check undoes no release once it's ignored" with scenarios
 
 test "an old offer's 404s excuse nothing once its name is taken off" with scenarios {
   offer = [asked("p=offer", 200, 5), asked("p=offer", 404, 2)]
-  with_script(listing(["p"]), offer + usual_queries, process => {
+  with_v1(listing(["p"]), usual_queries + offer + usual_queries, process => {
     relist(edit process, [])
     slow_release("v2", [asked("p=home", 500, 100), ("/", 200, 100)])
     expect is_rolled_back_on(200)
@@ -2167,7 +2113,7 @@ test "an old offer's 404s excuse nothing once its name is taken off" with scenar
 }
 
 test "a probation's 404s are left out once their name is taken off" with scenarios {
-  with_script(listing(["p", "dish"]), [asked("p=menu&dish=7", 200, 5)], process => {
+  with_v1(listing(["p", "dish"]), usual_queries + [asked("p=menu&dish=7", 200, 5)], process => {
     slow_release("v2", [asked("p=menu&dish=7", 404, 10), asked("p=menu", 200, 10)])
     relist(edit process, ["p"])
     answer(usual_queries)
@@ -2178,7 +2124,7 @@ test "a probation's 404s are left out once their name is taken off" with scenari
 
 test "a carried failing page doesn't keep the script's old counts, once that's been served"
     with scenarios {
-  with_script(listing(["p"]), [asked("p=gallery", 500, 20)], process => {
+  with_v1(listing(["p"]), usual_queries + [asked("p=gallery", 500, 20)], process => {
     slow_release("v2", usual_queries)
     answer([asked("p=offer", 200, 5), asked("p=offer", 404, 2)] + usual_queries)
     relist(edit process, [])
@@ -2188,7 +2134,7 @@ test "a carried failing page doesn't keep the script's old counts, once that's b
 }
 
 test "another page's 404s don't stand in for those that the log has lost" with scenarios {
-  with_script(listing(["p", "dish"]), [], process => {
+  with_v1(listing(["p", "dish"]), usual_queries, process => {
     slow_release("v2", [asked("p=menu", 404, 3)])
     truncate_log()
     answer([asked("p=menu&dish=9", 404, 5)])
@@ -2207,14 +2153,14 @@ fn expect_missing_menu_found(edit process: HostProcess) {
 }
 
 test "the log is read again for every time that the trusted release was live" with scenarios {
-  with_script(default_policy, [], process => {
+  with_v1(default_policy, usual_queries, process => {
     for name in ["v2", "v1", "v3"] { release(name, []) }
     expect_missing_menu_found(edit process)
   })
 }
 
 test "the log is read again from before the link was away" with scenarios {
-  with_script(default_policy, [], process => {
+  with_v1(default_policy, usual_queries, process => {
     take_away("www/bistro/current", "www/aside")
     rename("www/aside", "www/bistro/current")
     wait(3s)
@@ -2246,7 +2192,7 @@ test "the log is read again up to a switch, though its link was made earlier" wi
 }
 
 test "the log is read again from the second after a switch that had no mark" with scenarios {
-  with_script(default_policy, [], process => {
+  with_v1(default_policy, usual_queries, process => {
     restart(edit process, :stopped, () => {
       release("v2", [])
       append_to_log(log_line(switched_at() + 1s, "GET /index.php?p=home HTTP/1.1", 200))
@@ -2281,7 +2227,7 @@ test "the log is read again though older lines were trimmed off it in the same s
 }
 
 test "a release that refuses every booking is rolled back" with scenarios {
-  with_v1([("POST /booking", 302, 10)], _ => {
+  with_v1(default_policy, usual + [("POST /booking", 302, 10)], _ => {
     slow_release("v2", usual + [("POST /booking", 405, 30)])
     expect is_rolled_back_on(130)
     expect row_for("POST /booking") == "POST /booking | strict | 0 of 10 | 30 of 30 | CLEARLY WORSE"
@@ -2289,7 +2235,7 @@ test "a release that refuses every booking is rolled back" with scenarios {
 }
 
 test "a method that has only ever been refused is a new page" with scenarios {
-  with_v1([("POST /booking", 405, 2)], _ => {
+  with_v1(default_policy, usual + [("POST /booking", 405, 2)], _ => {
     slow_release("v2", usual + [("PUT /menu", 405, 10), ("POST /booking", 500, 3)])
     expect is_rolled_back_on(103) and row_for("PUT /menu") is none
     expect row_for("POST /booking") == "POST /booking | strict | not found | 3 of 3 | CLEARLY WORSE"
@@ -2310,8 +2256,7 @@ fn ten_requests_for_v2() -> Moment {
 }
 
 test "a rotation doesn't lose the slow requests that the new log begins with" with scenarios {
-  with_v1([], first => {
-    var process = first
+  with_v1(default_policy, usual, process => {
     latest = ten_requests_for_v2()
     if each(false, true) {
       restart(edit process, :stopped, () => {})
@@ -2333,7 +2278,7 @@ fn truncate_log() {
 }
 
 test "a rotation doesn't lose the slow requests that reach the moved file" with scenarios {
-  with_v1([], _ => {
+  with_v1(default_policy, usual, _ => {
     latest = ten_requests_for_v2()
     rename("bistro.log", "moved.log")
     answer([("/", 200, 1)])
@@ -2347,7 +2292,7 @@ test "a rotation doesn't lose the slow requests that reach the moved file" with 
 }
 
 test "a log that's replaced by its last lines isn't taken for a rotation" with scenarios {
-  with_v1([], _ => {
+  with_v1(default_policy, usual, _ => {
     slow_release("v2", [("/", 200, 60)])
     log = scenarios.read_file("bistro.log") else panic("it has been written")
     scenarios.write_file("trimmed.log", log.lines().last_items(80).join("\n") + "\n")
@@ -2487,7 +2432,7 @@ test "with the whole log, a changed site has the figures of one that always had 
 }
 
 test "a refused HEAD doesn't excuse a menu that crashes" with scenarios {
-  with_v1([("HEAD /menu", each(405, 501), 2)], _ => {
+  with_v1(default_policy, usual + [("HEAD /menu", each(405, 501), 2)], _ => {
     slow_release("v2", [("/", 200, 100), ("/menu", 500, 40)])
     expect live() == "v1" and is_rolled_back_on(140)
     expect row_for("/menu") == "/menu | strict | 0 of 40 | 40 of 40 | CLEARLY WORSE"
@@ -2495,7 +2440,7 @@ test "a refused HEAD doesn't excuse a menu that crashes" with scenarios {
 }
 
 test "a refused HEAD doesn't undo a good release" with scenarios {
-  with_v1([], _ => {
+  with_v1(default_policy, usual, _ => {
     slow_release("v2", usual + [("HEAD /menu", each(405, 501), 5)])
     expect is_approved_on_100("v2")
     expect row_for("/menu") == "/menu | strict | 0 of 40 | 0 of 40 | within its limit"
@@ -2503,7 +2448,7 @@ test "a refused HEAD doesn't undo a good release" with scenarios {
 }
 
 test "a refused HEAD isn't one of the required requests, but one that's served is" with scenarios {
-  with_notices(bistro_told, _ => {
+  with_v1(bistro_told, usual, _ => {
     slow_release("v2", [("/", 200, 60), ("/menu", 200, 39), ("HEAD /menu", 405, 30)])
     wait(10s)
     expect reports() == [] and Phone.tries() == []
@@ -2514,7 +2459,7 @@ test "a refused HEAD isn't one of the required requests, but one that's served i
 }
 
 test "a HEAD that's missing or crashes is a failure" with scenarios {
-  with_v1([], _ => {
+  with_v1(default_policy, usual, _ => {
     slow_release("v2", [("/", 200, 97), ("HEAD /menu", 404, 1), ("HEAD /menu", 500, 2)])
     expect is_rolled_back_on(100)
     expect row_for("/menu") == "/menu | strict | 0 of 40 | 3 of 3 | CLEARLY WORSE"
@@ -2522,7 +2467,7 @@ test "a HEAD that's missing or crashes is a failure" with scenarios {
 }
 
 test "a refused GET or POST is a failure" with scenarios {
-  with_v1([("POST /booking", 302, 10)], _ => {
+  with_v1(default_policy, usual + [("POST /booking", 302, 10)], _ => {
     slow_release("v2", [("/", 200, 60), ("/menu", 405, 40), ("POST /booking", 405, 30)])
     expect is_rolled_back_on(130)
     expect row_for("/menu") == "/menu | strict | 0 of 40 | 40 of 40 | CLEARLY WORSE"
@@ -2531,7 +2476,7 @@ test "a refused GET or POST is a failure" with scenarios {
 }
 
 test "a refused HEAD is left out when the log is read again" with scenarios {
-  with_script(default_policy, [("HEAD /index.php?p=menu", 405, 2)], process => {
+  with_v1(default_policy, usual_queries + [("HEAD /index.php?p=menu", 405, 2)], process => {
     relist(edit process, ["p"])
     slow_release("v2", [asked("p=home", 200, 100), asked("p=menu", 500, 40)])
     expect is_rolled_back_on(140)
@@ -2590,7 +2535,7 @@ test "a strict page that's mended has a row, and an ordinary one has none" with 
 
 test "a site's own strict limit decides, and is in the explanation" with scenarios {
   policy = PolicySettings { strict: LimitSettings { failures: 1, percent: 10 } }
-  with_notices(bistro_with(policy, notify: ["tell"]), _ => {
+  with_v1(bistro_with(policy, notify: ["tell"]), usual, _ => {
     slow_release("v2", [("/", 200, 90), ("/menu", 200, 9), ("/menu", 500, 1)])
     expect live() == "v1" and is_rolled_back_on(100)
     expect rows() == ["/menu | strict | 0 of 40 | 1 of 10 | CLEARLY WORSE"]
@@ -2600,8 +2545,7 @@ test "a site's own strict limit decides, and is in the explanation" with scenari
 }
 
 test "SIGHUP and SIGINT stop the watcher, which saves its counts" with scenarios {
-  with_notices(bistro_told, first => {
-    var process = first
+  with_v1(bistro_told, usual, process => {
     release("v2", [])
     for (signal, counted) in [(unix.SignalKind.hup, 30), (unix.SignalKind.int, 60)] {
       answer([("/", 200, 30)])
@@ -2619,7 +2563,7 @@ test "SIGHUP and SIGINT stop the watcher, which saves its counts" with scenarios
 const state_file = "www/bistro/current.probation/state"
 
 test "a damaged state is refused and left alone, and removing it starts afresh" with scenarios {
-  with_notices(bistro_told, process => {
+  with_v1(bistro_told, usual, process => {
     slow_release("v2", usual)
     expect is_approved_on_100("v2")
     stop(process)
@@ -2649,7 +2593,7 @@ fn chmod(path: Path, mode: Int) {
 }
 
 test "a rollback that can't make its link waits, until a deployment overtakes it" with scenarios {
-  with_notices(bistro_told, _ => {
+  with_v1(bistro_told, usual, _ => {
     release("v2", [])
     chmod("www/bistro", 0o555)
     answer([("/menu", 500, 100)])
