@@ -34,10 +34,18 @@ fn append_to_log(lines: Str, site: Str = "bistro") {
   })
 }
 
-// The page is a path, which may have a method before it.
+fn lines_of(runs: [Run], at: Moment) -> Text {
+  lines = runs.map(((page, status, times)) => {
+    method = if page.starts_with("/") { "GET " } else { "" }
+    log_line(at, "{method}{page} HTTP/1.1", status).repeat(times)
+  })
+
+  lines.join("")
+}
+
+// Logs one run, and doesn't wait for the watcher.
 fn visit(page: Str, status: Int, times: Int, site: Str = "bistro") {
-  method = if page.starts_with("/") { "GET " } else { "" }
-  append_to_log(log_line(now(), "{method}{page} HTTP/1.1", status).repeat(times), site)
+  append_to_log(lines_of([(page, status, times)], now()), site)
 }
 
 fn live(site: Str = "bistro") -> Text {
@@ -75,25 +83,18 @@ fn start_watching() -> HostProcess {
   process
 }
 
-fn stop(process: HostProcess) {
-  process.signal(:term)
-  expect process.wait_for_exit(1m) == 0
-}
-
-// Deploys a release, and gives the watcher time to judge its answers for the menu.
-fn try_release(release: Str, status: Int, times: Int) {
-  deploy(release)
-  wait(10ms)
-  visit("/menu", status, times)
-  wait(3s)
+fn stop(process: HostProcess, how: Break = :stopped) {
+  process.signal(if how is :stopped { :term } else { :kill })
+  exit_code = process.wait_for_exit(1m)
+  if how is :stopped { expect exit_code == 0 }
 }
 
 const v2_rolled_back = "Rolled back: v2 was clearly worse than v1, which is live again."
 
 test "a good release is approved, and is what a bad one is rolled back to" with scenarios {
   with_v1(both_on_20, good_menu, _ => {
-    try_release("v2", 200, 20)
-    try_release("v3", 500, 20)
+    release("v2", [("/menu", 200, 20)])
+    release("v3", [("/menu", 500, 20)])
     expect live() == "v2"
     expect reports() == [
       "Approved: v2 wasn't clearly worse than v1.",
@@ -104,7 +105,7 @@ test "a good release is approved, and is what a bad one is rolled back to" with 
 
 test "the verdict waits for the required requests, however long that takes" with scenarios {
   with_v1(both_on_20, good_menu, _ => {
-    try_release("v2", 404, 19)
+    release("v2", [("/menu", 404, 19)])
     wait(2m)
     expect live() == "v2" and reports() == []
     visit("/menu", 404, 1)
@@ -128,8 +129,8 @@ test "failures from before the switch are the earlier release's" with scenarios 
 
 test "a newer deployment cancels the verdict, and starts from nothing" with scenarios {
   with_v1(both_on_20, good_menu, _ => {
-    try_release("v2", 500, 19)
-    try_release("v3", 500, 19)
+    release("v2", [("/menu", 500, 19)])
+    release("v3", [("/menu", 500, 19)])
     canceled = "Canceled: the link was switched to v3 while v2 was on probation."
     expect live() == "v3" and reports() == [canceled]
     visit("/menu", 500, 1)
@@ -140,7 +141,7 @@ test "a newer deployment cancels the verdict, and starts from nothing" with scen
 
 test "a rollback isn't rolled back, even if the failures go on" with scenarios {
   with_v1(both_on_20, good_menu, _ => {
-    try_release("v2", 500, 20)
+    release("v2", [("/menu", 500, 20)])
     visit("/menu", 500, 500)
     wait(1m)
     expect live() == "v1" and reports() == [v2_rolled_back]
@@ -164,7 +165,7 @@ test "sites that are deployed at the same time are judged apart" with scenarios 
 
 test "requests while the link is away are no release's fault" with scenarios {
   with_v1(both_on_20, good_menu, _ => {
-    try_release("v2", 200, 10)
+    release("v2", [("/menu", 200, 10)])
     rename("www/bistro/current", "www/bistro/aside")
     visit("/menu", 404, 50)
     wait(3s)
@@ -182,7 +183,7 @@ fn rename(from: Path, to: Path) {
 
 test "requests while the site's folder is away are no release's fault" with scenarios {
   with_v1(both_on_20, good_menu, _ => {
-    try_release("v2", 200, 10)
+    release("v2", [("/menu", 200, 10)])
     rename("www/bistro", "www/aside")
     visit("/menu", 404, 50)
     wait(3s)
@@ -196,13 +197,11 @@ test "requests while the site's folder is away are no release's fault" with scen
 
 test "a restart doesn't forget that the link was away" with scenarios {
   with_v1(both_on_20, good_menu, process => {
-    try_release("v2", 200, 10)
+    release("v2", [("/menu", 200, 10)])
     rename("www/bistro/current", "www/bistro/aside")
     visit("/menu", 404, 50)
     wait(3s)
-    stop(process)
-    rename("www/bistro/aside", "www/bistro/current")
-    _ = start_watching()
+    restart(edit process, :stopped, () => rename("www/bistro/aside", "www/bistro/current"))
     visit("/menu", 200, 10)
     wait(3s)
     expect reports() == ["Approved: v2 wasn't clearly worse than v1."]
@@ -221,7 +220,7 @@ test "a site is still guarded after all that it holds is moved to a new folder" 
   with_v1(both_on_20, good_menu, _ => {
     move_to_new_folder("www/old", ["v1"])
     wait(3s)
-    try_release("v2", 500, 20)
+    release("v2", [("/menu", 500, 20)])
     expect live() == "v1" and reports() == [v2_rolled_back]
   })
 }
@@ -229,7 +228,7 @@ test "a site is still guarded after all that it holds is moved to a new folder" 
 test "a bad release stays if the earlier one has been removed" with scenarios {
   with_v1(both_on_20, good_menu, _ => {
     rename("www/bistro/v1", "www/bistro/removed")
-    try_release("v2", 500, 20)
+    release("v2", [("/menu", 500, 20)])
     expect live() == "v2"
     expect reports() == ["NOT rolled back: v2 is clearly worse than v1, but that folder is gone."]
   })
@@ -240,19 +239,16 @@ test "a site is still guarded after its records or its whole folder are replaced
     rename(each("www/bistro", "www/bistro/current.probation"), "www/old")
     deploy("v1")
     wait(3s)
-    try_release("v2", 500, 20)
+    release("v2", [("/menu", 500, 20)])
     expect live() == "v1" and reports() == [v2_rolled_back]
   })
 }
 
 test "a probation goes on after a restart, and no request is counted twice" with scenarios {
   with_v1(both_on_20, good_menu, process => {
-    try_release("v2", 500, 15)
+    release("v2", [("/menu", 500, 15)])
     wait(each(0s, 20s))
-    process.signal(each(:term, :kill))
-    _ = process.wait_for_exit(1m)
-    visit("/menu", 500, 4)
-    _ = start_watching()
+    restart(edit process, each(Break.all), () => visit("/menu", 500, 4))
     expect live() == "v2"
     visit("/menu", 500, 1)
     wait(3s)
@@ -262,12 +258,12 @@ test "a probation goes on after a restart, and no request is counted twice" with
 
 test "a switch while the watcher is stopped is judged by the times in the log" with scenarios {
   with_v1(both_on_20, good_menu, process => {
-    process.signal(:term)
-    expect process.wait_for_exit(1m) == 0
-    visit("/menu", 200, 100)
-    try_release("v2", 200, 0)
-    visit("/menu", 500, 20)
-    _ = start_watching()
+    restart(edit process, :stopped, () => {
+      visit("/menu", 200, 100)
+      release("v2")
+      visit("/menu", 500, 20)
+    })
+
     expect live() == "v1" and reports() == [v2_rolled_back]
   })
 }
@@ -291,7 +287,7 @@ test "a log that's missing or unreadable is reported once" with scenarios {
 
 test "a log that's trimmed to its last lines isn't counted again" with scenarios {
   with_v1(both_on_20, good_menu, _ => {
-    try_release("v2", 200, 8)
+    release("v2", [("/menu", 200, 8)])
     visit("/menu", 200, 8)
     wait(3s)
     log = scenarios.read_file("bistro.log") else panic("it has been written")
@@ -323,7 +319,7 @@ fn mend_log() {
 
 test "a log that can't be read doesn't hold up a rollback's explanation" with scenarios {
   with_v1(both_on_20, good_menu, _ => {
-    try_release("v2", 500, 19)
+    release("v2", [("/menu", 500, 19)])
     visit("/menu", 500, 1)
     break_log()
     wait(3s)
@@ -333,7 +329,7 @@ test "a log that can't be read doesn't hold up a rollback's explanation" with sc
 
 test "a switch while the log can't be read is judged by the times in the log" with scenarios {
   with_v1(both_on_20, good_menu, _ => {
-    try_release("v2", 500, 19)
+    release("v2", [("/menu", 500, 19)])
     break_log()
     deploy("v3")
     visit("/menu", 500, 20, "rotated")  // These are in the second of the switch, so may be b's.
@@ -387,14 +383,14 @@ test "status shows how each site stands" with scenarios {
 
     expect status_lines()[0] == "bistro/current: It has never been watched."
     _ = start_watching()
-    try_release("v2", 500, 20)
+    release("v2", [("/menu", 500, 20)])
     expect status_lines() == [
       "bistro/current: v1 is live and trusted.",
       "Latest report: {v2_rolled_back}",
       "cafe/current: v1 is live and trusted.",
     ]
 
-    try_release("v3", 200, 7)
+    release("v3", [("/menu", 200, 7)])
     wait(10s)
     expect status_lines()[..2] == [
       "bistro/current: v3 is on probation, and is compared with v1.",
@@ -413,12 +409,13 @@ type Upheaval =
 type Break = stopped | killed
 type Upheavals = List<Upheaval> where it.size <= 5
 
-fn restart(edit process: HostProcess, how: Break, meanwhile: fn()) {
-  process.signal(if how is :stopped { :term } else { :kill })
-  _ = process.wait_for_exit(1m)
+fn restart(edit process: HostProcess, how: Break = :stopped, meanwhile: fn() = do_nothing) {
+  stop(process, how)
   meanwhile()
   process = start_watching()
 }
+
+fn do_nothing() {}
 
 // Takes the site down for a while, by renaming its link or its folder.
 fn take_away(path: Path, aside: Path) {
@@ -432,7 +429,7 @@ test "however a site's files are moved, just the requests that its link led to a
   upheavals: Upheavals,
 ) with scenarios {
   with_v1(both_on_20, good_menu, process => {
-    try_release("v2", 200, 0)
+    release("v2")
     for number, upheaval in upheavals {
       aside: Path = "www/aside-{number}"
       match upheaval {
@@ -450,7 +447,7 @@ test "however a site's files are moved, just the requests that its link led to a
         }
         :moved_to_new_folder => move_to_new_folder(aside, ["v1", "v2"])
         :records_removed => rename("www/bistro/current.probation", aside)
-        :restart(how) => restart(edit process, how, () => {})
+        :restart(how) => restart(edit process, how)
       }
 
       wait(3s)
@@ -468,33 +465,37 @@ test "however a site's files are moved, just the requests that its link led to a
 
 test "starting afresh doesn't overwrite an explanation, or hide the newest" with scenarios {
   with_v1(both_on_20, good_menu, process => {
-    try_release("v2", 500, 20)
-    process.signal(:term)
-    expect process.wait_for_exit(1m) == 0
-    scenarios.remove_file("www/bistro/current.probation/state")
-    _ = start_watching()
+    release("v2", [("/menu", 500, 20)])
+    restart(
+      edit process,
+      :stopped,
+      () => scenarios.remove_file("www/bistro/current.probation/state"),
+    )
     visit("/menu", 200, 30)
     wait(1s)
-    try_release("v3", 500, 20)
+    release("v3", [("/menu", 500, 20)])
     v3_rolled_back = "Rolled back: v3 was clearly worse than v1, which is live again."
     expect reports() == [v2_rolled_back, v3_rolled_back]
     expect status_lines()[1] == "Latest report: {v3_rolled_back}"
   })
 }
 
-// Each run is a path, a status and the number of times in a row that it was answered.
+// A page, a status and the number of times in a row that it was answered. The page is a path, which
+// may have a method before it.
 type Run = (Text, Int, Int)
 
 const usual: List<Run> = [("/", 200, 60), ("/menu", 200, 40)]
 const good_menu: List<Run> = [("/menu", 200, 30)]
 
-// Gives the watcher time to read the requests, and to judge them.
+// Logs the requests in one write, and gives the watcher time to read and judge them.
 fn answer(runs: [Run]) {
-  for (path, status, times) in runs { visit(path, status, times) }
+  if not runs.is_empty() { append_to_log(lines_of(runs, now())) }
   wait(3s)
 }
 
-fn release(name: Str, runs: [Run]) {
+// Deploys a release, which answers `runs` in the very second of the switch. Requests that must be
+// dated after that second go in an `answer` of their own.
+fn release(name: Str, runs: [Run] = []) {
   deploy(name)
   wait(10ms)
   answer(runs)
@@ -507,7 +508,7 @@ fn with_v1(config: ConfigFile, runs: [Run], scene: fn(edit HostProcess)) {
     for entry in config.sites {
       site = entry.link.trim_suffix("/current")
       deploy("v1", site)
-      for (path, status, times) in runs { visit(path, status, times, site) }
+      append_to_log(lines_of(runs, now()), site)
     }
 
     wait(3s)
@@ -561,17 +562,13 @@ test "a new page that crashes is rolled back, though a redirect led to it before
 }
 
 test "a page that has moved, or a form that redirects, can't go missing" with scenarios {
-  with_v1(
-    default_policy,
-    usual + [("/book", 301, 10), ("POST /booking", 302, 10), ("POST /booking", 403, 1)],
-    _ => {
-      release("v2", [("/book", 404, 3), ("POST /booking", 404, 10)] + usual)
-      expect live() == "v1"
-      expect row_for("/book") == "/book | strict | 0 of 10 | 3 of 3 | CLEARLY WORSE"
-      expect row_for("POST /booking")
-        == "POST /booking | strict | 1 of 11 | 10 of 10 | CLEARLY WORSE"
-    },
-  )
+  history = usual + [("/book", 301, 10), ("POST /booking", 302, 10), ("POST /booking", 403, 1)]
+  with_v1(default_policy, history, _ => {
+    release("v2", [("/book", 404, 3), ("POST /booking", 404, 10)] + usual)
+    expect live() == "v1"
+    expect row_for("/book") == "/book | strict | 0 of 10 | 3 of 3 | CLEARLY WORSE"
+    expect row_for("POST /booking") == "POST /booking | strict | 1 of 11 | 10 of 10 | CLEARLY WORSE"
+  })
 }
 
 test "a page that has never been found has no row" with scenarios {
@@ -595,9 +592,7 @@ test "a page stays failing through releases and restarts that never see it" with
   with_v1(default_policy, usual + [("/gallery", 500, 20)], process => {
     release("v2", usual)
     expect is_approved_on_100("v2")
-    process.signal(each(:term, :kill))
-    _ = process.wait_for_exit(1m)
-    _ = start_watching()
+    restart(edit process, each(Break.all))
     release("v3", usual)
     expect is_approved_on_100("v3")
     release("v4", [("/gallery", 500, 5)] + usual)
@@ -644,7 +639,7 @@ test "neither a canceled release's success nor a 404 mends a failing page" with 
 
 test "what a bad release that stays has broken is already failing" with scenarios {
   with_v1(default_policy, usual + [("/gallery", 500, 20)], _ => {
-    release("v2", [])
+    release("v2")
     rename("www/bistro/v1", "www/bistro/removed")
     answer([("/menu", 500, 3), ("/", 200, 97)])
     expect latest_report()[0].starts_with("NOT rolled back: v2 ")
@@ -658,12 +653,11 @@ test "what a bad release that stays has broken is already failing" with scenario
 
 test "a menu that a bad release lost is already failing, if that release stays" with scenarios {
   with_v1(default_policy, usual, process => {
-    release("v2", [])
+    release("v2")
     rename("www/bistro/v1", "www/removed")
     answer([("/menu", 404, 3), ("/", 200, 97)])
     expect latest_report()[0].starts_with("NOT rolled back: v2 ")
-    stop(process)
-    _ = start_watching()
+    restart(edit process)
     release("v3", [("/menu", 500, 3), ("/", 200, 100)])
     expect is_approved_on_100("v3")
     expect row_for("/menu") == "/menu | strict | 3 of 3 | 3 of 3 | already failing, not counted"
@@ -692,9 +686,7 @@ test "a page that only an older release served may go missing" with scenarios {
 test "a path that's ignored partway through a probation doesn't count" with scenarios {
   with_v1(default_policy, usual + [("/offers", 200, 20)], process => {
     release("v2", [("/offers", 404, 9)])
-    stop(process)
-    write_config(bistro_with(PolicySettings { ignored_paths: ["/offers"] }))
-    _ = start_watching()
+    restart_with(edit process, bistro_with(PolicySettings { ignored_paths: ["/offers"] }))
     answer(usual)
     expect is_approved_on_100("v2") and row_for("/offers") is none
   })
@@ -703,7 +695,7 @@ test "a path that's ignored partway through a probation doesn't count" with scen
 test "a scanner's made-up method or version doesn't undo a release" with scenarios {
   with_v1(default_policy, usual, _ => {
     (request, status) = each(("FOO /menu HTTP/1.1", 501), ("GET /menu HTTP/9.9", 505))
-    release("v2", [])
+    release("v2")
     append_to_log(log_line(now(), request, status).repeat(5))
     answer(usual)
     expect is_approved_on_100("v2")
@@ -712,11 +704,12 @@ test "a scanner's made-up method or version doesn't undo a release" with scenari
 
 test "a page that broke while the watcher was stopped is already failing" with scenarios {
   with_v1(default_policy, usual, process => {
-    stop(process)
-    answer([("/menu", 500, 20)])
-    release("v2", [])
-    answer([("/menu", 500, 5), ("/", 200, 100)])
-    _ = start_watching()
+    restart(edit process, :stopped, () => {
+      answer([("/menu", 500, 20)])
+      release("v2")
+      answer([("/menu", 500, 5), ("/", 200, 100)])
+    })
+
     expect is_approved_on_100("v2")
     expect row_for("/menu") == "/menu | strict | 20 of 50 | 5 of 5 | already failing, not counted"
   })
@@ -726,7 +719,7 @@ test "a page whose failures were still in the server's buffer is already failing
   with_v1(default_policy, usual, _ => {
     buffered = log_line(now(), "GET /menu HTTP/1.1", 500).repeat(20)
     wait(3s)
-    release("v2", [])
+    release("v2")
     append_to_log(buffered)
     answer([("/menu", 500, 5), ("/", 200, 100)])
     expect is_approved_on_100("v2")
@@ -736,13 +729,14 @@ test "a page whose failures were still in the server's buffer is already failing
 test "a release's own failures aren't taken for history, if its link is touched later"
     with scenarios {
   with_v1(default_policy, usual, process => {
-    stop(process)
-    release("v2", [("/menu", 500, 20)])
+    restart(edit process, :stopped, () => {
+      release("v2", [("/menu", 500, 20)])
 
-    // This moves the link's change time on, as a chown does.
-    rename("www/bistro/current", "www/bistro/aside")
-    rename("www/bistro/aside", "www/bistro/current")
-    _ = start_watching()
+      // This moves the link's change time on, as a chown does.
+      rename("www/bistro/current", "www/bistro/aside")
+      rename("www/bistro/aside", "www/bistro/current")
+    })
+
     answer([("/menu", 500, 5), ("/", 200, 100)])
     expect live() == "v1"
       and row_for("/menu") == "/menu | strict | 0 of 40 | 5 of 5 | CLEARLY WORSE"
@@ -805,7 +799,7 @@ fn replace_v1(target: Str?) {
 
 test "a bad release stays if the earlier one is empty, or would be a loop" with scenarios {
   with_v1(default_policy, usual, _ => {
-    release("v2", [])
+    release("v2")
     replace_v1(each(none, "current", "v1"))
     answer([("/", 500, 100)])
     expect reports() == ["NOT rolled back: v2 is clearly worse than v1, but that folder is gone."]
@@ -815,7 +809,7 @@ test "a bad release stays if the earlier one is empty, or would be a loop" with 
 
 test "a link to a folder with only a hidden file is rolled back to" with scenarios {
   with_v1(default_policy, usual, _ => {
-    release("v2", [])
+    release("v2")
     scenarios.write_file("www/bistro/other/.htaccess", "")
     replace_v1("other")
     answer([("/", 500, 100)])
@@ -847,14 +841,14 @@ fn arrive(arrival: Arrival, edit process: HostProcess) -> Moment {
       release("v2", [("/", 504, 100)])
       release("v3", usual)
     }
-    :never_left => release("v1", [])
+    :never_left => release("v1")
     :by_hand => {
-      release("v2", [])
-      release("v1", [])
+      release("v2")
+      release("v1")
     }
     :while_stopped(how) => {
-      release("v2", [])
-      restart(edit process, how, () => release("v1", []))
+      release("v2")
+      restart(edit process, how, () => release("v1"))
     }
   }
 
@@ -870,10 +864,8 @@ test "the trusted release has all its failures, but for the 504s just after a re
   with_v1(default_policy, usual, process => {
     arrived = arrive(arrival, edit process)
     trusted = live()
-    if sequel is :relinked { release(trusted, []) }
-    if sequel is :restarted(how) {
-      restart(edit process, how, () => {})
-    }
+    if sequel is :relinked { release(trusted) }
+    if sequel is :restarted(how) { restart(edit process, how) }
 
     wait(130s)
     lines = failures
@@ -881,8 +873,8 @@ test "the trusted release has all its failures, but for the 504s just after a re
         log_line(arrived + age.delay, "GET /menu HTTP/1.1", if is_timeout { 504 } else { 500 })
       })
       .join("")
-    if sequel is :read_late | :read_after_next_return { release("v4", []) }
-    if sequel is :read_after_next_return { release(trusted, []) }
+    if sequel is :read_late | :read_after_next_return { release("v4") }
+    if sequel is :read_after_next_return { release(trusted) }
     append_to_log(lines)
     wait(3s)
 
@@ -946,17 +938,17 @@ test "the trusted release's requests are its history, however late they're read"
       }
       :watcher_down(how) => restart(edit process, how, () => {
         append_to_log(lines)
-        release("v2", [])
+        release("v2")
       })
       :server_buffer => {
-        release("v2", [])
+        release("v2")
         append_to_log(lines)
       }
       :log_broken => {
         break_log()
         wait(3s)
         append_to_log(lines, "rotated")
-        release("v2", [])
+        release("v2")
         mend_log()
       }
     }
@@ -994,7 +986,7 @@ fn crash(process: HostProcess, cuts_power: Bool) {
 }
 
 fn earn_verdict(status: Int) {
-  try_release("v2", status, 19)
+  release("v2", [("/menu", status, 19)])
   visit("/menu", status, 1)
 }
 
@@ -1054,7 +1046,7 @@ test "a crash at any point in a cancellation ends in one explanation" with scena
   set_time_limit(120s)
   report = "Canceled: the link was switched to v3 while v2 was on probation."
   crash_while_ending(() => {
-    try_release("v2", 500, 19)
+    release("v2", [("/menu", 500, 19)])
     deploy("v3")
   }, report, "v3")
 }
@@ -1073,14 +1065,12 @@ test "an explanation that can't be written is kept, through a restart, until it 
   with_v1(both_on_20, good_menu, process => {
     file: Path = "www/bistro/current.probation/0001-{time.date(Clock.now())}-rolled-back.txt"
     make_folder(file)
-    try_release("v2", 500, 20)
+    release("v2", [("/menu", 500, 20)])
 
     // While it's retrying, the watcher takes up to a tick to notice a switch and mark the log.
-    try_release("v3", 200, 0)
+    release("v3")
     answer([("/menu", 200, 20)])
-    process.signal(each(:term, :kill))
-    _ = process.wait_for_exit(1m)
-    _ = start_watching()
+    restart(edit process, each(Break.all))
     rename(file, "www/aside")
     wait(3s)
     expect reports() == [v2_rolled_back, "Approved: v3 wasn't clearly worse than v1."]
@@ -1089,7 +1079,7 @@ test "an explanation that can't be written is kept, through a restart, until it 
 
 test "a rollback that meets a failing disk is finished once the disk recovers" with scenarios {
   with_v1(both_on_20, good_menu, _ => {
-    try_release("v2", 500, 19)
+    release("v2", [("/menu", 500, 19)])
     visit("/menu", 500, 1)
     scenarios.set_disk_fault(each(:full, :error, :error_after(each(0..9))))
     wait(5s)
@@ -1213,22 +1203,15 @@ fn waiting_line() -> Text? {
   status_lines().first_where(line => line.starts_with("Notices"))
 }
 
-// Deploys a release whose menu crashes, and logs all of its requests in one write.
-fn bad_release(name: Str) {
-  release(name, [])
-  append_to_log(
-    log_line(now(), "GET /menu HTTP/1.1", 500).repeat(3)
-      + log_line(now(), "GET / HTTP/1.1", 200).repeat(97)
-  )
-  wait(3s)
-}
+const crashing_menu: List<Run> = [("/menu", 500, 3), ("/", 200, 97)]
 
 test "each ending's explanation is sent, in order" with scenarios {
   with_v1(bistro_told, usual, _ => {
     release("v2", usual)
-    bad_release("v3")
-    release("v4; touch oops", [])
-    release("v5", [])
+    release("v3")
+    answer(crashing_menu)
+    release("v4; touch oops")
+    release("v5")
     rename("www/bistro/v2", "www/removed")
     answer([("/", 500, 100)])
     expect kinds(Phone.tries()) == ["approved", "rolled-back", "canceled", "not-rolled-back"]
@@ -1239,7 +1222,8 @@ test "each ending's explanation is sent, in order" with scenarios {
 
 test "a visitor's method doesn't begin a row, unless it begins with a letter" with scenarios {
   with_v1(bistro_told, usual, _ => {
-    slow_release("v2", [("~!id /menu", 200, 1), ("M-SEARCH /menu", 200, 1)])
+    release("v2")
+    answer([("~!id /menu", 200, 1), ("M-SEARCH /menu", 200, 1)])
     wait(10s)
     expect status_lines().any(line => line.starts_with("?~!id /menu "))
     answer(usual)
@@ -1281,7 +1265,7 @@ test "waiting notices outlast a stop or a kill, and are sent once" with scenario
     expect is_approved_on_100("v3") and status_lines().last() == "Notices waiting: 2"
     restart(edit process, how, () => Phone.set_conduct(:works, "bistro"))
     expect kinds(Phone.received()) == ["canceled", "approved"]
-    restart(edit process, how, () => {})
+    restart(edit process, how)
     expect Phone.received().size == 2 and waiting_line() is none
   })
 }
@@ -1304,7 +1288,8 @@ test "waiting notices are dropped once a site has no command" with scenarios {
     Phone.set_conduct(:works, "bistro")
     restart_with(edit process, bistro_told)
     expect Phone.tries().size == 1
-    bad_release("v4")
+    release("v4")
+    answer(crashing_menu)
     expect kinds(Phone.received()) == ["rolled-back"]
   })
 }
@@ -1323,7 +1308,8 @@ test "an ending from before the command isn't sent, even if it's explained later
     restart_with(edit process, bistro_told)
     rename(blocked, "www/aside")
     wait(3s)
-    bad_release("v3")
+    release("v3")
+    answer(crashing_menu)
     expect reports().size == 2 and kinds(Phone.tries()) == ["rolled-back"]
   })
 }
@@ -1332,11 +1318,11 @@ test "a notice waits for its own explanation, and no other" with scenarios {
   with_v1(bistro_told, usual, process => {
     first_blocked = block_report(1, "canceled")
     second_blocked = block_report(2, "canceled")
-    for name in ["v2", "v3", "v4"] { release(name, []) }
+    for name in ["v2", "v3", "v4"] { release(name) }
     expect Phone.tries() == []
     rename(first_blocked, "www/aside-1")
     wait(5s)
-    restart(edit process, each(Break.all), () => {})
+    restart(edit process, each(Break.all))
     expect Phone.tries().size == 1
     rename(second_blocked, "www/aside-2")
     wait(3s)
@@ -1354,7 +1340,8 @@ test "a site with an older state gets no notice until its next probation" with s
     _ = start_watching()
     wait(2m)
     expect Phone.tries() == [] and status_lines() == ["bistro/current: v2 is live and trusted."]
-    bad_release("v3")
+    release("v3")
+    answer(crashing_menu)
     expect live() == "v2" and kinds(Phone.received()) == ["rolled-back"]
   })
 }
@@ -1387,7 +1374,7 @@ test "a delivery that can't be saved isn't repeated while the watcher runs" with
     wait(40s)
     scenarios.set_disk_fault(:ok)
     wait(3s)
-    restart(edit process, :killed, () => {})
+    restart(edit process, :killed)
     expect kinds(Phone.received()) == ["approved"] and Phone.tries().size == 1
   })
 }
@@ -1435,7 +1422,7 @@ test "a release that's clearly worse on too few requests gets one warning" with 
       and message.contains("/menu  strict  0 of 40        3 of 3      CLEARLY WORSE")
     expect live() == "v2" and reports() == []
 
-    restart(edit process, each(Break.all), () => {})
+    restart(edit process, each(Break.all))
     answer([("/menu", 500, 5)])
     answer([("/", 200, 92)])
     expect live() == "v1" and kinds(Phone.tries()) == ["warning", "rolled-back"]
@@ -1460,7 +1447,7 @@ test "each probation has its own warning, after the ending of the one before" wi
   with_v1(bistro_told, usual, process => {
     release("v2", [("/menu", 500, 3)])
     restart(edit process, :stopped, () => {
-      release("v2", [])
+      release("v2")
       answer([("/menu", 500, 3)])
     })
 
@@ -1476,7 +1463,7 @@ test "a warning that's waiting outlasts a kill, but not its probation" with scen
     answer([("/menu", 200, 40)])
     expect waiting_line() == "Notices waiting: 1"
     restart(edit process, :killed, () => {
-      if has_ended { release("v3", []) }
+      if has_ended { release("v3") }
       Phone.set_conduct(:works, "bistro")
     })
 
@@ -1508,10 +1495,10 @@ test "a probation that stays open gets one reminder, even after a stop" with sce
       and message == "{still_waiting}\n{status_evidence()}"
       and message.contains("Requests counted: 10 (100 required).")
 
-    release("v2", [])
+    release("v2")
     restart(edit process, each(Break.all), () => wait(65s))
     expect kinds(Phone.received()) == ["reminder", "canceled", "reminder"]
-    restart(edit process, each(Break.all), () => {})
+    restart(edit process, each(Break.all))
     wait(2m)
     expect Phone.tries().size == 3
 
@@ -1524,7 +1511,7 @@ test "there's no reminder of a probation that has ended" with scenarios {
   is_watching = each(false, true)
   with_v1(reminding_after(1), usual, process => {
     Phone.set_conduct(:broken, "bistro")
-    release("v2", [])
+    release("v2")
     if is_watching { wait(2m) }
     restart(edit process, :stopped, () => {
       wait(2m)
@@ -1546,14 +1533,14 @@ test "a minute of trouble is told once, and so is its end" with scenarios {
   with_v1(bistro_told, usual, _ => {
     remove_link()
     wait(30s)
-    release("v1", [])
+    release("v1")
     remove_link()
     wait(59s)
     expect Phone.tries() == []
     wait(3s)
     expect kinds(Phone.received()) == ["trouble"]
     wait(68s)
-    release("v1", [])
+    release("v1")
     wait(2m)
     expect kinds(Phone.tries()) == ["trouble", "recovered"]
     expect Phone.received().map(told => copy told.message) == [no_link, "Working again."]
@@ -1601,12 +1588,12 @@ test "trouble and its end don't outlast a stop or a kill" with scenarios {
     remove_link()
     wait(65s)
     Phone.set_conduct(:broken, "bistro")
-    if is_trouble_delivered { release("v1", []) }
+    if is_trouble_delivered { release("v1") }
     expect waiting_line() == "Notices waiting: 1"
     tries = Phone.tries().size
     restart(edit process, each(Break.all), () => {
       expect waiting_line() is none
-      release("v1", [])
+      release("v1")
     })
 
     wait(2m)
@@ -1624,7 +1611,7 @@ test "a log that's removed is logged once, and told after a minute, as is its re
     with scenarios {
   with_v1(bistro_told, usual, process => {
     scenarios.remove_file("bistro.log")
-    release("v2", [])
+    release("v2")
     wait(55s)
     expect times_logged(process, no_log) == 1 and Phone.tries() == []
     wait(12s)
@@ -1744,7 +1731,7 @@ test "whatever the command does, the verdicts are the same and each is told once
       if incident is :good_release | :crashing_release | :quiet_release {
         if is_open { endings.push("canceled") }
         is_open = incident is :quiet_release
-        release("r{number}", [])
+        release("r{number}")
       }
 
       match incident {
@@ -1787,12 +1774,6 @@ fn asked(query: Str, status: Int, times: Int) -> Run { ("/index.php?{query}", st
 
 const usual_queries: List<Run> = [asked("p=home", 200, 60), asked("p=menu", 200, 40)]
 
-// Its requests come after the second of the switch.
-fn slow_release(name: Str, runs: [Run]) {
-  release(name, [])
-  answer(runs)
-}
-
 fn rows() -> List<Text> { latest_report().filter(line => line.starts_with("/")) }
 
 fn is_rolled_back_on(requests: Int) -> Bool {
@@ -1805,14 +1786,16 @@ const menu_is_worse = "/index.php?p=menu | strict | 0 of 40 | 3 of 3 | CLEARLY W
 
 test "a page that's told apart by its query can't go missing" with scenarios {
   with_v1(listing(["p", "lang"]), usual_queries, _ => {
-    slow_release("v2", [asked("p=home", 200, 97), asked("p=menu", 404, 3)])
+    release("v2")
+    answer([asked("p=home", 200, 97), asked("p=menu", 404, 3)])
     expect live() == "v1" and is_rolled_back_on(100) and rows() == [menu_is_worse]
   })
 }
 
 test "with no page parameters, a 404 with a query is left out" with scenarios {
   with_v1(each(copy default_policy, listing([])), usual_queries, _ => {
-    slow_release("v2", [asked("p=home", 200, 97), asked("p=menu", 404, 3)])
+    release("v2")
+    answer([asked("p=home", 200, 97), asked("p=menu", 404, 3)])
     expect reports() == []
     answer([asked("p=home", 200, 3)])
     expect is_approved_on_100("v2") and rows() == []
@@ -1822,7 +1805,8 @@ test "with no page parameters, a 404 with a query is left out" with scenarios {
 test "unlisted, empty and repeated pieces make no separate page" with scenarios {
   with_v1(listing(["p", "lang"]), usual_queries, _ => {
     crashes = ["p=menu&utm_source=ig", "lang=&p=menu", "p=home&p=menu"]
-    slow_release("v2", crashes.map(query => asked(query, 500, 1)) + [asked("p=home", 200, 97)])
+    release("v2")
+    answer(crashes.map(query => asked(query, 500, 1)) + [asked("p=home", 200, 97)])
     expect is_rolled_back_on(100) and rows() == [menu_is_worse]
   })
 }
@@ -1830,7 +1814,8 @@ test "unlisted, empty and repeated pieces make no separate page" with scenarios 
 test "the order of the names makes no separate page" with scenarios {
   with_v1(listing(["p", "lang"]), usual_queries + [asked("p=menu&lang=fr", 200, 10)], _ => {
     crashes = [asked("lang=fr&p=menu", 500, 2), asked("p=menu&lang=fr", 500, 1)]
-    slow_release("v2", usual_queries + crashes)
+    release("v2")
+    answer(usual_queries + crashes)
     expect is_rolled_back_on(103)
     expect rows() == [
       "/index.php?lang=fr&p=menu | strict | 0 of 10 | 3 of 3 | CLEARLY WORSE",
@@ -1842,9 +1827,11 @@ test "the order of the names makes no separate page" with scenarios {
 test "a 404 for an unlisted piece or a new page is left out, but a crash isn't" with scenarios {
   with_v1(listing(["p", "lang"]), usual_queries, _ => {
     misses = ["p=menu&dish=99", "P=menu", "p=booking"].map(query => asked(query, 404, 10))
-    slow_release("v2", usual_queries + misses)
+    release("v2")
+    answer(usual_queries + misses)
     expect is_approved_on_100("v2")
-    slow_release("v3", usual_queries + [asked("p=booking", 500, 3)])
+    release("v3")
+    answer(usual_queries + [asked("p=booking", 500, 3)])
     expect is_rolled_back_on(103)
     expect rows()[0] == "/index.php?p=booking | strict | not found | 3 of 3 | CLEARLY WORSE"
   })
@@ -1852,9 +1839,11 @@ test "a 404 for an unlisted piece or a new page is left out, but a crash isn't" 
 
 test "one page of a script can be ignored" with scenarios {
   with_v1(listing(["p", "lang"], ignored_paths: ["/index.php?p=health"]), usual_queries, _ => {
-    slow_release("v2", usual_queries + [asked("from=monitor&p=health", 500, 50)])
+    release("v2")
+    answer(usual_queries + [asked("from=monitor&p=health", 500, 50)])
     expect is_approved_on_100("v2")
-    slow_release("v3", usual_queries + [asked("p=contact", 500, 5)])
+    release("v3")
+    answer(usual_queries + [asked("p=contact", 500, 5)])
     expect is_rolled_back_on(105)
     expect rows()[0] == "/index.php?p=contact | ordinary | no requests | 5 of 5 | CLEARLY WORSE"
   })
@@ -1879,30 +1868,34 @@ fn relist(edit process: HostProcess, names: List<Text>, is_rotated: Bool = false
 test "a name that's no longer listed makes no separate page" with scenarios {
   with_v1(listing(["p", "lang"]), usual_queries + [asked("p=menu&lang=fr", 200, 5)], process => {
     relist(edit process, ["p"], is_rotated: each(false, true))
-    slow_release("v2", usual_queries)
+    release("v2")
+    answer(usual_queries)
     expect is_approved_on_100("v2")
     expect rows() == ["/index.php?p=menu | strict | 0 of 45 | 0 of 40 | within its limit"]
   })
 }
 
 test "a page is still failing once a name of its is no longer listed" with scenarios {
-  with_v1(
-    listing(["p", "lang"]),
-    usual_queries + [asked("p=gallery&lang=fr", 500, 20)],
-    process => {
-      if each(false, true) { slow_release("v2", usual_queries) }
-      relist(edit process, ["p"], is_rotated: each(false, true))
-      slow_release("v3", usual_queries + [asked("p=gallery&lang=fr", 500, 5)])
-      expect is_approved_on_100("v3")
-      expect row_for("/index.php?p=gallery")
-        == "/index.php?p=gallery | ordinary | 20 of 20 | 5 of 5 | already failing, not counted"
-    },
-  )
+  history = usual_queries + [asked("p=gallery&lang=fr", 500, 20)]
+  with_v1(listing(["p", "lang"]), history, process => {
+    if each(false, true) {
+      release("v2")
+      answer(usual_queries)
+    }
+
+    relist(edit process, ["p"], is_rotated: each(false, true))
+    release("v3")
+    answer(usual_queries + [asked("p=gallery&lang=fr", 500, 5)])
+    expect is_approved_on_100("v3")
+    expect row_for("/index.php?p=gallery")
+      == "/index.php?p=gallery | ordinary | 20 of 20 | 5 of 5 | already failing, not counted"
+  })
 }
 
 test "a probation keeps its evidence when a name is no longer listed" with scenarios {
   with_v1(listing(["p", "lang"]), usual_queries, process => {
-    slow_release("v2", [asked("p=menu&lang=fr", 500, 2), asked("p=menu", 500, 1)])
+    release("v2")
+    answer([asked("p=menu&lang=fr", 500, 2), asked("p=menu", 500, 1)])
     relist(edit process, ["p"], is_rotated: each(false, true))
     answer([asked("p=home", 200, 97)])
     expect is_rolled_back_on(100) and rows() == [menu_is_worse]
@@ -1912,7 +1905,8 @@ test "a probation keeps its evidence when a name is no longer listed" with scena
 test "failures that didn't count don't come to, when their page is joined to another"
     with scenarios {
   with_v1(listing(["p"]), usual_queries + [asked("p=gallery", 500, 1)], process => {
-    slow_release("v2", [asked("p=gallery", 500, 60), asked("p=admin", 404, 60)])
+    release("v2")
+    answer([asked("p=gallery", 500, 60), asked("p=admin", 404, 60)])
     relist(edit process, [], is_rotated: true)
     answer(usual_queries)
     expect is_approved_on_100("v2") and rows() == []
@@ -1921,9 +1915,14 @@ test "failures that didn't count don't come to, when their page is joined to ano
 
 test "a page that was working can't go missing just after the setting is turned on" with scenarios {
   with_v1(default_policy, usual_queries, process => {
-    if each(false, true) { slow_release("v2", usual_queries) }
+    if each(false, true) {
+      release("v2")
+      answer(usual_queries)
+    }
+
     relist(edit process, ["p", "lang"])
-    slow_release("v3", [asked("p=home", 200, 97), asked("p=menu", 404, 3)])
+    release("v3")
+    answer([asked("p=home", 200, 97), asked("p=menu", 404, 3)])
     expect is_rolled_back_on(100) and rows() == [menu_is_worse]
   })
 }
@@ -1933,10 +1932,12 @@ test "a page that was failing among working ones doesn't count once it's told ap
   gallery = asked(each("p=gallery", "dish=7"), 500, 20)
   with_v1(default_policy, usual_queries + [gallery] + usual_queries, process => {
     relist(edit process, ["p"])
-    slow_release("v2", usual_queries + [gallery])
+    release("v2")
+    answer(usual_queries + [gallery])
     expect is_approved_on_100("v2")
     expect rows()[1].ends_with(" | 20 of 20 | 20 of 20 | already failing, not counted")
-    slow_release("v3", usual_queries + [asked("p=contact", 500, 5)])
+    release("v3")
+    answer(usual_queries + [asked("p=contact", 500, 5)])
     expect is_rolled_back_on(105)
   })
 }
@@ -1945,7 +1946,8 @@ test "a probation that's open when the setting is turned on is judged by the new
     with scenarios {
   with_v1(default_policy, usual_queries + [asked("p=gallery", 500, 9)], process => {
     failures = [asked("p=menu", each(404, 500), 3), asked("p=gallery", 500, 9)]
-    slow_release("v2", failures + [asked("p=home", 200, 50)])
+    release("v2")
+    answer(failures + [asked("p=home", 200, 50)])
     relist(edit process, ["p"])
     answer([asked("p=home", 200, 46)])
     expect reports() == []
@@ -1958,7 +1960,8 @@ test "the setting can be turned on in the same stop as a deployment" with scenar
   with_v1(default_policy, usual_queries, process => {
     restart(edit process, each(Break.all), () => {
       write_config(listing(["p"]))
-      slow_release("v2", [asked("p=home", 200, 97), asked("p=menu", 404, 3)])
+      release("v2")
+      answer([asked("p=home", 200, 97), asked("p=menu", 404, 3)])
     })
 
     expect is_rolled_back_on(100) and rows() == [menu_is_worse]
@@ -1970,7 +1973,7 @@ test "a probation whose requests can't be counted again keeps them, and their hi
   is_rotated = each(false, true)
   with_v1(default_policy, usual_queries, process => {
     // The log doesn't say whose the lines in the second of the switch are.
-    if is_rotated { slow_release("v2", []) } else { deploy("v2") }
+    if is_rotated { release("v2") } else { deploy("v2") }
     wait(10ms)
     answer([asked("p=menu", 500, 40)])
     relist(edit process, ["p"], is_rotated)
@@ -1983,18 +1986,21 @@ test "a probation whose requests can't be counted again keeps them, and their hi
 test "a bad release's failures aren't taken for history when the log is read again" with scenarios {
   with_v1(listing(["p"]), usual_queries, process => {
     crashing = [asked("p=home", 200, 97), asked("p=menu", 500, 3)]
-    slow_release("v2", crashing)
+    release("v2")
+    answer(crashing)
     append_to_log(log_line(switched_at() - 1s, "GET /index.php?p=menu HTTP/1.1", 500).repeat(2))
     wait(3s)
     relist(edit process, ["p", "lang"])
-    slow_release("v3", crashing)
+    release("v3")
+    answer(crashing)
     expect is_rolled_back_on(100) and rows() == [menu_is_worse]
   })
 }
 
 test "requests while the link was away aren't blamed when the log is read again" with scenarios {
   with_v1(default_policy, usual_queries, process => {
-    slow_release("v2", [])
+    release("v2")
+    answer([])
     rename("www/bistro/current", "www/bistro/aside")
     answer([asked("p=menu", 404, 50)])
     rename("www/bistro/aside", "www/bistro/current")
@@ -2007,14 +2013,16 @@ test "requests while the link was away aren't blamed when the log is read again"
 
 test "the log is read again once it can be, and the pages aren't changed before" with scenarios {
   with_v1(default_policy, usual_queries, process => {
-    stop(process)
-    break_log()
-    write_config(listing(["p"]))
-    process = start_watching()
-    restart(edit process, :killed, () => {})
+    restart(edit process, :stopped, () => {
+      break_log()
+      write_config(listing(["p"]))
+    })
+
+    restart(edit process, :killed)
     mend_log()
     wait(3s)
-    slow_release("v2", [asked("p=home", 200, 97), asked("p=menu", 404, 3)])
+    release("v2")
+    answer([asked("p=home", 200, 97), asked("p=menu", 404, 3)])
     expect is_rolled_back_on(100) and rows() == [menu_is_worse]
   })
 }
@@ -2023,15 +2031,18 @@ test "a page that's split from a failing one is failing, if the log no longer sa
   with_v1(default_policy, usual_queries + [asked("p=gallery", 500, 20)], process => {
     relist(edit process, ["p"], is_rotated: true)
     answer(usual_queries)
-    slow_release("v2", [asked("p=home", 200, 97), asked("p=menu", 500, 3)])
+    release("v2")
+    answer([asked("p=home", 200, 97), asked("p=menu", 500, 3)])
     expect is_rolled_back_on(100) and rows() == [menu_is_worse]
-    slow_release("v3", usual_queries + [asked("p=gallery", 500, 5)])
+    release("v3")
+    answer(usual_queries + [asked("p=gallery", 500, 5)])
     expect is_approved_on_100("v3")
     expect rows()[1]
       == "/index.php?p=gallery | ordinary | 20 of 50 | 5 of 5 | already failing, not counted"
 
     // The gallery is still failing, but the script's other pages have no excuse any more.
-    slow_release("v4", usual_queries + [asked("p=gallery", 500, 5), asked("p=contact", 500, 5)])
+    release("v4")
+    answer(usual_queries + [asked("p=gallery", 500, 5), asked("p=contact", 500, 5)])
     expect is_rolled_back_on(105) and rows()[0].starts_with("/index.php?p=contact ")
   })
 }
@@ -2040,13 +2051,16 @@ test "a failing page stays so through changes of the setting, and releases that 
     with scenarios {
   gallery = "/gallery.php?lang=fr&p=2&size=9"
   with_v1(listing(["lang"]), usual_queries + [(gallery, 200, 1), (gallery, 500, 20)], process => {
-    slow_release("v2", usual_queries)
+    release("v2")
+    answer(usual_queries)
     for number, name in ["lang", "size"] {
       relist(edit process, ["p", name], is_rotated: true)
-      slow_release("v{number + 3}", usual_queries)
+      release("v{number + 3}")
+      answer(usual_queries)
     }
 
-    slow_release("v5", usual_queries + [(gallery, 500, 5)])
+    release("v5")
+    answer(usual_queries + [(gallery, 500, 5)])
     expect is_approved_on_100("v5")
     expect row_for("/gallery.php?p=2&size=9")
       == "/gallery.php?p=2&size=9 | ordinary | 20 of 21 | 5 of 5 | already failing, not counted"
@@ -2055,8 +2069,10 @@ test "a failing page stays so through changes of the setting, and releases that 
 
 test "a page that's split from a failing one is excused in a probation that's open" with scenarios {
   with_v1(default_policy, usual_queries + [("/gallery.php?p=2", 500, 20)], process => {
-    slow_release("v2", usual_queries)
-    slow_release("v3", [("/gallery.php?p=2", 500, 5)])
+    release("v2")
+    answer(usual_queries)
+    release("v3")
+    answer([("/gallery.php?p=2", 500, 5)])
     relist(edit process, ["p"])
     answer(usual_queries)
     expect is_approved_on_100("v3")
@@ -2070,11 +2086,8 @@ fn turn_on_example(edit process: HostProcess) {
 
 test "a health check doesn't hide a missing menu when the example is turned on" with scenarios {
   with_v1(default_policy, usual_queries, process => {
-    slow_release("v2", [
-      asked("p=health", 200, 1),
-      asked("p=home", 200, 50),
-      asked("p=menu", 404, 40),
-    ])
+    release("v2")
+    answer([asked("p=health", 200, 1), asked("p=home", 200, 50), asked("p=menu", 404, 40)])
     turn_on_example(edit process)
     answer([asked("p=home", 200, 450)])
     expect is_rolled_back_on(540)
@@ -2086,7 +2099,8 @@ test "a failing health check excuses no other page once it's ignored" with scena
   with_v1(default_policy, usual_queries + [asked("p=health", 500, 2)], process => {
     turn_on_example(edit process)
     answer(usual_queries)
-    slow_release("v2", usual_queries + [asked("p=booking", 500, 20)])
+    release("v2")
+    answer(usual_queries + [asked("p=booking", 500, 20)])
     expect is_rolled_back_on(120)
     expect rows()[0] == "/index.php?p=booking | strict | no requests | 20 of 20 | CLEARLY WORSE"
   })
@@ -2094,7 +2108,8 @@ test "a failing health check excuses no other page once it's ignored" with scena
 
 test "a failing health check undoes no release once it's ignored" with scenarios {
   with_v1(default_policy, usual_queries, process => {
-    slow_release("v2", [asked("p=health", 500, 30), asked("p=home", 200, 30)])
+    release("v2")
+    answer([asked("p=health", 500, 30), asked("p=home", 200, 30)])
     turn_on_example(edit process)
     answer(usual_queries)
     expect live() == "v2" and latest_report().has("Requests counted: 130 (100 required).")
@@ -2106,7 +2121,8 @@ test "an old offer's 404s excuse nothing once its name is taken off" with scenar
   offer = [asked("p=offer", 200, 5), asked("p=offer", 404, 2)]
   with_v1(listing(["p"]), usual_queries + offer + usual_queries, process => {
     relist(edit process, [])
-    slow_release("v2", [asked("p=home", 500, 100), ("/", 200, 100)])
+    release("v2")
+    answer([asked("p=home", 500, 100), ("/", 200, 100)])
     expect is_rolled_back_on(200)
     expect rows() == ["/index.php | ordinary | 0 of 50 | 100 of 100 | CLEARLY WORSE"]
   })
@@ -2114,7 +2130,8 @@ test "an old offer's 404s excuse nothing once its name is taken off" with scenar
 
 test "a probation's 404s are left out once their name is taken off" with scenarios {
   with_v1(listing(["p", "dish"]), usual_queries + [asked("p=menu&dish=7", 200, 5)], process => {
-    slow_release("v2", [asked("p=menu&dish=7", 404, 10), asked("p=menu", 200, 10)])
+    release("v2")
+    answer([asked("p=menu&dish=7", 404, 10), asked("p=menu", 200, 10)])
     relist(edit process, ["p"])
     answer(usual_queries)
     expect live() == "v2" and latest_report().has("Requests counted: 110 (100 required).")
@@ -2125,17 +2142,20 @@ test "a probation's 404s are left out once their name is taken off" with scenari
 test "a carried failing page doesn't keep the script's old counts, once that's been served"
     with scenarios {
   with_v1(listing(["p"]), usual_queries + [asked("p=gallery", 500, 20)], process => {
-    slow_release("v2", usual_queries)
+    release("v2")
+    answer(usual_queries)
     answer([asked("p=offer", 200, 5), asked("p=offer", 404, 2)] + usual_queries)
     relist(edit process, [])
-    slow_release("v3", [asked("p=home", 500, 100)])
+    release("v3")
+    answer([asked("p=home", 500, 100)])
     expect rows() == ["/index.php | ordinary | 0 of 50 | 100 of 100 | CLEARLY WORSE"]
   })
 }
 
 test "another page's 404s don't stand in for those that the log has lost" with scenarios {
   with_v1(listing(["p", "dish"]), usual_queries, process => {
-    slow_release("v2", [asked("p=menu", 404, 3)])
+    release("v2")
+    answer([asked("p=menu", 404, 3)])
     truncate_log()
     answer([asked("p=menu&dish=9", 404, 5)])
     relist(edit process, ["p"])
@@ -2154,7 +2174,7 @@ fn expect_missing_menu_found(edit process: HostProcess) {
 
 test "the log is read again for every time that the trusted release was live" with scenarios {
   with_v1(default_policy, usual_queries, process => {
-    for name in ["v2", "v1", "v3"] { release(name, []) }
+    for name in ["v2", "v1", "v3"] { release(name) }
     expect_missing_menu_found(edit process)
   })
 }
@@ -2164,7 +2184,7 @@ test "the log is read again from before the link was away" with scenarios {
     take_away("www/bistro/current", "www/aside")
     rename("www/aside", "www/bistro/current")
     wait(3s)
-    release("v2", [])
+    release("v2")
     expect_missing_menu_found(edit process)
   })
 }
@@ -2181,7 +2201,7 @@ fn stage(release: Str, site: Str = "bistro") {
 
 test "the log is read again up to a switch, though its link was made earlier" with scenarios {
   with_config(default_policy, () => {
-    release("v1", [])
+    release("v1")
     stage("v2")
     answer(usual_queries)
     var process = start_watching()
@@ -2194,7 +2214,7 @@ test "the log is read again up to a switch, though its link was made earlier" wi
 test "the log is read again from the second after a switch that had no mark" with scenarios {
   with_v1(default_policy, usual_queries, process => {
     restart(edit process, :stopped, () => {
-      release("v2", [])
+      release("v2")
       append_to_log(log_line(switched_at() + 1s, "GET /index.php?p=home HTTP/1.1", 200))
     })
 
@@ -2214,21 +2234,24 @@ test "the log is read again though older lines were trimmed off it in the same s
     with scenarios {
   with_config(default_policy, () => {
     answer([("/old", 200, 1)])
-    slow_release("v1", usual_queries)
+    release("v1")
+    answer(usual_queries)
     var process = start_watching()
     restart(edit process, :stopped, () => {
       drop_first_line()
       write_config(listing(["p"]))
     })
 
-    slow_release("v2", [asked("p=home", 200, 97), asked("p=menu", 404, 3)])
+    release("v2")
+    answer([asked("p=home", 200, 97), asked("p=menu", 404, 3)])
     expect reports().size == 1 and is_rolled_back_on(100) and rows() == [menu_is_worse]
   })
 }
 
 test "a release that refuses every booking is rolled back" with scenarios {
   with_v1(default_policy, usual + [("POST /booking", 302, 10)], _ => {
-    slow_release("v2", usual + [("POST /booking", 405, 30)])
+    release("v2")
+    answer(usual + [("POST /booking", 405, 30)])
     expect is_rolled_back_on(130)
     expect row_for("POST /booking") == "POST /booking | strict | 0 of 10 | 30 of 30 | CLEARLY WORSE"
   })
@@ -2236,7 +2259,8 @@ test "a release that refuses every booking is rolled back" with scenarios {
 
 test "a method that has only ever been refused is a new page" with scenarios {
   with_v1(default_policy, usual + [("POST /booking", 405, 2)], _ => {
-    slow_release("v2", usual + [("PUT /menu", 405, 10), ("POST /booking", 500, 3)])
+    release("v2")
+    answer(usual + [("PUT /menu", 405, 10), ("POST /booking", 500, 3)])
     expect is_rolled_back_on(103) and row_for("PUT /menu") is none
     expect row_for("POST /booking") == "POST /booking | strict | not found | 3 of 3 | CLEARLY WORSE"
   })
@@ -2258,9 +2282,7 @@ fn ten_requests_for_v2() -> Moment {
 test "a rotation doesn't lose the slow requests that the new log begins with" with scenarios {
   with_v1(default_policy, usual, process => {
     latest = ten_requests_for_v2()
-    if each(false, true) {
-      restart(edit process, :stopped, () => {})
-    }
+    if each(false, true) { restart(edit process) }
 
     if each(false, true) { rename("bistro.log", "moved.log") } else { truncate_log() }
     wait(3s)
@@ -2293,7 +2315,8 @@ test "a rotation doesn't lose the slow requests that reach the moved file" with 
 
 test "a log that's replaced by its last lines isn't taken for a rotation" with scenarios {
   with_v1(default_policy, usual, _ => {
-    slow_release("v2", [("/", 200, 60)])
+    release("v2")
+    answer([("/", 200, 60)])
     log = scenarios.read_file("bistro.log") else panic("it has been written")
     scenarios.write_file("trimmed.log", log.lines().last_items(80).join("\n") + "\n")
     rename("trimmed.log", "bistro.log")
@@ -2433,7 +2456,8 @@ test "with the whole log, a changed site has the figures of one that always had 
 
 test "a refused HEAD doesn't excuse a menu that crashes" with scenarios {
   with_v1(default_policy, usual + [("HEAD /menu", each(405, 501), 2)], _ => {
-    slow_release("v2", [("/", 200, 100), ("/menu", 500, 40)])
+    release("v2")
+    answer([("/", 200, 100), ("/menu", 500, 40)])
     expect live() == "v1" and is_rolled_back_on(140)
     expect row_for("/menu") == "/menu | strict | 0 of 40 | 40 of 40 | CLEARLY WORSE"
   })
@@ -2441,7 +2465,8 @@ test "a refused HEAD doesn't excuse a menu that crashes" with scenarios {
 
 test "a refused HEAD doesn't undo a good release" with scenarios {
   with_v1(default_policy, usual, _ => {
-    slow_release("v2", usual + [("HEAD /menu", each(405, 501), 5)])
+    release("v2")
+    answer(usual + [("HEAD /menu", each(405, 501), 5)])
     expect is_approved_on_100("v2")
     expect row_for("/menu") == "/menu | strict | 0 of 40 | 0 of 40 | within its limit"
   })
@@ -2449,7 +2474,8 @@ test "a refused HEAD doesn't undo a good release" with scenarios {
 
 test "a refused HEAD isn't one of the required requests, but one that's served is" with scenarios {
   with_v1(bistro_told, usual, _ => {
-    slow_release("v2", [("/", 200, 60), ("/menu", 200, 39), ("HEAD /menu", 405, 30)])
+    release("v2")
+    answer([("/", 200, 60), ("/menu", 200, 39), ("HEAD /menu", 405, 30)])
     wait(10s)
     expect reports() == [] and Phone.tries() == []
     expect status_lines()[1] == "Requests counted: 99 (100 required)."
@@ -2460,7 +2486,8 @@ test "a refused HEAD isn't one of the required requests, but one that's served i
 
 test "a HEAD that's missing or crashes is a failure" with scenarios {
   with_v1(default_policy, usual, _ => {
-    slow_release("v2", [("/", 200, 97), ("HEAD /menu", 404, 1), ("HEAD /menu", 500, 2)])
+    release("v2")
+    answer([("/", 200, 97), ("HEAD /menu", 404, 1), ("HEAD /menu", 500, 2)])
     expect is_rolled_back_on(100)
     expect row_for("/menu") == "/menu | strict | 0 of 40 | 3 of 3 | CLEARLY WORSE"
   })
@@ -2468,7 +2495,8 @@ test "a HEAD that's missing or crashes is a failure" with scenarios {
 
 test "a refused GET or POST is a failure" with scenarios {
   with_v1(default_policy, usual + [("POST /booking", 302, 10)], _ => {
-    slow_release("v2", [("/", 200, 60), ("/menu", 405, 40), ("POST /booking", 405, 30)])
+    release("v2")
+    answer([("/", 200, 60), ("/menu", 405, 40), ("POST /booking", 405, 30)])
     expect is_rolled_back_on(130)
     expect row_for("/menu") == "/menu | strict | 0 of 40 | 40 of 40 | CLEARLY WORSE"
     expect row_for("POST /booking") == "POST /booking | strict | 0 of 10 | 30 of 30 | CLEARLY WORSE"
@@ -2478,7 +2506,8 @@ test "a refused GET or POST is a failure" with scenarios {
 test "a refused HEAD is left out when the log is read again" with scenarios {
   with_v1(default_policy, usual_queries + [("HEAD /index.php?p=menu", 405, 2)], process => {
     relist(edit process, ["p"])
-    slow_release("v2", [asked("p=home", 200, 100), asked("p=menu", 500, 40)])
+    release("v2")
+    answer([asked("p=home", 200, 100), asked("p=menu", 500, 40)])
     expect is_rolled_back_on(140)
     expect rows() == ["/index.php?p=menu | strict | 0 of 40 | 40 of 40 | CLEARLY WORSE"]
   })
@@ -2490,12 +2519,14 @@ const old_refused_heads: [u8] = embed "old_states/refused_heads.bin"
 test "refused HEADs that an older state counted aren't taken for failures that the log has lost"
     with scenarios {
   with_config(default_policy, () => {
-    slow_release("v1", usual_queries + [("HEAD /index.php", 405, 2)])
+    release("v1")
+    answer(usual_queries + [("HEAD /index.php", 405, 2)])
     scenarios.write_file("www/bistro/current.probation/state", old_refused_heads)
     if each(false, true) { stop(start_watching()) }
     write_config(listing(["p"]))
     _ = start_watching()
-    slow_release("v2", usual_queries + [asked("p=booking", 500, 20)])
+    release("v2")
+    answer(usual_queries + [asked("p=booking", 500, 20)])
     expect is_rolled_back_on(120)
     expect rows() == [
       "/index.php?p=booking | strict | no requests | 20 of 20 | CLEARLY WORSE",
@@ -2506,14 +2537,16 @@ test "refused HEADs that an older state counted aren't taken for failures that t
 
 test "refused HEADs don't stand in for the 404s that the log has lost" with scenarios {
   with_config(listing(["p"]), () => {
-    slow_release("v1", usual_queries + [("HEAD /index.php", 405, 2)])
+    release("v1")
+    answer(usual_queries + [("HEAD /index.php", 405, 2)])
     is_upgraded = each(false, true)
     if is_upgraded {
       scenarios.write_file("www/bistro/current.probation/state", old_refused_heads)
     }
 
     var process = start_watching()
-    slow_release("v2", [asked("p=menu", 404, 3)])
+    release("v2")
+    answer([asked("p=menu", 404, 3)])
     truncate_log()
     answer([("HEAD /index.php?p=menu", 405, 5)])
     relist(edit process, ["p", "lang"])
@@ -2526,7 +2559,8 @@ test "a strict page that's mended has a row, and an ordinary one has none" with 
   with_config(bistro_told, () => {
     release("v1", [("/", 200, 60), ("/menu", 500, 40), ("/gallery", 500, 5)])
     _ = start_watching()
-    slow_release("v2", usual + [("/gallery", 200, 5)])
+    release("v2")
+    answer(usual + [("/gallery", 200, 5)])
     expect live() == "v2" and latest_report()[0].starts_with("Approved: v2 ")
     expect latest_report().has("Requests counted: 105 (100 required).")
     expect rows() == ["/menu | strict | 40 of 40 | 0 of 40 | mended"]
@@ -2536,7 +2570,8 @@ test "a strict page that's mended has a row, and an ordinary one has none" with 
 test "a site's own strict limit decides, and is in the explanation" with scenarios {
   policy = PolicySettings { strict: LimitSettings { failures: 1, percent: 10 } }
   with_v1(bistro_with(policy, notify: ["tell"]), usual, _ => {
-    slow_release("v2", [("/", 200, 90), ("/menu", 200, 9), ("/menu", 500, 1)])
+    release("v2")
+    answer([("/", 200, 90), ("/menu", 200, 9), ("/menu", 500, 1)])
     expect live() == "v1" and is_rolled_back_on(100)
     expect rows() == ["/menu | strict | 0 of 40 | 1 of 10 | CLEARLY WORSE"]
     expect latest_report()
@@ -2546,7 +2581,7 @@ test "a site's own strict limit decides, and is in the explanation" with scenari
 
 test "SIGHUP and SIGINT stop the watcher, which saves its counts" with scenarios {
   with_v1(bistro_told, usual, process => {
-    release("v2", [])
+    release("v2")
     for (signal, counted) in [(unix.SignalKind.hup, 30), (unix.SignalKind.int, 60)] {
       answer([("/", 200, 30)])
       process.signal(signal)
@@ -2564,7 +2599,8 @@ const state_file = "www/bistro/current.probation/state"
 
 test "a damaged state is refused and left alone, and removing it starts afresh" with scenarios {
   with_v1(bistro_told, usual, process => {
-    slow_release("v2", usual)
+    release("v2")
+    answer(usual)
     expect is_approved_on_100("v2")
     stop(process)
     scenarios.write_file(state_file, "junk")
@@ -2579,7 +2615,8 @@ test "a damaged state is refused and left alone, and removing it starts afresh" 
     scenarios.remove_file(state_file)
     _ = start_watching()
     answer(usual)
-    slow_release("v3", [("/menu", 500, 100)])
+    release("v3")
+    answer([("/menu", 500, 100)])
     expect live() == "v2" and is_rolled_back_on(100)
     expect scenarios.read_file(
       "www/bistro/current.probation/0002-{time.date(now())}-rolled-back.txt"
@@ -2594,7 +2631,7 @@ fn chmod(path: Path, mode: Int) {
 
 test "a rollback that can't make its link waits, until a deployment overtakes it" with scenarios {
   with_v1(bistro_told, usual, _ => {
-    release("v2", [])
+    release("v2")
     chmod("www/bistro", 0o555)
     answer([("/menu", 500, 100)])
     expect live() == "v2" and reports() == [] and Phone.tries() == []
