@@ -54,16 +54,20 @@ fn live(site: Str = "bistro") -> Text {
   })
 }
 
-// Returns the first line of each report, in order.
-fn reports(site: Str = "bistro") -> List<Text> {
+// Returns the text of each explanation, oldest first.
+fn explanations(site: Str = "bistro") -> List<Text> {
   main_host().run_function(() => {
     folder: Path = "www/{site}/current.probation"
     io.list_names(folder)
         .filter(name => name.ends_with(".txt"))
-        .map(name => copy io.read_text("{folder}/{name}").cut('\n').0) catch e {
-      ["{e}"]
+        .map(name => io.read_text("{folder}/{name}")) catch e {
+      panic("the explanations can't be read: {e}")
     }
   })
+}
+
+fn headlines(site: Str = "bistro") -> List<Text> {
+  explanations(site).map(text => copy text.cut('\n').0)
 }
 
 // Runs the scene on a machine that has the config, but no site and no watcher yet.
@@ -96,7 +100,7 @@ test "a good release is approved, and is what a bad one is rolled back to" with 
     release("v2", [("/menu", 200, 20)])
     release("v3", [("/menu", 500, 20)])
     expect live() == "v2"
-    expect reports() == [
+    expect headlines() == [
       "Approved: v2 wasn't clearly worse than v1.",
       "Rolled back: v3 was clearly worse than v2, which is live again.",
     ]
@@ -107,10 +111,10 @@ test "the verdict waits for the required requests, however long that takes" with
   with_v1(both_on_20, good_menu, _ => {
     release("v2", [("/menu", 404, 19)])
     wait(2m)
-    expect live() == "v2" and reports() == []
+    expect live() == "v2" and headlines() == []
     visit("/menu", 404, 1)
     wait(3s)
-    expect live() == "v1" and reports() == [v2_rolled_back]
+    expect live() == "v1" and headlines() == [v2_rolled_back]
   })
 }
 
@@ -123,7 +127,7 @@ test "failures from before the switch are the earlier release's" with scenarios 
     visit("/booking", 500, 40)
     visit("/menu", 200, 20)
     wait(3s)
-    expect live() == "v2" and reports() == ["Approved: v2 wasn't clearly worse than v1."]
+    expect live() == "v2" and headlines() == ["Approved: v2 wasn't clearly worse than v1."]
   })
 }
 
@@ -132,7 +136,7 @@ test "a newer deployment cancels the verdict, and starts from nothing" with scen
     release("v2", [("/menu", 500, 19)])
     release("v3", [("/menu", 500, 19)])
     canceled = "Canceled: the link was switched to v3 while v2 was on probation."
-    expect live() == "v3" and reports() == [canceled]
+    expect live() == "v3" and headlines() == [canceled]
     visit("/menu", 500, 1)
     wait(3s)
     expect live() == "v1"
@@ -144,7 +148,7 @@ test "a rollback isn't rolled back, even if the failures go on" with scenarios {
     release("v2", [("/menu", 500, 20)])
     visit("/menu", 500, 500)
     wait(1m)
-    expect live() == "v1" and reports() == [v2_rolled_back]
+    expect live() == "v1" and headlines() == [v2_rolled_back]
   })
 }
 
@@ -157,9 +161,9 @@ test "sites that are deployed at the same time are judged apart" with scenarios 
     })
 
     wait(3s)
-    expect live("bistro") == "v1" and reports("bistro") == [v2_rolled_back]
+    expect live("bistro") == "v1" and headlines("bistro") == [v2_rolled_back]
     expect live("cafe") == "v2"
-      and reports("cafe") == ["Approved: v2 wasn't clearly worse than v1."]
+      and headlines("cafe") == ["Approved: v2 wasn't clearly worse than v1."]
   })
 }
 
@@ -173,7 +177,7 @@ test "requests while the link is away are no release's fault" with scenarios {
     wait(3s)
     visit("/menu", 200, 10)
     wait(3s)
-    expect reports() == ["Approved: v2 wasn't clearly worse than v1."]
+    expect headlines() == ["Approved: v2 wasn't clearly worse than v1."]
   })
 }
 
@@ -191,7 +195,7 @@ test "requests while the site's folder is away are no release's fault" with scen
     wait(3s)
     visit("/menu", 200, 10)
     wait(3s)
-    expect reports() == ["Approved: v2 wasn't clearly worse than v1."]
+    expect headlines() == ["Approved: v2 wasn't clearly worse than v1."]
   })
 }
 
@@ -204,7 +208,7 @@ test "a restart doesn't forget that the link was away" with scenarios {
     restart(edit process, :stopped, () => rename("www/bistro/aside", "www/bistro/current"))
     visit("/menu", 200, 10)
     wait(3s)
-    expect reports() == ["Approved: v2 wasn't clearly worse than v1."]
+    expect headlines() == ["Approved: v2 wasn't clearly worse than v1."]
   })
 }
 
@@ -221,7 +225,7 @@ test "a site is still guarded after all that it holds is moved to a new folder" 
     move_to_new_folder("www/old", ["v1"])
     wait(3s)
     release("v2", [("/menu", 500, 20)])
-    expect live() == "v1" and reports() == [v2_rolled_back]
+    expect live() == "v1" and headlines() == [v2_rolled_back]
   })
 }
 
@@ -230,7 +234,7 @@ test "a bad release stays if the earlier one has been removed" with scenarios {
     rename("www/bistro/v1", "www/bistro/removed")
     release("v2", [("/menu", 500, 20)])
     expect live() == "v2"
-    expect reports() == ["NOT rolled back: v2 is clearly worse than v1, but that folder is gone."]
+    expect headlines() == ["NOT rolled back: v2 is clearly worse than v1, but that folder is gone."]
   })
 }
 
@@ -240,7 +244,7 @@ test "a site is still guarded after its records or its whole folder are replaced
     deploy("v1")
     wait(3s)
     release("v2", [("/menu", 500, 20)])
-    expect live() == "v1" and reports() == [v2_rolled_back]
+    expect live() == "v1" and headlines() == [v2_rolled_back]
   })
 }
 
@@ -252,7 +256,7 @@ test "a probation goes on after a restart, and no request is counted twice" with
     expect live() == "v2"
     visit("/menu", 500, 1)
     wait(3s)
-    expect live() == "v1" and reports() == [v2_rolled_back]
+    expect live() == "v1" and headlines() == [v2_rolled_back]
   })
 }
 
@@ -264,7 +268,7 @@ test "a switch while the watcher is stopped is judged by the times in the log" w
       visit("/menu", 500, 20)
     })
 
-    expect live() == "v1" and reports() == [v2_rolled_back]
+    expect live() == "v1" and headlines() == [v2_rolled_back]
   })
 }
 
@@ -295,10 +299,10 @@ test "a log that's trimmed to its last lines isn't counted again" with scenarios
     wait(3s)
     visit("/menu", 200, 3)
     wait(3s)
-    expect reports() == []
+    expect headlines() == []
     visit("/menu", 200, 1)
     wait(3s)
-    expect reports() == ["Approved: v2 wasn't clearly worse than v1."]
+    expect headlines() == ["Approved: v2 wasn't clearly worse than v1."]
   })
 }
 
@@ -323,7 +327,7 @@ test "a log that can't be read doesn't hold up a rollback's explanation" with sc
     visit("/menu", 500, 1)
     break_log()
     wait(3s)
-    expect live() == "v1" and reports() == [v2_rolled_back]
+    expect live() == "v1" and headlines() == [v2_rolled_back]
   })
 }
 
@@ -334,7 +338,7 @@ test "a switch while the log can't be read is judged by the times in the log" wi
     deploy("v3")
     visit("/menu", 500, 20, "rotated")  // These are in the second of the switch, so may be b's.
     wait(3s)
-    expect reports() == ["Canceled: the link was switched to v3 while v2 was on probation."]
+    expect headlines() == ["Canceled: the link was switched to v3 while v2 was on probation."]
     mend_log()
     visit("/menu", 500, 19)
     wait(3s)
@@ -459,7 +463,7 @@ test "however a site's files are moved, just the requests that its link led to a
     expect status_lines()[1] == "Requests counted: {upheavals.size} (20 required)."
     visit("/menu", 500, 20)
     wait(3s)
-    expect live() == "v1" and reports() == [v2_rolled_back]
+    expect live() == "v1" and headlines() == [v2_rolled_back]
   })
 }
 
@@ -475,7 +479,7 @@ test "starting afresh doesn't overwrite an explanation, or hide the newest" with
     wait(1s)
     release("v3", [("/menu", 500, 20)])
     v3_rolled_back = "Rolled back: v3 was clearly worse than v1, which is live again."
-    expect reports() == [v2_rolled_back, v3_rolled_back]
+    expect headlines() == [v2_rolled_back, v3_rolled_back]
     expect status_lines()[1] == "Latest report: {v3_rolled_back}"
   })
 }
@@ -517,32 +521,30 @@ fn with_v1(config: ConfigFile, runs: [Run], scene: fn(edit HostProcess)) {
   })
 }
 
-// Returns the lines of the newest report, with a bar between the cells of a row.
-fn latest_report() -> List<Text> {
-  text = main_host().run_function(() => {
-    folder: Path = "www/bistro/current.probation"
-    {
-      names = io.list_names(folder).filter(name => name.ends_with(".txt"))
-      io.read_text("{folder}/{names[names.size - 1]}")
-    } catch e {
-      panic("the report can't be read: {e}")
-    }
-  })
-
+// Returns the lines of the newest explanation, with a bar between the cells of a row.
+fn latest_lines() -> List<Text> {
+  text = explanations().last() else panic("there's no explanation")
   text.lines().map(line => {
     line.split_text("  ").map(cell => cell.trim()).filter(cell => cell != "").join(" | ")
   })
 }
 
 fn row_for(path: Str) -> Text? {
-  latest_report().first_where(line => line.starts_with("{path} | "))
+  latest_lines().first_where(line => line.starts_with("{path} | "))
 }
 
-fn is_approved_on_100(name: Str) -> Bool {
-  report = latest_report()
-  live() == name
-    and report[0].starts_with("Approved: {name} ")
-    and report.has("Requests counted: 100 (100 required).")
+table Verdict | heading: Str {
+  approved    | "Approved"
+  rolled_back | "Rolled back"
+}
+
+// The newest explanation gives the release this verdict, on that many requests, and the link
+// agrees.
+fn has_verdict(release: Str, verdict: Verdict, on: Int) -> Bool {
+  lines = latest_lines()
+  lines[0].starts_with("{verdict.heading}: {release} ")
+    and lines.has("Requests counted: {on} (100 required).")
+    and (live() == release) == (verdict is :approved)
 }
 
 test "a new page that crashes is rolled back, though it was asked for before" with scenarios {
@@ -574,7 +576,7 @@ test "a page that has moved, or a form that redirects, can't go missing" with sc
 test "a page that has never been found has no row" with scenarios {
   with_v1(default_policy, usual + [("/wp-login.php", 404, 9), ("/booking", 404, 1)], _ => {
     release("v2", [("/wp-login.php", 404, 9), ("/booking", 404, 4)] + usual)
-    expect is_approved_on_100("v2")
+    expect has_verdict("v2", :approved, on: 100)
     expect row_for("/wp-login.php") is none and row_for("/booking") is none
   })
 }
@@ -582,7 +584,7 @@ test "a page that has never been found has no row" with scenarios {
 test "a page that was served and then went missing is already failing" with scenarios {
   with_v1(default_policy, usual + [("/booking", 200, 30), ("/booking", 404, 5)], _ => {
     release("v2", [("/booking", 500, 10)] + usual)
-    expect is_approved_on_100("v2")
+    expect has_verdict("v2", :approved, on: 100)
     expect row_for("/booking")
       == "/booking | strict | 5 of 35 | 10 of 10 | already failing, not counted"
   })
@@ -591,12 +593,12 @@ test "a page that was served and then went missing is already failing" with scen
 test "a page stays failing through releases and restarts that never see it" with scenarios {
   with_v1(default_policy, usual + [("/gallery", 500, 20)], process => {
     release("v2", usual)
-    expect is_approved_on_100("v2")
+    expect has_verdict("v2", :approved, on: 100)
     restart(edit process, each(Break.all))
     release("v3", usual)
-    expect is_approved_on_100("v3")
+    expect has_verdict("v3", :approved, on: 100)
     release("v4", [("/gallery", 500, 5)] + usual)
-    expect is_approved_on_100("v4")
+    expect has_verdict("v4", :approved, on: 100)
     expect row_for("/gallery")
       == "/gallery | ordinary | 20 of 20 | 5 of 5 | already failing, not counted"
   })
@@ -629,9 +631,9 @@ test "neither a canceled release's success nor a 404 mends a failing page" with 
   with_v1(default_policy, usual + [("/gallery", 500, 20)], _ => {
     release("v2", [("/gallery", 200, 3)])
     release("v3", [("/gallery", 404, 2)] + usual)
-    expect is_approved_on_100("v3")
+    expect has_verdict("v3", :approved, on: 100)
     release("v4", [("/gallery", 500, 5)] + usual)
-    expect is_approved_on_100("v4")
+    expect has_verdict("v4", :approved, on: 100)
     expect row_for("/gallery")
       == "/gallery | ordinary | 2 of 2 | 5 of 5 | already failing, not counted"
   })
@@ -642,9 +644,9 @@ test "what a bad release that stays has broken is already failing" with scenario
     release("v2")
     rename("www/bistro/v1", "www/bistro/removed")
     answer([("/menu", 500, 3), ("/", 200, 97)])
-    expect latest_report()[0].starts_with("NOT rolled back: v2 ")
+    expect latest_lines()[0].starts_with("NOT rolled back: v2 ")
     release("v3", [("/menu", 500, 3), ("/gallery", 500, 5), ("/", 200, 100)])
-    expect is_approved_on_100("v3")
+    expect has_verdict("v3", :approved, on: 100)
     expect row_for("/menu") == "/menu | strict | 3 of 3 | 3 of 3 | already failing, not counted"
     expect row_for("/gallery")
       == "/gallery | ordinary | 20 of 20 | 5 of 5 | already failing, not counted"
@@ -656,10 +658,10 @@ test "a menu that a bad release lost is already failing, if that release stays" 
     release("v2")
     rename("www/bistro/v1", "www/removed")
     answer([("/menu", 404, 3), ("/", 200, 97)])
-    expect latest_report()[0].starts_with("NOT rolled back: v2 ")
+    expect latest_lines()[0].starts_with("NOT rolled back: v2 ")
     restart(edit process)
     release("v3", [("/menu", 500, 3), ("/", 200, 100)])
-    expect is_approved_on_100("v3")
+    expect has_verdict("v3", :approved, on: 100)
     expect row_for("/menu") == "/menu | strict | 3 of 3 | 3 of 3 | already failing, not counted"
   })
 }
@@ -667,8 +669,7 @@ test "a menu that a bad release lost is already failing, if that release stays" 
 test "a page that an approved release lost is new" with scenarios {
   with_v1(default_policy, usual + [("/offers", 200, 20)], _ => {
     release("v2", [("/offers", 404, 1)] + usual + [("/", 200, 399)])
-    expect latest_report()[0].starts_with("Approved: v2 ")
-    expect latest_report().has("Requests counted: 500 (100 required).")
+    expect has_verdict("v2", :approved, on: 500)
     release("v3", [("/offers", 500, 5)] + usual)
     expect live() == "v2"
     expect row_for("/offers") == "/offers | ordinary | not found | 5 of 5 | CLEARLY WORSE"
@@ -679,7 +680,7 @@ test "a page that only an older release served may go missing" with scenarios {
   with_v1(default_policy, usual + [("/offers", 200, 20)], _ => {
     release("v2", usual)
     release("v3", [("/offers", 404, 30)] + usual)
-    expect is_approved_on_100("v3")
+    expect has_verdict("v3", :approved, on: 100)
   })
 }
 
@@ -688,7 +689,7 @@ test "a path that's ignored partway through a probation doesn't count" with scen
     release("v2", [("/offers", 404, 9)])
     restart_with(edit process, bistro_with(PolicySettings { ignored_paths: ["/offers"] }))
     answer(usual)
-    expect is_approved_on_100("v2") and row_for("/offers") is none
+    expect has_verdict("v2", :approved, on: 100) and row_for("/offers") is none
   })
 }
 
@@ -698,7 +699,7 @@ test "a scanner's made-up method or version doesn't undo a release" with scenari
     release("v2")
     append_to_log(log_line(now(), request, status).repeat(5))
     answer(usual)
-    expect is_approved_on_100("v2")
+    expect has_verdict("v2", :approved, on: 100)
   })
 }
 
@@ -710,7 +711,7 @@ test "a page that broke while the watcher was stopped is already failing" with s
       answer([("/menu", 500, 5), ("/", 200, 100)])
     })
 
-    expect is_approved_on_100("v2")
+    expect has_verdict("v2", :approved, on: 100)
     expect row_for("/menu") == "/menu | strict | 20 of 50 | 5 of 5 | already failing, not counted"
   })
 }
@@ -722,7 +723,7 @@ test "a page whose failures were still in the server's buffer is already failing
     release("v2")
     append_to_log(buffered)
     answer([("/menu", 500, 5), ("/", 200, 100)])
-    expect is_approved_on_100("v2")
+    expect has_verdict("v2", :approved, on: 100)
   })
 }
 
@@ -757,7 +758,7 @@ test "a flaky page is allowed to fail two thirds of its requests at most" with s
   (failures, ending) = each((22, "Approved: v2 "), (23, "Rolled back: v2 "))
   with_v1(default_policy, usual + flaky_booking, _ => {
     release("v2", [("/booking", 500, failures), ("/booking", 200, 30 - failures)] + usual)
-    expect latest_report()[0].starts_with(ending)
+    expect latest_lines()[0].starts_with(ending)
   })
 }
 
@@ -802,7 +803,7 @@ test "a bad release stays if the earlier one is empty, or would be a loop" with 
     release("v2")
     replace_v1(each(none, "current", "v1"))
     answer([("/", 500, 100)])
-    expect reports() == ["NOT rolled back: v2 is clearly worse than v1, but that folder is gone."]
+    expect headlines() == ["NOT rolled back: v2 is clearly worse than v1, but that folder is gone."]
     expect live() == "v2" and status_lines()[0] == "bistro/current: v2 is live and trusted."
   })
 }
@@ -813,7 +814,7 @@ test "a link to a folder with only a hidden file is rolled back to" with scenari
     scenarios.write_file("www/bistro/other/.htaccess", "")
     replace_v1("other")
     answer([("/", 500, 100)])
-    expect reports() == ["Rolled back: v2 was clearly worse than v1, which is live again."]
+    expect headlines() == ["Rolled back: v2 was clearly worse than v1, which is live again."]
     expect live() == "v1"
   })
 }
@@ -956,7 +957,7 @@ test "the trusted release's requests are its history, however late they're read"
     wait(3s)
     answer([("/menu", 200, 100)])
     failures = last.count(given => given is not :ok)
-    expect is_approved_on_100("v2")
+    expect has_verdict("v2", :approved, on: 100)
     expect row_for("/menu") is some(row)
       and row.starts_with("/menu | strict | {failures} of {40 + last.size} | 0 of 100 | ")
   })
@@ -976,7 +977,7 @@ fn interrupt_at(operation: Int, interrupt: concurrent fn()) {
 fn interrupt_ending(report: Str, interrupt: concurrent fn()) {
   operation = each(1..=operations)
   interrupt_at(operation, () => {
-    if operation == operations { expect reports() == [report] }
+    if operation == operations { expect headlines() == [report] }
     interrupt()
   })
 }
@@ -996,7 +997,7 @@ test "a deployment at any point in a rollback stays live" with scenarios {
     earn_verdict(500)
     interrupt_ending(v2_rolled_back, () => deploy("v3"))
     expect live() == "v3"
-    expect reports() is [only]
+    expect headlines() is [only]
       and [
         "Canceled: the link was switched to v3 while v2 was on probation.",
         "Overtaken: v2 was clearly worse than v1, and v3 has since been deployed.",
@@ -1006,7 +1007,7 @@ test "a deployment at any point in a rollback stays live" with scenarios {
     // The newer release is on probation in its turn.
     visit("/menu", 500, 20)
     wait(3s)
-    expect live() == "v1" and reports().size == 2
+    expect live() == "v1" and headlines().size == 2
   })
 }
 
@@ -1021,7 +1022,7 @@ test "a crash at any point in a rollback leaves a live link, and then one explan
     _ = start_watching()
     visit("/menu", 500, 100)
     wait(3s)
-    expect live() == "v1" and reports() == [v2_rolled_back]
+    expect live() == "v1" and headlines() == [v2_rolled_back]
   })
 }
 
@@ -1033,7 +1034,7 @@ fn crash_while_ending(end: fn(), report: Str, live_afterward: Str) {
     interrupt_ending(report, () => crash(process, cuts_power))
     wait(24h)
     _ = start_watching()
-    expect live() == live_afterward and reports() == [report]
+    expect live() == live_afterward and headlines() == [report]
   })
 }
 
@@ -1073,7 +1074,7 @@ test "an explanation that can't be written is kept, through a restart, until it 
     restart(edit process, each(Break.all))
     rename(file, "www/aside")
     wait(3s)
-    expect reports() == [v2_rolled_back, "Approved: v3 wasn't clearly worse than v1."]
+    expect headlines() == [v2_rolled_back, "Approved: v3 wasn't clearly worse than v1."]
   })
 }
 
@@ -1086,7 +1087,7 @@ test "a rollback that meets a failing disk is finished once the disk recovers" w
     expect live() is "v1" | "v2"
     scenarios.set_disk_fault(:ok)
     wait(5s)
-    expect live() == "v1" and reports() == [v2_rolled_back]
+    expect live() == "v1" and headlines() == [v2_rolled_back]
   })
 }
 
@@ -1188,17 +1189,6 @@ fn kinds(notices: [Told], site: Str = "bistro") -> List<Text> {
   notices.filter(told => told.site == "{site}/current").map(told => copy told.kind)
 }
 
-fn explanations() -> List<Text> {
-  main_host().run_function(() => {
-    folder: Path = "www/bistro/current.probation"
-    io.list_names(folder)
-        .filter(name => name.ends_with(".txt"))
-        .map(name => io.read_text("{folder}/{name}")) catch e {
-      panic("the reports can't be read: {e}")
-    }
-  })
-}
-
 fn waiting_line() -> Text? {
   status_lines().first_where(line => line.starts_with("Notices"))
 }
@@ -1227,9 +1217,9 @@ test "a visitor's method doesn't begin a row, unless it begins with a letter" wi
     wait(10s)
     expect status_lines().any(line => line.starts_with("?~!id /menu "))
     answer(usual)
-    expect live() == "v2" and latest_report().has("Requests counted: 102 (100 required).")
+    expect has_verdict("v2", :approved, on: 102)
     expect row_for("?~!id /menu") is not none and row_for("M-SEARCH /menu") is not none
-    expect not latest_report().any(line => line.starts_with("~"))
+    expect not latest_lines().any(line => line.starts_with("~"))
     expect Phone.received().map(told => copy told.message) == explanations()
   })
 }
@@ -1262,7 +1252,7 @@ test "waiting notices outlast a stop or a kill, and are sent once" with scenario
     Phone.set_conduct(each(:broken, :hangs), "bistro")
     release("v2", [("/menu", 500, 3)])
     release("v3", usual)
-    expect is_approved_on_100("v3") and status_lines().last() == "Notices waiting: 2"
+    expect has_verdict("v3", :approved, on: 100) and status_lines().last() == "Notices waiting: 2"
     restart(edit process, how, () => Phone.set_conduct(:works, "bistro"))
     expect kinds(Phone.received()) == ["canceled", "approved"]
     restart(edit process, how)
@@ -1310,7 +1300,7 @@ test "an ending from before the command isn't sent, even if it's explained later
     wait(3s)
     release("v3")
     answer(crashing_menu)
-    expect reports().size == 2 and kinds(Phone.tries()) == ["rolled-back"]
+    expect headlines().size == 2 and kinds(Phone.tries()) == ["rolled-back"]
   })
 }
 
@@ -1392,7 +1382,7 @@ test "a command that hangs or fails holds up no verdict, and no other site" with
     })
 
     wait(3s)
-    for site in ["bistro", "cafe"] { expect live(site) == "v1" and reports(site).size == 2 }
+    for site in ["bistro", "cafe"] { expect live(site) == "v1" and headlines(site).size == 2 }
     expect kinds(Phone.received(), "cafe") == ["canceled", "rolled-back"]
     expect kinds(Phone.tries()) == ["canceled"]
     process.signal(:term)
@@ -1420,7 +1410,7 @@ test "a release that's clearly worse on too few requests gets one warning" with 
       and message == "{v2_warning}\n{status_evidence()}"
       and message.contains("Requests counted: 3 (100 required).")
       and message.contains("/menu  strict  0 of 40        3 of 3      CLEARLY WORSE")
-    expect live() == "v2" and reports() == []
+    expect live() == "v2" and headlines() == []
 
     restart(edit process, each(Break.all))
     answer([("/menu", 500, 5)])
@@ -1438,7 +1428,7 @@ test "a warning is for new failures, even thinly spread, and isn't a verdict" wi
     expect Phone.received() is [Told { kind: "warning", message, .. }]
       and message.contains("New failures across the site: 5, which reaches the ordinary limit.")
     answer(usual + [("/", 200, 395)])
-    expect latest_report().has("Requests counted: 500 (100 required).")
+    expect latest_lines().has("Requests counted: 500 (100 required).")
     expect kinds(Phone.tries()) == ["warning", "approved"]
   })
 }
@@ -1477,7 +1467,7 @@ test "a warning that's dropped while its command runs takes no other notice with
     Phone.set_conduct(each(:slow, :hangs), "bistro")
     release("v2", [("/menu", 500, 3)])
     answer([("/", 200, 97)])
-    expect live() == "v1" and reports().size == 1 and waiting_line() == "Notices waiting: 1"
+    expect live() == "v1" and headlines().size == 1 and waiting_line() == "Notices waiting: 1"
     expect kinds(Phone.tries()) == ["warning"]
     wait(27s)
     expect kinds(Phone.tries()) == ["warning", "rolled-back"]
@@ -1617,7 +1607,7 @@ test "a log that's removed is logged once, and told after a minute, as is its re
     wait(12s)
     expect Phone.received() is [Told { kind: "trouble", message, .. }] and message == no_log
     answer(usual)
-    expect is_approved_on_100("v2") and times_logged(process, no_log) == 1
+    expect has_verdict("v2", :approved, on: 100) and times_logged(process, no_log) == 1
     expect kinds(Phone.received()).sorted() == ["approved", "recovered", "trouble"]
   })
 }
@@ -1632,7 +1622,7 @@ test "the verdict on a moved log's lines doesn't wait for a new log" with scenar
     wait(10ms)
     visit("/menu", 500, 100, "moved")
     wait(3s)
-    expect is_rolled_back_on(100) and times_logged(process, no_log) == 1
+    expect has_verdict("v2", :rolled_back, on: 100) and times_logged(process, no_log) == 1
   })
 }
 
@@ -1754,7 +1744,7 @@ test "whatever the command does, the verdicts are the same and each is told once
         :restart(how) => restart_noting(edit process, how, edit unrecorded)
       }
 
-      expect reports().size == endings.size
+      expect headlines().size == endings.size
     }
 
     Phone.set_conduct(:works, "bistro")
@@ -1774,13 +1764,7 @@ fn asked(query: Str, status: Int, times: Int) -> Run { ("/index.php?{query}", st
 
 const usual_queries: List<Run> = [asked("p=home", 200, 60), asked("p=menu", 200, 40)]
 
-fn rows() -> List<Text> { latest_report().filter(line => line.starts_with("/")) }
-
-fn is_rolled_back_on(requests: Int) -> Bool {
-  report = latest_report()
-  report[0].starts_with("Rolled back: ")
-    and report.has("Requests counted: {requests} (100 required).")
-}
+fn rows() -> List<Text> { latest_lines().filter(line => line.starts_with("/")) }
 
 const menu_is_worse = "/index.php?p=menu | strict | 0 of 40 | 3 of 3 | CLEARLY WORSE"
 
@@ -1788,7 +1772,7 @@ test "a page that's told apart by its query can't go missing" with scenarios {
   with_v1(listing(["p", "lang"]), usual_queries, _ => {
     release("v2")
     answer([asked("p=home", 200, 97), asked("p=menu", 404, 3)])
-    expect live() == "v1" and is_rolled_back_on(100) and rows() == [menu_is_worse]
+    expect live() == "v1" and has_verdict("v2", :rolled_back, on: 100) and rows() == [menu_is_worse]
   })
 }
 
@@ -1796,9 +1780,9 @@ test "with no page parameters, a 404 with a query is left out" with scenarios {
   with_v1(each(copy default_policy, listing([])), usual_queries, _ => {
     release("v2")
     answer([asked("p=home", 200, 97), asked("p=menu", 404, 3)])
-    expect reports() == []
+    expect headlines() == []
     answer([asked("p=home", 200, 3)])
-    expect is_approved_on_100("v2") and rows() == []
+    expect has_verdict("v2", :approved, on: 100) and rows() == []
   })
 }
 
@@ -1807,7 +1791,7 @@ test "unlisted, empty and repeated pieces make no separate page" with scenarios 
     crashes = ["p=menu&utm_source=ig", "lang=&p=menu", "p=home&p=menu"]
     release("v2")
     answer(crashes.map(query => asked(query, 500, 1)) + [asked("p=home", 200, 97)])
-    expect is_rolled_back_on(100) and rows() == [menu_is_worse]
+    expect has_verdict("v2", :rolled_back, on: 100) and rows() == [menu_is_worse]
   })
 }
 
@@ -1816,7 +1800,7 @@ test "the order of the names makes no separate page" with scenarios {
     crashes = [asked("lang=fr&p=menu", 500, 2), asked("p=menu&lang=fr", 500, 1)]
     release("v2")
     answer(usual_queries + crashes)
-    expect is_rolled_back_on(103)
+    expect has_verdict("v2", :rolled_back, on: 103)
     expect rows() == [
       "/index.php?lang=fr&p=menu | strict | 0 of 10 | 3 of 3 | CLEARLY WORSE",
       "/index.php?p=menu | strict | 0 of 40 | 0 of 40 | within its limit",
@@ -1829,10 +1813,10 @@ test "a 404 for an unlisted piece or a new page is left out, but a crash isn't" 
     misses = ["p=menu&dish=99", "P=menu", "p=booking"].map(query => asked(query, 404, 10))
     release("v2")
     answer(usual_queries + misses)
-    expect is_approved_on_100("v2")
+    expect has_verdict("v2", :approved, on: 100)
     release("v3")
     answer(usual_queries + [asked("p=booking", 500, 3)])
-    expect is_rolled_back_on(103)
+    expect has_verdict("v3", :rolled_back, on: 103)
     expect rows()[0] == "/index.php?p=booking | strict | not found | 3 of 3 | CLEARLY WORSE"
   })
 }
@@ -1841,10 +1825,10 @@ test "one page of a script can be ignored" with scenarios {
   with_v1(listing(["p", "lang"], ignored_paths: ["/index.php?p=health"]), usual_queries, _ => {
     release("v2")
     answer(usual_queries + [asked("from=monitor&p=health", 500, 50)])
-    expect is_approved_on_100("v2")
+    expect has_verdict("v2", :approved, on: 100)
     release("v3")
     answer(usual_queries + [asked("p=contact", 500, 5)])
-    expect is_rolled_back_on(105)
+    expect has_verdict("v3", :rolled_back, on: 105)
     expect rows()[0] == "/index.php?p=contact | ordinary | no requests | 5 of 5 | CLEARLY WORSE"
   })
 }
@@ -1870,7 +1854,7 @@ test "a name that's no longer listed makes no separate page" with scenarios {
     relist(edit process, ["p"], is_rotated: each(false, true))
     release("v2")
     answer(usual_queries)
-    expect is_approved_on_100("v2")
+    expect has_verdict("v2", :approved, on: 100)
     expect rows() == ["/index.php?p=menu | strict | 0 of 45 | 0 of 40 | within its limit"]
   })
 }
@@ -1886,7 +1870,7 @@ test "a page is still failing once a name of its is no longer listed" with scena
     relist(edit process, ["p"], is_rotated: each(false, true))
     release("v3")
     answer(usual_queries + [asked("p=gallery&lang=fr", 500, 5)])
-    expect is_approved_on_100("v3")
+    expect has_verdict("v3", :approved, on: 100)
     expect row_for("/index.php?p=gallery")
       == "/index.php?p=gallery | ordinary | 20 of 20 | 5 of 5 | already failing, not counted"
   })
@@ -1898,7 +1882,7 @@ test "a probation keeps its evidence when a name is no longer listed" with scena
     answer([asked("p=menu&lang=fr", 500, 2), asked("p=menu", 500, 1)])
     relist(edit process, ["p"], is_rotated: each(false, true))
     answer([asked("p=home", 200, 97)])
-    expect is_rolled_back_on(100) and rows() == [menu_is_worse]
+    expect has_verdict("v2", :rolled_back, on: 100) and rows() == [menu_is_worse]
   })
 }
 
@@ -1909,7 +1893,7 @@ test "failures that didn't count don't come to, when their page is joined to ano
     answer([asked("p=gallery", 500, 60), asked("p=admin", 404, 60)])
     relist(edit process, [], is_rotated: true)
     answer(usual_queries)
-    expect is_approved_on_100("v2") and rows() == []
+    expect has_verdict("v2", :approved, on: 100) and rows() == []
   })
 }
 
@@ -1923,7 +1907,7 @@ test "a page that was working can't go missing just after the setting is turned 
     relist(edit process, ["p", "lang"])
     release("v3")
     answer([asked("p=home", 200, 97), asked("p=menu", 404, 3)])
-    expect is_rolled_back_on(100) and rows() == [menu_is_worse]
+    expect has_verdict("v3", :rolled_back, on: 100) and rows() == [menu_is_worse]
   })
 }
 
@@ -1934,11 +1918,11 @@ test "a page that was failing among working ones doesn't count once it's told ap
     relist(edit process, ["p"])
     release("v2")
     answer(usual_queries + [gallery])
-    expect is_approved_on_100("v2")
+    expect has_verdict("v2", :approved, on: 100)
     expect rows()[1].ends_with(" | 20 of 20 | 20 of 20 | already failing, not counted")
     release("v3")
     answer(usual_queries + [asked("p=contact", 500, 5)])
-    expect is_rolled_back_on(105)
+    expect has_verdict("v3", :rolled_back, on: 105)
   })
 }
 
@@ -1950,9 +1934,9 @@ test "a probation that's open when the setting is turned on is judged by the new
     answer(failures + [asked("p=home", 200, 50)])
     relist(edit process, ["p"])
     answer([asked("p=home", 200, 46)])
-    expect reports() == []
+    expect headlines() == []
     answer([asked("p=home", 200, 1)])
-    expect is_rolled_back_on(100) and rows()[0] == menu_is_worse
+    expect has_verdict("v2", :rolled_back, on: 100) and rows()[0] == menu_is_worse
   })
 }
 
@@ -1964,7 +1948,7 @@ test "the setting can be turned on in the same stop as a deployment" with scenar
       answer([asked("p=home", 200, 97), asked("p=menu", 404, 3)])
     })
 
-    expect is_rolled_back_on(100) and rows() == [menu_is_worse]
+    expect has_verdict("v2", :rolled_back, on: 100) and rows() == [menu_is_worse]
   })
 }
 
@@ -1978,7 +1962,7 @@ test "a probation whose requests can't be counted again keeps them, and their hi
     answer([asked("p=menu", 500, 40)])
     relist(edit process, ["p"], is_rotated)
     answer([asked("p=home", 200, 60)])
-    expect is_rolled_back_on(100)
+    expect has_verdict("v2", :rolled_back, on: 100)
     expect rows()[0] == "/index.php | ordinary | 0 of 50 | 40 of 40 | CLEARLY WORSE"
   })
 }
@@ -1993,7 +1977,7 @@ test "a bad release's failures aren't taken for history when the log is read aga
     relist(edit process, ["p", "lang"])
     release("v3")
     answer(crashing)
-    expect is_rolled_back_on(100) and rows() == [menu_is_worse]
+    expect has_verdict("v3", :rolled_back, on: 100) and rows() == [menu_is_worse]
   })
 }
 
@@ -2007,7 +1991,7 @@ test "requests while the link was away aren't blamed when the log is read again"
     wait(3s)
     relist(edit process, ["p"])
     answer(usual_queries)
-    expect is_approved_on_100("v2")
+    expect has_verdict("v2", :approved, on: 100)
   })
 }
 
@@ -2023,7 +2007,7 @@ test "the log is read again once it can be, and the pages aren't changed before"
     wait(3s)
     release("v2")
     answer([asked("p=home", 200, 97), asked("p=menu", 404, 3)])
-    expect is_rolled_back_on(100) and rows() == [menu_is_worse]
+    expect has_verdict("v2", :rolled_back, on: 100) and rows() == [menu_is_worse]
   })
 }
 
@@ -2033,17 +2017,18 @@ test "a page that's split from a failing one is failing, if the log no longer sa
     answer(usual_queries)
     release("v2")
     answer([asked("p=home", 200, 97), asked("p=menu", 500, 3)])
-    expect is_rolled_back_on(100) and rows() == [menu_is_worse]
+    expect has_verdict("v2", :rolled_back, on: 100) and rows() == [menu_is_worse]
     release("v3")
     answer(usual_queries + [asked("p=gallery", 500, 5)])
-    expect is_approved_on_100("v3")
+    expect has_verdict("v3", :approved, on: 100)
     expect rows()[1]
       == "/index.php?p=gallery | ordinary | 20 of 50 | 5 of 5 | already failing, not counted"
 
     // The gallery is still failing, but the script's other pages have no excuse any more.
     release("v4")
     answer(usual_queries + [asked("p=gallery", 500, 5), asked("p=contact", 500, 5)])
-    expect is_rolled_back_on(105) and rows()[0].starts_with("/index.php?p=contact ")
+    expect has_verdict("v4", :rolled_back, on: 105)
+      and rows()[0].starts_with("/index.php?p=contact ")
   })
 }
 
@@ -2061,7 +2046,7 @@ test "a failing page stays so through changes of the setting, and releases that 
 
     release("v5")
     answer(usual_queries + [(gallery, 500, 5)])
-    expect is_approved_on_100("v5")
+    expect has_verdict("v5", :approved, on: 100)
     expect row_for("/gallery.php?p=2&size=9")
       == "/gallery.php?p=2&size=9 | ordinary | 20 of 21 | 5 of 5 | already failing, not counted"
   })
@@ -2075,7 +2060,7 @@ test "a page that's split from a failing one is excused in a probation that's op
     answer([("/gallery.php?p=2", 500, 5)])
     relist(edit process, ["p"])
     answer(usual_queries)
-    expect is_approved_on_100("v3")
+    expect has_verdict("v3", :approved, on: 100)
   })
 }
 
@@ -2090,7 +2075,7 @@ test "a health check doesn't hide a missing menu when the example is turned on" 
     answer([asked("p=health", 200, 1), asked("p=home", 200, 50), asked("p=menu", 404, 40)])
     turn_on_example(edit process)
     answer([asked("p=home", 200, 450)])
-    expect is_rolled_back_on(540)
+    expect has_verdict("v2", :rolled_back, on: 540)
     expect rows() == ["/index.php?p=menu | strict | 0 of 40 | 40 of 40 | CLEARLY WORSE"]
   })
 }
@@ -2101,7 +2086,7 @@ test "a failing health check excuses no other page once it's ignored" with scena
     answer(usual_queries)
     release("v2")
     answer(usual_queries + [asked("p=booking", 500, 20)])
-    expect is_rolled_back_on(120)
+    expect has_verdict("v2", :rolled_back, on: 120)
     expect rows()[0] == "/index.php?p=booking | strict | no requests | 20 of 20 | CLEARLY WORSE"
   })
 }
@@ -2112,7 +2097,7 @@ test "a failing health check undoes no release once it's ignored" with scenarios
     answer([asked("p=health", 500, 30), asked("p=home", 200, 30)])
     turn_on_example(edit process)
     answer(usual_queries)
-    expect live() == "v2" and latest_report().has("Requests counted: 130 (100 required).")
+    expect has_verdict("v2", :approved, on: 130)
     expect rows() == ["/index.php?p=menu | strict | 0 of 40 | 0 of 40 | within its limit"]
   })
 }
@@ -2123,7 +2108,7 @@ test "an old offer's 404s excuse nothing once its name is taken off" with scenar
     relist(edit process, [])
     release("v2")
     answer([asked("p=home", 500, 100), ("/", 200, 100)])
-    expect is_rolled_back_on(200)
+    expect has_verdict("v2", :rolled_back, on: 200)
     expect rows() == ["/index.php | ordinary | 0 of 50 | 100 of 100 | CLEARLY WORSE"]
   })
 }
@@ -2134,7 +2119,7 @@ test "a probation's 404s are left out once their name is taken off" with scenari
     answer([asked("p=menu&dish=7", 404, 10), asked("p=menu", 200, 10)])
     relist(edit process, ["p"])
     answer(usual_queries)
-    expect live() == "v2" and latest_report().has("Requests counted: 110 (100 required).")
+    expect has_verdict("v2", :approved, on: 110)
     expect rows() == ["/index.php?p=menu | strict | 0 of 45 | 0 of 50 | within its limit"]
   })
 }
@@ -2160,16 +2145,17 @@ test "another page's 404s don't stand in for those that the log has lost" with s
     answer([asked("p=menu&dish=9", 404, 5)])
     relist(edit process, ["p"])
     answer([asked("p=home", 200, 97)])
-    expect is_rolled_back_on(100) and rows() == [menu_is_worse]
+    expect has_verdict("v2", :rolled_back, on: 100) and rows() == [menu_is_worse]
   })
 }
 
 // The menu goes missing on probation, and then the setting is turned on.
 fn expect_missing_menu_found(edit process: HostProcess) {
+  judged = live()
   answer([asked("p=menu", 404, 3)])
   relist(edit process, ["p"])
   answer([asked("p=home", 200, 97)])
-  expect is_rolled_back_on(100) and rows() == [menu_is_worse]
+  expect has_verdict(judged, :rolled_back, on: 100) and rows() == [menu_is_worse]
 }
 
 test "the log is read again for every time that the trusted release was live" with scenarios {
@@ -2221,7 +2207,7 @@ test "the log is read again from the second after a switch that had no mark" wit
     answer([asked("p=menu", 404, 3)])
     relist(edit process, ["p"])
     answer([asked("p=home", 200, 96)])
-    expect is_rolled_back_on(100) and rows() == [menu_is_worse]
+    expect has_verdict("v2", :rolled_back, on: 100) and rows() == [menu_is_worse]
   })
 }
 
@@ -2244,7 +2230,9 @@ test "the log is read again though older lines were trimmed off it in the same s
 
     release("v2")
     answer([asked("p=home", 200, 97), asked("p=menu", 404, 3)])
-    expect reports().size == 1 and is_rolled_back_on(100) and rows() == [menu_is_worse]
+    expect headlines().size == 1
+      and has_verdict("v2", :rolled_back, on: 100)
+      and rows() == [menu_is_worse]
   })
 }
 
@@ -2252,7 +2240,7 @@ test "a release that refuses every booking is rolled back" with scenarios {
   with_v1(default_policy, usual + [("POST /booking", 302, 10)], _ => {
     release("v2")
     answer(usual + [("POST /booking", 405, 30)])
-    expect is_rolled_back_on(130)
+    expect has_verdict("v2", :rolled_back, on: 130)
     expect row_for("POST /booking") == "POST /booking | strict | 0 of 10 | 30 of 30 | CLEARLY WORSE"
   })
 }
@@ -2261,7 +2249,7 @@ test "a method that has only ever been refused is a new page" with scenarios {
   with_v1(default_policy, usual + [("POST /booking", 405, 2)], _ => {
     release("v2")
     answer(usual + [("PUT /menu", 405, 10), ("POST /booking", 500, 3)])
-    expect is_rolled_back_on(103) and row_for("PUT /menu") is none
+    expect has_verdict("v2", :rolled_back, on: 103) and row_for("PUT /menu") is none
     expect row_for("POST /booking") == "POST /booking | strict | not found | 3 of 3 | CLEARLY WORSE"
   })
 }
@@ -2289,7 +2277,7 @@ test "a rotation doesn't lose the slow requests that the new log begins with" wi
     append_to_log(menu_timeouts(latest - 5s))
     wait(3s)
     answer([("/", 200, 490)])
-    expect is_rolled_back_on(520) and row_for("/menu") == menu_timed_out
+    expect has_verdict("v2", :rolled_back, on: 520) and row_for("/menu") == menu_timed_out
   })
 }
 
@@ -2309,7 +2297,7 @@ test "a rotation doesn't lose the slow requests that reach the moved file" with 
     wait(12s)
     expect status_lines()[1] == "Requests counted: 31 (100 required)."
     answer([("/", 200, 489)])
-    expect is_rolled_back_on(520) and row_for("/menu") == menu_timed_out
+    expect has_verdict("v2", :rolled_back, on: 520) and row_for("/menu") == menu_timed_out
   })
 }
 
@@ -2323,9 +2311,9 @@ test "a log that's replaced by its last lines isn't taken for a rotation" with s
     wait(3s)
     answer([("/", 200, 20)])
     wait(10s)
-    expect reports() == [] and status_lines()[1] == "Requests counted: 80 (100 required)."
+    expect headlines() == [] and status_lines()[1] == "Requests counted: 80 (100 required)."
     answer([("/menu", 200, 20)])
-    expect is_approved_on_100("v2")
+    expect has_verdict("v2", :approved, on: 100)
   })
 }
 
@@ -2458,7 +2446,7 @@ test "a refused HEAD doesn't excuse a menu that crashes" with scenarios {
   with_v1(default_policy, usual + [("HEAD /menu", each(405, 501), 2)], _ => {
     release("v2")
     answer([("/", 200, 100), ("/menu", 500, 40)])
-    expect live() == "v1" and is_rolled_back_on(140)
+    expect live() == "v1" and has_verdict("v2", :rolled_back, on: 140)
     expect row_for("/menu") == "/menu | strict | 0 of 40 | 40 of 40 | CLEARLY WORSE"
   })
 }
@@ -2467,7 +2455,7 @@ test "a refused HEAD doesn't undo a good release" with scenarios {
   with_v1(default_policy, usual, _ => {
     release("v2")
     answer(usual + [("HEAD /menu", each(405, 501), 5)])
-    expect is_approved_on_100("v2")
+    expect has_verdict("v2", :approved, on: 100)
     expect row_for("/menu") == "/menu | strict | 0 of 40 | 0 of 40 | within its limit"
   })
 }
@@ -2477,10 +2465,10 @@ test "a refused HEAD isn't one of the required requests, but one that's served i
     release("v2")
     answer([("/", 200, 60), ("/menu", 200, 39), ("HEAD /menu", 405, 30)])
     wait(10s)
-    expect reports() == [] and Phone.tries() == []
+    expect headlines() == [] and Phone.tries() == []
     expect status_lines()[1] == "Requests counted: 99 (100 required)."
     answer([("HEAD /menu", 200, 1)])
-    expect is_approved_on_100("v2")
+    expect has_verdict("v2", :approved, on: 100)
   })
 }
 
@@ -2488,7 +2476,7 @@ test "a HEAD that's missing or crashes is a failure" with scenarios {
   with_v1(default_policy, usual, _ => {
     release("v2")
     answer([("/", 200, 97), ("HEAD /menu", 404, 1), ("HEAD /menu", 500, 2)])
-    expect is_rolled_back_on(100)
+    expect has_verdict("v2", :rolled_back, on: 100)
     expect row_for("/menu") == "/menu | strict | 0 of 40 | 3 of 3 | CLEARLY WORSE"
   })
 }
@@ -2497,7 +2485,7 @@ test "a refused GET or POST is a failure" with scenarios {
   with_v1(default_policy, usual + [("POST /booking", 302, 10)], _ => {
     release("v2")
     answer([("/", 200, 60), ("/menu", 405, 40), ("POST /booking", 405, 30)])
-    expect is_rolled_back_on(130)
+    expect has_verdict("v2", :rolled_back, on: 130)
     expect row_for("/menu") == "/menu | strict | 0 of 40 | 40 of 40 | CLEARLY WORSE"
     expect row_for("POST /booking") == "POST /booking | strict | 0 of 10 | 30 of 30 | CLEARLY WORSE"
   })
@@ -2508,7 +2496,7 @@ test "a refused HEAD is left out when the log is read again" with scenarios {
     relist(edit process, ["p"])
     release("v2")
     answer([asked("p=home", 200, 100), asked("p=menu", 500, 40)])
-    expect is_rolled_back_on(140)
+    expect has_verdict("v2", :rolled_back, on: 140)
     expect rows() == ["/index.php?p=menu | strict | 0 of 40 | 40 of 40 | CLEARLY WORSE"]
   })
 }
@@ -2527,7 +2515,7 @@ test "refused HEADs that an older state counted aren't taken for failures that t
     _ = start_watching()
     release("v2")
     answer(usual_queries + [asked("p=booking", 500, 20)])
-    expect is_rolled_back_on(120)
+    expect has_verdict("v2", :rolled_back, on: 120)
     expect rows() == [
       "/index.php?p=booking | strict | no requests | 20 of 20 | CLEARLY WORSE",
       "/index.php?p=menu | strict | 0 of 40 | 0 of 40 | within its limit",
@@ -2551,7 +2539,7 @@ test "refused HEADs don't stand in for the 404s that the log has lost" with scen
     answer([("HEAD /index.php?p=menu", 405, 5)])
     relist(edit process, ["p", "lang"])
     answer([asked("p=home", 200, 97)])
-    expect is_rolled_back_on(100) and rows() == [menu_is_worse]
+    expect has_verdict("v2", :rolled_back, on: 100) and rows() == [menu_is_worse]
   })
 }
 
@@ -2561,8 +2549,7 @@ test "a strict page that's mended has a row, and an ordinary one has none" with 
     _ = start_watching()
     release("v2")
     answer(usual + [("/gallery", 200, 5)])
-    expect live() == "v2" and latest_report()[0].starts_with("Approved: v2 ")
-    expect latest_report().has("Requests counted: 105 (100 required).")
+    expect has_verdict("v2", :approved, on: 105)
     expect rows() == ["/menu | strict | 40 of 40 | 0 of 40 | mended"]
   })
 }
@@ -2572,9 +2559,9 @@ test "a site's own strict limit decides, and is in the explanation" with scenari
   with_v1(bistro_with(policy, notify: ["tell"]), usual, _ => {
     release("v2")
     answer([("/", 200, 90), ("/menu", 200, 9), ("/menu", 500, 1)])
-    expect live() == "v1" and is_rolled_back_on(100)
+    expect live() == "v1" and has_verdict("v2", :rolled_back, on: 100)
     expect rows() == ["/menu | strict | 0 of 40 | 1 of 10 | CLEARLY WORSE"]
-    expect latest_report()
+    expect latest_lines()
       .has("Strict limit: at least 1 new failure, in at least 10% of a page's requests.")
   })
 }
@@ -2591,7 +2578,7 @@ test "SIGHUP and SIGINT stop the watcher, which saves its counts" with scenarios
     }
 
     answer([("/menu", 200, 40)])
-    expect is_approved_on_100("v2")
+    expect has_verdict("v2", :approved, on: 100)
   })
 }
 
@@ -2601,7 +2588,7 @@ test "a damaged state is refused and left alone, and removing it starts afresh" 
   with_v1(bistro_told, usual, process => {
     release("v2")
     answer(usual)
-    expect is_approved_on_100("v2")
+    expect has_verdict("v2", :approved, on: 100)
     stop(process)
     scenarios.write_file(state_file, "junk")
     advice = "Remove it to start afresh with the live release"
@@ -2617,7 +2604,7 @@ test "a damaged state is refused and left alone, and removing it starts afresh" 
     answer(usual)
     release("v3")
     answer([("/menu", 500, 100)])
-    expect live() == "v2" and is_rolled_back_on(100)
+    expect live() == "v2" and has_verdict("v3", :rolled_back, on: 100)
     expect scenarios.read_file(
       "www/bistro/current.probation/0002-{time.date(now())}-rolled-back.txt"
     ) == explanations()[1]
@@ -2634,7 +2621,7 @@ test "a rollback that can't make its link waits, until a deployment overtakes it
     release("v2")
     chmod("www/bistro", 0o555)
     answer([("/menu", 500, 100)])
-    expect live() == "v2" and reports() == [] and Phone.tries() == []
+    expect live() == "v2" and headlines() == [] and Phone.tries() == []
     expect status_lines()[0]
       == "bistro/current: v2 is clearly worse than v1, and is yet to be rolled back."
 
@@ -2644,8 +2631,9 @@ test "a rollback that can't make its link waits, until a deployment overtakes it
     chmod("www/bistro", 0o555)
     wait(3s)
     expect live() == "v3"
-    expect reports() == ["Overtaken: v2 was clearly worse than v1, and v3 has since been deployed."]
-    expect latest_report().has("Requests counted: 100 (100 required).")
+    expect headlines()
+      == ["Overtaken: v2 was clearly worse than v1, and v3 has since been deployed."]
+    expect latest_lines().has("Requests counted: 100 (100 required).")
     expect Phone.tries() is [Told { kind: "overtaken", message, .. }]
       and message == explanations()[0]
     expect status_lines()[0] == "bistro/current: v3 is on probation, and is compared with v1."
