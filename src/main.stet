@@ -107,7 +107,7 @@ fn complain(exit_code: u8, message: Str) -> u8 {
   io.report(exit_code, "probation: {system.unquoted_line(message)}")
 }
 
-fn main() -> u8 {
+pub fn main() -> u8 {
   options = cli.read<Options>("probation") catch e { return cli.report(e) }
   listed = settings.load(
     () => settings.read_json<Config>(cli.given<Options>().config.path())

@@ -1,99 +1,33 @@
 // These tests run the real main on a simulated machine. test/run.sh uses a real one.
 import exec { Script }
 import file_details
-import json
 import sim
 import time
 import unix
-import server/scenarios { CommandResult, HostProcess, main_host, run_command, start_command, wait }
+import server/scenarios { CommandResult, HostProcess, main_host, run_command, wait }
+import ./samples { log_line }
 import ./end_to_end/helpers/configs {
   ConfigFile, LimitSettings, PolicySettings, bistro_on_20, bistro_told, bistro_with, both_on_20,
   both_told, default_policy, listing, reminding_after, site_named, write_config,
 }
-import ./samples { log_line }
-
-const watch_command = "watch --root www --config sites.json"
-
-fn deploy(release: Str, site: Str = "bistro") {
-  scenarios.write_file("www/{site}/{release}/index.html", "")
-  main_host().run_function(() => {
-    {
-      file_details.make_symlink(system.any_path(release), "www/{site}/next")
-      io.rename("www/{site}/next", "www/{site}/current")
-    } catch e {
-      panic("the deployment failed: {e}")
-    }
-  })
+import ./end_to_end/helpers/files {
+  chmod, deploy, live, make_folder, remove_link, rename, stage, switched_at,
+}
+import ./end_to_end/helpers/logs {
+  Run, answer, append_to_log, asked, break_log, crashing_menu, drop_first_line, good_menu, mend_log,
+  now, truncate_log, usual, usual_queries, visit,
+}
+import ./end_to_end/helpers/phone { Conduct, FakePhone, Phone, Told, kinds }
+import ./end_to_end/helpers/reports {
+  block_report, explanations, has_verdict, headlines, latest_lines, menu_is_worse, row_for, rows,
+  status_lines, v2_rolled_back, waiting_line,
+}
+import ./end_to_end/helpers/scenes {
+  Break, release, relist, restart, restart_with, start_watching, state_file, stop, take_away,
+  watch_command, with_config, with_v1,
 }
 
-fn now() -> Moment { main_host().run_function(() => Clock.now()) }
-
-fn append_to_log(lines: Str, site: Str = "bistro") {
-  main_host().run_function(() => {
-    io.append_lines("./{site}.log", lines) catch e { panic("the log can't be written: {e}") }
-  })
-}
-
-fn lines_of(runs: [Run], at: Moment) -> Text {
-  lines = runs.map(((page, status, times)) => {
-    method = if page.starts_with("/") { "GET " } else { "" }
-    log_line(at, "{method}{page} HTTP/1.1", status).repeat(times)
-  })
-
-  lines.join("")
-}
-
-// Logs one run, and doesn't wait for the watcher.
-fn visit(page: Str, status: Int, times: Int, site: Str = "bistro") {
-  append_to_log(lines_of([(page, status, times)], now()), site)
-}
-
-fn live(site: Str = "bistro") -> Text {
-  main_host().run_function(() => {
-    file_details.link_target("www/{site}/current").utf8_lossy() catch e { "{e}" }
-  })
-}
-
-// Returns the text of each explanation, oldest first.
-fn explanations(site: Str = "bistro") -> List<Text> {
-  main_host().run_function(() => {
-    folder: Path = "www/{site}/current.probation"
-    io.list_names(folder)
-        .filter(name => name.ends_with(".txt"))
-        .map(name => io.read_text("{folder}/{name}")) catch e {
-      panic("the explanations can't be read: {e}")
-    }
-  })
-}
-
-fn headlines(site: Str = "bistro") -> List<Text> {
-  explanations(site).map(text => copy text.cut('\n').0)
-}
-
-// Runs the scene on a machine that has the config, but no site and no watcher yet.
-fn with_config(config: ConfigFile, scene: fn()) {
-  scenarios.run(
-    main,
-    autostart: false,
-    files: [("sites.json", json.encode(config))],
-    other_programs: _ => tell(),
-    scene,
-  )
-}
-
-fn start_watching() -> HostProcess {
-  process = start_command(watch_command)
-  wait(2s)
-  process
-}
-
-fn stop(process: HostProcess, how: Break = :stopped) {
-  process.signal(if how is :stopped { :term } else { :kill })
-  exit_code = process.wait_for_exit(1m)
-  if how is :stopped { expect exit_code == 0 }
-}
-
-const v2_rolled_back = "Rolled back: v2 was clearly worse than v1, which is live again."
+with Phone = FakePhone {}
 
 test "a good release is approved, and is what a bad one is rolled back to" with scenarios {
   with_v1(both_on_20, good_menu, _ => {
@@ -179,10 +113,6 @@ test "requests while the link is away are no release's fault" with scenarios {
     wait(3s)
     expect headlines() == ["Approved: v2 wasn't clearly worse than v1."]
   })
-}
-
-fn rename(from: Path, to: Path) {
-  main_host().run_function(() => io.rename(from, to) catch e { panic("the rename failed: {e}") })
 }
 
 test "requests while the site's folder is away are no release's fault" with scenarios {
@@ -306,21 +236,6 @@ test "a log that's trimmed to its last lines isn't counted again" with scenarios
   })
 }
 
-// Rotates the log, and leaves something in its place that can't be opened as one.
-fn break_log() {
-  rename("bistro.log", "rotated.log")
-  make_folder("bistro.log")
-}
-
-fn make_folder(path: Path) {
-  main_host().run_function(() => io.make_folders(path) catch e { panic("mkdir failed: {e}") })
-}
-
-fn mend_log() {
-  rename("bistro.log", "not-a-log")
-  rename("rotated.log", "bistro.log")
-}
-
 test "a log that can't be read doesn't hold up a rollback's explanation" with scenarios {
   with_v1(both_on_20, good_menu, _ => {
     release("v2", [("/menu", 500, 19)])
@@ -374,10 +289,6 @@ test "a second watcher, a wrong link and a wrong config are refused" with scenar
   })
 }
 
-fn status_lines() -> List<Text> {
-  run_command("status --root www --config sites.json").stdout.lines().map(line => copy line)
-}
-
 test "status shows how each site stands" with scenarios {
   with_config(both_on_20, () => {
     for site in ["bistro", "cafe"] {
@@ -410,24 +321,7 @@ type Upheaval =
   | records_removed
   | restart(Break)
 
-type Break = stopped | killed
 type Upheavals = List<Upheaval> where it.size <= 5
-
-fn restart(edit process: HostProcess, how: Break = :stopped, meanwhile: fn() = do_nothing) {
-  stop(process, how)
-  meanwhile()
-  process = start_watching()
-}
-
-fn do_nothing() {}
-
-// Takes the site down for a while, by renaming its link or its folder.
-fn take_away(path: Path, aside: Path) {
-  rename(path, aside)
-  visit("/menu", 404, 5)
-  wait(3s)
-  visit("/menu", 404, 5)
-}
 
 test "however a site's files are moved, just the requests that its link led to are counted" (
   upheavals: Upheavals,
@@ -482,69 +376,6 @@ test "starting afresh doesn't overwrite an explanation, or hide the newest" with
     expect headlines() == [v2_rolled_back, v3_rolled_back]
     expect status_lines()[1] == "Latest report: {v3_rolled_back}"
   })
-}
-
-// A page, a status and the number of times in a row that it was answered. The page is a path, which
-// may have a method before it.
-type Run = (Text, Int, Int)
-
-const usual: List<Run> = [("/", 200, 60), ("/menu", 200, 40)]
-const good_menu: List<Run> = [("/menu", 200, 30)]
-
-// Logs the requests in one write, and gives the watcher time to read and judge them.
-fn answer(runs: [Run]) {
-  if not runs.is_empty() { append_to_log(lines_of(runs, now())) }
-  wait(3s)
-}
-
-// Deploys a release, which answers `runs` in the very second of the switch. Requests that must be
-// dated after that second go in an `answer` of their own.
-fn release(name: Str, runs: [Run] = []) {
-  deploy(name)
-  wait(10ms)
-  answer(runs)
-}
-
-// Each site in the config has release v1 trusted, which has answered `runs`. The scene is given the
-// watcher, which is running.
-fn with_v1(config: ConfigFile, runs: [Run], scene: fn(edit HostProcess)) {
-  with_config(config, () => {
-    for entry in config.sites {
-      site = entry.link.trim_suffix("/current")
-      deploy("v1", site)
-      append_to_log(lines_of(runs, now()), site)
-    }
-
-    wait(3s)
-    var process = start_watching()
-    scene(edit process)
-  })
-}
-
-// Returns the lines of the newest explanation, with a bar between the cells of a row.
-fn latest_lines() -> List<Text> {
-  text = explanations().last() else panic("there's no explanation")
-  text.lines().map(line => {
-    line.split_text("  ").map(cell => cell.trim()).filter(cell => cell != "").join(" | ")
-  })
-}
-
-fn row_for(path: Str) -> Text? {
-  latest_lines().first_where(line => line.starts_with("{path} | "))
-}
-
-table Verdict | heading: Str {
-  approved    | "Approved"
-  rolled_back | "Rolled back"
-}
-
-// The newest explanation gives the release this verdict, on that many requests, and the link
-// agrees.
-fn has_verdict(release: Str, verdict: Verdict, on: Int) -> Bool {
-  lines = latest_lines()
-  lines[0].starts_with("{verdict.heading}: {release} ")
-    and lines.has("Requests counted: {on} (100 required).")
-    and (live() == release) == (verdict is :approved)
 }
 
 test "a new page that crashes is rolled back, though it was asked for before" with scenarios {
@@ -759,14 +590,6 @@ test "a flaky page is allowed to fail two thirds of its requests at most" with s
   with_v1(default_policy, usual + flaky_booking, _ => {
     release("v2", [("/booking", 500, failures), ("/booking", 200, 30 - failures)] + usual)
     expect latest_lines()[0].starts_with(ending)
-  })
-}
-
-// Returns the second of the last switch.
-fn switched_at(site: Str = "bistro") -> Moment {
-  main_host().run_function(() => {
-    link = file_details.metadata("www/{site}/current", false) catch _ { none }
-    (link else panic("there's a live link")).changed.moment().round_down(1s)
   })
 }
 
@@ -1091,54 +914,6 @@ test "a rollback that meets a failing disk is finished once the disk recovers" w
   })
 }
 
-// How the owner's command, `tell`, behaves for a site.
-type Conduct = works | broken | hangs | slow
-
-data Told { site: Text, kind: Text, message: Text, at: Moment }
-
-shared port Phone = FakePhone { set_conduct, ring, receive, tries, received }
-
-type FakePhone {
-  conducts: Map<Text, Conduct> = Map(),
-  all_tries: List<Told> = [],
-  all_received: List<Told> = [],
-}
-
-fn FakePhone.set_conduct(edit self, conduct: Conduct, site: Str) {
-  @conducts["{site}/current"] = conduct
-}
-
-fn FakePhone.ring(edit self, told: Told) -> Conduct {
-  @all_tries.push(told)
-  @conducts.get(told.site) else :works
-}
-
-fn FakePhone.receive(edit self, told: Told) { @all_received.push(told) }
-fn FakePhone.tries(self) -> List<Told> { @all_tries }
-fn FakePhone.received(self) -> List<Told> { @all_received }
-
-with Phone = FakePhone {}
-
-fn tell() -> u8 {
-  at = Clock.now()
-  told = Told {
-    site: "{Env.get("PROBATION_SITE") else ""}",
-    kind: "{Env.get("PROBATION_KIND") else ""}",
-    message: io.read_stdin().utf8_lossy() catch _ { return 1 },
-    at,
-  }
-
-  match Phone.ring(told) {
-    :works => {}
-    :broken => return 1
-    :hangs => _ = tasks.sleep(1h)
-    :slow => _ = tasks.sleep(20s)
-  }
-
-  Phone.receive(Told { ..told, at: Clock.now() })
-  0
-}
-
 const test_notify_command = "test-notify --root www --config sites.json"
 
 test "test-notify tries each site's command, and says how it went" with scenarios {
@@ -1184,16 +959,6 @@ test "test-notify only succeeds if every command does" with scenarios {
     expect run_command(test_notify_command) == CommandResult { exit_code, stdout }
   })
 }
-
-fn kinds(notices: [Told], site: Str = "bistro") -> List<Text> {
-  notices.filter(told => told.site == "{site}/current").map(told => copy told.kind)
-}
-
-fn waiting_line() -> Text? {
-  status_lines().first_where(line => line.starts_with("Notices"))
-}
-
-const crashing_menu: List<Run> = [("/menu", 500, 3), ("/", 200, 97)]
 
 test "each ending's explanation is sent, in order" with scenarios {
   with_v1(bistro_told, usual, _ => {
@@ -1260,10 +1025,6 @@ test "waiting notices outlast a stop or a kill, and are sent once" with scenario
   })
 }
 
-fn restart_with(edit process: HostProcess, listed: ConfigFile) {
-  restart(edit process, :stopped, () => write_config(listed))
-}
-
 test "waiting notices are dropped once a site has no command" with scenarios {
   with_v1(bistro_told, usual, process => {
     Phone.set_conduct(:broken, "bistro")
@@ -1282,13 +1043,6 @@ test "waiting notices are dropped once a site has no command" with scenarios {
     answer(crashing_menu)
     expect kinds(Phone.received()) == ["rolled-back"]
   })
-}
-
-// Puts a folder in the way of an explanation.
-fn block_report(number: Int, ending: Str) -> Path {
-  file: Path = "www/bistro/current.probation/000{number}-{time.date(now())}-{ending}.txt"
-  make_folder(file)
-  file
 }
 
 test "an ending from before the command isn't sent, even if it's explained later" with scenarios {
@@ -1514,8 +1268,6 @@ test "there's no reminder of a probation that has ended" with scenarios {
     expect kinds(Phone.received()) == ["approved"]
   })
 }
-
-fn remove_link() { rename("www/bistro/current", "www/bistro/aside") }
 
 const no_link = "there's no symbolic link of that name"
 
@@ -1759,15 +1511,6 @@ test "whatever the command does, the verdicts are the same and each is told once
   })
 }
 
-// The run's query is for /index.php.
-fn asked(query: Str, status: Int, times: Int) -> Run { ("/index.php?{query}", status, times) }
-
-const usual_queries: List<Run> = [asked("p=home", 200, 60), asked("p=menu", 200, 40)]
-
-fn rows() -> List<Text> { latest_lines().filter(line => line.starts_with("/")) }
-
-const menu_is_worse = "/index.php?p=menu | strict | 0 of 40 | 3 of 3 | CLEARLY WORSE"
-
 test "a page that's told apart by its query can't go missing" with scenarios {
   with_v1(listing(["p", "lang"]), usual_queries, _ => {
     release("v2")
@@ -1837,15 +1580,6 @@ test "a page parameter that's empty, or has & or = in it, is refused" with scena
   with_config(listing([each("", "p=menu", "p&lang")]), () => {
     refused = run_command(watch_command)
     expect refused.exit_code == 2 and refused.stderr.contains("can't be empty, or have & or =")
-  })
-}
-
-// Restarts the watcher with other page parameters, and with none of the log's lines so far if
-// `is_rotated`.
-fn relist(edit process: HostProcess, names: List<Text>, is_rotated: Bool = false) {
-  restart(edit process, :stopped, () => {
-    write_config(listing(names))
-    if is_rotated { scenarios.write_file("bistro.log", "") }
   })
 }
 
@@ -2175,16 +1909,6 @@ test "the log is read again from before the link was away" with scenarios {
   })
 }
 
-// Makes a link that's to be moved into place later.
-fn stage(release: Str, site: Str = "bistro") {
-  scenarios.write_file("www/{site}/{release}/index.html", "")
-  main_host().run_function(() => {
-    file_details.make_symlink(system.any_path(release), "www/{site}/staged") catch e {
-      panic("the link can't be made: {e}")
-    }
-  })
-}
-
 test "the log is read again up to a switch, though its link was made earlier" with scenarios {
   with_config(default_policy, () => {
     release("v1")
@@ -2209,11 +1933,6 @@ test "the log is read again from the second after a switch that had no mark" wit
     answer([asked("p=home", 200, 96)])
     expect has_verdict("v2", :rolled_back, on: 100) and rows() == [menu_is_worse]
   })
-}
-
-fn drop_first_line(site: Str = "bistro") {
-  log = scenarios.read_file("./{site}.log") else panic("it has been written")
-  scenarios.write_file("./{site}.log", log.cut('\n').1 else "")
 }
 
 test "the log is read again though older lines were trimmed off it in the same stop"
@@ -2278,12 +1997,6 @@ test "a rotation doesn't lose the slow requests that the new log begins with" wi
     wait(3s)
     answer([("/", 200, 490)])
     expect has_verdict("v2", :rolled_back, on: 520) and row_for("/menu") == menu_timed_out
-  })
-}
-
-fn truncate_log() {
-  main_host().run_function(() => {
-    io.open_to_write("bistro.log").resize(0) catch e { panic("the log can't be emptied: {e}") }
   })
 }
 
@@ -2582,8 +2295,6 @@ test "SIGHUP and SIGINT stop the watcher, which saves its counts" with scenarios
   })
 }
 
-const state_file = "www/bistro/current.probation/state"
-
 test "a damaged state is refused and left alone, and removing it starts afresh" with scenarios {
   with_v1(bistro_told, usual, process => {
     release("v2")
@@ -2609,11 +2320,6 @@ test "a damaged state is refused and left alone, and removing it starts afresh" 
       "www/bistro/current.probation/0002-{time.date(now())}-rolled-back.txt"
     ) == explanations()[1]
   })
-}
-
-fn chmod(path: Path, mode: Int) {
-  main_host()
-    .run_function(() => file_details.chmod(path, mode) catch e { panic("chmod failed: {e}") })
 }
 
 test "a rollback that can't make its link waits, until a deployment overtakes it" with scenarios {
