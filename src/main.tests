@@ -1,6 +1,5 @@
 // These tests run the real main on a simulated machine. test/run.sh uses a real one.
 import exec { Script }
-import file_details
 import sim
 import time
 import unix
@@ -11,13 +10,14 @@ import ./end_to_end/helpers/configs {
   both_told, default_policy, listing, reminding_after, site_named, write_config,
 }
 import ./end_to_end/helpers/files {
-  chmod, deploy, live, make_folder, remove_link, rename, stage, switched_at,
+  chmod, deploy, live, make_folder, make_link, move_link_away, move_link_back, rename, stage,
+  switched_at,
 }
 import ./end_to_end/helpers/logs {
   Run, answer, append_to_log, asked, break_log, crashing_menu, drop_first_line, good_menu, mend_log,
   now, truncate_log, usual, usual_queries, visit,
 }
-import ./end_to_end/helpers/phone { Conduct, FakePhone, Phone, Told, kinds }
+import ./end_to_end/helpers/phone { Conduct, FakePhone, Phone, Told, kinds, messages }
 import ./end_to_end/helpers/reports {
   block_report, explanations, has_verdict, headlines, latest_lines, menu_is_worse, row_for, rows,
   status_lines, v2_rolled_back, waiting_line,
@@ -104,10 +104,10 @@ test "sites that are deployed at the same time are judged apart" with scenarios 
 test "requests while the link is away are no release's fault" with scenarios {
   with_v1(both_on_20, good_menu, _ => {
     release("v2", [("/menu", 200, 10)])
-    rename("www/bistro/current", "www/bistro/aside")
+    move_link_away()
     visit("/menu", 404, 50)
     wait(3s)
-    rename("www/bistro/aside", "www/bistro/current")
+    move_link_back()
     wait(3s)
     visit("/menu", 200, 10)
     wait(3s)
@@ -132,10 +132,10 @@ test "requests while the site's folder is away are no release's fault" with scen
 test "a restart doesn't forget that the link was away" with scenarios {
   with_v1(both_on_20, good_menu, process => {
     release("v2", [("/menu", 200, 10)])
-    rename("www/bistro/current", "www/bistro/aside")
+    move_link_away()
     visit("/menu", 404, 50)
     wait(3s)
-    restart(edit process, :stopped, () => rename("www/bistro/aside", "www/bistro/current"))
+    restart(edit process, :stopped, () => move_link_back())
     visit("/menu", 200, 10)
     wait(3s)
     expect headlines() == ["Approved: v2 wasn't clearly worse than v1."]
@@ -364,11 +364,7 @@ test "however a site's files are moved, just the requests that its link led to a
 test "starting afresh doesn't overwrite an explanation, or hide the newest" with scenarios {
   with_v1(both_on_20, good_menu, process => {
     release("v2", [("/menu", 500, 20)])
-    restart(
-      edit process,
-      :stopped,
-      () => scenarios.remove_file("www/bistro/current.probation/state"),
-    )
+    restart(edit process, :stopped, () => scenarios.remove_file(state_file))
     visit("/menu", 200, 30)
     wait(1s)
     release("v3", [("/menu", 500, 20)])
@@ -565,8 +561,8 @@ test "a release's own failures aren't taken for history, if its link is touched 
       release("v2", [("/menu", 500, 20)])
 
       // This moves the link's change time on, as a chown does.
-      rename("www/bistro/current", "www/bistro/aside")
-      rename("www/bistro/aside", "www/bistro/current")
+      move_link_away()
+      move_link_back()
     })
 
     answer([("/menu", 500, 5), ("/", 200, 100)])
@@ -613,12 +609,7 @@ test "a bad release's last timeouts don't excuse it when it's deployed again" wi
 // Leaves a link in place of v1's folder, or with no target, an empty folder.
 fn replace_v1(target: Str?) {
   rename("www/bistro/v1", "www/removed")
-  text = target else return make_folder("www/bistro/v1")
-  main_host().run_function(() => {
-    file_details.make_symlink(system.any_path(text), "www/bistro/v1") catch e {
-      panic("the link can't be made: {e}")
-    }
-  })
+  if target is some(text) { make_link(text, "www/bistro/v1") } else { make_folder("www/bistro/v1") }
 }
 
 test "a bad release stays if the earlier one is empty, or would be a loop" with scenarios {
@@ -749,7 +740,7 @@ test "the trusted release's requests are its history, however late they're read"
 
     wait(3s)
     if handover.has_gap {
-      rename("www/bistro/current", "www/bistro/aside")
+      move_link_away()
       wait(1s)
       lines += menu_lines([:missing, :missing])
       wait(3s)
@@ -887,8 +878,7 @@ test "a crash at any point in giving up a rollback ends in one explanation" with
 test "an explanation that can't be written is kept, through a restart, until it can"
     with scenarios {
   with_v1(both_on_20, good_menu, process => {
-    file: Path = "www/bistro/current.probation/0001-{time.date(Clock.now())}-rolled-back.txt"
-    make_folder(file)
+    file = block_report(1, "rolled-back")
     release("v2", [("/menu", 500, 20)])
 
     // While it's retrying, the watcher takes up to a tick to notice a switch and mark the log.
@@ -970,7 +960,7 @@ test "each ending's explanation is sent, in order" with scenarios {
     rename("www/bistro/v2", "www/removed")
     answer([("/", 500, 100)])
     expect kinds(Phone.tries()) == ["approved", "rolled-back", "canceled", "not-rolled-back"]
-    expect Phone.received().map(told => copy told.message) == explanations()
+    expect messages(Phone.received()) == explanations()
     expect waiting_line() is none
   })
 }
@@ -985,7 +975,7 @@ test "a visitor's method doesn't begin a row, unless it begins with a letter" wi
     expect has_verdict("v2", :approved, on: 102)
     expect row_for("?~!id /menu") is not none and row_for("M-SEARCH /menu") is not none
     expect not latest_lines().any(line => line.starts_with("~"))
-    expect Phone.received().map(told => copy told.message) == explanations()
+    expect messages(Phone.received()) == explanations()
   })
 }
 
@@ -1007,7 +997,7 @@ test "a notice that fails is tried at growing intervals, and logged once" with s
       == ["bistro/current: Couldn't deliver a notice (approved): it exited with 1"]
     Phone.set_conduct(:works, "bistro")
     wait(10m)
-    expect Phone.received().map(told => copy told.message) == explanations()
+    expect messages(Phone.received()) == explanations()
   })
 }
 
@@ -1070,7 +1060,7 @@ test "a notice waits for its own explanation, and no other" with scenarios {
     expect Phone.tries().size == 1
     rename(second_blocked, "www/aside-2")
     wait(3s)
-    expect Phone.tries().map(told => copy told.message) == explanations()
+    expect messages(Phone.tries()) == explanations()
   })
 }
 
@@ -1080,7 +1070,7 @@ const old_approved: [u8] = embed "old_states/approved.bin"
 test "a site with an older state gets no notice until its next probation" with scenarios {
   with_config(bistro_told, () => {
     release("v2", [("/", 200, 1)])
-    scenarios.write_file("www/bistro/current.probation/state", old_approved)
+    scenarios.write_file(state_file, old_approved)
     _ = start_watching()
     wait(2m)
     expect Phone.tries() == [] and status_lines() == ["bistro/current: v2 is live and trusted."]
@@ -1273,10 +1263,10 @@ const no_link = "there's no symbolic link of that name"
 
 test "a minute of trouble is told once, and so is its end" with scenarios {
   with_v1(bistro_told, usual, _ => {
-    remove_link()
+    move_link_away()
     wait(30s)
     release("v1")
-    remove_link()
+    move_link_away()
     wait(59s)
     expect Phone.tries() == []
     wait(3s)
@@ -1285,7 +1275,7 @@ test "a minute of trouble is told once, and so is its end" with scenarios {
     release("v1")
     wait(2m)
     expect kinds(Phone.tries()) == ["trouble", "recovered"]
-    expect Phone.received().map(told => copy told.message) == [no_link, "Working again."]
+    expect messages(Phone.received()) == [no_link, "Working again."]
   })
 }
 
@@ -1327,7 +1317,7 @@ test "trouble and its end don't outlast a stop or a kill" with scenarios {
   is_trouble_delivered = each(false, true)
   with_v1(bistro_told, usual, process => {
     if not is_trouble_delivered { Phone.set_conduct(:broken, "bistro") }
-    remove_link()
+    move_link_away()
     wait(65s)
     Phone.set_conduct(:broken, "bistro")
     if is_trouble_delivered { release("v1") }
@@ -1395,7 +1385,7 @@ test "each loss of the log is logged once, and a long one is told, whatever else
       match outage.meanwhile {
         :nothing => {}
         :deployment => deploy("r{number}")
-        :link_away => remove_link()
+        :link_away => move_link_away()
         :disk_full => visit("/", 200, 1)
       }
 
@@ -1414,7 +1404,7 @@ test "each loss of the log is logged once, and a long one is told, whatever else
 
       expect times_logged(process, no_log) == number + 1
       scenarios.set_disk_fault(:ok)
-      if outage.meanwhile is :link_away { rename("www/bistro/aside", "www/bistro/current") }
+      if outage.meanwhile is :link_away { move_link_back() }
       wait(3s)
       if outage.is_long { expected.push("trouble") }
       expect kinds(Phone.received()).filter(kind => kind != "canceled") == expected
@@ -1487,9 +1477,9 @@ test "whatever the command does, the verdicts are the same and each is told once
         }
         :quiet_release => answer([("/menu", 500, 3)])
         :link_outage => {
-          remove_link()
+          move_link_away()
           wait(65s)
-          rename("www/bistro/aside", "www/bistro/current")
+          move_link_back()
           wait(3s)
         }
         :command(conduct) => Phone.set_conduct(conduct, "bistro")
@@ -1503,7 +1493,7 @@ test "whatever the command does, the verdicts are the same and each is told once
     restart_noting(edit process, :killed, edit unrecorded)
     received = received_once(unrecorded)
     sent = received.filter(is_ending)
-    expect kinds(sent) == endings and sent.map(told => copy told.message) == explanations()
+    expect kinds(sent) == endings and messages(sent) == explanations()
     expect waiting_line() is none
     for probation in received.split_where(is_ending) {
       for kind in ["warning", "reminder"] { expect probation.count(told => told.kind == kind) <= 1 }
@@ -1719,9 +1709,9 @@ test "requests while the link was away aren't blamed when the log is read again"
   with_v1(default_policy, usual_queries, process => {
     release("v2")
     answer([])
-    rename("www/bistro/current", "www/bistro/aside")
+    move_link_away()
     answer([asked("p=menu", 404, 50)])
-    rename("www/bistro/aside", "www/bistro/current")
+    move_link_back()
     wait(3s)
     relist(edit process, ["p"])
     answer(usual_queries)
@@ -2129,9 +2119,9 @@ test "with the whole log, a changed site has the figures of one that always had 
         })
         :return_to_v1 => deploy_twins("v1")
         :link_away => {
-          for site in twin_sites { rename("www/{site}/current", "www/{site}/aside") }
+          for site in twin_sites { move_link_away(site) }
           visit_twins([(:menu, :gone, 2)])
-          for site in twin_sites { rename("www/{site}/aside", "www/{site}/current") }
+          for site in twin_sites { move_link_back(site) }
           wait(3s)
         }
       }
@@ -2222,7 +2212,7 @@ test "refused HEADs that an older state counted aren't taken for failures that t
   with_config(default_policy, () => {
     release("v1")
     answer(usual_queries + [("HEAD /index.php", 405, 2)])
-    scenarios.write_file("www/bistro/current.probation/state", old_refused_heads)
+    scenarios.write_file(state_file, old_refused_heads)
     if each(false, true) { stop(start_watching()) }
     write_config(listing(["p"]))
     _ = start_watching()
@@ -2241,9 +2231,7 @@ test "refused HEADs don't stand in for the 404s that the log has lost" with scen
     release("v1")
     answer(usual_queries + [("HEAD /index.php", 405, 2)])
     is_upgraded = each(false, true)
-    if is_upgraded {
-      scenarios.write_file("www/bistro/current.probation/state", old_refused_heads)
-    }
+    if is_upgraded { scenarios.write_file(state_file, old_refused_heads) }
 
     var process = start_watching()
     release("v2")

@@ -4,53 +4,42 @@ import io
 import system
 import server/scenarios { main_host }
 
-pub fn rename(from: Path, to: Path) {
-  main_host().run_function(() => io.rename(from, to) catch e { panic("the rename failed: {e}") })
+// Makes calls on the simulated machine's files, none of which may fail.
+pub fn on_disk<R>(calls: fn() -> R fails io.Error) -> R {
+  main_host().run_function(() => calls() catch e { panic("the test's own call failed: {e}") })
 }
 
-pub fn make_folder(path: Path) {
-  main_host().run_function(() => io.make_folders(path) catch e { panic("mkdir failed: {e}") })
-}
+pub fn rename(from: Path, to: Path) { on_disk(() => io.rename(from, to)) }
 
-pub fn chmod(path: Path, mode: Int) {
-  main_host()
-    .run_function(() => file_details.chmod(path, mode) catch e { panic("chmod failed: {e}") })
+pub fn make_folder(path: Path) { on_disk(() => io.make_folders(path)) }
+
+pub fn chmod(path: Path, mode: Int) { on_disk(() => file_details.chmod(path, mode)) }
+
+pub fn make_link(target: Str, at: Path) {
+  on_disk(() => file_details.make_symlink(system.any_path(target), at))
 }
 
 pub fn deploy(release: Str, site: Str = "bistro") {
   scenarios.write_file("www/{site}/{release}/index.html", "")
-  main_host().run_function(() => {
-    {
-      file_details.make_symlink(system.any_path(release), "www/{site}/next")
-      io.rename("www/{site}/next", "www/{site}/current")
-    } catch e {
-      panic("the deployment failed: {e}")
-    }
-  })
+  make_link(release, "www/{site}/next")
+  rename("www/{site}/next", "www/{site}/current")
 }
 
 // Makes a link that's to be moved into place later.
 pub fn stage(release: Str, site: Str = "bistro") {
   scenarios.write_file("www/{site}/{release}/index.html", "")
-  main_host().run_function(() => {
-    file_details.make_symlink(system.any_path(release), "www/{site}/staged") catch e {
-      panic("the link can't be made: {e}")
-    }
-  })
+  make_link(release, "www/{site}/staged")
 }
 
-pub fn remove_link() { rename("www/bistro/current", "www/bistro/aside") }
+pub fn move_link_away(site: Str = "bistro") { rename("www/{site}/current", "www/{site}/aside") }
+pub fn move_link_back(site: Str = "bistro") { rename("www/{site}/aside", "www/{site}/current") }
 
 pub fn live(site: Str = "bistro") -> Text {
-  main_host().run_function(() => {
-    file_details.link_target("www/{site}/current").utf8_lossy() catch e { "{e}" }
-  })
+  on_disk(() => file_details.link_target("www/{site}/current").utf8_lossy())
 }
 
 // Returns the second of the last switch.
 pub fn switched_at(site: Str = "bistro") -> Moment {
-  main_host().run_function(() => {
-    link = file_details.metadata("www/{site}/current", false) catch _ { none }
-    (link else panic("there's a live link")).changed.moment().round_down(1s)
-  })
+  link = on_disk(() => file_details.metadata("www/{site}/current", false))
+  (link else panic("there's a live link")).changed.moment().round_down(1s)
 }

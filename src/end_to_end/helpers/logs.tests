@@ -2,7 +2,7 @@
 import io
 import server/scenarios { main_host, wait }
 import /src/samples { log_line }
-import ./files { make_folder, rename }
+import ./files { make_folder, on_disk, rename }
 
 // A page, a status and the number of times in a row that it was answered. The page is a path, which
 // may have a method before it.
@@ -29,9 +29,7 @@ pub fn lines_of(runs: [Run], at: Moment) -> Text {
 }
 
 pub fn append_to_log(lines: Str, site: Str = "bistro") {
-  main_host().run_function(() => {
-    io.append_lines("./{site}.log", lines) catch e { panic("the log can't be written: {e}") }
-  })
+  on_disk(() => io.append_lines("./{site}.log", lines))
 }
 
 // Logs one run, and doesn't wait for the watcher.
@@ -45,11 +43,7 @@ pub fn answer(runs: [Run]) {
   wait(3s)
 }
 
-pub fn truncate_log() {
-  main_host().run_function(() => {
-    io.open_to_write("bistro.log").resize(0) catch e { panic("the log can't be emptied: {e}") }
-  })
-}
+pub fn truncate_log() { on_disk(() => io.open_to_write("bistro.log").resize(0)) }
 
 pub fn drop_first_line(site: Str = "bistro") {
   log = scenarios.read_file("./{site}.log") else panic("it has been written")

@@ -2,7 +2,7 @@
 import io
 import tasks
 
-// How the owner's command, `tell`, behaves for a site.
+// How the command behaves for a site.
 pub type Conduct = works | broken | hangs | slow
 
 pub data Told { site: Text, kind: Text, message: Text, at: Moment }
@@ -51,3 +51,5 @@ pub fn tell() -> u8 {
 pub fn kinds(notices: [Told], site: Str = "bistro") -> List<Text> {
   notices.filter(told => told.site == "{site}/current").map(told => copy told.kind)
 }
+
+pub fn messages(notices: [Told]) -> List<Text> { notices.map(told => copy told.message) }

@@ -1,8 +1,8 @@
 // Reads what the watcher has to say: its explanations, and the output of `status`.
 import io
 import time
-import server/scenarios { main_host, run_command }
-import ./files { live, make_folder }
+import server/scenarios { run_command }
+import ./files { live, make_folder, on_disk }
 import ./logs { now }
 
 pub const v2_rolled_back = "Rolled back: v2 was clearly worse than v1, which is live again."
@@ -10,13 +10,10 @@ pub const menu_is_worse = "/index.php?p=menu | strict | 0 of 40 | 3 of 3 | CLEAR
 
 // Returns the text of each explanation, oldest first.
 pub fn explanations(site: Str = "bistro") -> List<Text> {
-  main_host().run_function(() => {
-    folder: Path = "www/{site}/current.probation"
-    io.list_names(folder)
-        .filter(name => name.ends_with(".txt"))
-        .map(name => io.read_text("{folder}/{name}")) catch e {
-      panic("the explanations can't be read: {e}")
-    }
+  folder: Path = "www/{site}/current.probation"
+  on_disk(() => {
+    names = io.list_names(folder).filter(name => name.ends_with(".txt"))
+    names.map(name => io.read_text("{folder}/{name}"))
   })
 }
 

@@ -75,8 +75,8 @@ pub fn restart(edit process: HostProcess, how: Break = :stopped, meanwhile: fn()
 
 pub fn do_nothing() {}
 
-pub fn restart_with(edit process: HostProcess, listed: ConfigFile) {
-  restart(edit process, :stopped, () => write_config(listed))
+pub fn restart_with(edit process: HostProcess, config: ConfigFile) {
+  restart(edit process, :stopped, () => write_config(config))
 }
 
 // Restarts the watcher with other page parameters, and with none of the log's lines so far if
