@@ -4,7 +4,8 @@ import sim
 import time
 import unix
 import server/scenarios { CommandResult, HostProcess, main_host, run_command, wait }
-import ./samples { log_line }
+import /src/requests { Outcome }
+import ./samples { is_failure, log_line, status_of }
 import ./end_to_end/helpers/configs {
   ConfigFile, LimitSettings, PolicySettings, bistro_on_20, bistro_told, bistro_with, both_on_20,
   both_told, default_policy, listing, reminding_after, site_named, write_config,
@@ -14,8 +15,8 @@ import ./end_to_end/helpers/files {
   switched_at,
 }
 import ./end_to_end/helpers/logs {
-  Run, answer, append_to_log, asked, break_log, crashing_menu, drop_first_line, good_menu, mend_log,
-  now, truncate_log, usual, usual_queries, visit,
+  Run, answer, append_to_log, asked, break_log, crashing_menu, drop_first_line, good_menu, lines_of,
+  mend_log, now, truncate_log, usual, usual_queries, visit,
 }
 import ./end_to_end/helpers/phone { Conduct, FakePhone, Phone, Told, kinds, messages }
 import ./end_to_end/helpers/reports {
@@ -710,21 +711,10 @@ type Delay = no_delay | watcher_down(Break) | server_buffer | log_broken | just_
 // The deployment may take the link away for a while, and the 404s of that while are nobody's.
 data Handover { delay: Delay, has_gap: Bool }
 
-type Answer = ok | missing | crash
-type Answers = List<Answer> where it.size <= 6
+type Answers = List<Outcome> where it.size <= 6
 
-fn menu_lines(answers: [Answer]) -> Text {
-  answers
-    .map(given => {
-      status = match given {
-        :ok => 200
-        :missing => 404
-        :crash => 500
-      }
-
-      log_line(now(), "GET /menu HTTP/1.1", status)
-    })
-    .join("")
+fn menu_lines(answers: [Outcome]) -> Text {
+  lines_of(answers.map(outcome => (copy "/menu", status_of(outcome), 1)), now())
 }
 
 test "the trusted release's requests are its history, however late they're read" (
@@ -770,7 +760,7 @@ test "the trusted release's requests are its history, however late they're read"
 
     wait(3s)
     answer([("/menu", 200, 100)])
-    failures = last.count(given => given is not :ok)
+    failures = last.count(is_failure)
     expect has_verdict("v2", :approved, on: 100)
     expect row_for("/menu") is some(row)
       and row.starts_with("/menu | strict | {failures} of {40 + last.size} | 0 of 100 | ")
@@ -2036,16 +2026,8 @@ table Query | text: Str {
   tracked   | "/index.php?p=menu&utm=ig"
 }
 
-table Reply | status: Int {
-  served    | 200
-  moved     | 301
-  gone      | 404
-  crashed   | 500
-  timed_out | 504
-}
-
 type Few = Int where 1 <= it <= 4
-type Visits = List<(Query, Reply, Few)> where it.size <= 4
+type Visits = List<(Query, Outcome, Few)> where it.size <= 4
 
 // What happens to a site before some more visits.
 type Turn =
@@ -2064,10 +2046,10 @@ fn twins(bistro: PolicySettings, cafe: PolicySettings) -> ConfigFile {
   ConfigFile { sites: [site_named("bistro", bistro), site_named("cafe", cafe)] }
 }
 
-fn visit_twins(visits: [(Query, Reply, Few)]) {
+fn visit_twins(visits: [(Query, Outcome, Few)]) {
   at = now()
-  lines = visits.map(((query, reply, times)) => {
-    log_line(at, "GET {query.text} HTTP/1.1", reply.status).repeat(times)
+  lines = visits.map(((query, outcome, times)) => {
+    log_line(at, "GET {query.text} HTTP/1.1", status_of(outcome)).repeat(times)
   })
 
   for site in twin_sites { append_to_log(lines.join(""), site) }
@@ -2120,7 +2102,7 @@ test "with the whole log, a changed site has the figures of one that always had 
         :return_to_v1 => deploy_twins("v1")
         :link_away => {
           for site in twin_sites { move_link_away(site) }
-          visit_twins([(:menu, :gone, 2)])
+          visit_twins([(:menu, :missing, 2)])
           for site in twin_sites { move_link_back(site) }
           wait(3s)
         }
@@ -2137,7 +2119,7 @@ test "with the whole log, a changed site has the figures of one that always had 
     if live() == "v1" { deploy_twins("v2") }
 
     // A crash gives each page a row, with its history.
-    visit_twins(Query.all.map(query => (query, Reply.crashed, Few(1))))
+    visit_twins(Query.all.map(query => (query, Outcome.server_error, Few(1))))
     stop(process)
     shown = status_lines().filter(line => not line.starts_with("Latest report: "))
     cafe = shown.find_where(line => line.starts_with("cafe/")) else panic("it's listed")

@@ -25,6 +25,14 @@ pub fn is_absent(answers: [Outcome]) -> Bool {
   answers.has(:missing) and answers.all(outcome => outcome is :missing | :moved)
 }
 
+pub table status_of(outcome: Outcome) -> Int {
+  :served       => 200
+  :moved        => 301
+  :missing      => 404
+  :server_error => 500
+  :timed_out    => 504
+}
+
 pub fn log_line(at: Moment, request: Str, status: Int) -> Text {
   date = time.date(at)
   day = "{date.day.zero_pad(2)}/{time.month_names[date.month - 1][..3]}/{date.year}"

@@ -1,6 +1,6 @@
 import ./query
 import ./requests { Outcome }
-import ./samples { is_absent, is_failure, log_line, page, traffic_of }
+import ./samples { is_absent, is_failure, log_line, page, status_of, traffic_of }
 import ./traffic { Recent }
 import ./verdict { Earlier }
 
@@ -409,15 +409,7 @@ type Answers = List<(Query, Outcome, Times)>
 
 fn lines_of(answers: Answers, at: Moment) -> List<Text> {
   answers.flat_map(((query, outcome, times)) => {
-    status = match outcome {
-      :served => 200
-      :moved => 301
-      :missing => 404
-      :server_error => 500
-      :timed_out => 504
-    }
-
-    List.filled(times, log_line(at, "GET /{query.text} HTTP/1.1", status))
+    List.filled(times, log_line(at, "GET /{query.text} HTTP/1.1", status_of(outcome)))
   })
 }
 
