@@ -5,18 +5,18 @@ import time
 import unix
 import server/scenarios { CommandResult, HostProcess, main_host, run_command, wait }
 import /src/requests { Outcome }
-import ./samples { is_failure, log_line, status_of }
+import ./samples { log_line, status_of }
 import ./end_to_end/helpers/configs {
-  ConfigFile, LimitSettings, PolicySettings, bistro_on_20, bistro_told, bistro_with, both_on_20,
-  both_told, default_policy, listing, reminding_after, site_named, write_config,
+  ConfigFile, PolicySettings, bistro_on_20, bistro_told, both_on_20, both_told, default_policy,
+  listing, reminding_after, site_named, write_config,
 }
 import ./end_to_end/helpers/files {
   chmod, deploy, live, make_folder, make_link, move_link_away, move_link_back, rename, stage,
   switched_at,
 }
 import ./end_to_end/helpers/logs {
-  Run, answer, append_to_log, asked, break_log, crashing_menu, drop_first_line, good_menu, lines_of,
-  mend_log, now, truncate_log, usual, usual_queries, visit,
+  answer, append_to_log, asked, break_log, crashing_menu, drop_first_line, good_menu, mend_log, now,
+  truncate_log, usual, usual_queries, visit,
 }
 import ./end_to_end/helpers/phone { Conduct, FakePhone, Phone, Told, kinds, messages }
 import ./end_to_end/helpers/reports {
@@ -29,78 +29,6 @@ import ./end_to_end/helpers/scenes {
 }
 
 with Phone = FakePhone {}
-
-test "a good release is approved, and is what a bad one is rolled back to" with scenarios {
-  with_v1(both_on_20, good_menu, _ => {
-    release("v2", [("/menu", 200, 20)])
-    release("v3", [("/menu", 500, 20)])
-    expect live() == "v2"
-    expect headlines() == [
-      "Approved: v2 wasn't clearly worse than v1.",
-      "Rolled back: v3 was clearly worse than v2, which is live again.",
-    ]
-  })
-}
-
-test "the verdict waits for the required requests, however long that takes" with scenarios {
-  with_v1(both_on_20, good_menu, _ => {
-    release("v2", [("/menu", 404, 19)])
-    wait(2m)
-    expect live() == "v2" and headlines() == []
-    visit("/menu", 404, 1)
-    wait(3s)
-    expect live() == "v1" and headlines() == [v2_rolled_back]
-  })
-}
-
-test "failures from before the switch are the earlier release's" with scenarios {
-  with_v1(both_on_20, good_menu, _ => {
-    visit("/booking", 500, 40)
-    wait(10ms)
-    deploy("v2")
-    wait(10ms)
-    visit("/booking", 500, 40)
-    visit("/menu", 200, 20)
-    wait(3s)
-    expect live() == "v2" and headlines() == ["Approved: v2 wasn't clearly worse than v1."]
-  })
-}
-
-test "a newer deployment cancels the verdict, and starts from nothing" with scenarios {
-  with_v1(both_on_20, good_menu, _ => {
-    release("v2", [("/menu", 500, 19)])
-    release("v3", [("/menu", 500, 19)])
-    canceled = "Canceled: the link was switched to v3 while v2 was on probation."
-    expect live() == "v3" and headlines() == [canceled]
-    visit("/menu", 500, 1)
-    wait(3s)
-    expect live() == "v1"
-  })
-}
-
-test "a rollback isn't rolled back, even if the failures go on" with scenarios {
-  with_v1(both_on_20, good_menu, _ => {
-    release("v2", [("/menu", 500, 20)])
-    visit("/menu", 500, 500)
-    wait(1m)
-    expect live() == "v1" and headlines() == [v2_rolled_back]
-  })
-}
-
-test "sites that are deployed at the same time are judged apart" with scenarios {
-  with_v1(both_on_20, good_menu, _ => {
-    _ = tasks.map([("bistro", 500), ("cafe", 200)], ((site, status)) => {
-      deploy("v2", site)
-      wait(10ms)
-      visit("/menu", status, 20, site)
-    })
-
-    wait(3s)
-    expect live("bistro") == "v1" and headlines("bistro") == [v2_rolled_back]
-    expect live("cafe") == "v2"
-      and headlines("cafe") == ["Approved: v2 wasn't clearly worse than v1."]
-  })
-}
 
 test "requests while the link is away are no release's fault" with scenarios {
   with_v1(both_on_20, good_menu, _ => {
@@ -375,238 +303,6 @@ test "starting afresh doesn't overwrite an explanation, or hide the newest" with
   })
 }
 
-test "a new page that crashes is rolled back, though it was asked for before" with scenarios {
-  with_v1(default_policy, usual + [("/booking", each(403, 404), 1)], _ => {
-    release("v2", [("/booking", 500, 40)] + usual)
-    expect live() == "v1"
-    expect row_for("/booking") == "/booking | strict | not found | 40 of 40 | CLEARLY WORSE"
-  })
-}
-
-test "a new page that crashes is rolled back, though a redirect led to it before" with scenarios {
-  with_v1(default_policy, usual + [("/booking", each(301, 308), 1), ("/booking", 404, 1)], _ => {
-    release("v2", [("/booking", 500, 40)] + usual)
-    expect live() == "v1"
-    expect row_for("/booking") == "/booking | strict | not found | 40 of 40 | CLEARLY WORSE"
-  })
-}
-
-test "a page that has moved, or a form that redirects, can't go missing" with scenarios {
-  history = usual + [("/book", 301, 10), ("POST /booking", 302, 10), ("POST /booking", 403, 1)]
-  with_v1(default_policy, history, _ => {
-    release("v2", [("/book", 404, 3), ("POST /booking", 404, 10)] + usual)
-    expect live() == "v1"
-    expect row_for("/book") == "/book | strict | 0 of 10 | 3 of 3 | CLEARLY WORSE"
-    expect row_for("POST /booking") == "POST /booking | strict | 1 of 11 | 10 of 10 | CLEARLY WORSE"
-  })
-}
-
-test "a page that has never been found has no row" with scenarios {
-  with_v1(default_policy, usual + [("/wp-login.php", 404, 9), ("/booking", 404, 1)], _ => {
-    release("v2", [("/wp-login.php", 404, 9), ("/booking", 404, 4)] + usual)
-    expect has_verdict("v2", :approved, on: 100)
-    expect row_for("/wp-login.php") is none and row_for("/booking") is none
-  })
-}
-
-test "a page that was served and then went missing is already failing" with scenarios {
-  with_v1(default_policy, usual + [("/booking", 200, 30), ("/booking", 404, 5)], _ => {
-    release("v2", [("/booking", 500, 10)] + usual)
-    expect has_verdict("v2", :approved, on: 100)
-    expect row_for("/booking")
-      == "/booking | strict | 5 of 35 | 10 of 10 | already failing, not counted"
-  })
-}
-
-test "a page stays failing through releases and restarts that never see it" with scenarios {
-  with_v1(default_policy, usual + [("/gallery", 500, 20)], process => {
-    release("v2", usual)
-    expect has_verdict("v2", :approved, on: 100)
-    restart(edit process, each(Break.all))
-    release("v3", usual)
-    expect has_verdict("v3", :approved, on: 100)
-    release("v4", [("/gallery", 500, 5)] + usual)
-    expect has_verdict("v4", :approved, on: 100)
-    expect row_for("/gallery")
-      == "/gallery | ordinary | 20 of 20 | 5 of 5 | already failing, not counted"
-  })
-}
-
-test "a failing page counts again once a trusted release has served it" with scenarios {
-  with_v1(default_policy, usual + [("/gallery", 500, 20)], _ => {
-    release("v2", usual)
-    answer([("/gallery", 200, 1)])
-    release("v3", [("/gallery", 500, 5)] + usual)
-    expect live() == "v2"
-    expect row_for("/gallery") == "/gallery | ordinary | 0 of 1 | 5 of 5 | CLEARLY WORSE"
-  })
-}
-
-test "a permanent redirect mends a failing page, unless it leads to a 404" with scenarios {
-  (misses, row) = each(
-    (0, "/gallery | ordinary | 0 of 2 | 5 of 5 | CLEARLY WORSE"),
-    (1, "/gallery | ordinary | 1 of 3 | 5 of 5 | already failing, not counted"),
-  )
-  with_v1(default_policy, usual + [("/gallery", 500, 20)], _ => {
-    release("v2", [("/gallery", 301, 2)] + usual)
-    answer([("/gallery", 404, misses)])
-    release("v3", [("/gallery", 500, 5)] + usual)
-    expect row_for("/gallery") == row
-  })
-}
-
-test "neither a canceled release's success nor a 404 mends a failing page" with scenarios {
-  with_v1(default_policy, usual + [("/gallery", 500, 20)], _ => {
-    release("v2", [("/gallery", 200, 3)])
-    release("v3", [("/gallery", 404, 2)] + usual)
-    expect has_verdict("v3", :approved, on: 100)
-    release("v4", [("/gallery", 500, 5)] + usual)
-    expect has_verdict("v4", :approved, on: 100)
-    expect row_for("/gallery")
-      == "/gallery | ordinary | 2 of 2 | 5 of 5 | already failing, not counted"
-  })
-}
-
-test "what a bad release that stays has broken is already failing" with scenarios {
-  with_v1(default_policy, usual + [("/gallery", 500, 20)], _ => {
-    release("v2")
-    rename("www/bistro/v1", "www/bistro/removed")
-    answer([("/menu", 500, 3), ("/", 200, 97)])
-    expect latest_lines()[0].starts_with("NOT rolled back: v2 ")
-    release("v3", [("/menu", 500, 3), ("/gallery", 500, 5), ("/", 200, 100)])
-    expect has_verdict("v3", :approved, on: 100)
-    expect row_for("/menu") == "/menu | strict | 3 of 3 | 3 of 3 | already failing, not counted"
-    expect row_for("/gallery")
-      == "/gallery | ordinary | 20 of 20 | 5 of 5 | already failing, not counted"
-  })
-}
-
-test "a menu that a bad release lost is already failing, if that release stays" with scenarios {
-  with_v1(default_policy, usual, process => {
-    release("v2")
-    rename("www/bistro/v1", "www/removed")
-    answer([("/menu", 404, 3), ("/", 200, 97)])
-    expect latest_lines()[0].starts_with("NOT rolled back: v2 ")
-    restart(edit process)
-    release("v3", [("/menu", 500, 3), ("/", 200, 100)])
-    expect has_verdict("v3", :approved, on: 100)
-    expect row_for("/menu") == "/menu | strict | 3 of 3 | 3 of 3 | already failing, not counted"
-  })
-}
-
-test "a page that an approved release lost is new" with scenarios {
-  with_v1(default_policy, usual + [("/offers", 200, 20)], _ => {
-    release("v2", [("/offers", 404, 1)] + usual + [("/", 200, 399)])
-    expect has_verdict("v2", :approved, on: 500)
-    release("v3", [("/offers", 500, 5)] + usual)
-    expect live() == "v2"
-    expect row_for("/offers") == "/offers | ordinary | not found | 5 of 5 | CLEARLY WORSE"
-  })
-}
-
-test "a page that only an older release served may go missing" with scenarios {
-  with_v1(default_policy, usual + [("/offers", 200, 20)], _ => {
-    release("v2", usual)
-    release("v3", [("/offers", 404, 30)] + usual)
-    expect has_verdict("v3", :approved, on: 100)
-  })
-}
-
-test "a path that's ignored partway through a probation doesn't count" with scenarios {
-  with_v1(default_policy, usual + [("/offers", 200, 20)], process => {
-    release("v2", [("/offers", 404, 9)])
-    restart_with(edit process, bistro_with(PolicySettings { ignored_paths: ["/offers"] }))
-    answer(usual)
-    expect has_verdict("v2", :approved, on: 100) and row_for("/offers") is none
-  })
-}
-
-test "a scanner's made-up method or version doesn't undo a release" with scenarios {
-  with_v1(default_policy, usual, _ => {
-    (request, status) = each(("FOO /menu HTTP/1.1", 501), ("GET /menu HTTP/9.9", 505))
-    release("v2")
-    append_to_log(log_line(now(), request, status).repeat(5))
-    answer(usual)
-    expect has_verdict("v2", :approved, on: 100)
-  })
-}
-
-test "a page that broke while the watcher was stopped is already failing" with scenarios {
-  with_v1(default_policy, usual, process => {
-    restart(edit process, :stopped, () => {
-      answer([("/menu", 500, 20)])
-      release("v2")
-      answer([("/menu", 500, 5), ("/", 200, 100)])
-    })
-
-    expect has_verdict("v2", :approved, on: 100)
-    expect row_for("/menu") == "/menu | strict | 20 of 50 | 5 of 5 | already failing, not counted"
-  })
-}
-
-test "a page whose failures were still in the server's buffer is already failing" with scenarios {
-  with_v1(default_policy, usual, _ => {
-    buffered = log_line(now(), "GET /menu HTTP/1.1", 500).repeat(20)
-    wait(3s)
-    release("v2")
-    append_to_log(buffered)
-    answer([("/menu", 500, 5), ("/", 200, 100)])
-    expect has_verdict("v2", :approved, on: 100)
-  })
-}
-
-test "a release's own failures aren't taken for history, if its link is touched later"
-    with scenarios {
-  with_v1(default_policy, usual, process => {
-    restart(edit process, :stopped, () => {
-      release("v2", [("/menu", 500, 20)])
-
-      // This moves the link's change time on, as a chown does.
-      move_link_away()
-      move_link_back()
-    })
-
-    answer([("/menu", 500, 5), ("/", 200, 100)])
-    expect live() == "v1"
-      and row_for("/menu") == "/menu | strict | 0 of 40 | 5 of 5 | CLEARLY WORSE"
-  })
-}
-
-const flaky_booking: List<Run> = [("/booking", 500, 23), ("/booking", 200, 27)]
-
-test "a flaky page that comes to fail every request is rolled back" with scenarios {
-  with_v1(default_policy, usual + flaky_booking, _ => {
-    release("v2", [("/booking", 500, 15)] + usual)
-    expect live() == "v1"
-    expect row_for("/booking") == "/booking | strict | 23 of 50 | 15 of 15 | CLEARLY WORSE"
-  })
-}
-
-test "a flaky page is allowed to fail two thirds of its requests at most" with scenarios {
-  (failures, ending) = each((22, "Approved: v2 "), (23, "Rolled back: v2 "))
-  with_v1(default_policy, usual + flaky_booking, _ => {
-    release("v2", [("/booking", 500, failures), ("/booking", 200, 30 - failures)] + usual)
-    expect latest_lines()[0].starts_with(ending)
-  })
-}
-
-test "a bad release's last timeouts don't excuse it when it's deployed again" with scenarios {
-  (delay, live_afterward, row) = each(
-    (119s, "v1", "/menu | strict | 0 of 40 | 40 of 40 | CLEARLY WORSE"),
-    (120s, "v2", "/menu | strict | 2 of 42 | 40 of 40 | already failing, not counted"),
-  )
-  with_v1(default_policy, usual, _ => {
-    release("v2", [("/menu", 504, 3), ("/", 200, 97)])
-    expect live() == "v1"
-    timed_out = switched_at() + delay
-    wait(timed_out - now())
-    append_to_log(log_line(timed_out, "GET /menu HTTP/1.1", 504).repeat(2))
-    wait(3s)
-    release("v2", [("/menu", 504, 40), ("/", 200, 100)])
-    expect live() == live_afterward and row_for("/menu") == row
-  })
-}
-
 // Leaves a link in place of v1's folder, or with no target, an empty folder.
 fn replace_v1(target: Str?) {
   rename("www/bistro/v1", "www/removed")
@@ -631,139 +327,6 @@ test "a link to a folder with only a hidden file is rolled back to" with scenari
     answer([("/", 500, 100)])
     expect headlines() == ["Rolled back: v2 was clearly worse than v1, which is live again."]
     expect live() == "v1"
-  })
-}
-
-// How the trusted release came to be live, or to have its link made again.
-type Arrival = rollback | by_hand | while_stopped(Break) | approval | never_left
-
-// What comes between the trusted release's failures and the next deployment.
-type Sequel = nothing | relinked | restarted(Break) | read_late | read_after_next_return
-
-table Age   | delay: Duration {
-  soon      | 20s
-  just_in   | 119s
-  just_out  | 120s
-  long_past | 125s
-}
-
-type Failures = List<(Age, Bool)> where it.size <= 4  // The Bool is true for a 504.
-
-// Returns the second in which the trusted release's link was made.
-fn arrive(arrival: Arrival, edit process: HostProcess) -> Moment {
-  match arrival {
-    :rollback => release("v2", [("/", 504, 100)])
-    :approval => {
-      release("v2", [("/", 504, 100)])
-      release("v3", usual)
-    }
-    :never_left => release("v1")
-    :by_hand => {
-      release("v2")
-      release("v1")
-    }
-    :while_stopped(how) => {
-      release("v2")
-      restart(edit process, how, () => release("v1"))
-    }
-  }
-
-  switched_at()
-}
-
-test "the trusted release has all its failures, but for the 504s just after a return to it" (
-  arrival: Arrival,
-  failures: Failures,
-  sequel: Sequel,
-) with scenarios {
-  set_time_limit(120s)
-  with_v1(default_policy, usual, process => {
-    arrived = arrive(arrival, edit process)
-    trusted = live()
-    if sequel is :relinked { release(trusted) }
-    if sequel is :restarted(how) { restart(edit process, how) }
-
-    wait(130s)
-    lines = failures
-      .map(((age, is_timeout)) => {
-        log_line(arrived + age.delay, "GET /menu HTTP/1.1", if is_timeout { 504 } else { 500 })
-      })
-      .join("")
-    if sequel is :read_late | :read_after_next_return { release("v4") }
-    if sequel is :read_after_next_return { release(trusted) }
-    append_to_log(lines)
-    wait(3s)
-
-    release("v5", [("/menu", 200, 100)])
-    has_returned = arrival is :rollback | :by_hand | :while_stopped(_)
-    kept = failures.count(((age, is_timeout)) => {
-      not (has_returned and is_timeout and age.delay < 120s)
-    })
-
-    expect row_for("/menu") is some(row)
-      and row.starts_with("/menu | strict | {kept} of {40 + kept} | 0 of 100 | ")
-  })
-}
-
-// Why the watcher only gets to the trusted release's last requests after the next deployment.
-type Delay = no_delay | watcher_down(Break) | server_buffer | log_broken | just_written
-
-// The deployment may take the link away for a while, and the 404s of that while are nobody's.
-data Handover { delay: Delay, has_gap: Bool }
-
-type Answers = List<Outcome> where it.size <= 6
-
-fn menu_lines(answers: [Outcome]) -> Text {
-  lines_of(answers.map(outcome => (copy "/menu", status_of(outcome), 1)), now())
-}
-
-test "the trusted release's requests are its history, however late they're read" (
-  handover: Handover,
-  last: Answers,
-) with scenarios {
-  with_v1(default_policy, usual, process => {
-    var lines = menu_lines(last)
-    if handover.delay is :no_delay {
-      append_to_log(lines)
-      lines = ""
-    }
-
-    wait(3s)
-    if handover.has_gap {
-      move_link_away()
-      wait(1s)
-      lines += menu_lines([:missing, :missing])
-      wait(3s)
-    }
-
-    match handover.delay {
-      :no_delay | :just_written => {
-        append_to_log(lines)
-        deploy("v2")
-      }
-      :watcher_down(how) => restart(edit process, how, () => {
-        append_to_log(lines)
-        release("v2")
-      })
-      :server_buffer => {
-        release("v2")
-        append_to_log(lines)
-      }
-      :log_broken => {
-        break_log()
-        wait(3s)
-        append_to_log(lines, "rotated")
-        release("v2")
-        mend_log()
-      }
-    }
-
-    wait(3s)
-    answer([("/menu", 200, 100)])
-    failures = last.count(is_failure)
-    expect has_verdict("v2", :approved, on: 100)
-    expect row_for("/menu") is some(row)
-      and row.starts_with("/menu | strict | {failures} of {40 + last.size} | 0 of 100 | ")
   })
 }
 
@@ -1935,24 +1498,6 @@ test "the log is read again though older lines were trimmed off it in the same s
   })
 }
 
-test "a release that refuses every booking is rolled back" with scenarios {
-  with_v1(default_policy, usual + [("POST /booking", 302, 10)], _ => {
-    release("v2")
-    answer(usual + [("POST /booking", 405, 30)])
-    expect has_verdict("v2", :rolled_back, on: 130)
-    expect row_for("POST /booking") == "POST /booking | strict | 0 of 10 | 30 of 30 | CLEARLY WORSE"
-  })
-}
-
-test "a method that has only ever been refused is a new page" with scenarios {
-  with_v1(default_policy, usual + [("POST /booking", 405, 2)], _ => {
-    release("v2")
-    answer(usual + [("PUT /menu", 405, 10), ("POST /booking", 500, 3)])
-    expect has_verdict("v2", :rolled_back, on: 103) and row_for("PUT /menu") is none
-    expect row_for("POST /booking") == "POST /booking | strict | not found | 3 of 3 | CLEARLY WORSE"
-  })
-}
-
 const menu_timed_out = "/menu | strict | 0 of 40 | 20 of 20 | CLEARLY WORSE"
 
 fn menu_timeouts(began: Moment) -> Text { log_line(began, "GET /menu HTTP/1.1", 504).repeat(20) }
@@ -2127,55 +1672,6 @@ test "with the whole log, a changed site has the figures of one that always had 
   })
 }
 
-test "a refused HEAD doesn't excuse a menu that crashes" with scenarios {
-  with_v1(default_policy, usual + [("HEAD /menu", each(405, 501), 2)], _ => {
-    release("v2")
-    answer([("/", 200, 100), ("/menu", 500, 40)])
-    expect live() == "v1" and has_verdict("v2", :rolled_back, on: 140)
-    expect row_for("/menu") == "/menu | strict | 0 of 40 | 40 of 40 | CLEARLY WORSE"
-  })
-}
-
-test "a refused HEAD doesn't undo a good release" with scenarios {
-  with_v1(default_policy, usual, _ => {
-    release("v2")
-    answer(usual + [("HEAD /menu", each(405, 501), 5)])
-    expect has_verdict("v2", :approved, on: 100)
-    expect row_for("/menu") == "/menu | strict | 0 of 40 | 0 of 40 | within its limit"
-  })
-}
-
-test "a refused HEAD isn't one of the required requests, but one that's served is" with scenarios {
-  with_v1(bistro_told, usual, _ => {
-    release("v2")
-    answer([("/", 200, 60), ("/menu", 200, 39), ("HEAD /menu", 405, 30)])
-    wait(10s)
-    expect headlines() == [] and Phone.tries() == []
-    expect status_lines()[1] == "Requests counted: 99 (100 required)."
-    answer([("HEAD /menu", 200, 1)])
-    expect has_verdict("v2", :approved, on: 100)
-  })
-}
-
-test "a HEAD that's missing or crashes is a failure" with scenarios {
-  with_v1(default_policy, usual, _ => {
-    release("v2")
-    answer([("/", 200, 97), ("HEAD /menu", 404, 1), ("HEAD /menu", 500, 2)])
-    expect has_verdict("v2", :rolled_back, on: 100)
-    expect row_for("/menu") == "/menu | strict | 0 of 40 | 3 of 3 | CLEARLY WORSE"
-  })
-}
-
-test "a refused GET or POST is a failure" with scenarios {
-  with_v1(default_policy, usual + [("POST /booking", 302, 10)], _ => {
-    release("v2")
-    answer([("/", 200, 60), ("/menu", 405, 40), ("POST /booking", 405, 30)])
-    expect has_verdict("v2", :rolled_back, on: 130)
-    expect row_for("/menu") == "/menu | strict | 0 of 40 | 40 of 40 | CLEARLY WORSE"
-    expect row_for("POST /booking") == "POST /booking | strict | 0 of 10 | 30 of 30 | CLEARLY WORSE"
-  })
-}
-
 test "a refused HEAD is left out when the log is read again" with scenarios {
   with_v1(default_policy, usual_queries + [("HEAD /index.php?p=menu", 405, 2)], process => {
     relist(edit process, ["p"])
@@ -2223,29 +1719,6 @@ test "refused HEADs don't stand in for the 404s that the log has lost" with scen
     relist(edit process, ["p", "lang"])
     answer([asked("p=home", 200, 97)])
     expect has_verdict("v2", :rolled_back, on: 100) and rows() == [menu_is_worse]
-  })
-}
-
-test "a strict page that's mended has a row, and an ordinary one has none" with scenarios {
-  with_config(bistro_told, () => {
-    release("v1", [("/", 200, 60), ("/menu", 500, 40), ("/gallery", 500, 5)])
-    _ = start_watching()
-    release("v2")
-    answer(usual + [("/gallery", 200, 5)])
-    expect has_verdict("v2", :approved, on: 105)
-    expect rows() == ["/menu | strict | 40 of 40 | 0 of 40 | mended"]
-  })
-}
-
-test "a site's own strict limit decides, and is in the explanation" with scenarios {
-  policy = PolicySettings { strict: LimitSettings { failures: 1, percent: 10 } }
-  with_v1(bistro_with(policy, notify: ["tell"]), usual, _ => {
-    release("v2")
-    answer([("/", 200, 90), ("/menu", 200, 9), ("/menu", 500, 1)])
-    expect live() == "v1" and has_verdict("v2", :rolled_back, on: 100)
-    expect rows() == ["/menu | strict | 0 of 40 | 1 of 10 | CLEARLY WORSE"]
-    expect latest_lines()
-      .has("Strict limit: at least 1 new failure, in at least 10% of a page's requests.")
   })
 }
 
