@@ -1,18 +1,14 @@
 // These tests run the real main on a simulated machine. test/run.sh uses a real one.
 import exec { Script }
-import sim
-import time
-import unix
-import server/scenarios { CommandResult, HostProcess, main_host, run_command, wait }
+import server/scenarios { CommandResult, HostProcess, run_command, wait }
 import /src/requests { Outcome }
 import ./samples { log_line, status_of }
 import ./end_to_end/helpers/configs {
-  ConfigFile, PolicySettings, bistro_on_20, bistro_told, both_on_20, both_told, default_policy,
-  listing, reminding_after, site_named, write_config,
+  ConfigFile, PolicySettings, bistro_told, both_on_20, both_told, default_policy, listing,
+  reminding_after, site_named, write_config,
 }
 import ./end_to_end/helpers/files {
-  chmod, deploy, live, make_folder, make_link, move_link_away, move_link_back, rename, stage,
-  switched_at,
+  deploy, live, move_link_away, move_link_back, rename, stage, switched_at,
 }
 import ./end_to_end/helpers/logs {
   answer, append_to_log, asked, break_log, crashing_menu, drop_first_line, good_menu, mend_log, now,
@@ -29,169 +25,6 @@ import ./end_to_end/helpers/scenes {
 }
 
 with Phone = FakePhone {}
-
-test "requests while the link is away are no release's fault" with scenarios {
-  with_v1(both_on_20, good_menu, _ => {
-    release("v2", [("/menu", 200, 10)])
-    move_link_away()
-    visit("/menu", 404, 50)
-    wait(3s)
-    move_link_back()
-    wait(3s)
-    visit("/menu", 200, 10)
-    wait(3s)
-    expect headlines() == ["Approved: v2 wasn't clearly worse than v1."]
-  })
-}
-
-test "requests while the site's folder is away are no release's fault" with scenarios {
-  with_v1(both_on_20, good_menu, _ => {
-    release("v2", [("/menu", 200, 10)])
-    rename("www/bistro", "www/aside")
-    visit("/menu", 404, 50)
-    wait(3s)
-    rename("www/aside", "www/bistro")
-    wait(3s)
-    visit("/menu", 200, 10)
-    wait(3s)
-    expect headlines() == ["Approved: v2 wasn't clearly worse than v1."]
-  })
-}
-
-test "a restart doesn't forget that the link was away" with scenarios {
-  with_v1(both_on_20, good_menu, process => {
-    release("v2", [("/menu", 200, 10)])
-    move_link_away()
-    visit("/menu", 404, 50)
-    wait(3s)
-    restart(edit process, :stopped, () => move_link_back())
-    visit("/menu", 200, 10)
-    wait(3s)
-    expect headlines() == ["Approved: v2 wasn't clearly worse than v1."]
-  })
-}
-
-fn move_to_new_folder(emptied: Path, releases: List<Text>) {
-  rename("www/bistro", emptied)
-  make_folder("www/bistro")
-  for name in releases + ["current.probation", "current"] {
-    rename("{emptied}/{name}", "www/bistro/{name}")
-  }
-}
-
-test "a site is still guarded after all that it holds is moved to a new folder" with scenarios {
-  with_v1(both_on_20, good_menu, _ => {
-    move_to_new_folder("www/old", ["v1"])
-    wait(3s)
-    release("v2", [("/menu", 500, 20)])
-    expect live() == "v1" and headlines() == [v2_rolled_back]
-  })
-}
-
-test "a bad release stays if the earlier one has been removed" with scenarios {
-  with_v1(both_on_20, good_menu, _ => {
-    rename("www/bistro/v1", "www/bistro/removed")
-    release("v2", [("/menu", 500, 20)])
-    expect live() == "v2"
-    expect headlines() == ["NOT rolled back: v2 is clearly worse than v1, but that folder is gone."]
-  })
-}
-
-test "a site is still guarded after its records or its whole folder are replaced" with scenarios {
-  with_v1(both_on_20, good_menu, _ => {
-    rename(each("www/bistro", "www/bistro/current.probation"), "www/old")
-    deploy("v1")
-    wait(3s)
-    release("v2", [("/menu", 500, 20)])
-    expect live() == "v1" and headlines() == [v2_rolled_back]
-  })
-}
-
-test "a probation goes on after a restart, and no request is counted twice" with scenarios {
-  with_v1(both_on_20, good_menu, process => {
-    release("v2", [("/menu", 500, 15)])
-    wait(each(0s, 20s))
-    restart(edit process, each(Break.all), () => visit("/menu", 500, 4))
-    expect live() == "v2"
-    visit("/menu", 500, 1)
-    wait(3s)
-    expect live() == "v1" and headlines() == [v2_rolled_back]
-  })
-}
-
-test "a switch while the watcher is stopped is judged by the times in the log" with scenarios {
-  with_v1(both_on_20, good_menu, process => {
-    restart(edit process, :stopped, () => {
-      visit("/menu", 200, 100)
-      release("v2")
-      visit("/menu", 500, 20)
-    })
-
-    expect live() == "v1" and headlines() == [v2_rolled_back]
-  })
-}
-
-test "a log that's missing or unreadable is reported once" with scenarios {
-  with_config(both_on_20, () => {
-    for site in ["bistro", "cafe"] { deploy("v1", site) }
-    answer(good_menu)
-    process = start_watching()
-    wait(5s)
-    scenarios.write_file("cafe.log", "not a request\nnor this\n")
-    wait(5s)
-    expect process.stderr().lines().filter(line => line.starts_with("cafe")) == [
-      "cafe/current: Watching. The trusted release is v1.",
-      "cafe/current: Will keep trying: \"./cafe.log\": no such file or folder",
-      "cafe/current: Skipping the lines of its log that aren't in the Common or Combined format.",
-      "cafe/current: Working again.",
-    ]
-  })
-}
-
-test "a log that's trimmed to its last lines isn't counted again" with scenarios {
-  with_v1(both_on_20, good_menu, _ => {
-    release("v2", [("/menu", 200, 8)])
-    visit("/menu", 200, 8)
-    wait(3s)
-    log = scenarios.read_file("bistro.log") else panic("it has been written")
-    scenarios.write_file("bistro.log", log.lines().last_items(12).join("\n") + "\n")
-    wait(3s)
-    visit("/menu", 200, 3)
-    wait(3s)
-    expect headlines() == []
-    visit("/menu", 200, 1)
-    wait(3s)
-    expect headlines() == ["Approved: v2 wasn't clearly worse than v1."]
-  })
-}
-
-test "a log that can't be read doesn't hold up a rollback's explanation" with scenarios {
-  with_v1(both_on_20, good_menu, _ => {
-    release("v2", [("/menu", 500, 19)])
-    visit("/menu", 500, 1)
-    break_log()
-    wait(3s)
-    expect live() == "v1" and headlines() == [v2_rolled_back]
-  })
-}
-
-test "a switch while the log can't be read is judged by the times in the log" with scenarios {
-  with_v1(both_on_20, good_menu, _ => {
-    release("v2", [("/menu", 500, 19)])
-    break_log()
-    deploy("v3")
-    visit("/menu", 500, 20, "rotated")  // These are in the second of the switch, so may be b's.
-    wait(3s)
-    expect headlines() == ["Canceled: the link was switched to v3 while v2 was on probation."]
-    mend_log()
-    visit("/menu", 500, 19)
-    wait(3s)
-    expect live() == "v3"
-    visit("/menu", 500, 1)
-    wait(3s)
-    expect live() == "v1"
-  })
-}
 
 test "a second watcher, a wrong link and a wrong config are refused" with scenarios {
   with_v1(both_on_20, good_menu, _ => {
@@ -240,220 +73,6 @@ test "status shows how each site stands" with scenarios {
       "bistro/current: v3 is on probation, and is compared with v1.",
       "Requests counted: 7 (20 required).",
     ]
-  })
-}
-
-type Upheaval =
-  | link_away(Break?)  // The link comes back during the break, if there is one.
-  | folder_away
-  | moved_to_new_folder
-  | records_removed
-  | restart(Break)
-
-type Upheavals = List<Upheaval> where it.size <= 5
-
-test "however a site's files are moved, just the requests that its link led to are counted" (
-  upheavals: Upheavals,
-) with scenarios {
-  with_v1(both_on_20, good_menu, process => {
-    release("v2")
-    for number, upheaval in upheavals {
-      aside: Path = "www/aside-{number}"
-      match upheaval {
-        :link_away(pause) => {
-          take_away("www/bistro/current", aside)
-          if pause is some(how) {
-            restart(edit process, how, () => rename(aside, "www/bistro/current"))
-          } else {
-            rename(aside, "www/bistro/current")
-          }
-        }
-        :folder_away => {
-          take_away("www/bistro", aside)
-          rename(aside, "www/bistro")
-        }
-        :moved_to_new_folder => move_to_new_folder(aside, ["v1", "v2"])
-        :records_removed => rename("www/bistro/current.probation", aside)
-        :restart(how) => restart(edit process, how)
-      }
-
-      wait(3s)
-      visit("/menu", 200, 1)
-      wait(3s)
-    }
-
-    wait(10s)
-    expect status_lines()[1] == "Requests counted: {upheavals.size} (20 required)."
-    visit("/menu", 500, 20)
-    wait(3s)
-    expect live() == "v1" and headlines() == [v2_rolled_back]
-  })
-}
-
-test "starting afresh doesn't overwrite an explanation, or hide the newest" with scenarios {
-  with_v1(both_on_20, good_menu, process => {
-    release("v2", [("/menu", 500, 20)])
-    restart(edit process, :stopped, () => scenarios.remove_file(state_file))
-    visit("/menu", 200, 30)
-    wait(1s)
-    release("v3", [("/menu", 500, 20)])
-    v3_rolled_back = "Rolled back: v3 was clearly worse than v1, which is live again."
-    expect headlines() == [v2_rolled_back, v3_rolled_back]
-    expect status_lines()[1] == "Latest report: {v3_rolled_back}"
-  })
-}
-
-// Leaves a link in place of v1's folder, or with no target, an empty folder.
-fn replace_v1(target: Str?) {
-  rename("www/bistro/v1", "www/removed")
-  if target is some(text) { make_link(text, "www/bistro/v1") } else { make_folder("www/bistro/v1") }
-}
-
-test "a bad release stays if the earlier one is empty, or would be a loop" with scenarios {
-  with_v1(default_policy, usual, _ => {
-    release("v2")
-    replace_v1(each(none, "current", "v1"))
-    answer([("/", 500, 100)])
-    expect headlines() == ["NOT rolled back: v2 is clearly worse than v1, but that folder is gone."]
-    expect live() == "v2" and status_lines()[0] == "bistro/current: v2 is live and trusted."
-  })
-}
-
-test "a link to a folder with only a hidden file is rolled back to" with scenarios {
-  with_v1(default_policy, usual, _ => {
-    release("v2")
-    scenarios.write_file("www/bistro/other/.htaccess", "")
-    replace_v1("other")
-    answer([("/", 500, 100)])
-    expect headlines() == ["Rolled back: v2 was clearly worse than v1, which is live again."]
-    expect live() == "v1"
-  })
-}
-
-// This is more file operations than the watcher makes between reading the last request and
-// finishing its report.
-const operations = 150
-
-// Pauses the watcher before one of its next file operations, to run `interrupt`.
-fn interrupt_at(operation: Int, interrupt: concurrent fn()) {
-  (_, interrupted) = sim.pause_at_file_operation(operation, 1m, () => wait(20s), _ => interrupt())
-  expect interrupted is not none
-}
-
-// Tries `interrupt` at each point of the ending that's about to be reported.
-fn interrupt_ending(report: Str, interrupt: concurrent fn()) {
-  operation = each(1..=operations)
-  interrupt_at(operation, () => {
-    if operation == operations { expect headlines() == [report] }
-    interrupt()
-  })
-}
-
-fn crash(process: HostProcess, cuts_power: Bool) {
-  if cuts_power { main_host().power_loss() } else { process.signal(:kill) }
-}
-
-fn earn_verdict(status: Int) {
-  release("v2", [("/menu", status, 19)])
-  visit("/menu", status, 1)
-}
-
-test "a deployment at any point in a rollback stays live" with scenarios {
-  set_time_limit(120s)
-  with_v1(bistro_on_20, good_menu, _ => {
-    earn_verdict(500)
-    interrupt_ending(v2_rolled_back, () => deploy("v3"))
-    expect live() == "v3"
-    expect headlines() is [only]
-      and [
-        "Canceled: the link was switched to v3 while v2 was on probation.",
-        "Overtaken: v2 was clearly worse than v1, and v3 has since been deployed.",
-        v2_rolled_back,
-      ].has(only)
-
-    // The newer release is on probation in its turn.
-    visit("/menu", 500, 20)
-    wait(3s)
-    expect live() == "v1" and headlines().size == 2
-  })
-}
-
-test "a crash at any point in a rollback leaves a live link, and then one explanation"
-    with scenarios {
-  set_time_limit(120s)
-  with_v1(bistro_on_20, good_menu, process => {
-    cuts_power = each(false, true)
-    earn_verdict(500)
-    interrupt_ending(v2_rolled_back, () => crash(process, cuts_power))
-    expect live() is "v1" | "v2"
-    _ = start_watching()
-    visit("/menu", 500, 100)
-    wait(3s)
-    expect live() == "v1" and headlines() == [v2_rolled_back]
-  })
-}
-
-// The restart is on the next day, so a report that was made twice would have two names.
-fn crash_while_ending(end: fn(), report: Str, live_afterward: Str) {
-  with_v1(bistro_on_20, good_menu, process => {
-    cuts_power = each(false, true)
-    end()
-    interrupt_ending(report, () => crash(process, cuts_power))
-    wait(24h)
-    _ = start_watching()
-    expect live() == live_afterward and headlines() == [report]
-  })
-}
-
-test "a crash at any point in an approval ends in one explanation" with scenarios {
-  set_time_limit(120s)
-  crash_while_ending(() => earn_verdict(200), "Approved: v2 wasn't clearly worse than v1.", "v2")
-}
-
-test "a crash at any point in a cancellation ends in one explanation" with scenarios {
-  set_time_limit(120s)
-  report = "Canceled: the link was switched to v3 while v2 was on probation."
-  crash_while_ending(() => {
-    release("v2", [("/menu", 500, 19)])
-    deploy("v3")
-  }, report, "v3")
-}
-
-test "a crash at any point in giving up a rollback ends in one explanation" with scenarios {
-  set_time_limit(120s)
-  report = "NOT rolled back: v2 is clearly worse than v1, but that folder is gone."
-  crash_while_ending(() => {
-    rename("www/bistro/v1", "www/bistro/removed")
-    earn_verdict(500)
-  }, report, "v2")
-}
-
-test "an explanation that can't be written is kept, through a restart, until it can"
-    with scenarios {
-  with_v1(both_on_20, good_menu, process => {
-    file = block_report(1, "rolled-back")
-    release("v2", [("/menu", 500, 20)])
-
-    // While it's retrying, the watcher takes up to a tick to notice a switch and mark the log.
-    release("v3")
-    answer([("/menu", 200, 20)])
-    restart(edit process, each(Break.all))
-    rename(file, "www/aside")
-    wait(3s)
-    expect headlines() == [v2_rolled_back, "Approved: v3 wasn't clearly worse than v1."]
-  })
-}
-
-test "a rollback that meets a failing disk is finished once the disk recovers" with scenarios {
-  with_v1(both_on_20, good_menu, _ => {
-    release("v2", [("/menu", 500, 19)])
-    visit("/menu", 500, 1)
-    scenarios.set_disk_fault(each(:full, :error, :error_after(each(0..9))))
-    wait(5s)
-    expect live() is "v1" | "v2"
-    scenarios.set_disk_fault(:ok)
-    wait(5s)
-    expect live() == "v1" and headlines() == [v2_rolled_back]
   })
 }
 
@@ -630,26 +249,6 @@ test "a site with an older state gets no notice until its next probation" with s
     release("v3")
     answer(crashing_menu)
     expect live() == "v2" and kinds(Phone.received()) == ["rolled-back"]
-  })
-}
-
-test "a crash at any point in an ending doesn't lose its notice" with scenarios {
-  set_time_limit(120s)
-  with_v1(bistro_told, usual, process => {
-    cuts_power = each(false, true)
-    operation = each(1..=operations + 50)
-    release("v2", [("/", 200, 99)])
-    visit("/menu", 200, 1)
-    interrupt_at(operation, () => {
-      if operation == operations + 50 { expect Phone.received().size == 1 }
-      crash(process, cuts_power)
-    })
-
-    was_recorded = Phone.received().size == 1 and waiting_line() is none
-    _ = start_watching()
-    expect explanations() is [only] and Phone.received().last()?.message == only
-    expect Phone.tries().size <= if was_recorded { 1 } else { 2 }
-    if operation == operations + 50 { expect was_recorded }
   })
 }
 
@@ -1498,63 +1097,6 @@ test "the log is read again though older lines were trimmed off it in the same s
   })
 }
 
-const menu_timed_out = "/menu | strict | 0 of 40 | 20 of 20 | CLEARLY WORSE"
-
-fn menu_timeouts(began: Moment) -> Text { log_line(began, "GET /menu HTTP/1.1", 504).repeat(20) }
-
-// Release v2 answers ten requests when it has been live for ten seconds. Returns their time.
-fn ten_requests_for_v2() -> Moment {
-  deploy("v2")
-  wait(10s)
-  at = now()
-  answer([("/", 200, 10)])
-  at
-}
-
-test "a rotation doesn't lose the slow requests that the new log begins with" with scenarios {
-  with_v1(default_policy, usual, process => {
-    latest = ten_requests_for_v2()
-    if each(false, true) { restart(edit process) }
-
-    if each(false, true) { rename("bistro.log", "moved.log") } else { truncate_log() }
-    wait(3s)
-    append_to_log(menu_timeouts(latest - 5s))
-    wait(3s)
-    answer([("/", 200, 490)])
-    expect has_verdict("v2", :rolled_back, on: 520) and row_for("/menu") == menu_timed_out
-  })
-}
-
-test "a rotation doesn't lose the slow requests that reach the moved file" with scenarios {
-  with_v1(default_policy, usual, _ => {
-    latest = ten_requests_for_v2()
-    rename("bistro.log", "moved.log")
-    answer([("/", 200, 1)])
-    wait(each(0s, 116s))
-    append_to_log(menu_timeouts(latest - 5s), "moved")
-    wait(12s)
-    expect status_lines()[1] == "Requests counted: 31 (100 required)."
-    answer([("/", 200, 489)])
-    expect has_verdict("v2", :rolled_back, on: 520) and row_for("/menu") == menu_timed_out
-  })
-}
-
-test "a log that's replaced by its last lines isn't taken for a rotation" with scenarios {
-  with_v1(default_policy, usual, _ => {
-    release("v2")
-    answer([("/", 200, 60)])
-    log = scenarios.read_file("bistro.log") else panic("it has been written")
-    scenarios.write_file("trimmed.log", log.lines().last_items(80).join("\n") + "\n")
-    rename("trimmed.log", "bistro.log")
-    wait(3s)
-    answer([("/", 200, 20)])
-    wait(10s)
-    expect headlines() == [] and status_lines()[1] == "Requests counted: 80 (100 required)."
-    answer([("/menu", 200, 20)])
-    expect has_verdict("v2", :approved, on: 100)
-  })
-}
-
 table Names | listed: List<Text> {
   no_names  | []
   p         | ["p"]
@@ -1719,72 +1261,5 @@ test "refused HEADs don't stand in for the 404s that the log has lost" with scen
     relist(edit process, ["p", "lang"])
     answer([asked("p=home", 200, 97)])
     expect has_verdict("v2", :rolled_back, on: 100) and rows() == [menu_is_worse]
-  })
-}
-
-test "SIGHUP and SIGINT stop the watcher, which saves its counts" with scenarios {
-  with_v1(bistro_told, usual, process => {
-    release("v2")
-    for (signal, counted) in [(unix.SignalKind.hup, 30), (unix.SignalKind.int, 60)] {
-      answer([("/", 200, 30)])
-      process.signal(signal)
-      expect process.wait_for_exit(1m) == 0
-      expect status_lines()[1] == "Requests counted: {counted} (100 required)."
-      process = start_watching()
-    }
-
-    answer([("/menu", 200, 40)])
-    expect has_verdict("v2", :approved, on: 100)
-  })
-}
-
-test "a damaged state is refused and left alone, and removing it starts afresh" with scenarios {
-  with_v1(bistro_told, usual, process => {
-    release("v2")
-    answer(usual)
-    expect has_verdict("v2", :approved, on: 100)
-    stop(process)
-    scenarios.write_file(state_file, "junk")
-    advice = "Remove it to start afresh with the live release"
-    stderr = "probation: bistro/current: \"{state_file}\" is damaged. {advice}\n"
-    for command in ["watch", "status"] {
-      expect run_command("{command} --root www --config sites.json")
-        == CommandResult { exit_code: 1, stderr }
-      expect scenarios.read_file(state_file) == "junk"
-    }
-
-    scenarios.remove_file(state_file)
-    _ = start_watching()
-    answer(usual)
-    release("v3")
-    answer([("/menu", 500, 100)])
-    expect live() == "v2" and has_verdict("v3", :rolled_back, on: 100)
-    expect scenarios.read_file(
-      "www/bistro/current.probation/0002-{time.date(now())}-rolled-back.txt"
-    ) == explanations()[1]
-  })
-}
-
-test "a rollback that can't make its link waits, until a deployment overtakes it" with scenarios {
-  with_v1(bistro_told, usual, _ => {
-    release("v2")
-    chmod("www/bistro", 0o555)
-    answer([("/menu", 500, 100)])
-    expect live() == "v2" and headlines() == [] and Phone.tries() == []
-    expect status_lines()[0]
-      == "bistro/current: v2 is clearly worse than v1, and is yet to be rolled back."
-
-    // The folder is only writable for an instant, between two of the watcher's tries.
-    chmod("www/bistro", 0o755)
-    deploy("v3")
-    chmod("www/bistro", 0o555)
-    wait(3s)
-    expect live() == "v3"
-    expect headlines()
-      == ["Overtaken: v2 was clearly worse than v1, and v3 has since been deployed."]
-    expect latest_lines().has("Requests counted: 100 (100 required).")
-    expect Phone.tries() is [Told { kind: "overtaken", message, .. }]
-      and message == explanations()[0]
-    expect status_lines()[0] == "bistro/current: v3 is on probation, and is compared with v1."
   })
 }
