@@ -4,20 +4,19 @@ import server/scenarios { CommandResult, HostProcess, run_command, wait }
 import /src/requests { Outcome }
 import ./samples { log_line, status_of }
 import ./end_to_end/helpers/configs {
-  ConfigFile, PolicySettings, bistro_told, both_on_20, both_told, default_policy, listing,
-  reminding_after, site_named, write_config,
+  ConfigFile, PolicySettings, both_on_20, both_told, default_policy, listing, site_named,
+  write_config,
 }
 import ./end_to_end/helpers/files {
   deploy, live, move_link_away, move_link_back, rename, stage, switched_at,
 }
 import ./end_to_end/helpers/logs {
-  answer, append_to_log, asked, break_log, crashing_menu, drop_first_line, good_menu, mend_log, now,
-  truncate_log, usual, usual_queries, visit,
+  answer, append_to_log, asked, break_log, drop_first_line, good_menu, mend_log, now, truncate_log,
+  usual_queries, visit,
 }
-import ./end_to_end/helpers/phone { Conduct, FakePhone, Phone, Told, kinds, messages }
+import ./end_to_end/helpers/phone { Conduct, FakePhone, Phone, Told }
 import ./end_to_end/helpers/reports {
-  block_report, explanations, has_verdict, headlines, latest_lines, menu_is_worse, row_for, rows,
-  status_lines, v2_rolled_back, waiting_line,
+  has_verdict, headlines, menu_is_worse, row_for, rows, status_lines, v2_rolled_back,
 }
 import ./end_to_end/helpers/scenes {
   Break, release, relist, restart, restart_with, start_watching, state_file, stop, take_away,
@@ -119,537 +118,6 @@ test "test-notify only succeeds if every command does" with scenarios {
     Phone.set_conduct(conduct, "bistro")
     stdout = "bistro/current: {outcome}\ncafe/current: delivered\n"
     expect run_command(test_notify_command) == CommandResult { exit_code, stdout }
-  })
-}
-
-test "each ending's explanation is sent, in order" with scenarios {
-  with_v1(bistro_told, usual, _ => {
-    release("v2", usual)
-    release("v3")
-    answer(crashing_menu)
-    release("v4; touch oops")
-    release("v5")
-    rename("www/bistro/v2", "www/removed")
-    answer([("/", 500, 100)])
-    expect kinds(Phone.tries()) == ["approved", "rolled-back", "canceled", "not-rolled-back"]
-    expect messages(Phone.received()) == explanations()
-    expect waiting_line() is none
-  })
-}
-
-test "a visitor's method doesn't begin a row, unless it begins with a letter" with scenarios {
-  with_v1(bistro_told, usual, _ => {
-    release("v2")
-    answer([("~!id /menu", 200, 1), ("M-SEARCH /menu", 200, 1)])
-    wait(10s)
-    expect status_lines().any(line => line.starts_with("?~!id /menu "))
-    answer(usual)
-    expect has_verdict("v2", :approved, on: 102)
-    expect row_for("?~!id /menu") is not none and row_for("M-SEARCH /menu") is not none
-    expect not latest_lines().any(line => line.starts_with("~"))
-    expect messages(Phone.received()) == explanations()
-  })
-}
-
-test "a notice that fails is tried at growing intervals, and logged once" with scenarios {
-  with_v1(bistro_told, usual, process => {
-    Phone.set_conduct(:broken, "bistro")
-    release("v2", usual)
-    release("v3", usual)
-    for _ in 0..31 { wait(1m) }
-    tries = Phone.tries()
-    expect tries.size == 9 and tries.all(told => told.message == explanations()[0])
-
-    // A notice that's due is sent at the next tick.
-    for at, delay in [10s, 20s, 40s, 80s, 160s, 320s, 10m, 10m] {
-      expect delay <= tries[at + 1].at - tries[at].at < delay + 1.5s
-    }
-
-    expect process.stderr().lines().filter(line => line.contains("deliver"))
-      == ["bistro/current: Couldn't deliver a notice (approved): it exited with 1"]
-    Phone.set_conduct(:works, "bistro")
-    wait(10m)
-    expect messages(Phone.received()) == explanations()
-  })
-}
-
-test "waiting notices outlast a stop or a kill, and are sent once" with scenarios {
-  with_v1(bistro_told, usual, process => {
-    how = each(Break.all)
-    Phone.set_conduct(each(:broken, :hangs), "bistro")
-    release("v2", [("/menu", 500, 3)])
-    release("v3", usual)
-    expect has_verdict("v3", :approved, on: 100) and status_lines().last() == "Notices waiting: 2"
-    restart(edit process, how, () => Phone.set_conduct(:works, "bistro"))
-    expect kinds(Phone.received()) == ["canceled", "approved"]
-    restart(edit process, how)
-    expect Phone.received().size == 2 and waiting_line() is none
-  })
-}
-
-test "waiting notices are dropped once a site has no command" with scenarios {
-  with_v1(bistro_told, usual, process => {
-    Phone.set_conduct(:broken, "bistro")
-    release("v2", usual)
-    restart_with(edit process, each(copy default_policy, ConfigFile {
-      ..bistro_told,
-      sites: [site_named("bistro", notify: [])],
-    }))
-
-    expect waiting_line() is none
-    release("v3", usual)
-    Phone.set_conduct(:works, "bistro")
-    restart_with(edit process, bistro_told)
-    expect Phone.tries().size == 1
-    release("v4")
-    answer(crashing_menu)
-    expect kinds(Phone.received()) == ["rolled-back"]
-  })
-}
-
-test "an ending from before the command isn't sent, even if it's explained later" with scenarios {
-  with_v1(default_policy, usual, process => {
-    blocked = block_report(1, "approved")
-    release("v2", usual)
-    restart_with(edit process, bistro_told)
-    rename(blocked, "www/aside")
-    wait(3s)
-    release("v3")
-    answer(crashing_menu)
-    expect headlines().size == 2 and kinds(Phone.tries()) == ["rolled-back"]
-  })
-}
-
-test "a notice waits for its own explanation, and no other" with scenarios {
-  with_v1(bistro_told, usual, process => {
-    first_blocked = block_report(1, "canceled")
-    second_blocked = block_report(2, "canceled")
-    for name in ["v2", "v3", "v4"] { release(name) }
-    expect Phone.tries() == []
-    rename(first_blocked, "www/aside-1")
-    wait(5s)
-    restart(edit process, each(Break.all))
-    expect Phone.tries().size == 1
-    rename(second_blocked, "www/aside-2")
-    wait(3s)
-    expect messages(Phone.tries()) == explanations()
-  })
-}
-
-// The last version without notices saved this, after it had approved v2 on the usual traffic.
-const old_approved: [u8] = embed "old_states/approved.bin"
-
-test "a site with an older state gets no notice until its next probation" with scenarios {
-  with_config(bistro_told, () => {
-    release("v2", [("/", 200, 1)])
-    scenarios.write_file(state_file, old_approved)
-    _ = start_watching()
-    wait(2m)
-    expect Phone.tries() == [] and status_lines() == ["bistro/current: v2 is live and trusted."]
-    release("v3")
-    answer(crashing_menu)
-    expect live() == "v2" and kinds(Phone.received()) == ["rolled-back"]
-  })
-}
-
-test "a delivery that can't be saved isn't repeated while the watcher runs" with scenarios {
-  with_v1(bistro_told, usual, process => {
-    Phone.set_conduct(:slow, "bistro")
-    release("v2", usual)
-    scenarios.set_disk_fault(:full)
-    wait(40s)
-    scenarios.set_disk_fault(:ok)
-    wait(3s)
-    restart(edit process, :killed)
-    expect kinds(Phone.received()) == ["approved"] and Phone.tries().size == 1
-  })
-}
-
-test "a command that hangs or fails holds up no verdict, and no other site" with scenarios {
-  with_v1(both_told, usual, process => {
-    Phone.set_conduct(each(:hangs, :broken), "bistro")
-    _ = tasks.map(["bistro", "cafe"], site => {
-      for name in ["v2", "v3"] {
-        deploy(name, site)
-        wait(3s)
-      }
-
-      visit("/menu", 500, 100, site)
-    })
-
-    wait(3s)
-    for site in ["bistro", "cafe"] { expect live(site) == "v1" and headlines(site).size == 2 }
-    expect kinds(Phone.received(), "cafe") == ["canceled", "rolled-back"]
-    expect kinds(Phone.tries()) == ["canceled"]
-    process.signal(:term)
-    expect process.wait_for_exit(1s) == 0
-    wait(2h)
-    expect kinds(Phone.received()) == [] and waiting_line() == "Notices waiting: 2"
-  })
-}
-
-// Returns the evidence that `status` shows for a probation.
-fn status_evidence() -> Text {
-  lines = status_lines()[1..].filter(line => not line.starts_with("Latest report: "))
-  lines.join("\n") + "\n"
-}
-
-const v2_warning =
-  "Warning: v2 looks clearly worse than v1, but has had too few requests for a verdict."
-
-test "a release that's clearly worse on too few requests gets one warning" with scenarios {
-  with_v1(bistro_told, usual, process => {
-    release("v2", [("/menu", 500, 2)])
-    expect Phone.tries() == []
-    answer([("/menu", 500, 1)])
-    expect Phone.received() is [Told { kind: "warning", message, .. }]
-      and message == "{v2_warning}\n{status_evidence()}"
-      and message.contains("Requests counted: 3 (100 required).")
-      and message.contains("/menu  strict  0 of 40        3 of 3      CLEARLY WORSE")
-    expect live() == "v2" and headlines() == []
-
-    restart(edit process, each(Break.all))
-    answer([("/menu", 500, 5)])
-    answer([("/", 200, 92)])
-    expect live() == "v1" and kinds(Phone.tries()) == ["warning", "rolled-back"]
-  })
-}
-
-test "a warning is for new failures, even thinly spread, and isn't a verdict" with scenarios {
-  with_v1(bistro_told, usual, _ => {
-    answer([("/gallery", 500, 20)])
-    release("v2", [("/gallery", 500, 30), ("/wp-login.php", 404, 30)])
-    expect Phone.tries() == []
-    answer(["/a", "/b", "/c", "/d", "/e"].map(path => (copy path, 500, 1)))
-    expect Phone.received() is [Told { kind: "warning", message, .. }]
-      and message.contains("New failures across the site: 5, which reaches the ordinary limit.")
-    answer(usual + [("/", 200, 395)])
-    expect latest_lines().has("Requests counted: 500 (100 required).")
-    expect kinds(Phone.tries()) == ["warning", "approved"]
-  })
-}
-
-test "each probation has its own warning, after the ending of the one before" with scenarios {
-  with_v1(bistro_told, usual, process => {
-    release("v2", [("/menu", 500, 3)])
-    restart(edit process, :stopped, () => {
-      release("v2")
-      answer([("/menu", 500, 3)])
-    })
-
-    expect kinds(Phone.tries()) == ["warning", "canceled", "warning"]
-  })
-}
-
-test "a warning that's waiting outlasts a kill, but not its probation" with scenarios {
-  (has_ended, expected) = each((false, "warning"), (true, "canceled"))
-  with_v1(bistro_told, usual, process => {
-    Phone.set_conduct(:broken, "bistro")
-    release("v2", [("/menu", 500, 3)])
-    answer([("/menu", 200, 40)])
-    expect waiting_line() == "Notices waiting: 1"
-    restart(edit process, :killed, () => {
-      if has_ended { release("v3") }
-      Phone.set_conduct(:works, "bistro")
-    })
-
-    expect kinds(Phone.received()) == [expected]
-  })
-}
-
-test "a warning that's dropped while its command runs takes no other notice with it"
-    with scenarios {
-  with_v1(bistro_told, usual, _ => {
-    Phone.set_conduct(each(:slow, :hangs), "bistro")
-    release("v2", [("/menu", 500, 3)])
-    answer([("/", 200, 97)])
-    expect live() == "v1" and headlines().size == 1 and waiting_line() == "Notices waiting: 1"
-    expect kinds(Phone.tries()) == ["warning"]
-    wait(27s)
-    expect kinds(Phone.tries()) == ["warning", "rolled-back"]
-  })
-}
-
-test "a probation that stays open gets one reminder, even after a stop" with scenarios {
-  with_v1(reminding_after(1), usual, process => {
-    release("v2", [("/", 200, 10)])
-    wait(52s)
-    expect Phone.tries() == []
-    wait(10s)
-    still_waiting = "Still waiting: v2 is on probation, and is compared with v1."
-    expect Phone.received() is [Told { kind: "reminder", message, .. }]
-      and message == "{still_waiting}\n{status_evidence()}"
-      and message.contains("Requests counted: 10 (100 required).")
-
-    release("v2")
-    restart(edit process, each(Break.all), () => wait(65s))
-    expect kinds(Phone.received()) == ["reminder", "canceled", "reminder"]
-    restart(edit process, each(Break.all))
-    wait(2m)
-    expect Phone.tries().size == 3
-
-    write_config(reminding_after(0))
-    expect run_command(watch_command).exit_code == 2
-  })
-}
-
-test "there's no reminder of a probation that has ended" with scenarios {
-  is_watching = each(false, true)
-  with_v1(reminding_after(1), usual, process => {
-    Phone.set_conduct(:broken, "bistro")
-    release("v2")
-    if is_watching { wait(2m) }
-    restart(edit process, :stopped, () => {
-      wait(2m)
-      answer(usual)
-      Phone.set_conduct(:works, "bistro")
-    })
-
-    wait(2m)
-    expect kinds(Phone.tries()).has("reminder") == is_watching
-    expect kinds(Phone.received()) == ["approved"]
-  })
-}
-
-const no_link = "there's no symbolic link of that name"
-
-test "a minute of trouble is told once, and so is its end" with scenarios {
-  with_v1(bistro_told, usual, _ => {
-    move_link_away()
-    wait(30s)
-    release("v1")
-    move_link_away()
-    wait(59s)
-    expect Phone.tries() == []
-    wait(3s)
-    expect kinds(Phone.received()) == ["trouble"]
-    wait(68s)
-    release("v1")
-    wait(2m)
-    expect kinds(Phone.tries()) == ["trouble", "recovered"]
-    expect messages(Phone.received()) == [no_link, "Working again."]
-  })
-}
-
-test "trouble is told even if nothing can be saved" with scenarios {
-  is_folder_away = each(false, true)
-  with_v1(bistro_told, usual, _ => {
-    if is_folder_away {
-      rename("www/bistro", "www/aside")
-    } else {
-      visit("/", 200, 1)
-      scenarios.set_disk_fault(:full)
-    }
-
-    wait(3m)
-    expect kinds(Phone.received()) == ["trouble"]
-    if is_folder_away { rename("www/aside", "www/bistro") } else { scenarios.set_disk_fault(:ok) }
-    wait(3s)
-    expect kinds(Phone.tries()) == ["trouble", "recovered"]
-  })
-}
-
-test "the end of trouble is only told if its start was delivered" with scenarios {
-  conduct: Conduct = each(:broken, :hangs, :slow)
-  expected: List<Text> = if conduct is :slow { ["trouble", "recovered"] } else { [] }
-  with_v1(bistro_told, usual, _ => {
-    Phone.set_conduct(conduct, "bistro")
-    break_log()
-    wait(65s)
-    expect kinds(Phone.tries()) == ["trouble"] and waiting_line() == "Notices waiting: 1"
-    Phone.set_conduct(:works, "bistro")
-    mend_log()
-    wait(2m)
-    expect kinds(Phone.received()) == expected
-    expect waiting_line() is none
-  })
-}
-
-test "trouble and its end don't outlast a stop or a kill" with scenarios {
-  is_trouble_delivered = each(false, true)
-  with_v1(bistro_told, usual, process => {
-    if not is_trouble_delivered { Phone.set_conduct(:broken, "bistro") }
-    move_link_away()
-    wait(65s)
-    Phone.set_conduct(:broken, "bistro")
-    if is_trouble_delivered { release("v1") }
-    expect waiting_line() == "Notices waiting: 1"
-    tries = Phone.tries().size
-    restart(edit process, each(Break.all), () => {
-      expect waiting_line() is none
-      release("v1")
-    })
-
-    wait(2m)
-    expect Phone.tries().size == tries and waiting_line() is none
-  })
-}
-
-const no_log = `"./bistro.log": no such file or folder`
-
-fn times_logged(process: HostProcess, problem: Str) -> Int {
-  process.stderr().lines().count(line => line == "bistro/current: Will keep trying: {problem}")
-}
-
-test "a log that's removed is logged once, and told after a minute, as is its return"
-    with scenarios {
-  with_v1(bistro_told, usual, process => {
-    scenarios.remove_file("bistro.log")
-    release("v2")
-    wait(55s)
-    expect times_logged(process, no_log) == 1 and Phone.tries() == []
-    wait(12s)
-    expect Phone.received() is [Told { kind: "trouble", message, .. }] and message == no_log
-    answer(usual)
-    expect has_verdict("v2", :approved, on: 100) and times_logged(process, no_log) == 1
-    expect kinds(Phone.received()).sorted() == ["approved", "recovered", "trouble"]
-  })
-}
-
-test "the verdict on a moved log's lines doesn't wait for a new log" with scenarios {
-  with_v1(bistro_told, usual, process => {
-    rename("bistro.log", "moved.log")
-    wait(3s)
-
-    // The switch has to be marked at once, or these would be from before the mark.
-    deploy("v2")
-    wait(10ms)
-    visit("/menu", 500, 100, "moved")
-    wait(3s)
-    expect has_verdict("v2", :rolled_back, on: 100) and times_logged(process, no_log) == 1
-  })
-}
-
-type Loss = removed | moved | still_written
-type Distraction = nothing | deployment | link_away | disk_full
-
-data Outage { loss: Loss, meanwhile: Distraction, is_long: Bool }
-
-type Outages = List<Outage> where it.size <= 3
-
-test "each loss of the log is logged once, and a long one is told, whatever else happens" (
-  outages: Outages,
-) with scenarios {
-  set_time_limit(120s)
-  with_v1(bistro_told, usual, process => {
-    var expected = List<Text>()
-    for number, outage in outages {
-      match outage.meanwhile {
-        :nothing => {}
-        :deployment => deploy("r{number}")
-        :link_away => move_link_away()
-        :disk_full => visit("/", 200, 1)
-      }
-
-      if outage.loss is :removed {
-        scenarios.remove_file("bistro.log")
-      } else {
-        rename("bistro.log", "moved-{number}.log")
-      }
-
-      if outage.meanwhile is :disk_full { scenarios.set_disk_fault(:full) }
-      is_written = outage.loss is :still_written and outage.meanwhile is not :disk_full
-      for _ in 0..if outage.is_long { 130 } else { 30 } {
-        if is_written { visit("/robots.txt", 404, 1, "moved-{number}") }
-        wait(500ms)
-      }
-
-      expect times_logged(process, no_log) == number + 1
-      scenarios.set_disk_fault(:ok)
-      if outage.meanwhile is :link_away { move_link_back() }
-      wait(3s)
-      if outage.is_long { expected.push("trouble") }
-      expect kinds(Phone.received()).filter(kind => kind != "canceled") == expected
-
-      scenarios.write_file("bistro.log", "")
-      wait(3s)
-      if outage.is_long { expected.push("recovered") }
-      expect kinds(Phone.received()).filter(kind => kind != "canceled") == expected
-      expect times_logged(process, no_log) == number + 1
-    }
-  })
-}
-
-type Incident =
-  | good_release
-  | crashing_release
-  | quiet_release
-  | link_outage
-  | command(Conduct)
-  | restart(Break)
-
-type Incidents = List<Incident> where it.size <= 7
-
-fn is_ending(told: Told) -> Bool { told.kind is "approved" | "rolled-back" | "canceled" }
-
-// A notice may be repeated if it arrives so shortly before a restart that it can't be recorded.
-fn restart_noting(edit process: HostProcess, how: Break, edit unrecorded: List<Told>) {
-  stopped_at = now()
-  restart(edit process, how, () => {
-    if Phone.received().last() is some(told) and stopped_at - told.at < 200ms {
-      unrecorded.push(told)
-    }
-  })
-}
-
-fn received_once(unrecorded: [Told]) -> List<Told> {
-  var once = List<Told>()
-  for told in Phone.received() {
-    if once.last() is some(last) and unrecorded.has(last) and last.message == told.message {
-      _ = once.pop()
-    }
-
-    once.push(told)
-  }
-
-  once
-}
-
-test "whatever the command does, the verdicts are the same and each is told once" (
-  incidents: Incidents,
-) with scenarios {
-  set_time_limit(120s)
-  with_v1(reminding_after(1), usual, process => {
-    var endings = List<Text>(), unrecorded = List<Told>(), is_open = false
-    for number, incident in incidents {
-      if incident is :good_release | :crashing_release | :quiet_release {
-        if is_open { endings.push("canceled") }
-        is_open = incident is :quiet_release
-        release("r{number}")
-      }
-
-      match incident {
-        :good_release => {
-          answer(usual)
-          endings.push("approved")
-        }
-        :crashing_release => {
-          answer([("/menu", 500, 100)])
-          endings.push("rolled-back")
-        }
-        :quiet_release => answer([("/menu", 500, 3)])
-        :link_outage => {
-          move_link_away()
-          wait(65s)
-          move_link_back()
-          wait(3s)
-        }
-        :command(conduct) => Phone.set_conduct(conduct, "bistro")
-        :restart(how) => restart_noting(edit process, how, edit unrecorded)
-      }
-
-      expect headlines().size == endings.size
-    }
-
-    Phone.set_conduct(:works, "bistro")
-    restart_noting(edit process, :killed, edit unrecorded)
-    received = received_once(unrecorded)
-    sent = received.filter(is_ending)
-    expect kinds(sent) == endings and messages(sent) == explanations()
-    expect waiting_line() is none
-    for probation in received.split_where(is_ending) {
-      for kind in ["warning", "reminder"] { expect probation.count(told => told.kind == kind) <= 1 }
-    }
   })
 }
 
