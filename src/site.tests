@@ -19,9 +19,14 @@ fn Site.deploy(edit self, target: Str) {
   @switch_to(switch_at(start, target, @live.inode + 1), rules, start)
 }
 
-fn Site.answer(edit self, outcome: Outcome, times: Int, at: Moment = start) {
-  for _ in 0..times { @record(Request { at, page: page("/menu"), outcome }, rules) }
-  @judge(rules, start)
+fn Site.answer(edit self, outcome: Outcome, times: Int, path: Str = "/menu", at: Moment = start) {
+  for _ in 0..times { @record(Request { at, page: page(path), outcome }, rules) }
+}
+
+fn Site.read(edit self, lines: [Text]) {
+  for line in lines {
+    if requests.parse(line, @parameters) is :request(request) { @count(request, rules) }
+  }
 }
 
 fn Site.endings(self) -> List<Text> {
@@ -38,8 +43,10 @@ fn site_with_b_on_probation() -> Site {
 test "an approved release becomes the one that's trusted" {
   var site = site_with_b_on_probation()
   site.answer(:served, 9)
+  site.judge(rules, start)
   expect site.trusted == "a"
   site.answer(:served, 1)
+  site.judge(rules, start)
   expect site.trusted == "b" and site.endings() == ["1 b approved"]
   expect site.baseline.pages[page("/menu")].served == 10
 }
@@ -47,9 +54,11 @@ test "an approved release becomes the one that's trusted" {
 test "a rollback is reported once it's seen, and triggers no other" {
   var site = site_with_b_on_probation()
   site.answer(:server_error, 10)
+  site.judge(rules, start)
   expect site.phase is :condemned(_) and site.endings() == []
   site.deploy("a")
   site.answer(:server_error, 500)
+  site.judge(rules, start)
   expect site.phase is :settled and site.endings() == ["1 b rolled_back"]
 }
 
@@ -58,11 +67,14 @@ test "a newer deployment cancels the verdict, and is compared with the trusted r
   newer = each("b", "c")
   (failures, ending) = each((9, Ending.canceled(newer)), (10, Ending.overtaken(newer)))
   site.answer(:missing, failures)
+  site.judge(rules, start)
   site.deploy(newer)
   site.answer(:missing, 9)
+  site.judge(rules, start)
   expect site.phase is :on_probation(_) and site.unwritten.size == 1
   expect site.unwritten[0].ending == ending
   site.answer(:missing, 1)
+  site.judge(rules, start)
   expect site.phase is :condemned(_) and site.trusted == "a"
 }
 
@@ -74,7 +86,8 @@ test "going back by hand ends the probation" {
 
 test "requests from before the switch don't count, however late they're logged" {
   var site = site_with_b_on_probation()
-  site.answer(:served, 50, start - 1s)
+  site.answer(:served, 50, at: start - 1s)
+  site.judge(rules, start)
   expect site.review(rules)?.requests() == 0
 }
 
@@ -86,11 +99,14 @@ test "a late request is the trusted release's only if that was live at its time"
     start,
   )
   site.switch_to(switch_at(start + 5s, "c", 2), rules, start)
-  for second in -1..5 { site.answer(:server_error, 1, start + 1s * second) }
+  for second in -1..5 { site.answer(:server_error, 1, at: start + 1s * second) }
+  site.judge(rules, start)
   expect site.baseline.pages[page("/menu")].requests() == 2 and site.review(rules)?.requests() == 0
 
-  site.answer(:served, 10, start + 5s)
-  site.answer(:server_error, 1, start)
+  site.answer(:served, 10, at: start + 5s)
+  site.judge(rules, start)
+  site.answer(:server_error, 1, at: start)
+  site.judge(rules, start)
   expect site.trusted == "c" and site.baseline.pages[page("/menu")].requests() == 10
 }
 
@@ -99,6 +115,7 @@ test "a release on probation has no grace for timeouts, even just after a rollba
   site.deploy("a")
   site.deploy("b")
   site.answer(:timed_out, 10)
+  site.judge(rules, start)
   expect site.phase is :condemned(_)
 }
 
@@ -112,18 +129,15 @@ test "an ignored page doesn't count" {
 test "a scanner doesn't wipe out the evidence of a missing menu" {
   var site = site_with_b_on_probation()
   site.answer(:missing, 1)
-  for n in 0..25_000 {
-    for _ in 0..2 {
-      site.record(Request { at: start, page: page("/{n}"), outcome: :missing }, rules)
-    }
-  }
-
+  site.judge(rules, start)
+  for n in 0..25_000 { site.answer(:missing, 2, "/{n}") }
   expect site.review(rules)?.requests() == 1
 }
 
 test "a release that can't be rolled back stays" {
   var site = site_with_b_on_probation()
   site.answer(:server_error, 10)
+  site.judge(rules, start)
   site.give_up(start)
   expect site.trusted == "b" and site.endings() == ["1 b stranded"]
 }
@@ -146,6 +160,7 @@ test "each probation ends in one report, and a verdict needs requests of its own
       }
       :answer(outcome, times) => {
         site.answer(outcome, times)
+        site.judge(rules, start)
         answered += times
         if was_pending and site.phase is not :on_probation(_) { expect answered >= 10 }
       }
@@ -162,14 +177,7 @@ type Fate = canceled | judged | rolled_back | stranded
 // The runs are the menu's answers, first on probation and then under whichever release is trusted.
 data Deployment { on_probation: Runs, fate: Fate, afterward: Runs }
 
-fn Site.answer_runs(edit self, path: Str, runs: [(Outcome, Times)]) -> List<Outcome> {
-  outcomes = runs.flat_map(run => List.filled(run.1, run.0))
-  for outcome in outcomes {
-    @record(Request { at: start, page: page(path), outcome }, rules)
-  }
-
-  outcomes
-}
+fn outcomes_of(runs: Runs) -> List<Outcome> { runs.flat_map(run => List.filled(run.1, run.0)) }
 
 fn Site.restart(edit self) {
   self = bytes.try_decode<Site>(bytes.encode(self)) else panic("a saved site reads back")
@@ -210,10 +218,11 @@ test "a page's standing follows from what every trusted release answered" (
   var site = Site.new(link_to("first", 0), start), trusted: List<Term> = [Term {}]
   for number, deployment in deployments {
     site.deploy("{number}")
-    answers = site.answer_runs("/menu", deployment.on_probation)
+    answers = outcomes_of(deployment.on_probation)
+    for given in answers { site.answer(given, 1) }
     if deployment.fate is not :canceled {
       outcome: Outcome = if deployment.fate is :judged { :served } else { :server_error }
-      for _ in 0..5 { _ = site.answer_runs("/{number}", [(outcome, 10)]) }
+      site.answer(outcome, 50, "/{number}")
       site.judge(rules, start)
     }
 
@@ -228,7 +237,8 @@ test "a page's standing follows from what every trusted release answered" (
     }
 
     // No time passes here, so every timeout after a return is within its grace.
-    afterward = site.answer_runs("/menu", deployment.afterward)
+    afterward = outcomes_of(deployment.afterward)
+    for given in afterward { site.answer(given, 1) }
     trusted[trusted.size - 1].answers.append(
       afterward.filter(outcome => has_stayed or outcome != :timed_out)
     )
@@ -249,18 +259,18 @@ test "no release is blamed for a page that the one before lost, if that had to s
   next: Runs,
 ) {
   var site = Site.new(link_to("a", 0), start)
-  _ = site.answer_runs("/menu", before)
-  _ = site.answer_runs("/menu", [(:served, 1)])
+  for (outcome, times) in before { site.answer(outcome, times) }
+  site.answer(:served, 1)
   site.deploy("b")
   site.visit_menu(visits + [:not_found])
-  _ = site.answer_runs("/", List.filled(50, (Outcome.server_error, 12)))
+  site.answer(:server_error, 600, "/")
   site.judge(rules, start)
   site.give_up(start)
   expect site.endings() == ["1 b stranded"]
 
   site.deploy("c")
-  _ = site.answer_runs("/menu", next)
-  _ = site.answer_runs("/", [(:served, 10)])
+  for (outcome, times) in next { site.answer(outcome, times) }
+  site.answer(:served, 10, "/")
   expect pending_verdict(site, rules) == :approve
 }
 
@@ -277,15 +287,11 @@ table Refusal     | method: Str | version: Str | status: Int {
 
 data Probe { refusal: Refusal, is_for_menu: Bool, times: Times }
 
-fn Site.read(edit self, line: Str) {
-  if requests.parse(line, rules.parameters()) is :request(request) { @record(request, rules) }
-}
-
 fn Site.refuse(edit self, probes: [Probe]) {
   for Probe { refusal, is_for_menu, times } in probes {
     path = if is_for_menu { "/menu" } else { "/admin" }
     line = log_line(start, "{refusal.method} {path} {refusal.version}", refusal.status)
-    for _ in 0..times { @read(line) }
+    @read(List.filled(times, line))
   }
 }
 
@@ -300,8 +306,10 @@ test "requests that the web server turns down neither undo a release nor excuse 
   site.deploy("b")
   site.refuse(after)
   site.answer(outcome, 9)
+  site.judge(rules, start)
   expect site.phase is :on_probation(_)
   site.answer(outcome, 1)
+  site.judge(rules, start)
   if is_failure(outcome) { expect site.phase is :condemned(_) } else { expect site.trusted == "b" }
 }
 
@@ -311,10 +319,11 @@ fn is_breakage(status: Int) -> Bool { status is 403..=405 | 500..=599 and status
 test "every status that breaks a working page undoes a release, and no other does" {
   (method, status) = (each("GET", "POST"), each(100..=599))
   var site = Site.new(link_to("a", 0), start)
-  site.read_all(List.filled(10, log_line(start, "{method} /booking HTTP/1.1", 302)))
+  site.read(List.filled(10, log_line(start, "{method} /booking HTTP/1.1", 302)))
   site.deploy("b")
-  site.read_all(List.filled(15, log_line(start, "{method} /booking HTTP/1.1", status)))
+  site.read(List.filled(15, log_line(start, "{method} /booking HTTP/1.1", status)))
   site.answer(:served, 50)
+  site.judge(rules, start)
   expect (site.phase is :condemned(_)) == is_breakage(status)
 }
 
@@ -329,7 +338,7 @@ table Visit         | statuses: List<Int> {
 
 fn Site.visit_menu(edit self, visits: [Visit]) {
   for visit in visits {
-    for status in visit.statuses { @read(log_line(start, "GET /menu HTTP/1.1", status)) }
+    @read(visit.statuses.map(status => log_line(start, "GET /menu HTTP/1.1", status)))
   }
 }
 
@@ -339,13 +348,13 @@ fn verdict_on_new_menu(was_failing: Bool, early: [Visit], late: [Visit], runs: R
   if was_failing { site.answer(:server_error, 2) }
   site.deploy("b")
   site.visit_menu(early)
-  _ = site.answer_runs("/", [(:served, 10)])
+  site.answer(:served, 10, "/")
   site.judge(rules, start)
   expect site.trusted == "b"
   site.visit_menu(late)
   site.deploy("c")
-  _ = site.answer_runs("/menu", runs)
-  _ = site.answer_runs("/", [(:served, 10)])
+  for (outcome, times) in runs { site.answer(outcome, times) }
+  site.answer(:served, 10, "/")
   pending_verdict(site, rules)
 }
 
@@ -389,12 +398,6 @@ test "a new page is judged the same with early requests, or a scan, as without" 
   expect verdicts_with_and_without_a_scan(site, scan, next, rules) == (expected, expected)
 }
 
-fn Site.read_all(edit self, lines: [Text]) {
-  for line in lines {
-    if requests.parse(line, @parameters) is :request(request) { @count(request, rules) }
-  }
-}
-
 type Listed = p | lang
 
 table Query | text: Str {
@@ -417,9 +420,9 @@ fn lines_of(answers: Answers, at: Moment) -> List<Text> {
 fn site_listing(names: [Listed], before: [Text], after: [Text]) -> Site {
   var site = Site.new(link_to("a", 0), start)
   site.relist(names, [])
-  site.read_all(before)
+  site.read(before)
   site.switch_to(switch_at(start + 5s, "b", 1), rules, start)
-  site.read_all(after)
+  site.read(after)
   site
 }
 
@@ -494,7 +497,7 @@ test "a verdict outlasts a change of parameters, and what a release that stays b
   expect site.phase is :condemned(_) and site.review(rules) == condemned
   site.give_up(start)
   site.switch_to(switch_at(start + 6s, "c", 2), rules, start)
-  site.read_all(crashes)
+  site.read(crashes)
   expect site.sorted_findings()[0].earlier is :failing(_)
 }
 

@@ -44,7 +44,7 @@ test "a switch while the log can't be read is judged by the times in the log" wi
     release("v2", [("/menu", 500, 19)])
     break_log()
     deploy("v3")
-    visit("/menu", 500, 20, "rotated")  // These are in the second of the switch, so may be b's.
+    visit("/menu", 500, 20, "rotated")  // These are in the second of the switch, so may be v2's.
     wait(3s)
     expect headlines() == ["Canceled: the link was switched to v3 while v2 was on probation."]
     mend_log()
