@@ -268,62 +268,34 @@ test "a moved file is marked too" {
   expect log.news() == ["five"]
 }
 
-type Kept = Int where 0 <= it <= 5
-
-type Chore =
-  | write
-  | rotate
-  | trim(Kept, in_place: Bool)  // to its last lines
-  | anonymize
-  | restart
-
-test "each request is read once, whatever is done to the log" (chores: List<Chore>) {
-  var log = following(""), lines = List<Text>(), written = List<Text>(), found = List<Text>()
-  for number, chore in chores {
-    match chore {
-      :rotate => {
-        io.rename("log", "log.{number}")
-        lines.clear()
-      }
-      :trim(kept, in_place) => {
-        lines = copy lines.last_items(kept)
-        if in_place { io.open_to_write("log").resize(0) } else { io.remove("log") }
-        append("log", lines.join(""))
-      }
-      :anonymize => {
-        lines = lines.map(line => line.replace("::1", "::0"))
-        io.save("log", lines.join(""))
-      }
-      :restart => log = Follower.new("log", log.position())
-      :write => {}
-    }
-
-    // The next request may be written before the follower has seen what was done.
-    _ = tasks.sleep(1s)
-    line = request_at(Clock.now(), "/{number}")
-    append("log", line)
-    lines.push(line)
-    written.push(line.trim_end())
-    found.append(log.news() + log.news())
-  }
-
-  expect found == written
-}
-
+type Few = Int where 0 <= it <= 5
 type Age = Int where 0 <= it <= 120
 type Generation = Int where 0 <= it <= 2
 
 // Its request began `age` seconds ago, and its worker opened the log `behind` rotations ago.
-data Entry { age: Age, behind: Generation, times: Kept }
+data Entry { age: Age, behind: Generation, times: Few }
 
-type Upkeep = nothing | move | move_back | truncate | trim(Kept, in_place: Bool) | mask | restart
+const prompt = Entry { age: 0, behind: 0, times: 1 }
 
-data Round { pause: Age, upkeep: Upkeep, entries: List<Entry> }
+table Mask  | address: Str {
+  same_size | "::0"
+  longer    | "::0:0"
+}
+
+type Upkeep =
+  | nothing
+  | move
+  | move_back
+  | truncate
+  | trim(kept: Few, in_place: Bool)  // to its last lines
+  | mask(Mask)
+  | restart  // of the follower
 
 // A web server, and the files that it has written to.
 type Server {
   lines: List<Text> = [],                       // what the log has now
   moved: List<(Int, Moment, List<Text>)> = [],  // each file's number, when it was moved, its lines
+  rotations: Int = 0,
   written: List<Text> = [],
 }
 
@@ -347,44 +319,71 @@ fn Server.rewrite(edit self, take lines: List<Text>, in_place: Bool) {
   @lines = lines
 }
 
+fn Server.carry_out(edit self, upkeep: Upkeep, edit log: Follower) {
+  match upkeep {
+    :nothing => {}
+    :move => {
+      @rotations += 1
+      io.rename("log", "log.{@rotations}")
+      @moved.push((@rotations, Clock.now(), replace(edit @lines, [])))
+      append("log", "")
+    }
+    :move_back => if @moved.pop() is some((number, _, lines)) {
+      io.rename("log.{number}", "log")
+      @lines = lines
+    }
+    :truncate => @rewrite([], in_place: true)
+    :trim(kept, in_place) => @rewrite(copy @lines.last_items(kept), in_place)
+    :mask(mask) => @rewrite(@lines.map(line => line.replace("::1", mask.address)), in_place: false)
+    :restart => {
+      @moved.clear()
+      log = Follower.new("log", log.position())
+    }
+  }
+}
+
+fn as_written(found: [Text]) -> List<Text> {
+  found.map(line => "{line}\n".replace("::0:0", "::1").replace("::0", "::1"))
+}
+
+test "each request is read once, whatever is done to the log" (chores: List<Upkeep>) {
+  var log = following(""), server = Server {}, found = List<Text>()
+  for upkeep in chores {
+    server.carry_out(upkeep, edit log)
+
+    // The next request is written before the follower has seen what was done.
+    _ = tasks.sleep(1s)
+    server.write(prompt)
+    found.append(log.news() + log.news())
+  }
+
+  expect as_written(found) == server.written
+}
+
+data Round { pause: Age, upkeep: Upkeep, entries: List<Entry> }
+
 test "each request is read once, however slow it was and whichever file it reaches" (
   rounds: List<Round>,
 ) {
   var log = following(""), server = Server {}, found = log.news()
-  prompt = Entry { age: 0, behind: 0, times: 1 }
-  for number, Round { pause, upkeep, entries } in rounds {
+  for Round { pause, upkeep, entries } in rounds {
     _ = tasks.sleep(1s * pause)
     found.append(log.news())
-    match upkeep {
-      :nothing => {}
-      :move => {
-        io.rename("log", "log.{number}")
-        server.moved.push((number, Clock.now(), replace(edit server.lines, [])))
-        append("log", "")
-      }
-      :move_back => if server.moved.pop() is some((earlier, _, lines)) {
-        io.rename("log.{earlier}", "log")
-        server.lines = lines
-      }
-      :truncate => server.rewrite([], in_place: true)
-      :trim(kept, in_place) => server.rewrite(copy server.lines.last_items(kept), in_place)
-      :mask => {
-        server.write(prompt)  // This is in both files, and has been read in neither.
-        server.rewrite(server.lines.map(line => line.replace("::1", "::0:0")), in_place: false)
-      }
-      :restart => {
-        // What's rotated or rewritten around a stop is only told apart by its time.
-        _ = tasks.sleep(1s)
-        server.write(prompt)
-        found.append(log.news())
-        server.moved.clear()
-        log = Follower.new("log", log.position())
-        found.append(log.news())
-      }
+
+    // This line will be in both files, and has been read in neither.
+    if upkeep is :mask(_) { server.write(prompt) }
+
+    // What's rotated or rewritten around a stop is only told apart by its time.
+    if upkeep is :restart {
+      _ = tasks.sleep(1s)
+      server.write(prompt)
+      found.append(log.news())
     }
 
+    server.carry_out(upkeep, edit log)
+    if upkeep is :restart { found.append(log.news()) }
     for entry in entries { server.write(entry) }
     found.append(log.news() + log.news())
-    expect found.map(line => "{line}\n".replace("::0:0", "::1")).sorted() == server.written.sorted()
+    expect as_written(found).sorted() == server.written.sorted()
   }
 }
