@@ -17,7 +17,11 @@ fn busy_state() -> State {
   for target in ["b", "c"] {
     site.record(requests.Request { at: start, page: page("/menu"), outcome: :served }, Policy {})
     link = Link { target, inode: 2, made }
-    site.switch_to(Switch { link, earlier_until: start, at: start, since: start }, Policy {}, start)
+    site.switch_to(
+      Switch { link, earlier_until: start, at: start, is_marked: true },
+      Policy {},
+      start,
+    )
   }
 
   State { site, position: Position { offset: 9, head: [1, 2] } }
@@ -48,7 +52,7 @@ test "a state in the first layout opens, with its probation and its counts" {
   expect site.baseline.pages.map((_, history) => history.requests()) == [4, 3, 1]
 
   policy = Policy { required_requests: 5 }
-  now = site.live_since
+  now = site.live_period.from
   var resumed = site
   resumed.judge(policy, now)
   expect resumed.phase is :condemned(..) and resumed.review(policy)?.requests() == 5
@@ -75,7 +79,7 @@ const old_link_back: [u8] = embed "old_states/link_back.bin"
 
 test "a state with only the link's last return opens, with its probation and its counts" {
   State { site, link_back, .. } = opened(old_link_back)
-  expect Moment.epoch() < link_back < site.live_since
+  expect Moment.epoch() < link_back < site.live_period.from
   expect site.baseline.pages[page("/index.php")].served == 47
   expect site.review(Policy {})?.requests() == 3
 }

@@ -1,6 +1,6 @@
 // One site's releases: which is trusted, which is on probation, and what was decided. It knows
 // nothing about files, so its rules can be proved.
-part site_recount, site_rules
+part site_recount, site_rules, site_upgrade
 
 import bytes { Bytes }
 import system
@@ -16,13 +16,27 @@ const timeout_grace = 120s
 // One making of the live link. Pointing it at the same release again makes a different Link.
 pub data Link { target: Text, inode: Int, made: system.FileTime }
 
-// The earlier link was live until `earlier_until`, and this one has been from `since`. A request in
-// between could be either's, or may have found no link at all. `at` is the second of the switch.
-pub data Switch { link: Link, earlier_until: Moment, at: Moment, since: Moment }
+// The earlier link was live until `earlier_until`, and this one was put in its place in the second
+// `at`. A request in between could be either's, or may have found no link at all.
+pub data Switch { link: Link, earlier_until: Moment, at: Moment, is_marked: Bool }
 
-// A time that one link was live. `returned` and `is_marked` are the Site's fields of those names,
-// as they were then.
-pub data Period { from: Moment, until: Moment, returned: Moment? = none, is_marked: Bool = true }
+// Returns when the new link's requests begin. Without a mark in the log, those in the second of the
+// switch could be either release's.
+pub fn Switch.since(self) -> Moment {
+  if @is_marked { @at } else { @at + 1s }
+}
+
+// A time that one link was live.
+pub data Period {
+  from: Moment,
+  until: Moment? = none,  // It's none while the link is still live.
+  // When the link went back to the trusted release from another, if it had stayed there since.
+  returned: Moment? = none,
+  // `from` is the second of a switch, whose requests only a mark in the log could tell apart.
+  is_marked: Bool = true,
+}
+
+fn Period.has_ended_by(self, at: Moment) -> Bool { @until is some(until) and until <= at }
 
 // The link went missing and came back, at most from one of these times to the other.
 pub data Absence { from: Moment, until: Moment }
@@ -51,7 +65,7 @@ pub data Report {
 
 pub type Site {
   pub readonly live: Link,
-  pub readonly live_since: Moment,
+  pub readonly live_period: Period,
   pub readonly trusted: Text,  // the target that a rollback restores
   // What the trusted release has answered, and the pages that are still failing from older ones.
   pub readonly baseline: Traffic,
@@ -61,34 +75,30 @@ pub type Site {
   // What a condemned release answered on probation, in case it has to stay. It isn't in the Phase,
   // since a case that has been saved can't be given another value.
   condemned_traffic: Traffic = Traffic.new(),
-  // When the trusted release was live, up to the last switch away from it. Its requests may be read
-  // long after that, if the watcher was stopped or the web server buffers its log.
-  trusted_period: Period? = none,
-  // When the link went back to the trusted release from another, if it has stayed there since.
-  returned: Moment? = none,
+  // The earlier times that the trusted release was live, oldest first. Its requests may be read
+  // long afterward, if the watcher was stopped or the web server buffers its log.
+  trusted_periods: List<Period> = [],
+  absences: List<Absence> = [],
   // What the pages in its tables are told apart by. The policy's may have changed since.
   pub readonly parameters: Parameters = Parameters.of([]),
-  // The rest is only for counting the log again, when its marks are gone.
-  is_marked: Bool = true,  // `live_since` is the second of the switch, and not the one after.
-  older_periods: List<Period> = [],  // the trusted release's, before `trusted_period`
-  absences: List<Absence> = [],
 }
   // The trusted release is never on probation. A rollback restores that release, so it can't lead
   // to another rollback.
   claim (@phase is :settled) == (@live.target == @trusted)
 
-  claim @phase is :settled or @returned is none
-
+  claim @phase is :settled or @live_period.returned is none
+  claim @live_period.until is none
   claim every pub method except [switch_to] {
-    @live == old @live
-      and @live_since == old @live_since
-      and @returned == old @returned
-      and @is_marked == old @is_marked
+    @live == old @live and @live_period == old @live_period
   }
 
   // A release never gets the requests of the one that was trusted before it.
   claim every pub method except [switch_to] {
-    @trusted_period == if @trusted == old @trusted { old @trusted_period } else { none }
+    if @trusted == old @trusted {
+      @trusted_periods == old @trusted_periods
+    } else {
+      @trusted_periods.is_empty()
+    }
   }
 
   // Every probation that ends leaves exactly one report, and nothing else adds or loses one.
@@ -101,8 +111,6 @@ pub type Site {
       @adds_report(old self) and (@has_ended(old self) or @has_just_begun())
     }
   }
-
-pub Site is Bytes
 
 // The probation that was open in `past` is over.
 spec fn Site.has_ended(self, past: Site) -> Bool {
@@ -120,7 +128,7 @@ spec fn Site.adds_report(self, past: Site) -> Bool {
     and report.number == @reports_made
     and report.release == past.live.target
     and report.earlier == past.trusted
-    and report.live_since == past.live_since
+    and report.live_since == past.live_period.from
 }
 
 spec fn Site.has_reported(self, past: Site, ending: Ending, review: Review) -> Bool {
@@ -142,38 +150,28 @@ pub spec fn Site.has_decisions_of(self, other: Site) -> Bool {
 // The release that's live when a site is first seen has nothing to be compared with, and no switch
 // led to it.
 pub fn Site.new(live: Link, live_since: Moment, reports_made: Int = 0) -> Site {
-  Site {
-    live,
-    live_since,
-    trusted: live.target,
-    baseline: Traffic.new(),
-    reports_made,
-    is_marked: false,
-  }
+  live_period = Period { from: live_since, is_marked: false }
+  Site { live, live_period, trusted: live.target, baseline: Traffic.new(), reports_made }
 }
 
 // Takes note that the link was switched, whether by a deployment or by a rollback.
 pub fn Site.switch_to(edit self, switch: Switch, policy: Policy, now: Moment) {
   spec target = switch.link.target
 
-  claim @live == switch.link and @live_since == switch.since
-  claim @is_marked == (switch.since == switch.at)
+  claim @live == switch.link and @live_period.is_marked == switch.is_marked
+  claim @live_period.from == if switch.is_marked { switch.at } else { switch.at + 1s }
   claim @trusted == old @trusted and identical(@baseline, old @baseline)
-  claim @trusted_period
-    == if old @phase is :settled {
-      Period {
-        from: old @live_since,
-        until: switch.earlier_until,
-        returned: old @returned,
-        is_marked: old @is_marked,
-      }
-    } else {
-      old @trusted_period
-    }
+  claim if old @phase is :settled {
+    @trusted_periods
+      == old @trusted_periods + [Period { ..old @live_period, until: switch.earlier_until }]
+  } else {
+    @trusted_periods == old @trusted_periods
+  }
 
   // Making the trusted release's link again isn't going back to it.
   claim if target == @trusted {
-    @returned == if old @live.target == target { old @returned } else { switch.at }
+    @live_period.returned
+      == if old @live.target == target { old @live_period.returned } else { switch.at }
   }
 
   // Whatever was pending is gone, and a new release starts with a clean slate.
@@ -188,15 +186,9 @@ pub fn Site.switch_to(edit self, switch: Switch, policy: Policy, now: Moment) {
     :condemned(review) => @has_reported(old self, :overtaken(target), review)
   }
 
-  Switch { link, earlier_until, at, since } = switch
+  Switch { link, earlier_until, at, is_marked } = switch
   if @phase is :settled {
-    if @trusted_period is some(period) { @older_periods.push(period) }
-    @trusted_period = Period {
-      from: @live_since,
-      until: earlier_until,
-      returned: @returned,
-      is_marked: @is_marked,
-    }
+    @trusted_periods.push(Period { ..@live_period, until: earlier_until })
   }
 
   if @review(policy) is some(review) {
@@ -209,12 +201,12 @@ pub fn Site.switch_to(edit self, switch: Switch, policy: Policy, now: Moment) {
     @report(ending, review, now)
   }
 
-  if link.target != @trusted { @returned = none } else if @phase is not :settled { @returned = at }
+  var returned = @live_period.returned
+  if link.target != @trusted { returned = none } else if @phase is not :settled { returned = at }
   @phase = if link.target == @trusted { :settled } else { :on_probation(Traffic.new()) }
   @condemned_traffic = Traffic.new()
   @live = link
-  @live_since = since
-  @is_marked = since == at
+  @live_period = Period { from: switch.since(), returned, is_marked }
 }
 
 pub fn Site.note_absence(edit self, absence: Absence) {
@@ -232,13 +224,13 @@ fn is_leftover(request: Request, returned: Moment?) -> Bool {
 }
 
 spec fn Site.trusted_answered(self, request: Request) -> Bool {
-  if request.at >= @live_since {
-    return @phase is :settled and not is_leftover(request, @returned)
+  if request.at >= @live_period.from {
+    return @phase is :settled and not is_leftover(request, @live_period.returned)
   }
 
-  @trusted_period is some(period)
+  @trusted_periods.last() is some(period)
     and period.from <= request.at
-    and request.at < period.until
+    and not (period.until is some(until) and until <= request.at)
     and not is_leftover(request, period.returned)
 }
 
@@ -255,7 +247,7 @@ pub fn Site.record(edit self, request: Request, policy: Policy) {
     identical(self, Site { ..old self, baseline: @baseline })
       and @baseline.adds_request(old @baseline, request.page, request.outcome, Traffic.new())
       and (request.outcome is not :served or @baseline.has_served(request.page))
-  } else if request.at >= @live_since and old @phase is :on_probation(earlier) {
+  } else if request.at >= @live_period.from and old @phase is :on_probation(earlier) {
     identical(@baseline, old @baseline)
       and @phase is :on_probation(seen)
       and seen.adds_request(earlier, request.page, request.outcome, @baseline)
@@ -270,9 +262,10 @@ pub fn Site.record(edit self, request: Request, policy: Policy) {
   }
 
   if policy.ignores(request.page) { return }
-  if request.at < @live_since {
-    if @trusted_period is some(period)
-        and period.from <= request.at < period.until
+  if request.at < @live_period.from {
+    if @trusted_periods.last() is some(period)
+        and period.from <= request.at
+        and not period.has_ended_by(request.at)
         and not is_leftover(request, period.returned) {
       @baseline.record(request.page, request.outcome)
     }
@@ -280,7 +273,7 @@ pub fn Site.record(edit self, request: Request, policy: Policy) {
     return
   }
 
-  if is_leftover(request, @returned) { return }
+  if is_leftover(request, @live_period.returned) { return }
   match edit @phase {
     :settled => @baseline.record(request.page, request.outcome)
     :on_probation(seen) => seen.record(request.page, request.outcome, @baseline)
@@ -396,9 +389,8 @@ fn Site.trust_live(edit self, take answered: Traffic, handover: Handover) {
   answered.inherit_failing_pages(@baseline, handover)
   answered.inherit_unsplit(@baseline)
   @trusted = @live.target
-  @trusted_period = none
-  @older_periods.clear()
-  @absences.retain(absence => absence.until >= @live_since)
+  @trusted_periods.clear()
+  @absences.retain(absence => absence.until >= @live_period.from)
   @baseline = answered
   @phase = :settled
 }
@@ -411,7 +403,7 @@ fn Site.report(edit self, ending: Ending, review: Review, at: Moment) {
     at,
     release: @live.target,
     earlier: @trusted,
-    live_since: @live_since,
+    live_since: @live_period.from,
     review,
   })
 }

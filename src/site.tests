@@ -12,7 +12,7 @@ fn link_to(target: Str, inode: Int) -> Link {
 }
 
 fn switch_at(at: Moment, target: Str, inode: Int) -> Switch {
-  Switch { link: link_to(target, inode), earlier_until: at, at, since: at }
+  Switch { link: link_to(target, inode), earlier_until: at, at, is_marked: true }
 }
 
 fn Site.deploy(edit self, target: Str) {

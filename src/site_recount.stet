@@ -41,30 +41,21 @@ type Answerer = trusted | on_probation | unknown
 // The marks are gone by now, so the second of a switch could be either release's.
 fn Site.answerer(self, request: Request) -> Answerer {
   if @absences.any(absence => absence.from <= request.at <= absence.until) { return :unknown }
-  if @phase is not :settled and request.at >= after_switch(@live_since, @is_marked) {
+  if @phase is not :settled
+      and request.at >= after_switch(@live_period.from, @live_period.is_marked) {
     return :on_probation
   }
 
-  is_trusted = (@phase is :settled and @is_history(request, @live_since, @is_marked, @returned))
-    or (@trusted_period is some(period) and @is_history_of(request, period))
-    or @older_periods.any(period => @is_history_of(request, period))
+  is_trusted = (@phase is :settled and @is_history(request, @live_period))
+    or @trusted_periods.any(period => @is_history(request, period))
   if is_trusted { :trusted } else { :unknown }
 }
 
-fn Site.is_history_of(self, request: Request, period: Period) -> Bool {
-  request.at < period.until and @is_history(request, period.from, period.is_marked, period.returned)
-}
-
 // With no reports, no other release has been live, so even the second of a switch is history.
-fn Site.is_history(
-  self,
-  request: Request,
-  since: Moment,
-  is_marked: Bool,
-  returned: Moment?,
-) -> Bool {
-  request.at >= after_switch(since, is_marked and @reports_made > 0)
-    and not is_leftover(request, returned)
+fn Site.is_history(self, request: Request, period: Period) -> Bool {
+  request.at >= after_switch(period.from, period.is_marked and @reports_made > 0)
+    and not period.has_ended_by(request.at)
+    and not is_leftover(request, period.returned)
 }
 
 fn after_switch(since: Moment, is_marked: Bool) -> Moment {

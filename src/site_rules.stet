@@ -4,12 +4,12 @@ part of site
 pub type Event = request(Request) | switch(Switch) | judge(Moment) | give_up(Moment)
 
 pub data NextRelease { switch: Switch, requests: List<Request> }
-  where requests.all(request => request.at >= switch.since)
+  where requests.all(request => request.at >= switch.since())
 
 fn apply(edit site: Site, event: Event, policy: Policy) {
   match event {
     :request(request) => site.record(request, policy)
-    :switch(switch) => site.switch_to(switch, policy, switch.since)
+    :switch(switch) => site.switch_to(switch, policy, switch.since())
     :judge(at) => site.judge(policy, at)
     :give_up(at) => site.give_up(at)
   }
@@ -35,11 +35,9 @@ fn has_room(site: Site) -> Bool { site.baseline.pages.size + pending_pages(site)
 // The two sites are the same, apart from their reports and their misses of the absent pages.
 spec fn agree(asked: Site, unasked: Site, absent: Set<Page>) -> Bool {
   asked.live == unasked.live
-    and asked.live_since == unasked.live_since
+    and asked.live_period == unasked.live_period
     and asked.trusted == unasked.trusted
-    and asked.trusted_period == unasked.trusted_period
-    and asked.returned == unasked.returned
-    and asked.is_marked == unasked.is_marked
+    and asked.trusted_periods == unasked.trusted_periods
     and asked.baseline.differs_only_in(unasked.baseline, absent)
     and asked.condemned_traffic.differs_only_in(unasked.condemned_traffic, absent)
     and match asked.phase {
@@ -126,11 +124,12 @@ fn next_verdicts(
 
   claim if result is some((first, second)) { first == second }
 
-  asked.switch_to(next.switch, policy, next.switch.since)
-  unasked.switch_to(next.switch, policy, next.switch.since)
+  asked.switch_to(next.switch, policy, next.switch.since())
+  unasked.switch_to(next.switch, policy, next.switch.since())
   if asked.phase is :settled { return (none, none) }
   for request in next.requests {
-    invariant asked.live_since == next.switch.since and unasked.live_since == next.switch.since
+    invariant asked.live_period.from == next.switch.since()
+    invariant unasked.live_period.from == next.switch.since()
     invariant asked.baseline.differs_only_in_new_pages(unasked.baseline)
     invariant asked.phase is :on_probation(seen)
       and unasked.phase is :on_probation(other)

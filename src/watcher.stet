@@ -286,10 +286,14 @@ fn Watcher.set_link_missing(edit self, is_missing: Bool) {
 }
 
 // A switch has no mark if it was made while the watcher was stopped, or the log couldn't be read.
-// The times in the log then decide, and the second of the switch itself could be either release's.
 fn Watcher.take_switch(edit self, seen: Sighting, is_marked: Bool) {
-  since = if is_marked { seen.switched } else { seen.switched + 1s }
-  switch = Switch { link: seen.link, earlier_until: @live_until(seen), at: seen.switched, since }
+  switch = Switch {
+    link: seen.link,
+    earlier_until: @live_until(seen),
+    at: seen.switched,
+    is_marked,
+  }
+
   @site.switch_to(switch, @entry.policy, Clock.now())
   @has_unsaved_change = true
   if @site.phase is :on_probation(_) {

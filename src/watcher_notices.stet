@@ -25,7 +25,7 @@ fn Watcher.warn(edit self) {
 fn Watcher.remind(edit self) {
   probation = @site.reports_made + 1
   if @site.phase is not :on_probation(_) or not @outbox.may_remind(probation) { return }
-  if @entry.policy.is_overdue(Clock.now() - @site.live_since) {
+  if @entry.policy.is_overdue(Clock.now() - @site.live_period.from) {
     @outbox.post_reminder(probation, explanation.reminder(@site, @entry.policy))
   }
 }
