@@ -1,6 +1,6 @@
 // One site's releases: which is trusted, which is on probation, and what was decided. It knows
 // nothing about files, so its rules can be proved.
-part site_recount, site_rules, site_upgrade
+part site_periods, site_recount, site_rules, site_upgrade
 
 import bytes { Bytes }
 import system
@@ -9,9 +9,6 @@ import ./query { Parameters }
 import ./requests { Page, Request }
 import ./traffic { Handover, Logged, Traffic }
 import ./verdict { Review, Verdict }
-
-// A release's timeouts go on being logged for a while after it's taken down.
-const timeout_grace = 120s
 
 // One making of the live link. Pointing it at the same release again makes a different Link.
 pub data Link { target: Text, inode: Int, made: system.FileTime }
@@ -25,21 +22,6 @@ pub data Switch { link: Link, earlier_until: Moment, at: Moment, is_marked: Bool
 pub fn Switch.since(self) -> Moment {
   if @is_marked { @at } else { @at + 1s }
 }
-
-// A time that one link was live.
-pub data Period {
-  from: Moment,
-  until: Moment? = none,  // It's none while the link is still live.
-  // When the link went back to the trusted release from another, if it had stayed there since.
-  returned: Moment? = none,
-  // `from` is the second of a switch, whose requests only a mark in the log could tell apart.
-  is_marked: Bool = true,
-}
-
-fn Period.has_ended_by(self, at: Moment) -> Bool { @until is some(until) and until <= at }
-
-// The link went missing and came back, at most from one of these times to the other.
-pub data Absence { from: Moment, until: Moment }
 
 pub type Phase =
   | settled                // The live release is the trusted one.
@@ -215,14 +197,6 @@ pub fn Site.note_absence(edit self, absence: Absence) {
   @absences.push(absence)
 }
 
-// The request may have begun under the release that the link came back from.
-fn is_leftover(request: Request, returned: Moment?) -> Bool {
-  claim result
-    == (request.outcome is :timed_out and returned is some(at) and request.at - at < 120s)
-
-  request.outcome is :timed_out and returned is some(at) and request.at - at < timeout_grace
-}
-
 spec fn Site.trusted_answered(self, request: Request) -> Bool {
   if request.at >= @live_period.from {
     return @phase is :settled and not is_leftover(request, @live_period.returned)
@@ -262,28 +236,19 @@ pub fn Site.record(edit self, request: Request, policy: Policy) {
   }
 
   if policy.ignores(request.page) { return }
-  if request.at < @live_period.from {
-    if @trusted_periods.last() is some(period)
-        and period.from <= request.at
-        and not period.has_ended_by(request.at)
-        and not is_leftover(request, period.returned) {
-      @baseline.record(request.page, request.outcome)
+  match @answerer(request, :first) {
+    :trusted => @baseline.record(request.page, request.outcome)
+    // A condemned release's evidence is final.
+    :on_probation => if edit @phase is :on_probation(seen) {
+      seen.record(request.page, request.outcome, @baseline)
     }
-
-    return
-  }
-
-  if is_leftover(request, @live_period.returned) { return }
-  match edit @phase {
-    :settled => @baseline.record(request.page, request.outcome)
-    :on_probation(seen) => seen.record(request.page, request.outcome, @baseline)
-    :condemned(_) => {}
+    :unknown => {}
   }
 }
 
-// Records a request from the log. A crash may be on a page that was failing before it was told
-// apart. A 403 or 404 needs no such excuse, since it doesn't count on a new page.
-pub fn Site.count(edit self, request: Request, policy: Policy) {
+// A crash may be on a page that was failing before it was told apart, so that's excused first. A
+// 403 or 404 needs no such excuse, since it doesn't count on a new page.
+pub fn Site.excuse_and_record(edit self, request: Request, policy: Policy) {
   claim @has_decisions_of(old self)
 
   if @phase is :on_probation(_) and request.outcome is :server_error | :timed_out {

@@ -25,7 +25,7 @@ fn Site.answer(edit self, outcome: Outcome, times: Int, path: Str = "/menu", at:
 
 fn Site.read(edit self, lines: [Text]) {
   for line in lines {
-    if requests.parse(line, @parameters) is :request(request) { @count(request, rules) }
+    if requests.parse(line, @parameters) is :request(request) { @excuse_and_record(request, rules) }
   }
 }
 

@@ -276,7 +276,7 @@ fn Watcher.mark_log(edit self, until: Moment) {
 
   @log.mark_end(line => {
     if requests.parse(line, @site.parameters) is :request(request) and request.at < until {
-      @site.count(request, @entry.policy)
+      @site.excuse_and_record(request, @entry.policy)
     }
   })
 }
@@ -322,7 +322,7 @@ fn Watcher.count_requests(edit self, end: Size) {
   var has_unreadable = false
   @log.read_to(end, line => match requests.parse(line, @site.parameters) {
     :request(request) => {
-      @site.count(request, @entry.policy)
+      @site.excuse_and_record(request, @entry.policy)
       @has_unsaved_counts = true
     }
     :refused_head(_) | :irrelevant => {}
