@@ -7,7 +7,7 @@ import ./explanation
 import ./follower { Position }
 import ./outbox { Outbox }
 import ./policy { Policy }
-import ./site { Report, Site }
+import ./site { Absence, Report, Site }
 
 // The counts and the place in the log are saved together, so that no request is counted twice.
 pub data State {
@@ -17,14 +17,50 @@ pub data State {
   was_link_missing: Bool = false,
   link_seen: Moment = Moment.epoch(),  // the last whole second at which the site's link was live
   outbox: Outbox = Outbox.new(),
-  // Earlier versions only kept this of the site's absences: when the link last came back.
-  link_back: Moment = Moment.epoch(),
-  // The counts include the refused HEAD requests up to this time. It's none if an earlier version
-  // saved them, which counted all that it read.
+  // An earlier version counted refused HEAD requests, and the counts still have those up to this
+  // time.
   heads_counted_until: Moment? = none,
 }
 
-State is Bytes { is_saved = true }
+State is Bytes {
+  is_saved = true
+  version = 2
+  fn upgrade(take old: StateV1) -> State {
+    // It isn't known when the link went missing, or how often, so it could be any time before then.
+    var site = old.site
+    if old.link_back > Moment.epoch() {
+      site.note_absence(Absence { from: Moment.epoch(), until: old.link_back })
+    }
+
+    // A version that didn't keep this time counted all the refused HEAD requests that it read.
+    heads_counted_until = old.heads_counted_until else old.position.newest?.0
+    State {
+      site,
+      position: old.position,
+      was_link_missing: old.was_link_missing,
+      link_seen: old.link_seen,
+      outbox: old.outbox,
+      heads_counted_until: if heads_counted_until == Moment.epoch() {
+        none
+      } else {
+        heads_counted_until
+      },
+    }
+  }
+}
+
+data StateV1 {
+  site: Site,
+  position: Position,
+  was_link_missing: Bool = false,
+  link_seen: Moment = Moment.epoch(),
+  outbox: Outbox = Outbox.new(),
+  // When the link last came back, if this is from before a site kept its absences.
+  link_back: Moment = Moment.epoch(),
+  heads_counted_until: Moment? = none,  // It's the epoch if none were counted.
+}
+
+StateV1 is Bytes { is_saved = true }
 
 pub data Damaged { file: Text }
 

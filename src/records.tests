@@ -78,8 +78,10 @@ test "the redirects in an older state are still successes" {
 const old_link_back: [u8] = embed "old_states/link_back.bin"
 
 test "a state with only the link's last return opens, with its probation and its counts" {
-  State { site, link_back, .. } = opened(old_link_back)
-  expect Moment.epoch() < link_back < site.live_period.from
+  State { site, .. } = opened(old_link_back)
+  expect site.absences is [absence]
+    and absence.from == Moment.epoch()
+    and Moment.epoch() < absence.until < site.live_period.from
   expect site.baseline.pages[page("/index.php")].served == 47
   expect site.review(Policy {})?.requests() == 3
 }
@@ -115,6 +117,14 @@ test "an older state still knows when its trusted release was live" {
   recounted.regroup(recount)
   expect site.baseline.pages.keys() == when_first_read.map(second => page("/{second}"))
   expect recounted.baseline.pages.keys() == when_read_again.map(second => page("/{second}"))
+}
+
+test "an older state counted all of its refused HEADs, unless it says otherwise" {
+  (saved, expected) =
+    each<(Moment?, Moment?)>((none, start), (start - 1h, start - 1h), (Moment.epoch(), none))
+  position = Position { newest: (start, []) }
+  older = StateV1 { site: busy_state().site, position, heads_counted_until: saved }
+  expect opened(bytes.encode(older)).heads_counted_until == expected
 }
 
 test "a damaged state isn't taken for a fresh start" {

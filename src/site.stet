@@ -60,7 +60,7 @@ pub type Site {
   // The earlier times that the trusted release was live, oldest first. Its requests may be read
   // long afterward, if the watcher was stopped or the web server buffers its log.
   trusted_periods: List<Period> = [],
-  absences: List<Absence> = [],
+  pub readonly absences: List<Absence> = [],
   // What the pages in its tables are told apart by. The policy's may have changed since.
   pub readonly parameters: Parameters = Parameters.of([]),
 }

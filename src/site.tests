@@ -426,12 +426,7 @@ fn site_listing(names: [Listed], before: [Text], after: [Text]) -> Site {
   site
 }
 
-fn Site.relist(
-  edit self,
-  names: [Listed],
-  log: [Text],
-  heads_counted_until: Moment = Moment.epoch(),
-) {
+fn Site.relist(edit self, names: [Listed], log: [Text], heads_counted_until: Moment? = none) {
   listed = names.map(name => query.Name.of(name.name) else panic("each is a valid name"))
   var recount = Recount.new(Parameters.of(listed), heads_counted_until)
   for line in log { recount.read(line, self, rules) }

@@ -3,12 +3,12 @@ part of site
 
 pub type Recount {
   pub readonly parameters: Parameters,  // the new ones
-  heads_counted_until: Moment,          // The site's counts include the refused HEADs up to then.
+  heads_counted_until: Moment?,         // The site's counts include the refused HEADs up to then.
   history: Logged = Logged.new(),
   probation: Logged = Logged.new(),
 }
 
-pub fn Recount.new(parameters: Parameters, heads_counted_until: Moment) -> Recount {
+pub fn Recount.new(parameters: Parameters, heads_counted_until: Moment?) -> Recount {
   Recount { parameters, heads_counted_until }
 }
 
@@ -24,7 +24,7 @@ pub fn Recount.read(edit self, line: [u8], site: Site, policy: Policy) {
 
   request = match requests.parse(line, site.parameters) {
     :request(counted) => counted
-    :refused_head(counted) if counted.at <= @heads_counted_until => counted
+    :refused_head(counted) if @heads_counted_until is some(until) and counted.at <= until => counted
     :refused_head(_) | :irrelevant | :unreadable => return
   }
 

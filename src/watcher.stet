@@ -43,8 +43,8 @@ pub type Watcher {
   is_starting: Bool = true,
   // The link has been missing since the log was last marked.
   was_link_missing: Bool,
-  link_seen: Moment,            // the last whole second at which the site's link was live
-  heads_counted_until: Moment,  // An earlier version counted the refused HEAD requests up to then.
+  link_seen: Moment,             // the last whole second at which the site's link was live
+  heads_counted_until: Moment?,  // An earlier version counted the refused HEADs up to then.
   has_unsaved_change: Bool = true,
   has_unsaved_counts: Bool = false,  // A rotated file's lines don't move the position.
   // Comparing two releases is too slow for every turn, so a warning is only looked for after that.
@@ -79,36 +79,23 @@ pub fn Watcher.open(root: Path, entry: Entry, command: List<Text>) -> Watcher {
   // A mistyped name shouldn't leave a folder of records behind.
   if live.look() is none and not io.exists(records.folder) { fail Trouble.no_link }
   lock = take_lock(records)
-  State {
-    site: saved_site,
-    position,
-    was_link_missing,
-    link_seen,
-    link_back,
-    heads_counted_until,
-    outbox: saved_outbox,
-  } = (records.load() else first_state(live, records))
-
-  var site = saved_site, resumed = saved_outbox
-  if link_back > Moment.epoch() {
-    site.note_absence(Absence { from: Moment.epoch(), until: link_back })
-  }
-
-  resumed.resume(not command.is_empty(), site.reports_made)
+  saved = records.load() else first_state(live, records)
+  var resumed = saved.outbox
+  resumed.resume(not command.is_empty(), saved.site.reports_made)
   Watcher {
     entry,
     live,
     records,
     lock,
-    site,
-    log: Follower.new(entry.log, position),
+    site: saved.site,
+    log: Follower.new(entry.log, saved.position),
     command,
     outbox: resumed,
-    was_link_missing,
-    link_seen,
-    heads_counted_until: heads_counted_until else position.newest?.0 else Moment.epoch(),
-    saved_position: position,
-    saved_outbox,
+    was_link_missing: saved.was_link_missing,
+    link_seen: saved.link_seen,
+    heads_counted_until: saved.heads_counted_until,
+    saved_position: saved.position,
+    saved_outbox: saved.outbox,
     next_save: Clock.monotonic(),
     next_verdict: Clock.monotonic(),
   }
@@ -312,7 +299,7 @@ fn Watcher.follow_parameters(edit self, end: Size) {
   @log.reread(end, line => recount.read(line, @site, @entry.policy))
   if tasks.is_canceled() { return }
   @site.regroup(recount)
-  @heads_counted_until = Moment.epoch()
+  @heads_counted_until = none
   @has_unsaved_change = true
 }
 
