@@ -1,6 +1,6 @@
 // Watches one site. It feeds the link and the log to the site's rules, and carries out their
 // verdicts.
-part watcher_notices
+part watcher_link, watcher_notices
 
 import io
 import system
@@ -28,6 +28,7 @@ const save_interval = 10s
 pub type Watcher {
   entry: Entry,
   live: LiveLink,
+  link: LinkHistory,
   records: Records,
   lock: Lock,
   site: Site,
@@ -37,13 +38,8 @@ pub type Watcher {
   retry: Retry = Retry.new(),
   alarm: Alarm = Alarm.new(),
   changes: unix.Watcher? = none,
-  has_failed: Bool = false,   // The last turn's work was cut short.
-  problems: List<Text> = [],  // what was wrong in the last turn
-  // The link hasn't been looked at since the watcher started.
-  is_starting: Bool = true,
-  // The link has been missing since the log was last marked.
-  was_link_missing: Bool,
-  link_seen: Moment,             // the last whole second at which the site's link was live
+  has_failed: Bool = false,      // The last turn's work was cut short.
+  problems: List<Text> = [],     // what was wrong in the last turn
   heads_counted_until: Moment?,  // An earlier version counted the refused HEADs up to then.
   has_unsaved_change: Bool = true,
   has_unsaved_counts: Bool = false,  // A rotated file's lines don't move the position.
@@ -58,9 +54,9 @@ pub type Watcher {
 }
   claim @has_unsaved_change or (@saved_site is some(saved) and @site.has_decisions_of(saved))
 
-pub type Trouble = no_link | already_watched
+pub type WatchError = no_link | already_watched
 
-pub Trouble is Shown {
+pub WatchError is Shown {
   fn text(self) -> LogLine {
     match self {
       :no_link => "there's no symbolic link of that name"
@@ -77,7 +73,7 @@ pub fn Watcher.open(root: Path, entry: Entry, command: List<Text>) -> Watcher {
   records = Records.beside(folder, live.name)
 
   // A mistyped name shouldn't leave a folder of records behind.
-  if live.look() is none and not io.exists(records.folder) { fail Trouble.no_link }
+  if live.look() is none and not io.exists(records.folder) { fail WatchError.no_link }
   lock = take_lock(records)
   saved = records.load() else first_state(live, records)
   var resumed = saved.outbox
@@ -85,14 +81,13 @@ pub fn Watcher.open(root: Path, entry: Entry, command: List<Text>) -> Watcher {
   Watcher {
     entry,
     live,
+    link: LinkHistory { was_missing: saved.was_link_missing, last_seen: saved.link_seen },
     records,
     lock,
     site: saved.site,
     log: Follower.new(entry.log, saved.position),
     command,
     outbox: resumed,
-    was_link_missing: saved.was_link_missing,
-    link_seen: saved.link_seen,
     heads_counted_until: saved.heads_counted_until,
     saved_position: saved.position,
     saved_outbox: saved.outbox,
@@ -102,13 +97,13 @@ pub fn Watcher.open(root: Path, entry: Entry, command: List<Text>) -> Watcher {
 }
 
 fn take_lock(records: Records) -> Lock {
-  records.lock() catch io.Error { reason: :busy, .. } { fail Trouble.already_watched }
+  records.lock() catch io.Error { reason: :busy, .. } { fail WatchError.already_watched }
 }
 
 // The log is read from its start, so that the very first deployment has something to be compared
 // with. There are reports already if the state was removed, and new ones mustn't take their names.
 fn first_state(live: LiveLink, records: Records) -> State {
-  seen = live.look() else fail Trouble.no_link
+  seen = live.look() else fail WatchError.no_link
   site = Site.new(seen.link, seen.switched, records.latest_number())
   State { site, position: Position {} }
 }
@@ -201,7 +196,7 @@ fn Watcher.follow_site(edit self) {
   claim if succeeds and @site.phase is :condemned(_) { Watcher.roll_back returned _ }
 
   if @site.phase is :condemned(_) { @roll_back() }
-  @notice_switch()
+  @follow_link()
 
   // What's in the log now is the live release's only if the link is still the same afterward.
   end = @log.measure()
@@ -217,74 +212,7 @@ fn Watcher.follow_site(edit self) {
   if @site.phase is not :on_probation(_) { @has_unsaved_change = true }
   if @site.phase is :condemned(_) {
     @roll_back()
-    @notice_switch()
-  }
-}
-
-fn Watcher.notice_switch(edit self) {
-  this_second = Clock.now().round_down(1s)
-  sighting = @live.look()
-  was_stopped = replace(edit @is_starting, false)
-  seen = sighting else {
-    @set_link_missing(true)
-    fail Trouble.no_link
-  }
-
-  is_switched = seen.link != @site.live
-  needs_mark = if is_switched { not was_stopped } else { @was_link_missing }
-  if needs_mark {
-    @mark_log(@live_until(seen)) catch e {
-      // The switch may be a rollback, whose explanation mustn't wait for the log.
-      if is_switched { @take_switch(seen, is_marked: false) }
-      fail e
-    }
-  }
-
-  if is_switched { @take_switch(seen, is_marked: needs_mark) }
-  if needs_mark and not is_switched {
-    @site.note_absence(Absence { from: @link_seen, until: Clock.now() })
-  }
-
-  @set_link_missing(false)
-  @link_seen = this_second
-}
-
-// Returns when the site's link stopped being live, now that `seen` is, erring on the early side. A
-// link's change time alone would be too late if it has had a chown since, and the time that it was
-// made would be too early if it was only moved into place later.
-fn Watcher.live_until(self, seen: Sighting) -> Moment {
-  if @was_link_missing { return @link_seen }
-  min(max(seen.link.made.moment().round_down(1s), @link_seen), seen.switched)
-}
-
-// Of the unread lines before the mark, it counts those that are dated before `until`.
-fn Watcher.mark_log(edit self, until: Moment) {
-  claim @site.has_decisions_of(old @site)
-
-  @log.mark_end(line => {
-    if requests.parse(line, @site.parameters) is :request(request) and request.at < until {
-      @site.excuse_and_record(request, @entry.policy)
-    }
-  })
-}
-
-fn Watcher.set_link_missing(edit self, is_missing: Bool) {
-  if replace(edit @was_link_missing, is_missing) != is_missing { @has_unsaved_change = true }
-}
-
-// A switch has no mark if it was made while the watcher was stopped, or the log couldn't be read.
-fn Watcher.take_switch(edit self, seen: Sighting, is_marked: Bool) {
-  switch = Switch {
-    link: seen.link,
-    earlier_until: @live_until(seen),
-    at: seen.switched,
-    is_marked,
-  }
-
-  @site.switch_to(switch, @entry.policy, Clock.now())
-  @has_unsaved_change = true
-  if @site.phase is :on_probation(_) {
-    @say("On probation: {seen.link.target}, to be compared with {@site.trusted}.")
+    @follow_link()
   }
 }
 
@@ -409,8 +337,8 @@ fn Watcher.save(edit self) {
   @records.save(State {
     site: @site,
     position: @log.position(),
-    was_link_missing: @was_link_missing,
-    link_seen: @link_seen,
+    was_link_missing: @link.was_missing,
+    link_seen: @link.last_seen,
     outbox: @outbox,
     heads_counted_until: @heads_counted_until,
   })
