@@ -258,6 +258,9 @@ pub fn Site.excuse_and_record(edit self, request: Request, policy: Policy) {
   @record(request, policy)
 }
 
+// An open probation goes by the number that its report will have.
+pub fn Site.probation_number(self) -> Int { @reports_made + 1 }
+
 // Returns the evidence about the live release, or none if it's trusted.
 pub fn Site.review(self, policy: Policy) -> Review? {
   match @phase {

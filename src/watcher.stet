@@ -1,6 +1,6 @@
 // Watches one site. It feeds the link and the log to the site's rules, and carries out their
 // verdicts.
-part watcher_link, watcher_notices
+part watcher_link, watcher_notices, watcher_saving
 
 import io
 import system
@@ -22,37 +22,40 @@ import ./site { Absence, Recount, Report, Site, Switch }
 // How often a probation is judged, a failure is retried, and the files are looked at unprompted.
 const tick = 1s
 
-// Counts can be made again from the log, so they needn't be saved at once as decisions are.
-const save_interval = 10s
-
 pub type Watcher {
   entry: Entry,
+  site: Site,
+  next_verdict: MonotonicTime,
+
+  // Taking turns
+  changes: unix.Watcher? = none,
+  has_failed: Bool = false,   // The last turn's work was cut short.
+  problems: List<Text> = [],  // what was wrong in the last turn
+
+  // Following the link
   live: LiveLink,
   link: LinkHistory,
+
+  // Reading the log
+  log: Follower,
+  heads_counted_until: Moment?,  // An earlier version counted the refused HEADs up to then.
+  has_warned_of_format: Bool = false,
+
+  // Saving
   records: Records,
   lock: Lock,
-  site: Site,
-  log: Follower,
+  saving: Saving,
+
+  // Sending notices
   command: List<Text>,  // what's run for each notice
   outbox: Outbox,
   retry: Retry = Retry.new(),
   alarm: Alarm = Alarm.new(),
-  changes: unix.Watcher? = none,
-  has_failed: Bool = false,      // The last turn's work was cut short.
-  problems: List<Text> = [],     // what was wrong in the last turn
-  heads_counted_until: Moment?,  // An earlier version counted the refused HEADs up to then.
-  has_unsaved_change: Bool = true,
-  has_unsaved_counts: Bool = false,  // A rotated file's lines don't move the position.
   // Comparing two releases is too slow for every turn, so a warning is only looked for after that.
   is_just_judged: Bool = false,
-  has_warned_of_format: Bool = false,
-  saved_site: ProofOnly<Site?> = proof_only(none),  // what this run last saved
-  saved_position: Position,
-  saved_outbox: Outbox,
-  next_save: MonotonicTime,
-  next_verdict: MonotonicTime,
 }
-  claim @has_unsaved_change or (@saved_site is some(saved) and @site.has_decisions_of(saved))
+  claim @saving.has_unsaved_change
+    or (@saving.site is some(saved) and @site.has_decisions_of(saved))
 
 pub type WatchError = no_link | already_watched
 
@@ -80,19 +83,21 @@ pub fn Watcher.open(root: Path, entry: Entry, command: List<Text>) -> Watcher {
   resumed.resume(not command.is_empty(), saved.site.reports_made)
   Watcher {
     entry,
+    site: saved.site,
+    next_verdict: Clock.monotonic(),
     live,
     link: LinkHistory { was_missing: saved.was_link_missing, last_seen: saved.link_seen },
+    log: Follower.new(entry.log, saved.position),
+    heads_counted_until: saved.heads_counted_until,
     records,
     lock,
-    site: saved.site,
-    log: Follower.new(entry.log, saved.position),
+    saving: Saving {
+      position: saved.position,
+      outbox: saved.outbox,
+      counts_due: Clock.monotonic(),
+    },
     command,
     outbox: resumed,
-    heads_counted_until: saved.heads_counted_until,
-    saved_position: saved.position,
-    saved_outbox: saved.outbox,
-    next_save: Clock.monotonic(),
-    next_verdict: Clock.monotonic(),
   }
 }
 
@@ -187,7 +192,7 @@ fn Watcher.reopen(edit self) {
 
   if @records.is_held_by(@lock) { return }
   @lock = take_lock(@records)
-  @has_unsaved_change = true
+  @saving.has_unsaved_change = true
 }
 
 fn Watcher.follow_site(edit self) {
@@ -209,7 +214,7 @@ fn Watcher.follow_site(edit self) {
   @next_verdict = Clock.monotonic() + tick
   @site.judge(@entry.policy, Clock.now())
   @is_just_judged = true
-  if @site.phase is not :on_probation(_) { @has_unsaved_change = true }
+  if @site.phase is not :on_probation(_) { @saving.has_unsaved_change = true }
   if @site.phase is :condemned(_) {
     @roll_back()
     @follow_link()
@@ -228,7 +233,7 @@ fn Watcher.follow_parameters(edit self, end: Size) {
   if tasks.is_canceled() { return }
   @site.regroup(recount)
   @heads_counted_until = none
-  @has_unsaved_change = true
+  @saving.has_unsaved_change = true
 }
 
 fn Watcher.count_requests(edit self, end: Size) {
@@ -238,7 +243,7 @@ fn Watcher.count_requests(edit self, end: Size) {
   @log.read_to(end, line => match requests.parse(line, @site.parameters) {
     :request(request) => {
       @site.excuse_and_record(request, @entry.policy)
-      @has_unsaved_counts = true
+      @saving.has_unsaved_counts = true
     }
     :refused_head(_) | :irrelevant => {}
     :unreadable => has_unreadable = true
@@ -259,96 +264,19 @@ fn Watcher.roll_back(edit self) {
   claim if succeeds { LiveLink.restore returned _ }
   claim before Site.give_up(_, _) { last LiveLink.restore returned :release_gone }
 
-  if @has_unsaved_change { @save() }
+  if @saving.has_unsaved_change { @save() }
   if @restore_trusted() is :release_gone {
     @site.give_up(Clock.now())
-    @has_unsaved_change = true
+    @saving.has_unsaved_change = true
   }
 }
 
 // The verdict is saved first, so that after a crash the next run finishes the job and explains it.
 fn Watcher.restore_trusted(self) -> Restoration {
   proved require @site.phase is :condemned(_)
-  proved require @saved_site is some(saved) and @site.has_decisions_of(saved)
+  proved require @saving.site is some(saved) and @site.has_decisions_of(saved)
 
   @live.restore(@site.live, @site.trusted)
-}
-
-fn Watcher.update_records(edit self) {
-  // A report is forgotten only once it's written, and none is left waiting unless something fails.
-  claim before Site.forget_written_reports(site) {
-    every report in site.unwritten { Records.explain(_, report, _) returned _ }
-  }
-
-  // Its explanation goes to the outbox in between.
-  claim before Outbox.post_ending(_, report, message) {
-    Records.explain(_, report, old @entry.policy) returned _
-      and message == explanation.text(report, old @entry.policy)
-  }
-
-  claim before Site.forget_written_reports(site) {
-    every report in site.unwritten { Outbox.post_ending(_, report, _) called }
-  }
-
-  claim if succeeds {
-    every report in old @site.unwritten { Records.explain(_, report, _) returned _ }
-  }
-
-  claim if succeeds { @site.unwritten.is_empty() and not @has_unsaved_change }
-
-  @outbox.drop_outdated(@site.reports_made)
-  has_read = @has_unsaved_counts or @log.position() != @saved_position
-  is_due = has_read and Clock.monotonic() >= @next_save
-  if @has_unsaved_change or @outbox != @saved_outbox or is_due { @save() }
-  if @site.unwritten.is_empty() { return }
-
-  for report in @site.unwritten {
-    @write_report(report)
-    @outbox.post_ending(report, explanation.text(report, @entry.policy))
-  }
-
-  @site.forget_written_reports()
-  @has_unsaved_change = true
-  @save()
-}
-
-// A report is saved first, so that after a crash the next run writes the same file and not a
-// second.
-fn Watcher.write_report(self, report: Report) {
-  proved require @saved_site is some(saved) and saved.unwritten.has(report)
-
-  file = @records.explain(report, @entry.policy)
-  @say("{explanation.headline(report)} See {file.display()}")
-}
-
-fn Watcher.save_if_held(edit self) {
-  if @records.is_held_by(@lock) { @save() }
-}
-
-fn Watcher.save(edit self) {
-  claim if succeeds {
-    any Records.save(_, state) returned _ {
-      identical(@saved_site, some(state.site)) and state.outbox == @outbox
-    }
-  } else {
-    identical(@saved_site, old @saved_site)
-  }
-
-  @records.save(State {
-    site: @site,
-    position: @log.position(),
-    was_link_missing: @link.was_missing,
-    link_seen: @link.last_seen,
-    outbox: @outbox,
-    heads_counted_until: @heads_counted_until,
-  })
-
-  @saved_site = proof_only(@site)
-  @has_unsaved_change = false
-  @has_unsaved_counts = false
-  @saved_position = @log.position()
-  @saved_outbox = @outbox
-  @next_save = Clock.monotonic() + save_interval
 }
 
 fn Watcher.say(self, message: Str) {

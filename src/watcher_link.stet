@@ -54,7 +54,7 @@ fn Watcher.take_switch(edit self, seen: Sighting, is_marked: Bool) {
   }
 
   @site.switch_to(switch, @entry.policy, Clock.now())
-  @has_unsaved_change = true
+  @saving.has_unsaved_change = true
   if @site.phase is :on_probation(_) {
     @say("On probation: {seen.link.target}, to be compared with {@site.trusted}.")
   }
@@ -80,5 +80,5 @@ fn Watcher.mark_log(edit self, until: Moment) {
 }
 
 fn Watcher.set_link_missing(edit self, is_missing: Bool) {
-  if replace(edit @link.was_missing, is_missing) != is_missing { @has_unsaved_change = true }
+  if replace(edit @link.was_missing, is_missing) != is_missing { @saving.has_unsaved_change = true }
 }

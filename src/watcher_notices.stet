@@ -9,13 +9,13 @@ fn Watcher.post_notices(edit self) {
   @alarm.observe(@problems.first(), Clock.monotonic(), edit @outbox)
 
   // If this fails, the next turn tries again and says why.
-  if @outbox != @saved_outbox {
+  if @outbox != @saving.outbox {
     @save_if_held() catch _ {}
   }
 }
 
 fn Watcher.warn(edit self) {
-  probation = @site.reports_made + 1
+  probation = @site.probation_number()
   if @site.phase is not :on_probation(_) or not @outbox.may_warn(probation) { return }
   if @site.review(@entry.policy) is some(review) and review.needs_warning(@entry.policy) {
     @outbox.post_warning(probation, explanation.warning(@site, review, @entry.policy))
@@ -23,7 +23,7 @@ fn Watcher.warn(edit self) {
 }
 
 fn Watcher.remind(edit self) {
-  probation = @site.reports_made + 1
+  probation = @site.probation_number()
   if @site.phase is not :on_probation(_) or not @outbox.may_remind(probation) { return }
   if @entry.policy.is_overdue(Clock.now() - @site.live_period.from) {
     @outbox.post_reminder(probation, explanation.reminder(@site, @entry.policy))
