@@ -11,13 +11,14 @@ const chunk_bytes = 1 << 20
 
 const sample_bytes = 256
 
-// What's saved of a Follower. Its fields are those of its Place and its SeenLines.
+// What's saved of a Follower: its place in the current file, and the newest line that it has read.
+// The place's tail and the recent lines are found again in the log, and former files are forgotten.
 pub data Position {
   offset: Size = 0,
   is_mid_line: Bool = false,
   head: List<u8> = [],
   newest: (Moment, List<u8>)? = none,
-  is_rereading: Bool = false,
+  is_rereading: Bool = false,  // Copies of lines that were read may still follow `offset`.
 }
 
 // How far one file has been read.
@@ -33,8 +34,8 @@ type Place {
   finished_size: Size? = none,  // its size when it was last read to its end
 }
 
-// Returns the file's size, or none if it has been started again.
-fn Place.measure(edit self, file: io.File) -> Size? {
+// Returns none if the file has been started again. Otherwise `head` grows along with it.
+fn Place.size_if_intact(edit self, file: io.File) -> Size? {
   size = file.size()
   head = file.read_exact(0, min(size, sample_bytes)) else fail file.error(:changed)
   if size < @offset or not head.starts_with(@head) { return none }
@@ -48,14 +49,22 @@ fn Place.pass(edit self, bytes: [u8]) {
   @tail = copy bytes.last_items(sample_bytes)
 }
 
-// Passes on each whole line before `end`, with false if it's a copy of one that has been seen. If
-// the task is canceled or a read fails, the place is still just after the last of them.
+// A line is either new, or a copy that a trim or a rewrite has left of one that was seen.
+table Wanted | takes_new: Bool | takes_copies: Bool {
+  new_lines  | true            | false
+  copies     | false           | true
+  all_lines  | true            | true
+}
+
+// Reads each whole line before `end`, and passes on those that are wanted. If the task is canceled
+// or a read fails, the place is still just after the last of them.
 fn Place.read_to(
   edit self,
   file: io.File,
   end: Size,
   edit seen: SeenLines,
-  handle: fn([u8], Bool),
+  wanted: Wanted,
+  handle: fn([u8]),
 ) {
   while @offset < end {
     size = min(end - @offset, chunk_bytes)
@@ -66,8 +75,10 @@ fn Place.read_to(
       if @offset == 0 { @copies = seen.copies_in(lines) }
       now = Clock.now().round_down(1s)
       for line in lines.split('\n') {
-        is_whole = not replace(edit @is_mid_line, false)
-        if is_whole { handle(line, seen.admit(line, edit @copies, now)) }
+        if replace(edit @is_mid_line, false) { continue }
+        is_new = seen.admit(line, edit @copies, now)
+        is_wanted = if is_new { wanted.takes_new } else { wanted.takes_copies }
+        if is_wanted { handle(line) }
       }
 
       seen.note_end(inode, lines[(lines.find_last('\n') else -1) + 1..])
@@ -96,12 +107,12 @@ fn Place.skip_to(edit self, file: io.File, end: Size) {
 type Former { file: io.File, place: Place, since: MonotonicTime? = none, end: Size = 0 }
 
 // Finds where the file ends now, and returns false if there's nothing more to be had from it.
-fn Former.measure(edit self) -> Bool {
+fn Former.update_end(edit self) -> Bool {
   now = Clock.monotonic()
   since = @since else now
   @since = since
   is_late = now - since > slowest_request
-  size = @place.measure(@file) catch e {
+  size = @place.size_if_intact(@file) catch e {
     if not is_late { fail e }
     none
   }
@@ -145,46 +156,42 @@ pub fn Follower.absence(self) -> io.Error? {
 }
 
 // Returns where the log ends now, and notes where its former files do.
-pub fn Follower.measure(edit self) -> Size {
-  for at in reverse 0..@formers.size { @measure_former(at) }
+pub fn Follower.find_end(edit self) -> Size {
+  for at in reverse 0..@formers.size { @update_or_close_former(at) }
 
   // Whatever has taken the log's name, the old file's new lines come first.
   @open_latest() catch e {
     if @file is none or @file?.size() == @place.finished_size { fail e }
   }
 
-  file = @file else panic("open_latest leaves a file open")
-  size = @place.measure(file) else {
+  size = @place.size_if_intact(opened(@file)) else {
     @place = Place {}
-    return @measure()
+    return @find_end()
   }
 
   if not @has_recalled { @recall() }
   size
 }
 
-fn Follower.measure_former(edit self, at: Size) {
-  if not @formers[at].measure() { _ = @formers.remove(at) }
+fn Follower.update_or_close_former(edit self, at: Size) {
+  if not @formers[at].update_end() { _ = @formers.remove(at) }
 }
 
-// Passes on each whole line before `end`, which comes from `measure`. If the task is canceled or
+// Passes on each whole line before `end`, which comes from `find_end`. If the task is canceled or
 // a read fails, the position is still just after the last line that was passed on.
 pub fn Follower.read_to(edit self, end: Size, handle: fn([u8])) {
   // These come first, since a rewritten log may have copies of their last lines.
   for edit former in @formers {
-    former.place.read_to(former.file, former.end, edit @seen, (line, is_new) => {
-      if is_new { handle(line) }
-    })
+    former.place.read_to(former.file, former.end, edit @seen, :new_lines, handle)
   }
 
   if tasks.is_canceled() { return }
-  file = @file else panic("measure leaves a file open")
-  @place.read_to(file, end, edit @seen, (line, is_new) => if is_new { handle(line) })
+  @place.read_to(opened(@file), end, edit @seen, :new_lines, handle)
 }
 
 // Finds the recent lines that were read before the watcher started, from the position back.
 fn Follower.recall(edit self) {
-  file = @file else panic("open_latest leaves a file open")
+  file = opened(@file)
   var from = @place.offset
   while from > 0 {
     size = min(from, chunk_bytes)
@@ -198,7 +205,7 @@ fn Follower.recall(edit self) {
   }
 
   var place = Place { offset: from, is_mid_line: from > 0 }, reread = SeenLines.new()
-  place.read_to(file, @place.offset, edit reread, (_, _) => {})
+  place.read_to(file, @place.offset, edit reread, :all_lines, _ => {})
   @seen.recall(reread)
   if place.offset == @place.offset { @place.tail = place.tail }
   @has_recalled = true
@@ -206,26 +213,30 @@ fn Follower.recall(edit self) {
 
 // Passes on the lines before `end` that `read_to` won't, since they've been read already.
 pub fn Follower.reread(self, end: Size, handle: fn([u8])) {
-  file = @file else panic("measure leaves a file open")
-  var place = Place {}, seen = SeenLines.new()
-  place.read_to(file, @place.offset, edit seen, (line, _) => handle(line))
+  var from_start = Place {}, seen = SeenLines.new()
+  from_start.read_to(opened(@file), @place.offset, edit seen, :all_lines, handle)
+  @peek_at_copies(end, handle)
+}
 
-  // A log that has just been trimmed has more of them after the position.
-  if @place.offset > 0 and @place.copies is none { return }
-  place = @place
-  seen = @seen
-  place.read_to(file, end, edit seen, (line, is_new) => if not is_new { handle(line) })
+// After a trim or a rewrite, the lines that were read are ahead of the position, as copies. This
+// finds them as `read_to` will, but leaves the follower where it is.
+fn Follower.peek_at_copies(self, end: Size, handle: fn([u8])) {
+  // Whether a file has copies is only known once its first lines have been read.
+  may_have_copies = @place.offset == 0 or @place.copies is not none
+  if not may_have_copies { return }
+  var place = copy @place, seen = copy @seen
+  place.read_to(opened(@file), end, edit seen, :copies, handle)
 }
 
 // Marks the end of the log, so that `read_to` only passes on the lines that begin after it. The
 // unread lines before the mark go to `handle_earlier`.
 pub fn Follower.mark_end(edit self, handle_earlier: fn([u8])) {
-  if @file is not none { @read_to(@measure(), handle_earlier) }  // It may have been rotated.
+  if @file is not none { @read_to(@find_end(), handle_earlier) }  // It may have been rotated.
   @open_latest() catch io.Error { reason: :missing, .. } { return }
-  end = @measure()
+  end = @find_end()
   @read_to(end, handle_earlier)
   for edit former in @formers { former.place.skip_to(former.file, former.end) }
-  @place.skip_to(@file else panic("measure leaves a file open"), end)
+  @place.skip_to(opened(@file), end)
 }
 
 // A web server keeps writing to a rotated log until it's told to reopen it, so a new file only
@@ -244,9 +255,13 @@ fn Follower.open_latest(edit self) {
     @formers.push(Former { file: latest, place: Place {} })
   } else if replace(edit @file, latest) is some(file) {
     @formers.push(Former { file, place: replace(edit @place, Place {}) })
-    @measure_former(@formers.size - 1)
+    @update_or_close_former(@formers.size - 1)
   }
 }
+
+// Nothing reads the log before `open_latest` has left a file open, and there's always one after
+// that.
+fn opened(file: io.File?) -> read io.File { file else panic("the log has been opened") }
 
 fn is_same_file(file: io.File, other: unix.Metadata) -> Bool {
   file_details.metadata_of(file).is_same_file(other)

@@ -12,7 +12,7 @@ fn following(text: Str) -> Follower {
 
 fn Follower.news(edit self) -> List<Text> {
   var lines = List<Text>()
-  @read_to(@measure(), line => lines.push(line.utf8_lossy()))
+  @read_to(@find_end(), line => lines.push(line.utf8_lossy()))
   lines
 }
 
@@ -34,7 +34,7 @@ test "reading the log again leaves out the unread lines, and keeps the place" {
   var log = following("one\ntwo\n"), again = List<Text>()
   expect log.news() == ["one", "two"]
   append("log", "three\n")
-  log.reread(log.measure(), line => again.push(line.utf8_lossy()))
+  log.reread(log.find_end(), line => again.push(line.utf8_lossy()))
   expect again == ["one", "two"] and log.news() == ["three"]
 }
 

@@ -204,7 +204,7 @@ fn Watcher.follow_site(edit self) {
   @follow_link()
 
   // What's in the log now is the live release's only if the link is still the same afterward.
-  end = @log.measure()
+  end = @log.find_end()
   if not @live.is_still(@site.live) { return }
   @follow_parameters(end)
   @count_requests(end)
