@@ -61,30 +61,7 @@ pub fn History.figures(self) -> Recent {
 }
 
 pub fn History.is_failing(self) -> Bool {
-  claim if @is_unmended() { result }
-  claim if result { @was_found() }
-  claim if @was_found() and @recent.count(outcome => outcome.is_success) * 2 <= @recent.size {
-    result
-  }
-
-  claim if @was_found()
-      and @recent.size >= 2
-      and not @recent[@recent.size - 1].is_success
-      and not @recent[@recent.size - 2].is_success {
-    result
-  }
-
-  claim if not @is_unmended() and @recent.size > 0 and @recent.all(outcome => outcome.is_success) {
-    not result
-  }
-
-  // Nothing else is excused.
-  claim if result and not @is_unmended() {
-    @recent.count(outcome => outcome.is_success) * 2 <= @recent.size
-      or (@recent.size >= 2
-        and not @recent[@recent.size - 1].is_success
-        and not @recent[@recent.size - 2].is_success)
-  }
+  claim result == (@is_unmended() or (@was_found() and @has_failed_lately()))
 
   if not @was_found() { return false }
   if @inherited is not none and not @was_served() { return true }

@@ -55,8 +55,9 @@ pub fn Traffic.regroup_on_probation(
   kept
 }
 
-// A history is never added up, so its pages can have their latest requests, however few the log
-// has. `compared` is the wholes that the probation has kept, which need theirs to be compared with.
+// A history is only used a page at a time, so a request may be in both a whole and one of its
+// parts. Each part therefore gets whatever the log has for it, however little. `compared` is the
+// wholes that the probation has kept, which need their history to be compared with.
 pub fn Traffic.regroup_history(edit self, logged: Logged, shared: Parameters, compared: Set<Page>) {
   gaps = @join_pages(logged, shared, Traffic {})
   @pages.retain((whole, history) => compared.has(whole) or gaps.affect(whole, history))

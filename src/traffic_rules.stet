@@ -19,6 +19,13 @@ spec fn History.is_unmended(self) -> Bool {
   @inherited is not none and (@served == 0 or @only_redirects_to_misses())
 }
 
+// At least half of its recent requests failed, or its last two did.
+spec fn History.has_failed_lately(self) -> Bool {
+  size = @recent.size
+  @recent.count(outcome => outcome.is_success) * 2 <= size
+    or (size >= 2 and not @recent[size - 1].is_success and not @recent[size - 2].is_success)
+}
+
 pub spec fn Traffic.has_found(self, page: Page) -> Bool {
   @pages.get(page) is some(history) and history.was_found()
 }

@@ -53,9 +53,6 @@ fn examine(page: Page, now: History, before: Traffic, policy: Policy) -> Finding
   claim result.served == now.served and result.requests() <= now.requests()
   claim 0 <= result.extra <= result.blamed
 
-  // A page that was already failing is judged as if its failures had never been logged.
-  claim if was_failing(before, page) { result.blamed == 0 }
-
   earlier = earlier_of(before, page)
   failures = now.missing + now.server_errors
   (blamed, explained) = match earlier {

@@ -10,6 +10,7 @@ spec fn was_working(before: Traffic, page: Page) -> Bool {
   before.pages.get(page) is some(history) and history.was_found() and not history.is_failing()
 }
 
+// A page that was already failing is judged as if its failures had never been logged.
 spec fn counted_failures(before: Traffic, page: Page, now: History) -> Int {
   if was_failing(before, page) { return 0 }
   now.server_errors + if was_working(before, page) { now.missing } else { 0 }
@@ -122,6 +123,13 @@ pub proof fn old_failures_never_roll_back(before: Traffic, after: Traffic, polic
   }
 
   claim review(before, after, policy).verdict(policy) is not :roll_back
+
+  the_verdict_follows_the_limits(before, after, policy)
+  prove every page, now in after.pages {
+    policy.ignores(page) or new_failures(before, page, now) == 0
+  }
+
+  prove site_failures(before, after, policy) == 0
 }
 
 // If a page had no recent failures, and now has enough to reach its limit, then no amount of good
