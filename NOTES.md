@@ -33,6 +33,7 @@ The limit on remembered pages outranks rules 2, 8 and 9. What the log lacks afte
 - If the log lacks some of a failing page's failures, each page that's split from it is already failing unless the trusted release has a history for it. That outranks "its own history", for rule 2. It ends at the first change of trusted release at which any of them is working. Such a page's "Failed before" has the figures of the one that it was split from. A page that wasn't failing as a whole excuses none of its parts, even if it had crashes, since that would let an outage through.
 - A line counts for a new release only if it was logged after the mark and isn't dated before the switch. Lines from the trusted release's last time live are its history, even if they're read after the switch. Unread lines from the second of a switch, and those logged while there was no link, count for neither release.
 - The 120 seconds for timeouts are counted from the second of the switch back. Making the trusted release's link again neither starts nor ends them.
+- One rule tells a trim or a rewrite from a rotation. A line is *old* if it's dated over 120 seconds before the newest one read, or has the time, request, status and size of one that was read. If a log starts again with an old line, its old lines are skipped until one is dated after the newest. If that first line is from the newest second, the log has to include the last line that was read, too.
 - A moved log is read for 120 seconds after the watcher first finds something in the new one, and then until it's quiet. So is a log that was replaced. A moved log that's then emptied or overwritten is read no further.
 - If the link or its folder is moved away and back, and the watcher doesn't see it gone, the lines in between count as usual. So do they if it's stopped while the folder is away.
 - The watcher makes its folder of records again as soon as that's removed, so stop it before you remove a site.

@@ -146,34 +146,75 @@ When you remove a page on purpose, answer it with 410 or a redirect, or its 404s
 
 ## Limits
 
-- Two deployments while the watcher is stopped can excuse a page. It only sees the last, so a page that the first one broke is already failing in the second.
-- Pages that differ only by parameters that aren't in `page_parameters` are one page, and a 403 or 404 with any such parameter is left out. So a release that answers 404 to every /index.php?p=menu is approved unless `p` is listed, and 404s for /index.php?p=menu&utm_source=ig don't count even then.
-- Each value of a listed parameter makes a page, so don't list a search term or a session. A strict page that had one visit under the trusted release makes approval wait for another, up to five times the required requests.
-- After a change of `page_parameters`, only the current log is read again, for an open probation and the trusted release. Requests that it lacks can't be split. Nor can those from the second of a switch, or from about a second either side of a time that the link was missing. That outranks rules 2, 3 and 9 in NOTES.md, in these ways:
-  - A page with none of its requests there is new. Its 404s are left out, and if it was crashing unnoticed among the script's successes, its crashes count against the next release.
-  - If the old page was failing as a whole, all such pages are taken for already failing instead, even one that a release adds. That ends when a release is approved or has to stay, if one of them is working by then.
-  - The old page keeps its history, so if it's strict, one approval may wait for it. If the probation's own requests for it can't all be split, they're judged together as before, apart from the later ones.
-  - Pages that become one are added up, with the failing ones last. So one that was failing can excuse the others until the trusted release next serves them.
-  - A page that's failing from an earlier release can't be split either, even if the log is whole.
-  - Earlier versions of the watcher kept less. Of what they saw, only the trusted release's last time live is read again, or its last two if it was live at the upgrade. If they saw the link go missing and come back, either the lines in between are counted, or none from before then.
-- While the watcher runs, a rotation loses no line that's dated up to 120 seconds before the newest one read, whether it's in the new log or reaches the moved file within 120 seconds. But a trimmed or rewritten log mustn't be counted again, and one rule tells the two apart. A line is an *old* one if it's dated earlier than that, or has the time, request, status and size of one that was read. If a log starts again with an old line, its old lines are skipped until one is dated after the newest. If that first line is from the newest second, the log has to include the last line that was read, too. So:
-  - If a new log begins with a request that's just like one in the old log, from the same second, such requests can be lost, though no more of each than were read.
-  - If a rewrite changes the time, request, status or size of a line from those 120 seconds, that line is counted again. If it's the first line, so is the whole log. So is a log that's left with lines from the newest second alone, and without its last one.
-  - A restart only remembers the lines of the current log. If that was rotated, trimmed or rewritten while the watcher was stopped, or is empty at the start, any line up to the second of the newest one read may be skipped.
-  - Lines are never read if they were rotated away while the watcher was stopped, or if a rotation copies and truncates the log before the watcher has got to them.
-- A page that got a 502 before it existed, as when the whole site was down, may stay already failing. A release that adds a crashing one is then approved. Rule 2 in NOTES.md outranks rule 8 there.
-- A firewall's refusals on a working page can undo a release. So can 404s for an old release's renamed scripts and styles, unless they're in `ignored_paths`.
-- A server that answers HEAD with 403 or 404 on a working page can still mislead it. A link checker's or a monitor's requests can then undo a good release, or make the page already failing, which excuses a release that breaks it.
-- HEAD requests answered 405 or 501 that an earlier version of the watcher has already counted stay counted after the upgrade. They can still decide a verdict, as 404s would.
-- At most 20,000 pages are remembered, and a forgotten page is new. That outranks rules 2, 8 and 9 in NOTES.md. On a site with over 10,000 pages that exist, a quiet page that was failing can be forgotten and count against a release, and requests for missing pages can change a verdict. A page's failures on probation can be forgotten too, so a release may be approved though a working page failed 15 or more requests.
-- The 120 seconds for timeouts are fixed, and only cover 504s. A bad release's failures that are logged later, or with another status, go in the trusted release's history, and can excuse that page until it's next served. There's no grace if the watcher never saw the link leave the trusted release. A release on probation is blamed for the timeouts of the one before it.
-- Nothing tells you if the watcher itself stops, or can't start.
-- The command's program should be on a local disk. If it's on a mount that has hung, starting it blocks the watcher, as reading a log there would.
-- Redirects to HTTPS in the log can still mislead it:
-  - An early visit through a 302, 303 or 307 and then a 404 makes the page already failing, so a release that adds a crashing one is approved. So does a 301 that an earlier version of the watcher recorded.
-  - A 301 or 308 that nobody follows, or whose 404 is left out for its query, makes a page that doesn't exist look working. Its 404s then count against the next release.
-  - On probation every redirect is a success. It counts toward the required requests, and waters down its page's failures.
-  - A page that really has moved is new once it has had one 403 or 404, so a release that loses its redirect isn't blamed.
+The subjects that an ordinary site meets come first.
+
+### Running the watcher
+- Nothing tells you if the watcher stops or can't start. Even `status` just shows what was last saved.
+- A log in another format gets one line on standard error, and no `trouble` notice.
+- If it can't start on one site, as when that site's folder is missing, it watches none.
+- The config can't be inside the root. It's refused with "access is denied".
+- Nothing stops two sites from sharing a log, and one site's failures can then roll back both.
+
+### Deploying and rolling back
+- Releases are told apart by the link's text. So `v1/` isn't the release `v1`, and files that are changed in the trusted release's own folder aren't judged.
+- Two 503s from a maintenance page just before a switch make a page already failing, which excuses a release that breaks it. A log whose clock is slow can do the same.
+- 404s for an old release's renamed scripts and styles can undo a release, unless they're in `ignored_paths`.
+- A release on probation is blamed for the timeouts of the one before it.
+- After a rollback, the bad release's late failures can excuse a page until it's next served. Only 504s are left out, for a fixed 120 seconds, and only if the watcher saw the link leave the trusted release.
+- A rollback doesn't check that the earlier release works. It's restored even if it was failing every request, holds only an empty folder, or has become a link to the bad release.
+- While a rollback waits for a save, as on a full disk, the next deployment's failures are lost.
+
+### Judging pages
+- A page that only gets 499s, which nginx logs when a visitor gives up, is "not requested", and the release can be approved.
+- A page that nobody requested under the trusted release can go missing unnoticed. On a site with no history yet, so can the whole release.
+- A firewall's refusals on a working page can undo a release, and so can a rate limit's 503s for a scanner's made-up paths.
+- If a server answers HEAD with 403 or 404 on a working page, a link checker can undo a good release, or excuse one that breaks the page.
+- A page that got a 502 before it existed, as when the whole site was down, may stay already failing. A release that adds a crashing one is then approved.
+- /dinnerMenu and /lunchmenu.pdf aren't strict, since "menu" doesn't begin a word there. Case is only ignored for ASCII letters.
+
+### While the watcher isn't running
+- Requests are lost if the log is rotated, or lines are removed from the middle of it.
+- They can also be lost by a `chown -R`, a `cp -al`, or a link that's made long before it's moved into place, since the link's times have to say when it went live.
+- If the watcher is suspended during a switch, or stopped while a missing link comes back, the requests until it resumes are lost.
+- Of two deployments it only sees the last, so a page that the first one broke is already failing in the second.
+
+### Redirects to HTTPS in the log
+- On probation every redirect is a success. It counts toward the required requests, and waters down its page's failures.
+- A 301 or 308 that nobody follows, or whose 404 is left out for its query, makes a page that doesn't exist look working. Its 404s then count against the next release.
+- An early visit through a 302, 303 or 307 to a 404 makes the page already failing, so a release that adds a crashing one is approved.
+- A page that really has moved is new once it has had one 403 or 404, so a release that loses its redirect isn't blamed.
+
+### Rotating and rewriting the log
+- A rotation can lose lines that are dated over 120 seconds before the newest one read, or that reach the moved file over 120 seconds late. One that copies and truncates also loses any that the watcher hadn't yet read.
+- If a new log begins with a request that's just like one in the old log, from the same second, such requests can be lost, though no more of each than were read.
+- If a rewrite changes the time, request, status or size of a line from the last 120 seconds, that line is counted again. If it's the first line, so is the whole log. So is a log that's left with lines from the newest second alone, and without its last one.
+- If the log was rotated, trimmed or rewritten while the watcher was stopped, or is empty when it starts, any line up to the second of the newest one read may be skipped.
+
+### The command for notices
+- A visitor's long path can make a message many kilobytes long. If the command keeps refusing it, the site's later notices wait behind it.
+- If the command's program is on a mount that has hung, starting it blocks the watcher, as reading a log there would.
+
+### Queries
+- A release that answers 404 to every /index.php?p=menu is approved unless `p` is in `page_parameters`. Even then, 404s for /index.php?p=menu&utm_source=ig don't count.
+- Each value of a listed parameter makes a page, so don't list a search term or a session. A strict page that had just one visit makes approval wait for another.
+
+### Changing the policy
+- A path that's taken off `ignored_paths` has no history, so it's judged as a new page.
+- An ignored path is a prefix, so `/health` also ignores /healthy-menu.
+
+A change of `page_parameters` can't split the requests that the current log lacks, or those from the second of a switch, or from about a second either side of a time that the link was missing. A verdict can then be wrong either way:
+- A page with none of its requests there is new. Its 404s are left out, and if it was crashing unnoticed, its crashes count against the next release.
+- If the old page was failing as a whole, all such pages are already failing instead, even one that a release adds. That ends when a release is approved or has to stay, if one of them is working by then.
+- A page that's failing from an earlier release can't be split, even if the log is whole.
+- The old page keeps its history, so if it's strict, one approval may wait for it, and a second change can count some of that history twice. If the probation's own requests for it can't all be split, they're judged together, apart from the later ones.
+- Pages that become one are added up, so one that was failing can excuse the others until the trusted release next serves them.
+
+### Very large sites
+- At most 20,000 pages are remembered, and a forgotten page is new. With over 10,000 pages that exist, a quiet page that was failing can be forgotten and count against a release, and requests for missing pages can change a verdict. Failures on probation can be forgotten too, so a release that broke a page may be approved.
+
+### After an upgrade of the watcher
+- Refused HEAD requests that an earlier version counted can still decide a verdict, as 404s would. The 301s that an earlier version recorded can act as 302s do.
+- Earlier versions kept less about when each release was live. Of what they saw, a change of `page_parameters` only reads the trusted release's last time live again, or its last two if it was live at the upgrade. If they saw the link go missing and come back, either the lines in between are counted, or none from before then.
 
 ## What's proved and what's tested
 
@@ -193,7 +234,7 @@ The rules about verdicts are proved of the counts that the watcher holds, so a v
 - A release that crashes on every request to a healthy site is always found clearly worse, given enough requests for a verdict and for the ordinary limit. Healthy means that no page had a recent failure, or is already failing.
 
 **Proved about what's remembered:**
-- A request that isn't ignored is counted once, for its own page. If it's dated from the switch on, it's the live release's alone, unless that's already condemned. An earlier one is the trusted release's if it's from that release's last time live, and is otherwise left out. The one exception is a 504 within 120 seconds of a return to the trusted release, which is left out. Working out when each release was live, and the time of a return, is only tested. It can go wrong if a link is made some time before it's moved into place, and the watcher is stopped in between (see REVIEWS.md).
+- A request that isn't ignored is counted once, for its own page. If it's dated from the switch on, it's the live release's alone, unless that's already condemned. An earlier one is the trusted release's if it's from that release's last time live, and is otherwise left out. The one exception is a 504 within 120 seconds of a return to the trusted release, which is left out. Working out when each release was live, and the time of a return, is only tested. It can go wrong if a link is made some time before it's moved into place, and the watcher is stopped in between (see Limits).
 - A page is new, or already failing, in just the cases above. It stays failing when a request for it fails, and when a release that hasn't served it is approved or has to stay. After a success under the trusted release, other than a 301 or 308, only that release's requests decide.
 - When a release is approved or has to stay, its own answers become the history, along with the failing pages that it hasn't served and nothing else. If it has to stay, the working pages that it only answered with 403 or 404 are failing too.
 - The one exception to those three is that a full table forgets pages. It never holds more than 20,000. A page that exists is only forgotten if 10,000 others exist and are at least as busy, and a cut never keeps a quieter page, or one that was never found, in its place.
